@@ -1,0 +1,40 @@
+# Notes
+
+## Open questions
+
+- **May a teacher correct a key after the quiz has closed?** The brief freezes answers, and says nothing of the key. A question that most of a class got wrong with certainty may just have the wrong key, so for now they may. Scores follow, and everyone is shown that it was corrected.
+- **Must more confidence mean more points at stake?** For now, no. The teacher sets any six numbers, and is warned if a level would never be worth choosing.
+- **Who takes over a class when its teacher leaves?** For now, nobody. Its students keep their results.
+
+## Rules that must always hold
+
+Who may see and do what:
+
+- A visitor can only sign in or create an account. Every new account is a student's.
+- A student joins a class with its code. They see its open and closed quizzes, and their own answers and scores. They never see a draft, or another student's answers or score.
+- A teacher starts classes, and writes, opens and closes their quizzes. They see their students' answers once a quiz has closed. In anyone else's class they're a stranger, or a student if they join it.
+- An admin says who is a teacher, and can teach too. Being an admin shows them nobody's class, key or answers.
+
+Quizzes:
+
+- Nobody's answer or confidence changes after the quiz closes, even from an old screen.
+- Nobody answers for someone else, or in a class that they aren't in.
+- No student sees a key or its explanation before the quiz closes.
+- A closed quiz never opens again.
+- A quiz's questions and points don't change once it has opened.
+- Only a class's teacher changes it, its quizzes or their keys.
+- A key is never changed after the close without students being shown that it was.
+- A quiz that someone has answered is never deleted.
+
+Scores:
+
+- A right answer earns exactly the gain for its confidence, and a wrong one costs exactly the loss. A blank earns zero.
+- A score is the sum of what the answers earned.
+- The teacher's report has every question, with the most students certain and wrong first.
+
+## Other rules
+
+- A question has 2 to 6 different choices, and exactly one is right. A quiz has up to 100 questions, and needs one to open.
+- A gain or a loss is a whole number from 0 to 100. A new quiz has +1/0 for guessing, +2/−2 for fairly sure and +3/−6 for certain. A score can be below zero.
+- There's nothing to hand in. An answer is saved as soon as it has both a choice and a confidence, and a choice alone is a blank. The last one saved counts, from whichever device.
+- Questions that tie in the report are ordered by how many were fairly sure and wrong, and then as in the quiz.
