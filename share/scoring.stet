@@ -1,0 +1,99 @@
+// How answers become points.
+
+pub table Confidence | label: Str {
+  guessing           | "Guessing"
+  fairly_sure        | "Fairly sure"
+  certain            | "Certain"
+}
+
+pub type Amount = Int where 0 <= it <= 100, "Enter a whole number from 0 to 100."
+
+// What a right answer wins and a wrong one loses, at one level of confidence.
+pub data Stake { gain: Amount, loss: Amount }
+
+pub data Points { guessing: Stake, fairly_sure: Stake, certain: Stake }
+
+// This is Gardner-Medwin's scale, on which saying how sure you really are pays best.
+pub const usual_points = Points {
+  guessing: Stake { gain: 1, loss: 0 },
+  fairly_sure: Stake { gain: 2, loss: 2 },
+  certain: Stake { gain: 3, loss: 6 },
+}
+
+pub fn Points.stake(self, confidence: Confidence) -> Stake {
+  match confidence {
+    :guessing => @guessing
+    :fairly_sure => @fairly_sure
+    :certain => @certain
+  }
+}
+
+// `choice` is a position among the question's choices.
+pub data Answer { choice: Int, confidence: Confidence }
+
+// One student's answer to one question, beside the key. `answer` is none for a blank.
+pub data Mark { answer: Answer?, right_choice: Int }
+
+pub fn Mark.is_right(self) -> Bool { @answer?.choice == @right_choice }
+
+pub fn earned(points: Points, mark: Mark) -> Int {
+  claim result == promised(points, mark)
+
+  // A right answer never costs points, and nothing else wins any.
+  claim if mark.answer?.choice == mark.right_choice { result >= 0 } else { result <= 0 }
+
+  answer = mark.answer else return 0
+  stake = points.stake(answer.confidence)
+  if mark.is_right() { stake.gain } else { -stake.loss }
+}
+
+pub fn score(points: Points, marks: [Mark]) -> Int {
+  claim result == marks.sum(mark => promised(points, mark))
+
+  marks.sum(mark => earned(points, mark))
+}
+
+// The brief's rule, case by case. It shares no helper with the code that it checks.
+spec fn promised(points: Points, mark: Mark) -> Int {
+  answer = mark.answer else return 0
+  match (answer.confidence, answer.choice == mark.right_choice) {
+    (:guessing, true) => points.guessing.gain
+    (:guessing, false) => -points.guessing.loss
+    (:fairly_sure, true) => points.fairly_sure.gain
+    (:fairly_sure, false) => -points.fairly_sure.loss
+    (:certain, true) => points.certain.gain
+    (:certain, false) => -points.certain.loss
+  }
+}
+
+// The most that a student could score. A teacher's points needn't rise with confidence.
+pub fn top_score(points: Points, question_count: Size) -> Int {
+  question_count * max(points.guessing.gain, max(points.fairly_sure.gain, points.certain.gain))
+}
+
+// How many of the answers at one level of confidence were right, and how many wrong.
+pub data Tally { key confidence: Confidence, right: Size, wrong: Size }
+
+pub fn tally(marks: [Mark], confidence: Confidence) -> Tally {
+  Tally {
+    confidence,
+    right: marks.count(mark => mark.answer?.confidence == confidence and mark.is_right()),
+    wrong: marks.count(mark => mark.answer?.confidence == confidence and not mark.is_right()),
+  }
+}
+
+// A tally for each level, from guessing to certain.
+pub fn tallies(marks: [Mark]) -> List<Tally> { Confidence.all.map(level => tally(marks, level)) }
+
+pub fn Tally.total(self) -> Int { @right + @wrong }
+
+// This is rounded, but never to 0 or 100 unless that's exact. It's none if there are no answers.
+pub fn Tally.percent_right(self) -> Int? {
+  claim (result == 100) == (@right > 0 and @wrong == 0)
+  claim (result == 0) == (@right == 0 and @wrong > 0)
+
+  if @total() == 0 { return none }
+  if @wrong == 0 { return 100 }
+  if @right == 0 { return 0 }
+  ((@right * 100 + @total() / 2) / @total()).clamp(1, 99)
+}
