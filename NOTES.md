@@ -38,3 +38,5 @@ Scores:
 - A gain or a loss is a whole number from 0 to 100. A new quiz has +1/0 for guessing, +2/−2 for fairly sure and +3/−6 for certain. A score can be below zero.
 - There's nothing to hand in. An answer is saved as soon as it has both a choice and a confidence, and a choice alone is a blank. The last one saved counts, from whichever device.
 - Questions that tie in the report are ordered by how many were fairly sure and wrong, and then as in the quiz.
+- A removed student loses sight of the class, and their answers stay in its reports. They can join again unless the teacher changes the code.
+- A teacher who is made a student loses their classes until they're a teacher again.

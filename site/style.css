@@ -19,8 +19,21 @@ h1, h2, h3 { overflow-wrap: anywhere }
   list-style: none;
 }
 
+.with-aside { display: grid; gap: 1.5rem; align-items: start; grid-template-columns: minmax(0, 1fr) }
+@media (min-width: 56rem) {
+  .with-aside { grid-template-columns: minmax(0, 1fr) 22rem }
+}
+
 .form-dialog { width: 30rem }
 .form-dialog > h2 { margin-bottom: 1rem }
+
+/* Classes */
+.class-card { display: grid; align-content: end; gap: .25rem; color: inherit; text-decoration: none }
+.class-card:hover { border-color: var(--primary) }
+.class-card > svg { width: 2rem; height: 2rem; margin-bottom: .75rem; color: var(--primary-text) }
+.join-class { border-style: dashed; background: none; box-shadow: none }
+.class-code { font: 700 2rem/1 ui-monospace, monospace; letter-spacing: .08em; color: var(--primary-text) }
+.roster b { font-weight: 500 }
 
 /* Signing in */
 .sign-in { width: 100%; max-width: 24rem; margin-inline: auto }

@@ -4,6 +4,8 @@ import server/two_worlds
 import ./account { joined, signed_in }
 import ./main { play }
 import ./people { invited }
+import ./school { School }
+import ./classes
 
 // This fails if a user can see or change what's another's, or use what's only for admins. It finds
 // each export by itself.
@@ -12,6 +14,7 @@ test "each route keeps users apart" with scenarios {
   access_test.run(play, set_up_users, [
     :shared("/_calls/account/join"),
     :shared("/_calls/reset/*"),
+    :shared_input("/_calls/classes/join", "code"),
   ])
 }
 
@@ -30,14 +33,18 @@ test "only an admin can tell what someone's email address is" with scenarios {
   })
 }
 
-// This is called for each of two teachers, on one server.
+// This is called for each of two classes, on one server.
 fn set_up_users(name: Str) -> Customer {
   ((teacher, _), admin) = (invited(name, :teacher), signed_in("admin"))
+  student = joined("pupil-{name}")
+  school = School { class_id: teacher.send(Server.classes.start("{name}'s class")), teacher }
+  _ = student.send(Server.classes.join(school.overview().code))
+
   signed_out = joined("old-{name}")
   expect signed_out.post("/_calls/sign_out", "").status() == 204
   (leaver, leaver_id) = invited("left-{name}", :admin)
   Customer {
-    people: [teacher],
+    people: [teacher, student],
     staff: [copy admin],
     staff_only: ["/_calls/people/*"],
     refused: [(signed_out, "/_calls/account/my_name")],

@@ -1,13 +1,50 @@
-// Starting a class.
+// Starting a class, and changing who is in it.
+import calls { Edit }
 import server/backend { Tx, User }
 import ./access
-import ./state { Classroom, State }
+import ./class_codes
+import ./state { Classroom, Enrollment, State }
 
 pub type ClassName = state.ClassName
 
 export mutation start(user: User, edit db: State, edit tx: Tx, name: ClassName) -> Text {
   access.check_may_teach(user)
   id = tx.new_id()
-  db.classes.insert(id, Classroom { name, teacher_id: user.id })
+  code = class_codes.unused(db, edit tx)
+  db.classes.insert(id, Classroom { name, teacher_id: user.id, code })
   id
+}
+
+export mutation rename(
+  user: User,
+  edit db: State,
+  class_id: Text,
+  name: Edit<ClassName>,
+) -> ClassName {
+  var classroom = access.taught_class(db, user, class_id)
+  classroom.name = name.over(classroom.name)
+  db.classes.put(class_id, classroom)
+  classroom.name
+}
+
+// The old code stops working, and those who have joined stay in the class.
+export mutation change_code(user: User, edit db: State, edit tx: Tx, class_id: Text) {
+  var classroom = access.taught_class(db, user, class_id)
+  classroom.code = class_codes.unused(db, edit tx)
+  db.classes.put(class_id, classroom)
+}
+
+// Returns the class's id. Joining twice does no harm.
+export mutation join(user: User, edit db: State, edit tx: Tx, code: Text) -> Text {
+  class_id = access.class_to_join(db, user, class_codes.from_typed(code))
+  if not db.attends(user.id, class_id) {
+    db.enrollments.insert((class_id, user.id), Enrollment { joined_at: tx.now })
+  }
+
+  class_id
+}
+
+export mutation remove_student(user: User, edit db: State, class_id: Text, student_id: Text) {
+  _ = access.taught_class(db, user, class_id)
+  db.enrollments.remove((class_id, student_id))
 }

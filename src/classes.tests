@@ -1,21 +1,28 @@
-import test_tabs { css }
-import server/scenarios
-import ./account { joined }
+import test_tabs { css, open_tab }
+import server/scenarios { becomes_true, wait }
+import ./account { join_by_form, joined, signed_in }
 import ./main { play }
 import ./people { invited }
+import ./school { School }
+import ./overview
+import ./home
 
 with scenarios
 
-test "a teacher starts a class" with test_tabs {
+test "a teacher starts a class, and renames it" with test_tabs {
   play(() => {
     tab = invited("tess", :teacher).0.open_tab("/")
     tab.click("New class")
     tab.type("Class name", " ")
     tab.click("Start class")
     expect tab.is_visible("Name the class in up to 80 characters.")
-    tab.type("Class name", "Biology")
+    tab.type("Class name", "Bilogy")
     tab.click("Start class")
-    expect tab.texts(css(".class-card h3")) == ["Biology"]
+    tab.click("Rename")
+    tab.type("Class name", "Biology")
+    tab.click("Save")
+    tab.click("Classes")
+    expect tab.texts(css(".class-card h2, .class-card p")) == ["Biology", "You teach 0 students"]
   })
 }
 
@@ -24,5 +31,78 @@ test "a student can't start a class" with test_tabs {
     ann = joined("ann")
     expect not ann.open_tab("/").is_visible("New class")
     expect ann.send(Server.classes.start("Biology")) fails e and e.kind is :forbidden
+  })
+}
+
+test "students join by the code or the link, and the teacher sees them come" with test_tabs {
+  play(() => {
+    school = School()
+    desk = school.teacher.open_tab("/classes/{school.class_id}")
+    bo = joined("bo").open_tab("/")
+    bo.type("Class code", "WRONG")
+    bo.click("Join class")
+    expect bo.is_visible("No class has that code. Check it with your teacher.")
+    bo.type("Class code", desk.texts(css(".class-code"))[0].lower_ascii())
+    bo.click("Join class")
+    expect bo.is_visible("Taught by tess")
+
+    desk.click("Copy link")
+    path = "/join/{school.overview().code}"
+    expect desk.copied()?.ends_with(path) == true
+    ann = open_tab(path, browser: "phone")
+    join_by_form(ann, "ann")
+    ann.click("Join class")
+    expect becomes_true(5s, () => desk.texts(css(".roster b")) == ["ann", "bo"])
+    desk.click("Classes")
+    expect desk.is_visible("You teach 2 students")
+  })
+}
+
+test "joining twice counts once, and a teacher can't join their own class" {
+  play(() => {
+    school = School()
+    joining = Server.classes.join(school.overview().code)
+    expect school.enroll("ann").send(joining) == school.class_id
+    expect school.teacher.send(joining) fails e and e.message.contains("your own class")
+    expect school.overview().students.size == 1
+  })
+}
+
+test "a removed student loses the class, and a changed code keeps them out" with test_tabs {
+  play(() => {
+    school = School()
+    (ann, old_code) = (school.enroll("ann"), school.overview().code)
+    desk = school.teacher.open_tab("/classes/{school.class_id}")
+    desk.click("Remove ann")
+    desk.click("Remove")
+    wait(1s)
+    desk.click("Change code")
+    desk.click("Change it")
+    expect ann.send(Server.overview.show(school.class_id)) fails e and e.kind is :not_found
+    expect ann.send(Server.classes.join(old_code)) fails e and e.kind is :invalid
+  })
+}
+
+test "nobody but its teacher changes a class" {
+  play(() => {
+    school = School()
+    id = school.class_id
+    for other in [school.enroll("ann"), invited("tom", :teacher).0, signed_in("admin")] {
+      expect other.send(Server.classes.change_code(id)) fails e and e.kind is :not_found
+      expect other.send(Server.classes.rename(id, Edit.of("Science", "Art"))) fails e
+        and e.kind is :not_found
+      expect other.send(Server.classes.remove_student(id, school.id_of("ann"))) fails e
+        and e.kind is :not_found
+    }
+  })
+}
+
+test "a teacher who is made a student loses their classes" {
+  play(() => {
+    (tom, tom_id) = invited("tom", :teacher)
+    class_id = tom.send(Server.classes.start("Art"))
+    signed_in("admin").send(Server.people.set_role(tom_id, :student))
+    expect tom.send(Server.home.show()).taught.is_empty()
+    expect tom.send(Server.overview.show(class_id)) fails e and e.kind is :not_found
   })
 }

@@ -16,3 +16,11 @@ pub fn own_classes(before: State, after: State, tx: Tx) -> Bool {
       and (new_class is none or new_class?.teacher_id == tx.user_id)
   })
 }
+
+// A teacher knows the keys, so they can't be a student in their own class.
+pub fn own_enrollments(before: State, after: State, tx: Tx) -> Bool {
+  after.enrollments.all_changes(before.enrollments, ((class_id, student_id), _, enrollment) => {
+    is_teacher = before.teacher_of(class_id) == tx.user_id
+    if enrollment is none { is_teacher } else { student_id == tx.user_id and not is_teacher }
+  })
+}

@@ -1,13 +1,18 @@
 // These tests break each rule on purpose. The mutations never do, so nothing else would notice if
 // one were weakened.
 import server/saved_state
-import ./state { Classroom }
+import ./state { Classroom, Enrollment }
 
-// Tess teaches biology.
+// Tess teaches biology to Ann and Bo.
 fn school() -> State {
   var db = State {}
-  db.classes.insert("bio", Classroom { name: "Biology", teacher_id: "tess" })
+  db.classes.insert("bio", Classroom { name: "Biology", teacher_id: "tess", code: "BIO" })
+  for student_id in ["ann", "bo"] { enroll(edit db, student_id) }
   db
+}
+
+fn enroll(edit db: State, student_id: Str) {
+  db.enrollments.put(("bio", student_id), Enrollment { joined_at: Moment.epoch() })
 }
 
 table role_of(user_id: Str) -> Role {
@@ -30,7 +35,7 @@ test "only an admin can set someone else's name" {
 }
 
 fn put_class(edit db: State, id: Str, teacher_id: Str) {
-  db.classes.put(id, Classroom { name: "Art", teacher_id })
+  db.classes.put(id, Classroom { name: "Art", teacher_id, code: "ART" })
 }
 
 test "only a teacher has a class, and only they change it" {
@@ -38,4 +43,12 @@ test "only a teacher has a class, and only they change it" {
   expect not is_allowed(school(), "ann", db => put_class(edit db, "art", "ann"))
   expect not is_allowed(school(), "tom", db => put_class(edit db, "art", "tess"))
   expect not is_allowed(school(), "tom", db => put_class(edit db, "bio", "tom"))
+}
+
+test "students join by themselves, and only their teacher removes them" {
+  expect is_allowed(school(), "cy", db => enroll(edit db, "cy"))
+  expect not is_allowed(school(), each("ann", "tess"), db => enroll(edit db, "cy"))
+  expect not is_allowed(school(), "tess", db => enroll(edit db, "tess"))
+  expect is_allowed(school(), "tess", db => db.enrollments.remove(("bio", "ann")))
+  expect not is_allowed(school(), each("bo", "tom"), db => db.enrollments.remove(("bio", "ann")))
 }

@@ -12,21 +12,42 @@ pub type UserName = Text
 pub type ClassName = Text
   where not it.is_blank() and it.char_count() <= 80, "Name the class in up to 80 characters."
 
-pub data Classroom { name: ClassName, teacher_id: Text }
+pub data Classroom { name: ClassName, teacher_id: Text, code: Text }
 
-pub data ClassIndexes { teacher: store.Index<Text> }
+pub data ClassIndexes { teacher: store.Index<Text>, code: store.Index<Text> }
 
 pub ClassIndexes is store.Indexes<Text, Classroom> {
-  fn add_keys(edit self, _id: Text, classroom: Classroom) { @teacher.add(classroom.teacher_id) }
+  fn add_keys(edit self, _id: Text, classroom: Classroom) {
+    @teacher.add(classroom.teacher_id)
+    @code.add_unique(classroom.code)
+  }
+}
+
+pub data Enrollment { joined_at: Moment }
+
+pub data EnrollmentIndexes { student: store.Index<Text> }
+
+pub EnrollmentIndexes is store.Indexes<(Text, Text), Enrollment> {
+  fn add_keys(edit self, ids: (Text, Text), _enrollment: Enrollment) { @student.add(ids.1) }
 }
 
 pub type State {
   // By user id. Others are shown these, and not email addresses.
   pub names: store.Table<Text, UserName> = store.Table(),
   pub classes: store.Table<Text, Classroom, store.InMemory, ClassIndexes> = store.Table(),
+
+  // By class and student.
+  pub enrollments: store.Table<(Text, Text), Enrollment, store.InMemory, EnrollmentIndexes> =
+    store.Table(),
 }
 
 pub State is store.Tables
+
+pub fn State.teacher_of(self, class_id: Str) -> Text? { @classes.get(class_id)?.teacher_id }
+
+pub fn State.attends(self, user_id: Str, class_id: Str) -> Bool {
+  @enrollments.has((class_id, user_id))
+}
 
 pub const database = saved_state.Database<State>.new()
 
@@ -48,7 +69,7 @@ pub State is saved_state.Stored {
   // has the prover show that no mutation can break that rule.
   fn rules(before: State, after: State, edit tx: saved_state.Tx) {
     // A new table won't compile until it's listed here, as a reminder to give it rules.
-    State { names: _, classes: _ } = after
+    State { names: _, classes: _, enrollments: _ } = after
 
     tx.guard_rule("only an admin can set someone else's name", rules.own_names(before, after, tx))
 
@@ -57,5 +78,11 @@ pub State is saved_state.Stored {
       rules.own_classes(before, after, tx),
     )
     proved require kept_classes
+
+    kept_roster = tx.keeps_rule(
+      "students join by themselves, and only their teacher removes them",
+      rules.own_enrollments(before, after, tx),
+    )
+    proved require kept_roster
   }
 }
