@@ -28,7 +28,7 @@ pub fn Points.stake(self, confidence: Confidence) -> Stake {
   }
 }
 
-// `choice` is a position among the question's choices.
+// `choice` is the id of one of the question's choices.
 pub data Answer { choice: Int, confidence: Confidence }
 
 // One student's answer to one question, beside the key. `answer` is none for a blank.

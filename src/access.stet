@@ -2,6 +2,8 @@
 // test the user themselves.
 import calls
 import server/backend { User }
+import server/private_rows
+import ./content { AnswerKey, Quiz }
 import ./roles { Role }
 import ./state { Classroom, Enrollment, State }
 
@@ -56,4 +58,56 @@ pub fn class_to_join(db: State, user: User, code: Str) -> Text {
   }
 
   id
+}
+
+// ## Quizzes
+
+const no_such_quiz = "That quiz has been deleted, or isn't one of yours."
+
+fn may_see(db: State, user: User, quiz: Quiz) -> Bool {
+  teaches(db, user, quiz.class_id)
+    or (quiz.stage is not :draft and db.attends(user.id, quiz.class_id))
+}
+
+pub fn visible_quiz(db: State, user: User, id: Str) -> Quiz {
+  if db.quizzes.get(id) is some(quiz) and may_see(db, user, quiz) { return quiz }
+  fail calls.not_found(no_such_quiz)
+}
+
+pub fn taught_quiz(db: State, user: User, id: Str) -> Quiz {
+  if db.quizzes.get(id) is some(quiz) and teaches(db, user, quiz.class_id) { return quiz }
+  fail calls.not_found(no_such_quiz)
+}
+
+// A quiz that the user may still edit.
+pub fn draft_quiz(db: State, user: User, id: Str) -> Quiz {
+  quiz = taught_quiz(db, user, id)
+  if quiz.stage is not :draft {
+    fail calls.forbidden(
+      "This quiz has already been opened, so its questions and points are fixed."
+    )
+  }
+
+  quiz
+}
+
+// ## Private rows
+// main.stet claims that no query or mutation can look inside one, except through these.
+
+pub fn answer_key(db: State, user: User, quiz_id: Str, question_id: Str) -> AnswerKey {
+  // Only the class's teacher gets a key, until the quiz closes. Then its students do too.
+  claim if succeeds {
+    db.quizzes.row(quiz_id) is some(saved)
+      and (db.classes.row(saved.class_id)?.teacher_id == user.id
+        or (saved.stage is :closed and db.enrollments.row((saved.class_id, user.id)) is not none))
+  }
+
+  quiz = visible_quiz(db, user, quiz_id)
+  if quiz.stage is not :closed and not teaches(db, user, quiz.class_id) {
+    fail calls.forbidden("The key is hidden until the quiz closes.")
+  }
+
+  stored = db.keys.get((quiz_id, question_id))
+    else fail calls.not_found("That question isn't in this quiz.")
+  stored.read(private_rows.read_as(quiz_id)) else panic("a key's owner is its quiz")
 }

@@ -39,6 +39,11 @@ fn set_up_users(name: Str) -> Customer {
   student = joined("pupil-{name}")
   school = School { class_id: teacher.send(Server.classes.start("{name}'s class")), teacher }
   _ = student.send(Server.classes.join(school.overview().code))
+  _ = school.draft(title: "{name}'s draft")
+  school.draft(title: "{name}'s open quiz").open()
+  finished = school.draft(title: "{name}'s closed quiz")
+  finished.open()
+  finished.close()
 
   signed_out = joined("old-{name}")
   expect signed_out.post("/_calls/sign_out", "").status() == 204

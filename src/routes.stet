@@ -4,9 +4,12 @@ import server/http
 import ./account
 import ./account_mail
 import ./classes
+import ./drafts
 import ./home
 import ./overview
 import ./people
+import ./quiz_view
+import ./quizzes
 import ./reset
 import ./state { database }
 
@@ -21,9 +24,12 @@ pub fn config() -> http.Config {
 pub fn add(edit router: backend.Router) {
   account.add_routes(edit router)
   classes.add_routes(edit router)
+  drafts.add_routes(edit router)
   home.add_routes(edit router)
   overview.add_routes(edit router)
   people.add_routes(edit router)
+  quiz_view.add_routes(edit router)
+  quizzes.add_routes(edit router)
   reset.add_routes(edit router)
   backend.add_sign_out(edit router, database)
   router.background(() => account_mail.send_codes(database))

@@ -24,3 +24,42 @@ pub fn own_enrollments(before: State, after: State, tx: Tx) -> Bool {
     if enrollment is none { is_teacher } else { student_id == tx.user_id and not is_teacher }
   })
 }
+
+pub fn own_quizzes(before: State, after: State, tx: Tx) -> Bool {
+  after.quizzes.all_changes(
+    before.quizzes,
+    (quiz_id, _, _) => is_own_quiz(before, after, tx, quiz_id),
+  )
+}
+
+pub fn own_keys(before: State, after: State, tx: Tx) -> Bool {
+  after.keys.all_changes(
+    before.keys,
+    ((quiz_id, _), _, _) => is_own_quiz(before, after, tx, quiz_id),
+  )
+}
+
+// A quiz that's being made or deleted is in only one of the two States.
+fn is_own_quiz(before: State, after: State, tx: Tx, quiz_id: Str) -> Bool {
+  match (before.quizzes.get(quiz_id)?.class_id, after.quizzes.get(quiz_id)?.class_id) {
+    (some(was), some(class_id)) => was == class_id and before.teacher_of(class_id) == tx.user_id
+    (some(class_id), none) | (none, some(class_id)) => before.teacher_of(class_id) == tx.user_id
+    (none, none) => false
+  }
+}
+
+pub fn stages_advance(before: State, after: State) -> Bool {
+  after.quizzes.all_changes(before.quizzes, (_, old_quiz, new_quiz) => {
+    match (old_quiz?.stage, new_quiz?.stage) {
+      (some(:closed), some(:draft | :open)) | (some(:open), some(:draft)) => false
+      else => true
+    }
+  })
+}
+
+pub fn terms_are_fixed(before: State, after: State) -> Bool {
+  after.quizzes.all_changes(before.quizzes, (_, old_quiz, new_quiz) => {
+    (some(was), some(quiz)) = (old_quiz, new_quiz) else return true
+    was.stage is :draft or (quiz.questions == was.questions and quiz.points == was.points)
+  })
+}

@@ -1,6 +1,9 @@
 // These tests break each rule on purpose. The mutations never do, so nothing else would notice if
 // one were weakened.
+import server/private_rows { Private }
 import server/saved_state
+import ../share/scoring
+import ./content { AnswerKey, Choice, Question, Quiz, Stage }
 import ./state { Classroom, Enrollment }
 
 // Tess teaches biology to Ann and Bo.
@@ -51,4 +54,51 @@ test "students join by themselves, and only their teacher removes them" {
   expect not is_allowed(school(), "tess", db => enroll(edit db, "tess"))
   expect is_allowed(school(), "tess", db => db.enrollments.remove(("bio", "ann")))
   expect not is_allowed(school(), each("bo", "tom"), db => db.enrollments.remove(("bio", "ann")))
+}
+
+fn quiz_at(stage: Stage) -> Quiz {
+  choices: List<Choice> = [Choice { id: 0, text: "Yes" }, Choice { id: 1, text: "No" }]
+  Quiz {
+    class_id: "bio",
+    title: "Cells",
+    points: scoring.usual_points,
+    questions: [Question { id: "q1", prompt: "Alive?", choices }],
+    stage,
+    since: Moment.epoch(),
+  }
+}
+
+fn put_key(edit db: State, right_choice: Int) {
+  db.keys.put(("cells", "q1"), Private("cells", AnswerKey { right_choice, explanation: "" }))
+}
+
+fn school_with_quiz(stage: Stage) -> State {
+  var db = school()
+  db.quizzes.insert("cells", quiz_at(stage))
+  put_key(edit db, 0)
+  db
+}
+
+test "only its teacher changes a quiz or a key" {
+  (before, user_id) = (school_with_quiz(:draft), each("tess", "tom", "ann", "admin"))
+  is_teacher = user_id == "tess"
+  expect is_allowed(before, user_id, db => db.quizzes.put("more", quiz_at(:draft))) == is_teacher
+  expect is_allowed(before, user_id, db => db.quizzes.put("cells", quiz_at(:open))) == is_teacher
+  expect is_allowed(before, user_id, db => db.quizzes.remove("cells")) == is_teacher
+  expect is_allowed(before, user_id, db => put_key(edit db, 1)) == is_teacher
+}
+
+test "a quiz never goes back a stage" (from: Stage, to: Stage) {
+  expect is_allowed(school_with_quiz(from), "tess", db => db.quizzes.put("cells", quiz_at(to)))
+    == (Int(from) <= Int(to))
+}
+
+test "questions and points are fixed once a quiz opens" (stage: Stage) {
+  var harsher = quiz_at(stage), reworded = quiz_at(stage)
+  harsher.points.certain.loss = 99
+  reworded.questions[0].choices[0].text = "Maybe"
+  for changed in [harsher, reworded] {
+    expect is_allowed(school_with_quiz(stage), "tess", db => db.quizzes.put("cells", changed))
+      == (stage is :draft)
+  }
 }

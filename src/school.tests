@@ -1,9 +1,15 @@
 // The people and the data that scenes begin with.
+import calls { Edit, ExportCall, Seen }
 import server/scenarios { TestClient }
+import ../share/scoring { Points, Stake }
 import ./account { joined }
 import ./classes
+import ./content { Choice }
+import ./drafts { Script, Wording }
 import ./overview { TeacherOverview }
 import ./people { invited }
+import ./quizzes
+import ./quiz_view
 
 pub data School { teacher: TestClient, class_id: Text }
 
@@ -28,3 +34,58 @@ pub fn School.enroll(self, name: Str) -> TestClient {
 pub fn School.id_of(self, name: Str) -> Text {
   @overview().students.first_where(it => it.name == name)?.id else panic("they've joined")
 }
+
+pub fn is_refused<T: Owned>(person: TestClient, call: ExportCall<T>, reason: Str) -> Bool {
+  person.send(call) fails e and e.message.contains(reason)
+}
+
+// ## Quizzes
+
+// Each choice's id is its letter. Ids then differ from positions, so mixing the two up shows.
+pub fn question(prompt: Str, choices: [Str], right: u8, explanation: Str = "") -> Wording {
+  Wording {
+    prompt,
+    choices: List.filled_by(choices.size, i => Choice { id: Int(u8('A')) + i, text: choices[i] }),
+    right_choice: Int(right),
+    explanation,
+  }
+}
+
+// All six numbers differ, so that using the wrong one shows.
+pub const uneven_points = Points {
+  guessing: Stake { gain: 2, loss: 1 },
+  fairly_sure: Stake { gain: 5, loss: 4 },
+  certain: Stake { gain: 7, loss: 12 },
+}
+
+pub data TestQuiz { teacher: TestClient, id: Text, question_ids: List<Text> = [] }
+
+pub fn School.empty_draft(self, title: Str = "Myths") -> TestQuiz {
+  TestQuiz { teacher: @teacher, id: @teacher.send(Server.quizzes.create(@class_id, title)) }
+}
+
+// This has `uneven_points`, and four questions whose keys are B, A, C and B.
+pub fn School.draft(self, title: Str = "Myths") -> TestQuiz {
+  var quiz = @empty_draft(title: title)
+  _ = @teacher.send(Server.drafts.set_points(quiz.id, Edit.of(scoring.usual_points, uneven_points)))
+  quiz.add(
+    question("Seasons?", ["Distance", "Tilt", "Clouds"], 'B', explanation: "The axis leans.")
+  )
+  quiz.add(question("Veins?", ["Red", "Blue"], 'A'))
+  quiz.add(question("Wood?", ["Soil", "Water", "Air"], 'C'))
+  quiz.add(question("Bats?", ["Blind", "Sighted"], 'B'))
+  quiz
+}
+
+pub fn TestQuiz.add(edit self, wording: Wording) {
+  @teacher.send(Server.drafts.add_question(@id, wording))
+  @question_ids = @script().questions.map(written => written.id)
+}
+
+pub fn TestQuiz.script(self) -> Script {
+  :script(script) = @teacher.send(Server.quiz_view.show(@id)) else panic("it's a draft")
+  script
+}
+
+pub fn TestQuiz.open(self) { @teacher.send(Server.quizzes.open(Seen.of(@script()))) }
+pub fn TestQuiz.close(self) { @teacher.send(Server.quizzes.close(@id)) }

@@ -1,7 +1,9 @@
 // What the server saves, and the rules that every change to it has to follow.
 import server/members
+import server/private_rows { Private }
 import server/saved_state
 import server/store
+import ./content { AnswerKey, Quiz, Stage }
 import ./roles { Role }
 import ./rules
 
@@ -31,6 +33,12 @@ pub EnrollmentIndexes is store.Indexes<(Text, Text), Enrollment> {
   fn add_keys(edit self, ids: (Text, Text), _enrollment: Enrollment) { @student.add(ids.1) }
 }
 
+pub data QuizIndexes { classroom: store.Index<Text> }
+
+pub QuizIndexes is store.Indexes<Text, Quiz> {
+  fn add_keys(edit self, _id: Text, quiz: Quiz) { @classroom.add(quiz.class_id) }
+}
+
 pub type State {
   // By user id. Others are shown these, and not email addresses.
   pub names: store.Table<Text, UserName> = store.Table(),
@@ -39,6 +47,10 @@ pub type State {
   // By class and student.
   pub enrollments: store.Table<(Text, Text), Enrollment, store.InMemory, EnrollmentIndexes> =
     store.Table(),
+  pub quizzes: store.Table<Text, Quiz, store.InMemory, QuizIndexes> = store.Table(),
+
+  // By quiz and question. Each row's owner is its quiz.
+  pub keys: store.Table<(Text, Text), Private<AnswerKey>> = store.Table(),
 }
 
 pub State is store.Tables
@@ -48,6 +60,8 @@ pub fn State.teacher_of(self, class_id: Str) -> Text? { @classes.get(class_id)?.
 pub fn State.attends(self, user_id: Str, class_id: Str) -> Bool {
   @enrollments.has((class_id, user_id))
 }
+
+pub fn State.stage_of(self, quiz_id: Str) -> Stage? { @quizzes.get(quiz_id)?.stage }
 
 pub const database = saved_state.Database<State>.new()
 
@@ -69,7 +83,7 @@ pub State is saved_state.Stored {
   // has the prover show that no mutation can break that rule.
   fn rules(before: State, after: State, edit tx: saved_state.Tx) {
     // A new table won't compile until it's listed here, as a reminder to give it rules.
-    State { names: _, classes: _, enrollments: _ } = after
+    State { names: _, classes: _, enrollments: _, quizzes: _, keys: _ } = after
 
     tx.guard_rule("only an admin can set someone else's name", rules.own_names(before, after, tx))
 
@@ -84,5 +98,22 @@ pub State is saved_state.Stored {
       rules.own_enrollments(before, after, tx),
     )
     proved require kept_roster
+
+    kept_quizzes =
+      tx.keeps_rule("only its teacher changes a quiz", rules.own_quizzes(before, after, tx))
+    proved require kept_quizzes
+
+    kept_keys = tx.keeps_rule("only its teacher changes a key", rules.own_keys(before, after, tx))
+    proved require kept_keys
+
+    kept_stages =
+      tx.keeps_rule("a quiz never goes back a stage", rules.stages_advance(before, after))
+    proved require kept_stages
+
+    kept_terms = tx.keeps_rule(
+      "questions and points are fixed once a quiz opens",
+      rules.terms_are_fixed(before, after),
+    )
+    proved require kept_terms
   }
 }

@@ -1,0 +1,34 @@
+// What a quiz is made of. A form shows the message that follows each `where`.
+import ../share/scoring { Points }
+
+pub type Title = Text
+  where not it.is_blank() and it.char_count() <= 120, "Enter a title of up to 120 characters."
+
+pub type Prompt = Text
+  where not it.is_blank() and it.char_count() <= 2_000, "Ask a question in up to 2,000 characters."
+
+pub type ChoiceText = Text where it.char_count() <= 300, "Keep a choice to 300 characters."
+pub type Explanation = Text where it.char_count() <= 2_000, "Keep it to 2,000 characters."
+
+pub data Choice { key id: Int, text: ChoiceText }
+
+// Students see all of this, so nothing in it says which choice is right.
+pub data Question { key id: Text, prompt: Prompt, choices: List<Choice> }
+
+pub fn Question.offers(self, choice_id: Int) -> Bool {
+  @choices.any(choice => choice.id == choice_id)
+}
+
+// What's hidden about a question until its quiz closes.
+pub data AnswerKey { right_choice: Int, explanation: Explanation }
+
+pub type Stage = draft | open | closed
+
+pub data Quiz {
+  class_id: Text,
+  title: Title,
+  points: Points,
+  questions: List<Question>,
+  stage: Stage,
+  since: Moment,  // when it reached that stage
+}

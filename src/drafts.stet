@@ -1,0 +1,146 @@
+// Writing a quiz's questions and setting its points, before it opens.
+import calls { Edit, Seen }
+import unicode
+import server/backend { Tx, User }
+import server/private_rows { Private }
+import ../share/limits { max_choices, max_questions }
+import ../share/scoring { Points }
+import ./access
+import ./content { AnswerKey, Choice, Explanation, Prompt, Question }
+import ./quizzes { Heading }
+import ./state { State }
+
+// A question with its key, as its teacher writes it. The two are saved apart.
+pub data Wording {
+  prompt: Prompt,
+  choices: List<Choice>,
+  right_choice: Int?,
+  explanation: Explanation = "",
+}
+
+pub data WrittenQuestion { key id: Text, wording: Wording }
+
+// A whole quiz with its keys, for its teacher.
+pub data Script { heading: Heading, questions: List<WrittenQuestion> }
+
+pub fn script(db: State, user: User, quiz_id: Str) -> Script {
+  quiz = access.taught_quiz(db, user, quiz_id)
+  Script {
+    heading: quizzes.heading(db, user, quiz_id),
+    questions: quiz.questions.map(question => with_key(db, user, quiz_id, question)),
+  }
+}
+
+fn with_key(db: State, user: User, quiz_id: Str, question: Question) -> WrittenQuestion {
+  Question { id, prompt, choices } = question
+  AnswerKey { right_choice, explanation, .. } = access.answer_key(db, user, quiz_id, id)
+  WrittenQuestion { id, wording: Wording { prompt, choices, right_choice, explanation } }
+}
+
+// Checks what a teacher has written, and takes it apart. Blank choices are dropped.
+fn split(id: Str, wording: Wording) -> (Question, AnswerKey) {
+  choices = wording.choices
+    .map(choice => Choice { id: choice.id, text: unicode.trim(choice.text) })
+    .filter(choice => not choice.text.is_empty())
+  check_choices(choices)
+
+  question = Question { id, prompt: wording.prompt, choices }
+  if wording.right_choice is some(right_choice) and question.offers(right_choice) {
+    return (question, AnswerKey { right_choice, explanation: wording.explanation })
+  }
+
+  fail calls.invalid("Mark which choice is right.")
+}
+
+fn check_choices(choices: [Choice]) {
+  if not (2 <= choices.size <= max_choices) {
+    fail calls.invalid("Write from 2 to {max_choices} choices.")
+  }
+
+  // Case counts, since "CO" and "Co" are different answers.
+  for i, choice in choices {
+    if choices[..i].any(earlier => earlier.text == choice.text or earlier.id == choice.id) {
+      fail calls.invalid("Two of the choices are the same.")
+    }
+  }
+}
+
+export mutation set_points(
+  user: User,
+  edit db: State,
+  quiz_id: Text,
+  points: Edit<Points>,
+) -> Points {
+  var quiz = access.draft_quiz(db, user, quiz_id)
+  quiz.points = points.over(quiz.points)
+  db.quizzes.put(quiz_id, quiz)
+  quiz.points
+}
+
+export mutation add_question(
+  user: User,
+  edit db: State,
+  edit tx: Tx,
+  quiz_id: Text,
+  wording: Wording,
+) {
+  var quiz = access.draft_quiz(db, user, quiz_id)
+  if quiz.questions.size >= max_questions {
+    fail calls.invalid("A quiz can have up to {max_questions} questions.")
+  }
+
+  (question, answer_key) = split(tx.new_id(), wording)
+  db.keys.insert((quiz_id, question.id), Private(quiz_id, answer_key))
+  quiz.questions.push(question)
+  db.quizzes.put(quiz_id, quiz)
+}
+
+export mutation edit_question(
+  user: User,
+  edit db: State,
+  quiz_id: Text,
+  question_id: Text,
+  wording: Edit<Wording>,
+) -> Wording {
+  var quiz = access.draft_quiz(db, user, quiz_id)
+  at = position(quiz.questions, question_id)
+  saved = with_key(db, user, quiz_id, quiz.questions[at])
+  (question, answer_key) = split(question_id, wording.over(saved.wording))
+  quiz.questions[at] = question
+  db.quizzes.put(quiz_id, quiz)
+  db.keys.put((quiz_id, question_id), Private(quiz_id, answer_key))
+  with_key(db, user, quiz_id, question).wording
+}
+
+export mutation remove_question(
+  user: User,
+  edit db: State,
+  quiz_id: Text,
+  seen: Seen<WrittenQuestion>,
+) {
+  var quiz = access.draft_quiz(db, user, quiz_id)
+  question = quiz.questions.remove(position(quiz.questions, seen.value.id))
+  seen.check_unchanged(with_key(db, user, quiz_id, question))
+  db.quizzes.put(quiz_id, quiz)
+  db.keys.remove((quiz_id, question.id))
+}
+
+// Puts a question ahead of another, or last if `before_id` is none.
+export mutation move_question(
+  user: User,
+  edit db: State,
+  quiz_id: Text,
+  question_id: Text,
+  before_id: Text?,
+) {
+  var quiz = access.draft_quiz(db, user, quiz_id)
+  question = quiz.questions.remove(position(quiz.questions, question_id))
+  to = if before_id is some(id) { position(quiz.questions, id) } else { quiz.questions.size }
+  quiz.questions.insert(to, question)
+  db.quizzes.put(quiz_id, quiz)
+}
+
+fn position(questions: [Question], id: Str) -> Int {
+  questions.find_where(question => question.id == id)
+    else fail calls.not_found("That question has been removed.")
+}

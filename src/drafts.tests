@@ -1,0 +1,92 @@
+import server/scenarios
+import ./account { signed_in }
+import ./main { play }
+import ./people { invited }
+import ./school { School, is_refused, question, uneven_points }
+import ./quiz_view
+
+with scenarios
+
+test "a question needs two to six different choices, and one that's right" {
+  play(() => {
+    quiz = School().draft()
+    mistakes: List<(Wording, Text)> = [
+      (question("Why?", ["Yes", " "], 'A'), "Write from 2 to 6 choices."),
+      (question("Why?", ["1", "2", "3", "4", "5", "6", "7"], 'A'), "Write from 2 to 6 choices."),
+      (question("Why?", ["Yes", "Yes "], 'A'), "Two of the choices are the same."),
+      (question("Why?", ["Yes", "No", ""], 'C'), "Mark which choice is right."),
+      (question("Why?", ["Yes", "No"], 'Z'), "Mark which choice is right."),
+    ]
+
+    for (wording, reason) in mistakes {
+      expect is_refused(quiz.teacher, Server.drafts.add_question(quiz.id, wording), reason)
+    }
+  })
+}
+
+test "a quiz opens with no fewer than one question, and takes no more than a hundred" {
+  play(() => {
+    quiz = School().empty_draft()
+    expect is_refused(quiz.teacher, Server.quizzes.open(Seen.of(quiz.script())), "Add a question")
+    expect is_refused(quiz.teacher, Server.quizzes.close(quiz.id), "hasn't been opened")
+    adding = Server.drafts.add_question(quiz.id, question("Why?", ["Yes", "No"], 'A'))
+    for _ in 0..100 { quiz.teacher.send(adding) }
+    expect is_refused(quiz.teacher, adding, "up to 100 questions")
+  })
+}
+
+test "a quiz isn't opened from a screen that hasn't shown its latest change" {
+  play(() => {
+    quiz = School().draft()
+    seen = quiz.script()
+    quiz.teacher.send(Server.drafts.remove_question(quiz.id, Seen.of(seen.questions[0])))
+    expect is_refused(quiz.teacher, Server.quizzes.open(Seen.of(seen)), "changed since you saw it")
+  })
+}
+
+fn expect_no_edits(person: scenarios.TestClient, seen: Script, reason: Str) {
+  (id, first) = (seen.heading.id, seen.questions[0])
+  other = question("Why?", ["Yes", "No"], 'A')
+  expect is_refused(person, Server.drafts.add_question(id, other), reason)
+  expect is_refused(
+    person,
+    Server.drafts.edit_question(id, first.id, Edit.of(first.wording, other)),
+    reason,
+  )
+  expect is_refused(person, Server.drafts.remove_question(id, Seen.of(first)), reason)
+  expect is_refused(person, Server.drafts.move_question(id, first.id, none), reason)
+  expect is_refused(
+    person,
+    Server.drafts.set_points(id, Edit.of(uneven_points, scoring.usual_points)),
+    reason,
+  )
+  expect is_refused(person, Server.quizzes.open(Seen.of(seen)), reason)
+}
+
+test "once a quiz has opened, it can't be edited or opened again" {
+  play(() => {
+    quiz = School().draft()
+    seen = quiz.script()
+    quiz.open()
+    expect_no_edits(quiz.teacher, seen, "already been opened")
+    quiz.close()
+    expect_no_edits(quiz.teacher, seen, "already been opened")
+  })
+}
+
+test "nobody but its teacher sees or edits a draft" {
+  play(() => {
+    school = School()
+    quiz = school.draft()
+    for other in [school.enroll("ann"), invited("tom", :teacher).0, signed_in("admin")] {
+      expect other.send(Server.quiz_view.show(quiz.id)) fails e and e.kind is :not_found
+      expect is_refused(other, Server.quizzes.create(school.class_id, "Mine"), "don't teach")
+      expect is_refused(
+        other,
+        Server.quizzes.rename(quiz.id, Edit.of("Myths", "Mine")),
+        "isn't one of yours",
+      )
+      expect_no_edits(other, quiz.script(), "isn't one of yours")
+    }
+  })
+}

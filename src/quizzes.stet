@@ -1,0 +1,75 @@
+// A quiz's life: it's made as a draft, opened, and closed for good.
+import calls { Edit, Seen }
+import server/backend { Tx, User }
+import ../share/scoring { Points }
+import ./access
+import ./content { Quiz, Stage, Title }
+import ./drafts { Script }
+import ./state { State }
+
+// What anyone who can see a quiz may know about it.
+pub data Heading {
+  key id: Text,
+  class_id: Text,
+  class_name: Text,
+  title: Title,
+  points: Points,
+  question_count: Size,
+  stage: Stage,
+  since: Moment,
+}
+
+pub fn heading(db: State, user: User, id: Str) -> Heading {
+  Quiz { class_id, title, points, questions, stage, since } = access.visible_quiz(db, user, id)
+  class_name = access.visible_class(db, user, class_id).name
+  Heading { id, class_id, class_name, title, points, question_count: questions.size, stage, since }
+}
+
+export mutation create(
+  user: User,
+  edit db: State,
+  edit tx: Tx,
+  class_id: Text,
+  title: Title,
+) -> Text {
+  _ = access.taught_class(db, user, class_id)
+  id = tx.new_id()
+  db.quizzes.insert(id, Quiz {
+    class_id,
+    title,
+    points: scoring.usual_points,
+    questions: [],
+    stage: :draft,
+    since: tx.now,
+  })
+
+  id
+}
+
+export mutation rename(user: User, edit db: State, quiz_id: Text, title: Edit<Title>) -> Title {
+  var quiz = access.taught_quiz(db, user, quiz_id)
+  quiz.title = title.over(quiz.title)
+  db.quizzes.put(quiz_id, quiz)
+  quiz.title
+}
+
+// Opening fixes the questions and the points, so they have to be the ones that the teacher saw.
+export mutation open(user: User, edit db: State, edit tx: Tx, seen: Seen<Script>) {
+  id = seen.value.heading.id
+  quiz = access.draft_quiz(db, user, id)
+  seen.check_unchanged(drafts.script(db, user, id))
+  if quiz.questions.is_empty() {
+    fail calls.invalid("Add a question before you open the quiz.")
+  }
+
+  db.quizzes.put(id, Quiz { ..quiz, stage: :open, since: tx.now })
+}
+
+export mutation close(user: User, edit db: State, edit tx: Tx, quiz_id: Text) {
+  quiz = access.taught_quiz(db, user, quiz_id)
+  match quiz.stage {
+    :draft => fail calls.invalid("This quiz hasn't been opened yet.")
+    :open => db.quizzes.put(quiz_id, Quiz { ..quiz, stage: :closed, since: tx.now })
+    :closed => {}
+  }
+}
