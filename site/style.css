@@ -5,6 +5,8 @@
 :root {
   --radius: 10px;
   --font-size: 16px;
+  --right: light-dark(#0b7a66, #4cc9ae);
+  --wrong: light-dark(#c8391c, #ff8a6b);
   --font-heading: "Iowan Old Style", Charter, "Bitstream Charter", Georgia, serif;
 }
 
@@ -25,6 +27,7 @@ h1, h2, h3 { overflow-wrap: anywhere }
 }
 
 .form-dialog { width: 30rem }
+.form-dialog.roomy { width: 42rem; max-width: calc(100vw - 2rem) }
 .form-dialog > h2 { margin-bottom: 1rem }
 
 /* Classes */
@@ -34,6 +37,50 @@ h1, h2, h3 { overflow-wrap: anywhere }
 .join-class { border-style: dashed; background: none; box-shadow: none }
 .class-code { font: 700 2rem/1 ui-monospace, monospace; letter-spacing: .08em; color: var(--primary-text) }
 .roster b { font-weight: 500 }
+
+/* Quizzes */
+.back { display: inline-flex; align-items: center; gap: .35rem; margin-bottom: .35rem; text-decoration: none }
+.quiz-header { align-items: end }
+.quiz-row { display: flex; flex-wrap: wrap; align-items: center; gap: .5rem 1rem; color: inherit; text-decoration: none }
+.quiz-row:hover { border-color: var(--primary) }
+.quiz-row > div { flex: 1 1 15rem; display: grid; gap: .4rem }
+.quiz-row h3 { font-size: 1.2rem }
+
+/* Questions */
+.question-top { display: flex; align-items: start; gap: .25rem }
+.prompt { flex: 1; font: 600 1.2rem/1.35 var(--font-heading); white-space: pre-line; overflow-wrap: anywhere }
+.choice { display: flex; align-items: center; gap: .7rem; padding: .45rem .6rem; border-radius: var(--radius) }
+.choice-text { flex: 1; min-width: 0; overflow-wrap: anywhere }
+.letter {
+  display: grid;
+  flex: none;
+  place-items: center;
+  width: 1.7rem;
+  height: 1.7rem;
+  border-radius: 50%;
+  background: var(--muted);
+  font-size: .8rem;
+  font-weight: 600;
+}
+.choice.right { background: color-mix(in srgb, var(--right) 11%, transparent) }
+.choice.right .letter { background: var(--right); color: var(--card) }
+.explanation {
+  margin-top: .4rem;
+  padding-inline-start: .8rem;
+  border-inline-start: 3px solid var(--border);
+  color: var(--muted-foreground);
+  white-space: pre-line;
+  overflow-wrap: anywhere;
+}
+
+/* Writing questions */
+.script { display: grid; gap: 1rem; counter-reset: question }
+.script > li { align-items: start; padding: 1rem }
+.written { flex: 1; display: grid; gap: .2rem; min-width: 0 }
+.written .prompt::before { counter-increment: question; content: counter(question) ". " }
+.choice-fields { display: grid; gap: .5rem }
+.choice-fields > div { display: grid; grid-template-columns: auto 1fr auto; align-items: center; gap: .6rem }
+.choice-fields > .link { justify-self: start }
 
 /* Signing in */
 .sign-in { width: 100%; max-width: 24rem; margin-inline: auto }

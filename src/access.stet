@@ -69,6 +69,11 @@ fn may_see(db: State, user: User, quiz: Quiz) -> Bool {
     or (quiz.stage is not :draft and db.attends(user.id, quiz.class_id))
 }
 
+pub fn visible_quiz_ids(db: State, user: User, class_id: Str) -> List<Text> {
+  rows = db.quizzes.all_with_key(it => it.classroom, class_id).to_list()
+  rows.filter(((_, quiz)) => may_see(db, user, quiz)).map(((id, _)) => id)
+}
+
 pub fn visible_quiz(db: State, user: User, id: Str) -> Quiz {
   if db.quizzes.get(id) is some(quiz) and may_see(db, user, quiz) { return quiz }
   fail calls.not_found(no_such_quiz)

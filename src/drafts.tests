@@ -1,4 +1,5 @@
-import server/scenarios
+import test_tabs { css }
+import server/scenarios { TestClient, wait }
 import ./account { signed_in }
 import ./main { play }
 import ./people { invited }
@@ -44,7 +45,7 @@ test "a quiz isn't opened from a screen that hasn't shown its latest change" {
   })
 }
 
-fn expect_no_edits(person: scenarios.TestClient, seen: Script, reason: Str) {
+fn expect_no_edits(person: TestClient, seen: Script, reason: Str) {
   (id, first) = (seen.heading.id, seen.questions[0])
   other = question("Why?", ["Yes", "No"], 'A')
   expect is_refused(person, Server.drafts.add_question(id, other), reason)
@@ -88,5 +89,83 @@ test "nobody but its teacher sees or edits a draft" {
       )
       expect_no_edits(other, quiz.script(), "isn't one of yours")
     }
+  })
+}
+
+// ## Through the page
+
+test "a teacher writes a question, and is told what it lacks" with test_tabs {
+  play(() => {
+    school = School()
+    tab = school.teacher.open_tab("/classes/{school.class_id}")
+    tab.click("New quiz")
+    tab.type("Title", "Planets")
+    tab.click("Start writing")
+    expect tab.is_disabled("Open quiz")
+
+    tab.click("Add a question")
+    tab.type("Question", "Hottest?")
+    tab.type("Choice A", "Mercury")
+    tab.click("Add a choice")
+    tab.type("Choice E", "Venus")
+    tab.type("Explanation", "Its air traps heat.")
+    tab.click("Save question")
+    expect tab.is_visible("Mark which choice is right.")
+    tab.click("E is right")
+    tab.click("Remove choice B")
+    tab.click("Save question")
+    expect tab.texts(css(".choice-text")) == ["Mercury", "Venus"]
+    expect tab.texts(css(".right .choice-text, .explanation")) == ["Venus", "Its air traps heat."]
+
+    tab.click("Add a question")
+    expect tab.value("Question") == "" and tab.value("Choice A") == ""
+  })
+}
+
+test "a teacher edits, moves and removes questions, and each keeps its key" with test_tabs {
+  play(() => {
+    quiz = School().draft()
+    tab = quiz.teacher.open_tab("/quizzes/{quiz.id}")
+    tab.click("Edit Wood?")
+    tab.type("Question", "Sap?")
+    tab.click("B is right")
+    tab.click("Save question")
+    tab.click("Remove Veins?")
+    tab.click("Remove")
+
+    tab.focus("Move Seasons?")
+    for key in ["space", "down", "space"] { tab.press(key) }
+    tab.reload()
+    expect tab.texts(css(".prompt")) == ["Sap?", "Seasons?", "Bats?"]
+    expect tab.texts(css(".right .choice-text")) == ["Water", "Tilt", "Sighted"]
+  })
+}
+
+test "a question is added once, whatever the network does" with test_tabs {
+  play(() => {
+    quiz = School().empty_draft()
+    tab = quiz.teacher.open_tab("/quizzes/{quiz.id}")
+    tab.click("Add a question")
+    for field in ["Question", "Choice A", "Choice B"] { tab.type(field, field) }
+    tab.click("A is right")
+    tab.set_network(each(:lost_request(1), :lost_reply(1), :repeat(5s)))
+    tab.click("Save question")
+    wait(45s)
+    expect quiz.script().questions.size == 1
+  })
+}
+
+test "an edit doesn't overwrite one from another device" with test_tabs {
+  play(() => {
+    quiz = School().draft()
+    address = "/quizzes/{quiz.id}"
+    (laptop, phone) =
+      (quiz.teacher.open_tab(address), quiz.teacher.open_tab(address, browser: "phone"))
+    for tab in [laptop, phone] { tab.click("Edit Seasons?") }
+    laptop.type("Question", "Summer?")
+    phone.type("Question", "Winter?")
+    for tab in [laptop, phone] { tab.click("Save question") }
+    expect phone.has_text(css("body"), "This changed to “Summer?” while you were editing")
+    expect quiz.script().questions[0].wording.prompt == "Summer?"
   })
 }

@@ -2,12 +2,21 @@
 import server/backend { User }
 import ./access
 import ./account
+import ./quizzes { Heading }
 import ./state { ClassName, Classroom, State }
 import ./class_codes
 
 pub data Student { key id: Text, name: Text, joined_at: Moment }
 
-pub data TeacherOverview { name: ClassName, code: Text, students: List<Student> }
+pub data TaughtQuiz { heading: Heading }
+
+pub data TeacherOverview {
+  name: ClassName,
+  code: Text,
+  students: List<Student>,
+  quizzes: List<TaughtQuiz>,
+}
+
 pub data StudentOverview { name: Text, teacher: Text }
 
 pub type Overview = teaching(TeacherOverview) | attending(StudentOverview)
@@ -30,6 +39,7 @@ fn for_teacher(db: State, user: User, class_id: Str, classroom: Classroom) -> Te
       name: account.name_of(db, id),
       joined_at: enrollment.joined_at,
     }),
+    quizzes: quizzes.in_class(db, user, class_id).map(heading => TaughtQuiz { heading }),
   }
 }
 

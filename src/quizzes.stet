@@ -25,6 +25,15 @@ pub fn heading(db: State, user: User, id: Str) -> Heading {
   Heading { id, class_id, class_name, title, points, question_count: questions.size, stage, since }
 }
 
+// The quizzes in a class that the user may see. Open ones come first, then drafts, and the latest
+// of each is at the top.
+pub fn in_class(db: State, user: User, class_id: Str) -> List<Heading> {
+  access.visible_quiz_ids(db, user, class_id)
+    .map(id => heading(db, user, id))
+    .sorted_by(it => (it.stage is :open, it.stage is :draft, it.since))
+    .reversed()
+}
+
 export mutation create(
   user: User,
   edit db: State,

@@ -1,5 +1,5 @@
 // A user's own account.
-import ../../src/account
+import /src/account
 import ./forms { Field }
 import ./layout { Shell }
 

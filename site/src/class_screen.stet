@@ -1,5 +1,5 @@
 // A class has one address, and the server says whether to show its teacher's side or a student's.
-import ../../src/overview
+import /src/overview
 import ./layout { Shell }
 import ./student/student_class { StudentClass }
 import ./teacher/teacher_class { TeacherClass }

@@ -11,3 +11,10 @@ pub view FormDialog(title: Str, on.close, children: view()) {
     children()
   </dialog.Dialog>
 }
+
+pub view FormButtons(action: Str, on.cancel) {
+  <footer>
+    <button class="primary">{action}</button>
+    <button type="button" on.click={on.cancel()}>"Cancel"</button>
+  </footer>
+}

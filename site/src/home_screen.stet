@@ -1,9 +1,9 @@
 // The first screen, which has the classes that someone teaches or is in, and the way to join one.
 import icons { Icon }
 import router
-import ../../src/classes
-import ../../src/home
-import ./forms { Field, FormDialog }
+import /src/classes
+import /src/home
+import ./forms { Field, FormButtons, FormDialog }
 import ./layout { Shell }
 
 view HomeScreen() at "/" in Shell {
@@ -59,10 +59,7 @@ view NewClassDialog(on.close) {
       }
     >
       <Field label="Class name" name="name" placeholder="Year 10 Biology" required autofocus/>
-      <footer>
-        <button class="primary">"Start class"</button>
-        <button type="button" on.click={on.close()}>"Cancel"</button>
-      </footer>
+      <FormButtons action="Start class" on.cancel={on.close()}/>
     </form>
   </FormDialog>
 }

@@ -5,7 +5,7 @@ import router
 import widgets/dialog
 import widgets/toasts
 import ./sign_in { SignInAgain }
-import ../../src/account
+import /src/account
 
 // Goes around every screen, including those that a visitor sees.
 pub view Layout(children: view()) {

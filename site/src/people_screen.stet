@@ -2,9 +2,9 @@
 import icons { Icon }
 import extra/data_table { DataTable }
 import widgets/menus
-import ../../src/people { Person }
-import ../../src/roles { Role }
-import ./forms { Field, FormDialog }
+import /src/people { Person }
+import /src/roles { Role }
+import ./forms { Field, FormButtons, FormDialog }
 import ./layout { Shell }
 
 view PeopleScreen() at "/people" in Shell {
@@ -80,10 +80,7 @@ view InviteDialog(on.close) {
         </select>
       </label>
       <p class="muted">"An admin can demote or disable any other admin, including you."</p>
-      <footer>
-        <button class="primary">"Invite"</button>
-        <button type="button" on.click={on.close()}>"Cancel"</button>
-      </footer>
+      <FormButtons action="Invite" on.cancel={on.close()}/>
     </form>
   </FormDialog>
 }

@@ -1,27 +1,62 @@
 // A class, as its teacher sees it.
 import editing { Draft }
+import icons { Icon }
+import router
 import /src/classes { ClassName }
 import /src/overview { TeacherOverview }
-import ../forms { Field, FormDialog }
+import /src/quizzes
+import ../forms { Field, FormButtons, FormDialog }
+import ../quiz_parts { QuizRow }
 import ./roster { ClassCode, Roster }
 
 pub view TeacherClass(id: Text, overview: TeacherOverview) {
   var is_renaming = false
+  var is_creating = false
 
   <title>{overview.name}</title>
   <header>
     <h1>{overview.name}</h1>
-    <button class="ghost" on.click={@is_renaming = true}>"Rename"</button>
+    <div class="row">
+      <button class="ghost" on.click={@is_renaming = true}>"Rename"</button>
+      <button class="primary" on.click={@is_creating = true}>
+        <Icon name={icons.plus}/>"New quiz"
+      </button>
+    </div>
   </header>
   <div class="with-aside">
+    <div class="stack">
+      if overview.quizzes.is_empty() {
+        <p class="empty">
+          "There are no quizzes yet. Students won't see a new one until you open it."
+        </p>
+      }
+      for quiz in overview.quizzes key quiz.heading.id { <QuizRow heading={quiz.heading}/> }
+    </div>
     <aside class="stack">
       <ClassCode class_id={id} code={overview.code}/>
       <Roster class_id={id} students={overview.students}/>
     </aside>
   </div>
+  if @is_creating {
+    <NewQuizDialog class_id={id} on.close={@is_creating = false}/>
+  }
   if @is_renaming {
     <RenameDialog id={id} name={overview.name} on.close={@is_renaming = false}/>
   }
+}
+
+view NewQuizDialog(class_id: Text, on.close) {
+  <FormDialog title="Write a quiz" on.close={on.close()}>
+    <form
+      on.submit={
+        id = await Server.quizzes.create(class_id, form)
+        router.push("/quizzes/{id}")
+      }
+    >
+      <Field label="Title" name="title" placeholder="Forces and motion" required autofocus/>
+      <FormButtons action="Start writing" on.cancel={on.close()}/>
+    </form>
+  </FormDialog>
 }
 
 view RenameDialog(id: Text, name: ClassName, on.close) {
@@ -37,10 +72,7 @@ view RenameDialog(id: Text, name: ClassName, on.close) {
       }
     >
       <Field label="Class name" value={edit @draft} required autofocus/>
-      <footer>
-        <button class="primary">"Save"</button>
-        <button type="button" on.click={on.close()}>"Cancel"</button>
-      </footer>
+      <FormButtons action="Save" on.cancel={on.close()}/>
     </form>
   </FormDialog>
 }

@@ -1,0 +1,50 @@
+// How a quiz is introduced, in a list and at the top of its screen.
+import icons { Icon }
+import locale
+import /src/content { Stage }
+import /src/quizzes { Heading }
+
+// `children` are the screen's buttons.
+pub view QuizHeader(heading: Heading, children: view()) {
+  <title>{heading.title}</title>
+  <header class="quiz-header">
+    <hgroup>
+      <a class="back" href="/classes/{heading.class_id}">
+        <Icon name={icons.arrow_left}/>{heading.class_name}
+      </a>
+      <h1>{heading.title}</h1>
+      <p><StageBadge stage={heading.stage}/>" {summary(heading)}"</p>
+    </hgroup>
+    <div class="row">children()</div>
+  </header>
+}
+
+// `children` say how the quiz is going.
+pub view QuizRow(heading: Heading, children: view()) {
+  <a class="card quiz-row" href="/quizzes/{heading.id}">
+    <div>
+      <h3>{heading.title}</h3>
+      <p class="muted"><StageBadge stage={heading.stage}/>" {summary(heading)}"</p>
+    </div>
+    <p class="standing">children()</p>
+  </a>
+}
+
+view StageBadge(stage: Stage) {
+  match stage {
+    :draft => <span class="badge warning">"Draft"</span>
+    :open => <span class="badge success">"Open"</span>
+    :closed => <span class="badge">"Closed"</span>
+  }
+}
+
+fn summary(heading: Heading) -> Text {
+  "{heading.question_count.with_noun("question", "questions")} · {locale.moment_date(heading.since)}"
+}
+
+// The letter by which a class would talk about the choice at this position.
+pub view Letter(position: Int) {
+  <span class="letter" aria-hidden="true">{letter(position)}</span>
+}
+
+pub fn letter(position: Int) -> Text { "{Char(u8('A') + u8(position))}" }

@@ -1,0 +1,12 @@
+// A quiz's screen, which follows the quiz from one stage to the next.
+import /src/quiz_view
+import ./layout { Shell }
+import ./teacher/editor { Editor }
+
+view QuizScreen(id: Text) at "/quizzes/{id}" in Shell {
+  live shown = await Server.quiz_view.show(id)
+
+  match @shown {
+    :script(script) => <Editor script={script}/>
+  }
+}

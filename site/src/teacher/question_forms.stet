@@ -1,0 +1,97 @@
+// The forms that add a question and edit one. A stray click outside doesn't close their dialogs.
+import editing { Draft }
+import icons { Icon }
+import widgets/dialog
+import /share/limits { max_choices }
+import /src/content { Choice }
+import /src/drafts { Wording, WrittenQuestion }
+import ../forms { FormButtons }
+import ../quiz_parts { letter }
+
+pub view NewQuestionDialog(quiz_id: Text, on.close) {
+  var draft = Draft<Wording>.blank()
+    .preset((edit new) => new.choices.set(List.filled_by(4, id => Choice { id, text: "" })))
+
+  <dialog.AlertDialog aria-label="New question" class="form-dialog roomy" on.close={on.close()}>
+    <h2>"New question"</h2>
+    <form
+      edits={edit @draft}
+      key={quiz_id}
+      on.submit={
+        await Server.drafts.add_question(quiz_id, form)
+        on.close()
+      }
+    >
+      <QuestionFields wording={edit @draft}/>
+      <FormButtons action="Save question" on.cancel={on.close()}/>
+    </form>
+  </dialog.AlertDialog>
+}
+
+pub view EditQuestionDialog(quiz_id: Text, question: WrittenQuestion, on.close) {
+  var draft = Draft.of(question.wording)
+
+  <dialog.AlertDialog aria-label="Edit question" class="form-dialog roomy" on.close={on.close()}>
+    <h2>"Edit question"</h2>
+    <form
+      edits={edit @draft}
+      key={question.id}
+      on.submit={
+        await Server.drafts.edit_question(quiz_id, question.id, form)
+        on.close()
+      }
+    >
+      <QuestionFields wording={edit @draft}/>
+      <FormButtons action="Save question" on.cancel={on.close()}/>
+    </form>
+  </dialog.AlertDialog>
+}
+
+view QuestionFields(edit wording: Draft<Wording>) {
+  <div><label>"Question" <textarea value={edit @wording.prompt} required autofocus/></label></div>
+  <fieldset class="choice-fields">
+    <legend>"Choices " <span class="muted">"(mark the right one)"</span></legend>
+    for i, choice in @wording.choices {
+      <div>
+        <input
+          type="radio"
+          aria-label="{letter(i)} is right"
+          value={choice.id.value() else 0}
+          checked={edit @wording.right_choice}
+        />
+        <input
+          aria-label="Choice {letter(i)}"
+          placeholder="Choice {letter(i)}"
+          value={edit @wording.choices[i].text}
+        />
+        <button
+          type="button"
+          class="ghost icon"
+          aria-label="Remove choice {letter(i)}"
+          disabled={@wording.choices.size <= 2}
+          on.click={_ = @wording.choices.remove(i)}
+        >
+          <Icon name={icons.x}/>
+        </button>
+      </div>
+    }
+    if @wording.choices.size < max_choices {
+      <button
+        type="button"
+        class="link"
+        on.click={@wording.choices.add().id.set(Random.below(1 << 50))}
+      >
+        "Add a choice"
+      </button>
+    }
+  </fieldset>
+  <div>
+    <label>
+      "Explanation"
+      <textarea
+        value={edit @wording.explanation}
+        placeholder="Optional. Students read this once the quiz has closed."
+      />
+    </label>
+  </div>
+}
