@@ -73,6 +73,21 @@ h1, h2, h3 { overflow-wrap: anywhere }
   overflow-wrap: anywhere;
 }
 
+/* Confidence and points */
+.level { display: inline-flex; align-items: baseline; gap: .45em; font-weight: 600; white-space: nowrap }
+.meter { display: inline-flex; align-items: end; gap: 2px; height: .8em }
+.meter i { width: .22em; height: 40%; border-radius: 1px; background: var(--meter, var(--primary-text)); opacity: .25 }
+.meter i:nth-child(2) { height: 70% }
+.meter i:nth-child(3) { height: 100% }
+.meter i.lit { opacity: 1 }
+.stake { font-size: .85rem; font-weight: 400 }
+.points { display: grid; gap: .9rem; margin: 0; padding: 0 }
+.points li { display: flex; flex-wrap: wrap; align-items: baseline; justify-content: space-between; gap: 0 .5rem }
+.points small { flex-basis: 100% }
+.stake-fields { display: grid; grid-template-columns: 7rem 1fr 1fr; gap: .75rem }
+.stake-fields > .level { margin-top: 2.1rem }
+.preview { padding: 1rem; border-radius: var(--radius); background: var(--muted) }
+
 /* Writing questions */
 .script { display: grid; gap: 1rem; counter-reset: question }
 .script > li { align-items: start; padding: 1rem }

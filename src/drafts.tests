@@ -169,3 +169,27 @@ test "an edit doesn't overwrite one from another device" with test_tabs {
     expect quiz.script().questions[0].wording.prompt == "Summer?"
   })
 }
+
+test "a teacher sets the points, and is warned of a level that never pays" with test_tabs {
+  play(() => {
+    quiz = School().empty_draft()
+    tab = quiz.teacher.open_tab("/quizzes/{quiz.id}")
+    tab.click("Change points")
+    tab.type("Certain: lost if wrong", "2")
+    expect tab.texts(css(".preview small"))[1] == "Another level always pays as well or better"
+    tab.type("Certain: lost if wrong", "-9")
+    tab.click("Save points")
+    expect tab.is_visible("Enter a whole number from 0 to 100.")
+
+    tab.type("Certain: lost if wrong", "10")
+    tab.type("Certain: won if right", "4")
+    tab.type("Fairly sure: won if right", "3")
+    tab.click("Save points")
+    expect tab.texts(css(".stake"))
+      == ["+1 if right, 0 if wrong", "+3 if right, −2 if wrong", "+4 if right, −10 if wrong"]
+
+    // Fairly sure overtakes guessing at 1/2, and certain overtakes that at 8/9.
+    expect tab.texts(css(".points small"))
+      == ["Pays best when 0–50% sure", "Pays best when 51–88% sure", "Pays best when 89–100% sure"]
+  })
+}

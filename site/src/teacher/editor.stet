@@ -7,6 +7,7 @@ import /share/limits { max_questions }
 import /src/drafts { Script, WrittenQuestion }
 import /src/quizzes
 import ../quiz_parts { Letter, QuizHeader }
+import ./points_form { PointsCard }
 import ./question_forms { EditQuestionDialog, NewQuestionDialog }
 
 pub view Editor(script: Script) {
@@ -28,6 +29,7 @@ pub view Editor(script: Script) {
         <button on.click={@is_adding = true}><Icon name={icons.plus}/>"Add a question"</button>
       }
     </div>
+    <aside><PointsCard quiz_id={@id} points={script.heading.points}/></aside>
   </div>
   if @is_adding {
     <NewQuestionDialog quiz_id={@id} on.close={@is_adding = false}/>

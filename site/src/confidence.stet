@@ -1,0 +1,43 @@
+// How the three levels of confidence, and their points, are shown.
+import /share/scoring { Confidence, Points, Stake }
+import ./odds
+
+// Writes +3, −6 or 0.
+pub fn signed(points: Int) -> Text {
+  if points > 0 { "+{points}" } else { with_minus(points) }
+}
+
+// Writes 3, −6 or 0.
+pub fn with_minus(points: Int) -> Text {
+  if points < 0 { "−{-points}" } else { "{points}" }
+}
+
+// A level's name, after a meter that has one, two or three bars lit.
+pub view Level(level: Confidence) {
+  <span class="level">
+    <span class="meter" aria-hidden="true">
+      for bar in Confidence.all { <i class.lit={Int(bar) <= Int(level)}></i> }
+    </span>
+    {level.label}
+  </span>
+}
+
+pub view StakeText(stake: Stake) {
+  <span class="stake">"{signed(stake.gain)} if right, {signed(-stake.loss)} if wrong"</span>
+}
+
+pub view PointsList(points: Points) {
+  <ul class="points">
+    for level in Confidence.all {
+      <li>
+        <Level level={level}/>
+        <StakeText stake={points.stake(level)}/>
+        if odds.best_band(points, level) is some(band) {
+          <small class="muted">"Pays best when {band.low}–{band.high}% sure"</small>
+        } else {
+          <small class="warning">"Another level always pays as well or better"</small>
+        }
+      </li>
+    }
+  </ul>
+}
