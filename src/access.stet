@@ -3,6 +3,7 @@
 import calls
 import server/backend { User }
 import server/private_rows
+import ../share/scoring { Answer }
 import ./content { AnswerKey, Quiz }
 import ./roles { Role }
 import ./state { Classroom, Enrollment, State }
@@ -96,6 +97,32 @@ pub fn draft_quiz(db: State, user: User, id: Str) -> Quiz {
   quiz
 }
 
+// A quiz that the user may answer right now.
+pub fn answerable_quiz(db: State, user: User, id: Str) -> Quiz {
+  // The rules would all hold if every answer were refused, so this says just when one isn't.
+  claim succeeds
+    == (db.quizzes.row(id) is some(saved)
+      and saved.stage is :open
+      and db.enrollments.row((saved.class_id, user.id)) is not none)
+
+  quiz = visible_quiz(db, user, id)
+  if not db.attends(user.id, quiz.class_id) {
+    fail calls.forbidden("You can't answer your own quiz.")
+  }
+
+  if quiz.stage is not :open {
+    fail calls.forbidden("This quiz has closed, so that change wasn't saved.")
+  }
+
+  quiz
+}
+
+// A student may know how many questions they've answered, and so may their teacher.
+pub fn answered_count(db: State, user: User, quiz_id: Str, student_id: Str) -> Int {
+  if student_id != user.id { _ = taught_quiz(db, user, quiz_id) }
+  db.answers.count_under((quiz_id, student_id))
+}
+
 // ## Private rows
 // main.stet claims that no query or mutation can look inside one, except through these.
 
@@ -115,4 +142,26 @@ pub fn answer_key(db: State, user: User, quiz_id: Str, question_id: Str) -> Answ
   stored = db.keys.get((quiz_id, question_id))
     else fail calls.not_found("That question isn't in this quiz.")
   stored.read(private_rows.read_as(quiz_id)) else panic("a key's owner is its quiz")
+}
+
+// One student's answers, by question. A blank has no entry.
+pub fn answers(db: State, user: User, quiz_id: Str, student_id: Str) -> Map<Text, Answer> {
+  // Only its student gets an answer, until the quiz closes. Then the class's teacher does too.
+  claim if succeeds and student_id != user.id {
+    db.quizzes.row(quiz_id) is some(saved)
+      and saved.stage is :closed
+      and db.classes.row(saved.class_id)?.teacher_id == user.id
+  }
+
+  if student_id != user.id and taught_quiz(db, user, quiz_id).stage is not :closed {
+    fail calls.forbidden("You'll see your students' answers when you close the quiz.")
+  }
+
+  reader = private_rows.read_as(student_id)
+  var found = Map<Text, Answer>()
+  for ((_, _, question_id), stored) in db.answers.all().under((quiz_id, student_id)).to_list() {
+    found[question_id] = stored.read(reader)?.answer else panic("an answer's owner is its student")
+  }
+
+  found
 }

@@ -40,9 +40,9 @@ fn set_up_users(name: Str) -> Customer {
   school = School { class_id: teacher.send(Server.classes.start("{name}'s class")), teacher }
   _ = student.send(Server.classes.join(school.overview().code))
   _ = school.draft(title: "{name}'s draft")
-  school.draft(title: "{name}'s open quiz").open()
-  finished = school.draft(title: "{name}'s closed quiz")
-  finished.open()
+  school.open_quiz(title: "{name}'s open quiz").sit(student, "A3")
+  finished = school.open_quiz(title: "{name}'s closed quiz")
+  finished.sit(student, "A3 A1")
   finished.close()
 
   signed_out = joined("old-{name}")

@@ -1,11 +1,19 @@
 // A quiz has one address, and what it shows depends on who is asking and on the quiz's stage. So
 // an open screen moves on by itself when the quiz does.
 import server/backend { User }
+import ./access
 import ./drafts { Script }
+import ./papers { Paper }
+import ./progress { Progress }
 import ./state { State }
 
-pub type QuizView = | script(Script)
+pub type QuizView = script(Script) | progress(Progress) | paper(Paper)
 
 export query show(user: User, db: State, quiz_id: Text) -> QuizView {
-  :script(drafts.script(db, user, quiz_id))
+  quiz = access.visible_quiz(db, user, quiz_id)
+  if not access.teaches(db, user, quiz.class_id) { return :paper(papers.paper(db, user, quiz_id)) }
+  match quiz.stage {
+    :draft => :script(drafts.script(db, user, quiz_id))
+    :open | :closed => :progress(progress.of_quiz(db, user, quiz_id))
+  }
 }

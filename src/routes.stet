@@ -7,6 +7,7 @@ import ./classes
 import ./drafts
 import ./home
 import ./overview
+import ./papers
 import ./people
 import ./quiz_view
 import ./quizzes
@@ -27,6 +28,7 @@ pub fn add(edit router: backend.Router) {
   drafts.add_routes(edit router)
   home.add_routes(edit router)
   overview.add_routes(edit router)
+  papers.add_routes(edit router)
   people.add_routes(edit router)
   quiz_view.add_routes(edit router)
   quizzes.add_routes(edit router)

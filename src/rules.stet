@@ -63,3 +63,16 @@ pub fn terms_are_fixed(before: State, after: State) -> Bool {
     was.stage is :draft or (quiz.questions == was.questions and quiz.points == was.points)
   })
 }
+
+pub fn answered_while_open(before: State, after: State) -> Bool {
+  after.answers.all_changes(before.answers, ((quiz_id, _, _), _, _) => {
+    before.quizzes.get(quiz_id)?.stage == :open and after.quizzes.get(quiz_id)?.stage == :open
+  })
+}
+
+pub fn own_answers(before: State, after: State, tx: Tx) -> Bool {
+  after.answers.all_changes(before.answers, ((quiz_id, student_id, _), _, _) => {
+    quiz = before.quizzes.get(quiz_id) else return false
+    student_id == tx.user_id and before.enrollments.has((quiz.class_id, student_id))
+  })
+}

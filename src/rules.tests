@@ -2,9 +2,9 @@
 // one were weakened.
 import server/private_rows { Private }
 import server/saved_state
-import ../share/scoring
+import ../share/scoring { Answer, Confidence }
 import ./content { AnswerKey, Choice, Question, Quiz, Stage }
-import ./state { Classroom, Enrollment }
+import ./state { AnswerRow, Classroom, Enrollment }
 
 // Tess teaches biology to Ann and Bo.
 fn school() -> State {
@@ -101,4 +101,33 @@ test "questions and points are fixed once a quiz opens" (stage: Stage) {
     expect is_allowed(school_with_quiz(stage), "tess", db => db.quizzes.put("cells", changed))
       == (stage is :draft)
   }
+}
+
+fn put_answer(edit db: State, student_id: Str, choice: Int, confidence: Confidence) {
+  row = AnswerRow { answer: Answer { choice, confidence } }
+  db.answers.put(("cells", student_id, "q1"), Private(student_id, row))
+}
+
+fn school_with_answer(stage: Stage) -> State {
+  var db = school_with_quiz(stage)
+  put_answer(edit db, "ann", 1, :certain)
+  db
+}
+
+test "answers only change while their quiz is open" (stage: Stage) {
+  (before, is_open) = (school_with_answer(stage), stage is :open)
+  expect is_allowed(before, "ann", db => put_answer(edit db, "ann", 0, :certain)) == is_open
+  expect is_allowed(before, "ann", db => put_answer(edit db, "ann", 1, :guessing)) == is_open
+  expect is_allowed(before, "ann", db => db.answers.remove(("cells", "ann", "q1"))) == is_open
+  expect is_allowed(before, "bo", db => put_answer(edit db, "bo", 0, :certain)) == is_open
+}
+
+test "students only answer for themselves, in their own classes" {
+  before = school_with_answer(:open)
+  expect not is_allowed(
+    before,
+    each("bo", "tess", "admin"),
+    db => put_answer(edit db, "ann", 0, :certain),
+  )
+  expect not is_allowed(before, "cy", db => put_answer(edit db, "cy", 0, :certain))
 }

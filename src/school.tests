@@ -1,7 +1,7 @@
 // The people and the data that scenes begin with.
 import calls { Edit, ExportCall, Seen }
 import server/scenarios { TestClient }
-import ../share/scoring { Points, Stake }
+import ../share/scoring { Answer, Confidence, Points, Stake }
 import ./account { joined }
 import ./classes
 import ./content { Choice }
@@ -10,6 +10,7 @@ import ./overview { TeacherOverview }
 import ./people { invited }
 import ./quizzes
 import ./quiz_view
+import ./papers
 
 pub data School { teacher: TestClient, class_id: Text }
 
@@ -89,3 +90,41 @@ pub fn TestQuiz.script(self) -> Script {
 
 pub fn TestQuiz.open(self) { @teacher.send(Server.quizzes.open(Seen.of(@script()))) }
 pub fn TestQuiz.close(self) { @teacher.send(Server.quizzes.close(@id)) }
+
+pub fn School.open_quiz(self, title: Str = "Myths") -> TestQuiz {
+  quiz = @draft(title: title)
+  quiz.open()
+  quiz
+}
+
+// ## Answers
+// Scenes write an answer as its letter and its confidence, from 1 for guessing to 3 for certain.
+// So "B3" is certain of B, and "--" is a blank.
+
+fn parse_answer(text: Str) -> Answer? {
+  if text == "--" { return none }
+  Answer { choice: text[0], confidence: Confidence.all[text[1] - '1'] }
+}
+
+fn write_answer(answer: Answer?) -> Text {
+  given = answer else return "--"
+  "{Char(u8(given.choice))}{Int(given.confidence) + 1}"
+}
+
+pub fn TestQuiz.answering(self, position: Int, answer: Str) -> ExportCall<()> {
+  Server.papers.save_answer(@question_ids[position], @id, parse_answer(answer))
+}
+
+// Sends answers to the questions in order, as in "B3 -- C1".
+pub fn TestQuiz.sit(self, student: TestClient, answers: Str) {
+  for position, answer in answers.split(' ').list() { student.send(@answering(position, answer)) }
+}
+
+pub fn TestQuiz.answers_of(self, student: TestClient) -> Text {
+  answers = match student.send(Server.quiz_view.show(@id)) {
+    :paper(paper) => paper.questions.map(it => it.answer)
+    else => panic("they're a student")
+  }
+
+  answers.map(write_answer).join(" ")
+}

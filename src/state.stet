@@ -3,7 +3,8 @@ import server/members
 import server/private_rows { Private }
 import server/saved_state
 import server/store
-import ./content { AnswerKey, Quiz, Stage }
+import ../share/scoring { Answer }
+import ./content { AnswerKey, Quiz }
 import ./roles { Role }
 import ./rules
 
@@ -39,6 +40,9 @@ pub QuizIndexes is store.Indexes<Text, Quiz> {
   fn add_keys(edit self, _id: Text, quiz: Quiz) { @classroom.add(quiz.class_id) }
 }
 
+// A student sends a whole Answer, so anything else that's saved about one belongs here.
+pub data AnswerRow { answer: Answer }
+
 pub type State {
   // By user id. Others are shown these, and not email addresses.
   pub names: store.Table<Text, UserName> = store.Table(),
@@ -51,6 +55,9 @@ pub type State {
 
   // By quiz and question. Each row's owner is its quiz.
   pub keys: store.Table<(Text, Text), Private<AnswerKey>> = store.Table(),
+
+  // By quiz, student and question. Each row's owner is its student, and a blank has no row.
+  pub answers: store.Table<(Text, Text, Text), Private<AnswerRow>> = store.Table(),
 }
 
 pub State is store.Tables
@@ -60,8 +67,6 @@ pub fn State.teacher_of(self, class_id: Str) -> Text? { @classes.get(class_id)?.
 pub fn State.attends(self, user_id: Str, class_id: Str) -> Bool {
   @enrollments.has((class_id, user_id))
 }
-
-pub fn State.stage_of(self, quiz_id: Str) -> Stage? { @quizzes.get(quiz_id)?.stage }
 
 pub const database = saved_state.Database<State>.new()
 
@@ -83,7 +88,7 @@ pub State is saved_state.Stored {
   // has the prover show that no mutation can break that rule.
   fn rules(before: State, after: State, edit tx: saved_state.Tx) {
     // A new table won't compile until it's listed here, as a reminder to give it rules.
-    State { names: _, classes: _, enrollments: _, quizzes: _, keys: _ } = after
+    State { names: _, classes: _, enrollments: _, quizzes: _, keys: _, answers: _ } = after
 
     tx.guard_rule("only an admin can set someone else's name", rules.own_names(before, after, tx))
 
@@ -115,5 +120,17 @@ pub State is saved_state.Stored {
       rules.terms_are_fixed(before, after),
     )
     proved require kept_terms
+
+    kept_frozen = tx.keeps_rule(
+      "answers only change while their quiz is open",
+      rules.answered_while_open(before, after),
+    )
+    proved require kept_frozen
+
+    kept_answers = tx.keeps_rule(
+      "students only answer for themselves, in their own classes",
+      rules.own_answers(before, after, tx),
+    )
+    proved require kept_answers
   }
 }

@@ -1,0 +1,46 @@
+// A student's paper while a quiz is open. Nothing here reads a key, so no reply or refusal can
+// hint at one.
+import calls
+import server/backend { User }
+import server/private_rows { Private }
+import ../share/scoring { Answer }
+import ./access
+import ./content { Question }
+import ./quizzes { Heading }
+import ./state { AnswerRow, State }
+
+pub data PaperQuestion { question: Question, answer: Answer? }
+pub data Paper { heading: Heading, questions: List<PaperQuestion> }
+
+pub fn paper(db: State, user: User, quiz_id: Str) -> Paper {
+  quiz = access.answerable_quiz(db, user, quiz_id)
+  answers = access.answers(db, user, quiz_id, user.id)
+  Paper {
+    heading: quizzes.heading(db, user, quiz_id),
+    questions: quiz.questions.map(question => PaperQuestion {
+      question,
+      answer: answers.get(question.id),
+    }),
+  }
+}
+
+// Replaces the user's answer to a question. An `answer` of none leaves it blank.
+export mutation save_answer(
+  user: User,
+  edit db: State,
+  question_id: Text,
+  quiz_id: Text,
+  answer: Answer?,
+) {
+  quiz = access.answerable_quiz(db, user, quiz_id)
+  question = quiz.questions.first_where(it => it.id == question_id)
+    else fail calls.not_found("That question isn't in this quiz.")
+
+  ids = (quiz_id, user.id, question_id)
+  match answer {
+    none => db.answers.remove(ids)
+    some(given) if question.offers(given.choice) =>
+      db.answers.put(ids, Private(user.id, AnswerRow { answer: given }))
+    some(_) => fail calls.invalid("That isn't one of this question's choices.")
+  }
+}
