@@ -26,6 +26,8 @@ h1, h2, h3 { overflow-wrap: anywhere }
   .with-aside { grid-template-columns: minmax(0, 1fr) 22rem }
 }
 
+.sticky { position: sticky; top: 5rem }
+
 .form-dialog { width: 30rem }
 .form-dialog.roomy { width: 42rem; max-width: calc(100vw - 2rem) }
 .form-dialog > h2 { margin-bottom: 1rem }
@@ -96,6 +98,36 @@ h1, h2, h3 { overflow-wrap: anywhere }
 .choice-fields { display: grid; gap: .5rem }
 .choice-fields > div { display: grid; grid-template-columns: auto 1fr auto; align-items: center; gap: .6rem }
 .choice-fields > .link { justify-self: start }
+
+/* Answering. Each option is a label, with its radio button stretched invisibly over it. */
+.question.unrated { border-color: var(--warning) }
+.choices { display: grid; gap: .4rem }
+.levels { display: grid; grid-template-columns: repeat(3, 1fr); gap: .4rem }
+.levels:disabled .option { opacity: .55 }
+.levels .option { display: grid; justify-items: center; gap: .1rem; text-align: center }
+.option {
+  position: relative;
+  padding: .55rem .6rem;
+  border: 1px solid var(--border);
+  border-radius: var(--radius);
+  font-size: 1rem;
+  font-weight: 400;
+}
+.option input { position: absolute; inset: 0; width: 100%; height: 100%; margin: 0; opacity: 0 }
+.option:has(:enabled):hover { border-color: var(--primary) }
+.option:has(:focus-visible) { outline: 2px solid var(--ring); outline-offset: 2px }
+.option:has(:checked) { border-color: var(--primary); background: color-mix(in srgb, var(--primary) 10%, transparent) }
+.option:has(:checked) .letter, .levels .option:has(:checked) {
+  --meter: currentColor;
+  background: var(--primary);
+  color: var(--primary-foreground);
+}
+.saving { min-height: 1.5rem; font-size: .9rem }
+.saving span { display: inline-flex; align-items: center; gap: .3rem }
+
+.class-progress { display: grid; grid-template-columns: repeat(auto-fill, minmax(12rem, 1fr)); gap: 1rem 1.5rem; padding: 0 }
+.class-progress li { display: grid; grid-template-columns: 1fr auto; align-items: baseline; gap: .25rem; overflow-wrap: anywhere }
+.class-progress progress { grid-column: span 2 }
 
 /* Signing in */
 .sign-in { width: 100%; max-width: 24rem; margin-inline: auto }

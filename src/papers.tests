@@ -1,5 +1,6 @@
 import tasks
-import server/scenarios { anonymous, kill, start }
+import test_tabs { BrowserTab, css }
+import server/scenarios { anonymous, becomes_true, kill, start, wait }
 import ./account { joined, signed_in }
 import ./main { play }
 import ./school { School, is_refused }
@@ -75,5 +76,89 @@ test "an answer that the server has accepted outlasts a crash or a failing disk"
     has_failed = simulate(() => ann.send(quiz.answering(0, "B3")) fails _)
     saved = quiz.answers_of(ann)
     expect saved == "B3 -- -- --" or (has_failed and saved == "-- -- -- --")
+  })
+}
+
+// ## Through the page
+
+fn rate(tab: BrowserTab, number: Int, level: Int) {
+  tab.click(css("article:nth-of-type({number}) .levels label:nth-of-type({level}) input"))
+}
+
+fn statuses(tab: BrowserTab) -> List<Text> { tab.texts(css(".saving p")) }
+
+test "an answer is saved once it has a choice and a confidence, and follows each change"
+    with test_tabs {
+  play(() => {
+    school = School()
+    (quiz, ann) = (school.open_quiz(), school.enroll("ann"))
+    tab = ann.open_tab("/quizzes/{quiz.id}")
+    expect tab.texts(css(".levels .stake"))[..3]
+      == ["+2 if right, −1 if wrong", "+5 if right, −4 if wrong", "+7 if right, −12 if wrong"]
+    tab.click("Tilt")
+    expect statuses(tab)[0] == "Not saved until you say how sure you are"
+    expect quiz.answers_of(ann) == "-- -- -- --"
+    rate(tab, 1, 3)
+    tab.click("Air")
+    rate(tab, 3, 1)
+    expect quiz.answers_of(ann) == "B3 -- C1 --"
+
+    tab.click("Distance")
+    rate(tab, 1, 2)
+    tab.click("Leave blank: question 3")
+    expect quiz.answers_of(ann) == "A2 -- -- --" and not tab.is_checked("Air")
+    tab.reload()
+    expect tab.is_checked("Distance")
+      and tab.texts(css(".option:has(:checked) .level")) == ["Fairly sure"]
+    expect statuses(tab) == ["Saved", "Not answered", "Not answered", "Not answered"]
+    expect tab.is_visible("1 of 4 answered") and tab.has_text(css("main"), "3 blanks left")
+  })
+}
+
+test "the latest answer stands, whatever the network does to an earlier one" with test_tabs {
+  play(() => {
+    school = School()
+    (quiz, ann) = (school.open_quiz(), school.enroll("ann"))
+    tab = ann.open_tab("/quizzes/{quiz.id}")
+    tab.click("Distance")
+    tab.set_network(each(:lost_request(1), :lost_reply(1), :late_request(9s), :repeat(9s)))
+    rate(tab, 1, 3)
+    tab.click("Tilt")
+    wait(45s)
+    expect quiz.answers_of(ann) == "B3 -- -- --" and statuses(tab)[0] == "Saved"
+  })
+}
+
+test "a change that can't reach the server is taken back, and the student is told" with test_tabs {
+  play(() => {
+    school = School()
+    (quiz, ann) = (school.open_quiz(), school.enroll("ann"))
+    quiz.sit(ann, "A3")
+    tab = ann.open_tab("/quizzes/{quiz.id}")
+    tab.set_network(:offline)
+    tab.click("Tilt")
+    expect statuses(tab)[0] == "Saving…"
+    wait(1m)
+    expect tab.is_checked("Distance") and tab.has_text(css("body"), "The server can't be reached")
+  })
+}
+
+test "a teacher opens a quiz, watches the class work through it, and closes it" with test_tabs {
+  play(() => {
+    school = School()
+    (quiz, cy, _, ann) =
+      (school.draft(), school.enroll("cy"), school.enroll("bo"), school.enroll("ann"))
+    desk = school.teacher.open_tab("/quizzes/{quiz.id}")
+    desk.click("Open quiz")
+    desk.click("Open it")
+    quiz.sit(ann, "A1 A1 A1 A1")
+    quiz.sit(cy, "A1 -- A1 A1")
+    wait(2s)
+    expect desk.is_visible("1 of 3 students finished")
+    expect desk.texts(css(".class-progress span, .class-progress small"))
+      == ["ann", "4 of 4", "bo", "0 of 4", "cy", "3 of 4"]
+    desk.click("Close quiz")
+    desk.click("Close it")
+    expect is_refused(cy, quiz.answering(1, "A1"), "has closed")
   })
 }

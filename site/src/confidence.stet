@@ -1,16 +1,7 @@
 // How the three levels of confidence, and their points, are shown.
 import /share/scoring { Confidence, Points, Stake }
+import ./format { signed }
 import ./odds
-
-// Writes +3, −6 or 0.
-pub fn signed(points: Int) -> Text {
-  if points > 0 { "+{points}" } else { with_minus(points) }
-}
-
-// Writes 3, −6 or 0.
-pub fn with_minus(points: Int) -> Text {
-  if points < 0 { "−{-points}" } else { "{points}" }
-}
 
 // A level's name, after a meter that has one, two or three bars lit.
 pub view Level(level: Confidence) {

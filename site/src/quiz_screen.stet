@@ -1,15 +1,16 @@
 // A quiz's screen, which follows the quiz from one stage to the next.
 import /src/quiz_view
 import ./layout { Shell }
-import ./quiz_parts { QuizHeader }
+import ./student/paper { StudentPaper }
 import ./teacher/editor { Editor }
+import ./teacher/monitor { Monitor }
 
 view QuizScreen(id: Text) at "/quizzes/{id}" in Shell {
   live shown = await Server.quiz_view.show(id)
 
   match @shown {
     :script(script) => <Editor script={script}/>
-    :progress(progress) => <QuizHeader heading={progress.heading}/>
-    :paper(paper) => <QuizHeader heading={paper.heading}/>
+    :progress(progress) => <Monitor progress={progress}/>
+    :paper(paper) => <StudentPaper paper={paper}/>
   }
 }

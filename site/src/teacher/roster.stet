@@ -7,6 +7,7 @@ import widgets/dialog
 import widgets/toasts
 import /src/classes
 import /src/overview { Student }
+import ../format { by_name }
 
 pub view ClassCode(class_id: Text, code: Text) {
   fn copy_link() {
@@ -43,14 +44,11 @@ pub view Roster(class_id: Text, students: List<Student>) {
       <p class="muted">"Students will appear here as they join."</p>
     }
     <ul class="list roster">
-      for student in by_name(students) { <StudentRow class_id={class_id} student={student}/> }
+      for student in by_name(students, it => it.name) {
+        <StudentRow class_id={class_id} student={student}/>
+      }
     </ul>
   </div>
-}
-
-fn by_name(take students: List<Student>) -> List<Student> {
-  locale.sort_by(edit students, student => student.name)
-  students
 }
 
 view StudentRow(class_id: Text, student: Student) {

@@ -1,0 +1,17 @@
+// How points are written, and how names are ordered.
+import locale
+
+// Writes +3, −6 or 0.
+pub fn signed(points: Int) -> Text {
+  if points > 0 { "+{points}" } else { with_minus(points) }
+}
+
+// Writes 3, −6 or 0.
+pub fn with_minus(points: Int) -> Text {
+  if points < 0 { "−{-points}" } else { "{points}" }
+}
+
+pub fn by_name<T: Copy + Owned>(take people: List<T>, name_of: fn(T) -> Text) -> List<T> {
+  locale.sort_by(edit people, name_of)
+  people
+}
