@@ -129,6 +129,33 @@ h1, h2, h3 { overflow-wrap: anywhere }
 .class-progress li { display: grid; grid-template-columns: 1fr auto; align-items: baseline; gap: .25rem; overflow-wrap: anywhere }
 .class-progress progress { grid-column: span 2 }
 
+/* Results */
+.summary { display: grid; gap: 1rem }
+@media (min-width: 48rem) {
+  .summary { grid-template-columns: 20rem minmax(0, 1fr) }
+}
+.score-card { display: grid; align-content: space-between; gap: 1rem; border: 0; background: #2f2a7d; color: #fff }
+.score-card h2, .score-card dt { color: inherit }
+.score { font: 600 4.5rem/1 var(--font-heading) }
+.score-card dl { display: block }
+.score-card dl > div { display: flex; justify-content: space-between; padding-block: .5rem; border-top: 1px solid #fff3 }
+.score-card dd { font-weight: 600 }
+.rethink { display: flex; flex-wrap: wrap; gap: .25rem 1rem }
+
+.marked { display: grid; gap: .75rem 1.5rem; scroll-margin-top: 5rem; break-inside: avoid }
+.marked-body { display: grid; align-content: start; gap: .25rem }
+.marked-body > .prompt { margin-bottom: .35rem }
+.outcome { --meter: currentColor; display: flex; align-items: baseline; gap: .25rem .75rem }
+.outcome > b { font: 600 2.4rem/1 var(--font-heading) }
+@media (min-width: 48rem) {
+  .marked { grid-template-columns: 6.75rem minmax(0, 1fr) }
+  .outcome { flex-direction: column }
+  .outcome .level { display: flex }
+}
+.firm-mistake { border-color: var(--wrong) }
+.choice.wrong { background: color-mix(in srgb, var(--wrong) 10%, transparent) }
+.choice.wrong .letter { background: var(--wrong); color: var(--card) }
+
 /* Signing in */
 .sign-in { width: 100%; max-width: 24rem; margin-inline: auto }
 .signed-out { visibility: hidden }

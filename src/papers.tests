@@ -53,6 +53,7 @@ test "after the close, no answer is added, changed or cleared, even after a rest
     }
 
     expect is_refused(ann, quiz.answering(1, "A3"), "has closed")
+    expect quiz.answers_of(ann) == "A3 -- -- --"
   })
 }
 

@@ -123,6 +123,7 @@ pub fn TestQuiz.sit(self, student: TestClient, answers: Str) {
 pub fn TestQuiz.answers_of(self, student: TestClient) -> Text {
   answers = match student.send(Server.quiz_view.show(@id)) {
     :paper(paper) => paper.questions.map(it => it.answer)
+    :results(results) => results.questions.map(it => it.mark.answer)
     else => panic("they're a student")
   }
 

@@ -1,6 +1,8 @@
 // A quiz's screen, which follows the quiz from one stage to the next.
 import /src/quiz_view
 import ./layout { Shell }
+import ./marked_paper { MarkedPaper }
+import ./quiz_parts { QuizHeader }
 import ./student/paper { StudentPaper }
 import ./teacher/editor { Editor }
 import ./teacher/monitor { Monitor }
@@ -12,5 +14,9 @@ view QuizScreen(id: Text) at "/quizzes/{id}" in Shell {
     :script(script) => <Editor script={script}/>
     :progress(progress) => <Monitor progress={progress}/>
     :paper(paper) => <StudentPaper paper={paper}/>
+    :results(results) => {
+      <QuizHeader heading={results.heading}/>
+      <MarkedPaper results={results}/>
+    }
   }
 }

@@ -1,0 +1,59 @@
+// A bar for each level of confidence, as high as the share of its answers that were right.
+import /share/scoring { Points, Tally }
+import ./confidence { Level }
+import ./odds { Band }
+
+// With `points`, each bar also has the band in which its level pays best.
+pub view ConfidenceChart(title: Str, tallies: List<Tally>, points: Points? = none) {
+  <figure class="card chart">
+    <figcaption><h2>{title}</h2></figcaption>
+    <div class="plot">
+      <div class="axis" aria-hidden="true">
+        <span>"100%"</span><span>"50%"</span><span>"0%"</span>
+      </div>
+      for tally in tallies {
+        <Column
+          tally={tally}
+          band={if points is some(given) { odds.best_band(given, tally.confidence) } else { none }}
+        />
+      }
+    </div>
+    if points is not none {
+      <p class="legend">
+        <i class="band"></i>"How often an answer has to be right for that level to pay best"
+      </p>
+    }
+  </figure>
+}
+
+view Column(tally: Tally, band: Band?) {
+  live percent = tally.percent_right()
+
+  <div class="column">
+    <div class="track">
+      if band is some(range) {
+        <div class="band" style.bottom="{range.low}%" style.top="{100 - range.high}%"></div>
+      }
+      if @percent is some(percent) {
+        <div class="bar" style.height="{percent}%"><b>"{percent}%"</b></div>
+      }
+    </div>
+    <Level level={tally.confidence}/>
+    <small class="count">
+      if @percent is none { "Not used" } else { "{tally.right} of {tally.total()} right" }
+    </small>
+    if @percent is some(percent) and band is some(range) {
+      <Verdict percent={percent} band={range}/>
+    }
+  </div>
+}
+
+view Verdict(percent: Int, band: Band) {
+  if percent < band.low {
+    <span class="badge danger">"Too sure"</span>
+  } else if percent > band.high {
+    <span class="badge primary">"Too modest"</span>
+  } else {
+    <span class="badge success">"Well judged"</span>
+  }
+}

@@ -1,0 +1,99 @@
+// A student's score, their chart, and what each of their answers earned.
+import /share/scoring { Mark }
+import /src/content { Choice }
+import /src/results { MarkedQuestion, Results }
+import ./chart { ConfidenceChart }
+import ./confidence { Level }
+import ./format { signed, with_minus }
+import ./quiz_parts { Letter }
+
+pub view MarkedPaper(results: Results) {
+  live firm_mistakes = results.questions.count(it => is_firm_mistake(it.mark))
+
+  <div class="summary">
+    <ScoreCard results={results}/>
+    <ConfidenceChart
+      title="How often right, at each level"
+      tallies={results.tallies}
+      points={results.heading.points}
+    />
+  </div>
+  if @firm_mistakes > 0 {
+    <p class="alert danger rethink">
+      <b>"Certain and wrong, so worth a second look:"</b>
+      for i, marked in results.questions key i {
+        if is_firm_mistake(marked.mark) { <a href="#question-{i + 1}">"Question {i + 1}"</a> }
+      }
+    </p>
+  }
+  <div class="stack">
+    for i, marked in results.questions key i { <MarkedCard number={i + 1} marked={marked}/> }
+  </div>
+}
+
+fn is_firm_mistake(mark: Mark) -> Bool {
+  mark.answer?.confidence == :certain and not mark.is_right()
+}
+
+view ScoreCard(results: Results) {
+  live top_score = scoring.top_score(results.heading.points, results.questions.size)
+
+  <div class="card score-card">
+    <h2>"{results.student}'s score"</h2>
+    <p><b class="score">{with_minus(results.score)}</b>" out of {@top_score}"</p>
+    <dl>
+      <div><dt>"Right"</dt><dd>"{results.tallies.sum(it => it.right)}"</dd></div>
+      <div><dt>"Wrong"</dt><dd>"{results.tallies.sum(it => it.wrong)}"</dd></div>
+      <div><dt>"Blank"</dt><dd>"{results.questions.count(it => it.mark.answer is none)}"</dd></div>
+    </dl>
+  </div>
+}
+
+view MarkedCard(number: Int, marked: MarkedQuestion) {
+  live solved = marked.solved
+
+  <article
+    class="card marked"
+    id="question-{number}"
+    class.firm-mistake={is_firm_mistake(marked.mark)}
+  >
+    <div
+      class="outcome"
+      class.success={marked.mark.is_right()}
+      class.danger={marked.mark.answer is not none and not marked.mark.is_right()}
+    >
+      <b class="earned">{signed(marked.earned)}</b>
+      <p>
+        if marked.mark.answer is some(answer) {
+          <Level level={answer.confidence}/>
+          if marked.mark.is_right() { " and right" } else { " and wrong" }
+        } else {
+          "Left blank"
+        }
+      </p>
+    </div>
+    <div class="marked-body">
+      <h2 class="prompt">"{number}. {@solved.question.prompt}"</h2>
+      for i, choice in @solved.question.choices {
+        <MarkedChoice position={i} choice={choice} mark={marked.mark}/>
+      }
+      if not @solved.explanation.is_blank() { <p class="explanation">{@solved.explanation}</p> }
+    </div>
+  </article>
+}
+
+view MarkedChoice(position: Int, choice: Choice, mark: Mark) {
+  live is_right = choice.id == mark.right_choice
+  live is_chosen = choice.id == mark.answer?.choice
+
+  <p class="choice" class.right={@is_right} class.wrong={@is_chosen and not @is_right}>
+    <Letter position={position}/>
+    <span class="choice-text">{choice.text}</span>
+    match (@is_chosen, @is_right) {
+      (true, true) => <span class="badge success">"Chosen, and right"</span>
+      (true, false) => <span class="badge danger">"Chosen"</span>
+      (false, true) => <span class="badge success">"Right answer"</span>
+      (false, false) => {}
+    }
+  </p>
+}

@@ -1,0 +1,51 @@
+// One student's marked paper. No score is saved, so none can disagree with the answers.
+import server/backend { User }
+import ../share/scoring { Answer, Mark, Tally }
+import ./access
+import ./account
+import ./content { AnswerKey, Question }
+import ./quizzes { Heading }
+import ./state { State }
+
+// A question, with the key that was hidden until the close.
+pub data Solved { question: Question, right_choice: Int, explanation: Text }
+
+pub data MarkedQuestion { solved: Solved, mark: Mark, earned: Int }
+
+pub data Results {
+  heading: Heading,
+  student: Text,
+  score: Int,
+  tallies: List<Tally>,
+  questions: List<MarkedQuestion>,
+}
+
+pub fn solutions(db: State, user: User, quiz_id: Str) -> List<Solved> {
+  access.visible_quiz(db, user, quiz_id).questions.map(question => {
+    AnswerKey { right_choice, explanation } = access.answer_key(db, user, quiz_id, question.id)
+    Solved { question, right_choice, explanation }
+  })
+}
+
+// Puts a student's answer to this question beside its key.
+pub fn Solved.mark(self, answers: Map<Text, Answer>) -> Mark {
+  Mark { answer: answers.get(@question.id), right_choice: @right_choice }
+}
+
+pub fn of_student(db: State, user: User, quiz_id: Str, student_id: Str) -> Results {
+  heading = quizzes.heading(db, user, quiz_id)
+  answers = access.answers(db, user, quiz_id, student_id)
+  questions = solutions(db, user, quiz_id).map(solved => {
+    mark = solved.mark(answers)
+    MarkedQuestion { solved, mark, earned: scoring.earned(heading.points, mark) }
+  })
+
+  marks = questions.map(it => it.mark)
+  Results {
+    student: account.name_of(db, student_id),
+    score: scoring.score(heading.points, marks),
+    tallies: scoring.tallies(marks),
+    heading,
+    questions,
+  }
+}

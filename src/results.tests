@@ -1,0 +1,92 @@
+import tasks
+import test_tabs { css }
+import server/scenarios { becomes_true, wait }
+import ./main { play }
+import ./school { School }
+
+with scenarios, test_tabs
+
+// The keys are B, A, C and B. Guessing is +2/−1, fairly sure +5/−4, and certain +7/−12.
+
+test "at the close, a student's paper turns into their score and chart" {
+  play(() => {
+    school = School()
+    (quiz, ann) = (school.open_quiz(), school.enroll("ann"))
+    quiz.sit(ann, "A3 A3 C3 A1")
+    quiz.sit(school.enroll("bo"), "B2 A2 C2 B2")
+    tab = ann.open_tab("/quizzes/{quiz.id}")
+    expect not tab.screen().contains("The axis leans.")
+    quiz.close()
+    expect becomes_true(5s, () => tab.is_visible("1 out of 28"))
+    expect tab.texts(css(".earned")) == ["−12", "+7", "+7", "−1"]
+    expect tab.texts(css(".outcome p"))
+      == ["Certain and wrong", "Certain and right", "Certain and right", "Guessing and wrong"]
+    expect tab.texts(css(".right .choice-text")) == ["Tilt", "Red", "Air", "Sighted"]
+    expect tab.texts(css(".wrong .choice-text")) == ["Distance", "Blind"]
+    expect tab.texts(css(".rethink a")) == ["Question 1"] and tab.is_visible("The axis leans.")
+
+    expect tab.texts(css(".chart .level")) == ["Guessing", "Fairly sure", "Certain"]
+    expect tab.texts(css(".chart .count")) == ["0 of 1 right", "Not used", "2 of 3 right"]
+    expect tab.texts(css(".chart .bar")) == ["0%", "67%"]
+    expect tab.attribute(css(".column:last-child .bar"), "style") == "height: 67%;"
+
+    // Certain overtakes fairly sure at 8 in 10.
+    expect tab.attribute(css(".column:last-child .band"), "style") == "bottom: 81%; top: 0%;"
+    expect tab.texts(css(".chart .badge")) == ["Well judged", "Too sure"]
+  })
+}
+
+test "a blank earns zero, and a score can be below zero" {
+  play(() => {
+    school = School()
+    (quiz, ann) = (school.open_quiz(), school.enroll("ann"))
+    quiz.sit(ann, "B1 -- A2 A2")
+    quiz.close()
+    tab = ann.open_tab("/quizzes/{quiz.id}")
+    expect tab.texts(css(".earned")) == ["+2", "0", "−4", "−4"] and tab.is_visible("−6 out of 28")
+    expect tab.texts(css(".score-card dd")) == ["1", "2", "1"]
+    expect tab.texts(css(".chart .badge")) == ["Too modest", "Too sure"]
+    expect tab.count(css(".rethink")) == 0
+
+    latecomer = school.enroll("bo").open_tab("/quizzes/{quiz.id}")
+    expect latecomer.texts(css(".score, .score-card dd")) == ["0", "0", "0", "4"]
+    expect latecomer.texts(css(".chart .count")) == ["Not used", "Not used", "Not used"]
+  })
+}
+
+test "a change from a screen that hasn't heard of the close is refused, and the student is told" {
+  play(() => {
+    school = School()
+    (quiz, ann) = (school.open_quiz(), school.enroll("ann"))
+    quiz.sit(ann, "A3")
+    tab = ann.open_tab("/quizzes/{quiz.id}")
+    tab.set_network(:offline)
+    quiz.close()
+    tab.click("Tilt")
+    tab.set_network(:ok)
+    wait(20s)
+    expect tab.has_text(css("body"), "This quiz has closed, so that change wasn't saved.")
+    expect tab.is_visible("−12 out of 28") and quiz.answers_of(ann) == "A3 -- -- --"
+  })
+}
+
+test "when answers race the close, just those that were accepted count" {
+  play(() => {
+    school = School()
+    quiz = school.open_quiz()
+    students = ["ann", "bo", "cy"].map(name => school.enroll(name))
+    statuses = simulate(only: [], () => tasks.map_index(4, i => {
+      if i == 0 {
+        quiz.close()
+        return 200
+      }
+
+      students[i - 1].post_call(quiz.answering(0, "B3")).status()
+    }))
+
+    for i, student in students {
+      expect (statuses[i + 1], quiz.answers_of(student)) is (200, "B3 -- -- --")
+        | (403, "-- -- -- --")
+    }
+  })
+}
