@@ -40,3 +40,4 @@ Scores:
 - Questions that tie in the report are ordered by how many were fairly sure and wrong, and then as in the quiz.
 - A removed student loses sight of the class, and their answers stay in its reports. They can join again unless the teacher changes the code.
 - A teacher who is made a student loses their classes until they're a teacher again.
+- A student who answered nothing is listed with a score of zero, but is left out of the average and of each question's counts.

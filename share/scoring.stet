@@ -36,6 +36,10 @@ pub data Mark { answer: Answer?, right_choice: Int }
 
 pub fn Mark.is_right(self) -> Bool { @answer?.choice == @right_choice }
 
+pub fn Mark.is_certain_and_wrong(self) -> Bool {
+  @answer?.confidence == :certain and not @is_right()
+}
+
 pub fn earned(points: Points, mark: Mark) -> Int {
   claim result == promised(points, mark)
 

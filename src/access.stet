@@ -123,6 +123,15 @@ pub fn answered_count(db: State, user: User, quiz_id: Str, student_id: Str) -> I
   db.answers.count_under((quiz_id, student_id))
 }
 
+// Who is in the report of one of the user's own quizzes: the class, and anyone who answered and
+// has since been removed.
+pub fn reported_student_ids(db: State, user: User, quiz_id: Str) -> List<Text> {
+  quiz = taught_quiz(db, user, quiz_id)
+  var ids = Set.of(roster(db, user, quiz.class_id).map(((id, _)) => id))
+  for row in db.answers.all().under(quiz_id) { ids.add(row.key().1) }
+  ids.into_list()
+}
+
 // ## Private rows
 // main.stet claims that no query or mutation can look inside one, except through these.
 

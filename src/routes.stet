@@ -11,6 +11,7 @@ import ./papers
 import ./people
 import ./quiz_view
 import ./quizzes
+import ./reports
 import ./reset
 import ./state { database }
 
@@ -32,6 +33,7 @@ pub fn add(edit router: backend.Router) {
   people.add_routes(edit router)
   quiz_view.add_routes(edit router)
   quizzes.add_routes(edit router)
+  reports.add_routes(edit router)
   reset.add_routes(edit router)
   backend.add_sign_out(edit router, database)
   router.background(() => account_mail.send_codes(database))

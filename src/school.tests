@@ -8,6 +8,7 @@ import ./content { Choice }
 import ./drafts { Script, Wording }
 import ./overview { TeacherOverview }
 import ./people { invited }
+import ./reports { Report }
 import ./quizzes
 import ./quiz_view
 import ./papers
@@ -86,6 +87,11 @@ pub fn TestQuiz.add(edit self, wording: Wording) {
 pub fn TestQuiz.script(self) -> Script {
   :script(script) = @teacher.send(Server.quiz_view.show(@id)) else panic("it's a draft")
   script
+}
+
+pub fn TestQuiz.report(self) -> Report {
+  :report(report) = @teacher.send(Server.quiz_view.show(@id)) else panic("it has closed")
+  report
 }
 
 pub fn TestQuiz.open(self) { @teacher.send(Server.quizzes.open(Seen.of(@script()))) }

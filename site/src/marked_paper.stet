@@ -8,7 +8,7 @@ import ./format { signed, with_minus }
 import ./quiz_parts { Letter }
 
 pub view MarkedPaper(results: Results) {
-  live firm_mistakes = results.questions.count(it => is_firm_mistake(it.mark))
+  live firm_mistakes = results.questions.count(it => it.mark.is_certain_and_wrong())
 
   <div class="summary">
     <ScoreCard results={results}/>
@@ -22,17 +22,13 @@ pub view MarkedPaper(results: Results) {
     <p class="alert danger rethink">
       <b>"Certain and wrong, so worth a second look:"</b>
       for i, marked in results.questions key i {
-        if is_firm_mistake(marked.mark) { <a href="#question-{i + 1}">"Question {i + 1}"</a> }
+        if marked.mark.is_certain_and_wrong() { <a href="#question-{i + 1}">"Question {i + 1}"</a> }
       }
     </p>
   }
   <div class="stack">
     for i, marked in results.questions key i { <MarkedCard number={i + 1} marked={marked}/> }
   </div>
-}
-
-fn is_firm_mistake(mark: Mark) -> Bool {
-  mark.answer?.confidence == :certain and not mark.is_right()
 }
 
 view ScoreCard(results: Results) {
@@ -55,7 +51,7 @@ view MarkedCard(number: Int, marked: MarkedQuestion) {
   <article
     class="card marked"
     id="question-{number}"
-    class.firm-mistake={is_firm_mistake(marked.mark)}
+    class.firm-mistake={marked.mark.is_certain_and_wrong()}
   >
     <div
       class="outcome"

@@ -13,6 +13,7 @@ view QuizScreen(id: Text) at "/quizzes/{id}" in Shell {
   match @shown {
     :script(script) => <Editor script={script}/>
     :progress(progress) => <Monitor progress={progress}/>
+    :report(report) => <QuizHeader heading={report.heading}/>
     :paper(paper) => <StudentPaper paper={paper}/>
     :results(results) => {
       <QuizHeader heading={results.heading}/>

@@ -1,0 +1,78 @@
+// What a teacher sees once a quiz has closed.
+import calls
+import fields
+import server/backend { User }
+import ../share/scoring { Mark, Points, Tally }
+import ./access
+import ./account
+import ./quizzes { Heading }
+import ./ranking { QuestionReport, Sheet }
+import ./results { Results, Solved }
+import ./state { State }
+
+pub data StudentScore {
+  key id: Text,
+  name: Text,
+  score: Int,
+  right: Int,
+  wrong: Int,
+  certain_and_wrong: Int,
+  blank: Int,
+}
+
+pub StudentScore is fields.Fields
+
+// Someone who answered nothing is among the `students`, but isn't counted in the `questions`.
+pub data Report {
+  heading: Heading,
+  questions: List<QuestionReport>,
+  students: List<StudentScore>,
+  tallies: List<Tally>,
+}
+
+pub fn of_quiz(db: State, user: User, quiz_id: Str) -> Report {
+  sheets = access.reported_student_ids(db, user, quiz_id).map(student_id => Sheet {
+    student_id,
+    name: account.name_of(db, student_id),
+    answers: access.answers(db, user, quiz_id, student_id),
+  })
+
+  compile(quizzes.heading(db, user, quiz_id), results.solutions(db, user, quiz_id), sheets)
+}
+
+fn compile(heading: Heading, solutions: [Solved], sheets: [Sheet]) -> Report {
+  answered = sheets.filter(sheet => sheet.answers.size > 0)
+  questions = List.filled_by(solutions.size, i => ranking.summarize(i + 1, solutions[i], answered))
+  Report {
+    heading,
+    questions: ranking.worst_first(questions),
+    students: sheets.map(sheet => score_of(sheet, heading.points, marks_of(sheet, solutions))),
+    tallies: scoring.tallies(answered.flat_map(sheet => marks_of(sheet, solutions))),
+  }
+}
+
+fn marks_of(sheet: Sheet, solutions: [Solved]) -> List<Mark> {
+  solutions.map(solved => solved.mark(sheet.answers))
+}
+
+fn score_of(sheet: Sheet, points: Points, marks: [Mark]) -> StudentScore {
+  tallies = scoring.tallies(marks)
+  StudentScore {
+    id: sheet.student_id,
+    name: sheet.name,
+    score: scoring.score(points, marks),
+    right: tallies.sum(it => it.right),
+    wrong: tallies.sum(it => it.wrong),
+    certain_and_wrong: marks.count(mark => mark.is_certain_and_wrong()),
+    blank: marks.count(mark => mark.answer is none),
+  }
+}
+
+// The marked paper of one of the students in a report.
+export query paper(user: User, db: State, quiz_id: Text, student_id: Text) -> Results {
+  if not access.reported_student_ids(db, user, quiz_id).has(student_id) {
+    fail calls.not_found("That student isn't in this report.")
+  }
+
+  results.of_student(db, user, quiz_id, student_id)
+}
