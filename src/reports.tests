@@ -1,3 +1,4 @@
+import test_tabs { css }
 import server/scenarios
 import ./account { signed_in }
 import ./main { play }
@@ -64,5 +65,60 @@ test "only their teacher reads a student's paper, and only after the close" {
     for other in [school.enroll("bo"), tom, signed_in("admin")] {
       expect is_refused(other, reading, "isn't one of yours")
     }
+  })
+}
+
+// ## Through the page
+
+test "the report shows the firmest mistakes first, and how the class split on each" with test_tabs {
+  play(() => {
+    quiz = finished_quiz(School())
+    tab = quiz.teacher.open_tab("/quizzes/{quiz.id}")
+    expect tab.texts(css(".stats dd")) == ["4 of 5", "−3.25", "3 of 9"]
+    expect tab.texts(css(".prompt")) == ["Wood?", "Veins?", "Bats?", "Seasons?"]
+    expect tab.texts(css(".outcome b")) == ["2", "1", "0", "0"]
+    expect tab.texts(css(".right .choice-text")) == ["Air", "Red", "Sighted", "Tilt"]
+    expect tab.texts(css(".counts")) == [
+      "Question 3 · 1 right, 3 wrong, 0 blank",
+      "Question 2 · 3 right, 1 wrong, 0 blank",
+      "Question 4 · 2 right, 1 wrong, 1 blank",
+      "Question 1 · 0 right, 4 wrong, 0 blank",
+    ]
+
+    soil = "article:first-of-type .votes:first-of-type"
+    expect tab.texts(css("article:first-of-type .tally b")) == ["3", "0", "1"]
+    expect tab.name_of(css("{soil} .bars")) == "2 certain, 1 fairly sure"
+    expect tab.attribute(css("{soil} .shade-certain"), "style") == "width: 50%;"
+    expect tab.attribute(css("{soil} .shade-fairly_sure"), "style") == "width: 25%;"
+
+    expect not tab.is_visible("ann and bo")
+    tab.click(css("article:first-of-type summary"))
+    expect tab.is_visible("ann and bo")
+  })
+}
+
+test "the report has the class's chart, each student's score, and their papers" with test_tabs {
+  play(() => {
+    quiz = finished_quiz(School())
+    tab = quiz.teacher.open_tab("/quizzes/{quiz.id}")
+    tab.click("Confidence")
+    expect tab.texts(css(".chart .count")) == ["1 of 5 right", "1 of 3 right", "4 of 7 right"]
+    expect tab.texts(css(".chart .bar")) == ["20%", "33%", "57%"]
+
+    tab.click("Students")
+    expect tab.texts(css("tbody :is(th, td)")).chunks(6).map(row => row.join(" "))
+      == ["ann −1 2 2 1 0", "bo −29 0 4 2 0", "cy 2 1 2 0 1", "di 15 3 1 0 0", "ed 0 0 0 0 4"]
+    tab.click("cy")
+    expect tab.is_visible("cy's score") and tab.texts(css(".earned")) == ["−1", "+7", "−4", "0"]
+  })
+}
+
+test "a report of an empty class has no average" with test_tabs {
+  play(() => {
+    quiz = School().open_quiz()
+    quiz.close()
+    tab = quiz.teacher.open_tab("/quizzes/{quiz.id}")
+    expect tab.texts(css(".stats dd")) == ["0 of 0", "–", "0 of 0"]
+      and tab.count(css(".votes")) == 10
   })
 }

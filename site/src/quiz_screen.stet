@@ -6,6 +6,7 @@ import ./quiz_parts { QuizHeader }
 import ./student/paper { StudentPaper }
 import ./teacher/editor { Editor }
 import ./teacher/monitor { Monitor }
+import ./teacher/report { ClassReport }
 
 view QuizScreen(id: Text) at "/quizzes/{id}" in Shell {
   live shown = await Server.quiz_view.show(id)
@@ -13,7 +14,7 @@ view QuizScreen(id: Text) at "/quizzes/{id}" in Shell {
   match @shown {
     :script(script) => <Editor script={script}/>
     :progress(progress) => <Monitor progress={progress}/>
-    :report(report) => <QuizHeader heading={report.heading}/>
+    :report(report) => <ClassReport report={report}/>
     :paper(paper) => <StudentPaper paper={paper}/>
     :results(results) => {
       <QuizHeader heading={results.heading}/>

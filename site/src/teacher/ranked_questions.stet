@@ -1,0 +1,73 @@
+// Each question in a report, with who chose what and how sure they were.
+import locale
+import /share/scoring { Confidence }
+import /src/content { Choice }
+import /src/ranking { QuestionReport }
+import ../format { by_name }
+import ../quiz_parts { Letter }
+
+pub view RankedQuestions(questions: List<QuestionReport>) {
+  <div class="row muted shades">
+    <p>"The questions with the most students certain and wrong come first."</p>
+    for level in Confidence.all.reversed() {
+      <span><i class="shade-{level.name}"></i>{level.label}</span>
+    }
+  </div>
+  for question in questions { <RankedCard report={question}/> }
+}
+
+view RankedCard(report: QuestionReport) {
+  live solved = report.solved
+  live names = by_name(report.certain_and_wrong, name => name)
+  live wrong = report.votes.sum(it => it.count) - report.right
+
+  <article class="card marked">
+    <div class="outcome" class.danger={not @names.is_empty()} class.muted={@names.is_empty()}>
+      <b>"{@names.size}"</b>
+      <p>"certain and wrong"</p>
+    </div>
+    <div class="marked-body">
+      <h2 class="prompt">{@solved.question.prompt}</h2>
+      <p class="muted counts">
+        "Question {report.number} · {report.right} right, {@wrong} wrong, {report.blank} blank"
+      </p>
+      for i, choice in @solved.question.choices {
+        <ChoiceVotes position={i} choice={choice} report={report}/>
+      }
+      if not @solved.explanation.is_blank() { <p class="explanation">{@solved.explanation}</p> }
+      if not @names.is_empty() {
+        <details>
+          <summary>"Who was certain and wrong?"</summary><p>{locale.list(@names)}</p>
+        </details>
+      }
+    </div>
+  </article>
+}
+
+view ChoiceVotes(position: Int, choice: Choice, report: QuestionReport) {
+  live is_right = choice.id == report.solved.right_choice
+  live votes = report.votes.filter(it => it.answer.choice == choice.id)
+  live everyone = report.votes.sum(it => it.count) + report.blank
+  live in_words = @votes.map(it => "{it.count} {it.answer.confidence.label.lower_ascii()}")
+
+  <div class="choice votes" class.right={@is_right}>
+    <Letter position={position}/>
+    <span class="choice-text">{choice.text}</span>
+    if @is_right { <span class="badge success">"Right answer"</span> }
+    <span class="tally">
+      <span
+        class="bars"
+        role="img"
+        aria-label={if @votes.is_empty() { "Nobody" } else { @in_words.join(", ") }}
+      >
+        for group in @votes key group.answer.confidence {
+          <i
+            class="shade-{group.answer.confidence.name}"
+            style.width="{100.0 * F64(group.count) / F64(@everyone)}%"
+          ></i>
+        }
+      </span>
+      <b>"{@votes.sum(it => it.count)}"</b>
+    </span>
+  </div>
+}

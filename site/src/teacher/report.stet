@@ -1,0 +1,111 @@
+// A closed quiz, as its teacher sees it. Names stay out of sight until they're asked for, so the
+// first tab can be shown to the class.
+import icons { Icon }
+import locale
+import extra/data_table { DataTable }
+import widgets/tabs
+import /src/reports { Report, StudentScore }
+import ../chart { ConfidenceChart }
+import ../confidence { PointsList }
+import ../format { with_minus }
+import ../layout { Shell }
+import ../marked_paper { MarkedPaper }
+import ../quiz_parts { QuizHeader }
+import ./ranked_questions { RankedQuestions }
+
+table Tab    | label: Str {
+  questions  | "Questions"
+  students   | "Students"
+  confidence | "Confidence"
+}
+
+pub view ClassReport(report: Report) {
+  var selected = Tab.questions
+
+  <QuizHeader heading={report.heading}/>
+  <Totals students={report.students}/>
+  <tabs.Tabs
+    id="report"
+    aria-label="Report"
+    items={Tab.all}
+    selected={@selected}
+    on.select={@selected = value}
+  >
+    view label(item) { {item.label} }
+  </tabs.Tabs>
+  <tabs.Panel id="report" class="stack">
+    match @selected {
+      :questions => <RankedQuestions questions={report.questions}/>
+      :students => <ScoreTable quiz_id={report.heading.id} students={report.students}/>
+      :confidence => <ClassConfidence report={report}/>
+    }
+  </tabs.Panel>
+}
+
+view Totals(students: List<StudentScore>) {
+  live answered = students.filter(student => student.right + student.wrong > 0)
+  live wrong = @answered.sum(student => student.wrong)
+
+  <dl class="stats">
+    <div><dt>"Took part"</dt><dd>"{@answered.size} of {students.size}"</dd></div>
+    <div>
+      <dt>"Their average score"</dt><dd>{average(@answered.map(student => student.score))}</dd>
+    </div>
+    <div>
+      <dt>"Mistakes that were certain"</dt>
+      <dd>"{@answered.sum(student => student.certain_and_wrong)} of {@wrong}"</dd>
+    </div>
+  </dl>
+}
+
+fn average(scores: [Int]) -> Text {
+  if scores.is_empty() { return "–" }
+  locale.number(F64(scores.sum()) / F64(scores.size), max_decimals: 2).replace("-", "−")
+}
+
+view ClassConfidence(report: Report) {
+  <div class="with-aside">
+    <ConfidenceChart
+      title="How often the class was right, at each level"
+      tallies={report.tallies}
+      points={report.heading.points}
+    />
+    <aside class="card stack"><h2>"Points"</h2><PointsList points={report.heading.points}/></aside>
+  </div>
+}
+
+view ScoreTable(quiz_id: Text, students: List<StudentScore>) {
+  live columns = [
+    data_table.column("name", "Student"),
+    data_table.column("score", "Score"),
+    data_table.column("right", "Right"),
+    data_table.column("wrong", "Wrong"),
+    data_table.column("certain_and_wrong", "Certain and wrong"),
+    data_table.column("blank", "Blank"),
+  ]
+  live table = data_table.table(students, student => student.id, @columns, default_sort: "name")
+
+  <DataTable table={@table} label="Scores" empty="Nobody has joined this class.">
+    view cell(student, field) {
+      match field {
+        "name" => <a class="row-link" href="/quizzes/{quiz_id}/papers/{student.id}">
+          {student.name}
+        </a>
+        "score" => <b>{with_minus(student.score)}</b>
+        "certain_and_wrong" if student.certain_and_wrong > 0 => <span class="badge danger">
+          "{student.certain_and_wrong}"
+        </span>
+        else => "{@table.cell_text(student, field)}"
+      }
+    }
+  </DataTable>
+}
+
+view PaperScreen(id: Text, student_id: Text) at "/quizzes/{id}/papers/{student_id}" in Shell {
+  live results = await Server.reports.paper(id, student_id)
+
+  <QuizHeader heading={@results.heading}>
+    <a class="button" href="/quizzes/{id}"><Icon name={icons.list_ordered}/>"Class report"</a>
+  </QuizHeader>
+  <MarkedPaper results={@results}/>
+}
