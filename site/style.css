@@ -11,7 +11,7 @@
 }
 
 h1, h2, h3 { overflow-wrap: anywhere }
-.shell > main { width: 100%; max-width: 68rem; margin-inline: auto }
+.alert, .choice, .choices, .levels, .empty { max-width: none }
 
 .tiles {
   display: grid;
@@ -50,8 +50,8 @@ h1, h2, h3 { overflow-wrap: anywhere }
 
 /* Questions */
 .question-top { display: flex; align-items: start; gap: .25rem }
-.prompt { flex: 1; font: 600 1.2rem/1.35 var(--font-heading); white-space: pre-line; overflow-wrap: anywhere }
-.choice { display: flex; align-items: center; gap: .7rem; padding: .45rem .6rem; border-radius: var(--radius) }
+.prompt { flex: 1; font: 600 1.2rem/1.35 var(--font-heading); white-space: pre-line; text-wrap-style: auto; overflow-wrap: anywhere }
+.choice { display: flex; align-items: center; gap: .7rem; margin: 0; padding: .45rem .6rem; border-radius: var(--radius) }
 .choice-text { flex: 1; min-width: 0; overflow-wrap: anywhere }
 .letter {
   display: grid;
@@ -92,7 +92,7 @@ h1, h2, h3 { overflow-wrap: anywhere }
 
 /* Writing questions */
 .script { display: grid; gap: 1rem; counter-reset: question }
-.script > li { align-items: start; padding: 1rem }
+.script > li { align-items: start; padding: 1rem; border-radius: 1rem }
 .written { flex: 1; display: grid; gap: .2rem; min-width: 0 }
 .written .prompt::before { counter-increment: question; content: counter(question) ". " }
 .choice-fields { display: grid; gap: .5rem }
@@ -104,7 +104,11 @@ h1, h2, h3 { overflow-wrap: anywhere }
 .choices { display: grid; gap: .4rem }
 .levels { display: grid; grid-template-columns: repeat(3, 1fr); gap: .4rem }
 .levels:disabled .option { opacity: .55 }
-.levels .option { display: grid; justify-items: center; gap: .1rem; text-align: center }
+.levels .option { display: flex; flex-direction: column; align-items: center; gap: .1rem; padding-inline: .2rem; text-align: center }
+@media (max-width: 36rem) {
+  .levels .level { font-size: .85rem }
+  .levels .stake span { display: block }
+}
 .option {
   position: relative;
   padding: .55rem .6rem;
@@ -138,8 +142,8 @@ h1, h2, h3 { overflow-wrap: anywhere }
 .score-card h2, .score-card dt { color: inherit }
 .score { font: 600 4.5rem/1 var(--font-heading) }
 .score-card dl { display: block }
-.score-card dl > div { display: flex; justify-content: space-between; padding-block: .5rem; border-top: 1px solid #fff3 }
-.score-card dd { font-weight: 600 }
+.score-card dl > div { display: flex; align-items: baseline; justify-content: space-between; padding-block: .5rem; border-top: 1px solid #fff3 }
+.score-card dd { margin: 0; font-weight: 600 }
 .rethink { display: flex; flex-wrap: wrap; gap: .25rem 1rem }
 
 .marked { display: grid; gap: .75rem 1.5rem; scroll-margin-top: 5rem; break-inside: avoid }

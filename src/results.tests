@@ -32,7 +32,7 @@ test "at the close, a student's paper turns into their score and chart" {
 
     // Certain overtakes fairly sure at 8 in 10.
     expect tab.attribute(css(".column:last-child .band"), "style") == "bottom: 81%; top: 0%;"
-    expect tab.texts(css(".chart .badge")) == ["Well judged", "Too sure"]
+    expect tab.texts(css(".chart .badge")) == ["Too sure"]
   })
 }
 
@@ -45,12 +45,26 @@ test "a blank earns zero, and a score can be below zero" {
     tab = ann.open_tab("/quizzes/{quiz.id}")
     expect tab.texts(css(".earned")) == ["+2", "0", "−4", "−4"] and tab.is_visible("−6 out of 28")
     expect tab.texts(css(".score-card dd")) == ["1", "2", "1"]
-    expect tab.texts(css(".chart .badge")) == ["Too modest", "Too sure"]
+    expect tab.count(css(".chart .badge")) == 0
     expect tab.count(css(".rethink")) == 0
 
     latecomer = school.enroll("bo").open_tab("/quizzes/{quiz.id}")
     expect latecomer.texts(css(".score, .score-card dd")) == ["0", "0", "0", "4"]
     expect latecomer.texts(css(".chart .count")) == ["Not used", "Not used", "Not used"]
+  })
+}
+
+test "a level is judged against the band in which it pays best" {
+  play(() => {
+    school = School()
+    (quiz, ann, bo) = (school.open_quiz(), school.enroll("ann"), school.enroll("bo"))
+
+    // Guessing pays best up to exactly one in two.
+    quiz.sit(ann, "B1 A1 A1 A1")
+    quiz.sit(bo, "B1 A1 C1 A1")
+    quiz.close()
+    expect ann.open_tab("/quizzes/{quiz.id}").texts(css(".chart .badge")) == ["Well judged"]
+    expect bo.open_tab("/quizzes/{quiz.id}").texts(css(".chart .badge")) == ["Too modest"]
   })
 }
 

@@ -3,6 +3,9 @@ import /share/scoring { Points, Tally }
 import ./confidence { Level }
 import ./odds { Band }
 
+// One or two answers say more about luck than about judgment.
+const enough_to_judge = 3
+
 // With `points`, each bar also has the band in which its level pays best.
 pub view ConfidenceChart(title: Str, tallies: List<Tally>, points: Points? = none) {
   <figure class="card chart">
@@ -20,7 +23,8 @@ pub view ConfidenceChart(title: Str, tallies: List<Tally>, points: Points? = non
     </div>
     if points is not none {
       <p class="legend">
-        <i class="band"></i>"How often an answer has to be right for that level to pay best"
+        <i class="band"></i>
+        "A bar that ends in its box shows confidence that was well judged for this quiz's points."
       </p>
     }
   </figure>
@@ -42,7 +46,7 @@ view Column(tally: Tally, band: Band?) {
     <small class="count">
       if @percent is none { "Not used" } else { "{tally.right} of {tally.total()} right" }
     </small>
-    if @percent is some(percent) and band is some(range) {
+    if tally.total() >= enough_to_judge and @percent is some(percent) and band is some(range) {
       <Verdict percent={percent} band={range}/>
     }
   </div>

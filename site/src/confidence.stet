@@ -14,7 +14,9 @@ pub view Level(level: Confidence) {
 }
 
 pub view StakeText(stake: Stake) {
-  <span class="stake">"{signed(stake.gain)} if right, {signed(-stake.loss)} if wrong"</span>
+  <span class="stake">
+    <span>"{signed(stake.gain)} if right, "</span><span>"{signed(-stake.loss)} if wrong"</span>
+  </span>
 }
 
 pub view PointsList(points: Points) {

@@ -12,7 +12,7 @@ i { display: block; height: 1rem; background: var(--tone); print-color-adjust: e
 .votes { --tone: var(--wrong); flex-wrap: wrap; row-gap: .2rem }
 .votes.right { --tone: var(--right) }
 .tally { display: flex; flex-basis: 100%; align-items: center; gap: .5rem }
-.tally b { min-width: 1.5rem; text-align: end }
+.tally b { order: -1; min-width: 1.5rem; text-align: end }
 .bars { display: flex; flex: 1; gap: 1px }
 @media (min-width: 48rem) {
   .tally { flex-basis: 40% }
