@@ -46,7 +46,8 @@ h1, h2, h3 { overflow-wrap: anywhere }
 .quiz-row { display: flex; flex-wrap: wrap; align-items: center; gap: .5rem 1rem; color: inherit; text-decoration: none }
 .quiz-row:hover { border-color: var(--primary) }
 .quiz-row > div { flex: 1 1 15rem; display: grid; gap: .4rem }
-.quiz-row h3 { font-size: 1.2rem }
+.quiz-row.is-open { border-color: var(--primary); background: color-mix(in srgb, var(--primary) 6%, var(--card)) }
+.quiz-row h3, .class-card h2, .standing b { font: 600 1.35rem/1.25 var(--font-heading) }
 
 /* Questions */
 .question-top { display: flex; align-items: start; gap: .25rem }

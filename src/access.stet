@@ -123,19 +123,26 @@ pub fn answered_count(db: State, user: User, quiz_id: Str, student_id: Str) -> I
   db.answers.count_under((quiz_id, student_id))
 }
 
+// Who has answered any of one of the user's own quizzes.
+pub fn participant_ids(db: State, user: User, quiz_id: Str) -> Set<Text> {
+  _ = taught_quiz(db, user, quiz_id)
+  Set.of(db.answers.all().under(quiz_id).keys().map(((_, student_id, _)) => student_id))
+}
+
 // Who is in the report of one of the user's own quizzes: the class, and anyone who answered and
 // has since been removed.
 pub fn reported_student_ids(db: State, user: User, quiz_id: Str) -> List<Text> {
   quiz = taught_quiz(db, user, quiz_id)
   var ids = Set.of(roster(db, user, quiz.class_id).map(((id, _)) => id))
-  for row in db.answers.all().under(quiz_id) { ids.add(row.key().1) }
+  for id in participant_ids(db, user, quiz_id) { ids.add(id) }
   ids.into_list()
 }
 
 // ## Private rows
 // main.stet claims that no query or mutation can look inside one, except through these.
 
-pub fn answer_key(db: State, user: User, quiz_id: Str, question_id: Str) -> AnswerKey {
+// A quiz's keys, by question.
+pub fn keys(db: State, user: User, quiz_id: Str) -> Map<Text, AnswerKey> {
   // Only the class's teacher gets a key, until the quiz closes. Then its students do too.
   claim if succeeds {
     db.quizzes.row(quiz_id) is some(saved)
@@ -148,9 +155,13 @@ pub fn answer_key(db: State, user: User, quiz_id: Str, question_id: Str) -> Answ
     fail calls.forbidden("The key is hidden until the quiz closes.")
   }
 
-  stored = db.keys.get((quiz_id, question_id))
-    else fail calls.not_found("That question isn't in this quiz.")
-  stored.read(private_rows.read_as(quiz_id)) else panic("a key's owner is its quiz")
+  reader = private_rows.read_as(quiz_id)
+  var found = Map<Text, AnswerKey>()
+  for ((_, question_id), stored) in db.keys.all().under(quiz_id).to_list() {
+    found[question_id] = stored.read(reader) else panic("a key's owner is its quiz")
+  }
+
+  found
 }
 
 // One student's answers, by question. A blank has no entry.

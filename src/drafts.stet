@@ -8,6 +8,7 @@ import ../share/scoring { Points }
 import ./access
 import ./content { AnswerKey, Choice, Explanation, Prompt, Question }
 import ./quizzes { Heading }
+import ./results { Solved }
 import ./state { State }
 
 // A question with its key, as its teacher writes it. The two are saved apart.
@@ -24,16 +25,15 @@ pub data WrittenQuestion { key id: Text, wording: Wording }
 pub data Script { heading: Heading, questions: List<WrittenQuestion> }
 
 pub fn script(db: State, user: User, quiz_id: Str) -> Script {
-  quiz = access.taught_quiz(db, user, quiz_id)
+  _ = access.taught_quiz(db, user, quiz_id)
   Script {
     heading: quizzes.heading(db, user, quiz_id),
-    questions: quiz.questions.map(question => with_key(db, user, quiz_id, question)),
+    questions: results.solutions(db, user, quiz_id).map(as_written),
   }
 }
 
-fn with_key(db: State, user: User, quiz_id: Str, question: Question) -> WrittenQuestion {
-  Question { id, prompt, choices } = question
-  AnswerKey { right_choice, explanation, .. } = access.answer_key(db, user, quiz_id, id)
+fn as_written(solved: Solved) -> WrittenQuestion {
+  Solved { question: Question { id, prompt, choices }, right_choice, explanation, .. } = solved
   WrittenQuestion { id, wording: Wording { prompt, choices, right_choice, explanation } }
 }
 
@@ -104,12 +104,12 @@ export mutation edit_question(
 ) -> Wording {
   var quiz = access.draft_quiz(db, user, quiz_id)
   at = position(quiz.questions, question_id)
-  saved = with_key(db, user, quiz_id, quiz.questions[at])
+  saved = script(db, user, quiz_id).questions[at]
   (question, answer_key) = split(question_id, wording.over(saved.wording))
   quiz.questions[at] = question
   db.quizzes.put(quiz_id, quiz)
   db.keys.put((quiz_id, question_id), Private(quiz_id, answer_key))
-  with_key(db, user, quiz_id, question).wording
+  script(db, user, quiz_id).questions[at].wording
 }
 
 export mutation remove_question(
@@ -119,8 +119,9 @@ export mutation remove_question(
   seen: Seen<WrittenQuestion>,
 ) {
   var quiz = access.draft_quiz(db, user, quiz_id)
-  question = quiz.questions.remove(position(quiz.questions, seen.value.id))
-  seen.check_unchanged(with_key(db, user, quiz_id, question))
+  at = position(quiz.questions, seen.value.id)
+  seen.check_unchanged(script(db, user, quiz_id).questions[at])
+  question = quiz.questions.remove(at)
   db.quizzes.put(quiz_id, quiz)
   db.keys.remove((quiz_id, question.id))
 }

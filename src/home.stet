@@ -2,6 +2,7 @@
 import server/backend { User }
 import ./access
 import ./account
+import ./overview { StudentQuiz }
 import ./state { State }
 
 pub data TaughtClass { key id: Text, name: Text, student_count: Int }
@@ -11,6 +12,7 @@ pub data Home {
   may_teach: Bool,
   taught: List<TaughtClass> = [],
   attended: List<AttendedClass> = [],
+  to_answer: List<StudentQuiz> = [],
 }
 
 export query show(user: User, db: State) -> Home {
@@ -24,6 +26,7 @@ export query show(user: User, db: State) -> Home {
     classroom = access.visible_class(db, user, id)
     teacher = account.name_of(db, classroom.teacher_id)
     home.attended.push(AttendedClass { id, name: classroom.name, teacher })
+    home.to_answer.append(overview.open_quizzes(db, user, id))
   }
 
   home

@@ -19,7 +19,7 @@ import ./state { database }
 
 // Nothing else can look inside a private row, and each of these has a claim about whom it reads
 // for.
-claim never uses private_rows.read_as except [access.answer_key, access.answers]
+claim never uses private_rows.read_as except [access.keys, access.answers]
 
 fn main() {
   system.private_file_modes()  // so that this machine's other users can't read what it saves

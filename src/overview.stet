@@ -1,14 +1,16 @@
 // What a class's screen shows to its teacher, and to each of its students.
 import server/backend { User }
+import ../share/scoring { Mark, Tally }
 import ./access
 import ./account
 import ./quizzes { Heading }
+import ./results
 import ./state { ClassName, Classroom, State }
 import ./class_codes
 
 pub data Student { key id: Text, name: Text, joined_at: Moment }
 
-pub data TaughtQuiz { heading: Heading }
+pub data TaughtQuiz { heading: Heading, participants: Int }
 
 pub data TeacherOverview {
   name: ClassName,
@@ -17,7 +19,16 @@ pub data TeacherOverview {
   quizzes: List<TaughtQuiz>,
 }
 
-pub data StudentOverview { name: Text, teacher: Text }
+pub type Standing = answered(Int) | scored(Int)
+pub data StudentQuiz { heading: Heading, standing: Standing }
+
+// `tallies` cover all of the class's closed quizzes.
+pub data StudentOverview {
+  name: Text,
+  teacher: Text,
+  quizzes: List<StudentQuiz>,
+  tallies: List<Tally>,
+}
 
 pub type Overview = teaching(TeacherOverview) | attending(StudentOverview)
 
@@ -26,7 +37,7 @@ export query show(user: User, db: State, class_id: Text) -> Overview {
   if access.teaches(db, user, class_id) {
     :teaching(for_teacher(db, user, class_id, classroom))
   } else {
-    :attending(for_student(db, classroom))
+    :attending(for_student(db, user, class_id, classroom))
   }
 }
 
@@ -39,10 +50,32 @@ fn for_teacher(db: State, user: User, class_id: Str, classroom: Classroom) -> Te
       name: account.name_of(db, id),
       joined_at: enrollment.joined_at,
     }),
-    quizzes: quizzes.in_class(db, user, class_id).map(heading => TaughtQuiz { heading }),
+    quizzes: quizzes.in_class(db, user, class_id).map(heading => TaughtQuiz {
+      heading,
+      participants: access.participant_ids(db, user, heading.id).size,
+    }),
   }
 }
 
-fn for_student(db: State, classroom: Classroom) -> StudentOverview {
-  StudentOverview { name: classroom.name, teacher: account.name_of(db, classroom.teacher_id) }
+fn for_student(db: State, user: User, class_id: Str, classroom: Classroom) -> StudentOverview {
+  var listed = open_quizzes(db, user, class_id), marks = List<Mark>()
+  for heading in quizzes.in_class(db, user, class_id).filter(it => it.stage is :closed) {
+    marked = results.of_student(db, user, heading.id, user.id)
+    listed.push(StudentQuiz { heading, standing: :scored(marked.score) })
+    marks.append(marked.questions.map(it => it.mark))
+  }
+
+  StudentOverview {
+    name: classroom.name,
+    teacher: account.name_of(db, classroom.teacher_id),
+    quizzes: listed,
+    tallies: scoring.tallies(marks),
+  }
+}
+
+pub fn open_quizzes(db: State, user: User, class_id: Str) -> List<StudentQuiz> {
+  quizzes.in_class(db, user, class_id).filter(it => it.stage is :open).map(heading => StudentQuiz {
+    heading,
+    standing: :answered(access.answered_count(db, user, heading.id, user.id)),
+  })
 }

@@ -21,8 +21,10 @@ pub data Results {
 }
 
 pub fn solutions(db: State, user: User, quiz_id: Str) -> List<Solved> {
+  keys = access.keys(db, user, quiz_id)
   access.visible_quiz(db, user, quiz_id).questions.map(question => {
-    AnswerKey { right_choice, explanation } = access.answer_key(db, user, quiz_id, question.id)
+    AnswerKey { right_choice, explanation } =
+      keys.get(question.id) else panic("every question has a key")
     Solved { question, right_choice, explanation }
   })
 }

@@ -5,6 +5,7 @@ import /src/classes
 import /src/home
 import ./forms { Field, FormButtons, FormDialog }
 import ./layout { Shell }
+import ./student/student_class { StudentQuizRow }
 
 view HomeScreen() at "/" in Shell {
   live home = await Server.home.show()
@@ -27,6 +28,11 @@ view HomeScreen() at "/" in Shell {
         "You aren't in a class yet, so ask your teacher for its code. If you're a teacher, ask this site's admin to make you one."
       }
     </p>
+  }
+  if not @home.to_answer.is_empty() {
+    <div class="stack">
+      for quiz in @home.to_answer key quiz.heading.id { <StudentQuizRow quiz={quiz} names_class/> }
+    </div>
   }
   <div class="tiles">
     for taught in @home.taught {

@@ -20,13 +20,18 @@ pub view QuizHeader(heading: Heading, children: view()) {
 }
 
 // `children` say how the quiz is going.
-pub view QuizRow(heading: Heading, children: view()) {
-  <a class="card quiz-row" href="/quizzes/{heading.id}">
+pub view QuizRow(heading: Heading, names_class: Bool = false, children: view()) {
+  <a class="card quiz-row" class.is-open={heading.stage is :open} href="/quizzes/{heading.id}">
     <div>
       <h3>{heading.title}</h3>
-      <p class="muted"><StageBadge stage={heading.stage}/>" {summary(heading)}"</p>
+      <p class="muted">
+        <StageBadge stage={heading.stage}/>
+        if names_class { " {heading.class_name} ·" }
+        " {summary(heading)}"
+      </p>
     </div>
     <p class="standing">children()</p>
+    <Icon name={icons.chevron_right} class="muted"/>
   </a>
 }
 

@@ -1,7 +1,36 @@
 // A class, as one of its students sees it.
-import /src/overview { StudentOverview }
+import /share/scoring
+import /src/overview { StudentOverview, StudentQuiz }
+import ../chart { ConfidenceChart }
+import ../format { with_minus }
+import ../quiz_parts { QuizRow }
 
 pub view StudentClass(overview: StudentOverview) {
   <title>{overview.name}</title>
   <header><hgroup><h1>{overview.name}</h1><p>"Taught by {overview.teacher}"</p></hgroup></header>
+  <div class="with-aside">
+    <div class="stack">
+      if overview.quizzes.is_empty() {
+        <p class="empty">"A quiz will appear here as soon as your teacher opens one."</p>
+      }
+      for quiz in overview.quizzes key quiz.heading.id { <StudentQuizRow quiz={quiz}/> }
+    </div>
+    if overview.tallies.any(tally => tally.total() > 0) {
+      <ConfidenceChart title="How often you've been right" tallies={overview.tallies}/>
+    }
+  </div>
+}
+
+pub view StudentQuizRow(quiz: StudentQuiz, names_class: Bool = false) {
+  live heading = quiz.heading
+
+  <QuizRow heading={@heading} names_class={names_class}>
+    match quiz.standing {
+      :answered(count) => "{count} of {@heading.question_count} answered"
+      :scored(score) => {
+        <b>{with_minus(score)}</b>
+        " out of {scoring.top_score(@heading.points, @heading.question_count)}"
+      }
+    }
+  </QuizRow>
 }

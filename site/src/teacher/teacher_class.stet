@@ -3,7 +3,7 @@ import editing { Draft }
 import icons { Icon }
 import router
 import /src/classes { ClassName }
-import /src/overview { TeacherOverview }
+import /src/overview { TaughtQuiz, TeacherOverview }
 import /src/quizzes
 import ../forms { Field, FormButtons, FormDialog }
 import ../quiz_parts { QuizRow }
@@ -30,7 +30,7 @@ pub view TeacherClass(id: Text, overview: TeacherOverview) {
           "There are no quizzes yet. Students won't see a new one until you open it."
         </p>
       }
-      for quiz in overview.quizzes key quiz.heading.id { <QuizRow heading={quiz.heading}/> }
+      for quiz in overview.quizzes key quiz.heading.id { <TaughtQuizRow quiz={quiz}/> }
     </div>
     <aside class="stack">
       <ClassCode class_id={id} code={overview.code}/>
@@ -43,6 +43,16 @@ pub view TeacherClass(id: Text, overview: TeacherOverview) {
   if @is_renaming {
     <RenameDialog id={id} name={overview.name} on.close={@is_renaming = false}/>
   }
+}
+
+view TaughtQuizRow(quiz: TaughtQuiz) {
+  <QuizRow heading={quiz.heading}>
+    match quiz.heading.stage {
+      :draft => "Hidden from students"
+      :open => "{quiz.participants} started"
+      :closed => "{quiz.participants} took part"
+    }
+  </QuizRow>
 }
 
 view NewQuizDialog(class_id: Text, on.close) {

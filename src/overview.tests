@@ -1,0 +1,46 @@
+import test_tabs { css }
+import server/scenarios { becomes_true, wait }
+import ./main { play }
+import ./school { School }
+
+with scenarios, test_tabs
+
+// The keys are B, A, C and B. Guessing is +2/−1, fairly sure +5/−4, and certain +7/−12.
+test "a class lists its quizzes, and a student's chart adds up only the closed ones" {
+  play(() => {
+    school = School()
+    (ann, bo) = (school.enroll("ann"), school.enroll("bo"))
+    for (title, answers) in [("Running", "B3 A3 C3"), ("Older", "B3 B3 C1"), ("Newer", "B3 A2")] {
+      quiz = school.open_quiz(title: title)
+      quiz.sit(ann, answers)
+      if title == "Older" { quiz.sit(bo, "A1") }
+      if title != "Running" { quiz.close() }
+      wait(1m)
+    }
+
+    _ = school.draft(title: "Unfinished")
+    tab = ann.open_tab("/classes/{school.class_id}")
+    expect tab.texts(css(".quiz-row h3")) == ["Running", "Newer", "Older"]
+    expect tab.texts(css(".standing")) == ["3 of 4 answered", "12 out of 28", "−3 out of 28"]
+    expect tab.texts(css(".chart .count")) == ["1 of 1 right", "1 of 1 right", "2 of 3 right"]
+
+    desk = school.teacher.open_tab("/classes/{school.class_id}")
+    expect desk.texts(css(".quiz-row h3")) == ["Running", "Unfinished", "Newer", "Older"]
+    expect desk.texts(css(".quiz-row .badge")) == ["Open", "Draft", "Closed", "Closed"]
+    expect desk.texts(css(".standing"))
+      == ["1 started", "Hidden from students", "1 took part", "2 took part"]
+  })
+}
+
+test "a quiz is on a student's first screen just while it's open" {
+  play(() => {
+    school = School()
+    (quiz, tab) = (school.draft(), school.enroll("ann").open_tab("/"))
+    expect not tab.is_visible("Myths")
+    quiz.open()
+    expect becomes_true(5s, () => tab.is_visible("Myths") and tab.is_visible("0 of 4 answered"))
+    expect tab.is_visible("Open Science · 4 questions · Mar 1, 2027")
+    quiz.close()
+    expect becomes_true(5s, () => not tab.is_visible("Myths"))
+  })
+}
