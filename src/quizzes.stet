@@ -55,6 +55,25 @@ export mutation create(
   id
 }
 
+// Makes a new draft with the same questions, keys and points, and returns its id.
+export mutation duplicate(
+  user: User,
+  edit db: State,
+  edit tx: Tx,
+  quiz_id: Text,
+  class_id: Text,
+  title: Title,
+) -> Text {
+  original = drafts.script(db, user, quiz_id)
+  id = create(user, edit db, edit tx, class_id, title)
+  _ = db.quizzes.update(id, quiz => { quiz.points = original.heading.points })
+  for question in original.questions {
+    drafts.add_question(user, edit db, edit tx, id, question.wording)
+  }
+
+  id
+}
+
 export mutation rename(user: User, edit db: State, quiz_id: Text, title: Edit<Title>) -> Title {
   var quiz = access.taught_quiz(db, user, quiz_id)
   quiz.title = title.over(quiz.title)
@@ -81,4 +100,16 @@ export mutation close(user: User, edit db: State, edit tx: Tx, quiz_id: Text) {
     :open => db.quizzes.put(quiz_id, Quiz { ..quiz, stage: :closed, since: tx.now })
     :closed => {}
   }
+}
+
+export mutation delete(user: User, edit db: State, seen: Seen<Heading>) {
+  id = seen.value.id
+  _ = access.taught_quiz(db, user, id)
+  if db.answers.count_under(id) > 0 {
+    fail calls.forbidden("Someone has answered this quiz, so it can't be deleted.")
+  }
+
+  seen.check_unchanged(heading(db, user, id))
+  _ = db.keys.remove_range(:under(id))
+  db.quizzes.remove(id)
 }

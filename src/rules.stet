@@ -76,3 +76,10 @@ pub fn own_answers(before: State, after: State, tx: Tx) -> Bool {
     student_id == tx.user_id and before.enrollments.has((quiz.class_id, student_id))
   })
 }
+
+pub fn answered_quizzes_stay(before: State, after: State) -> Bool {
+  after.quizzes.all_changes(
+    before.quizzes,
+    (id, _, quiz) => quiz is not none or before.answers.count_under(id) == 0,
+  )
+}

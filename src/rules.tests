@@ -131,3 +131,8 @@ test "students only answer for themselves, in their own classes" {
   )
   expect not is_allowed(before, "cy", db => put_answer(edit db, "cy", 0, :certain))
 }
+
+test "a quiz that someone has answered is never deleted" (stage: Stage) {
+  expect is_allowed(school_with_quiz(stage), "tess", db => db.quizzes.remove("cells"))
+  expect not is_allowed(school_with_answer(stage), "tess", db => db.quizzes.remove("cells"))
+}

@@ -132,5 +132,11 @@ pub State is saved_state.Stored {
       rules.own_answers(before, after, tx),
     )
     proved require kept_answers
+
+    kept_work = tx.keeps_rule(
+      "a quiz that someone has answered is never deleted",
+      rules.answered_quizzes_stay(before, after),
+    )
+    proved require kept_work
   }
 }

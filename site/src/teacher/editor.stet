@@ -9,13 +9,16 @@ import /src/quizzes
 import ../quiz_parts { Letter, QuizHeader }
 import ./points_form { PointsCard }
 import ./question_forms { EditQuestionDialog, NewQuestionDialog }
+import ./quiz_menu { QuizMenu }
 
 pub view Editor(script: Script) {
   live id = script.heading.id
   var is_adding = false
   var editing_id: Text? = none
 
-  <QuizHeader heading={script.heading}><OpenButton script={script}/></QuizHeader>
+  <QuizHeader heading={script.heading}>
+    <QuizMenu heading={script.heading} may_delete/><OpenButton script={script}/>
+  </QuizHeader>
   <div class="with-aside">
     <div class="stack">
       if script.questions.is_empty() {

@@ -7,6 +7,7 @@ import /src/quizzes
 import ../confidence { PointsList }
 import ../format { by_name }
 import ../quiz_parts { Letter, QuizHeader }
+import ./quiz_menu { QuizMenu }
 
 pub view Monitor(progress: Progress) {
   live total = progress.questions.size
@@ -22,6 +23,10 @@ pub view Monitor(progress: Progress) {
   }
 
   <QuizHeader heading={progress.heading}>
+    <QuizMenu
+      heading={progress.heading}
+      may_delete={progress.students.all(it => it.answered == 0)}
+    />
     <button class="primary" on.click={await close()}><Icon name={icons.lock}/>"Close quiz"</button>
   </QuizHeader>
   <div class="with-aside">

@@ -11,6 +11,7 @@ import ../format { with_minus }
 import ../layout { Shell }
 import ../marked_paper { MarkedPaper }
 import ../quiz_parts { QuizHeader }
+import ./quiz_menu { QuizMenu }
 import ./ranked_questions { RankedQuestions }
 
 table Tab    | label: Str {
@@ -22,7 +23,9 @@ table Tab    | label: Str {
 pub view ClassReport(report: Report) {
   var selected = Tab.questions
 
-  <QuizHeader heading={report.heading}/>
+  <QuizHeader heading={report.heading}>
+    <QuizMenu heading={report.heading} may_delete={report.tallies.all(it => it.total() == 0)}/>
+  </QuizHeader>
   <Totals students={report.students}/>
   <tabs.Tabs
     id="report"

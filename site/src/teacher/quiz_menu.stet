@@ -1,0 +1,90 @@
+// What a teacher can do to a quiz at any stage: rename it, copy it or delete it.
+import calls
+import editing { Draft }
+import icons { Icon }
+import router
+import widgets/dialog
+import widgets/menus
+import /src/home
+import /src/quizzes { Heading }
+import ../forms { Field, FormButtons, FormDialog }
+
+pub view QuizMenu(heading: Heading, may_delete: Bool) {
+  live decision = calls.deciding_on(heading)
+  var is_renaming = false
+  var is_copying = false
+
+  fn delete() {
+    class_id = heading.class_id
+    if await dialog.confirm(
+      "Delete “{heading.title}”?",
+      detail: "This can't be undone.",
+      accept: "Delete",
+      is_destructive: true,
+    ) {
+      await Server.quizzes.delete(@decision.seen)
+      router.replace("/classes/{class_id}")
+    }
+  }
+
+  <menus.Menu class="ghost" aria-label="More">
+    view label() { <Icon name={icons.ellipsis}/>"More" }
+    <menus.MenuItem on.click={@is_renaming = true}>"Rename"</menus.MenuItem>
+    <menus.MenuItem on.click={@is_copying = true}>"Make a copy"</menus.MenuItem>
+    if may_delete {
+      <menus.MenuItem on.click={await delete()}>"Delete quiz"</menus.MenuItem>
+    }
+  </menus.Menu>
+  if @is_renaming {
+    <RenameDialog heading={heading} on.close={@is_renaming = false}/>
+  }
+  if @is_copying {
+    <CopyDialog heading={heading} on.close={@is_copying = false}/>
+  }
+}
+
+view RenameDialog(heading: Heading, on.close) {
+  var draft = Draft.of(heading.title)
+
+  <FormDialog title="Rename the quiz" on.close={on.close()}>
+    <form
+      edits={edit @draft}
+      key={heading.id}
+      on.submit={
+        await Server.quizzes.rename(heading.id, form)
+        on.close()
+      }
+    >
+      <Field label="Title" value={edit @draft} required autofocus/>
+      <FormButtons action="Save" on.cancel={on.close()}/>
+    </form>
+  </FormDialog>
+}
+
+view CopyDialog(heading: Heading, on.close) {
+  live mine = Server.home.show()
+
+  <FormDialog title="Copy to a new draft" on.close={on.close()}>
+    if @mine is some(mine) {
+      // allow(unchecked-edit): These values are only suggestions for a new quiz.
+      <form
+        on.submit={
+          id = await Server.quizzes.duplicate(heading.id, form)
+          router.push("/quizzes/{id}")
+        }
+      >
+        <Field label="Title" name="title" value={heading.title} required autofocus/>
+        <label>
+          "For class"
+          <select name="class_id" value={heading.class_id}>
+            for taught in mine.taught { <option value={taught.id}>{taught.name}</option> }
+          </select>
+        </label>
+        <p class="muted">
+          "If two classes get the same questions, close their quizzes together, since closing shows the key."
+        </p>
+        <FormButtons action="Copy" on.cancel={on.close()}/>
+      </form>
+    }
+  </FormDialog>
+}

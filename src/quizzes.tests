@@ -1,0 +1,71 @@
+import test_tabs { css }
+import server/scenarios
+import ./classes
+import ./main { play }
+import ./people { invited }
+import ./school { School, is_refused }
+
+with scenarios, test_tabs
+
+test "a copy is a draft with the same questions, keys and points, and no answers" {
+  play(() => {
+    school = School()
+    quiz = school.open_quiz()
+    quiz.sit(school.enroll("ann"), "A3")
+    quiz.close()
+    _ = school.teacher.send(Server.classes.start("Evening class"))
+    tab = school.teacher.open_tab("/quizzes/{quiz.id}")
+    tab.click("More")
+    expect not tab.is_visible("Delete quiz")
+    tab.click("Make a copy")
+    tab.type("For class", "Evening class")
+    tab.click("Copy")
+    expect tab.texts(css(".right .choice-text")) == ["Tilt", "Red", "Air", "Sighted"]
+    expect tab.is_visible("+7 if right, −12 if wrong") and tab.is_visible("The axis leans.")
+
+    tab.click("Open quiz")
+    tab.click("Open it")
+    tab.click("Evening class")
+    expect tab.texts(css(".standing")) == ["0 started"]
+  })
+}
+
+test "a teacher renames a quiz, and deletes it" {
+  play(() => {
+    school = School()
+    tab = school.teacher.open_tab("/quizzes/{school.open_quiz().id}")
+    tab.click("More")
+    tab.click("Rename")
+    tab.type("Title", "Legends")
+    tab.click("Save")
+    expect tab.title() == "Legends"
+    tab.click("More")
+    tab.click("Delete quiz")
+    tab.click("Delete")
+    expect tab.address() == "/classes/{school.class_id}" and school.overview().quizzes.is_empty()
+  })
+}
+
+test "a quiz isn't deleted if someone has answered it since the teacher looked" {
+  play(() => {
+    school = School()
+    quiz = school.open_quiz()
+    deleting = Server.quizzes.delete(Seen.of(school.overview().quizzes[0].heading))
+    quiz.sit(school.enroll("ann"), "A1")
+    expect is_refused(school.teacher, deleting, "has answered this quiz")
+  })
+}
+
+test "a teacher who joins a class can't copy its quiz to read the key, or close or delete it" {
+  play(() => {
+    school = School()
+    (quiz, (tom, _)) = (school.open_quiz(), invited("tom", :teacher))
+    _ = tom.send(Server.classes.join(school.overview().code))
+    copying = Server.quizzes.duplicate(quiz.id, tom.send(Server.classes.start("Art")), "Mine")
+    deleting = Server.quizzes.delete(Seen.of(school.overview().quizzes[0].heading))
+    expect is_refused(tom, copying, "isn't one of yours")
+    expect is_refused(tom, deleting, "isn't one of yours")
+    expect is_refused(tom, Server.quizzes.close(quiz.id), "isn't one of yours")
+    expect is_refused(school.teacher, copying, "don't teach that class")
+  })
+}
