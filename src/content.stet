@@ -12,7 +12,8 @@ pub type Explanation = Text where it.char_count() <= 2_000, "Keep it to 2,000 ch
 
 pub data Choice { key id: Int, text: ChoiceText }
 
-// Students see all of this, so nothing in it says which choice is right.
+// Students see all of this, so nothing in it says which choice is right. Its id is only
+// unique within its quiz.
 pub data Question { key id: Text, prompt: Prompt, choices: List<Choice> }
 
 pub fn Question.offers(self, choice_id: Int) -> Bool {

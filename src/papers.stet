@@ -28,8 +28,8 @@ pub fn paper(db: State, user: User, quiz_id: Str) -> Paper {
 export mutation save_answer(
   user: User,
   edit db: State,
-  question_id: Text,
   quiz_id: Text,
+  question_id: Text,
   answer: Answer?,
 ) {
   quiz = access.answerable_quiz(db, user, quiz_id)

@@ -32,7 +32,7 @@ test "only a student of the class answers, and only with a choice that's offered
     expect is_refused(school.teacher, quiz.answering(0, "A1"), "your own quiz")
     expect is_refused(ann, quiz.answering(1, "C1"), "isn't one of this question's choices")
     expect is_refused(ann, draft.answering(0, "A1"), "isn't one of yours")
-    misplaced = Server.papers.save_answer(draft.question_ids[0], quiz.id, none)
+    misplaced = Server.papers.save_answer(quiz.id, draft.question_ids[0], none)
     expect is_refused(ann, misplaced, "isn't in this quiz")
 
     school.teacher.send(Server.classes.remove_student(school.class_id, school.id_of("ann")))

@@ -1,6 +1,7 @@
 // A quiz's life: it's made as a draft, opened, and closed for good.
 import calls { Edit, Seen }
 import server/backend { Tx, User }
+import server/private_rows { Private }
 import ../share/scoring { Points }
 import ./access
 import ./content { Quiz, Stage, Title }
@@ -64,11 +65,17 @@ export mutation duplicate(
   class_id: Text,
   title: Title,
 ) -> Text {
-  original = drafts.script(db, user, quiz_id)
-  id = create(user, edit db, edit tx, class_id, title)
-  _ = db.quizzes.update(id, quiz => { quiz.points = original.heading.points })
-  for question in original.questions {
-    drafts.add_question(user, edit db, edit tx, id, question.wording)
+  original = access.taught_quiz(db, user, quiz_id)
+  keys = access.keys(db, user, quiz_id)
+  _ = access.taught_class(db, user, class_id)
+  id = tx.new_id()
+  db.quizzes.insert(id, Quiz { ..original, class_id, title, stage: :draft, since: tx.now })
+  for question_id, answer_key in keys {
+    invariant every ids: (Text, Text) {
+      ids.0 == id or identical(db.keys.row(ids), (old db).keys.row(ids))
+    }
+
+    db.keys.insert((id, question_id), Private(id, answer_key))
   }
 
   id

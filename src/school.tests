@@ -118,7 +118,7 @@ fn write_answer(answer: Answer?) -> Text {
 }
 
 pub fn TestQuiz.answering(self, position: Int, answer: Str) -> ExportCall<()> {
-  Server.papers.save_answer(@question_ids[position], @id, parse_answer(answer))
+  Server.papers.save_answer(@id, @question_ids[position], parse_answer(answer))
 }
 
 // Sends answers to the questions in order, as in "B3 -- C1".

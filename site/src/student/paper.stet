@@ -42,14 +42,16 @@ view QuestionCard(heading: Heading, number: Int, item: PaperQuestion) {
   live question = item.question
 
   // The card shows an answer that's on its way to the server, and goes back if that fails.
-  live pending = Server.papers.save_answer.pending_for(@question.id)
-  live answer = if @pending is some(call) { call.answer } else { item.answer }
+  live pending = Server.papers.save_answer.pending.last_where(
+    call => call.args.quiz_id == heading.id and call.args.question_id == @question.id
+  )
+  live answer = if @pending is some(call) { call.args.answer } else { item.answer }
 
   // A choice waits here until the student has said how sure they are of it.
   var unrated: Int? = none
   live choice = if @answer is some(given) { some(given.choice) } else { @unrated }
 
-  fn save(given: Answer?) { Server.papers.save_answer(@question.id, heading.id, given) }
+  fn save(given: Answer?) { Server.papers.save_answer(heading.id, @question.id, given) }
 
   fn choose(choice_id: Int) {
     @unrated = choice_id
