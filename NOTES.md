@@ -23,7 +23,7 @@ Quizzes:
 - A closed quiz never opens again.
 - A quiz's questions and points don't change once it has opened.
 - Only a class's teacher changes it, its quizzes or their keys.
-- A key is never changed after the close without students being shown that it was.
+- A question's right answer is never changed after the close without students being shown that it was.
 - A quiz that someone has answered is never deleted.
 
 Scores:

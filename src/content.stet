@@ -1,4 +1,5 @@
 // What a quiz is made of. A form shows the message that follows each `where`.
+import calls
 import ../share/scoring { Points }
 
 pub type Title = Text
@@ -20,8 +21,15 @@ pub fn Question.offers(self, choice_id: Int) -> Bool {
   @choices.any(choice => choice.id == choice_id)
 }
 
-// What's hidden about a question until its quiz closes.
-pub data AnswerKey { right_choice: Int, explanation: Explanation }
+pub fn Question.check_offers(self, choice_id: Int) {
+  if not @offers(choice_id) {
+    fail calls.invalid("That isn't one of this question's choices.")
+  }
+}
+
+// What's hidden about a question until its quiz closes. `is_corrected` says that the right choice
+// has been changed since then.
+pub data AnswerKey { right_choice: Int, explanation: Explanation, is_corrected: Bool = false }
 
 pub type Stage = draft | open | closed
 
@@ -32,4 +40,9 @@ pub data Quiz {
   questions: List<Question>,
   stage: Stage,
   since: Moment,  // when it reached that stage
+}
+
+pub fn Quiz.question(self, id: Str) -> Question {
+  @questions.first_where(question => question.id == id)
+    else fail calls.not_found("That question isn't in this quiz.")
 }

@@ -17,9 +17,9 @@ import ./people
 import ./routes
 import ./state { database }
 
-// Nothing else can look inside a private row, and each of these has a claim about whom it reads
-// for.
-claim never uses private_rows.read_as except [access.keys, access.answers]
+// Nothing else can look inside a key or an answer. The first two have claims about whom they read
+// for, and the rules show nothing to anyone.
+claim never uses private_rows.read_as except [access.keys, access.answers, state.State.rules]
 
 fn main() {
   system.private_file_modes()  // so that this machine's other users can't read what it saves

@@ -32,15 +32,12 @@ export mutation save_answer(
   question_id: Text,
   answer: Answer?,
 ) {
-  quiz = access.answerable_quiz(db, user, quiz_id)
-  question = quiz.questions.first_where(it => it.id == question_id)
-    else fail calls.not_found("That question isn't in this quiz.")
-
+  question = access.answerable_quiz(db, user, quiz_id).question(question_id)
   ids = (quiz_id, user.id, question_id)
-  match answer {
-    none => db.answers.remove(ids)
-    some(given) if question.offers(given.choice) =>
-      db.answers.put(ids, Private(user.id, AnswerRow { answer: given }))
-    some(_) => fail calls.invalid("That isn't one of this question's choices.")
+  if answer is some(given) {
+    question.check_offers(given.choice)
+    db.answers.put(ids, Private(user.id, AnswerRow { answer: given }))
+  } else {
+    db.answers.remove(ids)
   }
 }

@@ -4,7 +4,7 @@ import server/backend { Tx, User }
 import server/private_rows { Private }
 import ../share/scoring { Points }
 import ./access
-import ./content { Quiz, Stage, Title }
+import ./content { AnswerKey, Quiz, Stage, Title }
 import ./drafts { Script }
 import ./state { State }
 
@@ -75,7 +75,7 @@ export mutation duplicate(
       ids.0 == id or identical(db.keys.row(ids), (old db).keys.row(ids))
     }
 
-    db.keys.insert((id, question_id), Private(id, answer_key))
+    db.keys.insert((id, question_id), Private(id, AnswerKey { ..answer_key, is_corrected: false }))
   }
 
   id

@@ -85,7 +85,7 @@ test "the report shows the firmest mistakes first, and how the class split on ea
       "Question 1 · 0 right, 4 wrong, 0 blank",
     ]
 
-    soil = "article:first-of-type .votes:first-of-type"
+    soil = "article:first-of-type .counts + .votes"
     expect tab.texts(css("article:first-of-type .tally b")) == ["3", "0", "1"]
     expect tab.name_of(css("{soil} .bars")) == "2 certain, 1 fairly sure"
     expect tab.attribute(css("{soil} .shade-certain"), "style") == "width: 50%;"

@@ -3,12 +3,17 @@ import server/backend { User }
 import ../share/scoring { Answer, Mark, Tally }
 import ./access
 import ./account
-import ./content { AnswerKey, Question }
+import ./content { AnswerKey, Explanation, Question }
 import ./quizzes { Heading }
 import ./state { State }
 
 // A question, with the key that was hidden until the close.
-pub data Solved { question: Question, right_choice: Int, explanation: Text }
+pub data Solved {
+  question: Question,
+  right_choice: Int,
+  explanation: Explanation,
+  is_corrected: Bool,
+}
 
 pub data MarkedQuestion { solved: Solved, mark: Mark, earned: Int }
 
@@ -23,9 +28,9 @@ pub data Results {
 pub fn solutions(db: State, user: User, quiz_id: Str) -> List<Solved> {
   keys = access.keys(db, user, quiz_id)
   access.visible_quiz(db, user, quiz_id).questions.map(question => {
-    AnswerKey { right_choice, explanation } =
+    AnswerKey { right_choice, explanation, is_corrected } =
       keys.get(question.id) else panic("every question has a key")
-    Solved { question, right_choice, explanation }
+    Solved { question, right_choice, explanation, is_corrected }
   })
 }
 

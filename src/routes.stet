@@ -4,6 +4,7 @@ import server/http
 import ./account
 import ./account_mail
 import ./classes
+import ./corrections
 import ./drafts
 import ./home
 import ./overview
@@ -26,6 +27,7 @@ pub fn config() -> http.Config {
 pub fn add(edit router: backend.Router) {
   account.add_routes(edit router)
   classes.add_routes(edit router)
+  corrections.add_routes(edit router)
   drafts.add_routes(edit router)
   home.add_routes(edit router)
   overview.add_routes(edit router)

@@ -1,5 +1,6 @@
 // What each of the rules in `State.rules` means. Each compares the State before a change with the
 // State after it.
+import server/private_rows
 import server/saved_state { Tx }
 import ./roles { Role }
 import ./state { State }
@@ -82,4 +83,31 @@ pub fn answered_quizzes_stay(before: State, after: State) -> Bool {
     before.quizzes,
     (id, _, quiz) => quiz is not none or before.answers.count_under(id) == 0,
   )
+}
+
+pub fn corrections_show(before: State, after: State) -> Bool {
+  after.keys.all_changes(before.keys, ((quiz_id, _), old_row, new_row) => {
+    if before.quizzes.get(quiz_id)?.stage != :closed or not after.quizzes.has(quiz_id) {
+      return true
+    }
+
+    reader = private_rows.read_as(quiz_id)
+    was = old_row?.read(reader) else return false
+    now = new_row?.read(reader) else return false
+    now.is_corrected or (now.right_choice == was.right_choice and not was.is_corrected)
+  })
+}
+
+// This can be broken from either side: by adding a question, or by removing a key.
+pub fn questions_have_keys(before: State, after: State) -> Bool {
+  after.quizzes.all_changes(before.quizzes, (quiz_id, _, _) => has_all_keys(after, quiz_id))
+    and after.keys.all_changes(
+      before.keys,
+      ((quiz_id, _), _, row) => row is not none or has_all_keys(after, quiz_id),
+    )
+}
+
+fn has_all_keys(db: State, quiz_id: Str) -> Bool {
+  quiz = db.quizzes.get(quiz_id) else return true
+  quiz.questions.all(question => db.keys.has((quiz_id, question.id)))
 }

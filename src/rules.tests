@@ -68,8 +68,9 @@ fn quiz_at(stage: Stage) -> Quiz {
   }
 }
 
-fn put_key(edit db: State, right_choice: Int) {
-  db.keys.put(("cells", "q1"), Private("cells", AnswerKey { right_choice, explanation: "" }))
+fn put_key(edit db: State, right_choice: Int, is_corrected: Bool = false) {
+  answer_key = AnswerKey { right_choice, explanation: "", is_corrected }
+  db.keys.put(("cells", "q1"), Private("cells", answer_key))
 }
 
 fn school_with_quiz(stage: Stage) -> State {
@@ -82,7 +83,8 @@ fn school_with_quiz(stage: Stage) -> State {
 test "only its teacher changes a quiz or a key" {
   (before, user_id) = (school_with_quiz(:draft), each("tess", "tom", "ann", "admin"))
   is_teacher = user_id == "tess"
-  expect is_allowed(before, user_id, db => db.quizzes.put("more", quiz_at(:draft))) == is_teacher
+  empty = Quiz { ..quiz_at(:draft), questions: [] }
+  expect is_allowed(before, user_id, db => db.quizzes.put("more", empty)) == is_teacher
   expect is_allowed(before, user_id, db => db.quizzes.put("cells", quiz_at(:open))) == is_teacher
   expect is_allowed(before, user_id, db => db.quizzes.remove("cells")) == is_teacher
   expect is_allowed(before, user_id, db => put_key(edit db, 1)) == is_teacher
@@ -135,4 +137,18 @@ test "students only answer for themselves, in their own classes" {
 test "a quiz that someone has answered is never deleted" (stage: Stage) {
   expect is_allowed(school_with_quiz(stage), "tess", db => db.quizzes.remove("cells"))
   expect not is_allowed(school_with_answer(stage), "tess", db => db.quizzes.remove("cells"))
+}
+
+test "a key that's changed after the close says so, and goes on saying so" {
+  var before = school_with_quiz(:closed)
+  expect not is_allowed(before, "tess", db => put_key(edit db, 1))
+  expect is_allowed(before, "tess", db => put_key(edit db, 1, is_corrected: true))
+  put_key(edit before, 1, is_corrected: true)
+  expect not is_allowed(before, "tess", db => put_key(edit db, each(0, 1)))
+}
+
+test "every question has a key" {
+  before = school_with_quiz(:draft)
+  expect not is_allowed(before, "tess", db => db.quizzes.put("more", quiz_at(:draft)))
+  expect not is_allowed(before, "tess", db => db.keys.remove(("cells", "q1")))
 }

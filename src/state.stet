@@ -138,5 +138,15 @@ pub State is saved_state.Stored {
       rules.answered_quizzes_stay(before, after),
     )
     proved require kept_work
+
+    tx.guard_rule(
+      "a key that's changed after the close says so",
+      rules.corrections_show(before, after),
+    )
+  }
+
+  // A new release also tests this on all the rows that it starts with.
+  fn invariants(before: State, after: State, edit checks: saved_state.Checks) {
+    checks.guard_rule("every question has a key", rules.questions_have_keys(before, after))
   }
 }

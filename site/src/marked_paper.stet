@@ -5,7 +5,7 @@ import /src/results { MarkedQuestion, Results }
 import ./chart { ConfidenceChart }
 import ./confidence { Level }
 import ./format { signed, with_minus }
-import ./quiz_parts { Letter }
+import ./quiz_parts { KeyNotes, Letter }
 
 pub view MarkedPaper(results: Results) {
   live firm_mistakes = results.questions.count(it => it.mark.is_certain_and_wrong())
@@ -73,7 +73,7 @@ view MarkedCard(number: Int, marked: MarkedQuestion) {
       for i, choice in @solved.question.choices {
         <MarkedChoice position={i} choice={choice} mark={marked.mark}/>
       }
-      if not @solved.explanation.is_blank() { <p class="explanation">{@solved.explanation}</p> }
+      <KeyNotes solved={@solved}/>
     </div>
   </article>
 }

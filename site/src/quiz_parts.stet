@@ -1,8 +1,9 @@
-// How a quiz is introduced, in a list and at the top of its screen.
+// The parts of a quiz that several screens draw.
 import icons { Icon }
 import locale
 import /src/content { Stage }
 import /src/quizzes { Heading }
+import /src/results { Solved }
 
 // `children` are the screen's buttons.
 pub view QuizHeader(heading: Heading, children: view()) {
@@ -53,3 +54,10 @@ pub view Letter(position: Int) {
 }
 
 pub fn letter(position: Int) -> Text { "{Char(u8('A') + u8(position))}" }
+
+pub view KeyNotes(solved: Solved) {
+  if not solved.explanation.is_blank() { <p class="explanation">{solved.explanation}</p> }
+  if solved.is_corrected {
+    <p class="alert warning corrected">"The right answer was corrected after the quiz closed."</p>
+  }
+}

@@ -1,25 +1,28 @@
 // Each question in a report, with who chose what and how sure they were.
+import icons { Icon }
 import locale
 import /share/scoring { Confidence }
 import /src/content { Choice }
 import /src/ranking { QuestionReport }
 import ../format { by_name }
-import ../quiz_parts { Letter }
+import ../quiz_parts { KeyNotes, Letter }
+import ./key_form { KeyDialog }
 
-pub view RankedQuestions(questions: List<QuestionReport>) {
+pub view RankedQuestions(quiz_id: Text, questions: List<QuestionReport>) {
   <div class="row muted shades">
     <p>"The questions with the most students certain and wrong come first."</p>
     for level in Confidence.all.reversed() {
       <span><i class="shade-{level.name}"></i>{level.label}</span>
     }
   </div>
-  for question in questions { <RankedCard report={question}/> }
+  for question in questions { <RankedCard quiz_id={quiz_id} report={question}/> }
 }
 
-view RankedCard(report: QuestionReport) {
+view RankedCard(quiz_id: Text, report: QuestionReport) {
   live solved = report.solved
   live names = by_name(report.certain_and_wrong, name => name)
   live wrong = report.votes.sum(it => it.count) - report.right
+  var is_correcting = false
 
   <article class="card marked">
     <div class="outcome" class.danger={not @names.is_empty()} class.muted={@names.is_empty()}>
@@ -27,14 +30,23 @@ view RankedCard(report: QuestionReport) {
       <p>"certain and wrong"</p>
     </div>
     <div class="marked-body">
-      <h2 class="prompt">{@solved.question.prompt}</h2>
+      <div class="question-top">
+        <h2 class="prompt">{@solved.question.prompt}</h2>
+        <button
+          class="ghost small"
+          aria-label="Correct the key to question {report.number}"
+          on.click={@is_correcting = true}
+        >
+          <Icon name={icons.pencil}/><span class="wide-only">"Correct the key"</span>
+        </button>
+      </div>
       <p class="muted counts">
         "Question {report.number} · {report.right} right, {@wrong} wrong, {report.blank} blank"
       </p>
       for i, choice in @solved.question.choices {
         <ChoiceVotes position={i} choice={choice} report={report}/>
       }
-      if not @solved.explanation.is_blank() { <p class="explanation">{@solved.explanation}</p> }
+      <KeyNotes solved={@solved}/>
       if not @names.is_empty() {
         <details>
           <summary>"Who was certain and wrong?"</summary><p>{locale.list(@names)}</p>
@@ -42,6 +54,9 @@ view RankedCard(report: QuestionReport) {
       }
     </div>
   </article>
+  if @is_correcting {
+    <KeyDialog quiz_id={quiz_id} solved={@solved} on.close={@is_correcting = false}/>
+  }
 }
 
 view ChoiceVotes(position: Int, choice: Choice, report: QuestionReport) {

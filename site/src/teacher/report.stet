@@ -38,7 +38,7 @@ pub view ClassReport(report: Report) {
   </tabs.Tabs>
   <tabs.Panel id="report" class="stack">
     match @selected {
-      :questions => <RankedQuestions questions={report.questions}/>
+      :questions => <RankedQuestions quiz_id={report.heading.id} questions={report.questions}/>
       :students => <ScoreTable quiz_id={report.heading.id} students={report.students}/>
       :confidence => <ClassConfidence report={report}/>
     }

@@ -1,0 +1,38 @@
+// When most of a class is certain and wrong, it may be the key that's mistaken.
+import calls { Edit }
+import server/backend { User }
+import server/private_rows { Private }
+import ./access
+import ./content { AnswerKey, Explanation }
+import ./state { State }
+
+pub data Correction { right_choice: Int, explanation: Explanation }
+
+export mutation correct_key(
+  user: User,
+  edit db: State,
+  quiz_id: Text,
+  question_id: Text,
+  change: Edit<Correction>,
+) -> Correction {
+  quiz = access.taught_quiz(db, user, quiz_id)
+  if quiz.stage is not :closed {
+    fail calls.invalid("You can correct a key once the quiz has closed.")
+  }
+
+  question = quiz.question(question_id)
+  keys = access.keys(db, user, quiz_id)
+  saved = keys.get(question_id) else panic("every question has a key")
+  correction =
+    change.over(Correction { right_choice: saved.right_choice, explanation: saved.explanation })
+  question.check_offers(correction.right_choice)
+
+  corrected = AnswerKey {
+    right_choice: correction.right_choice,
+    explanation: correction.explanation,
+    is_corrected: saved.is_corrected or correction.right_choice != saved.right_choice,
+  }
+
+  db.keys.put((quiz_id, question_id), Private(quiz_id, corrected))
+  correction
+}

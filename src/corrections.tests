@@ -1,0 +1,61 @@
+import test_tabs { css }
+import server/scenarios { becomes_true }
+import ./main { play }
+import ./school { School, TestQuiz, is_refused }
+
+with scenarios
+
+test "a corrected key changes scores but not answers, and students are told" with test_tabs {
+  play(() => {
+    school = School()
+    (quiz, ann) = (school.open_quiz(), school.enroll("ann"))
+    quiz.sit(ann, "B1 -- A3")
+    quiz.close()
+    (desk, tab) =
+      (school.teacher.open_tab("/quizzes/{quiz.id}"), ann.open_tab("/quizzes/{quiz.id}"))
+    expect tab.is_visible("−10 out of 28")
+
+    desk.click("Correct the key to question 3")
+    desk.click("Soil")
+    desk.click("Save key")
+    expect desk.texts(css(".outcome b")) == ["0", "0", "0", "0"]
+    expect becomes_true(5s, () => tab.is_visible("9 out of 28"))
+    expect tab.count(css(".corrected")) == 1 and tab.count(css("#question-3 .corrected")) == 1
+    expect quiz.answers_of(ann) == "B1 -- A3 --"
+  })
+}
+
+// Changes the key of the second question, whose choices are A and B.
+fn correcting(
+  quiz: TestQuiz,
+  from: u8,
+  to: u8,
+  explanation: Str = "",
+) -> calls.ExportCall<Correction> {
+  change = Edit.of(
+    Correction { right_choice: from, explanation: "" },
+    Correction { right_choice: to, explanation },
+  )
+  Server.corrections.correct_key(quiz.id, quiz.question_ids[1], change)
+}
+
+test "only its teacher corrects a key, after the close, to a choice that's offered" {
+  play(() => {
+    school = School()
+    quiz = school.open_quiz()
+    expect is_refused(school.teacher, correcting(quiz, 'A', 'B'), "once the quiz has closed")
+    quiz.close()
+    expect is_refused(school.enroll("ann"), correcting(quiz, 'A', 'B'), "isn't one of yours")
+    expect is_refused(school.teacher, correcting(quiz, 'A', 'C'), "this question's choices")
+  })
+}
+
+test "adding an explanation doesn't count as a correction" {
+  play(() => {
+    quiz = School().open_quiz()
+    quiz.close()
+    _ = quiz.teacher.send(correcting(quiz, 'A', 'A', explanation: "It only looks blue."))
+    solved = copy quiz.report().questions[1].solved
+    expect solved.explanation == "It only looks blue." and not solved.is_corrected
+  })
+}
