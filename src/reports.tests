@@ -122,3 +122,21 @@ test "a report of an empty class has no average" with test_tabs {
       and tab.count(css(".votes")) == 10
   })
 }
+
+test "a teacher downloads the scores" with test_tabs {
+  play(() => {
+    quiz = finished_quiz(School())
+    tab = quiz.teacher.open_tab("/quizzes/{quiz.id}")
+    tab.click("Download scores")
+    expect tab.downloads().map(file => file.name) == ["Myths.csv"]
+    expect tab.downloads()[0].body.starts_with("\u{feff}")
+    expect tab.downloads()[0].body.utf8_lossy().lines() == [
+      "Student,Score,Right,Wrong,Certain and wrong,Blank",
+      `"ann","-1","2","2","1","0"`,
+      `"bo","-29","0","4","2","0"`,
+      "cy,2,1,2,0,1",
+      "di,15,3,1,0,0",
+      "ed,0,0,0,0,4",
+    ]
+  })
+}

@@ -1,5 +1,6 @@
 // A closed quiz, as its teacher sees it. Names stay out of sight until they're asked for, so the
 // first tab can be shown to the class.
+import browser
 import icons { Icon }
 import locale
 import extra/data_table { DataTable }
@@ -7,12 +8,13 @@ import widgets/tabs
 import /src/reports { Report, StudentScore }
 import ../chart { ConfidenceChart }
 import ../confidence { PointsList }
-import ../format { with_minus }
+import ../format { by_name, with_minus }
 import ../layout { Shell }
 import ../marked_paper { MarkedPaper }
 import ../quiz_parts { QuizHeader }
 import ./quiz_menu { QuizMenu }
 import ./ranked_questions { RankedQuestions }
+import ./score_sheet
 
 table Tab    | label: Str {
   questions  | "Questions"
@@ -23,8 +25,14 @@ table Tab    | label: Str {
 pub view ClassReport(report: Report) {
   var selected = Tab.questions
 
+  fn download_scores() {
+    sheet = score_sheet.as_csv(by_name(report.students, student => student.name))
+    Files.download(File([sheet], "{report.heading.title}.csv"))
+  }
+
   <QuizHeader heading={report.heading}>
     <QuizMenu heading={report.heading} may_delete={report.tallies.all(it => it.total() == 0)}/>
+    <button on.click={download_scores()}><Icon name={icons.download}/>"Download scores"</button>
   </QuizHeader>
   <Totals students={report.students}/>
   <tabs.Tabs
