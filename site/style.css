@@ -5,6 +5,7 @@
 :root {
   --radius: 10px;
   --font-size: 16px;
+  --deep: #2f2a7d;
   --right: light-dark(#0b7a66, #4cc9ae);
   --wrong: light-dark(#c8391c, #ff8a6b);
   --font-heading: "Iowan Old Style", Charter, "Bitstream Charter", Georgia, serif;
@@ -139,7 +140,7 @@ h1, h2, h3 { overflow-wrap: anywhere }
 @media (min-width: 48rem) {
   .summary { grid-template-columns: 20rem minmax(0, 1fr) }
 }
-.score-card { display: grid; align-content: space-between; gap: 1rem; border: 0; background: #2f2a7d; color: #fff }
+.score-card { display: grid; align-content: space-between; gap: 1rem; border: 0; background: var(--deep); color: #fff }
 .score-card h2, .score-card dt { color: inherit }
 .score { font: 600 4.5rem/1 var(--font-heading) }
 .score-card dl { display: block }
