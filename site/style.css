@@ -43,10 +43,17 @@ h1, h2, h3 { overflow-wrap: anywhere }
 
 /* Quizzes */
 .back { display: inline-flex; align-items: center; gap: .35rem; margin-bottom: .35rem; text-decoration: none }
-.quiz-header { align-items: end }
-.quiz-row { display: flex; flex-wrap: wrap; align-items: center; gap: .5rem 1rem; color: inherit; text-decoration: none }
+#quiz-header { align-items: end; scroll-margin-top: 8rem }
+.quiz-row { display: grid; grid-template-columns: 1fr auto auto; align-items: center; gap: .5rem 1rem; color: inherit; text-decoration: none }
 .quiz-row:hover { border-color: var(--primary) }
-.quiz-row > div { flex: 1 1 15rem; display: grid; gap: .4rem }
+.quiz-row > div { display: grid; gap: .5rem }
+.quiz-row :is(h3, p), .class-card :is(h2, p) { margin: 0 }
+@media (max-width: 36rem) {
+  .quiz-row > div { grid-column: span 3 }
+  .quiz-row > .standing { grid-column: span 2 }
+  .stats { grid-template-columns: repeat(3, 1fr); gap: .75rem }
+  .stats dd { font-size: 1.4rem }
+}
 .quiz-row.is-open { border-color: var(--primary); background: color-mix(in srgb, var(--primary) 6%, var(--card)) }
 .quiz-row h3, .class-card h2, .standing b { font: 600 1.35rem/1.25 var(--font-heading) }
 

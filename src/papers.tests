@@ -97,7 +97,7 @@ test "an answer is saved once it has a choice and a confidence, and follows each
     expect tab.texts(css(".levels .stake"))[..3]
       == ["+2 if right, −1 if wrong", "+5 if right, −4 if wrong", "+7 if right, −12 if wrong"]
     tab.click("Tilt")
-    expect statuses(tab)[0] == "Not saved until you say how sure you are"
+    expect statuses(tab)[0] == "Not saved yet: how sure?"
     expect quiz.answers_of(ann) == "-- -- -- --"
     rate(tab, 1, 3)
     tab.click("Air")

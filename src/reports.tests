@@ -110,6 +110,8 @@ test "the report has the class's chart, each student's score, and their papers" 
       == ["ann −1 2 2 1 0", "bo −29 0 4 2 0", "cy 2 1 2 0 1", "di 15 3 1 0 0", "ed 0 0 0 0 4"]
     tab.click("cy")
     expect tab.is_visible("cy's score") and tab.texts(css(".earned")) == ["−1", "+7", "−4", "0"]
+    tab.back()
+    expect tab.count(css("tbody tr")) == 5
   })
 }
 

@@ -1,4 +1,4 @@
-.chart { --plot-height: 11rem; display: grid; gap: 1rem; margin: 0 }
+.chart { --plot-height: 11rem; display: grid; gap: 1rem; margin: 0; container-type: inline-size }
 .plot { display: grid; grid-template-columns: auto repeat(3, minmax(0, 1fr)); margin-top: 1.25rem }
 
 .axis {
@@ -29,8 +29,23 @@
 .track .band { position: absolute; inset-inline: 10% }
 
 .bar { position: absolute; inset: auto 30% 0; min-height: 2px; border-radius: 5px 5px 0 0; background: var(--primary) }
-.bar b { position: absolute; inset: auto -1rem 100% }
+.bar b {
+  position: absolute;
+  bottom: calc(100% + 3px);
+  left: 50%;
+  padding-inline: .25rem;
+  border-radius: 4px;
+  background: var(--card);
+  line-height: 1.2;
+  translate: -50%;
+}
 .count { color: var(--muted-foreground) }
 
 .legend { display: flex; align-items: center; gap: .5rem; color: var(--muted-foreground); font-size: .85rem }
 .legend .band { flex: none; width: 1.4rem; height: .9rem }
+
+@container (max-width: 26rem) {
+  .column { font-size: .9rem }
+  .column :global(.meter) { display: none }
+  .count, .badge { font-size: .8rem }
+}

@@ -8,7 +8,7 @@ import /src/results { Solved }
 // `children` are the screen's buttons.
 pub view QuizHeader(heading: Heading, children: view()) {
   <title>{heading.title}</title>
-  <header class="quiz-header">
+  <header id="quiz-header">
     <hgroup>
       <a class="back" href="/classes/{heading.class_id}">
         <Icon name={icons.arrow_left}/>{heading.class_name}

@@ -1,24 +1,31 @@
 // A quiz's screen, which follows the quiz from one stage to the next.
 import /src/quiz_view
+import /src/results { Results }
 import ./layout { Shell }
 import ./marked_paper { MarkedPaper }
 import ./quiz_parts { QuizHeader }
 import ./student/paper { StudentPaper }
 import ./teacher/editor { Editor }
 import ./teacher/monitor { Monitor }
-import ./teacher/report { ClassReport }
+import ./teacher/report { ClassReport, Tab }
 
-view QuizScreen(id: Text) at "/quizzes/{id}" in Shell {
+// A report's tab is kept in the address, so that Back from a student's paper returns to it.
+view QuizScreen(id: Text, edit show: Tab = :questions) at "/quizzes/{id}" in Shell {
   live shown = await Server.quiz_view.show(id)
 
   match @shown {
     :script(script) => <Editor script={script}/>
     :progress(progress) => <Monitor progress={progress}/>
-    :report(report) => <ClassReport report={report}/>
+    :report(report) => <ClassReport report={report} selected={edit @show}/>
     :paper(paper) => <StudentPaper paper={paper}/>
-    :results(results) => {
-      <QuizHeader heading={results.heading}/>
-      <MarkedPaper results={results}/>
-    }
+    :results(results) => <OwnResults results={results}/>
   }
+}
+
+view OwnResults(results: Results) {
+  // A student who was waiting at the end of their paper would otherwise miss their score.
+  task show_the_top { Window.scroll_to("quiz-header") }
+
+  <QuizHeader heading={results.heading}/>
+  <MarkedPaper results={results}/>
 }

@@ -79,7 +79,7 @@ view QuestionCard(heading: Heading, number: Int, item: PaperQuestion) {
         } else if @answer is not none {
           <span class="success"><Icon name={icons.check}/>"Saved"</span>
         } else if @choice is not none {
-          <span class="warning">"Not saved until you say how sure you are"</span>
+          <span class="warning">"Not saved yet: how sure?"</span>
         } else {
           <span class="muted">"Not answered"</span>
         }

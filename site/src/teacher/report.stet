@@ -16,15 +16,13 @@ import ./quiz_menu { QuizMenu }
 import ./ranked_questions { RankedQuestions }
 import ./score_sheet
 
-table Tab    | label: Str {
-  questions  | "Questions"
-  students   | "Students"
-  confidence | "Confidence"
+pub table Tab | label: Str {
+  questions   | "Questions"
+  students    | "Students"
+  confidence  | "Confidence"
 }
 
-pub view ClassReport(report: Report) {
-  var selected = Tab.questions
-
+pub view ClassReport(report: Report, edit selected: Tab) {
   fn download_scores() {
     sheet = score_sheet.as_csv(by_name(report.students, student => student.name))
     Files.download(File([sheet], "{report.heading.title}.csv"))
@@ -60,7 +58,7 @@ view Totals(students: List<StudentScore>) {
   <dl class="stats">
     <div><dt>"Took part"</dt><dd>"{@answered.size} of {students.size}"</dd></div>
     <div>
-      <dt>"Their average score"</dt><dd>{average(@answered.map(student => student.score))}</dd>
+      <dt>"Their average"</dt><dd>{average(@answered.map(student => student.score))}</dd>
     </div>
     <div>
       <dt>"Mistakes that were certain"</dt>
@@ -116,7 +114,9 @@ view PaperScreen(id: Text, student_id: Text) at "/quizzes/{id}/papers/{student_i
   live results = await Server.reports.paper(id, student_id)
 
   <QuizHeader heading={@results.heading}>
-    <a class="button" href="/quizzes/{id}"><Icon name={icons.list_ordered}/>"Class report"</a>
+    <a class="button" href="/quizzes/{id}?show=students">
+      <Icon name={icons.list_ordered}/>"Class report"
+    </a>
   </QuizHeader>
   <MarkedPaper results={@results}/>
 }
