@@ -96,6 +96,11 @@ test "an answer is saved once it has a choice and a confidence, and follows each
     tab = ann.open_tab("/quizzes/{quiz.id}")
     expect tab.texts(css(".levels .stake"))[..3]
       == ["+2 if right, −1 if wrong", "+5 if right, −4 if wrong", "+7 if right, −12 if wrong"]
+
+    // A guess breaks even at one in three, so below that a blank is better.
+    expect tab.texts(css(".points small"))
+      == ["34–50", "51–80", "81–100", "0–33"].map(range => "Pays best when {range}% sure")
+
     tab.click("Tilt")
     expect statuses(tab)[0] == "Not saved yet: how sure?"
     expect quiz.answers_of(ann) == "-- -- -- --"

@@ -26,11 +26,22 @@ pub view PointsList(points: Points) {
         <Level level={level}/>
         <StakeText stake={points.stake(level)}/>
         if odds.best_band(points, level) is some(band) {
-          <small class="muted">"Pays best when {band.low}–{band.high}% sure"</small>
+          <BandText band={band}/>
         } else {
           <small class="warning">"Another level always pays as well or better"</small>
         }
       </li>
     }
+    if odds.best_band(points, none) is some(band) {
+      <li>
+        <span class="level">"Blank"</span>
+        <span class="stake">"Always 0"</span>
+        <BandText band={band}/>
+      </li>
+    }
   </ul>
+}
+
+view BandText(band: odds.Band) {
+  <small class="muted">"Pays best when {band.low}–{band.high}% sure"</small>
 }
