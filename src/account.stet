@@ -1,7 +1,8 @@
 // Joining, signing in, and a user's own account.
-import calls
+import calls { Edit }
 import server/backend { Password, Session, User }
 import ../share/joining { anyone_may_join }
+import ./access
 import ./account_mail
 import ./roles { Role }
 import ./state { database, State }
@@ -11,6 +12,14 @@ pub type UserName = state.UserName
 pub fn name_of(db: State, user_id: Str) -> Text { db.names.get(user_id) else "" }
 
 export query my_name(user: User, db: State) -> Text { name_of(db, user.id) }
+
+// The first admin starts out called "Admin". A student's name is fixed, since reports go by it.
+export mutation rename(user: User, edit db: State, name: Edit<UserName>) -> UserName {
+  access.check_may_teach(user)
+  new_name = name.over(db.names.get(user.id) else panic("every account has a name"))
+  db.names.put(user.id, new_name)
+  new_name
+}
 
 export query is_admin(user: User) -> Bool { user.role >= Role.admin.rank() }
 

@@ -1,16 +1,45 @@
 // A user's own account.
-import /src/account
+import editing { Draft }
+import widgets/toasts
+import /src/account { UserName }
+import /src/home
 import ./forms { Field }
 import ./layout { Shell }
 
 view AccountScreen() at "/account" in Shell {
-  var is_changed = false
+  live name = await Server.account.my_name()
+  live mine = await Server.home.show()
 
   <title>"Your account"</title>
   <h1>"Your account"</h1>
+  <div class="tiles" style.align-items="start">
+    if @mine.may_teach and UserName.of(@name) is some(saved) { <NameForm name={saved}/> }
+    <PasswordForm/>
+  </div>
+}
+
+view NameForm(name: UserName) {
+  var draft = Draft.of(name)
+
   <form
     class="card"
-    style.max-width="28rem"
+    edits={edit @draft}
+    key={1}
+    on.submit={
+      await Server.account.rename(form)
+      toasts.show("Your name has been changed.", kind: :success)
+    }
+  >
+    <Field label="The name that students see" value={edit @draft} required/>
+    <button>"Change name"</button>
+  </form>
+}
+
+view PasswordForm() {
+  var is_changed = false
+
+  <form
+    class="card"
     on.submit={
       @is_changed = false
       await Server.account.change_password(form)
