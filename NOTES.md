@@ -43,3 +43,4 @@ Scores:
 - A student who answered nothing is listed with a score of zero, but is left out of the average and of each question's counts.
 - A chart calls a level too sure, well judged or too modest by whether its share of right answers is below, in or above the range where that level pays best. It takes three answers at that level to say so.
 - A teacher can change their own name, but a student can't, since reports go by it.
+- A class can only be deleted while it has no students and no quizzes.

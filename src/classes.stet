@@ -48,3 +48,13 @@ export mutation remove_student(user: User, edit db: State, class_id: Text, stude
   _ = access.taught_class(db, user, class_id)
   db.enrollments.remove((class_id, student_id))
 }
+
+// This is for a class that was started by mistake, so it has to be empty.
+export mutation delete(user: User, edit db: State, class_id: Text) {
+  has_students = not access.roster(db, user, class_id).is_empty()
+  if has_students or not access.visible_quiz_ids(db, user, class_id).is_empty() {
+    fail calls.forbidden("A class can't be deleted while it has students or quizzes.")
+  }
+
+  db.classes.remove(class_id)
+}

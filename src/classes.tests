@@ -3,7 +3,7 @@ import server/scenarios { becomes_true, wait }
 import ./account { join_by_form, joined, signed_in }
 import ./main { play }
 import ./people { invited }
-import ./school { School }
+import ./school { School, is_refused }
 import ./overview
 import ./home
 
@@ -88,6 +88,7 @@ test "nobody but its teacher changes a class" {
     school = School()
     id = school.class_id
     for other in [school.enroll("ann"), invited("tom", :teacher).0, signed_in("admin")] {
+      expect other.send(Server.classes.delete(id)) fails e and e.kind is :not_found
       expect other.send(Server.classes.change_code(id)) fails e and e.kind is :not_found
       expect other.send(Server.classes.rename(id, Edit.of("Science", "Art"))) fails e
         and e.kind is :not_found
@@ -104,5 +105,18 @@ test "a teacher who is made a student loses their classes" {
     signed_in("admin").send(Server.people.set_role(tom_id, :student))
     expect tom.send(Server.home.show()).taught.is_empty()
     expect tom.send(Server.overview.show(class_id)) fails e and e.kind is :not_found
+  })
+}
+
+test "only an empty class can be deleted" with test_tabs {
+  play(() => {
+    school = School()
+    if each(true, false) { _ = school.enroll("ann") } else { _ = school.empty_draft() }
+    expect is_refused(school.teacher, Server.classes.delete(school.class_id), "students or quizzes")
+
+    tab = school.teacher.open_tab("/classes/{school.teacher.send(Server.classes.start("Oops"))}")
+    tab.click("Delete class")
+    tab.click("Delete")
+    expect tab.texts(css(".class-card h2")) == ["Science"]
   })
 }

@@ -2,6 +2,7 @@
 import editing { Draft }
 import icons { Icon }
 import router
+import widgets/dialog
 import /src/classes { ClassName }
 import /src/overview { TaughtQuiz, TeacherOverview }
 import /src/quizzes
@@ -13,10 +14,20 @@ pub view TeacherClass(id: Text, overview: TeacherOverview) {
   var is_renaming = false
   var is_creating = false
 
+  fn delete() {
+    if await dialog.confirm("Delete “{overview.name}”?", accept: "Delete", is_destructive: true) {
+      await Server.classes.delete(id)
+      router.replace("/")
+    }
+  }
+
   <title>{overview.name}</title>
   <header>
     <h1>{overview.name}</h1>
     <div class="row">
+      if overview.students.is_empty() and overview.quizzes.is_empty() {
+        <button class="ghost" on.click={await delete()}>"Delete class"</button>
+      }
       <button class="ghost" on.click={@is_renaming = true}>"Rename"</button>
       <button class="primary" on.click={@is_creating = true}>
         <Icon name={icons.plus}/>"New quiz"
