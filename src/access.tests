@@ -1,11 +1,14 @@
+import calls { Edit }
 import server/access_test { Customer }
-import server/scenarios { anonymous }
+import server/scenarios { TestClient, anonymous }
 import server/two_worlds
 import ./account { joined, signed_in }
+import ./corrections { correcting }
 import ./main { play }
 import ./people { invited }
-import ./school { School }
+import ./school { School, question }
 import ./classes
+import ./drafts
 
 // This fails if a user can see or change what's another's, or use what's only for admins. It finds
 // each export by itself.
@@ -33,26 +36,80 @@ test "only an admin can tell what someone's email address is" with scenarios {
   })
 }
 
+test "nothing that a student reads or tries hints at an open quiz's key" with scenarios {
+  set_time_limit(5m)
+  two_worlds.run(play, worlds => {
+    school = School()
+    (ann, (tom, _)) = (school.enroll("ann"), invited("tom", :teacher))
+    _ = tom.send(Server.classes.join(school.overview().code))
+    var quiz = school.empty_draft()
+    red = question("Veins?", ["Red", "Blue"], 'A', explanation: "Iron.")
+    blue = question("Veins?", ["Red", "Blue"], 'B')
+    _ = worlds.secretly_either(
+      owner: school.teacher,
+      outsiders: [ann, tom, signed_in("admin"), anonymous()],
+      () => school.teacher.post_call(Server.drafts.add_question(quiz.id, red)),
+      () => school.teacher.post_call(Server.drafts.add_question(quiz.id, blue)),
+    )
+
+    quiz.add(question("Bats?", ["Blind", "Sighted"], 'B'))
+    quiz.open()
+    for student in [ann, tom] { quiz.sit(student, "A3") }
+  })
+}
+
+test "only their teacher can tell what a student answered, even after the close" with scenarios {
+  set_time_limit(5m)
+  two_worlds.run(play, worlds => {
+    school = School()
+    (quiz, ann, bo) = (school.open_quiz(), school.enroll("ann"), school.enroll("bo"))
+    _ = worlds.secretly(
+      owner: ann,
+      outsiders: [bo, signed_in("admin"), anonymous()],
+      () => ann.post_call(quiz.answering(0, "A3")),
+    )
+
+    quiz.sit(bo, "B2")
+    quiz.close()
+  })
+}
+
 // This is called for each of two classes, on one server.
 fn set_up_users(name: Str) -> Customer {
-  ((teacher, _), admin) = (invited(name, :teacher), signed_in("admin"))
-  student = joined("pupil-{name}")
-  school = School { class_id: teacher.send(Server.classes.start("{name}'s class")), teacher }
-  _ = student.send(Server.classes.join(school.overview().code))
-  _ = school.draft(title: "{name}'s draft")
-  school.open_quiz(title: "{name}'s open quiz").sit(student, "A3")
-  finished = school.open_quiz(title: "{name}'s closed quiz")
-  finished.sit(student, "A3 A1")
-  finished.close()
-
+  ((teacher, _), student) = (invited(name, :teacher), joined("pupil-{name}"))
+  (admin, (leaver, leaver_id)) = (signed_in("admin"), invited("left-{name}", :admin))
   signed_out = joined("old-{name}")
   expect signed_out.post("/_calls/sign_out", "").status() == 204
-  (leaver, leaver_id) = invited("left-{name}", :admin)
+
+  school = School { class_id: teacher.send(Server.classes.start("{name}'s class")), teacher }
+  for person in [student, leaver] { _ = person.send(Server.classes.join(school.overview().code)) }
+  add_quizzes(school, student, name)
   Customer {
     people: [teacher, student],
     staff: [copy admin],
     staff_only: ["/_calls/people/*"],
-    refused: [(signed_out, "/_calls/account/my_name")],
+    refused: [(signed_out, "/_calls/account/my_name"), (student, only_for_teachers)],
     leavers: [(leaver, admin.new_call(Server.people.set_disabled(leaver_id, true)))],
   }
+}
+
+const only_for_teachers = """
+  /_calls/quizzes/* /_calls/drafts/* /_calls/reports/* /_calls/corrections/*
+  /_calls/classes/* except /_calls/classes/join
+  """
+
+// Adds a quiz at each stage, and sends the calls whose arguments the test couldn't make up.
+fn add_quizzes(school: School, student: TestClient, name: Str) {
+  draft = school.draft(title: "{name}'s draft")
+  first = copy draft.script().questions[0]
+  rewording = Edit.of(first.wording, question("{name}?", ["Yes", "No"], 'A'))
+  _ = school.teacher.send(Server.drafts.edit_question(draft.id, first.id, rewording))
+  school.teacher.send(Server.drafts.move_question(draft.id, first.id, draft.question_ids[2]))
+
+  school.open_quiz(title: "{name}'s open quiz").sit(student, "A3")
+
+  closed = school.open_quiz(title: "{name}'s closed quiz")
+  closed.sit(student, "A3 A1")
+  closed.close()
+  _ = school.teacher.send(correcting(closed, 'A', 'B', explanation: "{name} was right."))
 }

@@ -26,7 +26,7 @@ test "a corrected key changes scores but not answers, and students are told" wit
 }
 
 // Changes the key of the second question, whose choices are A and B.
-fn correcting(
+pub fn correcting(
   quiz: TestQuiz,
   from: u8,
   to: u8,
