@@ -20,6 +20,9 @@ import ./state { database }
 pub fn config() -> http.Config {
   http.Config {
     logged_params: ["id"],  // The log shows each mutation's id, so it mustn't be a secret.
+
+    // Opening a quiz sends back all of it, and the largest doesn't fit the usual 2 MB.
+    max_body: 4_000_000,
   }
 }
 

@@ -1,0 +1,107 @@
+#!/usr/bin/env python3
+"""Has a class of 30 take the largest quiz that's allowed, all at once, on the built server."""
+import json
+import os
+import re
+import subprocess
+import time
+import urllib.request
+import uuid
+from concurrent.futures import ThreadPoolExecutor
+from pathlib import Path
+
+LOG = Path("server.log")
+PASSWORD = "a-long-test-password"
+
+
+class Person:
+    def __init__(self):
+        self.cookie = ""
+
+    def call(self, export, **arguments):
+        request = urllib.request.Request(
+            f"{os.environ['URL']}/_calls/{export}",
+            json.dumps(arguments, ensure_ascii=False).encode(),
+            {
+                "Content-Type": "application/json",
+                "Idempotency-Key": str(uuid.uuid4()),
+                "Cookie": self.cookie,
+            },
+        )
+        with urllib.request.urlopen(request, timeout=60) as reply:
+            if cookies := reply.headers.get_all("Set-Cookie"):
+                self.cookie = "; ".join(cookie.split(";")[0] for cookie in cookies)
+            return json.loads(reply.read() or "null")
+
+
+def wait_for_log(pattern):
+    for _ in range(600):
+        if found := re.search(pattern, LOG.read_text(errors="replace"), re.S):
+            return found
+        time.sleep(0.1)
+    raise TimeoutError(f"the server never logged {pattern}")
+
+
+def new_student(number, class_code):
+    student = Person()
+    details = {"name": f"{number}", "email": f"s{number}@example.com", "password": PASSWORD}
+    student.call("account/join", **details)
+    code = wait_for_log(rf'to "s{number}@example\.com".*?mail:\s+(\S+)')[1]
+    student.call("account/join", **details, code=code)
+    student.call("classes/join", code=class_code)
+    return student
+
+
+def open_largest_quiz(teacher, class_id):
+    quiz_id = teacher.call("quizzes/create", class_id=class_id, title="Everything")
+    wording = {
+        "prompt": "🌍" * 2000,
+        "choices": [{"id": i, "text": f"{i}" + "🌍" * 299} for i in range(6)],
+        "right_choice": 0,
+        "explanation": "🌍" * 2000,
+    }
+    for _ in range(100):
+        teacher.call("drafts/add_question", quiz_id=quiz_id, wording=wording)
+    script = teacher.call("quiz_view/show", quiz_id=quiz_id)["script"]
+    teacher.call("quizzes/open", seen=script)
+    return quiz_id, [question["id"] for question in script["questions"]]
+
+
+def run_class():
+    teacher = Person()
+    teacher.call("account/sign_in", email="admin@example.com", password=PASSWORD)
+    class_id = teacher.call("classes/start", name="Science")
+    class_code = teacher.call("overview/show", class_id=class_id)["teaching"]["code"]
+    quiz_id, question_ids = open_largest_quiz(teacher, class_id)
+
+    # Student N is certain of every answer, and gets the last N wrong.
+    def sit(number, student):
+        for i, question_id in enumerate(reversed(question_ids)):
+            answer = {"choice": 1 if i < number else 0, "confidence": "certain"}
+            student.call(
+                "papers/save_answer", quiz_id=quiz_id, question_id=question_id, answer=answer
+            )
+
+    students = [new_student(number, class_code) for number in range(30)]
+    with ThreadPoolExecutor(30) as pool:
+        list(pool.map(sit, range(30), students))
+
+    teacher.call("quizzes/close", quiz_id=quiz_id)
+    report = teacher.call("quiz_view/show", quiz_id=quiz_id)["report"]
+    scores = {int(student["name"]): student["score"] for student in report["students"]}
+    assert scores == {n: 3 * (100 - n) - 6 * n for n in range(30)}, scores
+    order = [question["number"] for question in report["questions"]]
+    assert order == [*range(100, 71, -1), *range(1, 72)], order
+
+
+settings = {"ADMIN_EMAIL": "admin@example.com", "ADMIN_PASSWORD": PASSWORD, "SMTP": "log"}
+with LOG.open("w") as log:
+    server = subprocess.Popen(
+        os.environ["PROGRAM"], env=os.environ | settings, stdout=log, stderr=log
+    )
+try:
+    wait_for_log(r"ready \d+")
+    run_class()
+finally:
+    server.terminate()
+    server.wait()
