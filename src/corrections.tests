@@ -2,6 +2,7 @@ import test_tabs { css }
 import server/scenarios { becomes_true }
 import ./main { play }
 import ./school { School, TestQuiz, is_refused }
+import ./quizzes
 
 with scenarios
 
@@ -22,6 +23,14 @@ test "a corrected key changes scores but not answers, and students are told" wit
     expect becomes_true(5s, () => tab.is_visible("9 out of 28"))
     expect tab.count(css(".corrected")) == 1 and tab.count(css("#question-3 .corrected")) == 1
     expect quiz.answers_of(ann) == "B1 -- A3 --"
+
+    // A copy has the corrected key from the start, so there's nothing to tell its students.
+    id = school.teacher.send(Server.quizzes.duplicate(quiz.id, school.class_id, "Again"))
+    again = TestQuiz { teacher: school.teacher, id }
+    again.open()
+    again.close()
+    solved = copy again.report().questions[2].solved
+    expect solved.right_choice == u8('A') and not solved.is_corrected
   })
 }
 

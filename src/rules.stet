@@ -85,6 +85,7 @@ pub fn answered_quizzes_stay(before: State, after: State) -> Bool {
   )
 }
 
+// A key that has been marked as corrected can't lose that mark either.
 pub fn corrections_show(before: State, after: State) -> Bool {
   after.keys.all_changes(before.keys, ((quiz_id, _), old_row, new_row) => {
     if before.quizzes.get(quiz_id)?.stage != :closed or not after.quizzes.has(quiz_id) {
