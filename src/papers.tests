@@ -168,3 +168,26 @@ test "a teacher opens a quiz, watches the class work through it, and closes it" 
     expect is_refused(cy, quiz.answering(1, "A1"), "has closed")
   })
 }
+
+test "a reload shows the saved answer, and not what was last pressed on this device"
+    with test_tabs {
+  play(() => {
+    school = School()
+    (quiz, ann) = (school.open_quiz(), school.enroll("ann"))
+    tab = ann.open_tab("/quizzes/{quiz.id}")
+    tab.click("Tilt")
+    wait(3s)
+    tab.hide()
+    quiz.sit(ann, "A3")
+    tab.reload()
+    tab.show()
+    wait(3s)
+    expect tab.is_checked("Distance") and quiz.answers_of(ann) == "A3 -- -- --"
+
+    tab.click("Blue")
+    wait(3s)
+    tab.reload()
+    wait(3s)
+    expect statuses(tab)[1] == "Not answered" and not tab.is_checked("Blue")
+  })
+}
