@@ -118,6 +118,7 @@ test "an answer is saved once it has a choice and a confidence, and follows each
       and tab.texts(css(".option:has(:checked) .level")) == ["Fairly sure"]
     expect statuses(tab) == ["Saved", "Not answered", "Not answered", "Not answered"]
     expect tab.is_visible("1 of 4 answered") and tab.has_text(css("main"), "3 blanks left")
+    expect tab.value(css("progress")) == "1" and tab.attribute(css("progress"), "max") == "4"
   })
 }
 

@@ -91,6 +91,9 @@ test "the report shows the firmest mistakes first, and how the class split on ea
     expect tab.attribute(css("{soil} .shade-certain"), "style") == "width: 50%;"
     expect tab.attribute(css("{soil} .shade-fairly_sure"), "style") == "width: 25%;"
 
+    // The student who left this one blank still counts toward its scale.
+    expect tab.attribute(css("article:nth-of-type(3) .shade-certain"), "style") == "width: 25%;"
+
     expect not tab.is_visible("ann and bo")
     tab.click(css("article:first-of-type summary"))
     expect tab.is_visible("ann and bo")

@@ -2,7 +2,7 @@ import tasks
 import test_tabs { css }
 import server/scenarios { becomes_true, wait }
 import ./main { play }
-import ./school { School }
+import ./school { School, question }
 
 with scenarios, test_tabs
 
@@ -23,6 +23,7 @@ test "at the close, a student's paper turns into their score and chart" {
       == ["Certain and wrong", "Certain and right", "Certain and right", "Guessing and wrong"]
     expect tab.texts(css(".right .choice-text")) == ["Tilt", "Red", "Air", "Sighted"]
     expect tab.texts(css(".wrong .choice-text")) == ["Distance", "Blind"]
+    expect tab.texts(css(".choice .badge"))[..3] == ["Chosen", "Right answer", "Chosen, and right"]
     expect tab.texts(css(".rethink a")) == ["Question 1"] and tab.is_visible("The axis leans.")
 
     expect tab.texts(css(".chart .level")) == ["Guessing", "Fairly sure", "Certain"]
@@ -65,6 +66,19 @@ test "a level is judged against the band in which it pays best" {
     quiz.close()
     expect ann.open_tab("/quizzes/{quiz.id}").texts(css(".chart .badge")) == ["Well judged"]
     expect bo.open_tab("/quizzes/{quiz.id}").texts(css(".chart .badge")) == ["Too modest"]
+  })
+}
+
+test "on the usual scale, two out of three is just enough for fairly sure" {
+  play(() => {
+    school = School()
+    var quiz = school.empty_draft()
+    for _ in 0..3 { quiz.add(question("Why?", ["Yes", "No"], 'A')) }
+    quiz.open()
+    ann = school.enroll("ann")
+    quiz.sit(ann, "A2 A2 B2")
+    quiz.close()
+    expect ann.open_tab("/quizzes/{quiz.id}").texts(css(".chart .badge")) == ["Well judged"]
   })
 }
 
