@@ -4,6 +4,7 @@
 
 - **May a teacher correct a key after the quiz has closed?** The brief freezes answers, and says nothing of the key. A question that most of a class got wrong with certainty may just have the wrong key, so for now they may. Scores follow, and everyone is shown that it was corrected.
 - **Must more confidence mean more points at stake?** For now, no. The teacher sets any six numbers, and is warned if a level would never be worth choosing.
+- **Should a teacher see their students' email addresses?** For now only an admin does, so a teacher can tell two students of the same name apart only by when they joined.
 - **Who takes over a class when its teacher leaves?** For now, nobody. Its students keep their results.
 
 ## Rules that must always hold
@@ -44,3 +45,4 @@ Scores:
 - A chart calls a level too sure, well judged or too modest by whether its share of right answers is below, in or above the range where that level pays best. It takes three answers at that level to say so.
 - A teacher can change their own name, but a student can't, since reports go by it.
 - A class can only be deleted while it has no students and no quizzes.
+- A student who joins late sees the class's closed quizzes too, with their keys.
