@@ -63,7 +63,11 @@ view QuestionCard(heading: Heading, number: Int, item: PaperQuestion) {
   }
 
   // Stet would otherwise put back the last press after a reload, whether or not that was saved.
-  <article data-never-store="" class="card stack question" class.unrated={@answer is none and @choice is not none}>
+  <article
+    data-never-store=""
+    class="card stack question"
+    class.unrated={@answer is none and @choice is not none}
+  >
     <h2 class="prompt">"{number}. {@question.prompt}"</h2>
     <ChoicePicker question={@question} number={number} chosen={@choice} on.choose={choose(value)}/>
     <ConfidencePicker
