@@ -36,6 +36,7 @@ Scores:
 ## Other rules
 
 - A question has 2 to 6 different choices, and exactly one is right. A quiz has up to 100 questions, and needs one to open.
+- When a quiz opens, each question's choices are numbered from 1, so that their ids don't show how it was edited.
 - A gain or a loss is a whole number from 0 to 100. A new quiz has +1/0 for guessing, +2/−2 for fairly sure and +3/−6 for certain. A score can be below zero.
 - There's nothing to hand in. An answer is saved as soon as it has both a choice and a confidence, and a choice alone is a blank. The last one saved counts, from whichever device.
 - Questions that tie in the report are ordered by how many were fairly sure and wrong, and then as in the quiz.

@@ -58,6 +58,34 @@ test "nothing that a student reads or tries hints at an open quiz's key" with sc
   })
 }
 
+// The editor gives a large id to a choice that's added, and that's often the right one.
+test "a student can't tell which choice was added by an edit, or which is right" with scenarios {
+  set_time_limit(5m)
+  two_worlds.run(play, worlds => {
+    school = School()
+    ann = school.enroll("ann")
+    var quiz = school.empty_draft()
+    quiz.add(question("Wood?", ["Soil", "Water"], 'A'))
+    first = copy quiz.script().questions[0]
+    edits = [1, 2].map(at => {
+      var wording = question("Wood?", ["Soil", "Sun", "Air"], 'A')
+      wording.choices[at].id = 1 << 40
+      wording.right_choice = 1 << 40
+      Server.drafts.edit_question(quiz.id, first.id, Edit.of(first.wording, wording))
+    })
+
+    _ = worlds.secretly_either(
+      owner: school.teacher,
+      outsiders: [ann],
+      () => school.teacher.post_call(edits[0]),
+      () => school.teacher.post_call(edits[1]),
+    )
+
+    quiz.open()
+    quiz.sit(ann, "A3")
+  })
+}
+
 test "only their teacher can tell what a student answered, even after the close" with scenarios {
   set_time_limit(5m)
   two_worlds.run(play, worlds => {

@@ -13,8 +13,8 @@ pub type Explanation = Text where it.char_count() <= 2_000, "Keep it to 2,000 ch
 
 pub data Choice { key id: Int, text: ChoiceText }
 
-// Students see all of this, so nothing in it says which choice is right. Its id is only
-// unique within its quiz.
+// Students see all of this once its quiz opens, so nothing in it may then hint at which choice is
+// right. Its id is only unique within its quiz.
 pub data Question { key id: Text, prompt: Prompt, choices: List<Choice> }
 
 pub fn Question.offers(self, choice_id: Int) -> Bool {
@@ -25,6 +25,17 @@ pub fn Question.check_offers(self, choice_id: Int) {
   if not @offers(choice_id) {
     fail calls.invalid("That isn't one of this question's choices.")
   }
+}
+
+// The editor's ids show which choices were added or removed later, so this numbers them from 1.
+pub fn Question.numbered(self) -> Question {
+  choices = List.filled_by(@choices.size, i => Choice { id: i + 1, text: @choices[i].text })
+  Question { ..self, choices }
+}
+
+// The id that a choice has once the question is `numbered`.
+pub fn Question.number_of(self, choice_id: Int) -> Int {
+  (@choices.find_where(choice => choice.id == choice_id) else panic("it's one of the choices")) + 1
 }
 
 // What's hidden about a question until its quiz closes. `is_corrected` says that the right choice

@@ -1,7 +1,7 @@
 import test_tabs { css }
 import server/scenarios { becomes_true }
 import ./main { play }
-import ./school { School, TestQuiz, is_refused }
+import ./school { School, TestQuiz, choice_id, is_refused }
 import ./quizzes
 
 with scenarios
@@ -30,7 +30,7 @@ test "a corrected key changes scores but not answers, and students are told" wit
     again.open()
     again.close()
     solved = copy again.report().questions[2].solved
-    expect solved.right_choice == u8('A') and not solved.is_corrected
+    expect solved.right_choice == choice_id('A') and not solved.is_corrected
   })
 }
 
@@ -42,8 +42,8 @@ pub fn correcting(
   explanation: Str = "",
 ) -> calls.ExportCall<Correction> {
   change = Edit.of(
-    Correction { right_choice: from, explanation: "" },
-    Correction { right_choice: to, explanation },
+    Correction { right_choice: choice_id(from), explanation: "" },
+    Correction { right_choice: choice_id(to), explanation },
   )
   Server.corrections.correct_key(quiz.id, quiz.question_ids[1], change)
 }

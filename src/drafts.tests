@@ -141,6 +141,30 @@ test "a teacher edits, moves and removes questions, and each keeps its key" with
   })
 }
 
+test "students get choices that show nothing of how they were edited, and the key follows them"
+    with test_tabs {
+  play(() => {
+    school = School()
+    (quiz, ann) = (school.draft(), school.enroll("ann"))
+    tab = quiz.teacher.open_tab("/quizzes/{quiz.id}")
+    tab.click("Edit Wood?")
+    tab.click("Add a choice")
+    tab.type("Choice D", "Carbon")
+    tab.click("D is right")
+    tab.click("Remove choice B")
+    tab.click("Save question")
+    quiz.open()
+
+    :paper(paper) = ann.send(Server.quiz_view.show(quiz.id)) else panic("it's open")
+    expect paper.questions[2].question.choices.map(it => "{it.id} {it.text}")
+      == ["1 Soil", "2 Air", "3 Carbon"]
+
+    quiz.sit(ann, "-- -- C3")
+    quiz.close()
+    expect quiz.report().students[0].score == 7
+  })
+}
+
 test "a question is added once, whatever the network does" with test_tabs {
   play(() => {
     quiz = School().empty_draft()

@@ -97,7 +97,19 @@ export mutation open(user: User, edit db: State, edit tx: Tx, seen: Seen<Script>
     fail calls.invalid("Add a question before you open the quiz.")
   }
 
-  db.quizzes.put(id, Quiz { ..quiz, stage: :open, since: tx.now })
+  keys = access.keys(db, user, id)
+  for question in quiz.questions {
+    invariant every ids: (Text, Text) {
+      ids.0 == id or identical(db.keys.row(ids), (old db).keys.row(ids))
+    }
+
+    drafted = keys.get(question.id) else panic("every question has a key")
+    right_choice = question.number_of(drafted.right_choice)
+    db.keys.put((id, question.id), Private(id, AnswerKey { ..drafted, right_choice }))
+  }
+
+  questions = quiz.questions.map(question => question.numbered())
+  db.quizzes.put(id, Quiz { ..quiz, questions, stage: :open, since: tx.now })
 }
 
 export mutation close(user: User, edit db: State, edit tx: Tx, quiz_id: Text) {

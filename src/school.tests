@@ -43,7 +43,8 @@ pub fn is_refused<T: Owned>(person: TestClient, call: ExportCall<T>, reason: Str
 
 // ## Quizzes
 
-// Each choice's id is its letter. Ids then differ from positions, so mixing the two up shows.
+// In a draft, each choice's id is its letter. That differs from its position, and from the id that
+// it gets when the quiz opens, so mixing them up shows.
 pub fn question(prompt: Str, choices: [Str], right: u8, explanation: Str = "") -> Wording {
   Wording {
     prompt,
@@ -52,6 +53,9 @@ pub fn question(prompt: Str, choices: [Str], right: u8, explanation: Str = "") -
     explanation,
   }
 }
+
+// A choice's id in a quiz that has opened.
+pub fn choice_id(letter: u8) -> Int { Int(letter - 'A') + 1 }
 
 // All six numbers differ, so that using the wrong one shows.
 pub const uneven_points = Points {
@@ -109,12 +113,12 @@ pub fn School.open_quiz(self, title: Str = "Myths") -> TestQuiz {
 
 fn parse_answer(text: Str) -> Answer? {
   if text == "--" { return none }
-  Answer { choice: text[0], confidence: Confidence.all[text[1] - '1'] }
+  Answer { choice: choice_id(text[0]), confidence: Confidence.all[text[1] - '1'] }
 }
 
 fn write_answer(answer: Answer?) -> Text {
   given = answer else return "--"
-  "{Char(u8(given.choice))}{Int(given.confidence) + 1}"
+  "{Char('A' + u8(given.choice - 1))}{Int(given.confidence) + 1}"
 }
 
 pub fn TestQuiz.answering(self, position: Int, answer: Str) -> ExportCall<()> {

@@ -74,10 +74,10 @@ def run_class():
     class_code = teacher.call("overview/show", class_id=class_id)["teaching"]["code"]
     quiz_id, question_ids = open_largest_quiz(teacher, class_id)
 
-    # Student N is certain of every answer, and gets the last N wrong.
+    # Student N is certain of every answer, and gets the last N wrong. Choices now count from 1.
     def sit(number, student):
         for i, question_id in enumerate(reversed(question_ids)):
-            answer = {"choice": 1 if i < number else 0, "confidence": "certain"}
+            answer = {"choice": 2 if i < number else 1, "confidence": "certain"}
             student.call(
                 "papers/save_answer", quiz_id=quiz_id, question_id=question_id, answer=answer
             )
