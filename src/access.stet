@@ -150,6 +150,11 @@ pub fn keys(db: State, user: User, quiz_id: Str) -> Map<Text, AnswerKey> {
         or (saved.stage is :closed and db.enrollments.row((saved.class_id, user.id)) is not none))
   }
 
+  // They get every key as it was saved, and no others.
+  claim if succeeds {
+    every question_id: Text { result.get(question_id) == db.saved_key(quiz_id, question_id) }
+  }
+
   quiz = visible_quiz(db, user, quiz_id)
   if quiz.stage is not :closed and not teaches(db, user, quiz.class_id) {
     fail calls.forbidden("The key is hidden until the quiz closes.")
@@ -157,7 +162,11 @@ pub fn keys(db: State, user: User, quiz_id: Str) -> Map<Text, AnswerKey> {
 
   reader = private_rows.read_as(quiz_id)
   var found = Map<Text, AnswerKey>()
-  for ((_, question_id), stored) in db.keys.all().under(quiz_id).to_list() {
+  rows = db.keys.all().under(quiz_id).to_list()
+  for done, ((_, question_id), stored) in rows {
+    invariant every id, answer_key in found { db.saved_key(quiz_id, id) == answer_key }
+    invariant every i in 0..done { found.has(rows[i].0.1) }
+
     found[question_id] = stored.read(reader) else panic("a key's owner is its quiz")
   }
 

@@ -2,6 +2,7 @@
 // State after it.
 import server/private_rows
 import server/saved_state { Tx }
+import ./content { Question }
 import ./roles { Role }
 import ./state { State }
 
@@ -62,6 +63,32 @@ pub fn terms_are_fixed(before: State, after: State) -> Bool {
   after.quizzes.all_changes(before.quizzes, (_, old_quiz, new_quiz) => {
     (some(was), some(quiz)) = (old_quiz, new_quiz) else return true
     was.stage is :draft or (quiz.questions == was.questions and quiz.points == was.points)
+  })
+}
+
+// Any other ids could show students how a question was edited, and so hint at its key.
+pub fn opens_numbered(before: State, after: State) -> Bool {
+  after.quizzes.all_changes(before.quizzes, (_, old_quiz, new_quiz) => {
+    quiz = new_quiz else return true
+    if quiz.stage is :draft or old_quiz?.stage is some(:open | :closed) { return true }
+    quiz.questions.all(is_numbered)
+  })
+}
+
+fn is_numbered(question: Question) -> Bool {
+  claim result == every i, choice in question.choices { choice.id == i + 1 }
+
+  for i, choice in question.choices {
+    if choice.id != i + 1 { return false }
+  }
+
+  true
+}
+
+// This covers the change that closes the quiz too. Its keys may only go if it's deleted.
+pub fn keys_fixed_while_open(before: State, after: State) -> Bool {
+  after.keys.all_changes(before.keys, ((quiz_id, _), _, _) => {
+    before.quizzes.get(quiz_id)?.stage != :open or not after.quizzes.has(quiz_id)
   })
 }
 

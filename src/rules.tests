@@ -56,8 +56,12 @@ test "students join by themselves, and only their teacher removes them" {
   expect not is_allowed(school(), each("bo", "tom"), db => db.enrollments.remove(("bio", "ann")))
 }
 
+// The ids of the one question's choices.
+const yes = 1
+const no = 2
+
 fn quiz_at(stage: Stage) -> Quiz {
-  choices: List<Choice> = [Choice { id: 0, text: "Yes" }, Choice { id: 1, text: "No" }]
+  choices: List<Choice> = [Choice { id: yes, text: "Yes" }, Choice { id: no, text: "No" }]
   Quiz {
     class_id: "bio",
     title: "Cells",
@@ -76,7 +80,7 @@ fn put_key(edit db: State, right_choice: Int, is_corrected: Bool = false) {
 fn school_with_quiz(stage: Stage) -> State {
   var db = school()
   db.quizzes.insert("cells", quiz_at(stage))
-  put_key(edit db, 0)
+  put_key(edit db, yes)
   db
 }
 
@@ -87,7 +91,7 @@ test "only its teacher changes a quiz or a key" {
   expect is_allowed(before, user_id, db => db.quizzes.put("more", empty)) == is_teacher
   expect is_allowed(before, user_id, db => db.quizzes.put("cells", quiz_at(:open))) == is_teacher
   expect is_allowed(before, user_id, db => db.quizzes.remove("cells")) == is_teacher
-  expect is_allowed(before, user_id, db => put_key(edit db, 1)) == is_teacher
+  expect is_allowed(before, user_id, db => put_key(edit db, no)) == is_teacher
 }
 
 test "a quiz never goes back a stage" (from: Stage, to: Stage) {
@@ -105,6 +109,34 @@ test "questions and points are fixed once a quiz opens" (stage: Stage) {
   }
 }
 
+test "a quiz opens with its choices numbered in order" (stage: Stage) {
+  var edited = quiz_at(stage)
+  edited.questions[0].choices[1].id = each(0, 3, 1 << 40)
+  expect is_allowed(school_with_quiz(:draft), "tess", db => db.quizzes.put("cells", edited))
+    == (stage is :draft)
+
+  // Nor can it get round that by never being a draft.
+  is_added = is_allowed(school(), "tess", db => {
+    db.quizzes.put("cells", edited)
+    put_key(edit db, yes)
+  })
+
+  expect is_added == (stage is :draft)
+}
+
+test "a key doesn't change while its quiz is open, or as it closes" {
+  before = school_with_quiz(:open)
+  expect not is_allowed(before, "tess", db => {
+    put_key(edit db, no, is_corrected: each(false, true))
+    db.quizzes.put("cells", quiz_at(each(:open, :closed)))
+  })
+
+  expect is_allowed(before, "tess", db => {
+    db.keys.remove(("cells", "q1"))
+    db.quizzes.remove("cells")
+  })
+}
+
 fn put_answer(edit db: State, student_id: Str, choice: Int, confidence: Confidence) {
   row = AnswerRow { answer: Answer { choice, confidence } }
   db.answers.put(("cells", student_id, "q1"), Private(student_id, row))
@@ -112,16 +144,16 @@ fn put_answer(edit db: State, student_id: Str, choice: Int, confidence: Confiden
 
 fn school_with_answer(stage: Stage) -> State {
   var db = school_with_quiz(stage)
-  put_answer(edit db, "ann", 1, :certain)
+  put_answer(edit db, "ann", no, :certain)
   db
 }
 
 test "answers only change while their quiz is open" (stage: Stage) {
   (before, is_open) = (school_with_answer(stage), stage is :open)
-  expect is_allowed(before, "ann", db => put_answer(edit db, "ann", 0, :certain)) == is_open
-  expect is_allowed(before, "ann", db => put_answer(edit db, "ann", 1, :guessing)) == is_open
+  expect is_allowed(before, "ann", db => put_answer(edit db, "ann", yes, :certain)) == is_open
+  expect is_allowed(before, "ann", db => put_answer(edit db, "ann", no, :guessing)) == is_open
   expect is_allowed(before, "ann", db => db.answers.remove(("cells", "ann", "q1"))) == is_open
-  expect is_allowed(before, "bo", db => put_answer(edit db, "bo", 0, :certain)) == is_open
+  expect is_allowed(before, "bo", db => put_answer(edit db, "bo", yes, :certain)) == is_open
 }
 
 test "students only answer for themselves, in their own classes" {
@@ -129,9 +161,9 @@ test "students only answer for themselves, in their own classes" {
   expect not is_allowed(
     before,
     each("bo", "tess", "admin"),
-    db => put_answer(edit db, "ann", 0, :certain),
+    db => put_answer(edit db, "ann", yes, :certain),
   )
-  expect not is_allowed(before, "cy", db => put_answer(edit db, "cy", 0, :certain))
+  expect not is_allowed(before, "cy", db => put_answer(edit db, "cy", yes, :certain))
 }
 
 test "a quiz that someone has answered is never deleted" (stage: Stage) {
@@ -141,10 +173,10 @@ test "a quiz that someone has answered is never deleted" (stage: Stage) {
 
 test "a key that's changed after the close says so, and goes on saying so" {
   var before = school_with_quiz(:closed)
-  expect not is_allowed(before, "tess", db => put_key(edit db, 1))
-  expect is_allowed(before, "tess", db => put_key(edit db, 1, is_corrected: true))
-  put_key(edit before, 1, is_corrected: true)
-  expect not is_allowed(before, "tess", db => put_key(edit db, each(0, 1)))
+  expect not is_allowed(before, "tess", db => put_key(edit db, no))
+  expect is_allowed(before, "tess", db => put_key(edit db, no, is_corrected: true))
+  put_key(edit before, no, is_corrected: true)
+  expect not is_allowed(before, "tess", db => put_key(edit db, each(yes, no)))
 }
 
 test "every question has a key" {

@@ -68,6 +68,11 @@ pub fn State.attends(self, user_id: Str, class_id: Str) -> Bool {
   @enrollments.has((class_id, user_id))
 }
 
+// How claims look inside a private row. A spec function is never built, so no route can call it.
+pub spec fn State.saved_key(self, quiz_id: Str, question_id: Str) -> AnswerKey? {
+  @keys.row((quiz_id, question_id))?.read(private_rows.read_as(quiz_id))
+}
+
 pub const database = saved_state.Database<State>.new()
 
 // Users sign in with an email address that they've shown is theirs. Their session is in a cookie.
@@ -121,6 +126,18 @@ pub State is saved_state.Stored {
     )
     proved require kept_terms
 
+    kept_numbering = tx.keeps_rule(
+      "a quiz opens with its choices numbered in order",
+      rules.opens_numbered(before, after),
+    )
+    proved require kept_numbering
+
+    kept_open_keys = tx.keeps_rule(
+      "a key doesn't change while its quiz is open",
+      rules.keys_fixed_while_open(before, after),
+    )
+    proved require kept_open_keys
+
     kept_frozen = tx.keeps_rule(
       "answers only change while their quiz is open",
       rules.answered_while_open(before, after),
@@ -139,10 +156,11 @@ pub State is saved_state.Stored {
     )
     proved require kept_work
 
-    tx.guard_rule(
+    kept_corrections = tx.keeps_rule(
       "a key that's changed after the close says so",
       rules.corrections_show(before, after),
     )
+    proved require kept_corrections
   }
 
   // A new release also tests this on all the rows that it starts with.
