@@ -152,7 +152,9 @@ pub fn keys(db: State, user: User, quiz_id: Str) -> Map<Text, AnswerKey> {
 
   // They get every key as it was saved, and no others.
   claim if succeeds {
-    every question_id: Text { result.get(question_id) == db.saved_key(quiz_id, question_id) }
+    every question_id: Text {
+      result.get(question_id) == db.saved_key(quiz_id, question_id)
+    }
   }
 
   quiz = visible_quiz(db, user, quiz_id)

@@ -32,6 +32,21 @@ export mutation save_answer(
   question_id: Text,
   answer: Answer?,
 ) {
+  // It's accepted just when a student of the class gives an offered choice to an open quiz.
+  claim succeeds
+    == ((old db).quizzes.row(quiz_id) is some(quiz)
+      and quiz.stage is :open
+      and (old db).enrollments.row((quiz.class_id, user.id)) is not none
+      and quiz.questions.first_where(it => it.id == question_id) is some(asked)
+      and (answer is none or any choice in asked.choices { answer?.choice == choice.id }))
+
+  // It's saved as it was given, and no other answer changes.
+  claim if succeeds { db.saved_answer(quiz_id, user.id, question_id) == answer }
+  claim every other: (Text, Text, Text) {
+    other == (quiz_id, user.id, question_id)
+      or identical(db.answers.row(other), (old db).answers.row(other))
+  }
+
   question = access.answerable_quiz(db, user, quiz_id).question(question_id)
   ids = (quiz_id, user.id, question_id)
   if answer is some(given) {

@@ -4,8 +4,9 @@ import server/backend { Tx, User }
 import server/private_rows { Private }
 import ../share/scoring { Points }
 import ./access
-import ./content { AnswerKey, Quiz, Stage, Title }
+import ./content { AnswerKey, Question, Quiz, Stage, Title }
 import ./drafts { Script }
+import ./roles { Role }
 import ./state { State }
 
 // What anyone who can see a quiz may know about it.
@@ -90,6 +91,26 @@ export mutation rename(user: User, edit db: State, quiz_id: Text, title: Edit<Ti
 
 // Opening fixes the questions and the points, so they have to be the ones that the teacher saw.
 export mutation open(user: User, edit db: State, edit tx: Tx, seen: Seen<Script>) {
+  // It's then open, with the draft's points and wording.
+  spec quiz_id = seen.value.heading.id
+  claim if succeeds {
+    (old db).quizzes.row(quiz_id) is some(draft)
+      and db.quizzes.row(quiz_id) is some(opened)
+      and opened.stage is :open
+      and opened.points == draft.points
+      and opened.questions.size == draft.questions.size
+      and every i, question in draft.questions { reads_the_same(opened.questions[i], question) }
+  }
+
+  // The same choices are right. `State.invariants` checks that the questions' ids differ.
+  claim if succeeds
+      and (old db).quizzes.row(quiz_id) is some(draft)
+      and ids_differ(draft.questions) {
+    db.quizzes.row(quiz_id) is some(opened) and every i, question in draft.questions {
+      right_position(db, quiz_id, opened.questions[i]) == right_position(old db, quiz_id, question)
+    }
+  }
+
   id = seen.value.heading.id
   quiz = access.draft_quiz(db, user, id)
   seen.check_unchanged(drafts.script(db, user, id))
@@ -98,9 +119,16 @@ export mutation open(user: User, edit db: State, edit tx: Tx, seen: Seen<Script>
   }
 
   keys = access.keys(db, user, id)
-  for question in quiz.questions {
+  for done, question in quiz.questions {
     invariant every ids: (Text, Text) {
       ids.0 == id or identical(db.keys.row(ids), (old db).keys.row(ids))
+    }
+
+    invariant if ids_differ(quiz.questions) {
+      every i in 0..done {
+        right_position(old db, id, quiz.questions[i]) is some(at)
+          and db.saved_key(id, quiz.questions[i].id)?.right_choice == at + 1
+      }
     }
 
     drafted = keys.get(question.id) else panic("every question has a key")
@@ -112,7 +140,32 @@ export mutation open(user: User, edit db: State, edit tx: Tx, seen: Seen<Script>
   db.quizzes.put(id, Quiz { ..quiz, questions, stage: :open, since: tx.now })
 }
 
+spec fn ids_differ(questions: [Question]) -> Bool {
+  every i, question in questions {
+    every j in 0..i { questions[j].id != question.id }
+  }
+}
+
+spec fn reads_the_same(a: Question, b: Question) -> Bool {
+  a.id == b.id
+    and a.prompt == b.prompt
+    and a.choices.map(it => it.text) == b.choices.map(it => it.text)
+}
+
+spec fn right_position(db: State, quiz_id: Str, question: Question) -> Int? {
+  answer_key = try db.saved_key(quiz_id, question.id)
+  question.choices.find_where(choice => choice.id == answer_key.right_choice)
+}
+
 export mutation close(user: User, edit db: State, edit tx: Tx, quiz_id: Text) {
+  // Its teacher can always close a quiz that has opened, and it's then closed.
+  claim succeeds
+    == ((old db).quizzes.row(quiz_id) is some(saved)
+      and saved.stage is not :draft
+      and (old db).classes.row(saved.class_id)?.teacher_id == user.id
+      and user.role >= Role.teacher.rank())
+  claim if succeeds { db.quizzes.row(quiz_id)?.stage == :closed }
+
   quiz = access.taught_quiz(db, user, quiz_id)
   match quiz.stage {
     :draft => fail calls.invalid("This quiz hasn't been opened yet.")

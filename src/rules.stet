@@ -126,6 +126,14 @@ pub fn corrections_show(before: State, after: State) -> Bool {
   })
 }
 
+// Keys and answers go by a question's id, so two with the same id would share them.
+pub fn question_ids_differ(before: State, after: State) -> Bool {
+  after.quizzes.all_changes(before.quizzes, (_, _, new_quiz) => {
+    quiz = new_quiz else return true
+    Set.of(quiz.questions.map(question => question.id)).size == quiz.questions.size
+  })
+}
+
 // This can be broken from either side: by adding a question, or by removing a key.
 pub fn questions_have_keys(before: State, after: State) -> Bool {
   after.quizzes.all_changes(before.quizzes, (quiz_id, _, _) => has_all_keys(after, quiz_id))

@@ -184,3 +184,9 @@ test "every question has a key" {
   expect not is_allowed(before, "tess", db => db.quizzes.put("more", quiz_at(:draft)))
   expect not is_allowed(before, "tess", db => db.keys.remove(("cells", "q1")))
 }
+
+test "a quiz's questions have different ids" {
+  var twice = quiz_at(:draft)
+  twice.questions.append(quiz_at(:draft).questions)
+  expect not is_allowed(school_with_quiz(:draft), "tess", db => db.quizzes.put("cells", twice))
+}

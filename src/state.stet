@@ -73,6 +73,10 @@ pub spec fn State.saved_key(self, quiz_id: Str, question_id: Str) -> AnswerKey? 
   @keys.row((quiz_id, question_id))?.read(private_rows.read_as(quiz_id))
 }
 
+pub spec fn State.saved_answer(self, quiz_id: Str, student_id: Str, question_id: Str) -> Answer? {
+  @answers.row((quiz_id, student_id, question_id))?.read(private_rows.read_as(student_id))?.answer
+}
+
 pub const database = saved_state.Database<State>.new()
 
 // Users sign in with an email address that they've shown is theirs. Their session is in a cookie.
@@ -166,5 +170,9 @@ pub State is saved_state.Stored {
   // A new release also tests this on all the rows that it starts with.
   fn invariants(before: State, after: State, edit checks: saved_state.Checks) {
     checks.guard_rule("every question has a key", rules.questions_have_keys(before, after))
+    checks.guard_rule(
+      "a quiz's questions have different ids",
+      rules.question_ids_differ(before, after),
+    )
   }
 }
