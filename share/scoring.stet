@@ -58,7 +58,7 @@ pub fn score(points: Points, marks: [Mark]) -> Int {
 }
 
 // The brief's rule, case by case. It shares no helper with the code that it checks.
-spec fn promised(points: Points, mark: Mark) -> Int {
+pub spec fn promised(points: Points, mark: Mark) -> Int {
   answer = mark.answer else return 0
   match (answer.confidence, answer.choice == mark.right_choice) {
     (:guessing, true) => points.guessing.gain
@@ -87,7 +87,29 @@ pub fn tally(marks: [Mark], confidence: Confidence) -> Tally {
 }
 
 // A tally for each level, from guessing to certain.
-pub fn tallies(marks: [Mark]) -> List<Tally> { Confidence.all.map(level => tally(marks, level)) }
+pub fn tallies(marks: [Mark]) -> List<Tally> {
+  claim are_tallies_of(result, marks)
+
+  // Every answer is in just one bar of a chart, and no blank is in any.
+  claim result.sum(it => it.right + it.wrong) == marks.count(mark => mark.answer is not none)
+
+  Confidence.all.map(level => tally(marks, level))
+}
+
+pub spec fn are_tallies_of(bars: [Tally], marks: [Mark]) -> Bool {
+  bars.map(it => it.confidence) == [:guessing, :fairly_sure, :certain] and every bar in bars {
+    bar.right == marks.count(mark => is_right_at(mark, bar.confidence))
+      and bar.wrong == marks.count(mark => is_wrong_at(mark, bar.confidence))
+  }
+}
+
+pub spec fn is_right_at(mark: Mark, level: Confidence) -> Bool {
+  mark.answer is some(answer) and answer.confidence == level and answer.choice == mark.right_choice
+}
+
+pub spec fn is_wrong_at(mark: Mark, level: Confidence) -> Bool {
+  mark.answer is some(answer) and answer.confidence == level and answer.choice != mark.right_choice
+}
 
 pub fn Tally.total(self) -> Int { @right + @wrong }
 

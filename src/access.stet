@@ -184,13 +184,24 @@ pub fn answers(db: State, user: User, quiz_id: Str, student_id: Str) -> Map<Text
       and db.classes.row(saved.class_id)?.teacher_id == user.id
   }
 
+  // They get every answer of that student's as it was saved, and no others.
+  claim if succeeds {
+    every question_id: Text {
+      result.get(question_id) == db.saved_answer(quiz_id, student_id, question_id)
+    }
+  }
+
   if student_id != user.id and taught_quiz(db, user, quiz_id).stage is not :closed {
     fail calls.forbidden("You'll see your students' answers when you close the quiz.")
   }
 
   reader = private_rows.read_as(student_id)
   var found = Map<Text, Answer>()
-  for ((_, _, question_id), stored) in db.answers.all().under((quiz_id, student_id)).to_list() {
+  rows = db.answers.all().under((quiz_id, student_id)).to_list()
+  for done, ((_, _, question_id), stored) in rows {
+    invariant every id, answer in found { db.saved_answer(quiz_id, student_id, id) == answer }
+    invariant every i in 0..done { found.has(rows[i].0.2) }
+
     found[question_id] = stored.read(reader)?.answer else panic("an answer's owner is its student")
   }
 

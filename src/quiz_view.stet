@@ -3,6 +3,7 @@
 import server/backend { User }
 import ./access
 import ./drafts { Script }
+import ./expected
 import ./papers { Paper }
 import ./progress { Progress }
 import ./reports { Report }
@@ -17,6 +18,23 @@ pub type QuizView =
   | results(Results)
 
 export query show(user: User, db: State, quiz_id: Text) -> QuizView {
+  // Anyone but its teacher gets only their own paper while it's open, and their own results after.
+  claim if succeeds {
+    db.quizzes.row(quiz_id) is some(saved) and match result {
+      :paper(paper) => saved.stage is :open and expected.is_paper(paper, db, quiz_id, user.id)
+      :results(sent) => saved.stage is :closed and expected.are_results(sent, db, quiz_id, user.id)
+      else => db.classes.row(saved.class_id)?.teacher_id == user.id
+    }
+  }
+
+  // They're refused just if it's a draft, or they aren't in the class.
+  claim if db.quizzes.row(quiz_id) is some(saved)
+      and db.classes.row(saved.class_id) is some(classroom)
+      and classroom.teacher_id != user.id {
+    succeeds
+      == (saved.stage is not :draft and db.enrollments.row((saved.class_id, user.id)) is not none)
+  }
+
   quiz = access.visible_quiz(db, user, quiz_id)
   match (quiz.stage, access.teaches(db, user, quiz.class_id)) {
     (:draft, _) => :script(drafts.script(db, user, quiz_id))

@@ -133,6 +133,7 @@ export mutation open(user: User, edit db: State, edit tx: Tx, seen: Seen<Script>
 
     drafted = keys.get(question.id) else panic("every question has a key")
     right_choice = question.number_of(drafted.right_choice)
+    prove right_position(old db, id, question) == right_choice - 1
     db.keys.put((id, question.id), Private(id, AnswerKey { ..drafted, right_choice }))
   }
 

@@ -5,6 +5,7 @@ import server/backend { User }
 import ../share/scoring { Mark, Points, Tally }
 import ./access
 import ./account
+import ./expected
 import ./quizzes { Heading }
 import ./ranking { QuestionReport, Sheet }
 import ./results { Results, Solved }
@@ -75,6 +76,8 @@ fn score_of(sheet: Sheet, points: Points, marks: [Mark]) -> StudentScore {
 
 // The marked paper of one of the students in a report.
 export query paper(user: User, db: State, quiz_id: Text, student_id: Text) -> Results {
+  claim if succeeds { expected.are_results(result, db, quiz_id, student_id) }
+
   if not access.reported_student_ids(db, user, quiz_id).has(student_id) {
     fail calls.not_found("That student isn't in this report.")
   }

@@ -4,6 +4,7 @@ import ../share/scoring { Answer, Mark, Tally }
 import ./access
 import ./account
 import ./content { AnswerKey, Explanation, Question }
+import ./expected
 import ./quizzes { Heading }
 import ./state { State }
 
@@ -26,6 +27,12 @@ pub data Results {
 }
 
 pub fn solutions(db: State, user: User, quiz_id: Str) -> List<Solved> {
+  claim if succeeds {
+    db.quizzes.row(quiz_id) is some(quiz)
+      and result.size == quiz.questions.size
+      and every i, solved in result { expected.is_solution(solved, db, quiz_id, quiz.questions[i]) }
+  }
+
   keys = access.keys(db, user, quiz_id)
   access.visible_quiz(db, user, quiz_id).questions.map(question => {
     AnswerKey { right_choice, explanation, is_corrected } =
@@ -40,6 +47,17 @@ pub fn Solved.mark(self, answers: Map<Text, Answer>) -> Mark {
 }
 
 pub fn of_student(db: State, user: User, quiz_id: Str, student_id: Str) -> Results {
+  claim if succeeds { expected.are_results(result, db, quiz_id, student_id) }
+
+  // A student of the class can always have their own, once the quiz has closed.
+  claim if db.quizzes.row(quiz_id) is some(saved)
+      and saved.stage is :closed
+      and db.classes.row(saved.class_id) is not none
+      and db.enrollments.row((saved.class_id, user.id)) is not none
+      and student_id == user.id {
+    succeeds
+  }
+
   // What a student is sent adds up, by the points that they're shown with it.
   claim if succeeds {
     result.score == result.questions.sum(it => it.earned) and every marked in result.questions {
