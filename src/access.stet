@@ -5,6 +5,7 @@ import server/backend { User }
 import server/private_rows
 import ../share/scoring { Answer }
 import ./content { AnswerKey, Quiz }
+import ./expected
 import ./roles { Role }
 import ./state { Classroom, Enrollment, State }
 
@@ -46,8 +47,14 @@ pub fn taught_class(db: State, user: User, id: Str) -> Classroom {
 
 // The students in one of the user's own classes, each with their id.
 pub fn roster(db: State, user: User, class_id: Str) -> List<(Text, Enrollment)> {
+  claim if succeeds {
+    every id: Text {
+      result.map(row => row.0).has(id) == (db.enrollments.row((class_id, id)) is not none)
+    }
+  }
+
   _ = taught_class(db, user, class_id)
-  db.enrollments.all().under(class_id).map(row => (row.key().1, row.value()))
+  db.enrollments.all().under(class_id).to_list().map((((_, id), enrollment)) => (id, enrollment))
 }
 
 // Returns the id of the class that has this code.
@@ -125,16 +132,41 @@ pub fn answered_count(db: State, user: User, quiz_id: Str, student_id: Str) -> I
 
 // Who has answered any of one of the user's own quizzes.
 pub fn participant_ids(db: State, user: User, quiz_id: Str) -> Set<Text> {
+  claim if succeeds {
+    every id: Text { result.has(id) == expected.has_answered(db, quiz_id, id) }
+  }
+
   _ = taught_quiz(db, user, quiz_id)
-  Set.of(db.answers.all().under(quiz_id).keys().map(((_, student_id, _)) => student_id))
+  answered = db.answers.all().under(quiz_id).keys()
+  prove every (_, id, question_id) in answered {
+    db.answers.row((quiz_id, id, question_id)) is not none
+  }
+
+  prove every (_, id, _) in answered { expected.has_answered(db, quiz_id, id) }
+  Set.of(answered.map(((_, student_id, _)) => student_id))
 }
 
 // Who is in the report of one of the user's own quizzes: the class, and anyone who answered and
 // has since been removed.
 pub fn reported_student_ids(db: State, user: User, quiz_id: Str) -> List<Text> {
+  claim if succeeds { expected.are_reported(result, db, quiz_id) }
+
   quiz = taught_quiz(db, user, quiz_id)
   var ids = Set.of(roster(db, user, quiz.class_id).map(((id, _)) => id))
-  for id in participant_ids(db, user, quiz_id) { ids.add(id) }
+  prove every id: Text {
+    ids.has(id) == (db.enrollments.row((quiz.class_id, id)) is not none)
+  }
+
+  spec enrolled = ids
+  participants = participant_ids(db, user, quiz_id)
+  for id in participants {
+    invariant every other: Text {
+      ids.has(other) == (enrolled.has(other) or (participants.has(other) and not _rest.has(other)))
+    }
+
+    ids.add(id)
+  }
+
   ids.into_list()
 }
 

@@ -35,6 +35,8 @@ export query show(user: User, db: State, quiz_id: Text) -> QuizView {
       == (saved.stage is not :draft and db.enrollments.row((saved.class_id, user.id)) is not none)
   }
 
+  claim if succeeds and result is :report(report) { expected.is_report(report, db, quiz_id) }
+
   quiz = access.visible_quiz(db, user, quiz_id)
   match (quiz.stage, access.teaches(db, user, quiz.class_id)) {
     (:draft, _) => :script(drafts.script(db, user, quiz_id))

@@ -1,4 +1,6 @@
 // What a teacher sees once a quiz has closed.
+part proofs/reports
+
 import calls
 import fields
 import server/backend { User }
@@ -32,16 +34,25 @@ pub data Report {
 }
 
 pub fn of_quiz(db: State, user: User, quiz_id: Str) -> Report {
-  sheets = access.reported_student_ids(db, user, quiz_id).map(student_id => Sheet {
+  claim if succeeds { expected.is_report(result, db, quiz_id) }
+
+  ids = access.reported_student_ids(db, user, quiz_id)
+  sheets = ids.map(student_id => Sheet {
     student_id,
     name: account.name_of(db, student_id),
     answers: access.answers(db, user, quiz_id, student_id),
   })
 
-  compile(quizzes.heading(db, user, quiz_id), results.solutions(db, user, quiz_id), sheets)
+  solutions = results.solutions(db, user, quiz_id)
+  report = compile(quizzes.heading(db, user, quiz_id), solutions, sheets)
+  prove sheets.map(it => it.student_id) == ids
+  prove every sheet in sheets { is_sheet(sheet, db, quiz_id) }
+  proof matches_saved_rows(report, solutions, sheets, db, quiz_id)
+  report
 }
 
 fn compile(heading: Heading, solutions: [Solved], sheets: [Sheet]) -> Report {
+  claim is_compiled(result, solutions, sheets) and result.heading.points == heading.points
   claim result.questions.size == solutions.size
   claim every i in 1..result.questions.size {
     result.questions[i - 1].certain_and_wrong.size >= result.questions[i].certain_and_wrong.size
@@ -53,15 +64,20 @@ fn compile(heading: Heading, solutions: [Solved], sheets: [Sheet]) -> Report {
     heading,
     questions: ranking.worst_first(questions),
     students: sheets.map(sheet => score_of(sheet, heading.points, marks_of(sheet, solutions))),
-    tallies: scoring.tallies(answered.flat_map(sheet => marks_of(sheet, solutions))),
+    tallies: scoring.tallies(sheets.flat_map(sheet => marks_of(sheet, solutions))),
   }
 }
 
 fn marks_of(sheet: Sheet, solutions: [Solved]) -> List<Mark> {
+  claim identical(result, sheet_marks(sheet, solutions))
+
   solutions.map(solved => solved.mark(sheet.answers))
 }
 
 fn score_of(sheet: Sheet, points: Points, marks: [Mark]) -> StudentScore {
+  claim result.id == sheet.student_id and result.name == sheet.name
+  claim expected.adds_up(result, points, marks)
+
   tallies = scoring.tallies(marks)
   StudentScore {
     id: sheet.student_id,

@@ -27,11 +27,7 @@ pub data Results {
 }
 
 pub fn solutions(db: State, user: User, quiz_id: Str) -> List<Solved> {
-  claim if succeeds {
-    db.quizzes.row(quiz_id) is some(quiz)
-      and result.size == quiz.questions.size
-      and every i, solved in result { expected.is_solution(solved, db, quiz_id, quiz.questions[i]) }
-  }
+  claim if succeeds { expected.are_solutions(result, db, quiz_id) }
 
   keys = access.keys(db, user, quiz_id)
   access.visible_quiz(db, user, quiz_id).questions.map(question => {
