@@ -223,6 +223,10 @@ pub fn answers(db: State, user: User, quiz_id: Str, student_id: Str) -> Map<Text
     }
   }
 
+  claim if succeeds {
+    (result.size > 0) == expected.has_answered(db, quiz_id, student_id)
+  }
+
   if student_id != user.id and taught_quiz(db, user, quiz_id).stage is not :closed {
     fail calls.forbidden("You'll see your students' answers when you close the quiz.")
   }

@@ -1,8 +1,9 @@
 // What a reply should hold, going by the saved rows. Only claims use this. It shares no helper with
 // the code that builds the replies, so that one slip can't change both.
-import ../share/scoring { Mark, Points, are_tallies_of, is_right_at, is_wrong_at, promised }
+import ../share/scoring { Answer, Mark, Points, are_tallies_of, is_right_at, is_wrong_at, promised }
 import ./content { Question, Quiz }
 import ./papers { Paper }
+import ./ranking { QuestionReport, Votes }
 import ./reports { Report, StudentScore }
 import ./results { Results, Solved }
 import ./state { State }
@@ -71,6 +72,9 @@ pub spec fn are_results(sent: Results, db: State, quiz_id: Str, student_id: Str)
 pub spec fn is_report(report: Report, db: State, quiz_id: Str) -> Bool {
   are_reported(report.students.map(it => it.id), db, quiz_id)
     and (every row in report.students { is_student_score(row, db, quiz_id) })
+    and has_each_question_once(report.questions, db, quiz_id)
+    and (every entry in report.questions { counts_everyone(entry, report.students, db, quiz_id) })
+    and is_worst_first(report.questions)
     and are_tallies_of(report.tallies, report.students.flat_map(it => marks(db, quiz_id, it.id)))
 }
 
@@ -108,4 +112,63 @@ pub spec fn adds_up(row: StudentScore, points: Points, saved: [Mark]) -> Bool {
     and row.certain_and_wrong == saved.count(it => is_wrong_at(it, :certain))
     and row.blank == saved.count(it => it.answer is none)
     and row.right + row.wrong + row.blank == saved.size
+}
+
+pub spec fn has_each_question_once(entries: [QuestionReport], db: State, quiz_id: Str) -> Bool {
+  quiz = db.quizzes.row(quiz_id) else return false
+  is_permutation(entries.map(it => it.number - 1), range_list(0, quiz.questions.size))
+    and every entry in entries {
+      1 <= entry.number <= quiz.questions.size
+        and is_solution(entry.solved, db, quiz_id, quiz.questions[entry.number - 1])
+    }
+}
+
+// A question's counts are over all of these students who answered any of the quiz.
+pub spec fn counts_everyone(
+  entry: QuestionReport,
+  students: [StudentScore],
+  db: State,
+  quiz_id: Str,
+) -> Bool {
+  took_part = students.filter(it => has_answered(db, quiz_id, it.id))
+  has_counts(entry, took_part.map(it => (it.name, mark(db, quiz_id, it.id, entry.solved.question))))
+}
+
+// `named` has each student's name, and their mark for this question.
+pub spec fn has_counts(entry: QuestionReport, named: [(Text, Mark)]) -> Bool {
+  saved = named.map(it => it.1)
+  entry.certain_and_wrong == named.filter(it => is_wrong_at(it.1, :certain)).map(it => it.0)
+    and entry.fairly_sure_and_wrong == saved.count(it => is_wrong_at(it, :fairly_sure))
+    and entry.right == saved.count(is_right)
+    and entry.blank == saved.count(it => it.answer is none)
+    and entry.right + entry.wrong + entry.blank == saved.size
+    and are_votes(entry.votes, entry.solved.question, saved)
+}
+
+// Each count is right, and there's one for every offered answer that someone gave.
+pub spec fn are_votes(votes: [Votes], question: Question, saved: [Mark]) -> Bool {
+  (every group in votes { group.count == saved.count(it => it.answer == group.answer) })
+    and every choice in question.choices { has_votes_for(choice.id, votes, saved) }
+}
+
+pub spec fn has_votes_for(choice: Int, votes: [Votes], saved: [Mark]) -> Bool {
+  every answer: Answer {
+    if answer.choice == choice and saved.count(it => it.answer == answer) > 0 {
+      votes.any(it => it.answer == answer)
+    }
+  }
+}
+
+pub spec fn is_worst_first(entries: [QuestionReport]) -> Bool {
+  every i in 1..entries.size { comes_before(entries[i - 1], entries[i]) }
+}
+
+spec fn comes_before(a: QuestionReport, b: QuestionReport) -> Bool {
+  if a.certain_and_wrong.size != b.certain_and_wrong.size {
+    a.certain_and_wrong.size > b.certain_and_wrong.size
+  } else if a.fairly_sure_and_wrong != b.fairly_sure_and_wrong {
+    a.fairly_sure_and_wrong > b.fairly_sure_and_wrong
+  } else {
+    a.number < b.number
+  }
 }

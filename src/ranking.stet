@@ -1,6 +1,7 @@
 // How a class did on each question, with its most firmly held mistakes first.
 import ../share/scoring { Answer, Confidence, Mark }
 import ./content { Question }
+import ./expected
 import ./results { Solved }
 
 // One student's answers, by question.
@@ -15,17 +16,21 @@ pub data QuestionReport {
   certain_and_wrong: List<Text>,  // the students' names
   fairly_sure_and_wrong: Size,
   right: Size,
+  wrong: Size,
   blank: Size,
   votes: List<Votes>,
 }
 
 pub fn summarize(number: Int, solved: Solved, sheets: [Sheet]) -> QuestionReport {
+  claim result.number == number and identical(result.solved, solved)
+  claim expected.has_counts(result, sheets.map(it => (it.name, solved.mark(it.answers))))
   claim result.certain_and_wrong.size == sheets.count(sheet => {
     sheet.answers.get(solved.question.id) is some(answer)
       and answer.confidence is :certain
       and answer.choice != solved.right_choice
   })
 
+  proof same_names(solved, sheets)
   marks = sheets.map(sheet => solved.mark(sheet.answers))
   QuestionReport {
     number,
@@ -35,15 +40,40 @@ pub fn summarize(number: Int, solved: Solved, sheets: [Sheet]) -> QuestionReport
       .map(sheet => sheet.name),
     fairly_sure_and_wrong: scoring.tally(marks, :fairly_sure).wrong,
     right: marks.count(mark => mark.is_right()),
+    wrong: marks.count(mark => mark.answer is not none and not mark.is_right()),
     blank: marks.count(mark => mark.answer is none),
     votes: count_votes(solved.question, marks),
   }
 }
 
+// It makes no difference whether the sheets are marked before or after they're picked out.
+proof fn same_names(solved: Solved, sheets: [Sheet]) {
+  spec named = sheets.map(it => (it.name, solved.mark(it.answers)))
+  claim named.filter(it => scoring.is_wrong_at(it.1, :certain)).map(it => it.0)
+    == sheets.filter(it => solved.mark(it.answers).is_certain_and_wrong()).map(it => it.name)
+
+  if sheets.size > 0 { same_names(solved, sheets[..sheets.size - 1]) }
+}
+
 fn count_votes(question: Question, marks: [Mark]) -> List<Votes> {
+  claim expected.are_votes(result, question, marks)
+
   var votes = List<Votes>()
-  for choice in question.choices {
-    for confidence in reverse Confidence.all {
+  for done, choice in question.choices {
+    invariant every group in votes { group.count == marks.count(it => it.answer == group.answer) }
+    invariant every i in 0..done { expected.has_votes_for(question.choices[i].id, votes, marks) }
+
+    for at, confidence in reverse Confidence.all {
+      invariant every group in votes { group.count == marks.count(it => it.answer == group.answer) }
+      invariant every i in 0..done { expected.has_votes_for(question.choices[i].id, votes, marks) }
+      invariant every given: Answer {
+        if given.choice == choice.id
+            and Int(given.confidence) >= at
+            and marks.count(it => it.answer == given) > 0 {
+          votes.any(it => it.answer == given)
+        }
+      }
+
       answer = Answer { choice: choice.id, confidence }
       count = marks.count(mark => mark.answer == answer)
       if count > 0 { votes.push(Votes { answer, count }) }
@@ -59,6 +89,8 @@ pub fn worst_first(questions: [QuestionReport]) -> List<QuestionReport> {
   claim every i in 1..result.size {
     result[i - 1].certain_and_wrong.size >= result[i].certain_and_wrong.size
   }
+
+  claim if every i, entry in questions { entry.number == i + 1 } { expected.is_worst_first(result) }
 
   questions.sorted_by(it => (-it.certain_and_wrong.size, -it.fairly_sure_and_wrong))
 }

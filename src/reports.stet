@@ -60,9 +60,12 @@ fn compile(heading: Heading, solutions: [Solved], sheets: [Sheet]) -> Report {
 
   answered = sheets.filter(sheet => sheet.answers.size > 0)
   questions = List.filled_by(solutions.size, i => ranking.summarize(i + 1, solutions[i], answered))
+  ranked = ranking.worst_first(questions)
+  prove questions.map(it => it.number - 1) == range_list(0, solutions.size)
+  proof permutation_map(ranked, questions, it => it.number - 1)
   Report {
     heading,
-    questions: ranking.worst_first(questions),
+    questions: ranked,
     students: sheets.map(sheet => score_of(sheet, heading.points, marks_of(sheet, solutions))),
     tallies: scoring.tallies(sheets.flat_map(sheet => marks_of(sheet, solutions))),
   }

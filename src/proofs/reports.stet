@@ -3,13 +3,22 @@
 part of reports
 
 spec fn is_sheet(sheet: Sheet, db: State, quiz_id: Str) -> Bool {
-  sheet.name == (db.names.row(sheet.student_id) else "") and every question_id: Text {
-    sheet.answers.get(question_id) == db.saved_answer(quiz_id, sheet.student_id, question_id)
-  }
+  sheet.name == (db.names.row(sheet.student_id) else "")
+    and (sheet.answers.size > 0) == expected.has_answered(db, quiz_id, sheet.student_id)
+    and every question_id: Text {
+      sheet.answers.get(question_id) == db.saved_answer(quiz_id, sheet.student_id, question_id)
+    }
 }
 
 spec fn sheet_marks(sheet: Sheet, solutions: [Solved]) -> List<Mark> {
   solutions.map(solved => solved.mark(sheet.answers))
+}
+
+spec fn is_summary(entry: QuestionReport, solutions: [Solved], sheets: [Sheet]) -> Bool {
+  answered = sheets.filter(sheet => sheet.answers.size > 0)
+  1 <= entry.number <= solutions.size
+    and identical(entry.solved, solutions[entry.number - 1])
+    and expected.has_counts(entry, answered.map(it => (it.name, entry.solved.mark(it.answers))))
 }
 
 spec fn is_compiled(report: Report, solutions: [Solved], sheets: [Sheet]) -> Bool {
@@ -19,6 +28,9 @@ spec fn is_compiled(report: Report, solutions: [Solved], sheets: [Sheet]) -> Boo
         and row.name == sheets[i].name
         and expected.adds_up(row, report.heading.points, sheet_marks(sheets[i], solutions))
     })
+    and is_permutation(report.questions.map(it => it.number - 1), range_list(0, solutions.size))
+    and (every entry in report.questions { is_summary(entry, solutions, sheets) })
+    and expected.is_worst_first(report.questions)
     and scoring.are_tallies_of(report.tallies, sheets.flat_map(it => sheet_marks(it, solutions)))
 }
 
@@ -42,10 +54,44 @@ proof fn matches_saved_rows(
 
   prove report.students.map(it => it.id) == sheets.map(it => it.student_id)
   prove every row in report.students { expected.is_student_score(row, db, quiz_id) }
+  prove expected.has_each_question_once(report.questions, db, quiz_id)
+  prove every entry in report.questions {
+    expected.counts_everyone(entry, report.students, db, quiz_id)
+  } by {
+    same_students(entry.solved, sheets, report.students, db, quiz_id)
+  }
+
   proof flat_map_same(
     sheets,
     it => sheet_marks(it, solutions),
     report.students,
     it => expected.marks(db, quiz_id, it.id),
   )
+}
+
+// The sheets that aren't empty are those of the students who answered.
+proof fn same_students(
+  solved: Solved,
+  sheets: [Sheet],
+  rows: [StudentScore],
+  db: State,
+  quiz_id: Str,
+) {
+  require db.saved_key(quiz_id, solved.question.id)?.right_choice == solved.right_choice
+  require rows.size == sheets.size
+  require every i, sheet in sheets {
+    is_sheet(sheet, db, quiz_id) and rows[i].id == sheet.student_id and rows[i].name == sheet.name
+  }
+
+  spec answered = sheets.filter(sheet => sheet.answers.size > 0)
+  spec took_part = rows.filter(it => expected.has_answered(db, quiz_id, it.id))
+  claim identical(
+    answered.map(it => (it.name, solved.mark(it.answers))),
+    took_part.map(it => (it.name, expected.mark(db, quiz_id, it.id, solved.question))),
+  )
+
+  if sheets.size > 0 {
+    last = sheets.size - 1
+    same_students(solved, sheets[..last], rows[..last], db, quiz_id)
+  }
 }

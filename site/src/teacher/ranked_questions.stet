@@ -21,7 +21,6 @@ pub view RankedQuestions(quiz_id: Text, questions: List<QuestionReport>) {
 view RankedCard(quiz_id: Text, report: QuestionReport) {
   live solved = report.solved
   live names = by_name(report.certain_and_wrong, name => name)
-  live wrong = report.votes.sum(it => it.count) - report.right
   var is_correcting = false
 
   <article class="card marked">
@@ -41,7 +40,7 @@ view RankedCard(quiz_id: Text, report: QuestionReport) {
         </button>
       </div>
       <p class="muted counts">
-        "Question {report.number} · {report.right} right, {@wrong} wrong, {report.blank} blank"
+        "Question {report.number} · {report.right} right, {report.wrong} wrong, {report.blank} blank"
       </p>
       for i, choice in @solved.question.choices {
         <ChoiceVotes position={i} choice={choice} report={report}/>
@@ -62,7 +61,7 @@ view RankedCard(quiz_id: Text, report: QuestionReport) {
 view ChoiceVotes(position: Int, choice: Choice, report: QuestionReport) {
   live is_right = choice.id == report.solved.right_choice
   live votes = report.votes.filter(it => it.answer.choice == choice.id)
-  live everyone = report.votes.sum(it => it.count) + report.blank
+  live everyone = report.right + report.wrong + report.blank
   live in_words = @votes.map(it => "{it.count} {it.answer.confidence.label.lower_ascii()}")
 
   <div class="choice votes" class.right={@is_right}>
