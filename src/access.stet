@@ -77,7 +77,13 @@ fn may_see(db: State, user: User, quiz: Quiz) -> Bool {
     or (quiz.stage is not :draft and db.attends(user.id, quiz.class_id))
 }
 
+pub spec fn is_visible_in(db: State, user: User, class_id: Str, quiz_id: Str) -> Bool {
+  db.quizzes.row(quiz_id) is some(quiz) and quiz.class_id == class_id and may_see(db, user, quiz)
+}
+
 pub fn visible_quiz_ids(db: State, user: User, class_id: Str) -> List<Text> {
+  claim every id: Text { result.has(id) == is_visible_in(db, user, class_id, id) }
+
   rows = db.quizzes.all_with_key(it => it.classroom, class_id).to_list()
   rows.filter(((_, quiz)) => may_see(db, user, quiz)).map(((id, _)) => id)
 }

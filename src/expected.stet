@@ -2,6 +2,7 @@
 // the code that builds the replies, so that one slip can't change both.
 import ../share/scoring { Answer, Mark, Points, are_tallies_of, is_right_at, is_wrong_at, promised }
 import ./content { Question, Quiz }
+import ./overview { StudentOverview, StudentQuiz }
 import ./papers { Paper }
 import ./ranking { QuestionReport, Votes }
 import ./reports { Report, StudentScore }
@@ -65,6 +66,37 @@ pub spec fn are_results(sent: Results, db: State, quiz_id: Str, student_id: Str)
       is_solution(marked.solved, db, quiz_id, quiz.questions[i])
         and marked.earned == promised(quiz.points, marked.mark)
     }
+}
+
+// ## A student's class
+
+// It lists just the class's quizzes that have opened, and its chart is over the closed ones.
+pub spec fn is_overview(shown: StudentOverview, db: State, class_id: Str, student_id: Str) -> Bool {
+  (every id: Text {
+    shown.quizzes.any(it => it.heading.id == id) == has_opened_in(db, class_id, id)
+  })
+    and (every listed in shown.quizzes { has_standing(listed, db, student_id) })
+    and are_tallies_of(
+      shown.tallies,
+      shown.quizzes.flat_map(it => charted(db, it.heading.id, student_id)),
+    )
+}
+
+spec fn has_opened_in(db: State, class_id: Str, quiz_id: Str) -> Bool {
+  db.quizzes.row(quiz_id) is some(quiz) and quiz.class_id == class_id and quiz.stage is not :draft
+}
+
+// A score would give the key away, so only a closed quiz has one.
+pub spec fn has_standing(listed: StudentQuiz, db: State, student_id: Str) -> Bool {
+  stage = db.quizzes.row(listed.heading.id)?.stage
+  match listed.standing {
+    :answered(_) => stage == :open
+    :scored(points) => stage == :closed and points == score(db, listed.heading.id, student_id)
+  }
+}
+
+pub spec fn charted(db: State, quiz_id: Str, student_id: Str) -> List<Mark> {
+  if db.quizzes.row(quiz_id)?.stage == :closed { marks(db, quiz_id, student_id) } else { [] }
 }
 
 // ## The teacher's report

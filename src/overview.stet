@@ -3,6 +3,7 @@ import server/backend { User }
 import ../share/scoring { Mark, Tally }
 import ./access
 import ./account
+import ./expected
 import ./quizzes { Heading }
 import ./results
 import ./state { ClassName, Classroom, State }
@@ -33,6 +34,18 @@ pub data StudentOverview {
 pub type Overview = teaching(TeacherOverview) | attending(StudentOverview)
 
 export query show(user: User, db: State, class_id: Text) -> Overview {
+  // Only its teacher gets a class's code, its students and its drafts.
+  claim if succeeds {
+    match result {
+      :teaching(_) => db.classes.row(class_id)?.teacher_id == user.id
+      :attending(_) => db.enrollments.row((class_id, user.id)) is not none
+    }
+  }
+
+  claim if succeeds and result is :attending(shown) {
+    expected.is_overview(shown, db, class_id, user.id)
+  }
+
   classroom = access.visible_class(db, user, class_id)
   if access.teaches(db, user, class_id) {
     :teaching(for_teacher(db, user, class_id, classroom))
@@ -58,8 +71,22 @@ fn for_teacher(db: State, user: User, class_id: Str, classroom: Classroom) -> Te
 }
 
 fn for_student(db: State, user: User, class_id: Str, classroom: Classroom) -> StudentOverview {
+  proved require db.attends(user.id, class_id) and not access.teaches(db, user, class_id)
+  claim if succeeds { expected.is_overview(result, db, class_id, user.id) }
+
   var listed = open_quizzes(db, user, class_id), marks = List<Mark>()
-  for heading in quizzes.in_class(db, user, class_id).filter(it => it.stage is :closed) {
+  spec open = listed
+  closed = quizzes.in_class(db, user, class_id).filter(it => it.stage is :closed)
+  proof filter_flat_map(listed, _ => false, it => expected.charted(db, it.heading.id, user.id))
+  for done, heading in closed {
+    invariant every id: Text {
+      listed.any(it => it.heading.id == id)
+        == (open.any(it => it.heading.id == id) or closed[..done].any(it => it.id == id))
+    }
+
+    invariant every quiz in listed { expected.has_standing(quiz, db, user.id) }
+    invariant identical(marks, listed.flat_map(it => expected.charted(db, it.heading.id, user.id)))
+
     marked = results.of_student(db, user, heading.id, user.id)
     listed.push(StudentQuiz { heading, standing: :scored(marked.score) })
     marks.append(marked.questions.map(it => it.mark))
@@ -74,6 +101,19 @@ fn for_student(db: State, user: User, class_id: Str, classroom: Classroom) -> St
 }
 
 pub fn open_quizzes(db: State, user: User, class_id: Str) -> List<StudentQuiz> {
+  claim if succeeds {
+    every listed in result {
+      expected.has_standing(listed, db, user.id) and listed.standing is :answered(_)
+    }
+  }
+
+  claim if succeeds {
+    every id: Text {
+      result.any(it => it.heading.id == id)
+        == (access.is_visible_in(db, user, class_id, id) and db.quizzes.row(id)?.stage == :open)
+    }
+  }
+
   quizzes.in_class(db, user, class_id).filter(it => it.stage is :open).map(heading => StudentQuiz {
     heading,
     standing: :answered(access.answered_count(db, user, heading.id, user.id)),

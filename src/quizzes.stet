@@ -30,6 +30,16 @@ pub fn heading(db: State, user: User, id: Str) -> Heading {
 // The quizzes in a class that the user may see. Open ones come first, then drafts, and the latest
 // of each is at the top.
 pub fn in_class(db: State, user: User, class_id: Str) -> List<Heading> {
+  claim if succeeds {
+    every listed in result { db.quizzes.row(listed.id)?.stage == listed.stage }
+  }
+
+  claim if succeeds {
+    every id: Text {
+      result.any(it => it.id == id) == access.is_visible_in(db, user, class_id, id)
+    }
+  }
+
   access.visible_quiz_ids(db, user, class_id)
     .map(id => heading(db, user, id))
     .sorted_by(it => (it.stage is :open, it.stage is :draft, it.since))
