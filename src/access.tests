@@ -3,12 +3,13 @@ import server/access_test { Customer }
 import server/scenarios { TestClient, anonymous }
 import server/two_worlds
 import ./account { joined, signed_in }
-import ./corrections { correcting }
+import ./corrections { Correction, correcting }
 import ./main { play }
 import ./people { invited }
-import ./school { School, question }
+import ./school { School, TestQuiz, choice_id, question }
 import ./classes
 import ./drafts
+import ./quizzes
 
 // This fails if a user can see or change what's another's, or use what's only for admins. It finds
 // each export by itself.
@@ -33,6 +34,11 @@ test "only an admin can tell what someone's email address is" with scenarios {
       () => admin.post_call(Server.people.invite("Ann", "ann@example.com", :student)),
       () => admin.post_call(Server.people.invite("Ann", "amy@example.com", :student)),
     )
+
+    // The test can't make up these calls' arguments.
+    _ = School { class_id: bo.send(Server.classes.start("Art")), teacher: bo }.draft()
+    music = School { class_id: admin.send(Server.classes.start("Music")), teacher: admin }
+    _ = bo.send(Server.classes.join(music.overview().code))
   })
 }
 
@@ -83,6 +89,53 @@ test "a student can't tell which choice was added by an edit, or which is right"
 
     quiz.open()
     quiz.sit(ann, "A3")
+    guess_by_correcting(ann, quiz)
+  })
+}
+
+// An edit says what it began from, so its refusal could confirm a guess.
+fn guess_by_correcting(student: TestClient, quiz: TestQuiz) {
+  guess = Correction { right_choice: choice_id('B'), explanation: "" }
+  change = Edit.of(guess, guess)
+  _ = student.post_call(Server.corrections.correct_key(quiz.id, quiz.question_ids[0], change))
+}
+
+test "nobody but its teacher can tell that there's a draft" with scenarios {
+  set_time_limit(5m)
+  two_worlds.run(play, worlds => {
+    school = School()
+    (quiz, ann) = (school.open_quiz(), school.enroll("ann"))
+
+    // One call makes a whole draft, with its questions and keys.
+    reply = worlds.secretly(
+      owner: school.teacher,
+      outsiders: [ann, signed_in("admin"), anonymous()],
+      () => school.teacher.post_call(
+        Server.quizzes.duplicate(quiz.id, school.class_id, "Surprise")
+      ),
+    )
+
+    for id in [reply.text_at(""), quiz.id] { guess_by_correcting(ann, TestQuiz { ..quiz, id }) }
+
+    // A later quiz's ids mustn't show a gap.
+    school.open_quiz(title: "Later").sit(ann, "A3")
+  })
+}
+
+test "until the close, a teacher can't tell what was chosen, how surely, or if it's right"
+    with scenarios {
+  set_time_limit(5m)
+  two_worlds.run(play, worlds => {
+    school = School()
+    (quiz, ann, bo) = (school.open_quiz(), school.enroll("ann"), school.enroll("bo"))
+    _ = worlds.secretly_either(
+      owner: ann,
+      outsiders: [copy school.teacher, bo],
+      () => ann.post_call(quiz.answering(0, "A3")),
+      () => ann.post_call(quiz.answering(0, "B1")),
+    )
+
+    quiz.sit(bo, "A3")
   })
 }
 
