@@ -57,3 +57,9 @@ pub fn Quiz.question(self, id: Str) -> Question {
   @questions.first_where(question => question.id == id)
     else fail calls.not_found("That question isn't in this quiz.")
 }
+
+pub spec fn Quiz.has_distinct_ids(self) -> Bool {
+  every i, question in @questions {
+    every j in 0..i { @questions[j].id != question.id }
+  }
+}

@@ -15,6 +15,15 @@ export mutation correct_key(
   question_id: Text,
   change: Edit<Correction>,
 ) -> Correction {
+  // The teacher is shown the key that was saved, and it's one of the question's choices.
+  claim if succeeds {
+    db.saved_key(quiz_id, question_id)?.right_choice == result.right_choice
+      and db.quizzes.row(quiz_id) is some(closed)
+      and closed.questions.any(
+        it => it.id == question_id and it.choices.any(choice => choice.id == result.right_choice)
+      )
+  }
+
   quiz = access.taught_quiz(db, user, quiz_id)
   if quiz.stage is not :closed {
     fail calls.invalid("You can correct a key once the quiz has closed.")

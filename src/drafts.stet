@@ -39,6 +39,13 @@ fn as_written(solved: Solved) -> WrittenQuestion {
 
 // Checks what a teacher has written, and takes it apart. Blank choices are dropped.
 fn split(id: Str, wording: Wording) -> (Question, AnswerKey) {
+  // Exactly one of the choices that students will see is right, and it's the one that was marked.
+  claim if succeeds {
+    result.0.id == id
+      and wording.right_choice == result.1.right_choice
+      and result.0.choices.count(choice => choice.id == result.1.right_choice) == 1
+  }
+
   choices = wording.choices
     .map(choice => Choice { id: choice.id, text: unicode.trim(choice.text) })
     .filter(choice => not choice.text.is_empty())
@@ -53,16 +60,29 @@ fn split(id: Str, wording: Wording) -> (Question, AnswerKey) {
 }
 
 fn check_choices(choices: [Choice]) {
+  claim if succeeds {
+    2 <= choices.size <= 6 and every id: Int { choices.count(it => it.id == id) <= 1 }
+  }
+
   if not (2 <= choices.size <= max_choices) {
     fail calls.invalid("Write from 2 to {max_choices} choices.")
   }
 
   // Case counts, since "CO" and "Co" are different answers.
   for i, choice in choices {
+    invariant every id: Int { choices[..i].count(it => it.id == id) <= 1 }
+
     if choices[..i].any(earlier => earlier.text == choice.text or earlier.id == choice.id) {
       fail calls.invalid("Two of the choices are the same.")
     }
   }
+}
+
+spec fn is_saved_as(wording: Wording, db: State, quiz_id: Str, question: Question) -> Bool {
+  answer_key = db.saved_key(quiz_id, question.id) else return false
+  question.prompt == wording.prompt
+    and wording.right_choice == answer_key.right_choice
+    and question.choices.count(choice => choice.id == answer_key.right_choice) == 1
 }
 
 export mutation set_points(
@@ -71,6 +91,8 @@ export mutation set_points(
   quiz_id: Text,
   points: Edit<Points>,
 ) -> Points {
+  claim if succeeds { db.quizzes.row(quiz_id)?.points == result }
+
   var quiz = access.draft_quiz(db, user, quiz_id)
   quiz.points = points.over(quiz.points)
   db.quizzes.put(quiz_id, quiz)
@@ -84,6 +106,12 @@ export mutation add_question(
   quiz_id: Text,
   wording: Wording,
 ) {
+  claim if succeeds {
+    db.quizzes.row(quiz_id) is some(saved)
+      and saved.questions.last() is some(added)
+      and is_saved_as(wording, db, quiz_id, added)
+  }
+
   var quiz = access.draft_quiz(db, user, quiz_id)
   if quiz.questions.size >= max_questions {
     fail calls.invalid("A quiz can have up to {max_questions} questions.")
@@ -102,6 +130,13 @@ export mutation edit_question(
   question_id: Text,
   wording: Edit<Wording>,
 ) -> Wording {
+  // The teacher is shown what was saved.
+  claim if succeeds {
+    db.quizzes.row(quiz_id) is some(edited) and any question in edited.questions {
+      question.id == question_id and is_saved_as(result, db, quiz_id, question)
+    }
+  }
+
   var quiz = access.draft_quiz(db, user, quiz_id)
   at = position(quiz.questions, question_id)
   saved = script(db, user, quiz_id).questions[at]

@@ -86,6 +86,8 @@ export mutation duplicate(
       ids.0 == id or identical(db.keys.row(ids), (old db).keys.row(ids))
     }
 
+    invariant every copied, _ in keys { _rest.has(copied) or db.keys.row((id, copied)) is not none }
+
     db.keys.insert((id, question_id), Private(id, AnswerKey { ..answer_key, is_corrected: false }))
   }
 
@@ -113,9 +115,7 @@ export mutation open(user: User, edit db: State, edit tx: Tx, seen: Seen<Script>
   }
 
   // The same choices are right. `State.invariants` checks that the questions' ids differ.
-  claim if succeeds
-      and (old db).quizzes.row(quiz_id) is some(draft)
-      and ids_differ(draft.questions) {
+  claim if succeeds and (old db).quizzes.row(quiz_id) is some(draft) and draft.has_distinct_ids() {
     db.quizzes.row(quiz_id) is some(opened) and every i, question in draft.questions {
       right_position(db, quiz_id, opened.questions[i]) == right_position(old db, quiz_id, question)
     }
@@ -134,7 +134,11 @@ export mutation open(user: User, edit db: State, edit tx: Tx, seen: Seen<Script>
       ids.0 == id or identical(db.keys.row(ids), (old db).keys.row(ids))
     }
 
-    invariant if ids_differ(quiz.questions) {
+    invariant every ids: (Text, Text) {
+      (old db).keys.row(ids) is none or db.keys.row(ids) is not none
+    }
+
+    invariant if quiz.has_distinct_ids() {
       every i in 0..done {
         right_position(old db, id, quiz.questions[i]) is some(at)
           and db.saved_key(id, quiz.questions[i].id)?.right_choice == at + 1
@@ -149,12 +153,6 @@ export mutation open(user: User, edit db: State, edit tx: Tx, seen: Seen<Script>
 
   questions = quiz.questions.map(question => question.numbered())
   db.quizzes.put(id, Quiz { ..quiz, questions, stage: :open, since: tx.now })
-}
-
-spec fn ids_differ(questions: [Question]) -> Bool {
-  every i, question in questions {
-    every j in 0..i { questions[j].id != question.id }
-  }
 }
 
 spec fn reads_the_same(a: Question, b: Question) -> Bool {

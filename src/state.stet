@@ -77,6 +77,16 @@ pub spec fn State.saved_answer(self, quiz_id: Str, student_id: Str, question_id:
   @answers.row((quiz_id, student_id, question_id))?.read(private_rows.read_as(student_id))?.answer
 }
 
+// Each question has a key of its own.
+spec fn State.has_every_key(self) -> Bool {
+  every quiz_id: Text {
+    if @quizzes.row(quiz_id) is some(quiz) {
+      quiz.has_distinct_ids()
+        and every question in quiz.questions { @keys.row((quiz_id, question.id)) is not none }
+    }
+  }
+}
+
 pub const database = saved_state.Database<State>.new()
 
 // Users sign in with an email address that they've shown is theirs. Their session is in a cookie.
@@ -165,6 +175,11 @@ pub State is saved_state.Stored {
       rules.corrections_show(before, after),
     )
     proved require kept_corrections
+
+    // `invariants` checks this too, and that covers the rows that a release starts with.
+    if not tx.skips_proof {
+      proved require if before.has_every_key() { after.has_every_key() }
+    }
   }
 
   // A new release also tests this on all the rows that it starts with.
