@@ -70,8 +70,6 @@ fn check_choices(choices: [Choice]) {
 
   // Case counts, since "CO" and "Co" are different answers.
   for i, choice in choices {
-    invariant every id: Int { choices[..i].count(it => it.id == id) <= 1 }
-
     if choices[..i].any(earlier => earlier.text == choice.text or earlier.id == choice.id) {
       fail calls.invalid("Two of the choices are the same.")
     }

@@ -60,12 +60,10 @@ fn count_votes(question: Question, marks: [Mark]) -> List<Votes> {
 
   var votes = List<Votes>()
   for done, choice in question.choices {
-    invariant every group in votes { group.count == marks.count(it => it.answer == group.answer) }
     invariant every i in 0..done { expected.has_votes_for(question.choices[i].id, votes, marks) }
 
     for at, confidence in reverse Confidence.all {
       invariant every group in votes { group.count == marks.count(it => it.answer == group.answer) }
-      invariant every i in 0..done { expected.has_votes_for(question.choices[i].id, votes, marks) }
       invariant every given: Answer {
         if given.choice == choice.id
             and Int(given.confidence) >= at

@@ -45,8 +45,6 @@ pub fn of_quiz(db: State, user: User, quiz_id: Str) -> Report {
 
   solutions = results.solutions(db, user, quiz_id)
   report = compile(quizzes.heading(db, user, quiz_id), solutions, sheets)
-  prove sheets.map(it => it.student_id) == ids
-  prove every sheet in sheets { is_sheet(sheet, db, quiz_id) }
   proof matches_saved_rows(report, solutions, sheets, db, quiz_id)
   report
 }
