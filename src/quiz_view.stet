@@ -35,6 +35,11 @@ export query show(user: User, db: State, quiz_id: Text) -> QuizView {
       == (saved.stage is not :draft and db.enrollments.row((saved.class_id, user.id)) is not none)
   }
 
+  // Once it has closed, whoever doesn't get their results gets the report.
+  claim if succeeds and db.quizzes.row(quiz_id)?.stage == :closed {
+    result is :results(_) | :report(_)
+  }
+
   claim if succeeds and result is :report(report) { expected.is_report(report, db, quiz_id) }
 
   quiz = access.visible_quiz(db, user, quiz_id)
