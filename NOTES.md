@@ -5,6 +5,7 @@
 - **May a teacher correct a key after the quiz has closed?** The brief freezes answers, and says nothing of the key. A question that most of a class got wrong with certainty may just have the wrong key, so for now they may. Scores follow, and everyone is shown that it was corrected.
 - **Must more confidence mean more points at stake?** For now, no. The teacher sets any six numbers, and is warned if a level would never be worth choosing.
 - **Should a teacher see their students' email addresses?** For now only an admin does, so a teacher can tell two students of the same name apart only by when they joined.
+- **Should a teacher be warned when a copy's key is already out?** A student who can see a closed quiz knows the key to any copy of it that they're given. For now that's left to the teacher.
 - **Who takes over a class when its teacher leaves?** For now, nobody. Its students keep their results.
 
 ## Rules that must always hold
@@ -13,7 +14,7 @@ Who may see and do what:
 
 - A visitor can only sign in or create an account. Every new account is a student's.
 - A student joins a class with its code. They see its open and closed quizzes, and their own answers and scores. They never see a draft, or another student's answers or score.
-- A teacher starts classes, and writes, opens and closes their quizzes. They see their students' answers once a quiz has closed. In anyone else's class they're a stranger, or a student if they join it.
+- A teacher starts classes, and writes, opens and closes their quizzes. They see their students' answers once a quiz has closed, and until then only how many each has given. In anyone else's class they're a stranger, or a student if they join it.
 - An admin says who is a teacher, and can teach too. Being an admin shows them nobody's class, key or answers.
 
 Quizzes:

@@ -22,37 +22,55 @@ The server starts without those settings too, but nobody can teach until there's
     stet prove --thorough
     stet test --thorough --scripts
 
-The proofs take Stet's store and its sign-in on trust.
+The proofs take Stet's store, its sign-in and its sending of replies on trust. They're about the server, and say nothing of timing or of a call that panics.
 
-**Proved of every change that the server can make** (src/rules.stet):
+**Proved of every change that the server can make** (src/rules.stet, src/state.stet):
 
 - An answer or its confidence changes only while the quiz is open, and only by that student, who has to be in the class.
 - A quiz never goes back a stage, and its questions and points are fixed once it opens.
+- It opens with each question's choices numbered in order, so their ids show nothing of how it was edited. A quiz that an earlier release opened keeps its editor's ids.
+- No key changes while its quiz is open. A right answer that's changed after the close is marked as corrected, and stays so.
+- No change leaves a question without a key of its own.
 - A quiz that someone has answered is never deleted.
 - Only a class's teacher changes the class, its quizzes or their keys, or removes a student.
 
-**Proved of reading** (src/access.stet):
+**Proved of what's saved** (src/papers.stet, src/quizzes.stet, src/drafts.stet, src/corrections.stet):
+
+- An answer is accepted just when a student of the class gives an offered choice, or a blank, to a question of an open quiz. It's saved as it was given, and no other answer changes.
+- A teacher can always close their open quiz, and it's then closed.
+- Opening a quiz keeps its points, its questions and choices, and which of those are right.
+- A new question has exactly one right choice, the one that its teacher marked. After an edit or a correction, the teacher is shown the right choice or the points that were saved. That those are what they typed is only tested, and so is copying a quiz.
+
+**Proved of what's sent,** against the saved answers, keys and points (src/expected.stet, share/scoring.stet):
+
+- A student of the class is never refused a quiz that has opened. They get their own saved answers while it's open, and their own results after.
+- In those results, each answer earns exactly the gain or the loss for its confidence, a blank earns zero, and the score is their sum. Each key comes with its mark if it was corrected.
+- The teacher's table has everyone who is in the class or has answered, once each, with the right score and counts.
+- The report has each question once, with the most certain and wrong first, and ties as NOTES.md says. Its counts of right, wrong and blank, and its names of those certain and wrong, cover every student who answered.
+- The counts behind a student's chart and the class's are right at each level, and so is the count for each choice and confidence.
+- A student's class lists just the quizzes that have opened, with a score only for a closed one. Those scores, and the chart over them, are right.
+
+That a class doesn't list a quiz twice, or a report a choice's count, is only tested. So is that the other valid requests are accepted, such as a teacher's for the report.
+
+**Proved of what's hidden** (src/access.stet, src/privacy.stet, src/quiz_view.stet, src/overview.stet):
 
 - Only the class's teacher can read a saved key until the quiz closes, and after that only they and its students.
 - Only its student can read a saved answer until the quiz closes, and after that only they and the teacher.
+- Until the close, a key makes no difference to anyone else's reply or refusal when they load that quiz, ask for a marked paper of it, load their first screen or save an answer.
+- Changing one answer for another makes no difference to the screen where the teacher watches an open quiz.
+- A quiz's screen gives a draft, progress or a report only to its teacher, and a class's gives only them its code and its students.
 
-That no reply or refusal hints at a key or a classmate's answer in some other way is only tested. So is who sees drafts, questions, class lists and progress.
+That no other reply or refusal hints at a key, a draft or someone's answer is only tested. src/access.tests plays each scene in two worlds that differ in the secret, and compares every route.
 
-**Proved of the arithmetic** (share/scoring.stet, src/results.stet, src/ranking.stet, src/reports.stet):
+**Checked as it runs, but not proved:** only an admin sets someone else's name. A new release also checks that each question that's already saved has a key and an id of its own.
 
-- An answer earns exactly the gain or the loss for its confidence, a blank earns zero, and the score that a student is sent is their sum.
-- A question's count of students who were certain and wrong is right for the answers that it's given, and the report is in the order of those counts.
-
-Fetching the right answers, keys and points for those sums is only tested.
-
-**Checked at every change, but not proved:** every question has a key, and a right answer that's changed after the close is marked as corrected.
-
-**Only tested:** everything on the page, including the charts and the advice on when each level pays; that an answer is saved as it was given; and old screens, lost replies, races and crashes. test/largest_quiz.py has 30 students take the largest quiz at once, on the built server.
+**Only tested:** everything on the page, including how the charts are drawn, the average, the spreadsheet and the advice on when each level pays; and old screens, lost replies, races and crashes. src/quiz_view.tests compares generated lessons with a plain model. test/largest_quiz.py has 30 students take the largest quiz at once, on the built server.
 
 ## Finding your way
 
 - src/state.stet has the saved data and its rules, and src/access.stet says who may see and do what. src/quiz_view.stet leads to the code for each stage of a quiz.
 - share/scoring.stet turns answers into points.
+- src/expected.stet, src/privacy.stet and src/proofs/ are only for proofs. `stet prove` keeps its longer searches in proofs/found/.
 - site/src/ is the page, with the teacher's views in teacher/ and the student's in student/.
 - Each .tests file is beside the code that it tests, and src/school.tests has the class that they share.
 
