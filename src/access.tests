@@ -105,6 +105,9 @@ test "nobody but its teacher can tell that there's a draft" with scenarios {
   two_worlds.run(play, worlds => {
     school = School()
     (quiz, ann) = (school.open_quiz(), school.enroll("ann"))
+    quiz.sit(ann, "B3")
+    quiz.close()
+    _ = school.teacher.send(correcting(quiz, 'A', 'B'))
 
     // One call makes a whole draft, with its questions and keys.
     reply = worlds.secretly(
@@ -115,7 +118,7 @@ test "nobody but its teacher can tell that there's a draft" with scenarios {
       ),
     )
 
-    for id in [reply.text_at(""), quiz.id] { guess_by_correcting(ann, TestQuiz { ..quiz, id }) }
+    guess_by_correcting(ann, TestQuiz { ..quiz, id: reply.text_at("") })
 
     // A later quiz's ids mustn't show a gap.
     school.open_quiz(title: "Later").sit(ann, "A3")
