@@ -57,11 +57,11 @@ h1, h2, h3 { overflow-wrap: anywhere }
 .quiz-row.is-open { border-color: var(--primary); background: color-mix(in srgb, var(--primary) 6%, var(--card)) }
 .quiz-row h3, .class-card h2, .standing b { font: 600 1.35rem/1.25 var(--font-heading) }
 
-/* Questions */
+/* Questions. Their spacing can matter, as it does in code, so it's shown as it was typed. */
 .question-top { display: flex; align-items: start; gap: .25rem }
-.prompt { flex: 1; font: 600 1.2rem/1.35 var(--font-heading); white-space: pre-line; text-wrap-style: auto; overflow-wrap: anywhere }
+.prompt { flex: 1; font: 600 1.2rem/1.35 var(--font-heading); white-space: pre-wrap; text-wrap-style: auto; overflow-wrap: anywhere }
 .choice { display: flex; align-items: center; gap: .7rem; margin: 0; padding: .45rem .6rem; border-radius: var(--radius) }
-.choice-text { flex: 1; min-width: 0; overflow-wrap: anywhere }
+.choice-text { flex: 1; min-width: 0; white-space: pre-wrap; overflow-wrap: anywhere }
 .letter {
   display: grid;
   flex: none;
@@ -80,7 +80,7 @@ h1, h2, h3 { overflow-wrap: anywhere }
   padding-inline-start: .8rem;
   border-inline-start: 3px solid var(--border);
   color: var(--muted-foreground);
-  white-space: pre-line;
+  white-space: pre-wrap;
   overflow-wrap: anywhere;
 }
 

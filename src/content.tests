@@ -3,52 +3,34 @@ import server/scenarios
 import ./main { play }
 import ./school { School, question }
 
-fn height(tab: BrowserTab, text: Str, within: Str = "main") -> F64 {
-  innermost = tab.bounding_boxes(css("{within} *", text: text)).last() else panic("it's shown")
-  innermost.height
+// `showing` finds text as it's laid out, where `texts` and `has_text` run spaces together.
+fn expect_shown(tab: BrowserTab, within: Str, texts: [Str]) {
+  expect not tab.overflows_horizontally(css(within))
+  for text in texts { expect tab.count(css(within, showing: text)) == 1 }
 }
 
-// A test can't read spaces back, but enough of them push the next word onto another line. So each
-// part of a question is written twice: as "PART near", and with a wide gap as "PART far".
-fn expect_spaced(tab: BrowserTab, parts: [Str]) {
-  tab.resize(390, 800)
-  for part in parts {
-    expect height(tab, "{part} far") > height(tab, "{part} near")
-  }
-}
-
-test "every screen keeps the spaces in a question, its choices and its explanation"
+test "every screen keeps the spacing of a question, its choices and its explanation"
     with scenarios, test_tabs {
-  set_time_limit(2m)
   play(() => {
+    (prompt, choice, why) = ("if False:\n  pass\n  print(1)", "1   2", "It's inside:\n  print(1)")
     school = School()
     var quiz = school.empty_draft()
-    for rest in [" near", "{" ".repeat(140)}far"] {
-      quiz.add(question("prompt{rest}", ["right", "choice{rest}"], 'A', explanation: "why{rest}"))
-    }
-
-    address = "/quizzes/{quiz.id}"
-    desk = school.teacher.open_tab(address)
-    expect_spaced(desk, ["prompt", "choice", "why"])
+    quiz.add(question(prompt, ["Nothing", choice], 'A', explanation: why))
+    desk = school.teacher.open_tab("/quizzes/{quiz.id}")
+    expect_shown(desk, "main", [prompt, choice, why])
 
     quiz.open()
-    tab = school.enroll("ann").open_tab(address)
+    tab = school.enroll("ann").open_tab("/quizzes/{quiz.id}")
     desk.reload()
-    for screen in [desk, tab] { expect_spaced(screen, ["prompt", "choice"]) }
+    for screen in [desk, tab] { expect_shown(screen, "main", [prompt, choice]) }
 
     quiz.close()
     for screen in [desk, tab] {
       screen.reload()
-      expect_spaced(screen, ["prompt", "choice", "why"])
+      expect_shown(screen, "main", [prompt, choice, why])
     }
 
-    for part in ["prompt", "choice"] {
-      desk.click("Correct the key to question 1")
-      near = height(desk, "{part} near", within: "dialog")
-      desk.click("Cancel")
-      desk.click("Correct the key to question 2")
-      expect height(desk, "{part} far", within: "dialog") > near
-      desk.click("Cancel")
-    }
+    desk.click("Correct the key to question 1")
+    expect_shown(desk, "dialog", [prompt, choice])
   })
 }

@@ -3,7 +3,7 @@ import test_tabs { BrowserTab, css }
 import server/scenarios { anonymous, becomes_true, kill, start, wait }
 import ./account { joined, signed_in }
 import ./main { play }
-import ./school { School, is_refused, question }
+import ./school { School, is_refused }
 import ./classes
 
 with scenarios
@@ -190,22 +190,5 @@ test "a reload shows the saved answer, and not what was last pressed on this dev
     tab.reload()
     wait(3s)
     expect statuses(tab)[1] == "Not answered" and not tab.is_checked("Blue")
-  })
-}
-
-// A test can't read spaces back, but enough of them push the next word onto another line.
-test "a student sees how a question's code is indented" with test_tabs {
-  play(() => {
-    school = School()
-    var quiz = school.empty_draft()
-    for indent in [0, 140] {
-      quiz.add(question("if False:\n  pass\n{" ".repeat(indent)}print(1)", ["1", "Nothing"], 'A'))
-    }
-
-    quiz.open()
-    tab = school.enroll("ann").open_tab("/quizzes/{quiz.id}")
-    tab.resize(390, 800)
-    prompts = tab.bounding_boxes(css(".prompt"))
-    expect prompts[1].height > prompts[0].height
   })
 }

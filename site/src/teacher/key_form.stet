@@ -19,10 +19,11 @@ pub view KeyDialog(quiz_id: Text, solved: Solved, on.close) {
       }
     >
       <fieldset>
-        <legend>{@question.prompt}</legend>
+        <legend class="prompt">{@question.prompt}</legend>
         for choice in @question.choices {
           <label>
-            <input type="radio" value={choice.id} checked={edit @draft.right_choice}/>{choice.text}
+            <input type="radio" value={choice.id} checked={edit @draft.right_choice}/>
+            <span class="choice-text">{choice.text}</span>
           </label>
         }
       </fieldset>
