@@ -25,6 +25,20 @@ test "a question needs two to six different choices, and one that's right" {
   })
 }
 
+test "a pasted choice that looks like another, or like none, doesn't count as a choice" {
+  play(() => {
+    quiz = School().empty_draft()
+    adding = ["Café noir\u{200b}", "Cafe\u{301} noir", "Café\u{a0}noir", "\u{200b}"].map(
+      pasted => Server.drafts.add_question(quiz.id, question("Coffee?", ["Café noir", pasted], 'B'))
+    )
+    for call in adding[..3] {
+      expect is_refused(quiz.teacher, call, "choices are the same")
+    }
+
+    expect is_refused(quiz.teacher, adding[3], "Write from 2 to 6 choices.")
+  })
+}
+
 test "a quiz opens with no fewer than one question, and takes no more than a hundred" {
   play(() => {
     quiz = School().empty_draft()
