@@ -39,6 +39,46 @@ test "a pasted choice that looks like another, or like none, doesn't count as a 
   })
 }
 
+// A student can tell all of these apart, though some differ only by a character with no shape.
+table Look     | text: Str {
+  nothing      | ""
+  accented     | "Café noir"
+  plain        | "Cafe noir"
+  lower_case   | "café noir"
+  one_word     | "Cafénoir"
+  scientist    | "👩\u{200d}🔬"
+  two_pictures | "👩🔬"
+}
+
+type Disguise = split_accent | no_break | zero_width | soft_hyphen | direction_mark | padding
+
+table disguised(text: Str, disguise: Disguise) -> Text {
+  _ | :split_accent   => text.replace("é", "e\u{301}")
+  _ | :no_break       => text.replace(" ", "\u{a0}")
+  _ | :zero_width     => "\u{2060}{text}\u{200b}"
+  _ | :soft_hyphen    => text.replace("a", "a\u{ad}")
+  _ | :direction_mark => "\u{200e}{text}"
+  _ | :padding        => " {text} "
+}
+
+type Pasted = List<(Look, List<Disguise>)> where it.size <= 6 and it.all(row => row.1.size <= 6)
+
+test "choices are accepted just when students would see two or more, all different" (
+  pasted: Pasted,
+) {
+  texts = pasted.map(((look, disguises)) => {
+    var text: Text = look.text
+    for disguise in disguises { text = disguised(text, disguise) }
+    text
+  })
+
+  seen = pasted.map(it => it.0).filter(look => look is not :nothing)
+  right = u8('A') + u8(pasted.find_where(it => it.0 is not :nothing) else 0)
+  offered = split("id", question("Which?", texts, right)).0.choices.size catch _ { 0 }
+  is_fair = seen.size >= 2 and Set.of(seen).size == seen.size
+  expect offered == if is_fair { seen.size } else { 0 }
+}
+
 test "a quiz opens with no fewer than one question, and takes no more than a hundred" {
   play(() => {
     quiz = School().empty_draft()
