@@ -37,6 +37,7 @@ Scores:
 ## Other rules
 
 - A question has 2 to 6 different choices, and exactly one is right. A quiz has up to 100 questions, and needs one to open.
+- Questions, choices and explanations are shown with their spacing. Two choices are the same if they differ only by the kind of space, a zero-width one or the like, or how an accent is stored.
 - When a quiz opens, each question's choices are numbered from 1, so that their ids don't show how it was edited.
 - A gain or a loss is a whole number from 0 to 100. A new quiz has +1/0 for guessing, +2/−2 for fairly sure and +3/−6 for certain. A score can be below zero.
 - There's nothing to hand in. An answer is saved as soon as it has both a choice and a confidence, and a choice alone is a blank. The last one saved counts, from whichever device.

@@ -48,7 +48,7 @@ fn split(id: Str, wording: Wording) -> (Question, AnswerKey) {
 
   choices = wording.choices
     .map(choice => Choice { id: choice.id, text: unicode.trim(choice.text) })
-    .filter(choice => not choice.text.is_empty())
+    .filter(choice => not as_seen(choice.text).is_blank())
   check_choices(choices)
 
   question = Question { id, prompt: wording.prompt, choices }
@@ -68,12 +68,27 @@ fn check_choices(choices: [Choice]) {
     fail calls.invalid("Write from 2 to {max_choices} choices.")
   }
 
-  // Case counts, since "CO" and "Co" are different answers.
+  seen = choices.map(choice => as_seen(choice.text))
   for i, choice in choices {
-    if choices[..i].any(earlier => earlier.text == choice.text or earlier.id == choice.id) {
+    if seen[..i].has(seen[i]) or choices[..i].any(earlier => earlier.id == choice.id) {
       fail calls.invalid("Two of the choices are the same.")
     }
   }
+}
+
+// Evens out the differences in pasted text that a student can't see. Case counts, since "CO" and
+// "Co" are different answers, and so do joiners, which change how letters and emoji are drawn.
+fn as_seen(text: Str) -> Text {
+  var seen = ""
+  for char in text.chars {
+    if char is '\u{ad}' | '\u{200b}' | '\u{200e}' | '\u{200f}' | '\u{2060}' | '\u{feff}' {
+      continue
+    }
+
+    seen.push_char(if char.is_space() { ' ' } else { char })
+  }
+
+  unicode.nfc(seen.trim())
 }
 
 spec fn is_saved_as(wording: Wording, db: State, quiz_id: Str, question: Question) -> Bool {
