@@ -6,6 +6,19 @@ test "on the usual scale, the levels change over at two thirds and at four fifth
   expect bands(scoring.usual_points) == ["0-66", "67-80", "81-100"]
 }
 
+fn rising(losses: [scoring.Amount]) -> Points {
+  Points {
+    guessing: Stake { gain: 1, loss: losses[0] },
+    fairly_sure: Stake { gain: 2, loss: losses[1] },
+    certain: Stake { gain: 3, loss: losses[2] },
+  }
+}
+
+test "with no losses, or losses that match the gains, only certain is worth choosing" {
+  expect bands(rising([0, 0, 0])) == ["never", "never", "0-100"]
+  expect bands(rising([1, 2, 3])) == ["never", "never", "50-100"]
+}
+
 test "if every level has the same points, there's no reason to claim confidence" (stake: Stake) {
   flat = Points { guessing: stake, fairly_sure: stake, certain: stake }
   expect best_band(flat, :guessing)?.high == 100 and bands(flat)[1..] == ["never", "never"]
