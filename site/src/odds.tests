@@ -31,3 +31,29 @@ test "the bands cover every chance once" (points: Points) {
     expect found.count(band => band.low <= percent <= band.high) == 1
   }
 }
+
+// These are small, so that levels often tie.
+type SmallAmount = Int where 0 <= it <= 4
+
+test "a level has a band just if it can beat all the rest, and nothing beats it there" (
+  amounts: [(SmallAmount, SmallAmount); 3],
+) {
+  stakes = amounts.map(((gain, loss)) => Stake { gain, loss })
+  points = Points { guessing: stakes[0], fairly_sure: stakes[1], certain: stakes[2] }
+  for i, stake in stakes {
+    rivals = (stakes + [Stake { gain: 0, loss: 0 }]).filter(it => it != stake)
+    band = best_band(points, Confidence.all[i])
+    var can_win = false
+    for right in 0..=1000 {
+      leads =
+        rivals.map(it => (stake.gain - it.gain) * right - (stake.loss - it.loss) * (1000 - right))
+      if leads.all(lead => lead > 0) { can_win = true }
+      if band is some(range) and range.low * 10 <= right <= range.high * 10 {
+        expect leads.all(lead => lead >= 0)
+      }
+    }
+
+    // Of two levels with the same points, the more cautious stands for both.
+    expect (band is not none) == (can_win and not stakes[..i].has(stake))
+  }
+}
