@@ -254,7 +254,8 @@ test "a teacher sets the points, and is warned of a level that never pays" with 
     tab = quiz.teacher.open_tab("/quizzes/{quiz.id}")
     tab.click("Change points")
     tab.type("Certain: lost if wrong", "2")
-    expect tab.texts(css(".preview small"))[1] == "Another level always pays as well or better"
+    expect tab.texts(css(".preview small"))[1]
+      == "Another level or a blank always pays as well or better"
     tab.type("Certain: lost if wrong", "-9")
     tab.click("Save points")
     expect tab.is_visible("Enter a whole number from 0 to 100.")

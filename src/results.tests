@@ -1,8 +1,10 @@
+import calls { Edit }
 import tasks
 import test_tabs { css }
 import server/scenarios { becomes_true, wait }
+import ./drafts
 import ./main { play }
-import ./school { School, question }
+import ./school { School, question, uneven_points }
 
 with scenarios, test_tabs
 
@@ -79,6 +81,20 @@ test "on the usual scale, two out of three is just enough for fairly sure" {
     quiz.sit(ann, "A2 A2 B2")
     quiz.close()
     expect ann.open_tab("/quizzes/{quiz.id}").texts(css(".chart .badge")) == ["Well judged"]
+  })
+}
+
+test "nobody is praised for being certain and wrong just because it cost nothing" {
+  play(() => {
+    school = School()
+    (quiz, ann) = (school.draft(), school.enroll("ann"))
+    var lenient = uneven_points
+    lenient.certain.loss = 0
+    _ = school.teacher.send(Server.drafts.set_points(quiz.id, Edit.of(uneven_points, lenient)))
+    quiz.open()
+    quiz.sit(ann, "A3 B3 A3 {each("A3", "B3")}")
+    quiz.close()
+    expect ann.open_tab("/quizzes/{quiz.id}").count(css(".chart .badge")) == 0
   })
 }
 

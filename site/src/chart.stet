@@ -47,7 +47,8 @@ view Column(tally: Tally, band: Band?) {
       if @percent is none { "Not used" } else { "{tally.right} of {tally.total()} right" }
     </small>
     if tally.total() >= enough_to_judge and @percent is some(percent) and band is some(range) {
-      <Verdict percent={percent} band={range}/>
+      // If a level always pays best, choosing it shows nothing about judgment.
+      if range.low > 0 or range.high < 100 { <Verdict percent={percent} band={range}/> }
     }
   </div>
 }

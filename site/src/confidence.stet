@@ -28,7 +28,7 @@ pub view PointsList(points: Points) {
         if odds.best_band(points, level) is some(band) {
           <BandText band={band}/>
         } else {
-          <small class="warning">"Another level always pays as well or better"</small>
+          <small class="warning">"Another level or a blank always pays as well or better"</small>
         }
       </li>
     }

@@ -7,9 +7,11 @@ pub data Band { low: Int, high: Int }
 // The chances at which this level earns the most on average, or none if it never does. A `level` of
 // none stands for leaving the question blank.
 pub fn best_band(points: Points, level: Confidence?) -> Band? {
+  // A tie goes to an option that sometimes wins outright, and then to the more cautious level.
+  preferred = options.sorted_by(option => not can_win(points, option))
   var band: Band? = none
   for percent in 0..=100 {
-    if best_level(points, percent) == level {
+    if preferred.max_by(option => per_hundred(stake_of(points, option), percent)) == some(level) {
       band = Band { low: band?.low else percent, high: percent }
     }
   }
@@ -17,15 +19,24 @@ pub fn best_band(points: Points, level: Confidence?) -> Band? {
   band
 }
 
-// This is none if every level would lose points. A tie goes to the more cautious level.
-fn best_level(points: Points, percent: Int) -> Confidence? {
-  var best: Confidence? = none, most = -1
-  for level in Confidence.all {
-    earned = per_hundred(points.stake(level), percent)
-    if earned > most { (best, most) = (some(level), earned) }
+// The last one is a blank.
+const options: List<Confidence?> = [:guessing, :fairly_sure, :certain, none]
+
+fn stake_of(points: Points, option: Confidence?) -> Stake {
+  if option is some(level) { points.stake(level) } else { Stake { gain: 0, loss: 0 } }
+}
+
+// Whether it ever earns more than every option whose points are different.
+fn can_win(points: Points, option: Confidence?) -> Bool {
+  stake = stake_of(points, option)
+  rivals = options.map(it => stake_of(points, it)).filter(it => it != stake)
+  for percent in 0..=100 {
+    if rivals.all(rival => per_hundred(rival, percent) < per_hundred(stake, percent)) {
+      return true
+    }
   }
 
-  best
+  false
 }
 
 // What a hundred answers earn if `percent` of them are right.

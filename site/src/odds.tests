@@ -21,7 +21,9 @@ test "with no losses, or losses that match the gains, only certain is worth choo
 
 test "if every level has the same points, there's no reason to claim confidence" (stake: Stake) {
   flat = Points { guessing: stake, fairly_sure: stake, certain: stake }
-  expect best_band(flat, :guessing)?.high == 100 and bands(flat)[1..] == ["never", "never"]
+  can_only_lose = stake.gain == 0 and stake.loss > 0
+  expect best_band(flat, if can_only_lose { none } else { :guessing })?.high == 100
+  expect bands(flat)[1..] == ["never", "never"]
 }
 
 test "the bands cover every chance once" (points: Points) {
