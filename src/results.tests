@@ -84,6 +84,24 @@ test "on the usual scale, two out of three is just enough for fairly sure" {
   })
 }
 
+// Certain earns 51 here, where fairly sure would have earned 50. The guesses earn 2 either way.
+test "a level that earned the most is well judged, however its percentage is rounded" {
+  play(() => {
+    (level, right, total) = each((3, 33, 41), (1, 2, 3))
+    school = School()
+    var quiz = school.empty_draft()
+    for _ in 0..total { quiz.add(question("Why?", ["Yes", "No"], 'A')) }
+    quiz.open()
+    ann = school.enroll("ann")
+    for i in 0..total {
+      ann.send(quiz.answering(i, if i < right { "A{level}" } else { "B{level}" }))
+    }
+
+    quiz.close()
+    expect ann.open_tab("/quizzes/{quiz.id}").texts(css(".chart .badge")) == ["Well judged"]
+  })
+}
+
 test "nobody is praised for being certain and wrong just because it cost nothing" {
   play(() => {
     school = School()
