@@ -1,10 +1,7 @@
 // A bar for each level of confidence, as high as the share of its answers that were right.
 import /share/scoring { Points, Tally }
 import ./confidence { Level }
-import ./odds { Band }
-
-// One or two answers say more about luck than about judgment.
-const enough_to_judge = 3
+import ./odds
 
 // With `points`, each bar also has the band in which its level pays best.
 pub view ConfidenceChart(title: Str, tallies: List<Tally>, points: Points? = none) {
@@ -14,12 +11,7 @@ pub view ConfidenceChart(title: Str, tallies: List<Tally>, points: Points? = non
       <div class="axis" aria-hidden="true">
         <span>"100%"</span><span>"50%"</span><span>"0%"</span>
       </div>
-      for tally in tallies {
-        <Column
-          tally={tally}
-          band={if points is some(given) { odds.best_band(given, tally.confidence) } else { none }}
-        />
-      }
+      for tally in tallies { <Column tally={tally} points={points}/> }
     </div>
     if points is not none {
       <p class="legend">
@@ -30,12 +22,13 @@ pub view ConfidenceChart(title: Str, tallies: List<Tally>, points: Points? = non
   </figure>
 }
 
-view Column(tally: Tally, band: Band?) {
+view Column(tally: Tally, points: Points?) {
+  live band = if points is some(given) { odds.best_band(given, tally.confidence) } else { none }
   live percent = tally.percent_right()
 
   <div class="column">
     <div class="track">
-      if band is some(range) {
+      if @band is some(range) {
         <div class="band" style.bottom="{range.low}%" style.top="{100 - range.high}%"></div>
       }
       if @percent is some(percent) {
@@ -46,19 +39,12 @@ view Column(tally: Tally, band: Band?) {
     <small class="count">
       if @percent is none { "Not used" } else { "{tally.right} of {tally.total()} right" }
     </small>
-    if tally.total() >= enough_to_judge and @percent is some(percent) and band is some(range) {
-      // If a level always pays best, choosing it shows nothing about judgment.
-      if range.low > 0 or range.high < 100 { <Verdict percent={percent} band={range}/> }
+    if points is some(given) and odds.verdict(given, tally) is some(verdict) {
+      match verdict {
+        :too_sure => <span class="badge danger">"Too sure"</span>
+        :well_judged => <span class="badge success">"Well judged"</span>
+        :too_modest => <span class="badge primary">"Too modest"</span>
+      }
     }
   </div>
-}
-
-view Verdict(percent: Int, band: Band) {
-  if percent < band.low {
-    <span class="badge danger">"Too sure"</span>
-  } else if percent > band.high {
-    <span class="badge primary">"Too modest"</span>
-  } else {
-    <span class="badge success">"Well judged"</span>
-  }
 }

@@ -1,5 +1,5 @@
 // When each level of confidence is worth choosing, given a quiz's points.
-import /share/scoring { Confidence, Points, Stake }
+import /share/scoring { Confidence, Points, Stake, Tally }
 
 // A range of chances of being right, in whole percent, that includes both ends.
 pub data Band { low: Int, high: Int }
@@ -42,4 +42,24 @@ fn can_win(points: Points, option: Confidence?) -> Bool {
 // What a hundred answers earn if `percent` of them are right.
 fn per_hundred(stake: Stake, percent: Int) -> Int {
   stake.gain * percent - stake.loss * (100 - percent)
+}
+
+pub type Verdict = too_sure | well_judged | too_modest
+
+// One or two answers say more about luck than about judgment.
+const enough_to_judge = 3
+
+// What a chart says of the answers at one level.
+pub fn verdict(points: Points, tally: Tally) -> Verdict? {
+  (band, percent) = (try best_band(points, tally.confidence), try tally.percent_right())
+
+  // If a level always pays best, choosing it shows nothing about judgment.
+  if tally.total() < enough_to_judge or (band.low == 0 and band.high == 100) { return none }
+  if percent < band.low {
+    :too_sure
+  } else if percent > band.high {
+    :too_modest
+  } else {
+    :well_judged
+  }
 }

@@ -59,3 +59,35 @@ test "a level has a band just if it can beat all the rest, and nothing beats it 
     expect (band is not none) == (can_win and not stakes[..i].has(stake))
   }
 }
+
+fn score_at(points: Points, confidence: Confidence, tally: Tally) -> Int {
+  scoring.score(points, List.filled_by(tally.total(), i => scoring.Mark {
+    answer: scoring.Answer { choice: if i < tally.right { 1 } else { 2 }, confidence },
+    right_choice: 1,
+  }))
+}
+
+type AnswerCount = Int where 3 <= it <= 100
+
+test "a level is well judged just if nothing would have scored more, or its bar ends in its box" (
+  points: Points,
+  confidence: Confidence,
+  total: AnswerCount,
+) {
+  band = best_band(points, confidence) else Band { low: 0, high: 100 }
+  for right in 0..=total {
+    tally = Tally { confidence, right, wrong: total - right }
+    said = verdict(points, tally)
+    if band == (Band { low: 0, high: 100 }) {
+      expect said is none
+      continue
+    }
+
+    score = score_at(points, confidence, tally)
+    could_gain = score < 0 or Confidence.all.any(level => score_at(points, level, tally) > score)
+    percent = tally.percent_right() else panic("there are answers")
+    expect (said == :too_sure) == (could_gain and percent < band.low)
+    expect (said == :too_modest) == (could_gain and percent > band.high)
+    expect said is not none
+  }
+}
