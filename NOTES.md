@@ -45,7 +45,7 @@ Scores:
 - A removed student loses sight of the class, and their answers stay in its reports. They can join again unless the teacher changes the code.
 - A teacher who is made a student loses their classes until they're a teacher again.
 - A student who answered nothing is listed with a score of zero, but is left out of the average and of each question's counts.
-- A chart calls a level too sure, well judged or too modest by whether its share of right answers is below, in or above the range where that level pays best. It takes three answers at that level to say so, and says nothing of a level that always or never pays best.
+- A chart calls a level too sure, well judged or too modest by whether its share of right answers is below, in or above the range where that level pays best. It's never too sure or too modest unless another level or blanks would have earned more. It takes three answers at that level to say so, and says nothing of a level that always or never pays best.
 - A teacher can change their own name, but a student can't, since reports go by it.
 - A class can only be deleted while it has no students and no quizzes.
 - A student who joins late sees the class's closed quizzes too, with their keys.

@@ -40,9 +40,9 @@ fn can_win(points: Points, option: Confidence?) -> Bool {
 }
 
 // What a hundred answers earn if `percent` of them are right.
-fn per_hundred(stake: Stake, percent: Int) -> Int {
-  stake.gain * percent - stake.loss * (100 - percent)
-}
+fn per_hundred(stake: Stake, percent: Int) -> Int { earned(stake, percent, 100 - percent) }
+
+fn earned(stake: Stake, right: Int, wrong: Int) -> Int { stake.gain * right - stake.loss * wrong }
 
 pub type Verdict = too_sure | well_judged | too_modest
 
@@ -55,11 +55,13 @@ pub fn verdict(points: Points, tally: Tally) -> Verdict? {
 
   // If a level always pays best, choosing it shows nothing about judgment.
   if tally.total() < enough_to_judge or (band.low == 0 and band.high == 100) { return none }
-  if percent < band.low {
-    :too_sure
-  } else if percent > band.high {
-    :too_modest
-  } else {
-    :well_judged
-  }
+
+  // The percentage and the band are rounded, so the best level can be just outside its band.
+  if band.low <= percent <= band.high or has_earned_most(points, tally) { return :well_judged }
+  if percent < band.low { :too_sure } else { :too_modest }
+}
+
+fn has_earned_most(points: Points, tally: Tally) -> Bool {
+  own = earned(points.stake(tally.confidence), tally.right, tally.wrong)
+  options.all(option => earned(stake_of(points, option), tally.right, tally.wrong) <= own)
 }
