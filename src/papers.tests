@@ -192,3 +192,20 @@ test "a reload shows the saved answer, and not what was last pressed on this dev
     expect statuses(tab)[1] == "Not answered" and not tab.is_checked("Blue")
   })
 }
+
+test "an answer that's cleared on another device doesn't bring back an older choice"
+    with test_tabs {
+  play(() => {
+    school = School()
+    (quiz, ann) = (school.open_quiz(), school.enroll("ann"))
+    tab = ann.open_tab("/quizzes/{quiz.id}")
+    tab.click("Tilt")
+    rate(tab, 1, 3)
+    for elsewhere in ["A1", "--"] {
+      quiz.sit(ann, elsewhere)
+      wait(3s)
+    }
+
+    expect statuses(tab)[0] == "Not answered" and not tab.is_checked("Tilt")
+  })
+}
