@@ -1,10 +1,12 @@
 import tasks
 import test_tabs { BrowserTab, css }
 import server/scenarios { anonymous, becomes_true, kill, start, wait }
+import ../share/scoring { Confidence }
 import ./account { joined, signed_in }
 import ./main { play }
 import ./school { School, is_refused }
 import ./classes
+import ./quiz_view
 
 with scenarios
 
@@ -207,5 +209,87 @@ test "an answer that's cleared on another device doesn't bring back an older cho
     }
 
     expect statuses(tab)[0] == "Not answered" and not tab.is_checked("Tilt")
+  })
+}
+
+// These are for the first question, which has three choices.
+type ChoiceId = Int where 1 <= it <= 3
+type Press = choose(ChoiceId) | rate(Confidence) | leave_blank
+
+type Step =
+  | press(Press)
+  | press_offline(Press)
+  | save_elsewhere(ChoiceId, Confidence)
+  | clear_elsewhere
+
+type Steps = List<Step> where it.size <= 12
+
+// `unrated` is a choice that was made since the question last had an answer.
+data Card { saved: Answer? = none, unrated: Int? = none }
+
+fn Card.choice(self) -> Int? {
+  if @saved is some(answer) { answer.choice } else { @unrated }
+}
+
+fn Card.pressed(self, press: Press) -> Card {
+  match (press, @saved) {
+    (:choose(choice), some(answer)) => Card { saved: Answer { ..answer, choice } }
+    (:choose(choice), none) => Card { unrated: choice }
+    (:rate(confidence), _) => Card { saved: @choice().map(choice => Answer { choice, confidence }) }
+    (:leave_blank, _) => Card {}
+  }
+}
+
+fn press_in(tab: BrowserTab, card: Card, press: Press) {
+  match press {
+    :choose(choice) => tab.click(["Distance", "Tilt", "Clouds"][choice - 1])
+    _ if card.choice() is none => {}
+    :rate(confidence) => rate(tab, 1, Int(confidence) + 1)
+    :leave_blank => tab.click("Leave blank: question 1")
+  }
+}
+
+test "a question shows its saved answer, or else a choice made since, across devices and outages" (
+  steps: Steps,
+) with test_tabs {
+  set_time_limit(5m)
+  play(() => {
+    school = School()
+    (quiz, ann) = (school.open_quiz(), school.enroll("ann"))
+    tab = ann.open_tab("/quizzes/{quiz.id}")
+    var card = Card {}
+    for step in steps {
+      match step {
+        :press(press) => {
+          press_in(tab, card, press)
+          card = card.pressed(press)
+        }
+        :press_offline(press) => {
+          tab.set_network(:offline)
+          press_in(tab, card, press)
+          wait(1m)
+          tab.set_network(:ok)
+          if card.pressed(press).saved == card.saved { card = card.pressed(press) }
+        }
+        :save_elsewhere(choice, confidence) => {
+          card = Card { saved: Answer { choice, confidence } }
+          ann.send(Server.papers.save_answer(quiz.id, quiz.question_ids[0], card.saved))
+        }
+        :clear_elsewhere => {
+          card.saved = none
+          quiz.sit(ann, "--")
+        }
+      }
+
+      wait(10s)
+      :paper(sent) = ann.send(Server.quiz_view.show(quiz.id)) else panic("it's open")
+      expect sent.questions[0].answer == card.saved
+      expect (statuses(tab)[0] == "Saved") == (card.saved is not none)
+      expect tab.texts(css(".option:has(:checked) .level")).join("")
+        == (card.saved?.confidence.label else "")
+      for choice in sent.questions[0].question.choices {
+        expect tab.is_checked(choice.text) == (card.choice() == choice.id)
+      }
+    }
   })
 }
