@@ -51,6 +51,13 @@ view QuestionCard(heading: Heading, number: Int, item: PaperQuestion) {
   var unrated: Int? = none
   live choice = if @answer is some(given) { some(given.choice) } else { @unrated }
 
+  // Otherwise it would come back if the answer were cleared on another device.
+  task forget_unrated {
+    run while item.answer is not none and @pending is none
+
+    @unrated = none
+  }
+
   fn save(given: Answer?) { Server.papers.save_answer(heading.id, @question.id, given) }
 
   fn choose(choice_id: Int) {
