@@ -22,7 +22,7 @@ Quizzes:
 - Nobody's answer or confidence changes after the quiz closes, even from an old screen.
 - Nobody answers for someone else, or in a class that they aren't in.
 - No student sees a key or its explanation before the quiz closes, or is sent anything that hints at one.
-- A closed quiz never opens again.
+- A quiz is a draft, then open, then closed, and never opens again.
 - A quiz's questions and points don't change once it has opened, and its keys don't change while it's open.
 - Only a class's teacher changes it, its quizzes or their keys.
 - A question's right answer is never changed after the close without students being shown that it was.

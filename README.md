@@ -27,7 +27,7 @@ The proofs take Stet's store, its sign-in and its sending of replies on trust. T
 **Proved of every change that the server can make** (src/rules.stet, src/state.stet):
 
 - An answer or its confidence changes only while the quiz is open, and only by that student, who has to be in the class.
-- A quiz never goes back a stage, and its questions and points are fixed once it opens.
+- A quiz starts as a draft, and never skips a stage or goes back one. Its questions and points are fixed once it opens.
 - It opens with each question's choices numbered in order, so their ids show nothing of how it was edited. A quiz that an earlier release opened keeps its editor's ids.
 - No key changes while its quiz is open. A right answer that's changed after the close is marked as corrected, and stays so.
 - No change leaves a question without a key of its own.

@@ -50,11 +50,14 @@ fn is_own_quiz(before: State, after: State, tx: Tx, quiz_id: Str) -> Bool {
   }
 }
 
+// A quiz that was closed without being open, as a copy might be, would just give its key away.
 pub fn stages_advance(before: State, after: State) -> Bool {
   after.quizzes.all_changes(before.quizzes, (_, old_quiz, new_quiz) => {
     match (old_quiz?.stage, new_quiz?.stage) {
-      (some(:closed), some(:draft | :open)) | (some(:open), some(:draft)) => false
-      else => true
+      (none | some(:draft), some(:draft)) => true
+      (some(:draft | :open), some(:open)) => true
+      (some(:open | :closed), some(:closed)) => true
+      else => new_quiz is none
     }
   })
 }

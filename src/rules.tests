@@ -94,9 +94,16 @@ test "only its teacher changes a quiz or a key" {
   expect is_allowed(before, user_id, db => put_key(edit db, no)) == is_teacher
 }
 
-test "a quiz never goes back a stage" (from: Stage, to: Stage) {
+test "a quiz is a draft, then open, then closed" (from: Stage, to: Stage) {
   expect is_allowed(school_with_quiz(from), "tess", db => db.quizzes.put("cells", quiz_at(to)))
-    == (Int(from) <= Int(to))
+    == (Int(from) <= Int(to) <= Int(from) + 1)
+
+  is_added = is_allowed(school(), "tess", db => {
+    db.quizzes.put("cells", quiz_at(to))
+    put_key(edit db, yes)
+  })
+
+  expect is_added == (to is :draft)
 }
 
 test "questions and points are fixed once a quiz opens" (stage: Stage) {

@@ -131,7 +131,7 @@ pub State is saved_state.Stored {
     proved require kept_keys
 
     kept_stages =
-      tx.keeps_rule("a quiz never goes back a stage", rules.stages_advance(before, after))
+      tx.keeps_rule("a quiz is a draft, then open, then closed", rules.stages_advance(before, after))
     proved require kept_stages
 
     kept_terms = tx.keeps_rule(
