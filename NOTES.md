@@ -26,7 +26,7 @@ Quizzes:
 - A quiz's questions and points don't change once it has opened, and its keys don't change while it's open.
 - Only a class's teacher changes it, its quizzes or their keys.
 - A question's right answer is never changed after the close without students being shown that it was.
-- A quiz that someone has answered is never deleted.
+- A quiz that someone has answered is never deleted, and nor is a class that has students or quizzes.
 
 Scores:
 
@@ -47,5 +47,4 @@ Scores:
 - A student who answered nothing is listed with a score of zero, but is left out of the average and of each question's counts.
 - A chart calls a level too sure, well judged or too modest by whether its share of right answers is below, in or above the range where that level pays best. It's never too sure or too modest unless another level or blanks would have earned more. It takes three answers at that level to say so, and says nothing of a level that always or never pays best.
 - A teacher can change their own name, but a student can't, since reports go by it.
-- A class can only be deleted while it has no students and no quizzes.
 - A student who joins late sees the class's closed quizzes too, with their keys.

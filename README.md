@@ -31,7 +31,7 @@ The proofs take Stet's store, its sign-in and its sending of replies on trust. T
 - It opens with each question's choices numbered in order, so their ids show nothing of how it was edited. A quiz that an earlier release opened keeps its editor's ids.
 - No key changes while its quiz is open. A right answer that's changed after the close is marked as corrected, and stays so.
 - No change leaves a question without a key of its own.
-- A quiz that someone has answered is never deleted.
+- A quiz that someone has answered is never deleted, and nor is a class that has students or quizzes.
 - Only a class's teacher changes the class, its quizzes or their keys, or removes a student.
 
 **Proved of what's saved** (src/papers.stet, src/quizzes.stet, src/drafts.stet, src/corrections.stet):

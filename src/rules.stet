@@ -19,6 +19,15 @@ pub fn own_classes(before: State, after: State, tx: Tx) -> Bool {
   })
 }
 
+// Without its class, nobody could reach a quiz's results, and a student's first screen would fail.
+pub fn used_classes_stay(before: State, after: State) -> Bool {
+  after.classes.all_changes(before.classes, (id, _, classroom) => {
+    classroom is not none
+      or (after.enrollments.count_under(id) == 0
+        and after.quizzes.count_by(it => it.classroom, id) == 0)
+  })
+}
+
 // A teacher knows the keys, so they can't be a student in their own class.
 pub fn own_enrollments(before: State, after: State, tx: Tx) -> Bool {
   after.enrollments.all_changes(before.enrollments, ((class_id, student_id), _, enrollment) => {

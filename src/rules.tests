@@ -84,6 +84,13 @@ fn school_with_quiz(stage: Stage) -> State {
   db
 }
 
+test "a class that has students or quizzes is never deleted" (has_students: Bool, has_quiz: Bool) {
+  var before = if has_quiz { school_with_quiz(:closed) } else { school() }
+  if not has_students { before.enrollments.clear() }
+  expect is_allowed(before, "tess", db => db.classes.remove("bio"))
+    == not (has_students or has_quiz)
+}
+
 test "only its teacher changes a quiz or a key" {
   (before, user_id) = (school_with_quiz(:draft), each("tess", "tom", "ann", "admin"))
   is_teacher = user_id == "tess"

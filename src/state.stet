@@ -117,6 +117,12 @@ pub State is saved_state.Stored {
     )
     proved require kept_classes
 
+    kept_used_classes = tx.keeps_rule(
+      "a class that has students or quizzes is never deleted",
+      rules.used_classes_stay(before, after),
+    )
+    proved require kept_used_classes
+
     kept_roster = tx.keeps_rule(
       "students join by themselves, and only their teacher removes them",
       rules.own_enrollments(before, after, tx),
@@ -130,8 +136,10 @@ pub State is saved_state.Stored {
     kept_keys = tx.keeps_rule("only its teacher changes a key", rules.own_keys(before, after, tx))
     proved require kept_keys
 
-    kept_stages =
-      tx.keeps_rule("a quiz is a draft, then open, then closed", rules.stages_advance(before, after))
+    kept_stages = tx.keeps_rule(
+      "a quiz is a draft, then open, then closed",
+      rules.stages_advance(before, after),
+    )
     proved require kept_stages
 
     kept_terms = tx.keeps_rule(
