@@ -39,7 +39,9 @@ The proofs take Stet's store, its sign-in and its sending of replies on trust. T
 - An answer is accepted just when a student of the class gives an offered choice, or a blank, to a question of an open quiz. It's saved as it was given, and no other answer changes.
 - A teacher can always close their open quiz, and it's then closed.
 - Opening a quiz keeps its points, its questions and choices, and which of those are right.
-- A new question has exactly one right choice, the one that its teacher marked. After an edit or a correction, the teacher is shown the right choice or the points that were saved. That those are what they typed is only tested, and so is copying a quiz.
+- A new question has exactly one right choice, the one that its teacher marked. After an edit or a correction, the teacher is shown the right choice or the points that were saved. That those are what they typed is only tested, and so is that editing a draft leaves its other questions alone.
+- A correction changes no other key, and is marked only if the right answer has changed.
+- A copy has the same questions, points and right choices, in the class that was asked for.
 
 **Proved of what's sent,** against the saved answers, keys and points (src/expected.stet, share/scoring.stet):
 

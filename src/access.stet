@@ -192,6 +192,7 @@ pub fn keys(db: State, user: User, quiz_id: Str) -> Map<Text, AnswerKey> {
   claim if succeeds {
     every question_id: Text {
       result.get(question_id) == db.saved_key(quiz_id, question_id)
+        and result.has(question_id) == (db.keys.row((quiz_id, question_id)) is not none)
     }
   }
 

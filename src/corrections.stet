@@ -24,6 +24,16 @@ export mutation correct_key(
       )
   }
 
+  // Students are only told of a correction if there has been one, and no other key changes.
+  claim if succeeds and (old db).saved_key(quiz_id, question_id) is some(was) {
+    db.saved_key(quiz_id, question_id)?.is_corrected
+      == (was.is_corrected or result.right_choice != was.right_choice)
+  }
+
+  claim every other: (Text, Text) {
+    other == (quiz_id, question_id) or identical(db.keys.row(other), (old db).keys.row(other))
+  }
+
   quiz = access.taught_quiz(db, user, quiz_id)
   if quiz.stage is not :closed {
     fail calls.invalid("You can correct a key once the quiz has closed.")

@@ -76,6 +76,22 @@ export mutation duplicate(
   class_id: Text,
   title: Title,
 ) -> Text {
+  claim if succeeds {
+    (old db).quizzes.row(quiz_id) is some(source)
+      and db.quizzes.row(result) is some(made)
+      and made.class_id == class_id
+      and made.points == source.points
+      and made.questions == source.questions
+  }
+
+  claim if succeeds {
+    every asked: Text {
+      if (old db).saved_key(quiz_id, asked) is some(source) {
+        db.saved_key(result, asked)?.right_choice == source.right_choice
+      }
+    }
+  }
+
   original = access.taught_quiz(db, user, quiz_id)
   keys = access.keys(db, user, quiz_id)
   _ = access.taught_class(db, user, class_id)
@@ -87,8 +103,15 @@ export mutation duplicate(
     }
 
     invariant every copied, _ in keys { _rest.has(copied) or db.keys.row((id, copied)) is not none }
+    invariant every copied, source in keys {
+      _rest.has(copied) or db.saved_key(id, copied)?.right_choice == source.right_choice
+    }
 
     db.keys.insert((id, question_id), Private(id, AnswerKey { ..answer_key, is_corrected: false }))
+  }
+
+  prove every asked: Text {
+    (old db).keys.row((quiz_id, asked)) is none or db.keys.row((id, asked)) is not none
   }
 
   id
