@@ -45,12 +45,12 @@ The proofs take Stet's store, its sign-in and its sending of replies on trust. T
 
 **Proved of what's sent,** against the saved answers, keys and points (src/expected.stet, share/scoring.stet):
 
-- A student of the class is never refused a quiz that has opened. They get their own saved answers while it's open, and their own results after.
+- A student of the class is never refused a quiz that has opened. They get their own saved answers while it's open, and their own results after, under their own name.
 - In those results, each answer earns exactly the gain or the loss for its confidence, a blank earns zero, and the score is their sum. Each key comes with its mark if it was corrected.
 - The teacher's table has everyone who is in the class or has answered, once each, with the right score and counts.
 - The report has each question once, with the most certain and wrong first, and ties as NOTES.md says. Its counts of right, wrong and blank, and its names of those certain and wrong, cover every student who answered.
 - The counts behind a student's chart and the class's are right at each level, and so is the count for each choice and confidence.
-- A student's class lists just the quizzes that have opened, with a score only for a closed one. Those scores, and the chart over them, are right.
+- A student's class lists just the quizzes that have opened, with a score only for a closed one. Those scores, the chart over them and the counts of questions and answers are right.
 
 That a class doesn't list a quiz twice, or a report a choice's count, is only tested. So is that the other valid requests are accepted, such as a teacher's for the report.
 

@@ -4,6 +4,7 @@ import ../share/scoring { Answer, Mark, Points, are_tallies_of, is_right_at, is_
 import ./content { Question, Quiz }
 import ./overview { StudentOverview, StudentQuiz }
 import ./papers { Paper }
+import ./quizzes { Heading }
 import ./ranking { QuestionReport, Votes }
 import ./reports { Report, StudentScore }
 import ./results { Results, Solved }
@@ -11,10 +12,18 @@ import ./state { State }
 
 // ## A student's paper and results
 
+// The page works out the top score from these points and this count.
+pub spec fn is_heading(heading: Heading, db: State, quiz_id: Str) -> Bool {
+  quiz = db.quizzes.row(quiz_id) else return false
+  heading.id == quiz_id
+    and heading.points == quiz.points
+    and heading.question_count == quiz.questions.size
+}
+
 // It has the quiz's questions in order, each with the student's saved answer.
 pub spec fn is_paper(paper: Paper, db: State, quiz_id: Str, student_id: Str) -> Bool {
   quiz = db.quizzes.row(quiz_id) else return false
-  paper.heading.points == quiz.points
+  is_heading(paper.heading, db, quiz_id)
     and paper.questions.size == quiz.questions.size
     and every i, question in quiz.questions {
       identical(paper.questions[i].question, question)
@@ -58,7 +67,8 @@ pub spec fn score(db: State, quiz_id: Str, student_id: Str) -> Int {
 pub spec fn are_results(sent: Results, db: State, quiz_id: Str, student_id: Str) -> Bool {
   quiz = db.quizzes.row(quiz_id) else return false
   saved = marks(db, quiz_id, student_id)
-  sent.heading.points == quiz.points
+  is_heading(sent.heading, db, quiz_id)
+    and sent.student == (db.names.row(student_id) else "")
     and sent.questions.map(it => it.mark) == saved
     and sent.score == score(db, quiz_id, student_id)
     and are_tallies_of(sent.tallies, saved)
@@ -89,8 +99,9 @@ spec fn has_opened_in(db: State, class_id: Str, quiz_id: Str) -> Bool {
 // A score would give the key away, so only a closed quiz has one.
 pub spec fn has_standing(listed: StudentQuiz, db: State, student_id: Str) -> Bool {
   stage = db.quizzes.row(listed.heading.id)?.stage
-  match listed.standing {
-    :answered(_) => stage == :open
+  is_heading(listed.heading, db, listed.heading.id) and match listed.standing {
+    :answered(count) =>
+      stage == :open and count == db.answers.count_in(:under((listed.heading.id, student_id)))
     :scored(points) => stage == :closed and points == score(db, listed.heading.id, student_id)
   }
 }

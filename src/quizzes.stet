@@ -6,6 +6,7 @@ import ../share/scoring { Points }
 import ./access
 import ./content { AnswerKey, Question, Quiz, Stage, Title }
 import ./drafts { Script }
+import ./expected
 import ./roles { Role }
 import ./state { State }
 
@@ -31,7 +32,10 @@ pub fn heading(db: State, user: User, id: Str) -> Heading {
 // of each is at the top.
 pub fn in_class(db: State, user: User, class_id: Str) -> List<Heading> {
   claim if succeeds {
-    every listed in result { db.quizzes.row(listed.id)?.stage == listed.stage }
+    every listed in result {
+      db.quizzes.row(listed.id)?.stage == listed.stage
+        and expected.is_heading(listed, db, listed.id)
+    }
   }
 
   claim if succeeds {
