@@ -2,11 +2,11 @@
 
 ## Open questions
 
-- **May a teacher correct a key after the quiz has closed?** The brief freezes answers, and says nothing of the key. A question that most of a class got wrong with certainty may just have the wrong key, so for now they may. Scores follow, and everyone is shown that it was corrected.
-- **Must more confidence mean more points at stake?** For now, no. The teacher sets any six numbers, and is warned if a level would never be worth choosing.
-- **Should a teacher see their students' email addresses?** For now only an admin does, so a teacher can tell two students of the same name apart only by when they joined.
-- **Should a teacher be warned when a copy's key is already out?** A student who can see a closed quiz knows the key to any copy of it that they're given. For now that's left to the teacher.
-- **Who takes over a class when its teacher leaves?** For now, nobody. Its students keep their results.
+- **Should a quiz's key stay hidden while a copy of it is open?** Closing either one shows the key to both, so a student who is in both classes, or joins the other with its code, can get full marks. Hiding it would hold back the first class's results. For now the copy dialog only advises closing them together, and nothing warns of a key that's already out.
+- **Who takes over a class when its teacher leaves?** For now, nobody. Its students keep their results, but an open quiz can't be closed, so it's never scored. An admin could be allowed to close it, or to hand the class on.
+- **Should a teacher see their students' email addresses?** For now only an admin does. Two accounts with the same name look the same in a report and its spreadsheet, so a student can sit a quiz twice, or under a classmate's name. Nobody can correct a student's name either.
+- **May a teacher correct a key after the quiz has closed?** The brief freezes answers, and says nothing of the key. A question that most of a class got wrong with certainty may just have the wrong key, so for now they may, at any time. Scores follow, and everyone is shown that it was corrected, though not what it was before.
+- **Must more confidence mean more points at stake?** For now, no. The teacher sets any six numbers, and is warned if a level would never be worth choosing. If guessing has the most at stake, there may be no warning, and "too sure" and "too modest" read the wrong way round.
 
 ## Rules that must always hold
 

@@ -66,7 +66,7 @@ That no other reply or refusal hints at a key, a draft or someone's answer is on
 
 **Checked as it runs, but not proved:** only an admin sets someone else's name. A new release also checks that each question that's already saved has a key and an id of its own.
 
-**Only tested:** everything on the page, including how the charts are drawn, the average, the spreadsheet and the advice on when each level pays; and old screens, lost replies, races and crashes. src/quiz_view.tests compares generated lessons with a plain model. test/largest_quiz.py has 30 students take the largest quiz at once, on the built server.
+**Only tested:** everything on the page, including how the charts are drawn, the average, the spreadsheet and the advice on when each level pays; and old screens, lost replies, races and crashes. src/quiz_view.tests compares generated lessons with a plain model, and src/papers.tests does that for a student's presses on the page. test/largest_quiz.py has 30 students take the largest quiz at once, on the built server.
 
 ## Finding your way
 
