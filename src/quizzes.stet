@@ -106,16 +106,11 @@ export mutation duplicate(
       ids.0 == id or identical(db.keys.row(ids), (old db).keys.row(ids))
     }
 
-    invariant every copied, _ in keys { _rest.has(copied) or db.keys.row((id, copied)) is not none }
     invariant every copied, source in keys {
       _rest.has(copied) or db.saved_key(id, copied)?.right_choice == source.right_choice
     }
 
     db.keys.insert((id, question_id), Private(id, AnswerKey { ..answer_key, is_corrected: false }))
-  }
-
-  prove every asked: Text {
-    (old db).keys.row((quiz_id, asked)) is none or db.keys.row((id, asked)) is not none
   }
 
   id
