@@ -1,0 +1,97 @@
+import calls { Edit }
+import test_tabs { BrowserTab, css }
+import server/scenarios { TestClient, becomes_true, wait }
+import ./classes
+import ./drafts
+import ./main { play }
+import ./people { invited }
+import ./quizzes
+import ./school { School, TestQuiz, question }
+
+with scenarios, test_tabs
+
+fn new_class(teacher: TestClient, name: Str) -> School {
+  School { class_id: teacher.send(Server.classes.start(name)), teacher }
+}
+
+// Presses "Open quiz" or "Close quiz", and leaves the confirmation showing.
+fn asking(quiz: TestQuiz, button: Str) -> BrowserTab {
+  tab = quiz.teacher.open_tab("/quizzes/{quiz.id}")
+  tab.click(button)
+  expect tab.count(css("dialog")) == 1
+  tab
+}
+
+fn warnings(tab: BrowserTab) -> List<Text> {
+  named = tab.texts(css("dialog li"))
+  expect tab.count(css("dialog .warning")) == min(named.size, 1)
+  named
+}
+
+test "closing a quiz warns of its open copy, and holds back no results" {
+  play(() => {
+    (tess, _) = invited("tess", :teacher)
+    (morning, evening) = (new_class(tess, "Morning"), new_class(tess, "Evening"))
+    (myths, ann) = (morning.draft(), morning.enroll("ann"))
+    id = tess.send(Server.quizzes.duplicate(myths.id, evening.class_id, "Myths 2"))
+    second = TestQuiz { teacher: tess, id }
+    changes = [
+      question("Summer?", ["Distance", "Tilt", "Clouds"], 'B'),
+      question("Veins?", ["Blue", "Red"], 'B'),
+    ]
+    for i, wording in changes {
+      copied = copy second.script().questions[i]
+      _ = tess.send(Server.drafts.edit_question(id, copied.id, Edit.of(copied.wording, wording)))
+    }
+
+    for quiz in [myths, second] {
+      opening = asking(quiz, "Open quiz")
+      expect warnings(opening).is_empty()
+      opening.click("Open it")
+    }
+
+    tab = asking(myths, "Close quiz")
+    expect warnings(tab) == ["“Myths 2” in Evening: 3 shared questions"]
+    tab.click("Cancel")
+    myths.sit(ann, "B3")
+    wait(1s)
+    tab.click("Close quiz")
+    tab.click("Close it")
+    expect ann.open_tab("/quizzes/{myths.id}").is_visible("7 out of 28")
+    expect warnings(asking(second, "Close quiz")).is_empty()
+  })
+}
+
+test "opening a quiz warns of a question that was typed again, but only its own teacher's" {
+  play(() => {
+    ((tess, _), (tom, _)) = (invited("tess", :teacher), invited("tom", :teacher))
+    morning = new_class(tess, "Morning")
+    _ = tom.send(Server.classes.join(morning.overview().code))
+    morning.open_quiz().close()
+    toms = new_class(tom, "Art").draft(title: "Tom's")
+    opening = asking(toms, "Open quiz")
+    expect warnings(opening).is_empty()
+    opening.click("Open it")
+    if each(true, false) { toms.close() }
+
+    var retake = morning.empty_draft(title: "Retake")
+    retake.add(question("Veins?", ["Red", "Blue"], 'A'))
+    retake.add(question("Wood?", ["Soil", "Sun", "Air"], 'C'))
+    tab = asking(retake, "Open quiz")
+    expect warnings(tab) == ["“Myths” in Morning: 1 shared question"]
+    tab.click("Open it")
+    expect warnings(asking(retake, "Close quiz")).is_empty()
+  })
+}
+
+// Neither confirmation has anything to warn of when it's first shown.
+test "a confirmation that's left showing warns of a key that comes out meanwhile" {
+  play(() => {
+    school = School()
+    (myths, retake) = (school.open_quiz(), school.draft(title: "Retake"))
+    tab = asking(retake, "Open quiz")
+    expect warnings(tab).is_empty()
+    myths.close()
+    expect becomes_true(5s, () => warnings(tab) == ["“Myths” in Science: 4 shared questions"])
+  })
+}
