@@ -2,6 +2,7 @@ import calls { Edit }
 import test_tabs { BrowserTab, css }
 import server/scenarios { TestClient, becomes_true, wait }
 import ./classes
+import ./content { Stage }
 import ./drafts
 import ./main { play }
 import ./people { invited }
@@ -93,5 +94,71 @@ test "a confirmation that's left showing warns of a key that comes out meanwhile
     expect warnings(tab).is_empty()
     myths.close()
     expect becomes_true(5s, () => warnings(tab) == ["“Myths” in Science: 4 shared questions"])
+  })
+}
+
+// ## Against a plain model
+
+// Those with the same `family` are the same question. The rest only just differ.
+table Sample    | family: Int | prompt: Str | choices: Str {
+  plain         | 1           | "Why?"      | "Yes,No,Maybe"
+  reordered     | 1           | "Why?"      | "Maybe,Yes,No"
+  fewer_choices | 2           | "Why?"      | "Yes,No"
+  swapped       | 2           | "Why?"      | "No,Yes"
+  run_together  | 3           | "Why?"      | "MaybeNo,Yes"
+  other_choice  | 4           | "Why?"      | "Yes,no"
+  other_prompt  | 5           | "why?"      | "Yes,No"
+}
+
+type Place = morning | evening | toms_class
+type Samples = List<Sample> where 1 <= it.size <= 4
+data Drawn { place: Place, stage: Stage, samples: Samples }
+type DrawnQuizzes = List<Drawn> where it.size <= 5
+
+fn written(school: School, title: Str, samples: [Sample], right: u8) -> TestQuiz {
+  var quiz = school.empty_draft(title: title)
+  for sample in samples {
+    quiz.add(question(sample.prompt, sample.choices.split(',').list(), right))
+  }
+
+  quiz
+}
+
+fn expected_warnings(samples: [Sample], others: [Drawn], stage: Stage) -> List<Text> {
+  var lines = List<Text>()
+  for i, other in others {
+    count = samples.count(mine => other.samples.any(it => it.family == mine.family))
+    if count > 0 and other.stage == stage and other.place is not :toms_class {
+      lines.push(
+        "“{i}” in {other.place.name}: {count.with_noun("shared question", "shared questions")}"
+      )
+    }
+  }
+
+  lines
+}
+
+test "each confirmation names just the teacher's quizzes whose key is at stake" (
+  samples: Samples,
+  others: DrawnQuizzes,
+) {
+  set_time_limit(5m)
+  play(() => {
+    ((tess, _), (tom, _)) = (invited("tess", :teacher), invited("tom", :teacher))
+    classes =
+      Place.all.map(place => new_class(if place is :toms_class { tom } else { tess }, place.name))
+    _ = tess.send(Server.classes.join(classes[2].overview().code))
+    for i, drawn in others {
+      other = written(classes[Int(drawn.place)], "{i}", drawn.samples, 'B')
+      if drawn.stage is not :draft { other.open() }
+      if drawn.stage is :closed { other.close() }
+    }
+
+    quiz = written(classes[0], "Mine", samples, 'A')
+    opening = asking(quiz, "Open quiz")
+    expect warnings(opening).sorted() == expected_warnings(samples, others, :closed)
+    opening.click("Open it")
+    expect warnings(asking(quiz, "Close quiz")).sorted()
+      == expected_warnings(samples, others, :open)
   })
 }
