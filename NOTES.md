@@ -2,7 +2,6 @@
 
 ## Open questions
 
-- **Should a quiz's key stay hidden while a copy of it is open?** Closing either one shows the key to both, so a student who is in both classes, or joins the other with its code, can get full marks. Hiding it would hold back the first class's results. For now the copy dialog only advises closing them together, and nothing warns of a key that's already out.
 - **Who takes over a class when its teacher leaves?** For now, nobody. Its students keep their results, but an open quiz can't be closed, so it's never scored. An admin could be allowed to close it, or to hand the class on.
 - **Should a teacher see their students' email addresses?** For now only an admin does. Two accounts with the same name look the same in a report and its spreadsheet, so a student can sit a quiz twice, or under a classmate's name. Nobody can correct a student's name either.
 - **May a teacher correct a key after the quiz has closed?** The brief freezes answers, and says nothing of the key. A question that most of a class got wrong with certainty may just have the wrong key, so for now they may, at any time. Scores follow, and everyone is shown that it was corrected, though not what it was before.
@@ -15,6 +14,7 @@ Who may see and do what:
 - A visitor can only sign in or create an account. Every new account is a student's.
 - A student joins a class with its code. They see its open and closed quizzes, and their own answers and scores. They never see a draft, or another student's answers or score.
 - A teacher starts classes, and writes, opens and closes their quizzes. They see their students' answers once a quiz has closed, and until then only how many each has given. In anyone else's class they're a stranger, or a student if they join it.
+- A warning tells nobody anything about a quiz that they don't teach.
 - An admin says who is a teacher, and can teach too. Being an admin shows them nobody's class, key or answers.
 
 Quizzes:
@@ -39,6 +39,7 @@ Scores:
 - A question has 2 to 6 different choices, and exactly one is right. A quiz has up to 100 questions, and needs one to open.
 - Questions, choices and explanations are shown with their spacing. Two choices are the same if they differ only by the kind of space, a zero-width one or the like, or how an accent is stored.
 - When a quiz opens, each question's choices are numbered from 1, so that their ids don't show how it was edited.
+- Two questions are shared if their text and their choices are exactly the same, in any order of choices. The confirmation to open a quiz names each of that teacher's closed quizzes that shares a question with it, and the one to close it names each of their other open ones. Each comes with its class, and how many of this quiz's questions it shares. The teacher may go ahead once that list has loaded, and no results are held back.
 - A gain or a loss is a whole number from 0 to 100. A new quiz has +1/0 for guessing, +2/−2 for fairly sure and +3/−6 for certain. A score can be below zero.
 - There's nothing to hand in. An answer is saved as soon as it has both a choice and a confidence, and a choice alone is a blank. The last one saved counts, from whichever device.
 - Questions that tie in the report are ordered by how many were fairly sure and wrong, and then as in the quiz.

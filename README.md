@@ -13,7 +13,7 @@ It's written in Stet, and its tests and `stet run --watch` need Node 22.15 or la
 1. Open http://127.0.0.1:8081, and sign in as that admin. An admin can teach, and makes others teachers under People. Admins can also demote or disable each other.
 2. Start a class, and give your students its code or its link.
 3. Students create their own accounts, with a code that's mailed to them. `stet run` prints that mail.
-4. Write a quiz, open it, and close it when they've finished.
+4. Write a quiz, open it, and close it when they've finished. You're warned first if its questions are in another of your quizzes, so that one's key would answer the other.
 
 The server starts without those settings too, but nobody can teach until there's an admin.
 
@@ -43,7 +43,7 @@ The proofs take Stet's store, its sign-in and its sending of replies on trust. T
 - A correction changes no other key, and is marked only if the right answer has changed.
 - A copy has the same questions, points and right choices, in the class that was asked for.
 
-**Proved of what's sent,** against the saved answers, keys and points (src/expected.stet, share/scoring.stet):
+**Proved of what's sent,** against the saved answers, keys and points (src/expected.stet, src/overlaps.stet, share/scoring.stet):
 
 - A student of the class is never refused a quiz that has opened. They get their own saved answers while it's open, and their own results after, under their own name.
 - In those results, each answer earns exactly the gain or the loss for its confidence, a blank earns zero, and the score is their sum. Each key comes with its mark if it was corrected.
@@ -51,8 +51,9 @@ The proofs take Stet's store, its sign-in and its sending of replies on trust. T
 - The report has each question once, with the most certain and wrong first, and ties as NOTES.md says. Its counts of right, wrong and blank, and its names of those certain and wrong, cover every student who answered.
 - The counts behind a student's chart and the class's are right at each level, and so is the count for each choice and confidence.
 - A student's class lists just the quizzes that have opened, with a score only for a closed one. Those scores, the chart over them and the counts of questions and answers are right.
+- Before a quiz opens or closes, its teacher is sent just those of their closed or open quizzes that share a question with it, each with its title, its class and the right count.
 
-That a class doesn't list a quiz twice, or a report a choice's count, is only tested. So is that the other valid requests are accepted, such as a teacher's for the report.
+That a class or a warning doesn't list a quiz twice, or a report a choice's count, is only tested. So is that the other valid requests are accepted, such as a teacher's for the report.
 
 **Proved of what's hidden** (src/access.stet, src/privacy.stet, src/quiz_view.stet, src/overview.stet):
 
@@ -61,6 +62,7 @@ That a class doesn't list a quiz twice, or a report a choice's count, is only te
 - Until the close, a key makes no difference to anyone else's reply or refusal when they load that quiz, ask for a marked paper of it, load their first screen or save an answer.
 - Changing one answer for another makes no difference to the screen where the teacher watches an open quiz.
 - A quiz's screen gives a draft, progress or a report only to its teacher, and a class's gives only them its code and its students.
+- Only a quiz's teacher gets its warning, which names only quizzes that they teach.
 
 That no other reply or refusal hints at a key, a draft or someone's answer is only tested. src/access.tests plays each scene in two worlds that differ in the secret, and compares every route.
 

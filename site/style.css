@@ -32,6 +32,10 @@ h1, h2, h3 { overflow-wrap: anywhere }
 .form-dialog { width: 30rem }
 .form-dialog.roomy { width: 42rem; max-width: calc(100vw - 2rem) }
 .form-dialog > h2 { margin-bottom: 1rem }
+.stage-dialog { width: 30rem }
+.stage-dialog[open] { display: grid; gap: .75rem }
+.stage-dialog > *, .stage-dialog .alert > * { margin-block: 0 }
+.stage-dialog .alert { display: grid; gap: .35rem; overflow-wrap: anywhere }
 
 /* Classes */
 .class-card { display: grid; align-content: end; gap: .25rem; color: inherit; text-decoration: none }

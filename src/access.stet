@@ -88,6 +88,26 @@ pub fn visible_quiz_ids(db: State, user: User, class_id: Str) -> List<Text> {
   rows.filter(((_, quiz)) => may_see(db, user, quiz)).map(((id, _)) => id)
 }
 
+// The quizzes in all of the classes that the user teaches.
+pub fn taught_quiz_ids(db: State, user: User) -> List<Text> {
+  claim every id: Text {
+    result.has(id) == (db.quizzes.row(id) is some(quiz) and teaches(db, user, quiz.class_id))
+  }
+
+  class_ids = taught_classes(db, user).map(((id, _)) => id)
+  prove every id: Text { class_ids.has(id) == teaches(db, user, id) }
+  var ids = List<Text>()
+  for done, class_id in class_ids {
+    invariant every id: Text {
+      ids.has(id) == (db.quizzes.row(id) is some(quiz) and class_ids[..done].has(quiz.class_id))
+    }
+
+    ids.append(visible_quiz_ids(db, user, class_id))
+  }
+
+  ids
+}
+
 pub fn visible_quiz(db: State, user: User, id: Str) -> Quiz {
   if db.quizzes.get(id) is some(quiz) and may_see(db, user, quiz) { return quiz }
   fail calls.not_found(no_such_quiz)

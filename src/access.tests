@@ -9,6 +9,7 @@ import ./people { invited }
 import ./school { School, TestQuiz, choice_id, question }
 import ./classes
 import ./drafts
+import ./overlaps
 import ./quizzes
 
 // This fails if a user can see or change what's another's, or use what's only for admins. It finds
@@ -158,6 +159,39 @@ test "only their teacher can tell what a student answered, even after the close"
   })
 }
 
+test "no warning shows whether another teacher's quiz has the same question" with scenarios {
+  set_time_limit(5m)
+  two_worlds.run(play, worlds => {
+    (school, (tom, _)) = (School(), invited("tom", :teacher))
+    art = School { class_id: tom.send(Server.classes.start("Art")), teacher: tom }
+    var quiz = school.empty_draft()
+    (shared, fresh) =
+      (question("Veins?", ["Red", "Blue"], 'A'), question("Sap?", ["Up", "Down"], 'A'))
+    _ = worlds.secretly_either(
+      owner: school.teacher,
+      outsiders: [copy tom, signed_in("admin")],
+      () => school.teacher.post_call(Server.drafts.add_question(quiz.id, shared)),
+      () => school.teacher.post_call(Server.drafts.add_question(quiz.id, fresh)),
+    )
+
+    id = school.teacher.send(Server.quizzes.duplicate(quiz.id, school.class_id, "Again"))
+    TestQuiz { ..quiz, id }.open()
+    quiz.open()
+    quiz.close()
+    for toms in [art.draft(), art.open_quiz()] {
+      _ = tom.post_call(Server.overlaps.of_quiz(toms.id))
+    }
+
+    // The test can't make up these calls' arguments.
+    music = School { ..school, class_id: school.teacher.send(Server.classes.start("Music")) }
+    _ = tom.send(Server.classes.join(music.overview().code))
+    _ = tom.send(Server.classes.rename(art.class_id, Edit.of("Art", "Drawing")))
+    closed = art.open_quiz()
+    closed.close()
+    _ = tom.send(correcting(closed, 'A', 'B'))
+  })
+}
+
 // This is called for each of two classes, on one server.
 fn set_up_users(name: Str) -> Customer {
   ((teacher, _), student) = (invited(name, :teacher), joined("pupil-{name}"))
@@ -179,7 +213,7 @@ fn set_up_users(name: Str) -> Customer {
 
 const only_for_teachers = """
   /_calls/quizzes/* /_calls/drafts/* /_calls/reports/* /_calls/corrections/*
-  /_calls/classes/* except /_calls/classes/join
+  /_calls/overlaps/* /_calls/classes/* except /_calls/classes/join
   """
 
 // Adds a quiz at each stage, and sends the calls whose arguments the test couldn't make up.

@@ -2,6 +2,7 @@
 // the code that builds the replies, so that one slip can't change both.
 import ../share/scoring { Answer, Mark, Points, are_tallies_of, is_right_at, is_wrong_at, promised }
 import ./content { Question, Quiz }
+import ./overlaps { Overlap }
 import ./overview { StudentOverview, StudentQuiz }
 import ./papers { Paper }
 import ./quizzes { Heading }
@@ -214,4 +215,41 @@ spec fn comes_before(a: QuestionReport, b: QuestionReport) -> Bool {
   } else {
     a.number < b.number
   }
+}
+
+// ## The warning before a quiz opens or closes
+
+pub spec fn is_teacher_of(db: State, user_id: Str, quiz_id: Str) -> Bool {
+  db.quizzes.row(quiz_id) is some(quiz) and db.classes.row(quiz.class_id)?.teacher_id == user_id
+}
+
+// It names just the quizzes whose key is at stake, each with its title, its class and its count.
+pub spec fn are_overlaps(named: [Overlap], db: State, user_id: Str, quiz_id: Str) -> Bool {
+  quiz = db.quizzes.row(quiz_id) else return false
+  (every id: Text {
+    named.any(it => it.quiz_id == id)
+      == (id != quiz_id and is_teacher_of(db, user_id, id) and is_at_stake(db, quiz, id))
+  }) and every overlap in named { is_overlap(overlap, db, quiz) }
+}
+
+pub spec fn is_overlap(overlap: Overlap, db: State, quiz: Quiz) -> Bool {
+  other = db.quizzes.row(overlap.quiz_id) else return false
+  overlap.title == other.title
+    and db.classes.row(other.class_id)?.name == overlap.class_name
+    and overlap.shared_count == shared_count(quiz.questions, other.questions)
+}
+
+pub spec fn is_at_stake(db: State, quiz: Quiz, other_id: Str) -> Bool {
+  other = db.quizzes.row(other_id) else return false
+  (quiz.stage, other.stage) is (:draft, :closed) | (:open, :open)
+    and shared_count(quiz.questions, other.questions) > 0
+}
+
+pub spec fn shared_count(asked: [Question], others: [Question]) -> Int {
+  asked.count(question => others.any(other => is_shared(question, other)))
+}
+
+pub spec fn is_shared(a: Question, b: Question) -> Bool {
+  a.prompt == b.prompt
+    and is_permutation(a.choices.map(it => it.text), b.choices.map(it => it.text))
 }

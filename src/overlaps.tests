@@ -97,6 +97,33 @@ test "a confirmation that's left showing warns of a key that comes out meanwhile
   })
 }
 
+test "a quiz isn't opened or closed before the warning can be shown" {
+  play(() => {
+    school = School()
+    (myths, _) = (school.open_quiz(), school.open_quiz(title: "Retake"))
+    tab = school.teacher.open_tab("/quizzes/{myths.id}")
+    tab.set_network(:offline)
+    tab.click("Close quiz")
+    wait(each(1s, 2m))
+    expect tab.is_disabled("Close it")
+    tab.set_network(:ok)
+    expect becomes_true(1m, () => tab.is_enabled("Close it"))
+    expect warnings(tab) == ["“Retake” in Science: 4 shared questions"]
+  })
+}
+
+test "a draft that changes behind its confirmation isn't opened" {
+  play(() => {
+    var quiz = School().draft()
+    tab = asking(quiz, "Open quiz")
+    quiz.add(question("Why?", ["Yes", "No"], 'A'))
+    wait(2s)
+    tab.click("Open it")
+    expect tab.count(css("dialog")) == 0 and tab.has_text(css("body"), "changed")
+    expect quiz.script().questions.size == 5
+  })
+}
+
 // ## Against a plain model
 
 // Those with the same `family` are the same question. The rest only just differ.

@@ -7,6 +7,7 @@ import ./classes
 import ./corrections
 import ./drafts
 import ./home
+import ./overlaps
 import ./overview
 import ./papers
 import ./people
@@ -33,6 +34,7 @@ pub fn add(edit router: backend.Router) {
   corrections.add_routes(edit router)
   drafts.add_routes(edit router)
   home.add_routes(edit router)
+  overlaps.add_routes(edit router)
   overview.add_routes(edit router)
   papers.add_routes(edit router)
   people.add_routes(edit router)

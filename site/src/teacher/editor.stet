@@ -10,6 +10,7 @@ import ../quiz_parts { Letter, QuizHeader }
 import ./points_form { PointsCard }
 import ./question_forms { EditQuestionDialog, NewQuestionDialog }
 import ./quiz_menu { QuizMenu }
+import ./stage_dialog { StageDialog }
 
 pub view Editor(script: Script) {
   live id = script.heading.id
@@ -44,17 +45,30 @@ pub view Editor(script: Script) {
 
 view OpenButton(script: Script) {
   live decision = calls.deciding_on(script)
+  var is_asking = false
 
-  fn open() {
-    detail = "Your students will be able to answer it, and its questions and points can't change after that."
-    if await dialog.confirm("Open this quiz?", detail: detail, accept: "Open it") {
-      await Server.quizzes.open(@decision.seen)
-    }
-  }
-
-  <button class="primary" disabled={script.questions.is_empty()} on.click={await open()}>
+  <button
+    class="primary"
+    disabled={script.questions.is_empty()}
+    aria-busy={not Server.quizzes.open.pending.is_empty()}
+    on.click={@is_asking = true}
+  >
     <Icon name={icons.play}/>"Open quiz"
   </button>
+  if @is_asking {
+    <StageDialog
+      quiz_id={script.heading.id}
+      title="Open this quiz?"
+      detail="Your students will be able to answer it, and its questions and points can't change after that."
+      warning="The key is already out for questions that it shares with:"
+      accept="Open it"
+      on.accept={
+        @is_asking = false
+        await Server.quizzes.open(@decision.seen)
+      }
+      on.close={@is_asking = false}
+    />
+  }
 }
 
 view QuestionList(script: Script, on.choose: Text) {

@@ -1,6 +1,5 @@
 // Where a teacher watches an open quiz, and closes it.
 import icons { Icon }
-import widgets/dialog
 import /src/content { Question }
 import /src/progress { Progress, StudentProgress }
 import /src/quizzes
@@ -8,26 +7,26 @@ import ../confidence { PointsList }
 import ../format { by_name }
 import ../quiz_parts { Letter, QuizHeader }
 import ./quiz_menu { QuizMenu }
+import ./stage_dialog { StageDialog }
 
 pub view Monitor(progress: Progress) {
   live total = progress.questions.size
   live finished = progress.students.count(student => student.answered == @total)
   live summary = "{@finished} of {progress.students.size.with_noun("student", "students")} finished"
-
-  fn close() {
-    detail =
-      "{@summary}. Closing locks every answer and shows the key, so the quiz can't be opened again."
-    if await dialog.confirm("Close this quiz?", detail: detail, accept: "Close it") {
-      await Server.quizzes.close(progress.heading.id)
-    }
-  }
+  var is_asking = false
 
   <QuizHeader heading={progress.heading}>
     <QuizMenu
       heading={progress.heading}
       may_delete={progress.students.all(it => it.answered == 0)}
     />
-    <button class="primary" on.click={await close()}><Icon name={icons.lock}/>"Close quiz"</button>
+    <button
+      class="primary"
+      aria-busy={not Server.quizzes.close.pending.is_empty()}
+      on.click={@is_asking = true}
+    >
+      <Icon name={icons.lock}/>"Close quiz"
+    </button>
   </QuizHeader>
   <div class="with-aside">
     <div class="stack">
@@ -46,6 +45,20 @@ pub view Monitor(progress: Progress) {
       <h2>"Points"</h2><PointsList points={progress.heading.points}/>
     </aside>
   </div>
+  if @is_asking {
+    <StageDialog
+      quiz_id={progress.heading.id}
+      title="Close this quiz?"
+      detail="{@summary}. Closing locks every answer and shows the key, so the quiz can't be opened again."
+      warning="That gives away the key to questions that are still open in:"
+      accept="Close it"
+      on.accept={
+        @is_asking = false
+        await Server.quizzes.close(progress.heading.id)
+      }
+      on.close={@is_asking = false}
+    />
+  }
 }
 
 view ProgressRow(student: StudentProgress, total: Int) {
