@@ -1,0 +1,108 @@
+import test_tabs { BrowserTab, css }
+import server/scenarios { TestClient, becomes_true, wait }
+import ./account { joined }
+import ./classes
+import ./main { play }
+import ./people { invited }
+import ./school { School, TestQuiz, question }
+
+with scenarios, test_tabs
+
+// Returns a new student called Sam Lee, and their id.
+fn namesake(school: School, mailbox: Str) -> (TestClient, Text) {
+  (student, id) = invited(mailbox, called: "Sam Lee")
+  _ = student.send(Server.classes.join(school.overview().code))
+  (student, id)
+}
+
+// It has the usual points, and its key is A.
+fn one_question(school: School) -> TestQuiz {
+  var quiz = school.empty_draft()
+  quiz.add(question("Why?", ["Yes", "No"], 'A'))
+  quiz.open()
+  quiz
+}
+
+fn table_rows(tab: BrowserTab) -> List<Text> {
+  tab.texts(css("tbody :is(th, td)")).chunks(7).map(row => row.join(","))
+}
+
+fn sheet_rows(tab: BrowserTab) -> List<Text> {
+  tab.click("Download scores")
+  file = tab.downloads().last() else panic("there's a download")
+  file.body.utf8_lossy().replace("\"", "").lines().map(line => Text(line))
+}
+
+test "a teacher tells two namesakes apart, even once one has been removed" {
+  play(() => {
+    school = School()
+    quiz = one_question(school)
+    sams = ["sam1", "sam2"].map(mailbox => namesake(school, mailbox).0)
+    quiz.sit(sams[0], "A3")
+    quiz.sit(sams[1], "B3")
+    quiz.close()
+    sheet: List<Text> = [
+      "Student,Email,Score,Right,Wrong,Certain and wrong,Blank",
+      "Sam Lee,sam1@example.com,3,1,0,0,0",
+      "Sam Lee,sam2@example.com,-6,0,1,1,0",
+    ]
+
+    report = school.teacher.open_tab("/quizzes/{quiz.id}")
+    expect sheet_rows(report) == sheet
+    report.click(css("summary"))
+    expect not report.screen().contains("@")
+    report.click("Students")
+    expect table_rows(report) == sheet[1..].map(row => row.replace("-", "−"))
+
+    for (sam, other) in [(sams[0], "sam2"), (sams[1], "sam1")] {
+      tab = sam.open_tab("/")
+      for address in ["/classes/{school.class_id}", "/quizzes/{quiz.id}?show=students"] {
+        tab.visit(address)
+      }
+
+      expect tab.is_visible("Sam Lee's score") and not tab.received_text().contains(other)
+    }
+
+    desk = school.teacher.open_tab("/classes/{school.class_id}")
+    desk.click("Show email addresses")
+    desk.click("Remove Sam Lee (sam2@example.com)")
+    expect desk.is_visible("Remove Sam Lee (sam2@example.com)?")
+    desk.click("Remove")
+    expect desk.texts(css(".roster .email")) == ["sam1@example.com"]
+    report.reload()
+    expect sheet_rows(report) == sheet
+    expect table_rows(report) == sheet[1..].map(row => row.replace("-", "−"))
+  })
+}
+
+test "the addresses beside a class's code stay out of sight until they're asked for" {
+  play(() => {
+    school = School()
+    _ = school.enroll("ann")
+    desk = school.teacher.open_tab("/classes/{school.class_id}")
+    expect not desk.received_text().contains("ann@")
+    desk.click("Show email addresses")
+    _ = school.enroll("bo")
+    expect becomes_true(
+      5s,
+      () => desk.texts(css(".roster .email")) == ["ann@example.com", "bo@example.com"],
+    )
+    match each("hide", "reload", "return") {
+      "hide" => desk.click("Hide email addresses")
+      "reload" => desk.reload()
+      else => {
+        desk.click("Classes")
+        desk.back()
+      }
+    }
+
+    expect desk.texts(css(".roster b")) == ["ann", "bo"] and not desk.screen().contains("@")
+  })
+}
+
+test "the form for joining a class says who will see the address" {
+  play(() => {
+    tab = joined("ann").open_tab(each("/", "/join/ABCD-2345"))
+    expect tab.has_text(css(".join-class"), "Its teacher will see your name and email address.")
+  })
+}
