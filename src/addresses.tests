@@ -106,3 +106,55 @@ test "the form for joining a class says who will see the address" {
     expect tab.has_text(css(".join-class"), "Its teacher will see your name and email address.")
   })
 }
+
+// ## Against a plain model
+
+table Work | answer: Str | figures: Str {
+  right    | "A3"        | "3,1,0,0,0"
+  wrong    | "B3"        | "-6,0,1,1,0"
+  blank    | "--"        | "0,0,0,0,1"
+}
+
+type Fate = stays | removed | rejoins
+type Namesakes = List<(Work, Fate)> where it.size <= 4
+
+test "each mark comes with its own student's address, and the teacher is sent no others" (
+  namesakes: Namesakes,
+) {
+  set_time_limit(5m)
+  play(() => {
+    school = School()
+    quiz = one_question(school)
+    _ = joined("stranger")
+    var in_class = List<Text>(), rows = List<Text>(), unseen: List<Text> = ["stranger@"]
+
+    // They join in the opposite order to their addresses.
+    for i, (work, fate) in reverse namesakes {
+      (sam, id) = namesake(school, "sam{i}")
+      quiz.sit(sam, work.answer)
+      if fate is not :stays {
+        school.teacher.send(Server.classes.remove_student(school.class_id, id))
+      }
+
+      if fate is :rejoins { _ = sam.send(Server.classes.join(school.overview().code)) }
+      if fate is not :removed { in_class.insert(0, "sam{i}@example.com") }
+      if fate is :removed and work is :blank {
+        unseen.push("sam{i}@")
+      } else {
+        rows.insert(0, "Sam Lee,sam{i}@example.com,{work.figures}")
+      }
+    }
+
+    quiz.close()
+    tab = school.teacher.open_tab("/quizzes/{quiz.id}?show=students")
+    expect sheet_rows(tab)[1..] == rows
+    if not rows.is_empty() {
+      expect table_rows(tab) == rows.map(row => row.replace("-", "−"))
+    }
+
+    tab.click("Science")
+    if not in_class.is_empty() { tab.click("Show email addresses") }
+    expect tab.texts(css(".roster .email")).sorted() == in_class
+    expect not unseen.any(address => tab.received_text().contains(address))
+  })
+}
