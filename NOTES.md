@@ -3,7 +3,6 @@
 ## Open questions
 
 - **Who takes over a class when its teacher leaves?** For now, nobody. Its students keep their results, but an open quiz can't be closed, so it's never scored. An admin could be allowed to close it, or to hand the class on.
-- **Should a teacher see their students' email addresses?** For now only an admin does. Two accounts with the same name look the same in a report and its spreadsheet, so a student can sit a quiz twice, or under a classmate's name. Nobody can correct a student's name either.
 - **May a teacher correct a key after the quiz has closed?** The brief freezes answers, and says nothing of the key. A question that most of a class got wrong with certainty may just have the wrong key, so for now they may, at any time. Scores follow, and everyone is shown that it was corrected, though not what it was before.
 - **Must more confidence mean more points at stake?** For now, no. The teacher sets any six numbers, and is warned if a level would never be worth choosing. If guessing has the most at stake, there may be no warning, and "too sure" and "too modest" read the wrong way round.
 
@@ -14,6 +13,7 @@ Who may see and do what:
 - A visitor can only sign in or create an account. Every new account is a student's.
 - A student joins a class with its code. They see its open and closed quizzes, and their own answers and scores. They never see a draft, or another student's answers or score.
 - A teacher starts classes, and writes, opens and closes their quizzes. They see their students' answers once a quiz has closed, and until then only how many each has given. In anyone else's class they're a stranger, or a student if they join it.
+- Nobody sees a student's email address but that student, an admin, and the teacher of a class that they're in or have answered in.
 - A warning tells nobody anything about a quiz that they don't teach.
 - An admin says who is a teacher, and can teach too. Being an admin shows them nobody's class, key or answers.
 
@@ -44,6 +44,7 @@ Scores:
 - There's nothing to hand in. An answer is saved as soon as it has both a choice and a confidence, and a choice alone is a blank. The last one saved counts, from whichever device.
 - Questions that tie in the report are ordered by how many were fairly sure and wrong, and then as in the quiz.
 - A removed student loses sight of the class, and their answers stay in its reports. They can join again unless the teacher changes the code.
+- A teacher sees their students' email addresses on a report's Students tab and in its spreadsheet, where namesakes are in order of address. The class's list hides them until the teacher asks, each time that it's opened. A removed student's address stays only in the reports that list them. The form for joining a class says that its teacher will see the address.
 - A teacher who is made a student loses their classes until they're a teacher again.
 - A student who answered nothing is listed with a score of zero, but is left out of the average and of each question's counts.
 - A chart calls a level too sure, well judged or too modest by whether its share of right answers is below, in or above the range where that level pays best. It's never too sure or too modest unless another level or blanks would have earned more. It takes three answers at that level to say so, and says nothing of a level that always or never pays best.

@@ -55,7 +55,7 @@ The proofs take Stet's store, its sign-in and its sending of replies on trust. T
 
 That a class or a warning doesn't list a quiz twice, or a report a choice's count, is only tested. So is that the other valid requests are accepted, such as a teacher's for the report.
 
-**Proved of what's hidden** (src/access.stet, src/privacy.stet, src/quiz_view.stet, src/overview.stet):
+**Proved of what's hidden** (src/access.stet, src/privacy.stet, src/quiz_view.stet, src/overview.stet, src/addresses.stet):
 
 - Only the class's teacher can read a saved key until the quiz closes, and after that only they and its students.
 - Only its student can read a saved answer until the quiz closes, and after that only they and the teacher.
@@ -63,8 +63,9 @@ That a class or a warning doesn't list a quiz twice, or a report a choice's coun
 - Changing one answer for another makes no difference to the screen where the teacher watches an open quiz.
 - A quiz's screen gives a draft, progress or a report only to its teacher, and a class's gives only them its code and its students.
 - Only a quiz's teacher gets its warning, which names only quizzes that they teach.
+- Only its teacher gets the email addresses of a class or a report, and they get just those of the students that it lists, each under the right student. Putting them beside the names on the page is only tested.
 
-That no other reply or refusal hints at a key, a draft or someone's answer is only tested. src/access.tests plays each scene in two worlds that differ in the secret, and compares every route.
+That no other reply or refusal hints at a key, a draft, an address or someone's answer is only tested. src/access.tests plays each scene in two worlds that differ in the secret, and compares every route.
 
 **Checked as it runs, but not proved:** only an admin sets someone else's name. A new release also checks that each question that's already saved has a key and an id of its own.
 

@@ -9,6 +9,9 @@ limits src/main.stet
   may edit ($DATA or data) including $MORE_DATA
   // Otherwise a route could leave itself out of the proofs of `State.rules`.
   nobody may use saved_state.Tx.skip_proof
+  // An account has its owner's email address. The last three only look one up through the library.
+  only src/addresses, src/account, src/reset, src/routes may use members.Members.get
+  only src/people may use members.Members.list
 
 // The sites that the page may load from or send to. It checks each address against this as it runs (stet doc NEEDS, Pages).
 limits site

@@ -44,6 +44,7 @@ h1, h2, h3 { overflow-wrap: anywhere }
 .join-class { border-style: dashed; background: none; box-shadow: none }
 .class-code { font: 700 2rem/1 ui-monospace, monospace; letter-spacing: .08em; color: var(--primary-text) }
 .roster b { font-weight: 500 }
+.roster .email { white-space: normal; overflow-wrap: anywhere }
 
 /* Quizzes */
 .back { display: inline-flex; align-items: center; gap: .35rem; margin-bottom: .35rem; text-decoration: none }

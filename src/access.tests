@@ -1,8 +1,8 @@
 import calls { Edit }
 import server/access_test { Customer }
-import server/scenarios { TestClient, anonymous }
+import server/scenarios { TestClient, anonymous, checkpoint }
 import server/two_worlds
-import ./account { joined, signed_in }
+import ./account { joined, mailed_code, signed_in }
 import ./corrections { Correction, correcting }
 import ./main { play }
 import ./people { invited }
@@ -11,6 +11,7 @@ import ./classes
 import ./drafts
 import ./overlaps
 import ./quizzes
+import ./reset
 
 // This fails if a user can see or change what's another's, or use what's only for admins. It finds
 // each export by itself.
@@ -25,7 +26,7 @@ test "each route keeps users apart" with scenarios {
 
 // Each `two_worlds` test plays a scene twice, changing only a secret, and fails if any route then
 // sends an outsider something different.
-test "only an admin can tell what someone's email address is" with scenarios {
+test "only an admin can tell the email address of someone who is in no class" with scenarios {
   set_time_limit(5m)
   two_worlds.run(play, worlds => {
     (admin, (bo, _)) = (signed_in("admin"), invited("bo", :teacher))
@@ -40,6 +41,41 @@ test "only an admin can tell what someone's email address is" with scenarios {
     _ = School { class_id: bo.send(Server.classes.start("Art")), teacher: bo }.draft()
     music = School { class_id: admin.send(Server.classes.start("Music")), teacher: admin }
     _ = bo.send(Server.classes.join(music.overview().code))
+  })
+}
+
+test "neither a classmate nor another teacher can tell a student's email address" with scenarios {
+  set_time_limit(5m)
+  two_worlds.run(play, worlds => {
+    (admin, (bo, _)) = (signed_in("admin"), invited("bo", :teacher))
+    since = checkpoint()
+    _ = worlds.secretly_either(
+      owner: admin,
+      outsiders: [copy bo],
+      () => admin.post_call(Server.people.invite("Ann", "ann@example.com", :student)),
+      () => admin.post_call(Server.people.invite("Ann", "amy@example.com", :student)),
+    )
+
+    is_ann = admin.send(Server.people.list()).any(it => it.email == "ann@example.com")
+    mailbox = if is_ann { "ann" } else { "amy" }
+    anonymous().send(Server.reset.set_password(mailed_code(mailbox, since), "a-password"))
+    ann = signed_in(mailbox)
+
+    // Bo takes a quiz with her, and she leaves Bo's own class without answering anything.
+    art = School { class_id: bo.send(Server.classes.start("Art")), teacher: bo }
+    music = School { class_id: admin.send(Server.classes.start("Music")), teacher: admin }
+    (_, quiz) = (art.draft(), music.open_quiz())
+    for student in [ann, bo] {
+      _ = student.send(Server.classes.join(music.overview().code))
+      quiz.sit(student, "A3")
+    }
+
+    quiz.close()
+    _ = ann.send(Server.classes.join(art.overview().code))
+    bo.send(Server.classes.remove_student(art.class_id, art.id_of("Ann")))
+
+    // Bo repeats the scene's requests, and could otherwise sign in as her.
+    ann.send(Server.account.change_password("a-password", "another-password"))
   })
 }
 
@@ -213,7 +249,7 @@ fn set_up_users(name: Str) -> Customer {
 
 const only_for_teachers = """
   /_calls/quizzes/* /_calls/drafts/* /_calls/reports/* /_calls/corrections/*
-  /_calls/overlaps/* /_calls/classes/* except /_calls/classes/join
+  /_calls/addresses/* /_calls/overlaps/* /_calls/classes/* except /_calls/classes/join
   """
 
 // Adds a quiz at each stage, and sends the calls whose arguments the test couldn't make up.

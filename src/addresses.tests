@@ -103,7 +103,7 @@ test "the addresses beside a class's code stay out of sight until they're asked 
 test "the form for joining a class says who will see the address" {
   play(() => {
     tab = joined("ann").open_tab(each("/", "/join/ABCD-2345"))
-    expect tab.has_text(css(".join-class"), "Its teacher will see your name and email address.")
+    expect tab.has_text(css(".join-class"), "Its teacher will see your email address.")
   })
 }
 

@@ -1,5 +1,6 @@
 // What a reply should hold, going by the saved rows. Only claims use this. It shares no helper with
 // the code that builds the replies, so that one slip can't change both.
+import server/members { Members }
 import ../share/scoring { Answer, Mark, Points, are_tallies_of, is_right_at, is_wrong_at, promised }
 import ./content { Question, Quiz }
 import ./overlaps { Overlap }
@@ -130,14 +131,22 @@ pub spec fn has_answered(db: State, quiz_id: Str, student_id: Str) -> Bool {
 
 // These are everyone who is in the class or has answered, once each.
 pub spec fn are_reported(ids: [Text], db: State, quiz_id: Str) -> Bool {
+  db.quizzes.row(quiz_id) is not none
+    and (every i, id in ids {
+      every j in 0..i { ids[j] != id }
+    })
+    and every id: Text { ids.has(id) == is_reported(db, quiz_id, id) }
+}
+
+pub spec fn is_reported(db: State, quiz_id: Str, student_id: Str) -> Bool {
   quiz = db.quizzes.row(quiz_id) else return false
-  (every i, id in ids {
-    every j in 0..i { ids[j] != id }
-  })
-    and every id: Text {
-      ids.has(id)
-        == (db.enrollments.row((quiz.class_id, id)) is not none or has_answered(db, quiz_id, id))
-    }
+  db.enrollments.row((quiz.class_id, student_id)) is not none
+    or has_answered(db, quiz_id, student_id)
+}
+
+// Each student is given with their own address.
+pub spec fn are_addresses(sent: Map<Text, Text>, accounts: Members) -> Bool {
+  every id, address in sent { accounts.get(id)?.name == address }
 }
 
 pub spec fn is_right(mark: Mark) -> Bool {

@@ -2,7 +2,6 @@
 part proofs/reports
 
 import calls
-import fields
 import server/backend { User }
 import ../share/scoring { Mark, Points, Tally }
 import ./access
@@ -22,8 +21,6 @@ pub data StudentScore {
   certain_and_wrong: Int,
   blank: Int,
 }
-
-pub StudentScore is fields.Fields
 
 // Someone who answered nothing is among the `students`, but isn't counted in the `questions`.
 pub data Report {

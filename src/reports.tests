@@ -109,8 +109,13 @@ test "the report has the class's chart, each student's score, and their papers" 
     expect tab.texts(css(".chart .bar")) == ["20%", "33%", "57%"]
 
     tab.click("Students")
-    expect tab.texts(css("tbody :is(th, td)")).chunks(6).map(row => row.join(" "))
-      == ["ann −1 2 2 1 0", "bo −29 0 4 2 0", "cy 2 1 2 0 1", "di 15 3 1 0 0", "ed 0 0 0 0 4"]
+    expect tab.texts(css("tbody :is(th, td)")).chunks(7).map(row => row.join(" ")) == [
+      "ann ann@example.com −1 2 2 1 0",
+      "bo bo@example.com −29 0 4 2 0",
+      "cy cy@example.com 2 1 2 0 1",
+      "di di@example.com 15 3 1 0 0",
+      "ed ed@example.com 0 0 0 0 4",
+    ]
     tab.click("cy")
     expect tab.is_visible("cy's score") and tab.texts(css(".earned")) == ["−1", "+7", "−4", "0"]
     tab.back()
@@ -136,12 +141,12 @@ test "a teacher downloads the scores" with test_tabs {
     expect tab.downloads().map(file => file.name) == ["Myths.csv"]
     expect tab.downloads()[0].body.starts_with("\u{feff}")
     expect tab.downloads()[0].body.utf8_lossy().lines() == [
-      "Student,Score,Right,Wrong,Certain and wrong,Blank",
-      `"ann","-1","2","2","1","0"`,
-      `"bo","-29","0","4","2","0"`,
-      "cy,2,1,2,0,1",
-      "di,15,3,1,0,0",
-      "ed,0,0,0,0,4",
+      "Student,Email,Score,Right,Wrong,Certain and wrong,Blank",
+      `"ann","ann@example.com","-1","2","2","1","0"`,
+      `"bo","bo@example.com","-29","0","4","2","0"`,
+      `"cy","cy@example.com","2","1","2","0","1"`,
+      `"di","di@example.com","15","3","1","0","0"`,
+      `"ed","ed@example.com","0","0","0","0","4"`,
     ]
   })
 }

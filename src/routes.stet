@@ -3,6 +3,7 @@ import server/backend
 import server/http
 import ./account
 import ./account_mail
+import ./addresses
 import ./classes
 import ./corrections
 import ./drafts
@@ -30,6 +31,7 @@ pub fn config() -> http.Config {
 // A file's add_routes serves its queries and mutations.
 pub fn add(edit router: backend.Router) {
   account.add_routes(edit router)
+  addresses.add_routes(edit router)
   classes.add_routes(edit router)
   corrections.add_routes(edit router)
   drafts.add_routes(edit router)

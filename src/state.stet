@@ -44,7 +44,7 @@ pub QuizIndexes is store.Indexes<Text, Quiz> {
 pub data AnswerRow { answer: Answer }
 
 pub type State {
-  // By user id. Others are shown these, and not email addresses.
+  // By user id. Their email addresses are with the accounts, which addresses.stet reads.
   pub names: store.Table<Text, UserName> = store.Table(),
   pub classes: store.Table<Text, Classroom, store.InMemory, ClassIndexes> = store.Table(),
 

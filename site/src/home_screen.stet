@@ -95,6 +95,7 @@ view JoinClassForm(code: Str) {
       autocomplete="off"
       autocapitalize="characters"
     />
+    <small class="muted">"Its teacher will see your email address."</small>
     <button>"Join class"</button>
   </form>
 }

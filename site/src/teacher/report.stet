@@ -5,10 +5,11 @@ import icons { Icon }
 import locale
 import extra/data_table { DataTable }
 import widgets/tabs
+import /src/addresses
 import /src/reports { Report, StudentScore }
 import ../chart { ConfidenceChart }
 import ../confidence { PointsList }
-import ../format { by_name, with_minus }
+import ../format { with_minus }
 import ../layout { Shell }
 import ../marked_paper { MarkedPaper }
 import ../quiz_parts { QuizHeader }
@@ -24,13 +25,16 @@ pub table Tab | label: Str {
 
 pub view ClassReport(report: Report, edit selected: Tab) {
   fn download_scores() {
-    sheet = score_sheet.as_csv(by_name(report.students, student => student.name))
+    emails = await Server.addresses.in_report(report.heading.id)
+    sheet = score_sheet.as_csv(score_sheet.rows(report.students, emails))
     Files.download(File([sheet], "{report.heading.title}.csv"))
   }
 
   <QuizHeader heading={report.heading}>
     <QuizMenu heading={report.heading} may_delete={report.tallies.all(it => it.total() == 0)}/>
-    <button on.click={download_scores()}><Icon name={icons.download}/>"Download scores"</button>
+    <button on.click={await download_scores()}>
+      <Icon name={icons.download}/>"Download scores"
+    </button>
   </QuizHeader>
   <Totals students={report.students}/>
   <tabs.Tabs
@@ -84,27 +88,32 @@ view ClassConfidence(report: Report) {
 }
 
 view ScoreTable(quiz_id: Text, students: List<StudentScore>) {
+  live emails = Server.addresses.in_report(quiz_id)
+  live rows = score_sheet.rows(students, @emails else Map())
   live columns = [
-    data_table.column("name", "Student"),
-    data_table.column("score", "Score"),
-    data_table.column("right", "Right"),
-    data_table.column("wrong", "Wrong"),
-    data_table.column("certain_and_wrong", "Certain and wrong"),
-    data_table.column("blank", "Blank"),
+    data_table.column("student.name", "Student"),
+    data_table.column("email", "Email"),
+    data_table.column("student.score", "Score"),
+    data_table.column("student.right", "Right"),
+    data_table.column("student.wrong", "Wrong"),
+    data_table.column("student.certain_and_wrong", "Certain and wrong"),
+    data_table.column("student.blank", "Blank"),
   ]
-  live table = data_table.table(students, student => student.id, @columns, default_sort: "name")
+  live table =
+    data_table.table(@rows, row => row.student.id, @columns, default_sort: "student.name")
 
   <DataTable table={@table} label="Scores" empty="Nobody has joined this class.">
-    view cell(student, field) {
+    view cell(row, field) {
+      student = row.student
       match field {
-        "name" => <a class="row-link" href="/quizzes/{quiz_id}/papers/{student.id}">
+        "student.name" => <a class="row-link" href="/quizzes/{quiz_id}/papers/{student.id}">
           {student.name}
         </a>
-        "score" => <b>{with_minus(student.score)}</b>
-        "certain_and_wrong" if student.certain_and_wrong > 0 => <span class="badge danger">
+        "student.score" => <b>{with_minus(student.score)}</b>
+        "student.certain_and_wrong" if student.certain_and_wrong > 0 => <span class="badge danger">
           "{student.certain_and_wrong}"
         </span>
-        else => "{@table.cell_text(student, field)}"
+        else => "{@table.cell_text(row, field)}"
       }
     }
   </DataTable>
