@@ -1,10 +1,10 @@
 import calls { Edit }
 import tasks
-import test_tabs { css }
+import test_tabs { BrowserTab, css }
 import server/scenarios { becomes_true, wait }
 import ./drafts
 import ./main { play }
-import ./school { School, question, uneven_points }
+import ./school { School, TestQuiz, question, uneven_points }
 
 with scenarios, test_tabs
 
@@ -113,6 +113,69 @@ test "nobody is praised for being certain and wrong just because it cost nothing
     quiz.sit(ann, "A3 B3 A3 {each("A3", "B3")}")
     quiz.close()
     expect ann.open_tab("/quizzes/{quiz.id}").count(css(".chart .badge")) == 0
+  })
+}
+
+// Returns a draft's screen, where this scale has been typed but not saved.
+fn typing_points(quiz: TestQuiz, scale: [(Int, Int)]) -> BrowserTab {
+  desk = quiz.teacher.open_tab("/quizzes/{quiz.id}")
+  desk.click("Change points")
+  for i, level in ["Guessing", "Fairly sure", "Certain"] {
+    desk.type("{level}: won if right", "{scale[i].0}")
+    desk.type("{level}: lost if wrong", "{scale[i].1}")
+  }
+
+  desk
+}
+
+const out_of_order = "These points are out of order"
+
+test "points that are out of order get a warning, and are scored but not judged" {
+  play(() => {
+    (scale, scores) =
+      each(([(3, 6), (2, 2), (1, 0)], ["−24", "4"]), ([(1, 0), (3, 6), (2, 2)], ["0", "8"]))
+    school = School()
+    (quiz, ann, bo) = (school.draft(), school.enroll("ann"), school.enroll("bo"))
+    desk = typing_points(quiz, scale)
+    expect desk.has_text(css("dialog"), out_of_order)
+    desk.click("Save points")
+    desk.reload()
+    expect desk.has_text(css("aside"), out_of_order)
+
+    quiz.open()
+    quiz.sit(ann, "A1 B1 A1 A1")
+    quiz.sit(bo, "B3 A3 C3 B3")
+    quiz.close()
+    tabs = [ann, bo].map(student => student.open_tab("/quizzes/{quiz.id}"))
+    expect tabs.map(tab => tab.texts(css(".score"))[0]) == scores.map(it => Text(it))
+    desk.visit("/quizzes/{quiz.id}?show=confidence")
+    for (tab, figures) in [
+      (tabs[0], "0%, 0 of 4 right, Not used, Not used"),
+      (tabs[1], "Not used, Not used, 100%, 4 of 4 right"),
+      (desk, "0%, 0 of 4 right, Not used, 100%, 4 of 4 right"),
+    ] {
+      expect tab.texts(css(".chart :is(.bar, .count)")).join(", ") == figures
+      expect tab.count(css(".chart :is(.badge, .band, .legend)")) == 0
+    }
+  })
+}
+
+test "a level that never pays doesn't put the points out of order" {
+  play(() => {
+    school = School()
+    (quiz, ann) = (school.draft(), school.enroll("ann"))
+    desk = typing_points(quiz, [(1, 0), (2, 2), (3, 2)])
+    expect not desk.screen().contains(out_of_order)
+    desk.click("Save points")
+    expect desk.texts(css(".warning:not(.badge)"))
+      == ["Another level or a blank always pays as well or better"]
+
+    quiz.open()
+    quiz.sit(ann, "B3 B3 A3 A3")
+    quiz.close()
+    tab = ann.open_tab("/quizzes/{quiz.id}")
+    expect tab.texts(css(".chart .badge")) == ["Too sure"]
+    expect tab.count(css(".track .band")) == 2 and tab.count(css(".legend")) == 1
   })
 }
 
