@@ -51,6 +51,9 @@ const enough_to_judge = 3
 
 // What a chart says of the answers at one level.
 pub fn verdict(points: Points, tally: Tally) -> Verdict? {
+  // Nobody can be bolder than certain.
+  claim tally.confidence is not :certain or result != :too_modest
+
   (band, percent) = (try best_band(points, tally.confidence), try tally.percent_right())
 
   // If a level always pays best, choosing it shows nothing about judgment.

@@ -91,3 +91,22 @@ test "a level is well judged just if nothing would have scored more, or its bar 
     expect said is not none
   }
 }
+
+test "too modest means that a bolder level would have scored more, and too sure a humbler one or blanks" (
+  amounts: [(SmallAmount, SmallAmount); 3],
+  total: AnswerCount,
+) {
+  stakes = amounts.map(((gain, loss)) => Stake { gain, loss })
+  points = Points { guessing: stakes[0], fairly_sure: stakes[1], certain: stakes[2] }
+  for i, confidence in Confidence.all {
+    for right in 0..=total {
+      tally = Tally { confidence, right, wrong: total - right }
+      scores = Confidence.all.map(level => score_at(points, level, tally))
+      match verdict(points, tally) {
+        some(:too_modest) => expect scores[i + 1..].any(score => score > scores[i])
+        some(:too_sure) => expect scores[i] < 0 or scores[..i].any(score => score > scores[i])
+        else => {}
+      }
+    }
+  }
+}
