@@ -4,7 +4,6 @@
 
 - **Who takes over a class when its teacher leaves?** For now, nobody. Its students keep their results, but an open quiz can't be closed, so it's never scored. An admin could be allowed to close it, or to hand the class on.
 - **May a teacher correct a key after the quiz has closed?** The brief freezes answers, and says nothing of the key. A question that most of a class got wrong with certainty may just have the wrong key, so for now they may, at any time. Scores follow, and everyone is shown that it was corrected, though not what it was before.
-- **Must more confidence mean more points at stake?** For now, no. The teacher sets any six numbers, and is warned if a level would never be worth choosing. If guessing has the most at stake, there may be no warning, and "too sure" and "too modest" read the wrong way round.
 
 ## Rules that must always hold
 
@@ -33,6 +32,7 @@ Scores:
 - A right answer earns exactly the gain for its confidence, and a wrong one costs exactly the loss. A blank earns zero.
 - A score is the sum of what the answers earned.
 - The teacher's report has every question, with the most students certain and wrong first.
+- A chart never calls "Certain" too modest.
 
 ## Other rules
 
@@ -48,5 +48,6 @@ Scores:
 - A teacher who is made a student loses their classes until they're a teacher again.
 - A student who answered nothing is listed with a score of zero, but is left out of the average and of each question's counts.
 - A chart calls a level too sure, well judged or too modest by whether its share of right answers is below, in or above the range where that level pays best. It's never too sure or too modest unless another level or blanks would have earned more. It takes three answers at that level to say so, and says nothing of a level that always or never pays best.
+- Points are out of order if a more confident level pays best at lower chances than a less confident one, leaving aside any that never pays best at a whole percent. They're accepted and scored by. The teacher is warned as they type them and on the draft, and that quiz's charts have no verdicts, boxes or note about boxes.
 - A teacher can change their own name, but a student can't, since reports go by it.
 - A student who joins late sees the class's closed quizzes too, with their keys.

@@ -22,7 +22,7 @@ The server starts without those settings too, but nobody can teach until there's
     stet prove --thorough
     stet test --thorough --scripts
 
-The proofs take Stet's store, its sign-in and its sending of replies on trust. They're about the server, and say nothing of timing or of a call that panics.
+The proofs take Stet's store, its sign-in and its sending of replies on trust. They're about the server, except where it says otherwise, and say nothing of timing or of a call that panics.
 
 **Proved of every change that the server can make** (src/rules.stet, src/state.stet):
 
@@ -67,9 +67,11 @@ That a class or a warning doesn't list a quiz twice, or a report a choice's coun
 
 That no other reply or refusal hints at a key, a draft, an address or someone's answer is only tested. src/access.tests plays each scene in two worlds that differ in the secret, and compares every route.
 
+**Proved of the page** (site/src/odds.stet): the verdict for "Certain" is never too modest, whatever the points and the counts.
+
 **Checked as it runs, but not proved:** only an admin sets someone else's name. A new release also checks that each question that's already saved has a key and an id of its own.
 
-**Only tested:** everything on the page, including how the charts are drawn, the average, the spreadsheet and the advice on when each level pays; and old screens, lost replies, races and crashes. src/quiz_view.tests compares generated lessons with a plain model, and src/papers.tests does that for a student's presses on the page. test/largest_quiz.py has 30 students take the largest quiz at once, on the built server.
+**Only tested:** everything else on the page, including how the charts are drawn, their other verdicts, which points are out of order, the average, the spreadsheet and the advice on when each level pays; and old screens, lost replies, races and crashes. src/quiz_view.tests compares generated lessons with a plain model, and src/papers.tests does that for a student's presses on the page. test/largest_quiz.py has 30 students take the largest quiz at once, on the built server.
 
 ## Finding your way
 

@@ -3,17 +3,24 @@ import /share/scoring { Points, Tally }
 import ./confidence { Level }
 import ./odds
 
-// With `points`, each bar also has the band in which its level pays best.
+// With `points`, each bar also has the band in which its level pays best, unless they're out of
+// order.
 pub view ConfidenceChart(title: Str, tallies: List<Tally>, points: Points? = none) {
+  live judged_by = if points is some(given) and not odds.is_out_of_order(given) {
+    points
+  } else {
+    none
+  }
+
   <figure class="card chart">
     <figcaption><h2>{title}</h2></figcaption>
     <div class="plot">
       <div class="axis" aria-hidden="true">
         <span>"100%"</span><span>"50%"</span><span>"0%"</span>
       </div>
-      for tally in tallies { <Column tally={tally} points={points}/> }
+      for tally in tallies { <Column tally={tally} points={@judged_by}/> }
     </div>
-    if points is not none {
+    if @judged_by is not none {
       <p class="legend">
         <i class="band"></i>
         "A bar that ends in its box shows confidence that was well judged for this quiz's points."

@@ -60,6 +60,18 @@ test "a level has a band just if it can beat all the rest, and nothing beats it 
   }
 }
 
+test "points are out of order just if confidence falls somewhere as the chance rises" (
+  points: Points,
+) {
+  found = Confidence.all.map(level => best_band(points, level))
+  best = List.filled_by(
+    101,
+    percent => found.find_where(it => it is some(band) and band.low <= percent <= band.high),
+  )
+  levels = best.filter_map(it => it)
+  expect is_out_of_order(points) == (levels != levels.sorted())
+}
+
 fn score_at(points: Points, confidence: Confidence, tally: Tally) -> Int {
   scoring.score(points, List.filled_by(tally.total(), i => scoring.Mark {
     answer: scoring.Answer { choice: if i < tally.right { 1 } else { 2 }, confidence },
@@ -78,7 +90,7 @@ test "a level is well judged just if nothing would have scored more, or its bar 
   for right in 0..=total {
     tally = Tally { confidence, right, wrong: total - right }
     said = verdict(points, tally)
-    if band == (Band { low: 0, high: 100 }) {
+    if band == (Band { low: 0, high: 100 }) or is_out_of_order(points) {
       expect said is none
       continue
     }
