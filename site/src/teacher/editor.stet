@@ -50,7 +50,7 @@ view OpenButton(script: Script) {
   <button
     class="primary"
     disabled={script.questions.is_empty()}
-    aria-busy={not Server.quizzes.open.pending.is_empty()}
+    aria-busy={if not Server.quizzes.open.pending.is_empty() { true }}
     on.click={@is_asking = true}
   >
     <Icon name={icons.play}/>"Open quiz"

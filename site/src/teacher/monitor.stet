@@ -22,7 +22,7 @@ pub view Monitor(progress: Progress) {
     />
     <button
       class="primary"
-      aria-busy={not Server.quizzes.close.pending.is_empty()}
+      aria-busy={if not Server.quizzes.close.pending.is_empty() { true }}
       on.click={@is_asking = true}
     >
       <Icon name={icons.lock}/>"Close quiz"
