@@ -55,3 +55,94 @@ test "a stray click, or Escape again and again, doesn't discard a correction" {
     expect quiz.report().questions[1].solved.explanation == "Iron."
   })
 }
+
+// ## Against a plain model
+
+table Form   | opener: Str {
+  adding     | "Add a question"
+  editing    | "Edit Wood?"
+  correcting | "Correct the key to question 3"
+}
+
+table Part    | label: Str {
+  prompt      | "Question"
+  choice      | "Choice A"
+  explanation | "Explanation"
+}
+
+type Step = retype(Part) | undo(Part) | mark_first | add_choice | remove_choice | escape
+type Steps = List<Step> where it.size <= 6
+
+// What the form's fields hold, and which choice is marked.
+fn contents(tab: BrowserTab, form: Form) -> (List<Text>, Int, Bool) {
+  labels =
+    Part.all.filter(part => part is :explanation or form is not :correcting).map(it => it.label)
+  (
+    labels.map(label => tab.value(label)),
+    tab.count(css("dialog [type=radio]")),
+    tab.is_checked(first_radio(form)),
+  )
+}
+
+fn first_radio(form: Form) -> Str {
+  if form is :correcting { "Soil" } else { "A is right" }
+}
+
+test "Escape asks just when something has changed, and only Discard or Cancel loses it" (
+  form: Form,
+  steps: Steps,
+  cancels: Bool,
+) {
+  set_time_limit(5m)
+  play(() => {
+    quiz = School().draft()
+    if form is :correcting {
+      quiz.open()
+      quiz.close()
+    }
+
+    tab = quiz.teacher.open_tab("/quizzes/{quiz.id}")
+    tab.click(form.opener)
+    first = contents(tab, form)
+
+    // A choice that's added isn't the one that was removed, though they may look alike.
+    var has_lost_choice = false
+    for step in steps + [:escape] {
+      before = contents(tab, form)
+      is_offered = form is not :correcting
+      match step {
+        :retype(part) if is_offered or part is :explanation => tab.type(part.label, "Changed")
+        :undo(part) if is_offered => tab.type(part.label, first.0[Int(part)])
+        :undo(:explanation) => tab.type("Explanation", first.0[0])
+        :mark_first => tab.click(first_radio(form))
+        :add_choice if is_offered and before.1 < 6 => tab.click("Add a choice")
+        :remove_choice if is_offered and before.1 > 2 => {
+          tab.click("Remove choice {Char('A' + u8(before.1 - 1))}")
+          if before.1 <= first.1 { has_lost_choice = true }
+        }
+        :escape => {
+          tab.press("escape")
+          if before == first and not has_lost_choice {
+            expect tab.count(css("dialog")) == 0
+            tab.click(form.opener)
+          } else {
+            tab.click("Keep writing")
+          }
+
+          expect contents(tab, form) == before
+        }
+        else => {}
+      }
+
+      wait(1s)
+    }
+
+    tab.type("Explanation", "Unwanted")
+    if not cancels { tab.press("escape") }
+    tab.click(if cancels { "Cancel" } else { "Discard" })
+    expect tab.count(css("dialog")) == 0
+    wait(1s)
+    tab.click(form.opener)
+    expect contents(tab, form) == first
+  })
+}
