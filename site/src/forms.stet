@@ -1,4 +1,5 @@
 // Parts that several forms use.
+import form_state
 import widgets/dialog
 
 // An input and its label. If what's typed is refused, Stet puts the reason after the label, inside
@@ -17,4 +18,16 @@ pub view FormButtons(action: Str, on.cancel) {
     <button class="primary">{action}</button>
     <button type="button" on.click={on.cancel()}>"Cancel"</button>
   </footer>
+}
+
+// For Escape, or a click outside a dialog, either of which may be a slip. It asks first if the form
+// that has this id has been changed.
+pub fn may_discard(form_id: Str) -> Bool {
+  if not form_state.is_dirty(form_id) { return true }
+  await dialog.confirm(
+    "Discard your changes?",
+    accept: "Discard",
+    decline: "Keep writing",
+    is_destructive: true,
+  )
 }

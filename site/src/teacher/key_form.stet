@@ -2,15 +2,19 @@
 import editing { Draft }
 import /src/corrections { Correction }
 import /src/results { Solved }
-import ../forms { FormButtons, FormDialog }
+import ../forms { FormButtons, FormDialog, may_discard }
 
 pub view KeyDialog(quiz_id: Text, solved: Solved, on.close) {
   live question = solved.question
   var draft =
     Draft.of(Correction { right_choice: solved.right_choice, explanation: solved.explanation })
 
-  <FormDialog title="Correct the key" on.close={on.close()}>
+  <FormDialog
+    title="Correct the key"
+    on.close={if await may_discard("correction") { await on.close() }}
+  >
     <form
+      id="correction"
       edits={edit @draft}
       key={@question.id}
       on.submit={

@@ -5,16 +5,21 @@ import widgets/dialog
 import /share/limits { max_choices }
 import /src/content { Choice }
 import /src/drafts { Wording, WrittenQuestion }
-import ../forms { FormButtons }
+import ../forms { FormButtons, may_discard }
 import ../quiz_parts { letter }
 
 pub view NewQuestionDialog(quiz_id: Text, on.close) {
   var draft = Draft<Wording>.blank()
     .preset((edit new) => new.choices.set(List.filled_by(4, id => Choice { id, text: "" })))
 
-  <dialog.AlertDialog aria-label="New question" class="form-dialog roomy" on.close={on.close()}>
+  <dialog.AlertDialog
+    aria-label="New question"
+    class="form-dialog roomy"
+    on.close={if await may_discard("question") { await on.close() }}
+  >
     <h2>"New question"</h2>
     <form
+      id="question"
       edits={edit @draft}
       key={quiz_id}
       on.submit={
@@ -31,9 +36,14 @@ pub view NewQuestionDialog(quiz_id: Text, on.close) {
 pub view EditQuestionDialog(quiz_id: Text, question: WrittenQuestion, on.close) {
   var draft = Draft.of(question.wording)
 
-  <dialog.AlertDialog aria-label="Edit question" class="form-dialog roomy" on.close={on.close()}>
+  <dialog.AlertDialog
+    aria-label="Edit question"
+    class="form-dialog roomy"
+    on.close={if await may_discard("question") { await on.close() }}
+  >
     <h2>"Edit question"</h2>
     <form
+      id="question"
       edits={edit @draft}
       key={question.id}
       on.submit={
