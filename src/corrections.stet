@@ -4,6 +4,7 @@ import server/backend { User }
 import server/private_rows { Private }
 import ./access
 import ./content { AnswerKey, Explanation }
+import ./expected
 import ./state { State }
 
 pub data Correction { right_choice: Int, explanation: Explanation }
@@ -15,6 +16,13 @@ export mutation correct_key(
   question_id: Text,
   change: Edit<Correction>,
 ) -> Correction {
+  // All that was typed is saved, whether or not the right choice has changed.
+  claim if succeeds {
+    expected.is_typed(change, result)
+      and db.saved_key(quiz_id, question_id) is some(now)
+      and result == (Correction { right_choice: now.right_choice, explanation: now.explanation })
+  }
+
   // The teacher is shown the key that was saved, and it's one of the question's choices.
   claim if succeeds {
     db.saved_key(quiz_id, question_id)?.right_choice == result.right_choice

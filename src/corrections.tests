@@ -1,7 +1,7 @@
 import test_tabs { css }
 import server/scenarios { becomes_true }
 import ./main { play }
-import ./school { School, TestQuiz, choice_id, is_refused }
+import ./school { School, TestQuiz, choice_id, is_refused, question }
 import ./quizzes
 
 with scenarios
@@ -31,6 +31,28 @@ test "a corrected key changes scores but not answers, and students are told" wit
     again.close()
     solved = copy again.report().questions[2].solved
     expect solved.right_choice == choice_id('A') and not solved.is_corrected
+  })
+}
+
+test "students see all of a correction, whichever parts of it changed" with test_tabs {
+  play(() => {
+    right = each("Red", "Blue")
+    explanation = each("Blood is always red.", "Veins look blue.", "")
+    school = School()
+    var quiz = school.empty_draft()
+    quiz.add(question("Blood in veins?", ["Red", "Blue"], 'B', explanation: "Veins look blue."))
+    quiz.open()
+    quiz.close()
+    desk = school.teacher.open_tab("/quizzes/{quiz.id}")
+    desk.click("Correct the key to question 1")
+    desk.click(right)
+    desk.type("Explanation", explanation)
+    desk.click("Save key")
+
+    tab = school.enroll("ann").open_tab("/quizzes/{quiz.id}")
+    expect tab.texts(css(".right .choice-text")) == [right]
+    expect tab.count(css(".corrected")) == if right == "Red" { 1 } else { 0 }
+    expect tab.texts(css(".explanation")).join("") == explanation
   })
 }
 

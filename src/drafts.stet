@@ -7,6 +7,7 @@ import ../share/limits { max_choices, max_questions }
 import ../share/scoring { Points }
 import ./access
 import ./content { AnswerKey, Choice, Explanation, Prompt, Question }
+import ./expected
 import ./quizzes { Heading }
 import ./results { Solved }
 import ./state { State }
@@ -45,6 +46,8 @@ fn split(id: Str, wording: Wording) -> (Question, AnswerKey) {
       and wording.right_choice == result.1.right_choice
       and result.0.choices.count(choice => choice.id == result.1.right_choice) == 1
   }
+
+  claim if succeeds { result.0.choices == tidied(wording).choices }
 
   choices = wording.choices
     .map(choice => Choice { id: choice.id, text: unicode.trim(choice.text) })
@@ -91,11 +94,21 @@ fn as_seen(text: Str) -> Text {
   unicode.nfc(seen.trim())
 }
 
+// Every part is named, so one that's added won't compile until this says how it's saved.
 spec fn is_saved_as(wording: Wording, db: State, quiz_id: Str, question: Question) -> Bool {
+  Wording { prompt, choices, right_choice, explanation } = wording
   answer_key = db.saved_key(quiz_id, question.id) else return false
-  question.prompt == wording.prompt
-    and wording.right_choice == answer_key.right_choice
+  question.prompt == prompt
+    and question.choices == choices
+    and right_choice == answer_key.right_choice
+    and answer_key.explanation == explanation
     and question.choices.count(choice => choice.id == answer_key.right_choice) == 1
+}
+
+// All that saving may do to what was typed is to trim its choices, and drop the blank ones.
+spec fn tidied(typed: Wording) -> Wording {
+  trimmed = typed.choices.map(it => Choice { ..it, text: unicode.trim(it.text) })
+  Wording { ..typed, choices: trimmed.filter(it => not as_seen(it.text).is_blank()) }
 }
 
 export mutation set_points(
@@ -104,7 +117,9 @@ export mutation set_points(
   quiz_id: Text,
   points: Edit<Points>,
 ) -> Points {
-  claim if succeeds { db.quizzes.row(quiz_id)?.points == result }
+  claim if succeeds {
+    db.quizzes.row(quiz_id)?.points == result and expected.is_typed(points, result)
+  }
 
   var quiz = access.draft_quiz(db, user, quiz_id)
   quiz.points = points.over(quiz.points)
@@ -122,7 +137,7 @@ export mutation add_question(
   claim if succeeds {
     db.quizzes.row(quiz_id) is some(saved)
       and saved.questions.last() is some(added)
-      and is_saved_as(wording, db, quiz_id, added)
+      and is_saved_as(tidied(wording), db, quiz_id, added)
   }
 
   var quiz = access.draft_quiz(db, user, quiz_id)
@@ -143,21 +158,45 @@ export mutation edit_question(
   question_id: Text,
   wording: Edit<Wording>,
 ) -> Wording {
-  // The teacher is shown what was saved.
+  // What was typed is saved, and the teacher is shown it.
+  claim if succeeds {
+    any typed: Wording {
+      expected.is_typed(wording, typed) and result == tidied(typed)
+    }
+  }
+
   claim if succeeds {
     db.quizzes.row(quiz_id) is some(edited) and any question in edited.questions {
       question.id == question_id and is_saved_as(result, db, quiz_id, question)
     }
   }
 
+  // The other questions and their keys are left as they were.
+  claim if succeeds {
+    (old db).quizzes.row(quiz_id) is some(before)
+      and db.quizzes.row(quiz_id) is some(after)
+      and after.questions.size == before.questions.size
+      and every i, other in before.questions {
+        other.id == question_id or after.questions[i] == other
+      }
+  }
+
+  claim every other: (Text, Text) {
+    other == (quiz_id, question_id) or identical(db.keys.row(other), (old db).keys.row(other))
+  }
+
   var quiz = access.draft_quiz(db, user, quiz_id)
   at = position(quiz.questions, question_id)
   saved = script(db, user, quiz_id).questions[at]
-  (question, answer_key) = split(question_id, wording.over(saved.wording))
+  written = wording.over(saved.wording)
+  prove expected.is_typed(wording, written)
+  (question, answer_key) = split(question_id, written)
   quiz.questions[at] = question
   db.quizzes.put(quiz_id, quiz)
   db.keys.put((quiz_id, question_id), Private(quiz_id, answer_key))
-  script(db, user, quiz_id).questions[at].wording
+  shown = script(db, user, quiz_id).questions[at].wording
+  prove shown == tidied(written)
+  shown
 }
 
 export mutation remove_question(

@@ -195,6 +195,82 @@ test "a teacher edits, moves and removes questions, and each keeps its key" with
   })
 }
 
+test "an edited explanation is on the draft, and in a student's results" with test_tabs {
+  play(() => {
+    school = School()
+    (quiz, ann) = (school.draft(), school.enroll("ann"))
+    tab = quiz.teacher.open_tab("/quizzes/{quiz.id}")
+    tab.click("Edit Seasons?")
+    expect tab.value("Explanation") == "The axis leans."
+    tab.type("Explanation", "The axis is tilted.")
+    tab.click("Save question")
+    tab.reload()
+    expect tab.texts(css(".explanation")) == ["The axis is tilted."]
+
+    quiz.open()
+    quiz.close()
+    expect ann.open_tab("/quizzes/{quiz.id}").texts(css(".explanation")) == ["The axis is tilted."]
+  })
+}
+
+type Part =
+  | prompt
+  | choice
+  | added_choice
+  | removed_choice
+  | right_choice
+  | explanation
+  | no_explanation
+
+type Parts = List<Part> where it.size <= 7
+
+// The claims begin with what the server is sent, so this covers the form.
+test "whichever parts of a question are edited, they're all saved" (parts: Parts) with test_tabs {
+  set_time_limit(5m)
+  play(() => {
+    quiz = School().draft()
+    tab = quiz.teacher.open_tab("/quizzes/{quiz.id}")
+    var prompt = "Seasons?", choices: List<Text> = ["Distance", "Tilt", "Clouds"]
+    var right = "Tilt", explanation = "The axis leans."
+    tab.click("Edit Seasons?")
+    for part in Part.all.filter(it => parts.has(it)) {
+      match part {
+        :prompt => {
+          prompt = "Summer?"
+          tab.type("Question", prompt)
+        }
+        :choice => {
+          choices[0] = "Nearness"
+          tab.type("Choice A", choices[0])
+        }
+        :added_choice => {
+          choices.push("Wind")
+          tab.click("Add a choice")
+          tab.type("Choice D", "Wind")
+        }
+        :removed_choice => {
+          choices.remove(2)
+          tab.click("Remove choice C")
+        }
+        :right_choice => {
+          right = choices[0]
+          tab.click("A is right")
+        }
+        :explanation | :no_explanation => {
+          explanation = if part is :explanation { "It's warm." } else { "" }
+          tab.type("Explanation", explanation)
+        }
+      }
+    }
+
+    tab.click("Save question")
+    saved = copy quiz.script().questions[0].wording
+    expect saved.prompt == prompt and saved.explanation == explanation
+    expect saved.choices.map(it => Text(it.text)) == choices
+    expect saved.choices.first_where(it => it.id == saved.right_choice)?.text == right
+  })
+}
+
 test "students get choices that show nothing of how they were edited, and the key follows them"
     with test_tabs {
   play(() => {

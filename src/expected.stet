@@ -1,5 +1,6 @@
 // What a reply should hold, going by the saved rows. Only claims use this. It shares no helper with
 // the code that builds the replies, so that one slip can't change both.
+import calls { Edit }
 import server/members { Members }
 import ../share/scoring { Answer, Mark, Points, are_tallies_of, is_right_at, is_wrong_at, promised }
 import ./content { Question, Quiz }
@@ -261,4 +262,11 @@ pub spec fn shared_count(asked: [Question], others: [Question]) -> Int {
 pub spec fn is_shared(a: Question, b: Question) -> Bool {
   a.prompt == b.prompt
     and is_permutation(a.choices.map(it => it.text), b.choices.map(it => it.text))
+}
+
+// ## An edit
+
+// An Edit only gives up what was typed when it's shown the value that its form began from.
+pub spec fn is_typed<T: Owned + Copy + Equal>(change: Edit<T>, value: T) -> Bool {
+  any began: T { change.over(began) returns typed and typed == value }
 }
