@@ -34,14 +34,15 @@ The proofs take Stet's store, its sign-in and its sending of replies on trust. T
 - A quiz that someone has answered is never deleted, and nor is a class that has students or quizzes.
 - Only a class's teacher changes the class, its quizzes or their keys, or removes a student.
 
-**Proved of what's saved** (src/papers.stet, src/quizzes.stet, src/drafts.stet, src/corrections.stet):
+**Proved of what's saved** (src/papers.stet, src/quizzes.stet, src/drafts.stet, src/corrections.stet, src/classes.stet, src/account.stet):
 
 - An answer is accepted just when a student of the class gives an offered choice, or a blank, to a question of an open quiz. It's saved as it was given, and no other answer changes.
 - A teacher can always close their open quiz, and it's then closed.
-- Opening a quiz keeps its points, its questions and choices, and which of those are right.
-- A new question has exactly one right choice, the one that its teacher marked. After an edit or a correction, the teacher is shown the right choice or the points that were saved. That those are what they typed is only tested, and so is that editing a draft leaves its other questions alone.
+- Opening a quiz keeps its points, its questions and choices, which of those are right, and its explanations.
+- A question that's added or edited is saved with the text, the choices and the explanation that were sent, and exactly one right choice, the one that was marked. Its choices are trimmed and the blank ones dropped, and which of them count as blank is only tested. An edit leaves the other questions and their keys alone.
+- A correction saves the right choice and the explanation that were sent, and a change of points, of a title or of a name saves what was sent. That each form sends what was typed in it is only tested.
 - A correction changes no other key, and is marked only if the right answer has changed.
-- A copy has the same questions, points and right choices, in the class that was asked for.
+- A copy has the same questions, points, right choices and explanations, in the class that was asked for.
 
 **Proved of what's sent,** against the saved answers, keys and points (src/expected.stet, src/overlaps.stet, share/scoring.stet):
 

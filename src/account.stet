@@ -4,6 +4,7 @@ import server/backend { Password, Session, User }
 import ../share/joining { anyone_may_join }
 import ./access
 import ./account_mail
+import ./expected
 import ./roles { Role }
 import ./state { database, State }
 
@@ -15,6 +16,10 @@ export query my_name(user: User, db: State) -> Text { name_of(db, user.id) }
 
 // The first admin starts out called "Admin". A student's name is fixed, since reports go by it.
 export mutation rename(user: User, edit db: State, name: Edit<UserName>) -> UserName {
+  claim if succeeds {
+    db.names.row(user.id) == result and expected.is_typed(name, result)
+  }
+
   access.check_may_teach(user)
   new_name = name.over(db.names.get(user.id) else panic("every account has a name"))
   db.names.put(user.id, new_name)

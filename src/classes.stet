@@ -3,6 +3,7 @@ import calls { Edit }
 import server/backend { Tx, User }
 import ./access
 import ./class_codes
+import ./expected
 import ./state { Classroom, Enrollment, State }
 
 pub type ClassName = state.ClassName
@@ -21,6 +22,10 @@ export mutation rename(
   class_id: Text,
   name: Edit<ClassName>,
 ) -> ClassName {
+  claim if succeeds {
+    db.classes.row(class_id)?.name == result and expected.is_typed(name, result)
+  }
+
   var classroom = access.taught_class(db, user, class_id)
   classroom.name = name.over(classroom.name)
   db.classes.put(class_id, classroom)

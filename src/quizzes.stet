@@ -92,6 +92,7 @@ export mutation duplicate(
     every asked: Text {
       if (old db).saved_key(quiz_id, asked) is some(source) {
         db.saved_key(result, asked)?.right_choice == source.right_choice
+          and db.saved_key(result, asked)?.explanation == source.explanation
       }
     }
   }
@@ -107,7 +108,7 @@ export mutation duplicate(
     }
 
     invariant every copied, source in keys {
-      _rest.has(copied) or db.saved_key(id, copied)?.right_choice == source.right_choice
+      _rest.has(copied) or db.saved_key(id, copied) == AnswerKey { ..source, is_corrected: false }
     }
 
     db.keys.insert((id, question_id), Private(id, AnswerKey { ..answer_key, is_corrected: false }))
@@ -117,6 +118,10 @@ export mutation duplicate(
 }
 
 export mutation rename(user: User, edit db: State, quiz_id: Text, title: Edit<Title>) -> Title {
+  claim if succeeds {
+    db.quizzes.row(quiz_id)?.title == result and expected.is_typed(title, result)
+  }
+
   var quiz = access.taught_quiz(db, user, quiz_id)
   quiz.title = title.over(quiz.title)
   db.quizzes.put(quiz_id, quiz)
@@ -143,6 +148,10 @@ export mutation open(user: User, edit db: State, edit tx: Tx, seen: Seen<Script>
     }
   }
 
+  claim every asked: Text {
+    db.saved_key(quiz_id, asked)?.explanation == (old db).saved_key(quiz_id, asked)?.explanation
+  }
+
   id = seen.value.heading.id
   quiz = access.draft_quiz(db, user, id)
   seen.check_unchanged(drafts.script(db, user, id))
@@ -158,6 +167,10 @@ export mutation open(user: User, edit db: State, edit tx: Tx, seen: Seen<Script>
 
     invariant every ids: (Text, Text) {
       (old db).keys.row(ids) is none or db.keys.row(ids) is not none
+    }
+
+    invariant every asked: Text {
+      db.saved_key(id, asked)?.explanation == (old db).saved_key(id, asked)?.explanation
     }
 
     invariant if quiz.has_distinct_ids() {
