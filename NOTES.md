@@ -2,8 +2,7 @@
 
 ## Open questions
 
-- **Who takes over a class when its teacher leaves?** For now, nobody. Its students keep their results, but an open quiz can't be closed, so it's never scored. An admin could be allowed to close it, or to hand the class on.
-- **May a teacher correct a key after the quiz has closed?** The brief freezes answers, and says nothing of the key. A question that most of a class got wrong with certainty may just have the wrong key, so for now they may, at any time. Scores follow, and everyone is shown that it was corrected, though not what it was before.
+None.
 
 ## Rules that must always hold
 
@@ -46,9 +45,10 @@ Scores:
 - Questions that tie in the report are ordered by how many were fairly sure and wrong, and then as in the quiz.
 - A removed student loses sight of the class, and their answers stay in its reports. They can join again unless the teacher changes the code.
 - A teacher sees their students' email addresses on a report's Students tab and in its spreadsheet, where namesakes are in order of address. The class's list hides them until the teacher asks, each time that it's opened. A removed student's address stays only in the reports that list them. The form for joining a class says that its teacher will see the address.
-- A teacher who is made a student loses their classes until they're a teacher again.
+- A teacher who is made a student, or disabled, loses their classes until they're restored. Nobody inherits those, and their students keep their results.
+- A teacher may correct a closed quiz's key at any time. Scores follow, and everyone is shown that the right answer was corrected, though not what it was before.
 - A student who answered nothing is listed with a score of zero, but is left out of the average and of each question's counts.
 - A chart calls a level too sure, well judged or too modest by whether its share of right answers is below, in or above the range where that level pays best. It's never too sure or too modest unless another level or blanks would have earned more. It takes three answers at that level to say so, and says nothing of a level that always or never pays best.
 - Points are out of order if a more confident level pays best at lower chances than a less confident one, leaving aside any that never pays best at a whole percent. They're accepted and scored by. The teacher is warned as they type them and on the draft, and that quiz's charts have no verdicts, boxes or note about boxes.
-- A teacher can change their own name, but a student can't, since reports go by it.
+- A teacher can change their own name, but a student's is fixed, since reports go by it.
 - A student who joins late sees the class's closed quizzes too, with their keys.

@@ -17,6 +17,8 @@ It's written in Stet, and its tests and `stet run --watch` need Node 22.15 or la
 
 The server starts without those settings too, but nobody can teach until there's an admin.
 
+Before a teacher leaves, or is made a student, have them close their open quizzes. Nobody inherits a class, and an admin can't close its quizzes, so one that's left open isn't scored. Restoring the teacher under People restores their classes.
+
 ## What's proved and what's tested
 
     stet prove --thorough
@@ -82,7 +84,7 @@ That no other reply or refusal hints at a key, a draft, an address or someone's 
 - site/src/ is the page, with the teacher's views in teacher/ and the student's in student/.
 - Each .tests file is beside the code that it tests, and src/school.tests has the class that they share.
 
-The page uses Stet's look, data table, sortable list, dialogs, menus, tabs, toasts and icons. Stet has no part for charts, so those are drawn here. It leaves out the combobox, since its longest list to pick from is one teacher's classes, and tooltips, since what needs explaining is written where a phone shows it too.
+The page uses Stet's look, data table, sortable list, dialogs, menus, tabs, toasts and icons. Stet has no part for charts, so those are drawn here. The confirmation to open or close a quiz is an AlertDialog, since `dialog.confirm` can't show a list that changes. The page leaves out the combobox, since its longest list to pick from is one teacher's classes, and tooltips, since what needs explaining is written where a phone shows it too.
 
 ## Putting it online
 Stet's pages are experimental, and `stet doc KNOWN.pages` lists their known bugs.

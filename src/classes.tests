@@ -6,6 +6,7 @@ import ./people { invited }
 import ./school { School, is_refused }
 import ./overview
 import ./home
+import ./quizzes
 
 with scenarios
 
@@ -105,6 +106,24 @@ test "a teacher who is made a student loses their classes" {
     signed_in("admin").send(Server.people.set_role(tom_id, :student))
     expect tom.send(Server.home.show()).taught.is_empty()
     expect tom.send(Server.overview.show(class_id)) fails e and e.kind is :not_found
+  })
+}
+
+test "nobody else closes a leaver's quiz, and restoring the teacher restores their classes" {
+  play(() => {
+    (admin, (tom, tom_id)) = (signed_in("admin"), invited("tom", :teacher))
+    quiz = School { class_id: tom.send(Server.classes.start("Art")), teacher: tom }.open_quiz()
+    (leaving, returning) = each(
+      (Server.people.set_role(tom_id, :student), Server.people.set_role(tom_id, :teacher)),
+      (Server.people.set_disabled(tom_id, true), Server.people.set_disabled(tom_id, false)),
+    )
+    admin.send(leaving)
+    for person in [admin, tom] { expect person.send(Server.quizzes.close(quiz.id)) fails _ }
+
+    admin.send(returning)
+    restored = signed_in("tom")
+    expect restored.send(Server.home.show()).taught.map(it => it.name) == ["Art"]
+    expect restored.send(Server.quizzes.close(quiz.id)) succeeds
   })
 }
 
