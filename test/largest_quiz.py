@@ -87,11 +87,19 @@ def run_class():
         list(pool.map(sit, range(30), students))
 
     teacher.call("quizzes/close", quiz_id=quiz_id)
+    copy_id = teacher.call("quizzes/duplicate", quiz_id=quiz_id, class_id=class_id, title="Again")
+    warned = teacher.call("overlaps/of_quiz", quiz_id=copy_id)
+    assert [(it["title"], it["shared_count"]) for it in warned] == [("Everything", 100)], warned
+
     report = teacher.call("quiz_view/show", quiz_id=quiz_id)["report"]
     scores = {int(student["name"]): student["score"] for student in report["students"]}
     assert scores == {n: 3 * (100 - n) - 6 * n for n in range(30)}, scores
     order = [question["number"] for question in report["questions"]]
     assert order == [*range(100, 71, -1), *range(1, 72)], order
+
+    addresses = {it["id"]: f"s{it['name']}@example.com" for it in report["students"]}
+    assert teacher.call("addresses/in_report", quiz_id=quiz_id) == addresses
+    assert teacher.call("addresses/in_class", class_id=class_id) == addresses
 
 
 settings = {"ADMIN_EMAIL": "admin@example.com", "ADMIN_PASSWORD": PASSWORD, "SMTP": "log"}
