@@ -13,7 +13,7 @@ It's written in Stet, and its tests and `stet run --watch` need Node 22.15 or la
 1. Open http://127.0.0.1:8081, and sign in as that admin. An admin can teach, and makes others teachers under People. Admins can also demote or disable each other.
 2. Start a class, and give your students its code or its link.
 3. Students create their own accounts, with a code that's mailed to them. `stet run` prints that mail.
-4. Write a quiz, open it, and close it when they've finished. You're warned first if its questions are in another of your quizzes, so that one's key would answer the other.
+4. Write a quiz, open it, and close it when they've finished. You're warned first if the key of one of your quizzes would give away answers to another.
 
 The server starts without those settings too, but nobody can teach until there's an admin.
 
@@ -82,7 +82,7 @@ That no other reply or refusal hints at a key, a draft, an address or someone's 
 - share/scoring.stet turns answers into points.
 - src/expected.stet, src/privacy.stet and src/proofs/ are only for proofs. `stet prove` keeps its longer searches in proofs/found/.
 - site/src/ is the page, with the teacher's views in teacher/ and the student's in student/.
-- Each .tests file is beside the code that it tests, and src/school.tests has the class that they share.
+- Each .tests file is beside the code that it tests. src/school.tests has the class that they share, and src/unsaved.tests covers leaving a form without saving.
 
 The page uses Stet's look, data table, sortable list, dialogs, menus, tabs, toasts and icons. Stet has no part for charts, so those are drawn here. The confirmation to open or close a quiz is an AlertDialog, since `dialog.confirm` can't show a list that changes. The page leaves out the combobox, since its longest list to pick from is one teacher's classes, and tooltips, since what needs explaining is written where a phone shows it too.
 

@@ -1,6 +1,6 @@
 import test_tabs { BrowserTab, css }
 import server/scenarios { TestClient, becomes_true, wait }
-import ./account { joined }
+import ./account { joined, signed_in }
 import ./classes
 import ./main { play }
 import ./people { invited }
@@ -97,6 +97,19 @@ test "the addresses beside a class's code stay out of sight until they're asked 
     }
 
     expect desk.texts(css(".roster b")) == ["ann", "bo"] and not desk.screen().contains("@")
+  })
+}
+
+test "a teacher who is made a student gets no more addresses" {
+  play(() => {
+    (tom, tom_id) = invited("tom", :teacher)
+    school = School { class_id: tom.send(Server.classes.start("Art")), teacher: tom }
+    quiz = one_question(school)
+    quiz.sit(school.enroll("ann"), "A3")
+    asking = each(Server.addresses.in_class(school.class_id), Server.addresses.in_report(quiz.id))
+    expect tom.send(asking).values() == ["ann@example.com"]
+    signed_in("admin").send(Server.people.set_role(tom_id, :student))
+    expect tom.send(asking) fails e and e.kind is :not_found
   })
 }
 

@@ -37,6 +37,22 @@ test "Escape asks before it discards a new question, but not an empty one" {
   })
 }
 
+test "Escape still asks after a save that didn't work" {
+  play(() => {
+    quiz = School().draft()
+    tab = quiz.teacher.open_tab("/quizzes/{quiz.id}")
+    tab.click(each("Add a question", "Edit Veins?"))
+    tab.type("Question", "Why?")
+    tab.type("Choice B", "")
+    if each(false, true) { tab.set_network(:offline) }
+    tab.click("Save question")
+    wait(1m)
+    tab.press("escape")
+    tab.click("Keep writing")
+    expect tab.value("Question") == "Why?"
+  })
+}
+
 // After a few presses Chromium sends each Escape to both dialogs, so the question is asked again.
 test "a stray click, or Escape again and again, doesn't discard a correction" {
   play(() => {
