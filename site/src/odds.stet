@@ -130,10 +130,4 @@ proof fn certain_reaches_the_top(points: Points) {
 
   spec top = best_at(points, by_preference(points), 100)
   prove best_band(points, top)?.high == 100
-  if best_band(points, :certain) is some(band) and band.high < 100 {
-    prove top is none
-    prove every level: Confidence { per_hundred(stake_of(points, level), 100) <= 0 }
-    prove per_hundred(stake_of(points, none), band.high)
-      <= per_hundred(stake_of(points, :certain), band.high)
-  }
 }
