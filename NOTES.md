@@ -12,6 +12,7 @@ Who may see and do what:
 - A student joins a class with its code. They see its open and closed quizzes, and their own answers and scores. They never see a draft, or another student's answers or score.
 - A teacher starts classes, and writes, opens and closes their quizzes. They see their students' answers once a quiz has closed, and until then only how many each has given. In anyone else's class they're a stranger, or a student if they join it.
 - Nobody sees a student's email address but that student, an admin, and the teacher of a class that they're in or have answered in.
+- Nobody sees a student's term mark or excuses but that student and the class's teacher.
 - A warning tells nobody anything about a quiz that they don't teach.
 - An admin says who is a teacher, and can teach too. Being an admin shows them nobody's class, key or answers.
 
@@ -33,6 +34,12 @@ Scores:
 - The teacher's report has every question, with the most students certain and wrong first.
 - A chart never calls "Certain" too modest.
 
+The term:
+
+- Scoring more on a quiz, or dropping more quizzes, never lowers a student's term mark.
+- An excuse, a drop or a practice mark never changes an answer, a quiz's score or a figure in its report, and only the class's teacher sets them.
+- Removing a student erases nothing of their row in the gradebook, which is back if they rejoin.
+
 ## Other rules
 
 - A question has 2 to 6 different choices, and exactly one is right. A quiz has up to 100 questions, and needs one to open.
@@ -44,7 +51,7 @@ Scores:
 - There's nothing to hand in. An answer is saved as soon as it has both a choice and a confidence, and a choice alone is a blank. The last one saved counts, from whichever device.
 - Questions that tie in the report are ordered by how many were fairly sure and wrong, and then as in the quiz.
 - A removed student loses sight of the class, and their answers stay in its reports. They can join again unless the teacher changes the code.
-- A teacher sees their students' email addresses on a report's Students tab and in its spreadsheet, where namesakes are in order of address. The class's list hides them until the teacher asks, each time that it's opened. A removed student's address stays only in the reports that list them. The form for joining a class says that its teacher will see the address.
+- A teacher sees their students' email addresses on a report's Students tab, in the gradebook and in the spreadsheets of both, where namesakes are in order of address. The class's list hides them until the teacher asks, each time that it's opened. A removed student's address stays only in the reports that list them. The form for joining a class says that its teacher will see the address.
 - A teacher who is made a student, or disabled, loses their classes until they're restored. Nobody inherits those, and their students keep their results.
 - A teacher may correct a closed quiz's key at any time. Scores follow, and everyone is shown that the right answer was corrected, though not what it was before.
 - A student who answered nothing is listed with a score of zero, but is left out of the average and of each question's counts.
@@ -52,3 +59,16 @@ Scores:
 - Points are out of order if a more confident level pays best at lower chances than a less confident one, leaving aside any that never pays best at a whole percent. They're accepted and scored by. The teacher is warned as they type them and on the draft, and that quiz's charts have no verdicts, boxes or note about boxes.
 - A teacher can change their own name, but a student's is fixed, since reports go by it.
 - A student who joins late sees the class's closed quizzes too, with their keys.
+
+The gradebook:
+
+- Each class has one for its teacher, on a screen apart from the class's code. It has a row for each student in the class, and a column for each closed quiz, in order of closing.
+- A cell has the student's score, and leads to their marked paper. If they answered nothing, it says "Missed" and counts as 0, or "Joined later" if the quiz closed before they first joined, which doesn't count. So a quiz that closed while they were removed is missed.
+- For a student who was removed before there was a gradebook, the first join is the earliest one on record. A quiz that they answered before that still has its score, and counts.
+- The teacher may excuse a student who is in the class from a closed quiz, whatever they answered, and undo that. The cell then says "Excused", and doesn't count.
+- The teacher may mark a quiz as practice at any stage, or unmark it, and its students see that. A copy starts out marked as its original is. A practice quiz keeps its column and counts for nobody, and nor does one whose top score is 0.
+- The term mark is the sum of the scores that count, as a percentage of the sum of those quizzes' top scores. It has one decimal place, with halves rounded away from zero, and may be negative. If nothing counts, there's no mark. It follows a corrected key.
+- A class drops 0 to 3 quizzes, and 0 at first. Each student loses that many of their counting quizzes, but always keeps one. Those that leave the highest mark before rounding are dropped, and in a tie the older. Points and "out of" leave them out.
+- A row's counts of certain, and of certain and wrong, are over all closed quizzes, whether they count or not. The teacher can sort by those and by the mark, and a name leads to that student's chart.
+- The spreadsheet's rows are in the order of a report's, however the screen is sorted. Its columns are Student, Email, one for each quiz, Points, Out of, Term mark, Certain, Certain and wrong, and Dropped. A quiz is headed as "Myths (12)" or "Myths (12, practice)". Dropped has the titles, oldest first, with a semicolon and a space between them.
+- A student's class shows their own term mark, with its points and "out of", and which quizzes were dropped or don't count, and why.
