@@ -147,7 +147,8 @@ h1, h2, h3 { overflow-wrap: anywhere }
 .class-progress li { display: grid; grid-template-columns: 1fr auto; align-items: baseline; gap: .25rem; overflow-wrap: anywhere }
 .class-progress progress { grid-column: span 2 }
 
-/* Results */
+/* Results. The figures share a row of the grid, so they stay level when a label wraps. */
+.stats > div { display: grid; grid-row: span 2; grid-template-rows: subgrid; row-gap: .15rem }
 .summary { display: grid; gap: 1rem }
 @media (min-width: 48rem) {
   .summary { grid-template-columns: 20rem minmax(0, 1fr) }

@@ -150,3 +150,17 @@ test "a teacher downloads the scores" with test_tabs {
     ]
   })
 }
+
+test "a report's three figures line up, though a label wraps on a phone" with test_tabs {
+  play(() => {
+    quiz = finished_quiz(School())
+    tab = quiz.teacher.open_tab("/quizzes/{quiz.id}")
+    for width in [320, 390, 600, 1280] {
+      tab.resize(width, 800)
+      figures = tab.bounding_boxes(css(".stats dd"))
+      expect figures.size == 3
+      expect figures.all(it => it.y == figures[0].y and it.height == figures[0].height)
+      expect not tab.overflows_horizontally(css(".stats"))
+    }
+  })
+}
