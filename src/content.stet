@@ -51,6 +51,7 @@ pub data Quiz {
   questions: List<Question>,
   stage: Stage,
   since: Moment,  // when it reached that stage
+  is_practice: Bool = false,
 }
 
 pub fn Quiz.question(self, id: Str) -> Question {

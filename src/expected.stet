@@ -21,6 +21,7 @@ pub spec fn is_heading(heading: Heading, db: State, quiz_id: Str) -> Bool {
   heading.id == quiz_id
     and heading.points == quiz.points
     and heading.question_count == quiz.questions.size
+    and heading.is_practice == quiz.is_practice
 }
 
 // It has the quiz's questions in order, each with the student's saved answer.

@@ -20,12 +20,24 @@ pub data Heading {
   question_count: Size,
   stage: Stage,
   since: Moment,
+  is_practice: Bool = false,
 }
 
 pub fn heading(db: State, user: User, id: Str) -> Heading {
-  Quiz { class_id, title, points, questions, stage, since } = access.visible_quiz(db, user, id)
+  Quiz { class_id, title, points, questions, stage, since, is_practice } =
+    access.visible_quiz(db, user, id)
   class_name = access.visible_class(db, user, class_id).name
-  Heading { id, class_id, class_name, title, points, question_count: questions.size, stage, since }
+  Heading {
+    id,
+    class_id,
+    class_name,
+    title,
+    points,
+    question_count: questions.size,
+    stage,
+    since,
+    is_practice,
+  }
 }
 
 // The quizzes in a class that the user may see. Open ones come first, then drafts, and the latest
@@ -71,7 +83,7 @@ export mutation create(
   id
 }
 
-// Makes a new draft with the same questions, keys and points, and returns its id.
+// Makes a new draft with the same questions, keys, points and practice mark, and returns its id.
 export mutation duplicate(
   user: User,
   edit db: State,
@@ -86,6 +98,7 @@ export mutation duplicate(
       and made.class_id == class_id
       and made.points == source.points
       and made.questions == source.questions
+      and made.is_practice == source.is_practice
   }
 
   claim if succeeds {
@@ -128,6 +141,22 @@ export mutation rename(user: User, edit db: State, quiz_id: Text, title: Edit<Ti
   quiz.title
 }
 
+// A practice quiz counts toward nobody's term mark.
+export mutation set_practice(user: User, edit db: State, quiz_id: Text, is_practice: Bool) {
+  // Its teacher can do this at any stage, and nothing else changes.
+  claim succeeds
+    == (expected.is_teacher_of(old db, user.id, quiz_id) and user.role >= Role.teacher.rank())
+  claim if succeeds and (old db).quizzes.row(quiz_id) is some(was) {
+    identical(db.quizzes.row(quiz_id), some(Quiz { ..was, is_practice }))
+  }
+
+  claim identical(db, State { ..old db, quizzes: db.quizzes })
+    and db.quizzes.differs_only_at((old db).quizzes, quiz_id)
+
+  quiz = access.taught_quiz(db, user, quiz_id)
+  db.quizzes.put(quiz_id, Quiz { ..quiz, is_practice })
+}
+
 // Opening fixes the questions and the points, so they have to be the ones that the teacher saw.
 export mutation open(user: User, edit db: State, edit tx: Tx, seen: Seen<Script>) {
   // It's then open, with the draft's points and wording.
@@ -137,6 +166,7 @@ export mutation open(user: User, edit db: State, edit tx: Tx, seen: Seen<Script>
       and db.quizzes.row(quiz_id) is some(opened)
       and opened.stage is :open
       and opened.points == draft.points
+      and opened.is_practice == draft.is_practice
       and opened.questions.size == draft.questions.size
       and every i, question in draft.questions { reads_the_same(opened.questions[i], question) }
   }

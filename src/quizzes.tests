@@ -1,9 +1,9 @@
 import test_tabs { css }
-import server/scenarios
+import server/scenarios { becomes_true }
 import ./classes
 import ./main { play }
 import ./people { invited }
-import ./school { School, is_refused }
+import ./school { School, TestQuiz, is_refused }
 
 with scenarios, test_tabs
 
@@ -67,5 +67,43 @@ test "a teacher who joins a class can't copy its quiz to read the key, or close 
     expect is_refused(tom, deleting, "isn't one of yours")
     expect is_refused(tom, Server.quizzes.close(quiz.id), "isn't one of yours")
     expect is_refused(school.teacher, copying, "don't teach that class")
+  })
+}
+
+// ## Practice
+
+test "a teacher marks a quiz as practice at any stage, and unmarks it" (stage: Stage) {
+  play(() => {
+    school = School()
+    quiz = school.draft()
+    if stage is not :draft { quiz.open() }
+    if stage is :closed { quiz.close() }
+    before = copy school.overview().quizzes[0].heading
+    tab = school.teacher.open_tab("/quizzes/{quiz.id}")
+    for (item, is_practice) in [("Mark as practice", true), ("Unmark as practice", false)] {
+      tab.click("More")
+      tab.click(item)
+      expect tab.is_visible("Practice") == is_practice
+      expect school.overview().quizzes[0].heading == Heading { ..before, is_practice }
+    }
+  })
+}
+
+test "a copy of a practice quiz is practice too, and a student sees that while they answer" {
+  play(() => {
+    school = School()
+    (original, ann) = (school.draft(), school.enroll("ann"))
+    original.set_practice(true)
+    id = school.teacher.send(Server.quizzes.duplicate(original.id, school.class_id, "Again"))
+    quiz = TestQuiz { ..original, id }
+    quiz.open()
+    tab = ann.open_tab("/")
+    expect tab.texts(css(".quiz-row .badge")) == ["Open", "Practice"]
+
+    tab.click(css(".quiz-row"))
+    notice = "This is practice, so it doesn't count toward your term mark."
+    expect tab.is_visible("Practice") and tab.is_visible(notice)
+    quiz.set_practice(false)
+    expect becomes_true(5s, () => not tab.is_visible("Practice") and not tab.is_visible(notice))
   })
 }

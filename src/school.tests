@@ -101,6 +101,10 @@ pub fn TestQuiz.report(self) -> Report {
 pub fn TestQuiz.open(self) { @teacher.send(Server.quizzes.open(Seen.of(@script()))) }
 pub fn TestQuiz.close(self) { @teacher.send(Server.quizzes.close(@id)) }
 
+pub fn TestQuiz.set_practice(self, is_practice: Bool) {
+  @teacher.send(Server.quizzes.set_practice(@id, is_practice))
+}
+
 pub fn School.open_quiz(self, title: Str = "Myths") -> TestQuiz {
   quiz = @draft(title: title)
   quiz.open()

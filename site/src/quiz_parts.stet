@@ -1,7 +1,6 @@
 // The parts of a quiz that several screens draw.
 import icons { Icon }
 import locale
-import /src/content { Stage }
 import /src/quizzes { Heading }
 import /src/results { Solved }
 
@@ -14,7 +13,7 @@ pub view QuizHeader(heading: Heading, children: view()) {
         <Icon name={icons.arrow_left}/>{heading.class_name}
       </a>
       <h1>{heading.title}</h1>
-      <p><StageBadge stage={heading.stage}/>" {summary(heading)}"</p>
+      <p><Badges heading={heading}/>" {summary(heading)}"</p>
     </hgroup>
     <div class="row">children()</div>
   </header>
@@ -26,7 +25,7 @@ pub view QuizRow(heading: Heading, names_class: Bool = false, children: view()) 
     <div>
       <h3>{heading.title}</h3>
       <p class="muted">
-        <StageBadge stage={heading.stage}/>
+        <Badges heading={heading}/>
         if names_class { " {heading.class_name} ·" }
         " {summary(heading)}"
       </p>
@@ -36,12 +35,13 @@ pub view QuizRow(heading: Heading, names_class: Bool = false, children: view()) 
   </a>
 }
 
-view StageBadge(stage: Stage) {
-  match stage {
+view Badges(heading: Heading) {
+  match heading.stage {
     :draft => <span class="badge warning">"Draft"</span>
     :open => <span class="badge success">"Open"</span>
     :closed => <span class="badge">"Closed"</span>
   }
+  if heading.is_practice { " " <span class="badge primary">"Practice"</span> }
 }
 
 fn summary(heading: Heading) -> Text {

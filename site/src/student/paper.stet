@@ -32,6 +32,9 @@ pub view StudentPaper(paper: Paper) {
         <p class="muted">
           "Each answer is saved as you give it. You can change your mind until the quiz closes."
         </p>
+        if paper.heading.is_practice {
+          <p class="alert">"This is practice, so it doesn't count toward your term mark."</p>
+        }
       </div>
       <div class="card stack"><h2>"Points"</h2><PointsList points={paper.heading.points}/></div>
     </aside>
