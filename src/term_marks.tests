@@ -1,0 +1,84 @@
+// A quiz is written as its points and its top score, and one whose top score is 0 doesn't count.
+fn as_scores(quizzes: [(Int, Int)]) -> List<Score?> {
+  quizzes.map(((points, out_of)) => if out_of > 0 { some(Score { points, out_of }) } else { none })
+}
+
+fn dropped(quizzes: [(Int, Int)], drops: Drops) -> List<Int> {
+  is_dropped = choose_drops(as_scores(quizzes), drops)
+  List.filled_by(quizzes.size, i => i).filter(i => is_dropped[i])
+}
+
+fn percent(quizzes: [(Int, Int)], drops: Drops) -> Percent? {
+  scores = as_scores(quizzes)
+  add_up(scores, choose_drops(scores, drops)).percent
+}
+
+test "a mark has one decimal place, and halves are rounded away from zero" {
+  expect percentage(3, 48) == 6.3 and percentage(-3, 48) == -6.3
+  expect percentage(11, 45) == 24.4 and percentage(-8, 45) == -17.8
+  expect percentage(1, 2000) == 0.1 and percentage(-1, 2000) == -0.1
+  expect "{percentage(-1, 2001)}" == "0.0" and "{percentage(-6, 3)}" == "-200.0"
+}
+
+test "there's no mark if nothing counts" (drops: Drops) {
+  expect percent([], drops) is none and percent([(0, 0), (0, 0)], drops) is none
+}
+
+test "the quiz that's dropped needn't have the lowest score or the lowest percentage" {
+  anns = [(0, 3), (12, 12), (6, 30)]
+  expect dropped(anns, 1) == [2] and percent(anns, 1) == 80.0
+  expect dropped(anns, 3) == [0, 2] and percent(anns, 3) == 100.0
+}
+
+test "the best two to drop needn't include the best one" {
+  quizzes = [(100, 100), (42, 91), (14, 55), (3, 38)]
+  expect dropped(quizzes, 1) == [3] and dropped(quizzes, 2) == [1, 2]
+}
+
+test "a tie drops the older, and a difference that rounding hides isn't a tie" {
+  expect dropped([(0, 0), (3, 3), (12, 12), (30, 30)], 2) == [1, 2]
+  expect dropped([(5_001, 10_000), (5_000, 10_000)], 1) == [1]
+}
+
+// ## Against a plain model
+
+// Every way to pick `count` of these, with those that pick older ones first.
+fn picks(positions: [Int], count: Int) -> List<List<Int>> {
+  if count == 0 { return [[]] }
+  first = positions.first() else return []
+  picks(positions[1..], count - 1).map(rest => [first] + rest) + picks(positions[1..], count)
+}
+
+fn dropped_by_trying_all(quizzes: [(Int, Int)], drops: Drops) -> List<Int> {
+  counting = List.filled_by(quizzes.size, i => i).filter(i => quizzes[i].1 > 0)
+  var best = List<Int>(), best_points = 0, best_top = 0
+  for pick in picks(counting, min(drops, max(counting.size - 1, 0))) {
+    kept = counting.filter(i => not pick.has(i)).map(i => quizzes[i])
+    (points, top) = (kept.sum(it => it.0), kept.sum(it => it.1))
+    if best_top == 0 or points * best_top > best_points * top {
+      (best, best_points, best_top) = (pick, points, top)
+    }
+  }
+
+  best
+}
+
+// These are small, so that ties are common.
+type FewPoints = Int where -4 <= it <= 4
+type SmallTop = Int where 0 <= it <= 4
+type Quizzes = List<(FewPoints, SmallTop)> where it.size <= 8
+
+test "the drops are those that trying every choice finds" (drawn: Quizzes, drops: Drops) {
+  quizzes = drawn.map(((points, top)) => (Int(points), Int(top)))
+  expect dropped(quizzes, drops) == dropped_by_trying_all(quizzes, drops)
+}
+
+test "they are for every four quizzes of up to 2 points, too" {
+  kinds = [(0, 0), (-1, 1), (0, 1), (1, 1), (-2, 2), (0, 2), (1, 2), (2, 2)]
+  for n in 0..8.pow(4) {
+    quizzes = [1, 8, 64, 512].map(place => kinds[n / place % 8])
+    for drops in 0..=3 {
+      expect dropped(quizzes, drops) == dropped_by_trying_all(quizzes, drops)
+    }
+  }
+}
