@@ -51,6 +51,8 @@ export mutation join(user: User, edit db: State, edit tx: Tx, code: Text) -> Tex
 
 export mutation remove_student(user: User, edit db: State, class_id: Text, student_id: Text) {
   _ = access.taught_class(db, user, class_id)
+  joined_at = db.first_joined(class_id, student_id) else return
+  db.first_enrollments.put((class_id, student_id), Enrollment { joined_at })
   db.enrollments.remove((class_id, student_id))
 }
 
@@ -61,5 +63,6 @@ export mutation delete(user: User, edit db: State, class_id: Text) {
     fail calls.forbidden("A class can't be deleted while it has students or quizzes.")
   }
 
+  _ = db.first_enrollments.remove_range(:under(class_id))
   db.classes.remove(class_id)
 }

@@ -36,6 +36,25 @@ pub fn own_enrollments(before: State, after: State, tx: Tx) -> Bool {
   })
 }
 
+// Otherwise a student who rejoined would be let off the quizzes that they had missed.
+pub fn first_joins_stay(before: State, after: State, tx: Tx) -> Bool {
+  after.enrollments.all_changes(
+    before.enrollments,
+    (ids, _, _) => keeps_first_join(before, after, tx, ids),
+  )
+    and after.first_enrollments.all_changes(
+      before.first_enrollments,
+      (ids, _, _) => keeps_first_join(before, after, tx, ids),
+    )
+}
+
+fn keeps_first_join(before: State, after: State, tx: Tx, ids: (Text, Text)) -> Bool {
+  (class_id, student_id) = ids
+  not after.classes.has(class_id)
+    or after.first_joined(class_id, student_id)
+      == (before.first_joined(class_id, student_id) else tx.now)
+}
+
 pub fn own_quizzes(before: State, after: State, tx: Tx) -> Bool {
   after.quizzes.all_changes(
     before.quizzes,

@@ -18,6 +18,11 @@ fn enroll(edit db: State, student_id: Str) {
   db.enrollments.put(("bio", student_id), Enrollment { joined_at: Moment.epoch() })
 }
 
+fn remove_ann(edit db: State) {
+  db.first_enrollments.put(("bio", "ann"), Enrollment { joined_at: Moment.epoch() })
+  db.enrollments.remove(("bio", "ann"))
+}
+
 table role_of(user_id: Str) -> Role {
   "admin"         => :admin
   "tess" or "tom" => :teacher
@@ -52,8 +57,22 @@ test "students join by themselves, and only their teacher removes them" {
   expect is_allowed(school(), "cy", db => enroll(edit db, "cy"))
   expect not is_allowed(school(), each("ann", "tess"), db => enroll(edit db, "cy"))
   expect not is_allowed(school(), "tess", db => enroll(edit db, "tess"))
-  expect is_allowed(school(), "tess", db => db.enrollments.remove(("bio", "ann")))
-  expect not is_allowed(school(), each("bo", "tom"), db => db.enrollments.remove(("bio", "ann")))
+  expect is_allowed(school(), "tess", remove_ann)
+  expect not is_allowed(school(), each("bo", "tom"), remove_ann)
+}
+
+test "when a student first joined is never forgotten or changed" {
+  ann: (Text, Text) = ("bio", "ann")
+  later = Enrollment { joined_at: Moment.epoch() + 1h }
+  expect not is_allowed(school(), "tess", db => db.enrollments.remove(ann))
+  expect not is_allowed(school(), "ann", db => db.enrollments.put(ann, later))
+  expect not is_allowed(school(), "cy", db => db.enrollments.put(("bio", "cy"), later))
+
+  var removed = school()
+  remove_ann(edit removed)
+  expect is_allowed(removed, "ann", db => db.enrollments.put(ann, later))
+  expect not is_allowed(removed, each("ann", "tess"), db => db.first_enrollments.put(ann, later))
+  expect not is_allowed(removed, each("ann", "tess"), db => db.first_enrollments.remove(ann))
 }
 
 // The ids of the one question's choices.

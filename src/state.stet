@@ -51,6 +51,9 @@ pub type State {
   // By class and student.
   pub enrollments: store.Table<(Text, Text), Enrollment, store.InMemory, EnrollmentIndexes> =
     store.Table(),
+
+  // By class and student. It keeps the first enrollment of anyone who has ever been removed.
+  pub first_enrollments: store.Table<(Text, Text), Enrollment> = store.Table(),
   pub quizzes: store.Table<Text, Quiz, store.InMemory, QuizIndexes> = store.Table(),
 
   // By quiz and question. Each row's owner is its quiz.
@@ -66,6 +69,11 @@ pub fn State.teacher_of(self, class_id: Str) -> Text? { @classes.get(class_id)?.
 
 pub fn State.attends(self, user_id: Str, class_id: Str) -> Bool {
   @enrollments.has((class_id, user_id))
+}
+
+pub fn State.first_joined(self, class_id: Str, student_id: Str) -> Moment? {
+  ids = (class_id, student_id)
+  @first_enrollments.get(ids)?.joined_at else @enrollments.get(ids)?.joined_at
 }
 
 // How claims look inside a private row. A spec function is never built, so no route can call it.
@@ -107,7 +115,7 @@ pub State is saved_state.Stored {
   // has the prover show that no mutation can break that rule.
   fn rules(before: State, after: State, edit tx: saved_state.Tx) {
     // A new table won't compile until it's listed here, as a reminder to give it rules.
-    State { names: _, classes: _, enrollments: _, quizzes: _, keys: _, answers: _ } = after
+    State { names: _, classes: _, enrollments: _, first_enrollments: _, quizzes: _, keys: _, answers: _ } = after
 
     tx.guard_rule("only an admin can set someone else's name", rules.own_names(before, after, tx))
 
@@ -128,6 +136,12 @@ pub State is saved_state.Stored {
       rules.own_enrollments(before, after, tx),
     )
     proved require kept_roster
+
+    kept_first_joins = tx.keeps_rule(
+      "when a student first joined is never forgotten or changed",
+      rules.first_joins_stay(before, after, tx),
+    )
+    proved require kept_first_joins
 
     kept_quizzes =
       tx.keeps_rule("only its teacher changes a quiz", rules.own_quizzes(before, after, tx))
