@@ -196,6 +196,21 @@ pub fn reported_student_ids(db: State, user: User, quiz_id: Str) -> List<Text> {
   ids.into_list()
 }
 
+// ## A student's term
+
+// Only they and their teacher may see it, and only while they're in the class.
+fn check_may_see_term(db: State, user: User, class_id: Str, student_id: Str) {
+  if student_id != user.id { _ = taught_class(db, user, class_id) }
+  if not db.attends(student_id, class_id) {
+    fail calls.not_found("That student isn't in this class.")
+  }
+}
+
+pub fn first_joined(db: State, user: User, class_id: Str, student_id: Str) -> Moment {
+  check_may_see_term(db, user, class_id, student_id)
+  db.first_joined(class_id, student_id) else panic("they're in the class")
+}
+
 // ## Private rows
 // main.stet claims that no query or mutation can look inside one, except through these.
 

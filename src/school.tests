@@ -6,12 +6,14 @@ import ./account { joined }
 import ./classes
 import ./content { Choice }
 import ./drafts { Script, Wording }
+import ./gradebook { Gradebook, Row }
 import ./overview { TeacherOverview }
 import ./people { invited }
 import ./reports { Report }
 import ./quizzes
 import ./quiz_view
 import ./papers
+import ./terms { Cell }
 
 pub data School { teacher: TestClient, class_id: Text }
 
@@ -111,6 +113,14 @@ pub fn School.open_quiz(self, title: Str = "Myths") -> TestQuiz {
   quiz
 }
 
+// An open quiz on the usual points, whose keys are all A.
+pub fn School.plain_quiz(self, title: Str, question_count: Int) -> TestQuiz {
+  var quiz = @empty_draft(title: title)
+  for _ in 0..question_count { quiz.add(question("Why?", ["Yes", "No"], 'A')) }
+  quiz.open()
+  quiz
+}
+
 // ## Answers
 // Scenes write an answer as its letter and its confidence, from 1 for guessing to 3 for certain.
 // So "B3" is certain of B, and "--" is a blank.
@@ -142,4 +152,27 @@ pub fn TestQuiz.answers_of(self, student: TestClient) -> Text {
   }
 
   answers.map(write_answer).join(" ")
+}
+
+// ## The gradebook
+
+pub fn School.gradebook(self) -> Gradebook { @teacher.send(Server.gradebook.show(@class_id)) }
+
+pub fn School.row_of(self, name: Str) -> Row {
+  @gradebook().rows.first_where(row => row.name == name) else panic("they're in the class")
+}
+
+// Writes a student's row, as in "-6, -2, missed = -8 of 45, -17.8".
+pub fn School.term_of(self, name: Str) -> Text {
+  term = @row_of(name).term
+  percent = if term.mark.percent is some(mark) { "{mark}" } else { "no mark" }
+  "{term.cells.map(write_cell).join(", ")} = {term.mark.points} of {term.mark.out_of}, {percent}"
+}
+
+fn write_cell(cell: Cell) -> Text {
+  match cell.entry {
+    :scored(points) => "{points}"
+    :missed => "missed"
+    :joined_later => "later"
+  }
 }

@@ -1,0 +1,76 @@
+// One student's term in a class: how each closed quiz went, and the mark that those add up to.
+// None of it is saved, so it follows a corrected key.
+import server/backend { User }
+import ../share/scoring { Mark, Tally }
+import ./access
+import ./quizzes { Heading }
+import ./results { Solved }
+import ./state { State }
+import ./term_marks { Score, TermMark }
+
+// What a cell of the gradebook says.
+pub type Entry = scored(Int) | missed | joined_later
+
+// Whether a quiz is in a student's mark, or else why not.
+pub type Status = counts | practice | nothing_to_win | joined_later
+
+pub data Cell { entry: Entry, status: Status }
+
+// There's a cell for each closed quiz, and `tallies` cover them all, whether they count or not.
+pub data Term { cells: List<Cell>, mark: TermMark, tallies: List<Tally> }
+
+// A closed quiz with its keys, which are read once for the whole class.
+pub data Column { heading: Heading, solutions: List<Solved> }
+
+// A class's closed quizzes, in order of closing.
+pub fn columns(db: State, user: User, class_id: Str) -> List<Column> {
+  quizzes.in_class(db, user, class_id)
+    .filter(it => it.stage is :closed)
+    .sorted_by(it => (it.since, it.id[..]))
+    .map(heading => Column { heading, solutions: results.solutions(db, user, heading.id) })
+}
+
+pub fn of_student(db: State, user: User, class_id: Str, closed: [Column], student_id: Str) -> Term {
+  joined_at = access.first_joined(db, user, class_id, student_id)
+  papers = closed.map(column => marks_in(db, user, column, student_id))
+  entries = List.filled_by(closed.size, i => entry_for(closed[i].heading, papers[i], joined_at))
+  cells = List.filled_by(closed.size, i => Cell {
+    entry: entries[i],
+    status: status_of(closed[i].heading, entries[i]),
+  })
+
+  scores = List.filled_by(closed.size, i => counting_score(closed[i].heading, cells[i]))
+  Term {
+    cells,
+    mark: term_marks.add_up(scores, term_marks.choose_drops(scores, 0)),
+    tallies: scoring.tallies(papers.flat_map(marks => marks)),
+  }
+}
+
+fn marks_in(db: State, user: User, column: Column, student_id: Str) -> List<Mark> {
+  answers = access.answers(db, user, column.heading.id, student_id)
+  column.solutions.map(solved => solved.mark(answers))
+}
+
+// An answer shows that they were in the class, even if the join on record is a later one.
+fn entry_for(quiz: Heading, marks: [Mark], joined_at: Moment) -> Entry {
+  if marks.any(mark => mark.answer is not none) {
+    return :scored(scoring.score(quiz.points, marks))
+  }
+
+  if quiz.since < joined_at { :joined_later } else { :missed }
+}
+
+fn status_of(quiz: Heading, entry: Entry) -> Status {
+  if quiz.is_practice { return :practice }
+  if scoring.top_score(quiz.points, quiz.question_count) == 0 { return :nothing_to_win }
+  if entry is :joined_later { :joined_later } else { :counts }
+}
+
+fn counting_score(quiz: Heading, cell: Cell) -> Score? {
+  if cell.status is not :counts { return none }
+  Score {
+    points: if cell.entry is :scored(points) { points } else { 0 },
+    out_of: scoring.top_score(quiz.points, quiz.question_count),
+  }
+}

@@ -1,0 +1,110 @@
+import calls { Edit }
+import server/scenarios
+import ../share/scoring { Points, Stake }
+import ./classes
+import ./drafts
+import ./main { play }
+import ./sample_term { SampleTerm, finish }
+import ./school { School, question }
+
+with scenarios
+
+test "a missed quiz counts as 0, and one that closed before they joined doesn't count" {
+  play(() => {
+    SampleTerm { school, ann, .. } = SampleTerm()
+    book = school.gradebook()
+    expect book.quizzes.map(it => it.title) == ["Warm-up", "Myths", "Forces"]
+    expect book.rows.size == 5
+    expect school.term_of("ann") == "0, 12, 6 = 18 of 45, 40.0"
+    expect school.term_of("bo") == "-6, -2, missed = -8 of 45, -17.8"
+    expect school.term_of("ed") == "3, 8, missed = 11 of 45, 24.4"
+    expect school.term_of("cy") == "later, later, 21 = 21 of 30, 70.0"
+    expect school.term_of("di") == "later, later, later = 0 of 0, no mark"
+
+    _ = school.draft()
+    school.open_quiz().sit(ann, "A3 A3")
+    expect school.gradebook() == book
+  })
+}
+
+test "a student who cleared their answer missed the quiz, as did one who joined while it was open" {
+  play(() => {
+    school = School()
+    (quiz, ann) = (school.plain_quiz("Myths", 1), school.enroll("ann"))
+    quiz.sit(ann, "A3")
+    finish(quiz, [(ann, "--")])
+    expect school.term_of("ann") == "missed = 0 of 3, 0.0"
+  })
+}
+
+test "a removed student has no row, and it's as it was each time that they rejoin" {
+  play(() => {
+    SampleTerm { school, ed, .. } = SampleTerm()
+    before = school.row_of("ed")
+    for _ in 0..2 {
+      school.teacher.send(Server.classes.remove_student(school.class_id, before.id))
+      expect school.gradebook().rows.map(it => it.name).sorted() == ["ann", "bo", "cy", "di"]
+      _ = ed.send(Server.classes.join(school.overview().code))
+      expect school.row_of("ed") == before
+    }
+  })
+}
+
+test "an answer counts even if the join on record is later, as one in older data may be" {
+  quiz = Heading {
+    id: "myths",
+    class_id: "science",
+    class_name: "Science",
+    title: "Myths",
+    points: scoring.usual_points,
+    question_count: 1,
+    stage: :closed,
+    since: Moment.epoch(),
+  }
+
+  (answered, blank) =
+    (scoring.Answer { choice: 1, confidence: :certain }, Mark { answer: none, right_choice: 1 })
+  expect entry_for(quiz, [Mark { ..blank, answer: answered }], quiz.since + 1h) == :scored(3)
+  expect entry_for(quiz, [blank], quiz.since + 1ms) == :joined_later
+  expect entry_for(quiz, [blank], quiz.since) == :missed
+}
+
+test "a practice quiz keeps its column and its certain answers, and counts for nobody" {
+  play(() => {
+    SampleTerm { school, forces, .. } = SampleTerm()
+    (book, report) = (school.gradebook(), forces.report())
+    forces.set_practice(true)
+    expect school.term_of("ann") == "0, 12, 6 = 12 of 15, 80.0"
+    expect school.term_of("bo") == "-6, -2, missed = -8 of 15, -53.3"
+    expect school.term_of("cy") == "later, later, 21 = 0 of 0, no mark"
+    expect school.row_of("ann").term.tallies[2]
+      == Tally { confidence: :certain, right: 8, wrong: 1 }
+
+    var unchanged = forces.report()
+    unchanged.heading.is_practice = false
+    expect unchanged == report
+    forces.set_practice(false)
+    expect school.gradebook() == book
+  })
+}
+
+test "halves round away from zero, and a quiz with nothing to win counts for nobody" {
+  play(() => {
+    school = School()
+    (flo, gus) = (school.enroll("flo"), school.enroll("gus"))
+    finish(school.plain_quiz("Long", 16), [(flo, "A3"), (gus, "A3 B3")])
+    expect school.term_of("flo") == "3 = 3 of 48, 6.3"
+    expect school.term_of("gus") == "-3 = -3 of 48, -6.3"
+
+    var quiz = school.empty_draft()
+    only_loss = Stake { gain: 0, loss: 6 }
+    points = Points { guessing: only_loss, fairly_sure: only_loss, certain: only_loss }
+    _ = school.teacher.send(
+      Server.drafts.set_points(quiz.id, Edit.of(scoring.usual_points, points))
+    )
+    quiz.add(question("Why?", ["Yes", "No"], 'A'))
+    quiz.open()
+    finish(quiz, [(flo, "B3")])
+    expect school.term_of("flo") == "3, -6 = 3 of 48, 6.3"
+  })
+}
