@@ -8,6 +8,7 @@ import ./home_screen
 import ./people_screen
 import ./quiz_screen
 import ./reset_screens
+import ./teacher/gradebook_screen
 import ./welcome { Welcome }
 
 const config = site.Config {}

@@ -1,5 +1,6 @@
 // How points are written, and how names are ordered.
 import locale
+import /src/term_marks { Percent }
 
 // Writes +3, −6 or 0.
 pub fn signed(points: Int) -> Text {
@@ -9,6 +10,11 @@ pub fn signed(points: Int) -> Text {
 // Writes 3, −6 or 0.
 pub fn with_minus(points: Int) -> Text {
   if points < 0 { "−{-points}" } else { "{points}" }
+}
+
+// Writes 40.0%, −17.8% or No mark.
+pub fn percent(mark: Percent?) -> Text {
+  if mark is some(given) { "{given}%".replace("-", "−") } else { "No mark" }
 }
 
 pub fn by_name<T: Copy + Owned>(take people: List<T>, name_of: fn(T) -> Text) -> List<T> {

@@ -29,6 +29,7 @@ pub view TeacherClass(id: Text, overview: TeacherOverview) {
         <button class="ghost" on.click={await delete()}>"Delete class"</button>
       }
       <button class="ghost" on.click={@is_renaming = true}>"Rename"</button>
+      <a class="button" href="/classes/{id}/gradebook"><Icon name={icons.table}/>"Gradebook"</a>
       <button class="primary" on.click={@is_creating = true}>
         <Icon name={icons.plus}/>"New quiz"
       </button>

@@ -1,0 +1,107 @@
+// A class's term. It has an address of its own, since the class's screen is shown to the class.
+import icons { Icon }
+import extra/data_table { Column, Query }
+import /share/scoring
+import /src/addresses
+import /src/gradebook { Gradebook }
+import /src/quizzes { Heading }
+import /src/terms { Cell }
+import ../format { with_minus }
+import ../layout { Shell }
+import ./gradebook_lines { Line }
+
+// Nearly any class fits on one. The table's endless list would cut names and addresses short.
+const rows_to_a_page = 200
+
+// The order and the search are kept in the address, so that Back from a paper returns to them.
+view GradebookScreen(id: Text, edit sort: Text = "", edit search: Text = "", edit page: Int = 1)
+    at "/classes/{id}/gradebook" in Shell {
+  live book = await Server.gradebook.show(id)
+  live emails = await Server.addresses.in_class(id)
+  live lines = gradebook_lines.lines(@book.rows, @emails)
+  live table = data_table.table(
+    @lines,
+    line => line.id,
+    columns(@book.quizzes),
+    Query { search: @search, sort: @sort, page: @page, page_size: rows_to_a_page },
+    default_sort: "name",
+    on.query: (@search, @sort, @page) = (value.search, value.sort, value.page),
+  )
+
+  <title>"{@book.class_name}: gradebook"</title>
+  <header>
+    <hgroup>
+      <a class="back" href="/classes/{id}"><Icon name={icons.arrow_left}/>{@book.class_name}</a>
+      <h1>"Gradebook"</h1>
+    </hgroup>
+  </header>
+  if @book.quizzes.is_empty() {
+    <p class="muted">"Each quiz will get a column here when you close it."</p>
+  }
+  <data_table.Search table={@table}/>
+  <data_table.Table
+    table={@table}
+    label="Gradebook"
+    empty="Nobody has joined this class."
+    cards={false}
+    class="gradebook pin-first"
+  >
+    view header(index, column) {
+      if position_of(@book, column.field) is some(at) {
+        <QuizHeading quiz={@book.quizzes[at]}/>
+      } else {
+        <data_table.Header table={@table} index={index} column={column}/>
+      }
+    }
+    view cell(line, field) {
+      if position_of(@book, field) is some(at) {
+        <QuizCell quiz={@book.quizzes[at]} student_id={line.id} cell={line.cells[at]}/>
+      } else {
+        match field {
+          "name" => <div class="student"><b>{line.name}</b>" "<small>{line.email}</small></div>
+          "percent" => <b>{format.percent(line.percent)}</b>
+          "points" => "{with_minus(line.points)} of {line.out_of}"
+          else => "{@table.cell_text(line, field)}"
+        }
+      }
+    }
+  </data_table.Table>
+  if @lines.size > rows_to_a_page { <data_table.Footer table={@table}/> }
+}
+
+// The totals come first, so that nobody has to scroll past a term of quizzes to find them.
+fn columns(quizzes: [Heading]) -> List<Column> {
+  totals: List<Column> = [
+    data_table.column("name", "Student", also_shows: ["email"]),
+    data_table.column("percent", "Term mark", searchable: false),
+    data_table.column("points", "Points", searchable: false),
+    data_table.column("certain", "Certain", searchable: false),
+    data_table.column("certain_and_wrong", "Certain and wrong", searchable: false),
+  ]
+
+  totals + quizzes.map(quiz => data_table.column(quiz.id, quiz.title, numeric: true, has_data: false))
+}
+
+// A quiz's column goes by its id.
+fn position_of(book: Gradebook, field: Str) -> Int? { book.quizzes.find_where(it => it.id == field) }
+
+view QuizHeading(quiz: Heading) {
+  <th scope="col" class="quiz-heading">
+    <a href="/quizzes/{quiz.id}" title={quiz.title}>{quiz.title}</a>
+    <small>
+      "out of {scoring.top_score(quiz.points, quiz.question_count)}"
+      if quiz.is_practice { ", practice" }
+    </small>
+  </th>
+}
+
+view QuizCell(quiz: Heading, student_id: Str, cell: Cell) {
+  <a
+    class="entry"
+    class.left-out={cell.status is not :counts}
+    class.missed={cell.entry is :missed}
+    href="/quizzes/{quiz.id}/papers/{student_id}"
+  >
+    {gradebook_lines.entry_text(cell.entry).replace("-", "−")}
+  </a>
+}
