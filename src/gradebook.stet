@@ -3,19 +3,22 @@ import server/backend { User }
 import ./access
 import ./account
 import ./quizzes { Heading }
-import ./state { State }
+import ./roles { Role }
+import ./state { Classroom, State }
+import ./term_marks { Drops }
 import ./terms { Term }
 
 pub data Row { key id: Text, name: Text, term: Term }
 
 // Each row has a cell for each of the `quizzes`.
-pub data Gradebook { class_name: Text, quizzes: List<Heading>, rows: List<Row> }
+pub data Gradebook { class_name: Text, drops: Drops, quizzes: List<Heading>, rows: List<Row> }
 
 export query show(user: User, db: State, class_id: Text) -> Gradebook {
   classroom = access.taught_class(db, user, class_id)
   closed = terms.columns(db, user, class_id)
   Gradebook {
     class_name: classroom.name,
+    drops: classroom.drops,
     quizzes: closed.map(column => column.heading),
     rows: access.roster(db, user, class_id).map(((id, _)) => Row {
       id,
@@ -23,4 +26,19 @@ export query show(user: User, db: State, class_id: Text) -> Gradebook {
       term: terms.of_student(db, user, class_id, closed, id),
     }),
   }
+}
+
+export mutation set_drops(user: User, edit db: State, class_id: Text, drops: Drops) {
+  // Its teacher can always do this, and nothing else changes.
+  claim succeeds
+    == ((old db).classes.row(class_id)?.teacher_id == user.id and user.role >= Role.teacher.rank())
+  claim if succeeds and (old db).classes.row(class_id) is some(was) {
+    identical(db.classes.row(class_id), some(Classroom { ..was, drops }))
+  }
+
+  claim identical(db, State { ..old db, classes: db.classes })
+    and db.classes.differs_only_at((old db).classes, class_id)
+
+  classroom = access.taught_class(db, user, class_id)
+  db.classes.put(class_id, Classroom { ..classroom, drops })
 }

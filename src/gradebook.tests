@@ -57,13 +57,16 @@ test "a teacher sorts by the mark or by confidence, and comes back to that from 
 
 test "the names and the headings stay in sight as the table scrolls on a phone" {
   play(() => {
-    tab = open_gradebook(SampleTerm().school)
+    SampleTerm { school, .. } = SampleTerm()
+    for n in 0..8 { _ = school.enroll("pupil{n}") }
+    tab = open_gradebook(school)
     tab.resize(390, 600)
-    (name, heading) = (css("tbody tr:last-child .student"), css("thead th:last-child"))
-    (name_was, heading_was) = (tab.bounding_box(name), tab.bounding_box(heading))
     tab.scroll_by(css(".gradebook"), 2000.0, 2000.0)
-    expect tab.bounding_box(name).x == name_was.x and tab.bounding_box(heading).y == heading_was.y
-    expect heading_was.x > 390.0 and tab.bounding_box(heading).x < 390.0
+    box = tab.bounding_box(css(".gradebook"))
+    expect tab.bounding_box(css("tbody tr:last-child .student")).overlaps(box)
+    expect tab.bounding_box(css("thead th:last-child")).overlaps(box)
+    expect not tab.bounding_box(css("tbody tr:first-child")).overlaps(box)
+    expect not tab.bounding_box(css("thead th:nth-child(2)")).overlaps(box)
     expect not tab.overflows_horizontally(css("html"))
   })
 }
@@ -77,5 +80,32 @@ test "a gradebook with no students or no closed quizzes says so" {
     _ = school.enroll("ann")
     tab.reload()
     expect table_rows(tab) == ["ann ann@example.com | No mark | 0 of 0 | 0 | 0"]
+  })
+}
+
+test "a teacher sets the drops, and is shown the rule and which were dropped" {
+  play(() => {
+    tab = open_gradebook(SampleTerm().school)
+    expect tab.value("Quizzes to drop") == "0" and tab.texts(css("option")) == ["0", "1", "2", "3"]
+    expect tab.has_text(css(".drop-rule"), "leave them the highest mark")
+    tab.type("Quizzes to drop", "1")
+    expect table_rows(tab)[..2] == [
+      "ann ann@example.com | 80.0% | 12 of 15 | 9 | 1 | 0 | 12 | 6 dropped",
+      "bo bo@example.com | −4.8% | −2 of 42 | 1 | 1 | −6 dropped | −2 | Missed",
+    ]
+
+    tab.reload()
+    expect tab.value("Quizzes to drop") == "1"
+  })
+}
+
+test "four drops are refused, and so is a negative number" {
+  play(() => {
+    school = School()
+    for (drops, is_saved) in [(3, true), (4, false), (-1, false)] {
+      body = `{"class_id": "` + school.class_id + `", "drops": ` + "{drops}}"
+      reply = school.teacher.post("/_calls/gradebook/set_drops", body)
+      expect (reply.status() < 300) == is_saved and school.gradebook().drops == 3
+    }
   })
 }

@@ -13,6 +13,7 @@ import ./reports { Report }
 import ./quizzes
 import ./quiz_view
 import ./papers
+import ./term_marks { Drops }
 import ./terms { Cell }
 
 pub data School { teacher: TestClient, class_id: Text }
@@ -162,7 +163,11 @@ pub fn School.row_of(self, name: Str) -> Row {
   @gradebook().rows.first_where(row => row.name == name) else panic("they're in the class")
 }
 
-// Writes a student's row, as in "-6, -2, missed = -8 of 45, -17.8".
+pub fn School.set_drops(self, drops: Drops) {
+  @teacher.send(Server.gradebook.set_drops(@class_id, drops))
+}
+
+// Writes a student's row, as in "(-6), -2, missed = -2 of 42, -4.8", where the first was dropped.
 pub fn School.term_of(self, name: Str) -> Text {
   term = @row_of(name).term
   percent = if term.mark.percent is some(mark) { "{mark}" } else { "no mark" }
@@ -170,9 +175,11 @@ pub fn School.term_of(self, name: Str) -> Text {
 }
 
 fn write_cell(cell: Cell) -> Text {
-  match cell.entry {
+  words: Text = match cell.entry {
     :scored(points) => "{points}"
     :missed => "missed"
     :joined_later => "later"
   }
+
+  if cell.status is :dropped { "({words})" } else { words }
 }

@@ -7,6 +7,7 @@ import ../share/scoring { Answer }
 import ./content { AnswerKey, Quiz }
 import ./roles { Role }
 import ./rules
+import ./term_marks { Drops }
 
 // A form shows the message that follows each `where`.
 pub type UserName = Text
@@ -15,7 +16,7 @@ pub type UserName = Text
 pub type ClassName = Text
   where not it.is_blank() and it.char_count() <= 80, "Name the class in up to 80 characters."
 
-pub data Classroom { name: ClassName, teacher_id: Text, code: Text }
+pub data Classroom { name: ClassName, teacher_id: Text, code: Text, drops: Drops = 0 }
 
 pub data ClassIndexes { teacher: store.Index<Text>, code: store.Index<Text> }
 

@@ -12,7 +12,7 @@ import ./term_marks { Score, TermMark }
 pub type Entry = scored(Int) | missed | joined_later
 
 // Whether a quiz is in a student's mark, or else why not.
-pub type Status = counts | practice | nothing_to_win | joined_later
+pub type Status = counts | dropped | practice | nothing_to_win | joined_later
 
 pub data Cell { entry: Entry, status: Status }
 
@@ -34,15 +34,20 @@ pub fn of_student(db: State, user: User, class_id: Str, closed: [Column], studen
   joined_at = access.first_joined(db, user, class_id, student_id)
   papers = closed.map(column => marks_in(db, user, column, student_id))
   entries = List.filled_by(closed.size, i => entry_for(closed[i].heading, papers[i], joined_at))
-  cells = List.filled_by(closed.size, i => Cell {
+  var cells = List.filled_by(closed.size, i => Cell {
     entry: entries[i],
     status: status_of(closed[i].heading, entries[i]),
   })
 
   scores = List.filled_by(closed.size, i => counting_score(closed[i].heading, cells[i]))
+  is_dropped = term_marks.choose_drops(scores, access.visible_class(db, user, class_id).drops)
+  for i, edit cell in cells {
+    if is_dropped[i] { cell.status = :dropped }
+  }
+
   Term {
     cells,
-    mark: term_marks.add_up(scores, term_marks.choose_drops(scores, 0)),
+    mark: term_marks.add_up(scores, is_dropped),
     tallies: scoring.tallies(papers.flat_map(marks => marks)),
   }
 }

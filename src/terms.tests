@@ -2,10 +2,11 @@ import calls { Edit }
 import server/scenarios
 import ../share/scoring { Points, Stake }
 import ./classes
+import ./corrections { Correction }
 import ./drafts
 import ./main { play }
 import ./sample_term { SampleTerm, finish }
-import ./school { School, question }
+import ./school { School, choice_id, question }
 
 with scenarios
 
@@ -105,6 +106,58 @@ test "halves round away from zero, and a quiz with nothing to win counts for nob
     quiz.add(question("Why?", ["Yes", "No"], 'A'))
     quiz.open()
     finish(quiz, [(flo, "B3")])
-    expect school.term_of("flo") == "3, -6 = 3 of 48, 6.3"
+    for drops in 0..=1 {
+      school.set_drops(drops)
+      expect school.term_of("flo") == "3, -6 = 3 of 48, 6.3"
+    }
+  })
+}
+
+// ## Drops
+
+test "each student loses the quizzes that leave them the highest mark, and keeps one" {
+  play(() => {
+    SampleTerm { school, forces, .. } = SampleTerm()
+    report = forces.report()
+    school.set_drops(1)
+    expect school.term_of("ann") == "0, 12, (6) = 12 of 15, 80.0"
+    expect school.term_of("bo") == "(-6), -2, missed = -2 of 42, -4.8"
+    expect school.term_of("ed") == "3, 8, (missed) = 11 of 15, 73.3"
+    expect school.term_of("cy") == "later, later, 21 = 21 of 30, 70.0"
+    expect forces.report() == report
+
+    school.set_drops(3)
+    expect school.term_of("ann") == "(0), 12, (6) = 12 of 12, 100.0"
+    expect school.term_of("di") == "later, later, later = 0 of 0, no mark"
+  })
+}
+
+test "a student with full marks loses their oldest quiz" {
+  play(() => {
+    school = School()
+    flo = school.enroll("flo")
+    for count in [1, 4, 10] {
+      finish(school.plain_quiz("Quiz", count), [(flo, "A3 ".repeat(count).trim())])
+    }
+
+    school.set_drops(1)
+    expect school.term_of("flo") == "(3), 12, 30 = 42 of 42, 100.0"
+  })
+}
+
+test "the marks and the drops follow a corrected key" {
+  play(() => {
+    SampleTerm { school, warm_up, .. } = SampleTerm()
+    school.set_drops(1)
+    change = Edit.of(
+      Correction { right_choice: choice_id('A'), explanation: "" },
+      Correction { right_choice: choice_id('B'), explanation: "" },
+    )
+    _ = school.teacher.send(
+      Server.corrections.correct_key(warm_up.id, warm_up.question_ids[0], change)
+    )
+    expect school.term_of("ann") == "1, 12, (6) = 13 of 15, 86.7"
+    expect school.term_of("bo") == "3, (-2), missed = 3 of 33, 9.1"
+    expect school.term_of("ed") == "(-6), 8, missed = 8 of 42, 19.0"
   })
 }

@@ -1,3 +1,8 @@
+.toolbar { --gap: .5rem 1rem }
+.drops { display: flex; align-items: center; gap: .5rem; white-space: nowrap }
+.drop-rule { flex: 1 1 20rem; max-width: 36rem }
+.rules { max-width: none; font-size: .85rem }
+
 .quiz-heading { padding-bottom: .35rem; text-align: end; vertical-align: bottom }
 .quiz-heading small { display: block; font-weight: 400; white-space: nowrap }
 .quiz-heading a {
@@ -19,6 +24,7 @@
 .student small { color: var(--muted-foreground); font-size: .75rem }
 
 .entry { display: block; color: inherit; text-decoration: none }
+.entry small { display: block; line-height: 1 }
 .entry:hover { text-decoration: underline }
 .missed { color: var(--wrong) }
 .left-out { color: var(--muted-foreground); font-style: italic }

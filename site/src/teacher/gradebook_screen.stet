@@ -1,10 +1,12 @@
 // A class's term. It has an address of its own, since the class's screen is shown to the class.
 import icons { Icon }
 import extra/data_table { Column, Query }
+import /share/limits { max_drops }
 import /share/scoring
 import /src/addresses
 import /src/gradebook { Gradebook }
 import /src/quizzes { Heading }
+import /src/term_marks { Drops }
 import /src/terms { Cell }
 import ../format { with_minus }
 import ../layout { Shell }
@@ -38,7 +40,10 @@ view GradebookScreen(id: Text, edit sort: Text = "", edit search: Text = "", edi
   if @book.quizzes.is_empty() {
     <p class="muted">"Each quiz will get a column here when you close it."</p>
   }
-  <data_table.Search table={@table}/>
+  <div class="row toolbar">
+    <data_table.Search table={@table}/>
+    <DropPicker class_id={id} drops={@book.drops}/>
+  </div>
   <data_table.Table
     table={@table}
     label="Gradebook"
@@ -67,6 +72,9 @@ view GradebookScreen(id: Text, edit sort: Text = "", edit search: Text = "", edi
     }
   </data_table.Table>
   if @lines.size > rows_to_a_page { <data_table.Footer table={@table}/> }
+  <p class="muted rules">
+    "The term mark is the sum of the scores that count, as a percentage of those quizzes' top scores. A missed quiz counts as 0, and what's in italics doesn't count. The certain answers are from every closed quiz."
+  </p>
 }
 
 // The totals come first, so that nobody has to scroll past a term of quizzes to find them.
@@ -85,6 +93,20 @@ fn columns(quizzes: [Heading]) -> List<Column> {
 // A quiz's column goes by its id.
 fn position_of(book: Gradebook, field: Str) -> Int? { book.quizzes.find_where(it => it.id == field) }
 
+view DropPicker(class_id: Text, drops: Drops) {
+  live shown = Server.gradebook.set_drops.pending_for(class_id)?.drops else drops
+
+  <label class="drops">
+    "Quizzes to drop"
+    <select value={@shown} on.change={Server.gradebook.set_drops(class_id, value)}>
+      for count in 0..=max_drops { <option value="{count}">"{count}"</option> }
+    </select>
+  </label>
+  <small class="muted drop-rule">
+    "Each student loses the ones that leave them the highest mark, which needn't be their lowest scores, and always keeps one. In a tie, the older goes."
+  </small>
+}
+
 view QuizHeading(quiz: Heading) {
   <th scope="col" class="quiz-heading">
     <a href="/quizzes/{quiz.id}" title={quiz.title}>{quiz.title}</a>
@@ -102,6 +124,7 @@ view QuizCell(quiz: Heading, student_id: Str, cell: Cell) {
     class.missed={cell.entry is :missed}
     href="/quizzes/{quiz.id}/papers/{student_id}"
   >
-    {gradebook_lines.entry_text(cell.entry).replace("-", "−")}
+    words = gradebook_lines.entry_text(cell.entry).replace("-", "−")
+    if cell.status is :dropped { <s>{words}</s>" "<small>"dropped"</small> } else { {words} }
   </a>
 }
