@@ -198,17 +198,25 @@ pub fn reported_student_ids(db: State, user: User, quiz_id: Str) -> List<Text> {
 
 // ## A student's term
 
-// Only they and their teacher may see it, and only while they're in the class.
-fn check_may_see_term(db: State, user: User, class_id: Str, student_id: Str) {
-  if student_id != user.id { _ = taught_class(db, user, class_id) }
+pub fn check_attends(db: State, student_id: Str, class_id: Str) {
   if not db.attends(student_id, class_id) {
     fail calls.not_found("That student isn't in this class.")
   }
 }
 
+// A student may know when they first joined, and so may their teacher.
 pub fn first_joined(db: State, user: User, class_id: Str, student_id: Str) -> Moment {
-  check_may_see_term(db, user, class_id, student_id)
+  if student_id != user.id { _ = taught_class(db, user, class_id) }
+  check_attends(db, student_id, class_id)
   db.first_joined(class_id, student_id) else panic("they're in the class")
+}
+
+pub fn is_excused(db: State, user: User, quiz_id: Str, student_id: Str) -> Bool {
+  // Only that student and the class's teacher are told.
+  claim if succeeds { student_id == user.id or expected.is_teacher_of(db, user.id, quiz_id) }
+
+  if student_id != user.id { _ = taught_quiz(db, user, quiz_id) }
+  db.excuses.has((quiz_id, student_id))
 }
 
 // ## Private rows

@@ -250,7 +250,7 @@ fn set_up_users(name: Str) -> Customer {
 const only_for_teachers = """
   /_calls/quizzes/* /_calls/drafts/* /_calls/reports/* /_calls/corrections/*
   /_calls/addresses/* /_calls/overlaps/* /_calls/gradebook/*
-  /_calls/classes/* except /_calls/classes/join
+  /_calls/excuses/* /_calls/classes/* except /_calls/classes/join
   """
 
 // Adds a quiz at each stage, and sends the calls whose arguments the test couldn't make up.

@@ -257,5 +257,6 @@ export mutation delete(user: User, edit db: State, seen: Seen<Heading>) {
 
   seen.check_unchanged(heading(db, user, id))
   _ = db.keys.remove_range(:under(id))
+  _ = db.excuses.remove_range(:under(id))
   db.quizzes.remove(id)
 }

@@ -7,6 +7,7 @@ import ./addresses
 import ./classes
 import ./corrections
 import ./drafts
+import ./excuses
 import ./gradebook
 import ./home
 import ./overlaps
@@ -36,6 +37,7 @@ pub fn add(edit router: backend.Router) {
   classes.add_routes(edit router)
   corrections.add_routes(edit router)
   drafts.add_routes(edit router)
+  excuses.add_routes(edit router)
   gradebook.add_routes(edit router)
   home.add_routes(edit router)
   overlaps.add_routes(edit router)

@@ -157,6 +157,13 @@ pub fn corrections_show(before: State, after: State) -> Bool {
   })
 }
 
+pub fn own_excuses(before: State, after: State, tx: Tx) -> Bool {
+  after.excuses.all_changes(before.excuses, ((quiz_id, _), _, excuse) => {
+    is_own_quiz(before, after, tx, quiz_id)
+      and (excuse is none or before.quizzes.get(quiz_id)?.stage == :closed)
+  })
+}
+
 // Keys and answers go by a question's id, so two with the same id would share them.
 pub fn question_ids_differ(before: State, after: State) -> Bool {
   after.quizzes.all_changes(before.quizzes, (_, _, new_quiz) => {

@@ -4,7 +4,7 @@ import server/private_rows { Private }
 import server/saved_state
 import ../share/scoring { Answer, Confidence }
 import ./content { AnswerKey, Choice, Question, Quiz, Stage }
-import ./state { AnswerRow, Classroom, Enrollment }
+import ./state { AnswerRow, Classroom, Enrollment, Excuse }
 
 // Tess teaches biology to Ann and Bo.
 fn school() -> State {
@@ -210,6 +210,16 @@ test "a key that's changed after the close says so, and goes on saying so" {
   expect is_allowed(before, "tess", db => put_key(edit db, no, is_corrected: true))
   put_key(edit before, no, is_corrected: true)
   expect not is_allowed(before, "tess", db => put_key(edit db, each(yes, no)))
+}
+
+test "only its teacher excuses anyone from a quiz, once it has closed" (stage: Stage) {
+  user_id = each("tess", "tom", "ann", "admin")
+  var before = school_with_quiz(stage)
+  expect is_allowed(before, user_id, db => db.excuses.put(("cells", "ann"), Excuse {}))
+    == (user_id == "tess" and stage is :closed)
+  before.excuses.put(("cells", "ann"), Excuse {})
+  expect is_allowed(before, user_id, db => db.excuses.remove(("cells", "ann")))
+    == (user_id == "tess")
 }
 
 test "every question has a key" {

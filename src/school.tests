@@ -6,6 +6,7 @@ import ./account { joined }
 import ./classes
 import ./content { Choice }
 import ./drafts { Script, Wording }
+import ./excuses
 import ./gradebook { Gradebook, Row }
 import ./overview { TeacherOverview }
 import ./people { invited }
@@ -167,6 +168,10 @@ pub fn School.set_drops(self, drops: Drops) {
   @teacher.send(Server.gradebook.set_drops(@class_id, drops))
 }
 
+pub fn TestQuiz.excusing(self, student_id: Str, is_excused: Bool) -> ExportCall<()> {
+  Server.excuses.set_excused(@id, student_id, is_excused)
+}
+
 // Writes a student's row, as in "(-6), -2, missed = -2 of 42, -4.8", where the first was dropped.
 pub fn School.term_of(self, name: Str) -> Text {
   term = @row_of(name).term
@@ -179,6 +184,7 @@ fn write_cell(cell: Cell) -> Text {
     :scored(points) => "{points}"
     :missed => "missed"
     :joined_later => "later"
+    :excused => "excused"
   }
 
   if cell.status is :dropped { "({words})" } else { words }

@@ -44,6 +44,8 @@ pub QuizIndexes is store.Indexes<Text, Quiz> {
 // A student sends a whole Answer, so anything else that's saved about one belongs here.
 pub data AnswerRow { answer: Answer }
 
+pub data Excuse {}
+
 pub type State {
   // By user id. Their email addresses are with the accounts, which addresses.stet reads.
   pub names: store.Table<Text, UserName> = store.Table(),
@@ -62,6 +64,9 @@ pub type State {
 
   // By quiz, student and question. Each row's owner is its student, and a blank has no row.
   pub answers: store.Table<(Text, Text, Text), Private<AnswerRow>> = store.Table(),
+
+  // By quiz and student. The secret is whether there's a row, which `Private` wouldn't hide.
+  pub excuses: store.Table<(Text, Text), Excuse> = store.Table(),
 }
 
 pub State is store.Tables
@@ -116,7 +121,7 @@ pub State is saved_state.Stored {
   // has the prover show that no mutation can break that rule.
   fn rules(before: State, after: State, edit tx: saved_state.Tx) {
     // A new table won't compile until it's listed here, as a reminder to give it rules.
-    State { names: _, classes: _, enrollments: _, first_enrollments: _, quizzes: _, keys: _, answers: _ } = after
+    State { names: _, classes: _, enrollments: _, first_enrollments: _, quizzes: _, keys: _, answers: _, excuses: _ } = after
 
     tx.guard_rule("only an admin can set someone else's name", rules.own_names(before, after, tx))
 
@@ -198,6 +203,12 @@ pub State is saved_state.Stored {
       rules.corrections_show(before, after),
     )
     proved require kept_corrections
+
+    kept_excuses = tx.keeps_rule(
+      "only its teacher excuses anyone from a quiz, once it has closed",
+      rules.own_excuses(before, after, tx),
+    )
+    proved require kept_excuses
 
     // `invariants` checks this too, and that covers the rows that a release starts with.
     if not tx.skips_proof {

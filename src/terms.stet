@@ -9,10 +9,10 @@ import ./state { State }
 import ./term_marks { Score, TermMark }
 
 // What a cell of the gradebook says.
-pub type Entry = scored(Int) | missed | joined_later
+pub type Entry = scored(Int) | missed | joined_later | excused
 
 // Whether a quiz is in a student's mark, or else why not.
-pub type Status = counts | dropped | practice | nothing_to_win | joined_later
+pub type Status = counts | dropped | excused | practice | nothing_to_win | joined_later
 
 pub data Cell { entry: Entry, status: Status }
 
@@ -33,7 +33,10 @@ pub fn columns(db: State, user: User, class_id: Str) -> List<Column> {
 pub fn of_student(db: State, user: User, class_id: Str, closed: [Column], student_id: Str) -> Term {
   joined_at = access.first_joined(db, user, class_id, student_id)
   papers = closed.map(column => marks_in(db, user, column, student_id))
-  entries = List.filled_by(closed.size, i => entry_for(closed[i].heading, papers[i], joined_at))
+  entries: List<Entry> = List.filled_by(closed.size, i => {
+    if access.is_excused(db, user, closed[i].heading.id, student_id) { return :excused }
+    entry_for(closed[i].heading, papers[i], joined_at)
+  })
   var cells = List.filled_by(closed.size, i => Cell {
     entry: entries[i],
     status: status_of(closed[i].heading, entries[i]),
@@ -67,6 +70,7 @@ fn entry_for(quiz: Heading, marks: [Mark], joined_at: Moment) -> Entry {
 }
 
 fn status_of(quiz: Heading, entry: Entry) -> Status {
+  if entry is :excused { return :excused }
   if quiz.is_practice { return :practice }
   if scoring.top_score(quiz.points, quiz.question_count) == 0 { return :nothing_to_win }
   if entry is :joined_later { :joined_later } else { :counts }

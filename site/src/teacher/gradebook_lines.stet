@@ -45,5 +45,6 @@ pub fn entry_text(entry: Entry) -> Text {
     :scored(points) => "{points}"
     :missed => "Missed"
     :joined_later => "Joined later"
+    :excused => "Excused"
   }
 }

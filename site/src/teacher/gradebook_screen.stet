@@ -73,7 +73,7 @@ view GradebookScreen(id: Text, edit sort: Text = "", edit search: Text = "", edi
   </data_table.Table>
   if @lines.size > rows_to_a_page { <data_table.Footer table={@table}/> }
   <p class="muted rules">
-    "The term mark is the sum of the scores that count, as a percentage of those quizzes' top scores. A missed quiz counts as 0, and what's in italics doesn't count. The certain answers are from every closed quiz."
+    "The term mark is the sum of the scores that count, as a percentage of those quizzes' top scores. A missed quiz counts as 0, and what's in italics doesn't count. The certain answers are from every closed quiz. To excuse a student from a quiz, open their cell."
   </p>
 }
 

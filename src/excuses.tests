@@ -1,0 +1,104 @@
+import calls { Seen }
+import test_tabs { css }
+import server/scenarios
+import ./account { signed_in }
+import ./classes
+import ./gradebook
+import ./main { play }
+import ./people { invited }
+import ./quizzes
+import ./sample_term { SampleTerm }
+import ./school { School, is_refused }
+
+with scenarios
+
+test "an excused quiz doesn't count, and the excuse outlasts a removal until it's undone" {
+  play(() => {
+    SampleTerm { school, forces, ed, .. } = SampleTerm()
+    (report, id) = (forces.report(), school.id_of("ed"))
+    school.teacher.send(forces.excusing(id, true))
+    expect school.term_of("ed") == "3, 8, excused = 11 of 15, 73.3"
+    expect school.term_of("bo") == "-6, -2, missed = -8 of 45, -17.8"
+    expect forces.report() == report
+
+    school.teacher.send(Server.classes.remove_student(school.class_id, id))
+    expect is_refused(school.teacher, forces.excusing(id, false), "isn't in this class")
+    _ = ed.send(Server.classes.join(school.overview().code))
+    expect school.term_of("ed") == "3, 8, excused = 11 of 15, 73.3"
+    school.teacher.send(forces.excusing(id, false))
+    expect school.term_of("ed") == "3, 8, missed = 11 of 45, 24.4"
+  })
+}
+
+test "a student is excused whatever they answered, and keeps their answers and their counts" {
+  play(() => {
+    SampleTerm { school, myths, ann, .. } = SampleTerm()
+    (report, tallies) = (myths.report(), copy school.row_of("ann").term.tallies)
+    for name in ["ann", "cy"] {
+      school.teacher.send(myths.excusing(school.id_of(name), true))
+    }
+
+    expect school.term_of("ann") == "0, excused, 6 = 6 of 33, 18.2"
+    expect school.term_of("cy") == "later, excused, 21 = 21 of 30, 70.0"
+    expect school.row_of("ann").term.tallies == tallies
+    expect myths.report() == report and myths.answers_of(ann) == "A3 A3 A3 A3"
+  })
+}
+
+test "only its teacher has the gradebook, excuses anyone, marks practice or sets the drops" {
+  play(() => {
+    SampleTerm { school, forces, ann, .. } = SampleTerm()
+    (book, id) = (school.gradebook(), school.id_of("ann"))
+    for other in [ann, invited("tom", :teacher).0, signed_in("admin")] {
+      expect is_refused(other, Server.gradebook.show(school.class_id), "don't teach")
+      expect is_refused(other, Server.gradebook.set_drops(school.class_id, 1), "don't teach")
+      expect is_refused(other, forces.excusing(id, true), "isn't one of yours")
+      expect is_refused(other, Server.excuses.is_excused(forces.id, id), "isn't one of yours")
+      expect is_refused(other, Server.quizzes.set_practice(forces.id, true), "isn't one of yours")
+    }
+
+    for quiz in [school.draft(), school.open_quiz()] {
+      expect is_refused(school.teacher, quiz.excusing(id, true), "once the quiz has closed")
+    }
+
+    expect school.gradebook() == book
+  })
+}
+
+test "a closed quiz that nobody answered can still be deleted, with its excuses" {
+  play(() => {
+    school = School()
+    (quiz, _) = (school.open_quiz(), school.enroll("ann"))
+    quiz.close()
+    school.teacher.send(quiz.excusing(school.id_of("ann"), true))
+    school.teacher.send(Server.quizzes.delete(Seen.of(quiz.report().heading)))
+    expect school.gradebook().quizzes.is_empty()
+  })
+}
+
+test "a teacher excuses a student on the paper that their cell leads to, and undoes it"
+    with test_tabs {
+  play(() => {
+    SampleTerm { school, .. } = SampleTerm()
+    tab = school.teacher.open_tab("/classes/{school.class_id}/gradebook")
+    cell = css("tbody tr:last-child td:last-child a")
+    for (button, shown) in [("Excuse", "Excused"), ("Undo the excuse", "Missed")] {
+      tab.click(cell)
+      tab.click(button)
+      expect tab.is_visible("ed is excused, so this quiz isn't in their term mark.")
+        == (shown == "Excused")
+      tab.click("Gradebook")
+      expect tab.texts(cell) == [shown]
+    }
+  })
+}
+
+test "a removed student's paper has no way to excuse them" with test_tabs {
+  play(() => {
+    SampleTerm { school, myths, .. } = SampleTerm()
+    id = school.id_of("ed")
+    school.teacher.send(Server.classes.remove_student(school.class_id, id))
+    tab = school.teacher.open_tab("/quizzes/{myths.id}/papers/{id}")
+    expect tab.is_visible("ed's score") and not tab.is_visible("Excuse")
+  })
+}
