@@ -213,7 +213,9 @@ pub fn first_joined(db: State, user: User, class_id: Str, student_id: Str) -> Mo
 
 pub fn is_excused(db: State, user: User, quiz_id: Str, student_id: Str) -> Bool {
   // Only that student and the class's teacher are told.
-  claim if succeeds { student_id == user.id or expected.is_teacher_of(db, user.id, quiz_id) }
+  claim if succeeds {
+    student_id == user.id or expected.is_teacher_of(db, user.id, quiz_id)
+  }
 
   if student_id != user.id { _ = taught_quiz(db, user, quiz_id) }
   db.excuses.has((quiz_id, student_id))

@@ -23,6 +23,11 @@ test "an excused quiz doesn't count, and the excuse outlasts a removal until it'
 
     school.teacher.send(Server.classes.remove_student(school.class_id, id))
     expect is_refused(school.teacher, forces.excusing(id, false), "isn't in this class")
+    expect is_refused(
+      school.teacher,
+      Server.gradebook.student(school.class_id, id),
+      "isn't in this class",
+    )
     _ = ed.send(Server.classes.join(school.overview().code))
     expect school.term_of("ed") == "3, 8, excused = 11 of 15, 73.3"
     school.teacher.send(forces.excusing(id, false))
@@ -51,6 +56,7 @@ test "only its teacher has the gradebook, excuses anyone, marks practice or sets
     (book, id) = (school.gradebook(), school.id_of("ann"))
     for other in [ann, invited("tom", :teacher).0, signed_in("admin")] {
       expect is_refused(other, Server.gradebook.show(school.class_id), "don't teach")
+      expect is_refused(other, Server.gradebook.student(school.class_id, id), "don't teach")
       expect is_refused(other, Server.gradebook.set_drops(school.class_id, 1), "don't teach")
       expect is_refused(other, forces.excusing(id, true), "isn't one of yours")
       expect is_refused(other, Server.excuses.is_excused(forces.id, id), "isn't one of yours")

@@ -90,14 +90,22 @@ pub spec fn is_overview(shown: StudentOverview, db: State, class_id: Str, studen
     shown.quizzes.any(it => it.heading.id == id) == has_opened_in(db, class_id, id)
   })
     and (every listed in shown.quizzes { has_standing(listed, db, student_id) })
+    and are_closed_quizzes(shown.transcript.quizzes, db, class_id)
     and are_tallies_of(
-      shown.tallies,
-      shown.quizzes.flat_map(it => charted(db, it.heading.id, student_id)),
+      shown.transcript.term.tallies,
+      shown.transcript.quizzes.flat_map(it => charted(db, it.id, student_id)),
     )
 }
 
 spec fn has_opened_in(db: State, class_id: Str, quiz_id: Str) -> Bool {
   db.quizzes.row(quiz_id) is some(quiz) and quiz.class_id == class_id and quiz.stage is not :draft
+}
+
+pub spec fn are_closed_quizzes(headings: [Heading], db: State, class_id: Str) -> Bool {
+  every id: Text {
+    headings.any(it => it.id == id)
+      == (db.quizzes.row(id) is some(quiz) and quiz.class_id == class_id and quiz.stage is :closed)
+  }
 }
 
 // A score would give the key away, so only a closed quiz has one.

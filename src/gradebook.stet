@@ -6,7 +6,7 @@ import ./quizzes { Heading }
 import ./roles { Role }
 import ./state { Classroom, State }
 import ./term_marks { Drops }
-import ./terms { Term }
+import ./terms { Term, Transcript }
 
 pub data Row { key id: Text, name: Text, term: Term }
 
@@ -25,6 +25,19 @@ export query show(user: User, db: State, class_id: Text) -> Gradebook {
       name: account.name_of(db, id),
       term: terms.of_student(db, user, class_id, closed, id),
     }),
+  }
+}
+
+pub data StudentTerm { class_name: Text, name: Text, transcript: Transcript }
+
+// What one of the class's students sees of their own term.
+export query student(user: User, db: State, class_id: Text, student_id: Text) -> StudentTerm {
+  classroom = access.taught_class(db, user, class_id)
+  closed = terms.columns(db, user, class_id)
+  StudentTerm {
+    class_name: classroom.name,
+    name: account.name_of(db, student_id),
+    transcript: terms.transcript(db, user, class_id, closed, student_id),
   }
 }
 

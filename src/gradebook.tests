@@ -109,3 +109,22 @@ test "four drops are refused, and so is a negative number" {
     }
   })
 }
+
+test "a name leads to the chart and the mark that the student sees for themselves" {
+  play(() => {
+    SampleTerm { school, forces, ann, .. } = SampleTerm()
+    forces.set_practice(true)
+    (tab, own) = (open_gradebook(school), ann.open_tab("/classes/{school.class_id}"))
+    tab.click("ann")
+    expect tab.is_visible("ann@example.com")
+    for screen in [tab, own] {
+      expect screen.texts(css(".chart .count")) == ["0 of 1 right", "Not used", "8 of 9 right"]
+      expect screen.texts(css(".term p")) == ["80.0% 12 out of 15", "Practice, so not counted:"]
+    }
+
+    tab.click("Gradebook")
+    expect tab.texts(css(".quiz-heading small"))[2] == "out of 30, practice"
+    tab.click("di")
+    expect tab.is_visible("There's no chart yet, since they haven't answered a closed quiz.")
+  })
+}

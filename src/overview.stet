@@ -1,12 +1,12 @@
 // What a class's screen shows to its teacher, and to each of its students.
 import server/backend { User }
-import ../share/scoring { Mark, Tally }
+import ../share/scoring
 import ./access
 import ./account
 import ./expected
 import ./quizzes { Heading }
-import ./results
 import ./state { ClassName, Classroom, State }
+import ./terms { Transcript }
 import ./class_codes
 
 pub data Student { key id: Text, name: Text, joined_at: Moment }
@@ -23,12 +23,11 @@ pub data TeacherOverview {
 pub type Standing = answered(Int) | scored(Int)
 pub data StudentQuiz { heading: Heading, standing: Standing }
 
-// `tallies` cover all of the class's closed quizzes.
 pub data StudentOverview {
   name: Text,
   teacher: Text,
   quizzes: List<StudentQuiz>,
-  tallies: List<Tally>,
+  transcript: Transcript,
 }
 
 pub type Overview = teaching(TeacherOverview) | attending(StudentOverview)
@@ -74,29 +73,19 @@ fn for_student(db: State, user: User, class_id: Str, classroom: Classroom) -> St
   proved require db.attends(user.id, class_id) and not access.teaches(db, user, class_id)
   claim if succeeds { expected.is_overview(result, db, class_id, user.id) }
 
-  var listed = open_quizzes(db, user, class_id), marks = List<Mark>()
-  spec open = listed
-  closed = quizzes.in_class(db, user, class_id).filter(it => it.stage is :closed)
-  proof filter_flat_map(listed, _ => false, it => expected.charted(db, it.heading.id, user.id))
-  for done, heading in closed {
-    invariant every id: Text {
-      listed.any(it => it.heading.id == id)
-        == (open.any(it => it.heading.id == id) or closed[..done].any(it => it.id == id))
-    }
-
-    invariant every quiz in listed { expected.has_standing(quiz, db, user.id) }
-    invariant identical(marks, listed.flat_map(it => expected.charted(db, it.heading.id, user.id)))
-
-    marked = results.of_student(db, user, heading.id, user.id)
-    listed.push(StudentQuiz { heading, standing: :scored(marked.score) })
-    marks.append(marked.questions.map(it => it.mark))
-  }
+  closed = terms.columns(db, user, class_id)
+  scored = closed.reversed().map(column => StudentQuiz {
+    heading: column.heading,
+    standing: :scored(
+      scoring.score(column.heading.points, terms.marks_in(db, user, column, user.id))
+    ),
+  })
 
   StudentOverview {
     name: classroom.name,
     teacher: account.name_of(db, classroom.teacher_id),
-    quizzes: listed,
-    tallies: scoring.tallies(marks),
+    quizzes: open_quizzes(db, user, class_id) + scored,
+    transcript: terms.transcript(db, user, class_id, closed, user.id),
   }
 }
 

@@ -1,6 +1,7 @@
 import test_tabs { css }
 import server/scenarios { becomes_true, wait }
 import ./main { play }
+import ./sample_term { SampleTerm }
 import ./school { School }
 
 with scenarios, test_tabs
@@ -42,5 +43,42 @@ test "a quiz is on a student's first screen just while it's open" {
     expect tab.is_visible("Open Science · 4 questions · Mar 1, 2027")
     quiz.close()
     expect becomes_true(5s, () => not tab.is_visible("Myths"))
+  })
+}
+
+test "a student sees their own term mark, and which quizzes aren't in it and why" {
+  play(() => {
+    SampleTerm { school, warm_up, forces, ann, ed, .. } = SampleTerm()
+    school.teacher.send(forces.excusing(school.id_of("ed"), true))
+    (anns, eds) =
+      (ann.open_tab("/classes/{school.class_id}"), ed.open_tab("/classes/{school.class_id}"))
+    expect anns.texts(css(".term p")) == ["40.0% 18 out of 45"]
+    expect not ["73.3", "excused", school.id_of("ed")].any(it => anns.received_text().contains(it))
+    expect eds.texts(css(".term :is(p, li)"))
+      == ["73.3% 11 out of 15", "Excused, so not counted:", "Forces"]
+
+    warm_up.set_practice(true)
+    school.set_drops(1)
+    expect becomes_true(
+      5s,
+      () => anns.texts(css(".term :is(p, li)")) == [
+        "100.0% 12 out of 12",
+        "Dropped to leave the highest mark, since this class drops 1 quiz:",
+        "Forces",
+        "Practice, so not counted:",
+        "Warm-up",
+      ],
+    )
+    expect anns.texts(css(".standing")) == ["6 out of 30", "12 out of 12", "0 out of 3"]
+  })
+}
+
+test "a student who joined after every quiz has no mark, and is told why" {
+  play(() => {
+    SampleTerm { school, .. } = SampleTerm()
+    tab = school.enroll("flo").open_tab("/classes/{school.class_id}")
+    expect tab.texts(css(".term p"))
+      == ["No mark since no quiz counts yet", "Joined later, so not counted:"]
+    expect tab.texts(css(".term li")) == ["Warm-up", "Myths", "Forces"]
   })
 }

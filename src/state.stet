@@ -121,7 +121,16 @@ pub State is saved_state.Stored {
   // has the prover show that no mutation can break that rule.
   fn rules(before: State, after: State, edit tx: saved_state.Tx) {
     // A new table won't compile until it's listed here, as a reminder to give it rules.
-    State { names: _, classes: _, enrollments: _, first_enrollments: _, quizzes: _, keys: _, answers: _, excuses: _ } = after
+    State {
+      names: _,
+      classes: _,
+      enrollments: _,
+      first_enrollments: _,
+      quizzes: _,
+      keys: _,
+      answers: _,
+      excuses: _,
+    } = after
 
     tx.guard_rule("only an admin can set someone else's name", rules.own_names(before, after, tx))
 

@@ -6,7 +6,7 @@ import ./access
 import ./quizzes { Heading }
 import ./results { Solved }
 import ./state { State }
-import ./term_marks { Score, TermMark }
+import ./term_marks { Drops, Score, TermMark }
 
 // What a cell of the gradebook says.
 pub type Entry = scored(Int) | missed | joined_later | excused
@@ -18,6 +18,9 @@ pub data Cell { entry: Entry, status: Status }
 
 // There's a cell for each closed quiz, and `tallies` cover them all, whether they count or not.
 pub data Term { cells: List<Cell>, mark: TermMark, tallies: List<Tally> }
+
+// One student's term, with what's needed to explain it. It has a cell for each of the `quizzes`.
+pub data Transcript { drops: Drops, quizzes: List<Heading>, term: Term }
 
 // A closed quiz with its keys, which are read once for the whole class.
 pub data Column { heading: Heading, solutions: List<Solved> }
@@ -37,6 +40,7 @@ pub fn of_student(db: State, user: User, class_id: Str, closed: [Column], studen
     if access.is_excused(db, user, closed[i].heading.id, student_id) { return :excused }
     entry_for(closed[i].heading, papers[i], joined_at)
   })
+
   var cells = List.filled_by(closed.size, i => Cell {
     entry: entries[i],
     status: status_of(closed[i].heading, entries[i]),
@@ -55,7 +59,21 @@ pub fn of_student(db: State, user: User, class_id: Str, closed: [Column], studen
   }
 }
 
-fn marks_in(db: State, user: User, column: Column, student_id: Str) -> List<Mark> {
+pub fn transcript(
+  db: State,
+  user: User,
+  class_id: Str,
+  closed: [Column],
+  student_id: Str,
+) -> Transcript {
+  Transcript {
+    drops: access.visible_class(db, user, class_id).drops,
+    quizzes: closed.map(column => column.heading),
+    term: of_student(db, user, class_id, closed, student_id),
+  }
+}
+
+pub fn marks_in(db: State, user: User, column: Column, student_id: Str) -> List<Mark> {
   answers = access.answers(db, user, column.heading.id, student_id)
   column.solutions.map(solved => solved.mark(answers))
 }

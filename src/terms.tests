@@ -1,4 +1,5 @@
 import calls { Edit }
+import test_tabs { css }
 import server/scenarios
 import ../share/scoring { Points, Stake }
 import ./classes
@@ -89,7 +90,8 @@ test "a practice quiz keeps its column and its certain answers, and counts for n
   })
 }
 
-test "halves round away from zero, and a quiz with nothing to win counts for nobody" {
+test "halves round away from zero, and a quiz with nothing to win counts for nobody"
+    with test_tabs {
   play(() => {
     school = School()
     (flo, gus) = (school.enroll("flo"), school.enroll("gus"))
@@ -110,6 +112,10 @@ test "halves round away from zero, and a quiz with nothing to win counts for nob
       school.set_drops(drops)
       expect school.term_of("flo") == "3, -6 = 3 of 48, 6.3"
     }
+
+    tab = flo.open_tab("/classes/{school.class_id}")
+    expect tab.texts(css(".term .left-out :is(p, li)"))
+      == ["No points to win, so not counted:", "Myths"]
   })
 }
 

@@ -1,9 +1,9 @@
 // A class, as one of its students sees it.
 import /share/scoring
 import /src/overview { StudentOverview, StudentQuiz }
-import ../chart { ConfidenceChart }
 import ../format { with_minus }
 import ../quiz_parts { QuizRow }
+import ../term_summary { TermCard, TermChart }
 
 pub view StudentClass(overview: StudentOverview) {
   <title>{overview.name}</title>
@@ -15,9 +15,10 @@ pub view StudentClass(overview: StudentOverview) {
       }
       for quiz in overview.quizzes key quiz.heading.id { <StudentQuizRow quiz={quiz}/> }
     </div>
-    if overview.tallies.any(tally => tally.total() > 0) {
-      <ConfidenceChart title="How often you've been right" tallies={overview.tallies}/>
-    }
+    <aside class="stack">
+      <TermCard transcript={overview.transcript}/>
+      <TermChart title="How often you've been right" transcript={overview.transcript}/>
+    </aside>
   </div>
 }
 

@@ -21,6 +21,7 @@
 
 /* The names stay in sight, so a long one wraps and leaves room for the rest. */
 .student { display: grid; width: max-content; max-width: min(16rem, 36vw); line-height: 1.25; white-space: normal; overflow-wrap: anywhere }
+.student a { justify-self: start; font-weight: 600 }
 .student small { color: var(--muted-foreground); font-size: .75rem }
 
 .entry { display: block; color: inherit; text-decoration: none }

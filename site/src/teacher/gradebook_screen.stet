@@ -10,14 +10,19 @@ import /src/term_marks { Drops }
 import /src/terms { Cell }
 import ../format { with_minus }
 import ../layout { Shell }
+import ../term_summary { TermCard, TermChart }
 import ./gradebook_lines { Line }
 
 // Nearly any class fits on one. The table's endless list would cut names and addresses short.
 const rows_to_a_page = 200
 
 // The order and the search are kept in the address, so that Back from a paper returns to them.
-view GradebookScreen(id: Text, edit sort: Text = "", edit search: Text = "", edit page: Int = 1)
-    at "/classes/{id}/gradebook" in Shell {
+view GradebookScreen(
+  id: Text,
+  edit sort: Text = "",
+  edit search: Text = "",
+  edit page: Int = 1,
+) at "/classes/{id}/gradebook" in Shell {
   live book = await Server.gradebook.show(id)
   live emails = await Server.addresses.in_class(id)
   live lines = gradebook_lines.lines(@book.rows, @emails)
@@ -63,7 +68,10 @@ view GradebookScreen(id: Text, edit sort: Text = "", edit search: Text = "", edi
         <QuizCell quiz={@book.quizzes[at]} student_id={line.id} cell={line.cells[at]}/>
       } else {
         match field {
-          "name" => <div class="student"><b>{line.name}</b>" "<small>{line.email}</small></div>
+          "name" => <div class="student">
+            <a href="/classes/{id}/gradebook/{line.id}">{line.name}</a>" "
+            <small>{line.email}</small>
+          </div>
           "percent" => <b>{format.percent(line.percent)}</b>
           "points" => "{with_minus(line.points)} of {line.out_of}"
           else => "{@table.cell_text(line, field)}"
@@ -87,11 +95,14 @@ fn columns(quizzes: [Heading]) -> List<Column> {
     data_table.column("certain_and_wrong", "Certain and wrong", searchable: false),
   ]
 
-  totals + quizzes.map(quiz => data_table.column(quiz.id, quiz.title, numeric: true, has_data: false))
+  totals
+    + quizzes.map(quiz => data_table.column(quiz.id, quiz.title, numeric: true, has_data: false))
 }
 
 // A quiz's column goes by its id.
-fn position_of(book: Gradebook, field: Str) -> Int? { book.quizzes.find_where(it => it.id == field) }
+fn position_of(book: Gradebook, field: Str) -> Int? {
+  book.quizzes.find_where(it => it.id == field)
+}
 
 view DropPicker(class_id: Text, drops: Drops) {
   live shown = Server.gradebook.set_drops.pending_for(class_id)?.drops else drops
@@ -127,4 +138,30 @@ view QuizCell(quiz: Heading, student_id: Str, cell: Cell) {
     words = gradebook_lines.entry_text(cell.entry).replace("-", "−")
     if cell.status is :dropped { <s>{words}</s>" "<small>"dropped"</small> } else { {words} }
   </a>
+}
+
+view StudentTermScreen(
+  id: Text,
+  student_id: Text,
+) at "/classes/{id}/gradebook/{student_id}" in Shell {
+  live shown = await Server.gradebook.student(id, student_id)
+  live emails = await Server.addresses.in_class(id)
+
+  <title>"{@shown.name}: {@shown.class_name}"</title>
+  <header>
+    <hgroup>
+      <a class="back" href="/classes/{id}/gradebook"><Icon name={icons.arrow_left}/>"Gradebook"</a>
+      <h1>{@shown.name}</h1>
+      if @emails.get(student_id) is some(address) { <p>{address}</p> }
+    </hgroup>
+  </header>
+  <div class="with-aside">
+    <div>
+      if @shown.transcript.term.tallies.all(tally => tally.total() == 0) {
+        <p class="empty">"There's no chart yet, since they haven't answered a closed quiz."</p>
+      }
+      <TermChart title="How often they've been right" transcript={@shown.transcript}/>
+    </div>
+    <TermCard transcript={@shown.transcript}/>
+  </div>
 }

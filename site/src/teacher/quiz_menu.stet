@@ -1,4 +1,5 @@
-// What a teacher can do to a quiz at any stage: rename it, copy it, mark it as practice or delete it.
+// What a teacher can do to a quiz at any stage: rename it, copy it, mark it as practice or delete
+// it.
 import calls
 import editing { Draft }
 import icons { Icon }
@@ -31,7 +32,9 @@ pub view QuizMenu(heading: Heading, may_delete: Bool) {
     view label() { <Icon name={icons.ellipsis}/>"More" }
     <menus.MenuItem on.click={@is_renaming = true}>"Rename"</menus.MenuItem>
     <menus.MenuItem on.click={@is_copying = true}>"Make a copy"</menus.MenuItem>
-    <menus.MenuItem on.click={await Server.quizzes.set_practice(heading.id, not heading.is_practice)}>
+    <menus.MenuItem
+      on.click={await Server.quizzes.set_practice(heading.id, not heading.is_practice)}
+    >
       if heading.is_practice { "Unmark as practice" } else { "Mark as practice" }
     </menus.MenuItem>
     if may_delete {

@@ -126,7 +126,10 @@ view PaperScreen(id: Text, student_id: Text) at "/quizzes/{id}/papers/{student_i
 
   <QuizHeader heading={@results.heading}>
     if @is_excused is some(is_excused) {
-      <button class="ghost" on.click={await Server.excuses.set_excused(id, student_id, not is_excused)}>
+      <button
+        class="ghost"
+        on.click={await Server.excuses.set_excused(id, student_id, not is_excused)}
+      >
         if is_excused { "Undo the excuse" } else { "Excuse" }
       </button>
     }
