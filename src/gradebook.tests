@@ -1,6 +1,8 @@
 import test_tabs { BrowserTab, css }
-import server/scenarios
+import server/scenarios { becomes_true }
+import ./classes
 import ./main { play }
+import ./people { invited }
 import ./sample_term { SampleTerm }
 import ./school { School }
 
@@ -126,5 +128,74 @@ test "a name leads to the chart and the mark that the student sees for themselve
     expect tab.texts(css(".quiz-heading small"))[2] == "out of 30, practice"
     tab.click("di")
     expect tab.is_visible("There's no chart yet, since they haven't answered a closed quiz.")
+  })
+}
+
+// ## The spreadsheet
+
+fn sheet_rows(tab: BrowserTab) -> List<Text> {
+  tab.click("Download")
+  file = tab.downloads().last() else panic("there's a download")
+  expect file.name == "Science gradebook.csv" and file.body.starts_with("\u{feff}")
+  file.body.utf8_lossy().replace("\"", "").lines().map(line => Text(line))
+}
+
+test "the spreadsheet has every student in order of name, however the screen is sorted or searched" {
+  play(() => {
+    SampleTerm { school, .. } = SampleTerm()
+    school.set_drops(1)
+    tab = open_gradebook(school)
+    tab.click("Term mark")
+    tab.type(css("input[type=search]"), "cy@")
+    expect becomes_true(5s, () => names(tab) == ["cy"])
+    expect sheet_rows(tab) == [
+      "Student,Email,Warm-up (3),Myths (12),Forces (30),Points,Out of,Term mark,Certain,Certain and wrong,Dropped",
+      "ann,ann@example.com,0,12,6,12,15,80.0,9,1,Forces",
+      "bo,bo@example.com,-6,-2,Missed,-2,42,-4.8,1,1,Warm-up",
+      "cy,cy@example.com,Joined later,Joined later,21,21,30,70.0,7,0,",
+      "di,di@example.com,Joined later,Joined later,Joined later,0,0,,0,0,",
+      "ed,ed@example.com,3,8,Missed,11,15,73.3,1,0,Forces",
+    ]
+  })
+}
+
+test "the spreadsheet shows excuses, practice and several drops, and leaves out a removed student" {
+  play(() => {
+    SampleTerm { school, myths, forces, .. } = SampleTerm()
+    school.set_drops(3)
+    school.teacher.send(forces.excusing(school.id_of("bo"), true))
+    school.teacher.send(Server.classes.remove_student(school.class_id, school.id_of("ed")))
+    tab = open_gradebook(school)
+    rows = sheet_rows(tab)
+    expect rows.size == 5 and names(tab) == ["ann", "bo", "cy", "di"]
+    expect rows[1] == "ann,ann@example.com,0,12,6,12,12,100.0,9,1,Warm-up; Forces"
+    expect rows[2] == "bo,bo@example.com,-6,-2,Excused,-2,12,-16.7,1,1,Warm-up"
+
+    myths.set_practice(true)
+    tab.reload()
+    expect sheet_rows(tab)[0].contains(",Warm-up (3),Myths (12, practice),Forces (30),")
+  })
+}
+
+test "namesakes are in order of address, and neither a name nor a title runs as a formula" {
+  play(() => {
+    school = School()
+    quizzes = ["=2+2", "Myths"].map(title => school.plain_quiz(title, 1))
+    for (mailbox, answer) in [("sam2", "A3"), ("sam1", "A2")] {
+      (sam, _) = invited(mailbox, called: "=1+1")
+      _ = sam.send(Server.classes.join(school.overview().code))
+      quizzes[1].sit(sam, answer)
+    }
+
+    for quiz in quizzes { quiz.close() }
+    school.set_drops(1)
+    tab = open_gradebook(school)
+    expect tab.texts(css(".student small")) == ["sam1@example.com", "sam2@example.com"]
+    rows = sheet_rows(tab)
+    expect rows[0].contains(",'=2+2 (3),")
+    expect rows[1..] == [
+      "'=1+1,sam1@example.com,Missed,2,2,3,66.7,0,0,'=2+2",
+      "'=1+1,sam2@example.com,Missed,3,3,3,100.0,1,0,'=2+2",
+    ]
   })
 }

@@ -1,6 +1,9 @@
-// A gradebook's rows, with the addresses, for its table.
+// A gradebook's rows, with the addresses, for its table and for its spreadsheet.
+import csv { ColumnFormat }
 import fields
+import /share/scoring
 import /src/gradebook { Row }
+import /src/quizzes { Heading }
 import /src/term_marks { Percent }
 import /src/terms { Cell, Entry }
 import ../format { by_name }
@@ -46,5 +49,42 @@ pub fn entry_text(entry: Entry) -> Text {
     :missed => "Missed"
     :joined_later => "Joined later"
     :excused => "Excused"
+  }
+}
+
+pub fn as_csv(quizzes: [Heading], students: [Line]) -> Text {
+  before: List<Text> = ["Student", "Email"]
+  figures: List<Text> = ["Points", "Out of", "Term mark", "Certain", "Certain and wrong"]
+  numbers = List.filled(quizzes.size + figures.size, ColumnFormat.general)
+  var sheet = csv.Writer.for_people(',', [:words, :words] + numbers + [:words])
+  sheet.write_row(before + quizzes.map(column_title) + figures + ["Dropped"])
+  for line in students {
+    var row: List<Text> = [line.name, line.email], dropped = List<Text>()
+    for i, cell in line.cells {
+      row.push(entry_text(cell.entry))
+      if cell.status is :dropped { dropped.push(quizzes[i].title) }
+    }
+
+    row.append([
+      "{line.points}",
+      "{line.out_of}",
+      if line.percent is some(mark) { "{mark}" } else { "" },
+      "{line.certain}",
+      "{line.certain_and_wrong}",
+      dropped.join("; "),
+    ])
+    sheet.write_row(row)
+  }
+
+  // Without this mark, Excel garbles any name that has an accent.
+  "\u{feff}{sheet.take_text()}"
+}
+
+fn column_title(quiz: Heading) -> Text {
+  top_score = scoring.top_score(quiz.points, quiz.question_count)
+  if quiz.is_practice {
+    "{quiz.title} ({top_score}, practice)"
+  } else {
+    "{quiz.title} ({top_score})"
   }
 }

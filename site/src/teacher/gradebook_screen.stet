@@ -1,4 +1,5 @@
 // A class's term. It has an address of its own, since the class's screen is shown to the class.
+import browser
 import icons { Icon }
 import extra/data_table { Column, Query }
 import /share/limits { max_drops }
@@ -35,12 +36,19 @@ view GradebookScreen(
     on.query: (@search, @sort, @page) = (value.search, value.sort, value.page),
   )
 
+  fn download() {
+    latest_emails = await Server.addresses.in_class(id)
+    sheet = gradebook_lines.as_csv(@book.quizzes, gradebook_lines.lines(@book.rows, latest_emails))
+    Files.download(File([sheet], "{@book.class_name} gradebook.csv"))
+  }
+
   <title>"{@book.class_name}: gradebook"</title>
   <header>
     <hgroup>
       <a class="back" href="/classes/{id}"><Icon name={icons.arrow_left}/>{@book.class_name}</a>
       <h1>"Gradebook"</h1>
     </hgroup>
+    <button on.click={await download()}><Icon name={icons.download}/>"Download"</button>
   </header>
   if @book.quizzes.is_empty() {
     <p class="muted">"Each quiz will get a column here when you close it."</p>
