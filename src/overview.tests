@@ -63,7 +63,7 @@ test "a student sees their own term mark, and which quizzes aren't in it and why
       5s,
       () => anns.texts(css(".term :is(p, li)")) == [
         "100.0% 12 out of 12",
-        "Dropped to leave the highest mark, since this class drops 1 quiz:",
+        "Dropped to leave the highest mark, since this class drops 1 and keeps at least one:",
         "Forces",
         "Practice, so not counted:",
         "Warm-up",

@@ -1,3 +1,4 @@
+.term { scroll-margin-top: 5rem }
 .term-mark { margin-inline-end: .25rem; font: 600 2.4rem/1 var(--font-heading) }
 .left-out { padding-top: .75rem; border-top: 1px solid var(--border); overflow-wrap: anywhere }
 .left-out p { margin: 0; font-size: .9rem }

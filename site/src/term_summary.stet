@@ -7,7 +7,7 @@ import ./format { percent, with_minus }
 pub view TermCard(transcript: Transcript) {
   live mark = transcript.term.mark
 
-  <div class="card stack term">
+  <div id="term" class="card stack term">
     <h2>"Term mark"</h2>
     <p>
       <b class="term-mark">{percent(@mark.percent)}</b>
@@ -43,7 +43,8 @@ fn titles_with(transcript: Transcript, status: Status) -> List<Text> {
 fn reason(status: Status, drops: Drops) -> Text {
   match status {
     :counts => "Counted:"
-    :dropped => "Dropped to leave the highest mark, since this class drops {drops.with_noun("quiz", "quizzes")}:"
+    :dropped =>
+      "Dropped to leave the highest mark, since this class drops {drops} and keeps at least one:"
     :excused => "Excused, so not counted:"
     :practice => "Practice, so not counted:"
     :nothing_to_win => "No points to win, so not counted:"

@@ -1,13 +1,20 @@
 // A class, as one of its students sees it.
 import /share/scoring
 import /src/overview { StudentOverview, StudentQuiz }
-import ../format { with_minus }
+import ../format { percent, with_minus }
 import ../quiz_parts { QuizRow }
 import ../term_summary { TermCard, TermChart }
 
 pub view StudentClass(overview: StudentOverview) {
   <title>{overview.name}</title>
-  <header><hgroup><h1>{overview.name}</h1><p>"Taught by {overview.teacher}"</p></hgroup></header>
+  <header>
+    <hgroup><h1>{overview.name}</h1><p>"Taught by {overview.teacher}"</p></hgroup>
+
+    // On a phone, the card comes after a whole term of quizzes.
+    if overview.transcript.term.mark.percent is some(mark) {
+      <a class="narrow-only" href="#term">"Your term mark is {percent(mark)}"</a>
+    }
+  </header>
   <div class="with-aside">
     <div class="stack">
       if overview.quizzes.is_empty() {

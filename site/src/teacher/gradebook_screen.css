@@ -1,4 +1,4 @@
-.toolbar { --gap: .5rem 1rem }
+.toolbar { --gap: .5rem 1rem; align-items: center }
 .drops { display: flex; align-items: center; gap: .5rem; white-space: nowrap }
 .drop-rule { flex: 1 1 20rem; max-width: 36rem }
 .rules { max-width: none; font-size: .85rem }
@@ -25,7 +25,7 @@
 .student small { color: var(--muted-foreground); font-size: .75rem }
 
 .entry { display: block; color: inherit; text-decoration: none }
-.entry small { display: block; line-height: 1 }
+.entry small { display: block; color: var(--primary-text); font-size: .75rem; font-style: normal; line-height: 1 }
 .entry:hover { text-decoration: underline }
 .missed { color: var(--wrong) }
 .left-out { color: var(--muted-foreground); font-style: italic }

@@ -143,8 +143,8 @@ view QuizCell(quiz: Heading, student_id: Str, cell: Cell) {
     class.missed={cell.entry is :missed}
     href="/quizzes/{quiz.id}/papers/{student_id}"
   >
-    words = gradebook_lines.entry_text(cell.entry).replace("-", "−")
-    if cell.status is :dropped { <s>{words}</s>" "<small>"dropped"</small> } else { {words} }
+    {gradebook_lines.entry_text(cell.entry).replace("-", "−")}
+    if cell.status is :dropped { " " <small>"dropped"</small> }
   </a>
 }
 
