@@ -1,4 +1,5 @@
 import calls { Seen }
+import tasks
 import test_tabs { css }
 import server/scenarios
 import ./account { signed_in }
@@ -106,5 +107,30 @@ test "a removed student's paper has no way to excuse them" with test_tabs {
     school.teacher.send(Server.classes.remove_student(school.class_id, id))
     tab = school.teacher.open_tab("/quizzes/{myths.id}/papers/{id}")
     expect tab.is_visible("ed's score") and not tab.is_visible("Excuse")
+  })
+}
+
+test "excuses, a practice mark, the drops and a removal that are sent at once are all kept" {
+  play(() => {
+    SampleTerm { school, warm_up, forces, ed, .. } = SampleTerm()
+    (bo_id, ed_id) = (school.id_of("bo"), school.id_of("ed"))
+    changes = [
+      forces.excusing(bo_id, true),
+      forces.excusing(ed_id, true),
+      Server.quizzes.set_practice(warm_up.id, true),
+      Server.gradebook.set_drops(school.class_id, 1),
+      Server.classes.remove_student(school.class_id, ed_id),
+    ]
+
+    is_saved = simulate(only: [], () => tasks.map_index(changes.size, i => {
+      school.teacher.post_call(changes[i]).status() < 300
+    }))
+
+    // Ed's excuse is refused if his removal comes first.
+    _ = ed.send(Server.classes.join(school.overview().code))
+    expect school.term_of("ann") == "0, 12, (6) = 12 of 12, 100.0"
+    expect school.term_of("bo") == "-6, -2, excused = -2 of 12, -16.7"
+    expect school.term_of("ed")
+      == "3, 8, {if is_saved[1] { "excused" } else { "(missed)" }} = 8 of 12, 66.7"
   })
 }

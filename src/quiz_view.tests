@@ -20,6 +20,9 @@ type Step =
   | remove(Student)
   | rejoin(Student)
   | correct(Position, Letter)
+  | excuse(Student, Bool)
+  | practice(Bool)
+  | drop_one
   | crash
 
 type Steps = List<Step> where it.size <= 10
@@ -85,6 +88,13 @@ fn Lesson.play(edit self, step: Step) {
       @model.is_enrolled[Int(student)] = true
     }
     :correct(position, letter) => @correct(position, letter)
+    // These three leave the model alone, since they change no answer, score or count.
+    :excuse(student, is_excused) => if @model.is_enrolled[Int(student)] {
+      excusing = @quiz.excusing(@school.id_of(student.name), is_excused)
+      expect (@school.teacher.send(excusing) fails _) == @model.is_open
+    }
+    :practice(is_practice) => @quiz.set_practice(is_practice)
+    :drop_one => @school.set_drops(1)
     :crash => {
       kill()
       start([])
