@@ -9,8 +9,11 @@ import ./people { invited }
 import ./school { School, TestQuiz, choice_id, question }
 import ./classes
 import ./drafts
+import ./excuses
+import ./gradebook
 import ./overlaps
 import ./quizzes
+import ./reports
 import ./reset
 
 // This fails if a user can see or change what's another's, or use what's only for admins. It finds
@@ -71,6 +74,7 @@ test "neither a classmate nor another teacher can tell a student's email address
     }
 
     quiz.close()
+    look_into_term(bo, music, quiz, "Ann")
     _ = ann.send(Server.classes.join(art.overview().code))
     bo.send(Server.classes.remove_student(art.class_id, art.id_of("Ann")))
 
@@ -97,7 +101,10 @@ test "nothing that a student reads or tries hints at an open quiz's key" with sc
 
     quiz.add(question("Bats?", ["Blind", "Sighted"], 'B'))
     quiz.open()
-    for student in [ann, tom] { quiz.sit(student, "A3") }
+    for student in [ann, tom] {
+      quiz.sit(student, "A3")
+      look_into_term(student, school, quiz, "ann")
+    }
   })
 }
 
@@ -137,6 +144,15 @@ fn guess_by_correcting(student: TestClient, quiz: TestQuiz) {
   _ = student.post_call(Server.corrections.correct_key(quiz.id, quiz.question_ids[0], change))
 }
 
+// These take two ids, which is more combinations than the test can try by itself.
+fn look_into_term(outsider: TestClient, school: School, quiz: TestQuiz, name: Str) {
+  id = school.id_of(name)
+  _ = outsider.post_call(Server.gradebook.student(school.class_id, id))
+  _ = outsider.post_call(Server.reports.paper(quiz.id, id))
+  _ = outsider.post_call(Server.excuses.is_excused(quiz.id, id))
+  _ = outsider.post_call(quiz.excusing(id, true))
+}
+
 test "nobody but its teacher can tell that there's a draft" with scenarios {
   set_time_limit(5m)
   two_worlds.run(play, worlds => {
@@ -155,7 +171,9 @@ test "nobody but its teacher can tell that there's a draft" with scenarios {
       ),
     )
 
-    guess_by_correcting(ann, TestQuiz { ..quiz, id: reply.text_at("") })
+    draft = TestQuiz { ..quiz, id: reply.text_at("") }
+    guess_by_correcting(ann, draft)
+    look_into_term(ann, school, draft, "ann")
 
     // A later quiz's ids mustn't show a gap.
     school.open_quiz(title: "Later").sit(ann, "A3")
@@ -176,6 +194,7 @@ test "until the close, a teacher can't tell what was chosen, how surely, or if i
     )
 
     quiz.sit(bo, "A3")
+    look_into_term(bo, school, quiz, "ann")
   })
 }
 
@@ -192,6 +211,29 @@ test "only their teacher can tell what a student answered, even after the close"
 
     quiz.sit(bo, "B2")
     quiz.close()
+    look_into_term(bo, school, quiz, "ann")
+  })
+}
+
+test "only they and their teacher can tell that a student is excused, or their mark"
+    with scenarios {
+  set_time_limit(5m)
+  two_worlds.run(play, worlds => {
+    school = School()
+    (quiz, ann, ed) = (school.open_quiz(), school.enroll("ann"), school.enroll("ed"))
+    for student in [ann, ed] { quiz.sit(student, "B3") }
+    quiz.close()
+    (excusing, admin) = (quiz.excusing(school.id_of("ed"), true), signed_in("admin"))
+    _ = worlds.secretly(
+      owner: school.teacher,
+      outsiders: [ann, admin, anonymous()],
+      () => school.teacher.post_call(excusing),
+    )
+
+    for outsider in [ann, admin] {
+      look_into_term(outsider, school, quiz, "ed")
+      guess_by_correcting(outsider, quiz)
+    }
   })
 }
 
@@ -266,5 +308,6 @@ fn add_quizzes(school: School, student: TestClient, name: Str) {
   closed = school.open_quiz(title: "{name}'s closed quiz")
   closed.sit(student, "A3 A1")
   closed.close()
+  school.teacher.send(closed.excusing(school.id_of("pupil-{name}"), true))
   _ = school.teacher.send(correcting(closed, 'A', 'B', explanation: "{name} was right."))
 }
