@@ -4,7 +4,7 @@ import calls
 import server/backend { User }
 import server/private_rows
 import ../share/scoring { Answer }
-import ./content { AnswerKey, Quiz }
+import ./content { AnswerKey, Quiz, Stage }
 import ./expected
 import ./roles { Role }
 import ./state { Classroom, Enrollment, State }
@@ -118,6 +118,16 @@ pub fn taught_quiz(db: State, user: User, id: Str) -> Quiz {
   fail calls.not_found(no_such_quiz)
 }
 
+// The gradebook asks this for each of its cells, so it doesn't copy the quiz's questions.
+fn taught_stage(db: State, user: User, id: Str) -> Stage {
+  if db.quizzes.read(id, quiz => (quiz.class_id, quiz.stage)) is some((class_id, stage))
+      and teaches(db, user, class_id) {
+    return stage
+  }
+
+  fail calls.not_found(no_such_quiz)
+}
+
 // A quiz that the user may still edit.
 pub fn draft_quiz(db: State, user: User, id: Str) -> Quiz {
   quiz = taught_quiz(db, user, id)
@@ -217,7 +227,7 @@ pub fn is_excused(db: State, user: User, quiz_id: Str, student_id: Str) -> Bool 
     student_id == user.id or expected.is_teacher_of(db, user.id, quiz_id)
   }
 
-  if student_id != user.id { _ = taught_quiz(db, user, quiz_id) }
+  if student_id != user.id { _ = taught_stage(db, user, quiz_id) }
   db.excuses.has((quiz_id, student_id))
 }
 
@@ -279,7 +289,7 @@ pub fn answers(db: State, user: User, quiz_id: Str, student_id: Str) -> Map<Text
     (result.size > 0) == expected.has_answered(db, quiz_id, student_id)
   }
 
-  if student_id != user.id and taught_quiz(db, user, quiz_id).stage is not :closed {
+  if student_id != user.id and taught_stage(db, user, quiz_id) is not :closed {
     fail calls.forbidden("You'll see your students' answers when you close the quiz.")
   }
 

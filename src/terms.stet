@@ -4,7 +4,7 @@ import server/backend { User }
 import ../share/scoring { Mark, Tally }
 import ./access
 import ./quizzes { Heading }
-import ./results { Solved }
+import ./results
 import ./state { State }
 import ./term_marks { Drops, Score, TermMark }
 
@@ -22,15 +22,18 @@ pub data Term { cells: List<Cell>, mark: TermMark, tallies: List<Tally> }
 // One student's term, with what's needed to explain it. It has a cell for each of the `quizzes`.
 pub data Transcript { drops: Drops, quizzes: List<Heading>, term: Term }
 
-// A closed quiz with its keys, which are read once for the whole class.
-pub data Column { heading: Heading, solutions: List<Solved> }
+// A closed quiz with each question's id and right choice, which are read once for the whole class.
+pub data Column { heading: Heading, keys: List<(Text, Int)> }
 
 // A class's closed quizzes, in order of closing.
 pub fn columns(db: State, user: User, class_id: Str) -> List<Column> {
   quizzes.in_class(db, user, class_id)
     .filter(it => it.stage is :closed)
     .sorted_by(it => (it.since, it.id[..]))
-    .map(heading => Column { heading, solutions: results.solutions(db, user, heading.id) })
+    .map(heading => Column {
+      heading,
+      keys: results.solutions(db, user, heading.id).map(it => (it.question.id, it.right_choice)),
+    })
 }
 
 pub fn of_student(db: State, user: User, class_id: Str, closed: [Column], student_id: Str) -> Term {
@@ -75,7 +78,10 @@ pub fn transcript(
 
 pub fn marks_in(db: State, user: User, column: Column, student_id: Str) -> List<Mark> {
   answers = access.answers(db, user, column.heading.id, student_id)
-  column.solutions.map(solved => solved.mark(answers))
+  column.keys.map(((question_id, right_choice)) => Mark {
+    answer: answers.get(question_id),
+    right_choice,
+  })
 }
 
 // An answer shows that they were in the class, even if the join on record is a later one.
