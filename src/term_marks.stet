@@ -1,4 +1,6 @@
 // How a student's scores become a term mark, and which of them are dropped.
+part proofs/term_marks
+
 import ../share/limits { max_drops }
 
 pub type Drops = Int where 0 <= it <= max_drops, "A class can drop up to 3 quizzes."
@@ -17,17 +19,25 @@ pub data TermMark { points: Int, out_of: Int, percent: Percent? }
 // and there can be too many choices to try them all. So this starts from the oldest, and swaps a
 // dropped quiz for a kept one until no swap helps.
 pub fn choose_drops(scores: [Score?], drops: Drops) -> List<Bool> {
+  claim are_best_drops(scores, drops, result)
+
   var is_dropped = drop_oldest(scores, drops)
   loop {
+    invariant may_drop(scores, drops, is_dropped)
+
     total = add_up(scores, is_dropped)
     counting = List.filled_by(scores.size, i => i).filter(i => scores[i] is not none)
 
     // Of two that pull alike, the older is the weaker.
-    strongest = counting.filter(i => is_dropped[i]).max_by(i => (pull(scores[i], total), i))
-      else return is_dropped
+    strongest = counting.filter(i => is_dropped[i]).max_by(i => (pull(scores[i], total), i)) else {
+      proof best_if_none_dropped(scores, drops, is_dropped)
+      return is_dropped
+    }
+
     weakest = counting.filter(i => not is_dropped[i]).min_by(i => (pull(scores[i], total), i))
       else panic("one is always kept")
     if (pull(scores[strongest], total), strongest) < (pull(scores[weakest], total), weakest) {
+      proof best_if_parted(scores, drops, is_dropped, total, pull(scores[weakest], total))
       return is_dropped
     }
 
@@ -37,8 +47,17 @@ pub fn choose_drops(scores: [Score?], drops: Drops) -> List<Bool> {
 }
 
 fn drop_oldest(scores: [Score?], drops: Drops) -> List<Bool> {
+  claim may_drop(scores, drops, result)
+
   var left = min(drops, scores.count(it => it is not none) - 1), is_dropped = List<Bool>()
-  for score in scores {
+  spec wanted = left
+  for done, score in scores {
+    invariant is_dropped.size == done
+      and every i in 0..done { scores[i] is not none or not is_dropped[i] }
+    invariant is_dropped.count(it => it)
+      == max(0, min(wanted, scores[..done].count(it => it is not none)))
+    invariant left == wanted - is_dropped.count(it => it)
+
     goes = left > 0 and score is not none
     is_dropped.push(goes)
     if goes { left -= 1 }
@@ -50,11 +69,16 @@ fn drop_oldest(scores: [Score?], drops: Drops) -> List<Bool> {
 // How far a score is above what the mark would give on its quiz, times the mark's "out of". So a
 // swap raises the mark just when it brings in a stronger pull than it takes out.
 fn pull(score: Score?, total: TermMark) -> Int {
+  claim result == pull_of(score, total)
+
   Score { points, out_of } = score else return 0
   points * total.out_of - total.points * out_of
 }
 
 pub fn add_up(scores: [Score?], is_dropped: [Bool]) -> TermMark {
+  require is_dropped.size == scores.size
+  claim adds_up(result, scores, is_dropped)
+
   var points = 0, out_of = 0
   for i, score in scores {
     if score is some(kept) and not is_dropped[i] {
@@ -69,7 +93,90 @@ pub fn add_up(scores: [Score?], is_dropped: [Bool]) -> TermMark {
 // Halves are rounded away from zero.
 fn percentage(points: Int, out_of: Int) -> Percent {
   require out_of > 0
+  claim is_rounded(result.units, points, out_of)
 
   tenths = (points.abs() * 2000 + out_of) / (2 * out_of)
   Percent.units(if points < 0 { -tenths } else { tenths })
+}
+
+// ## The rules, for claims
+
+pub spec fn is_term_mark(
+  mark: TermMark,
+  scores: [Score?],
+  drops: Drops,
+  is_dropped: [Bool],
+) -> Bool {
+  are_best_drops(scores, drops, is_dropped) and adds_up(mark, scores, is_dropped)
+}
+
+spec fn adds_up(mark: TermMark, scores: [Score?], is_dropped: [Bool]) -> Bool {
+  mark.points == kept_points(scores, is_dropped)
+    and mark.out_of == kept_out_of(scores, is_dropped)
+    and match mark.percent {
+      some(percent) => mark.out_of > 0 and is_rounded(percent.units, mark.points, mark.out_of)
+      none => mark.out_of == 0
+    }
+}
+
+// It's within half a tenth, and a half goes away from zero.
+spec fn is_rounded(tenths: Int, points: Int, out_of: Int) -> Bool {
+  (low, high) = ((2 * tenths - 1) * out_of, (2 * tenths + 1) * out_of)
+  if points >= 0 { low <= 2000 * points < high } else { low < 2000 * points <= high }
+}
+
+spec fn are_best_drops(scores: [Score?], drops: Drops, is_dropped: [Bool]) -> Bool {
+  may_drop(scores, drops, is_dropped)
+    and none_is_higher(scores, drops, is_dropped)
+    and no_older_ties(scores, is_dropped)
+}
+
+// No other choice leaves a higher mark, before rounding.
+spec fn none_is_higher(scores: [Score?], drops: Drops, is_dropped: [Bool]) -> Bool {
+  every other: List<Bool> {
+    if may_drop(scores, drops, other) {
+      kept_points(scores, other) * kept_out_of(scores, is_dropped)
+        <= kept_points(scores, is_dropped) * kept_out_of(scores, other)
+    }
+  }
+}
+
+// Dropping an older quiz in place of one that was dropped would leave a lower mark.
+spec fn no_older_ties(scores: [Score?], is_dropped: [Bool]) -> Bool {
+  (points, out_of) = (kept_points(scores, is_dropped), kept_out_of(scores, is_dropped))
+  every newer in 0..scores.size {
+    every older in 0..newer {
+      if is_dropped[newer]
+          and not is_dropped[older]
+          and scores[newer] is some(gone)
+          and scores[older] is some(kept) {
+        (points - kept.points + gone.points) * out_of
+          < points * (out_of - kept.out_of + gone.out_of)
+      }
+    }
+  }
+}
+
+// That many of the counting quizzes are dropped, but one is always kept.
+spec fn may_drop(scores: [Score?], drops: Drops, is_dropped: [Bool]) -> Bool {
+  is_dropped.size == scores.size
+    and (every i, score in scores { score is not none or not is_dropped[i] })
+    and is_dropped.count(it => it) == max(0, min(drops, scores.count(it => it is not none) - 1))
+}
+
+spec fn kept_points(scores: [Score?], is_dropped: [Bool]) -> Int {
+  points_to(scores, is_dropped, scores.size)
+}
+
+spec fn kept_out_of(scores: [Score?], is_dropped: [Bool]) -> Int {
+  out_of_to(scores, is_dropped, scores.size)
+}
+
+// These two are over the first `n` quizzes.
+spec fn points_to(scores: [Score?], is_dropped: [Bool], n: Int) -> Int {
+  range_list(0, n).sum(i => if is_dropped[i] { 0 } else { scores[i]?.points else 0 })
+}
+
+spec fn out_of_to(scores: [Score?], is_dropped: [Bool], n: Int) -> Int {
+  range_list(0, n).sum(i => if is_dropped[i] { 0 } else { scores[i]?.out_of else 0 })
 }
