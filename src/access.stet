@@ -83,6 +83,7 @@ pub spec fn is_visible_in(db: State, user: User, class_id: Str, quiz_id: Str) ->
 
 pub fn visible_quiz_ids(db: State, user: User, class_id: Str) -> List<Text> {
   claim every id: Text { result.has(id) == is_visible_in(db, user, class_id, id) }
+  claim result.all_distinct(id => id)
 
   rows = db.quizzes.all_with_key(it => it.classroom, class_id).to_list()
   rows.filter(((_, quiz)) => may_see(db, user, quiz)).map(((id, _)) => id)

@@ -63,6 +63,6 @@ export mutation delete(user: User, edit db: State, class_id: Text) {
     fail calls.forbidden("A class can't be deleted while it has students or quizzes.")
   }
 
-  _ = db.first_enrollments.remove_range(:under(class_id))
   db.classes.remove(class_id)
+  _ = db.first_enrollments.remove_range(:under(class_id))
 }

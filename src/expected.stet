@@ -4,6 +4,7 @@ import calls { Edit }
 import server/members { Members }
 import ../share/scoring { Answer, Mark, Points, are_tallies_of, is_right_at, is_wrong_at, promised }
 import ./content { Question, Quiz }
+import ./gradebook { Gradebook }
 import ./overlaps { Overlap }
 import ./overview { StudentOverview, StudentQuiz }
 import ./papers { Paper }
@@ -12,6 +13,8 @@ import ./ranking { QuestionReport, Votes }
 import ./reports { Report, StudentScore }
 import ./results { Results, Solved }
 import ./state { State }
+import ./term_marks { Drops, Score }
+import ./terms { Cell, Entry, Term, Transcript }
 
 // ## A student's paper and results
 
@@ -19,6 +22,8 @@ import ./state { State }
 pub spec fn is_heading(heading: Heading, db: State, quiz_id: Str) -> Bool {
   quiz = db.quizzes.row(quiz_id) else return false
   heading.id == quiz_id
+    and heading.title == quiz.title
+    and heading.since == quiz.since
     and heading.points == quiz.points
     and heading.question_count == quiz.questions.size
     and heading.is_practice == quiz.is_practice
@@ -84,28 +89,17 @@ pub spec fn are_results(sent: Results, db: State, quiz_id: Str, student_id: Str)
 
 // ## A student's class
 
-// It lists just the class's quizzes that have opened, and its chart is over the closed ones.
+// It lists just the class's quizzes that have opened, and their term is over the closed ones.
 pub spec fn is_overview(shown: StudentOverview, db: State, class_id: Str, student_id: Str) -> Bool {
   (every id: Text {
     shown.quizzes.any(it => it.heading.id == id) == has_opened_in(db, class_id, id)
   })
     and (every listed in shown.quizzes { has_standing(listed, db, student_id) })
-    and are_closed_quizzes(shown.transcript.quizzes, db, class_id)
-    and are_tallies_of(
-      shown.transcript.term.tallies,
-      shown.transcript.quizzes.flat_map(it => charted(db, it.id, student_id)),
-    )
+    and is_transcript(shown.transcript, db, class_id, student_id)
 }
 
 spec fn has_opened_in(db: State, class_id: Str, quiz_id: Str) -> Bool {
   db.quizzes.row(quiz_id) is some(quiz) and quiz.class_id == class_id and quiz.stage is not :draft
-}
-
-pub spec fn are_closed_quizzes(headings: [Heading], db: State, class_id: Str) -> Bool {
-  every id: Text {
-    headings.any(it => it.id == id)
-      == (db.quizzes.row(id) is some(quiz) and quiz.class_id == class_id and quiz.stage is :closed)
-  }
 }
 
 // A score would give the key away, so only a closed quiz has one.
@@ -118,8 +112,107 @@ pub spec fn has_standing(listed: StudentQuiz, db: State, student_id: Str) -> Boo
   }
 }
 
-pub spec fn charted(db: State, quiz_id: Str, student_id: Str) -> List<Mark> {
-  if db.quizzes.row(quiz_id)?.stage == :closed { marks(db, quiz_id, student_id) } else { [] }
+// ## The term
+
+// It has a row for each student in the class, and for nobody else.
+pub spec fn is_gradebook(book: Gradebook, db: State, class_id: Str) -> Bool {
+  db.classes.row(class_id)?.drops == book.drops
+    and are_closed_quizzes(book.quizzes, db, class_id)
+    and (every id: Text {
+      book.rows.map(it => it.id).has(id) == (db.enrollments.row((class_id, id)) is not none)
+    })
+    and every row in book.rows {
+      row.name == (db.names.row(row.id) else "")
+        and is_term(row.term, book.quizzes, db, class_id, row.id)
+    }
+}
+
+pub spec fn is_transcript(sent: Transcript, db: State, class_id: Str, student_id: Str) -> Bool {
+  db.classes.row(class_id)?.drops == sent.drops
+    and are_closed_quizzes(sent.quizzes, db, class_id)
+    and is_term(sent.term, sent.quizzes, db, class_id, student_id)
+}
+
+// These are the class's closed quizzes, once each, in order of closing.
+pub spec fn are_closed_quizzes(headings: [Heading], db: State, class_id: Str) -> Bool {
+  (every id: Text {
+    headings.any(it => it.id == id)
+      == (db.quizzes.row(id) is some(quiz) and quiz.class_id == class_id and quiz.stage is :closed)
+  })
+    and (every heading in headings { is_heading(heading, db, heading.id) })
+    and headings.all_distinct(it => it.id)
+    and every i in 1..headings.size { headings[i - 1].since <= headings[i].since }
+}
+
+// Its chart is over all of these quizzes, and its mark is over those that count.
+pub spec fn is_term(
+  term: Term,
+  closed: [Heading],
+  db: State,
+  class_id: Str,
+  student_id: Str,
+) -> Bool {
+  term.cells.size == closed.size
+    and (every i, cell in term.cells {
+      is_entry(cell.entry, db, class_id, closed[i].id, student_id) and has_status(cell, closed[i])
+    })
+    and are_tallies_of(term.tallies, closed.flat_map(it => marks(db, it.id, student_id)))
+    and db.classes.row(class_id) is some(classroom)
+    and any scores: List<Score?> { is_mark_of(term, scores, closed, classroom.drops) }
+}
+
+pub spec fn is_entry(
+  entry: Entry,
+  db: State,
+  class_id: Str,
+  quiz_id: Str,
+  student_id: Str,
+) -> Bool {
+  quiz = db.quizzes.row(quiz_id) else return false
+  ids = (class_id, student_id)
+  latest = db.enrollments.row(ids) else return false
+  first = db.first_enrollments.row(ids) else latest
+  if db.excuses.row((quiz_id, student_id)) is not none { return entry is :excused }
+  if any given in marks(db, quiz_id, student_id) { given.answer is not none } {
+    return entry is :scored(points) and points == score(db, quiz_id, student_id)
+  }
+
+  if quiz.since < first.joined_at { entry is :joined_later } else { entry is :missed }
+}
+
+// A reason for not counting has to be true, and there has to be one if any is.
+pub spec fn has_status(cell: Cell, quiz: Heading) -> Bool {
+  match cell.status {
+    :excused => cell.entry is :excused
+    :joined_later => cell.entry is :joined_later
+    :practice => quiz.is_practice
+    :nothing_to_win => top_score(quiz) == 0
+    :counts | :dropped =>
+      cell.entry is :scored(_) | :missed and not quiz.is_practice and top_score(quiz) > 0
+  }
+}
+
+pub spec fn top_score(quiz: Heading) -> Int {
+  Points { guessing, fairly_sure, certain } = quiz.points
+  quiz.question_count * max(max(guessing.gain, fairly_sure.gain), certain.gain)
+}
+
+// `scores` are those of the cells that count, before any are dropped.
+pub spec fn is_mark_of(term: Term, scores: [Score?], closed: [Heading], drops: Drops) -> Bool {
+  scores.size == closed.size
+    and (every i, cell in term.cells { is_counted_as(scores[i], cell, closed[i]) })
+    and term_marks.is_term_mark(
+      term.mark,
+      scores,
+      drops,
+      term.cells.map(it => it.status is :dropped),
+    )
+}
+
+pub spec fn is_counted_as(counted: Score?, cell: Cell, quiz: Heading) -> Bool {
+  if cell.status is not (:counts | :dropped) { return counted is none }
+  counted?.out_of == top_score(quiz)
+    and counted?.points == (if cell.entry is :scored(points) { points } else { 0 })
 }
 
 // ## The teacher's report

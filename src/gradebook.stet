@@ -2,6 +2,7 @@
 import server/backend { User }
 import ./access
 import ./account
+import ./expected
 import ./quizzes { Heading }
 import ./roles { Role }
 import ./state { Classroom, State }
@@ -14,6 +15,10 @@ pub data Row { key id: Text, name: Text, term: Term }
 pub data Gradebook { class_name: Text, drops: Drops, quizzes: List<Heading>, rows: List<Row> }
 
 export query show(user: User, db: State, class_id: Text) -> Gradebook {
+  claim if succeeds {
+    db.classes.row(class_id)?.teacher_id == user.id and expected.is_gradebook(result, db, class_id)
+  }
+
   classroom = access.taught_class(db, user, class_id)
   closed = terms.columns(db, user, class_id)
   Gradebook {
@@ -32,6 +37,12 @@ pub data StudentTerm { class_name: Text, name: Text, transcript: Transcript }
 
 // What one of the class's students sees of their own term.
 export query student(user: User, db: State, class_id: Text, student_id: Text) -> StudentTerm {
+  claim if succeeds {
+    db.classes.row(class_id)?.teacher_id == user.id
+      and result.name == (db.names.row(student_id) else "")
+      and expected.is_transcript(result.transcript, db, class_id, student_id)
+  }
+
   classroom = access.taught_class(db, user, class_id)
   closed = terms.columns(db, user, class_id)
   StudentTerm {

@@ -6,7 +6,7 @@ import ./account
 import ./expected
 import ./quizzes { Heading }
 import ./state { ClassName, Classroom, State }
-import ./terms { Transcript }
+import ./terms { Column, Transcript }
 import ./class_codes
 
 pub data Student { key id: Text, name: Text, joined_at: Moment }
@@ -74,18 +74,32 @@ fn for_student(db: State, user: User, class_id: Str, classroom: Classroom) -> St
   claim if succeeds { expected.is_overview(result, db, class_id, user.id) }
 
   closed = terms.columns(db, user, class_id)
-  scored = closed.reversed().map(column => StudentQuiz {
-    heading: column.heading,
-    standing: :scored(
-      scoring.score(column.heading.points, terms.marks_in(db, user, column, user.id))
-    ),
-  })
+  scored = closed.map(column => with_score(db, user, column))
+  prove every i, column in closed { scored[i].heading.id == column.heading.id }
+  prove every id: Text {
+    scored.any(it => it.heading.id == id) == closed.map(it => it.heading).any(it => it.id == id)
+  }
 
   StudentOverview {
     name: classroom.name,
     teacher: account.name_of(db, classroom.teacher_id),
-    quizzes: open_quizzes(db, user, class_id) + scored,
+    quizzes: open_quizzes(db, user, class_id) + scored.reversed(),
     transcript: terms.transcript(db, user, class_id, closed, user.id),
+  }
+}
+
+fn with_score(db: State, user: User, column: Column) -> StudentQuiz {
+  proved require terms.has_saved_keys(column, db)
+  proved require expected.is_heading(column.heading, db, column.heading.id)
+  proved require db.quizzes.row(column.heading.id)?.stage == :closed
+  claim if succeeds {
+    result.heading.id == column.heading.id and expected.has_standing(result, db, user.id)
+  }
+
+  marks = terms.marks_in(db, user, column, user.id)
+  StudentQuiz {
+    heading: column.heading,
+    standing: :scored(scoring.score(column.heading.points, marks)),
   }
 }
 

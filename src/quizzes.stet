@@ -56,10 +56,13 @@ pub fn in_class(db: State, user: User, class_id: Str) -> List<Heading> {
     }
   }
 
-  access.visible_quiz_ids(db, user, class_id)
-    .map(id => heading(db, user, id))
-    .sorted_by(it => (it.stage is :open, it.stage is :draft, it.since))
-    .reversed()
+  claim if succeeds { result.all_distinct(it => it.id) }
+
+  headings = access.visible_quiz_ids(db, user, class_id).map(id => heading(db, user, id))
+  spec unsorted = headings
+  ordered = headings.sorted_by(it => (it.stage is :open, it.stage is :draft, it.since))
+  proof permutation_distinct(ordered, unsorted, it => it.id)
+  ordered.reversed()
 }
 
 export mutation create(

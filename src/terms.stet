@@ -3,6 +3,7 @@
 import server/backend { User }
 import ../share/scoring { Mark, Tally }
 import ./access
+import ./expected
 import ./quizzes { Heading }
 import ./results
 import ./state { State }
@@ -25,41 +26,93 @@ pub data Transcript { drops: Drops, quizzes: List<Heading>, term: Term }
 // A closed quiz with each question's id and right choice, which are read once for the whole class.
 pub data Column { heading: Heading, keys: List<(Text, Int)> }
 
+pub spec fn are_columns(closed: [Column], db: State, class_id: Str) -> Bool {
+  expected.are_closed_quizzes(closed.map(it => it.heading), db, class_id)
+    and every column in closed { has_saved_keys(column, db) }
+}
+
+pub spec fn has_saved_keys(column: Column, db: State) -> Bool {
+  quiz = db.quizzes.row(column.heading.id) else return false
+  column.keys.size == quiz.questions.size and every i, (question_id, right_choice) in column.keys {
+    question_id == quiz.questions[i].id
+      and db.saved_key(column.heading.id, question_id)?.right_choice == right_choice
+  }
+}
+
 // A class's closed quizzes, in order of closing.
 pub fn columns(db: State, user: User, class_id: Str) -> List<Column> {
-  quizzes.in_class(db, user, class_id)
-    .filter(it => it.stage is :closed)
-    .sorted_by(it => (it.since, it.id[..]))
-    .map(heading => Column {
-      heading,
-      keys: results.solutions(db, user, heading.id).map(it => (it.question.id, it.right_choice)),
-    })
+  proved require access.teaches(db, user, class_id) or db.attends(user.id, class_id)
+  claim if succeeds { are_columns(result, db, class_id) }
+
+  headings = closed_quizzes(db, user, class_id)
+  closed = headings.map(heading => with_keys(db, user, heading))
+  prove identical(closed.map(it => it.heading), headings)
+  closed
+}
+
+fn closed_quizzes(db: State, user: User, class_id: Str) -> List<Heading> {
+  proved require access.teaches(db, user, class_id) or db.attends(user.id, class_id)
+  claim if succeeds { expected.are_closed_quizzes(result, db, class_id) }
+
+  listed = quizzes.in_class(db, user, class_id)
+  closed = listed.filter(it => it.stage is :closed)
+  prove closed.all_distinct(it => it.id)
+  spec unsorted = closed
+  ordered = closed.sorted_by(it => (it.since, it.id[..]))
+  proof permutation_distinct(ordered, unsorted, it => it.id)
+  ordered
+}
+
+fn with_keys(db: State, user: User, heading: Heading) -> Column {
+  claim if succeeds {
+    identical(result.heading, heading) and has_saved_keys(result, db)
+  }
+
+  solutions = results.solutions(db, user, heading.id)
+  Column { heading, keys: solutions.map(it => (it.question.id, it.right_choice)) }
 }
 
 pub fn of_student(db: State, user: User, class_id: Str, closed: [Column], student_id: Str) -> Term {
-  joined_at = access.first_joined(db, user, class_id, student_id)
-  papers = closed.map(column => marks_in(db, user, column, student_id))
-  entries: List<Entry> = List.filled_by(closed.size, i => {
-    if access.is_excused(db, user, closed[i].heading.id, student_id) { return :excused }
-    entry_for(closed[i].heading, papers[i], joined_at)
-  })
-
-  var cells = List.filled_by(closed.size, i => Cell {
-    entry: entries[i],
-    status: status_of(closed[i].heading, entries[i]),
-  })
-
-  scores = List.filled_by(closed.size, i => counting_score(closed[i].heading, cells[i]))
-  is_dropped = term_marks.choose_drops(scores, access.visible_class(db, user, class_id).drops)
-  for i, edit cell in cells {
-    if is_dropped[i] { cell.status = :dropped }
+  proved require are_columns(closed, db, class_id)
+  claim if succeeds {
+    expected.is_term(result, closed.map(it => it.heading), db, class_id, student_id)
   }
 
-  Term {
-    cells,
+  // Only that student and the class's teacher get it.
+  claim if succeeds {
+    student_id == user.id or db.classes.row(class_id)?.teacher_id == user.id
+  }
+
+  joined_at = access.first_joined(db, user, class_id, student_id)
+  papers = closed.map(column => marks_in(db, user, column, student_id))
+  before_drops = List.filled_by(closed.size, i => {
+    quiz = closed[i].heading
+    cell_for(quiz, papers[i], joined_at, access.is_excused(db, user, quiz.id, student_id))
+  })
+
+  drops = access.visible_class(db, user, class_id).drops
+  scores = List.filled_by(closed.size, i => counting_score(closed[i].heading, before_drops[i]))
+  is_dropped = term_marks.choose_drops(scores, drops)
+  term = Term {
+    cells: List.filled_by(closed.size, i => {
+      if is_dropped[i] { Cell { ..before_drops[i], status: :dropped } } else { before_drops[i] }
+    }),
     mark: term_marks.add_up(scores, is_dropped),
     tallies: scoring.tallies(papers.flat_map(marks => marks)),
   }
+
+  spec headings = closed.map(it => it.heading)
+  prove every i, cell in before_drops {
+    expected.is_entry(cell.entry, db, class_id, headings[i].id, student_id)
+  }
+
+  prove term.cells.map(it => it.status is :dropped) == is_dropped
+  prove every i, cell in before_drops { expected.has_status(cell, headings[i]) }
+  prove every i, cell in before_drops { cell.status is :counts or not is_dropped[i] }
+  prove every i, cell in term.cells { expected.has_status(cell, headings[i]) }
+  prove expected.is_mark_of(term, scores, headings, drops)
+  proof flat_map_same(papers, marks => marks, headings, it => expected.marks(db, it.id, student_id))
+  term
 }
 
 pub fn transcript(
@@ -69,6 +122,9 @@ pub fn transcript(
   closed: [Column],
   student_id: Str,
 ) -> Transcript {
+  proved require are_columns(closed, db, class_id)
+  claim if succeeds { expected.is_transcript(result, db, class_id, student_id) }
+
   Transcript {
     drops: access.visible_class(db, user, class_id).drops,
     quizzes: closed.map(column => column.heading),
@@ -77,11 +133,25 @@ pub fn transcript(
 }
 
 pub fn marks_in(db: State, user: User, column: Column, student_id: Str) -> List<Mark> {
+  proved require has_saved_keys(column, db)
+  claim if succeeds {
+    identical(result, expected.marks(db, column.heading.id, student_id))
+  }
+
   answers = access.answers(db, user, column.heading.id, student_id)
   column.keys.map(((question_id, right_choice)) => Mark {
     answer: answers.get(question_id),
     right_choice,
   })
+}
+
+fn cell_for(quiz: Heading, marks: [Mark], joined_at: Moment, is_excused: Bool) -> Cell {
+  claim expected.has_status(result, quiz) and result.status is not :dropped
+  claim result.entry == (if is_excused { Entry.excused } else { entry_for(quiz, marks, joined_at) })
+
+  if is_excused { return Cell { entry: :excused, status: :excused } }
+  entry = entry_for(quiz, marks, joined_at)
+  Cell { entry, status: status_of(quiz, entry) }
 }
 
 // An answer shows that they were in the class, even if the join on record is a later one.
@@ -94,7 +164,6 @@ fn entry_for(quiz: Heading, marks: [Mark], joined_at: Moment) -> Entry {
 }
 
 fn status_of(quiz: Heading, entry: Entry) -> Status {
-  if entry is :excused { return :excused }
   if quiz.is_practice { return :practice }
   if scoring.top_score(quiz.points, quiz.question_count) == 0 { return :nothing_to_win }
   if entry is :joined_later { :joined_later } else { :counts }
