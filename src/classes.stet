@@ -50,6 +50,14 @@ export mutation join(user: User, edit db: State, edit tx: Tx, code: Text) -> Tex
 }
 
 export mutation remove_student(user: User, edit db: State, class_id: Text, student_id: Text) {
+  // They leave, and no answer or excuse goes with them. `State.rules` covers their first join.
+  claim if succeeds { db.enrollments.row((class_id, student_id)) is none }
+  claim identical(db, State {
+    ..old db,
+    enrollments: db.enrollments,
+    first_enrollments: db.first_enrollments,
+  })
+
   _ = access.taught_class(db, user, class_id)
   joined_at = db.first_joined(class_id, student_id) else return
   db.first_enrollments.put((class_id, student_id), Enrollment { joined_at })

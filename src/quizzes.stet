@@ -243,6 +243,12 @@ export mutation close(user: User, edit db: State, edit tx: Tx, quiz_id: Text) {
       and user.role >= Role.teacher.rank())
   claim if succeeds { db.quizzes.row(quiz_id)?.stage == :closed }
 
+  // The gradebook goes by when it was first closed, and by its practice mark.
+  claim if succeeds and (old db).quizzes.row(quiz_id) is some(was) {
+    db.quizzes.row(quiz_id)?.since == (if was.stage is :open { tx.now } else { was.since })
+      and db.quizzes.row(quiz_id)?.is_practice == was.is_practice
+  }
+
   quiz = access.taught_quiz(db, user, quiz_id)
   match quiz.stage {
     :draft => fail calls.invalid("This quiz hasn't been opened yet.")
