@@ -1,0 +1,72 @@
+"""Starts the built server for the scripts beside this, and makes calls to it."""
+import json
+import os
+import re
+import subprocess
+import time
+import urllib.request
+import uuid
+from pathlib import Path
+
+LOG = Path("server.log")
+PASSWORD = "a-long-test-password"
+
+
+class Person:
+    def __init__(self):
+        self.cookie = ""
+
+    def call(self, export, **arguments):
+        request = urllib.request.Request(
+            f"{os.environ['URL']}/_calls/{export}",
+            json.dumps(arguments, ensure_ascii=False).encode(),
+            {
+                "Content-Type": "application/json",
+                "Idempotency-Key": str(uuid.uuid4()),
+                "Cookie": self.cookie,
+            },
+        )
+        with urllib.request.urlopen(request, timeout=60) as reply:
+            if cookies := reply.headers.get_all("Set-Cookie"):
+                self.cookie = "; ".join(cookie.split(";")[0] for cookie in cookies)
+            return json.loads(reply.read() or "null")
+
+
+def wait_for_log(pattern):
+    for _ in range(600):
+        if found := re.search(pattern, LOG.read_text(errors="replace"), re.S):
+            return found
+        time.sleep(0.1)
+    raise TimeoutError(f"the server never logged {pattern}")
+
+
+def new_student(number, class_code):
+    student = Person()
+    details = {"name": f"{number}", "email": f"s{number}@example.com", "password": PASSWORD}
+    student.call("account/join", **details)
+    code = wait_for_log(rf'to "s{number}@example\.com".*?mail:\s+(\S+)')[1]
+    student.call("account/join", **details, code=code)
+    student.call("classes/join", code=class_code)
+    return student
+
+
+def new_class():
+    teacher = Person()
+    teacher.call("account/sign_in", email="admin@example.com", password=PASSWORD)
+    class_id = teacher.call("classes/start", name="Science")
+    class_code = teacher.call("overview/show", class_id=class_id)["teaching"]["code"]
+    return teacher, class_id, class_code
+
+
+def with_server(scene):
+    settings = {"ADMIN_EMAIL": "admin@example.com", "ADMIN_PASSWORD": PASSWORD, "SMTP": "log"}
+    with LOG.open("w") as log:
+        server = subprocess.Popen(
+            os.environ["PROGRAM"], env=os.environ | settings, stdout=log, stderr=log
+        )
+    try:
+        wait_for_log(r"ready \d+")
+        scene()
+    finally:
+        server.terminate()
+        server.wait()

@@ -1,0 +1,86 @@
+#!/usr/bin/env python3
+"""Has 150 students take 40 quizzes on the built server, and checks every row of the gradebook."""
+import random
+from concurrent.futures import ThreadPoolExecutor
+from decimal import ROUND_HALF_UP, Decimal
+from itertools import combinations
+
+from built_server import new_class, new_student, with_server
+
+DROPS = 3
+
+# What each answer earns on the usual points. The right choice is always the first.
+EARNED = {
+    (1, "guessing"): 1,
+    (1, "fairly_sure"): 2,
+    (1, "certain"): 3,
+    (2, "guessing"): 0,
+    (2, "fairly_sure"): -2,
+    (2, "certain"): -6,
+}
+
+
+def hold_quiz(teacher, class_id, students, question_count, rng):
+    """Returns each student's score, which is None if they missed it."""
+    quiz_id = teacher.call("quizzes/create", class_id=class_id, title="Weekly")
+    choices = [{"id": 1, "text": "Yes"}, {"id": 2, "text": "No"}]
+    for _ in range(question_count):
+        wording = {"prompt": "Why?", "choices": choices, "right_choice": 1}
+        teacher.call("drafts/add_question", quiz_id=quiz_id, wording=wording)
+    script = teacher.call("quiz_view/show", quiz_id=quiz_id)["script"]
+    teacher.call("quizzes/open", seen=script)
+
+    def sit(student, paper):
+        for question, (choice, confidence) in zip(script["questions"], paper):
+            answer = {"choice": choice, "confidence": confidence}
+            student.call(
+                "papers/save_answer", quiz_id=quiz_id, question_id=question["id"], answer=answer
+            )
+
+    papers = [rng.choices(list(EARNED), k=rng.randint(0, question_count)) for _ in students]
+    with ThreadPoolExecutor(30) as pool:
+        list(pool.map(sit, students, papers))
+    teacher.call("quizzes/close", quiz_id=quiz_id)
+    return [sum(EARNED[answer] for answer in paper) if paper else None for paper in papers]
+
+
+def best_by_trying_all(scores, tops):
+    all_points, all_out_of, best = sum(scores), sum(tops), None
+    for dropped in combinations(range(len(tops)), DROPS):
+        points = all_points - sum(scores[i] for i in dropped)
+        out_of = all_out_of - sum(tops[i] for i in dropped)
+        if best is None or points * best[2] > best[1] * out_of:
+            best = (list(dropped), points, out_of)
+    return best
+
+
+def run_term():
+    teacher, class_id, class_code = new_class()
+    with ThreadPoolExecutor(4) as pool:
+        students = list(pool.map(lambda number: new_student(number, class_code), range(150)))
+    rng = random.Random(1)
+    sizes = [rng.randint(1, 4) for _ in range(40)]
+    columns = [hold_quiz(teacher, class_id, students, size, rng) for size in sizes]
+
+    teacher.call("gradebook/set_drops", class_id=class_id, drops=DROPS)
+    rows = teacher.call("gradebook/show", class_id=class_id)["rows"]
+    assert sorted(int(row["name"]) for row in rows) == list(range(150))
+    for row in rows:
+        number, term = int(row["name"]), row["term"]
+        scores = [column[number] for column in columns]
+        entries = ["missed" if score is None else {"scored": score} for score in scores]
+        assert [cell["entry"] for cell in term["cells"]] == entries, row
+
+        dropped, points, out_of = best_by_trying_all(
+            [score or 0 for score in scores], [3 * size for size in sizes]
+        )
+        percent = float((Decimal(100 * points) / out_of).quantize(Decimal("0.1"), ROUND_HALF_UP))
+        assert term["mark"] == {"points": points, "out_of": out_of, "percent": percent}, row
+        statuses = ["dropped" if i in dropped else "counts" for i in range(40)]
+        assert [cell["status"] for cell in term["cells"]] == statuses, row
+
+        own = students[number].call("overview/show", class_id=class_id)["attending"]
+        assert own["transcript"]["term"] == term, own
+
+
+with_server(run_term)
