@@ -1,5 +1,5 @@
 import test_tabs { BrowserTab, css }
-import server/scenarios { becomes_true }
+import server/scenarios { becomes_true, wait }
 import ./classes
 import ./main { play }
 import ./people { invited }
@@ -174,6 +174,18 @@ test "the spreadsheet shows excuses, practice and several drops, and leaves out 
     myths.set_practice(true)
     tab.reload()
     expect sheet_rows(tab)[0].contains(",Warm-up (3),Myths (12, practice),Forces (30),")
+  })
+}
+
+test "the spreadsheet waits for the drops that were just picked" {
+  play(() => {
+    tab = open_gradebook(SampleTerm().school)
+    tab.set_network(:late_request(5s))
+    tab.type("Quizzes to drop", "1")
+    expect tab.is_disabled("Download")
+    tab.set_network(:ok)
+    wait(20s)
+    expect sheet_rows(tab)[1] == "ann,ann@example.com,0,12,6,12,15,80.0,9,1,Forces"
   })
 }
 

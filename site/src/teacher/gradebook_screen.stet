@@ -48,7 +48,14 @@ view GradebookScreen(
       <a class="back" href="/classes/{id}"><Icon name={icons.arrow_left}/>{@book.class_name}</a>
       <h1>"Gradebook"</h1>
     </hgroup>
-    <button on.click={await download()}><Icon name={icons.download}/>"Download"</button>
+
+    // Until the drops are saved, the sheet wouldn't have the ones that the picker shows.
+    <button
+      disabled={not Server.gradebook.set_drops.pending.is_empty()}
+      on.click={await download()}
+    >
+      <Icon name={icons.download}/>"Download"
+    </button>
   </header>
   if @book.quizzes.is_empty() {
     <p class="muted">"Each quiz will get a column here when you close it."</p>
