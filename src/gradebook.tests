@@ -1,8 +1,11 @@
+import calls { Seen }
 import test_tabs { BrowserTab, css }
 import server/scenarios { becomes_true, wait }
+import ./account { joined }
 import ./classes
 import ./main { play }
 import ./people { invited }
+import ./quizzes
 import ./sample_term { SampleTerm }
 import ./school { School }
 
@@ -82,6 +85,37 @@ test "a gradebook with no students or no closed quizzes says so" {
     _ = school.enroll("ann")
     tab.reload()
     expect table_rows(tab) == ["ann ann@example.com | No mark | 0 of 0 | 0 | 0"]
+  })
+}
+
+test "an open gradebook follows a quiz that closes, and one that's deleted" {
+  play(() => {
+    SampleTerm { school, .. } = SampleTerm()
+    (tab, quiz) = (open_gradebook(school), school.plain_quiz("Extra", 5))
+    before = table_rows(tab)
+    quiz.close()
+    expect becomes_true(5s, () => {
+      table_rows(tab)[0] == "ann ann@example.com | 30.0% | 18 of 60 | 9 | 1 | 0 | 12 | 6 | Missed"
+    })
+
+    school.teacher.send(Server.quizzes.delete(Seen.of(quiz.report().heading)))
+    expect becomes_true(5s, () => table_rows(tab) == before)
+  })
+}
+
+test "a class of over 200 is in pages, and all of it is in the spreadsheet" {
+  set_time_limit(5m)
+  play(() => {
+    school = School()
+    code = copy school.overview().code
+    for n in 0..201 {
+      _ = joined("s{n.zero_pad(3)}").send(Server.classes.join(code))
+    }
+
+    tab = open_gradebook(school)
+    expect names(tab).size == 200 and sheet_rows(tab).size == 202
+    tab.click("Next page")
+    expect names(tab) == ["s200"]
   })
 }
 
