@@ -65,10 +65,10 @@ The gradebook:
 - Each class has one for its teacher, on a screen apart from the class's code. It has a row for each student in the class, and a column for each closed quiz, in order of closing.
 - A cell has the student's score, and leads to their marked paper. If they answered nothing, it says "Missed" and counts as 0, or "Joined later" if the quiz closed before they first joined, which doesn't count. So a quiz that closed while they were removed is missed.
 - For a student who was removed before there was a gradebook, the first join is the earliest one on record. A quiz that they answered before that still has its score, and counts.
-- The teacher may excuse a student who is in the class from a closed quiz, whatever they answered, and undo that. The cell then says "Excused", and doesn't count.
+- On a student's marked paper, the teacher may excuse them from that quiz, whatever they answered, and undo that. They have to be in the class for either. The cell then says "Excused", and doesn't count.
 - The teacher may mark a quiz as practice at any stage, or unmark it, and its students see that. A copy starts out marked as its original is. A practice quiz keeps its column and counts for nobody, and nor does one whose top score is 0.
 - The term mark is the sum of the scores that count, as a percentage of the sum of those quizzes' top scores. It has one decimal place, with halves rounded away from zero, and may be negative. If nothing counts, there's no mark. It follows a corrected key.
 - A class drops 0 to 3 quizzes, and 0 at first. Each student loses that many of their counting quizzes, but always keeps one. Those that leave the highest mark before rounding are dropped, and in a tie the older. Points and "out of" leave them out.
 - A row's counts of certain, and of certain and wrong, are over all closed quizzes, whether they count or not. The teacher can sort by those and by the mark, and a name leads to that student's chart.
 - The spreadsheet's rows are in the order of a report's, however the screen is sorted. Its columns are Student, Email, one for each quiz, Points, Out of, Term mark, Certain, Certain and wrong, and Dropped. A quiz is headed as "Myths (12)" or "Myths (12, practice)". Dropped has the titles, oldest first, with a semicolon and a space between them.
-- A student's class shows their own term mark, with its points and "out of", and which quizzes were dropped or don't count, and why.
+- A student's class shows their own term mark, with its points and "out of", and which quizzes were dropped or don't count, and why. If there are several reasons, it gives the first of excused, practice, no points to win and joined later.
