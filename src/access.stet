@@ -279,6 +279,8 @@ pub fn answers(db: State, user: User, quiz_id: Str, student_id: Str) -> Map<Text
       and db.classes.row(saved.class_id)?.teacher_id == user.id
   }
 
+  claim if student_id == user.id { succeeds }
+
   // They get every answer of that student's as it was saved, and no others.
   claim if succeeds {
     every question_id: Text {

@@ -28,6 +28,11 @@ pub data Results {
 
 pub fn solutions(db: State, user: User, quiz_id: Str) -> List<Solved> {
   claim if succeeds { expected.are_solutions(result, db, quiz_id) }
+  claim if db.quizzes.row(quiz_id) is some(saved)
+      and saved.stage is :closed
+      and db.enrollments.row((saved.class_id, user.id)) is not none {
+    succeeds
+  }
 
   keys = access.keys(db, user, quiz_id)
   access.visible_quiz(db, user, quiz_id).questions.map(question => {
