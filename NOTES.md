@@ -2,7 +2,7 @@
 
 ## Open questions
 
-None.
+- **Should a drop be taken even when it lowers a mark?** The ticket for "Never dropped" says that if there are too few other quizzes, they all go. That can break the rule that dropping more never lowers a mark. A student with 1 of 6, 12 of 12, and 9 of 30 on a labelled exam has 50.0 with one drop, and would have 30.0 with two. The rule is kept, so such a student loses fewer quizzes than the class drops, and stays at 50.0.
 
 ## Rules that must always hold
 
@@ -37,7 +37,8 @@ Scores:
 The term:
 
 - Scoring more on a quiz, or dropping more quizzes, never lowers a student's term mark.
-- An excuse, a drop or a practice mark never changes an answer, a quiz's score or a figure in its report, and only the class's teacher sets them.
+- A quiz that's labelled "Never dropped" is dropped for nobody. In a class with no such quiz, each student loses as many as the class drops, short of their last one.
+- An excuse, a drop, a practice mark or a "Never dropped" label never changes an answer, a quiz's score or a figure in its report, and only the class's teacher sets them.
 - Removing a student erases nothing of their row in the gradebook, which is back if they rejoin.
 
 ## Other rules
@@ -67,8 +68,12 @@ The gradebook:
 - For a student who was removed before there was a gradebook, the first join is the earliest one on record. A quiz that they answered before that still has its score, and counts.
 - On a student's marked paper, the teacher may excuse them from that quiz, whatever they answered, and undo that. They have to be in the class for either. The cell then says "Excused", and doesn't count.
 - The teacher may mark a quiz as practice at any stage, or unmark it, and its students see that. A copy starts out marked as its original is. A practice quiz keeps its column and counts for nobody, and nor does one whose top score is 0.
+- The teacher may label a quiz "Never dropped" at any stage, or take that off, and a copy starts out labelled as its original is. The label is shown wherever "Practice" would be, and a quiz that has both shows only practice. It doesn't make a quiz count, and a labelled quiz that's missed counts as 0.
 - The term mark is the sum of the scores that count, as a percentage of the sum of those quizzes' top scores. It has one decimal place, with halves rounded away from zero, and may be negative. If nothing counts, there's no mark. It follows a corrected key.
-- A class drops 0 to 3 quizzes, and 0 at first. Each student loses that many of their counting quizzes, but always keeps one. Those that leave the highest mark before rounding are dropped, and in a tie the older. Points and "out of" leave them out.
+- A class drops 0 to 3 quizzes, and 0 at first. Each student loses that many of their counting quizzes that aren't labelled "Never dropped", or all of those if there are too few, but always keeps one quiz that counts. Those that leave the highest mark before rounding are dropped, and in a tie the older. Points and "out of" leave them out.
+- A student loses fewer than that, or none, just when fewer leave a higher mark before rounding, which takes a labelled quiz. They then lose as many as leave the highest mark, and their term says why.
+- The gradebook shows that it has more columns to the right, for as long as it does.
 - A row's counts of certain, and of certain and wrong, are over all closed quizzes, whether they count or not. The teacher can sort by those and by the mark, and a name leads to that student's chart.
-- The spreadsheet's rows are in the order of a report's, however the screen is sorted. Its columns are Student, Email, one for each quiz, Points, Out of, Term mark, Certain, Certain and wrong, and Dropped. A quiz is headed as "Myths (12)" or "Myths (12, practice)". Dropped has the titles, oldest first, with a semicolon and a space between them.
-- A student's class shows their own term mark, with its points and "out of", and which quizzes were dropped or don't count, and why. If there are several reasons, it gives the first of excused, practice, no points to win and joined later.
+- The spreadsheet's rows are in the order of a report's, however the screen is sorted. Its columns are Student, Email, one for each quiz, Points, Out of, Term mark, Certain, Certain and wrong, and Dropped. A quiz is headed as "Myths (12)", "Myths (12, practice)" or "Myths (12, never dropped)". Dropped has the titles, oldest first, with a semicolon and a space between them.
+- A student's class shows their own term mark, with its points and "out of", and which quizzes were dropped or don't count, and why. If there are several reasons, it gives the first of excused, practice, no points to win and joined later. It also names the quizzes that count for them and are never dropped.
+- A student's list of quizzes says "Missed", "Joined later" or "Excused" in place of a score, just where the gradebook does.
