@@ -52,6 +52,7 @@ pub data Quiz {
   stage: Stage,
   since: Moment,  // when it reached that stage
   is_practice: Bool = false,
+  is_never_dropped: Bool = false,
 }
 
 pub fn Quiz.question(self, id: Str) -> Question {

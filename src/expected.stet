@@ -27,6 +27,7 @@ pub spec fn is_heading(heading: Heading, db: State, quiz_id: Str) -> Bool {
     and heading.points == quiz.points
     and heading.question_count == quiz.questions.size
     and heading.is_practice == quiz.is_practice
+    and heading.is_never_dropped == quiz.is_never_dropped
 }
 
 // It has the quiz's questions in order, each with the student's saved answer.

@@ -211,6 +211,20 @@ test "the spreadsheet shows excuses, practice and several drops, and leaves out 
   })
 }
 
+test "a column is headed as never dropped, unless it's practice too" {
+  play(() => {
+    SampleTerm { school, forces, .. } = SampleTerm()
+    forces.set_never_dropped(true)
+    for (is_practice, label) in [(false, "never dropped"), (true, "practice")] {
+      forces.set_practice(is_practice)
+      tab = open_gradebook(school)
+      expect tab.texts(css(".quiz-heading small"))
+        == ["out of 3", "out of 12", "out of 30, {label}"]
+      expect sheet_rows(tab)[0].contains(",Warm-up (3),Myths (12),Forces (30, {label}),")
+    }
+  })
+}
+
 test "the spreadsheet waits for the drops that were just picked" {
   play(() => {
     tab = open_gradebook(SampleTerm().school)

@@ -22,6 +22,7 @@ type Step =
   | correct(Position, Letter)
   | excuse(Student, Bool)
   | practice(Bool)
+  | never_drop(Bool)
   | drop_one
   | crash
 
@@ -88,12 +89,13 @@ fn Lesson.play(edit self, step: Step) {
       @model.is_enrolled[Int(student)] = true
     }
     :correct(position, letter) => @correct(position, letter)
-    // These three leave the model alone, since they change no answer, score or count.
+    // These four leave the model alone, since they change no answer, score or count.
     :excuse(student, is_excused) => if @model.is_enrolled[Int(student)] {
       excusing = @quiz.excusing(@school.id_of(student.name), is_excused)
       expect (@school.teacher.send(excusing) fails _) == @model.is_open
     }
     :practice(is_practice) => @quiz.set_practice(is_practice)
+    :never_drop(is_never_dropped) => @quiz.set_never_dropped(is_never_dropped)
     :drop_one => @school.set_drops(1)
     :crash => {
       kill()

@@ -21,10 +21,11 @@ pub data Heading {
   stage: Stage,
   since: Moment,
   is_practice: Bool = false,
+  is_never_dropped: Bool = false,
 }
 
 pub fn heading(db: State, user: User, id: Str) -> Heading {
-  Quiz { class_id, title, points, questions, stage, since, is_practice } =
+  Quiz { class_id, title, points, questions, stage, since, is_practice, is_never_dropped } =
     access.visible_quiz(db, user, id)
   class_name = access.visible_class(db, user, class_id).name
   Heading {
@@ -37,6 +38,7 @@ pub fn heading(db: State, user: User, id: Str) -> Heading {
     stage,
     since,
     is_practice,
+    is_never_dropped,
   }
 }
 
@@ -86,7 +88,7 @@ export mutation create(
   id
 }
 
-// Makes a new draft with the same questions, keys, points and practice mark, and returns its id.
+// Makes a new draft with the same questions, keys, points and labels, and returns its id.
 export mutation duplicate(
   user: User,
   edit db: State,
@@ -102,6 +104,7 @@ export mutation duplicate(
       and made.points == source.points
       and made.questions == source.questions
       and made.is_practice == source.is_practice
+      and made.is_never_dropped == source.is_never_dropped
   }
 
   claim if succeeds {
@@ -160,6 +163,27 @@ export mutation set_practice(user: User, edit db: State, quiz_id: Text, is_pract
   db.quizzes.put(quiz_id, Quiz { ..quiz, is_practice })
 }
 
+// A class's drops come from its other quizzes. The label doesn't make this one count.
+export mutation set_never_dropped(
+  user: User,
+  edit db: State,
+  quiz_id: Text,
+  is_never_dropped: Bool,
+) {
+  // Its teacher can do this at any stage, and nothing else changes.
+  claim succeeds
+    == (expected.is_teacher_of(old db, user.id, quiz_id) and user.role >= Role.teacher.rank())
+  claim if succeeds and (old db).quizzes.row(quiz_id) is some(was) {
+    identical(db.quizzes.row(quiz_id), some(Quiz { ..was, is_never_dropped }))
+  }
+
+  claim identical(db, State { ..old db, quizzes: db.quizzes })
+    and db.quizzes.differs_only_at((old db).quizzes, quiz_id)
+
+  quiz = access.taught_quiz(db, user, quiz_id)
+  db.quizzes.put(quiz_id, Quiz { ..quiz, is_never_dropped })
+}
+
 // Opening fixes the questions and the points, so they have to be the ones that the teacher saw.
 export mutation open(user: User, edit db: State, edit tx: Tx, seen: Seen<Script>) {
   // It's then open, with the draft's points and wording.
@@ -170,6 +194,7 @@ export mutation open(user: User, edit db: State, edit tx: Tx, seen: Seen<Script>
       and opened.stage is :open
       and opened.points == draft.points
       and opened.is_practice == draft.is_practice
+      and opened.is_never_dropped == draft.is_never_dropped
       and opened.questions.size == draft.questions.size
       and every i, question in draft.questions { reads_the_same(opened.questions[i], question) }
   }
@@ -243,10 +268,11 @@ export mutation close(user: User, edit db: State, edit tx: Tx, quiz_id: Text) {
       and user.role >= Role.teacher.rank())
   claim if succeeds { db.quizzes.row(quiz_id)?.stage == :closed }
 
-  // The gradebook goes by when it was first closed, and by its practice mark.
+  // The gradebook goes by when it was first closed, and by its labels.
   claim if succeeds and (old db).quizzes.row(quiz_id) is some(was) {
     db.quizzes.row(quiz_id)?.since == (if was.stage is :open { tx.now } else { was.since })
       and db.quizzes.row(quiz_id)?.is_practice == was.is_practice
+      and db.quizzes.row(quiz_id)?.is_never_dropped == was.is_never_dropped
   }
 
   quiz = access.taught_quiz(db, user, quiz_id)

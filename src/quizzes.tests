@@ -1,5 +1,6 @@
 import test_tabs { css }
 import server/scenarios { becomes_true }
+import ./account { signed_in }
 import ./classes
 import ./main { play }
 import ./people { invited }
@@ -105,5 +106,65 @@ test "a copy of a practice quiz is practice too, and a student sees that while t
     expect tab.is_visible("Practice") and tab.is_visible(notice)
     quiz.set_practice(false)
     expect becomes_true(5s, () => not tab.is_visible("Practice") and not tab.is_visible(notice))
+  })
+}
+
+// ## Never dropped
+
+test "a teacher labels a quiz as never dropped at any stage, and takes that off" (stage: Stage) {
+  play(() => {
+    school = School()
+    quiz = school.draft()
+    if stage is not :draft { quiz.open() }
+    if stage is :closed { quiz.close() }
+    before = copy school.overview().quizzes[0].heading
+    tab = school.teacher.open_tab("/quizzes/{quiz.id}")
+    for (verb, is_never_dropped) in [("Mark", true), ("Unmark", false)] {
+      tab.click("More")
+      tab.click("{verb} as never dropped")
+      expect tab.is_visible("Never dropped") == is_never_dropped
+      expect school.overview().quizzes[0].heading == Heading { ..before, is_never_dropped }
+    }
+  })
+}
+
+test "a copy is never dropped either, and a student sees that unless it's practice too" {
+  play(() => {
+    school = School()
+    (original, ann) = (school.open_quiz(), school.enroll("ann"))
+    original.close()
+    original.set_never_dropped(true)
+    id = school.teacher.send(Server.quizzes.duplicate(original.id, school.class_id, "Again"))
+    desk = school.teacher.open_tab("/classes/{school.class_id}")
+    expect desk.texts(css(".quiz-row .badge"))
+      == ["Draft", "Never dropped", "Closed", "Never dropped"]
+
+    quiz = TestQuiz { ..original, id }
+    quiz.open()
+    tab = ann.open_tab("/")
+    expect tab.texts(css(".quiz-row .badge")) == ["Open", "Never dropped"]
+    tab.click(css(".quiz-row"))
+    notice = "This quiz is never dropped from your term mark."
+    expect tab.is_visible("Never dropped") and tab.is_visible(notice)
+
+    for (is_practice, badge) in [(true, "Practice"), (false, "Never dropped")] {
+      quiz.set_practice(is_practice)
+      expect becomes_true(5s, () => tab.texts(css("#quiz-header .badge")) == ["Open", badge])
+      expect tab.is_visible(notice) == not is_practice
+    }
+  })
+}
+
+test "only its teacher sets a quiz's label, or takes it off" (is_labelled: Bool) {
+  play(() => {
+    school = School()
+    quiz = school.open_quiz()
+    quiz.set_never_dropped(is_labelled)
+    change = Server.quizzes.set_never_dropped(quiz.id, not is_labelled)
+    for other in [school.enroll("ann"), invited("tom", :teacher).0, signed_in("admin")] {
+      expect is_refused(other, change, "isn't one of yours")
+    }
+
+    expect school.overview().quizzes[0].heading.is_never_dropped == is_labelled
   })
 }

@@ -109,6 +109,10 @@ pub fn TestQuiz.set_practice(self, is_practice: Bool) {
   @teacher.send(Server.quizzes.set_practice(@id, is_practice))
 }
 
+pub fn TestQuiz.set_never_dropped(self, is_never_dropped: Bool) {
+  @teacher.send(Server.quizzes.set_never_dropped(@id, is_never_dropped))
+}
+
 pub fn School.open_quiz(self, title: Str = "Myths") -> TestQuiz {
   quiz = @draft(title: title)
   quiz.open()

@@ -4,6 +4,18 @@ import locale
 import /src/quizzes { Heading }
 import /src/results { Solved }
 
+// `in_passing` is for the middle of a line.
+pub table Label | badge: Str      | in_passing: Str {
+  practice      | "Practice"      | "practice"
+  never_dropped | "Never dropped" | "never dropped"
+}
+
+// A practice quiz counts for nobody, so it's shown only as that.
+pub fn label_of(heading: Heading) -> Label? {
+  if heading.is_practice { return :practice }
+  if heading.is_never_dropped { :never_dropped } else { none }
+}
+
 // `children` are the screen's buttons.
 pub view QuizHeader(heading: Heading, children: view()) {
   <title>{heading.title}</title>
@@ -41,7 +53,7 @@ view Badges(heading: Heading) {
     :open => <span class="badge success">"Open"</span>
     :closed => <span class="badge">"Closed"</span>
   }
-  if heading.is_practice { " " <span class="badge primary">"Practice"</span> }
+  if label_of(heading) is some(label) { " " <span class="badge primary">{label.badge}</span> }
 }
 
 fn summary(heading: Heading) -> Text {

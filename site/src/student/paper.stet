@@ -5,7 +5,7 @@ import /src/content { Question }
 import /src/papers { Paper, PaperQuestion }
 import /src/quizzes { Heading }
 import ../confidence { Level, PointsList, StakeText }
-import ../quiz_parts { Letter, QuizHeader }
+import ../quiz_parts { Letter, QuizHeader, label_of }
 
 pub view StudentPaper(paper: Paper) {
   live answered = paper.questions.count(it => it.answer is not none)
@@ -32,8 +32,10 @@ pub view StudentPaper(paper: Paper) {
         <p class="muted">
           "Each answer is saved as you give it. You can change your mind until the quiz closes."
         </p>
-        if paper.heading.is_practice {
-          <p class="alert">"This is practice, so it doesn't count toward your term mark."</p>
+        match label_of(paper.heading) {
+          some(:practice) => <p class="alert">"This is practice, so it doesn't count toward your term mark."</p>
+          some(:never_dropped) => <p class="alert">"This quiz is never dropped from your term mark."</p>
+          none => {}
         }
       </div>
       <div class="card stack"><h2>"Points"</h2><PointsList points={paper.heading.points}/></div>

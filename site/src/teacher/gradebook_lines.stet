@@ -7,6 +7,7 @@ import /src/quizzes { Heading }
 import /src/term_marks { Percent }
 import /src/terms { Cell, Entry }
 import ../format { by_name }
+import ../quiz_parts { label_of }
 
 pub data Line {
   id: Text,
@@ -82,8 +83,8 @@ pub fn as_csv(quizzes: [Heading], students: [Line]) -> Text {
 
 fn column_title(quiz: Heading) -> Text {
   top_score = scoring.top_score(quiz.points, quiz.question_count)
-  if quiz.is_practice {
-    "{quiz.title} ({top_score}, practice)"
+  if label_of(quiz) is some(label) {
+    "{quiz.title} ({top_score}, {label.in_passing})"
   } else {
     "{quiz.title} ({top_score})"
   }

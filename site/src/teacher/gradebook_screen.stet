@@ -11,6 +11,7 @@ import /src/term_marks { Drops }
 import /src/terms { Cell }
 import ../format { with_minus }
 import ../layout { Shell }
+import ../quiz_parts { label_of }
 import ../term_summary { TermCard, TermChart }
 import ./gradebook_lines { Line }
 
@@ -138,7 +139,7 @@ view QuizHeading(quiz: Heading) {
     <a href="/quizzes/{quiz.id}" title={quiz.title}>{quiz.title}</a>
     <small>
       "out of {scoring.top_score(quiz.points, quiz.question_count)}"
-      if quiz.is_practice { ", practice" }
+      if label_of(quiz) is some(label) { ", {label.in_passing}" }
     </small>
   </th>
 }

@@ -1,5 +1,5 @@
-// What a teacher can do to a quiz at any stage: rename it, copy it, mark it as practice or delete
-// it.
+// What a teacher can do to a quiz at any stage: rename it, copy it, mark it as practice or as never
+// dropped, or delete it.
 import calls
 import editing { Draft }
 import icons { Icon }
@@ -36,6 +36,11 @@ pub view QuizMenu(heading: Heading, may_delete: Bool) {
       on.click={await Server.quizzes.set_practice(heading.id, not heading.is_practice)}
     >
       if heading.is_practice { "Unmark as practice" } else { "Mark as practice" }
+    </menus.MenuItem>
+    <menus.MenuItem
+      on.click={await Server.quizzes.set_never_dropped(heading.id, not heading.is_never_dropped)}
+    >
+      if heading.is_never_dropped { "Unmark as never dropped" } else { "Mark as never dropped" }
     </menus.MenuItem>
     if may_delete {
       <menus.MenuItem on.click={await delete()}>"Delete quiz"</menus.MenuItem>
