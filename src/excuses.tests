@@ -134,3 +134,20 @@ test "excuses, a practice mark, the drops and a removal that are sent at once ar
       == "3, 8, {if is_saved[1] { "excused" } else { "(missed)" }} = 8 of 12, 66.7"
   })
 }
+
+test "a label and a practice mark that are sent for one quiz at once are both kept" {
+  play(() => {
+    school = School()
+    quiz = school.empty_draft()
+    changes = [
+      Server.quizzes.set_never_dropped(quiz.id, true),
+      Server.quizzes.set_practice(quiz.id, true),
+    ]
+    _ = simulate(
+      only: [],
+      () => tasks.map_index(changes.size, i => school.teacher.send(changes[i])),
+    )
+    heading = quiz.script().heading
+    expect heading.is_never_dropped and heading.is_practice
+  })
+}

@@ -213,6 +213,7 @@ pub spec fn is_mark_of(term: Term, scores: [Score?], closed: [Heading], drops: D
 pub spec fn is_counted_as(counted: Score?, cell: Cell, quiz: Heading) -> Bool {
   if cell.status is not (:counts | :dropped) { return counted is none }
   counted?.out_of == top_score(quiz)
+    and counted?.is_never_dropped == quiz.is_never_dropped
     and counted?.points == (if cell.entry is :scored(points) { points } else { 0 })
 }
 

@@ -6,7 +6,7 @@ import ./classes
 import ./main { play }
 import ./people { invited }
 import ./quizzes
-import ./sample_term { SampleTerm }
+import ./sample_term { ExamTerm, SampleTerm }
 import ./school { School }
 
 with scenarios, test_tabs
@@ -213,14 +213,17 @@ test "the spreadsheet shows excuses, practice and several drops, and leaves out 
 
 test "a column is headed as never dropped, unless it's practice too" {
   play(() => {
-    SampleTerm { school, forces, .. } = SampleTerm()
-    forces.set_never_dropped(true)
-    for (is_practice, label) in [(false, "never dropped"), (true, "practice")] {
-      forces.set_practice(is_practice)
+    ExamTerm { school, exam, .. } = ExamTerm()
+    for (is_practice, label, anns) in [
+      (true, "practice", "12,12,100.0"), (false, "never dropped", "21,42,50.0"),
+    ] {
+      exam.set_practice(is_practice)
       tab = open_gradebook(school)
       expect tab.texts(css(".quiz-heading small"))
-        == ["out of 3", "out of 12", "out of 30, {label}"]
-      expect sheet_rows(tab)[0].contains(",Warm-up (3),Myths (12),Forces (30, {label}),")
+        == ["out of 6", "out of 12", "out of 30, {label}"]
+      rows = sheet_rows(tab)
+      expect rows[0].contains(",Week 1 (6),Week 2 (12),Final (30, {label}),")
+      expect rows[1] == "ann,ann@example.com,1,12,9,{anns},7,0,Week 1"
     }
   })
 }

@@ -1,4 +1,4 @@
-// The class that scenes about the gradebook begin with. It's on the usual points.
+// The classes that scenes about the gradebook begin with. They're on the usual points.
 import server/scenarios { TestClient }
 import ./school { School, TestQuiz }
 
@@ -26,6 +26,31 @@ pub fn SampleTerm.new() -> SampleTerm {
   finish(forces, [(ann, "A3 A3 A3 A3 B3"), (cy, "A3 A3 A3 A3 A3 A3 A3")])
   _ = school.enroll("di")
   SampleTerm { school, warm_up, myths, forces, ann, ed }
+}
+
+pub data ExamTerm {
+  school: School,
+  weeks: List<TestQuiz>,
+  exam: TestQuiz,
+  ann: TestClient,
+  cy: TestClient,
+  ed: TestClient,
+}
+
+// This class drops one quiz, but never "Final". The top scores are 6, 12 and 30. Ann scores 1, 12
+// and 9, Bo 4, 2 and 24, Ed 0 and 9, and Cy 21 in the last.
+pub fn ExamTerm.new() -> ExamTerm {
+  school = School()
+  (ann, bo, ed) = (school.enroll("ann"), school.enroll("bo"), school.enroll("ed"))
+  weeks: List<TestQuiz> = [school.plain_quiz("Week 1", 2), school.plain_quiz("Week 2", 4)]
+  exam = school.plain_quiz("Final", 10)
+  finish(weeks[0], [(ann, "A1"), (bo, "A2 A2"), (ed, "B1")])
+  finish(weeks[1], [(ann, "A3 A3 A3 A3"), (bo, "A2"), (ed, "A3 A3 A3")])
+  cy = school.enroll("cy")
+  finish(exam, [(ann, "A3 A3 A3"), (bo, "A3 A3 A3 A3 A3 A3 A3 A3"), (cy, "A3 A3 A3 A3 A3 A3 A3")])
+  exam.set_never_dropped(true)
+  school.set_drops(1)
+  ExamTerm { school, weeks, exam, ann, cy, ed }
 }
 
 pub fn finish(quiz: TestQuiz, papers: [(TestClient, Str)]) {

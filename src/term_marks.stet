@@ -7,7 +7,7 @@ pub type Drops = Int where 0 <= it <= max_drops, "A class can drop up to 3 quizz
 pub type Percent = Decimal(1)
 
 // A student's score in a quiz that counts for them.
-pub data Score { points: Int, out_of: Int } where out_of > 0
+pub data Score { points: Int, out_of: Int, is_never_dropped: Bool } where out_of > 0
 
 // `percent` is none if nothing counts.
 pub data TermMark { points: Int, out_of: Int, percent: Percent? }
@@ -16,62 +16,46 @@ pub data TermMark { points: Int, out_of: Int, percent: Percent? }
 // returns whether each is dropped.
 //
 // The best to drop needn't be the lowest scores, since a long quiz weighs more than a short one,
-// and there can be too many choices to try them all. So this starts from the oldest, and swaps a
-// dropped quiz for a kept one until no swap helps.
+// and there can be too many choices to try them all. So this drops, restores or swaps one quiz at a
+// time, until none of those helps.
+//
+// Beside a poor score that's never dropped, all the others may be above the mark. Those stay, even
+// if there are drops to spare, since dropping more must never lower a mark.
 pub fn choose_drops(scores: [Score?], drops: Drops) -> List<Bool> {
   claim are_best_drops(scores, drops, result)
 
-  var is_dropped = drop_oldest(scores, drops)
+  most = min(drops, scores.count(it => it is not none) - 1)
+  droppable = List.filled_by(scores.size, i => i).filter(i => scores[i]?.is_never_dropped == false)
+  var is_dropped = List.filled(scores.size, false)
   loop {
     invariant may_drop(scores, drops, is_dropped)
 
-    total = add_up(scores, is_dropped)
-    counting = List.filled_by(scores.size, i => i).filter(i => scores[i] is not none)
-
     // Of two that pull alike, the older is the weaker.
-    strongest = counting.filter(i => is_dropped[i]).max_by(i => (pull(scores[i], total), i)) else {
-      proof best_if_none_dropped(scores, drops, is_dropped)
+    total = add_up(scores, is_dropped)
+    strongest = droppable.filter(i => is_dropped[i]).max_by(i => (pull(scores[i], total), i))
+    weakest = droppable.filter(i => not is_dropped[i]).min_by(i => (pull(scores[i], total), i))
+    if strongest is some(gone) and pull(scores[gone], total) > 0 {
+      is_dropped[gone] = false
+    } else if weakest is some(kept)
+        and pull(scores[kept], total) <= 0
+        and is_dropped.count(it => it) < most {
+      is_dropped[kept] = true
+    } else if (strongest, weakest) is (some(gone), some(kept))
+        and (pull(scores[kept], total), kept) < (pull(scores[gone], total), gone) {
+      is_dropped[gone] = false
+      is_dropped[kept] = true
+    } else {
       return is_dropped
     }
-
-    weakest = counting.filter(i => not is_dropped[i]).min_by(i => (pull(scores[i], total), i))
-      else panic("one is always kept")
-    if (pull(scores[strongest], total), strongest) < (pull(scores[weakest], total), weakest) {
-      proof best_if_parted(scores, drops, is_dropped, total, pull(scores[weakest], total))
-      return is_dropped
-    }
-
-    is_dropped[strongest] = false
-    is_dropped[weakest] = true
   }
-}
-
-fn drop_oldest(scores: [Score?], drops: Drops) -> List<Bool> {
-  claim may_drop(scores, drops, result)
-
-  var left = min(drops, scores.count(it => it is not none) - 1), is_dropped = List<Bool>()
-  spec wanted = left
-  for done, score in scores {
-    invariant is_dropped.size == done
-      and every i in 0..done { scores[i] is not none or not is_dropped[i] }
-    invariant is_dropped.count(it => it)
-      == max(0, min(wanted, scores[..done].count(it => it is not none)))
-    invariant left == wanted - is_dropped.count(it => it)
-
-    goes = left > 0 and score is not none
-    is_dropped.push(goes)
-    if goes { left -= 1 }
-  }
-
-  is_dropped
 }
 
 // How far a score is above what the mark would give on its quiz, times the mark's "out of". So a
-// swap raises the mark just when it brings in a stronger pull than it takes out.
+// change raises the mark just when it brings in more pull than it takes out.
 fn pull(score: Score?, total: TermMark) -> Int {
   claim result == pull_of(score, total)
 
-  Score { points, out_of } = score else return 0
+  Score { points, out_of, .. } = score else return 0
   points * total.out_of - total.points * out_of
 }
 
@@ -128,6 +112,7 @@ spec fn is_rounded(tenths: Int, points: Int, out_of: Int) -> Bool {
 spec fn are_best_drops(scores: [Score?], drops: Drops, is_dropped: [Bool]) -> Bool {
   may_drop(scores, drops, is_dropped)
     and none_is_higher(scores, drops, is_dropped)
+    and more_is_lower(scores, drops, is_dropped)
     and no_older_ties(scores, is_dropped)
 }
 
@@ -141,6 +126,16 @@ spec fn none_is_higher(scores: [Score?], drops: Drops, is_dropped: [Bool]) -> Bo
   }
 }
 
+// So a student only loses fewer quizzes than they may if losing more would lower their mark.
+spec fn more_is_lower(scores: [Score?], drops: Drops, is_dropped: [Bool]) -> Bool {
+  every other: List<Bool> {
+    if may_drop(scores, drops, other) and other.count(it => it) > is_dropped.count(it => it) {
+      kept_points(scores, other) * kept_out_of(scores, is_dropped)
+        < kept_points(scores, is_dropped) * kept_out_of(scores, other)
+    }
+  }
+}
+
 // Dropping an older quiz in place of one that was dropped would leave a lower mark.
 spec fn no_older_ties(scores: [Score?], is_dropped: [Bool]) -> Bool {
   (points, out_of) = (kept_points(scores, is_dropped), kept_out_of(scores, is_dropped))
@@ -149,7 +144,8 @@ spec fn no_older_ties(scores: [Score?], is_dropped: [Bool]) -> Bool {
       if is_dropped[newer]
           and not is_dropped[older]
           and scores[newer] is some(gone)
-          and scores[older] is some(kept) {
+          and scores[older] is some(kept)
+          and not kept.is_never_dropped {
         (points - kept.points + gone.points) * out_of
           < points * (out_of - kept.out_of + gone.out_of)
       }
@@ -157,11 +153,19 @@ spec fn no_older_ties(scores: [Score?], is_dropped: [Bool]) -> Bool {
   }
 }
 
-// That many of the counting quizzes are dropped, but one is always kept.
+// Up to that many of the counting quizzes are dropped, but none that's labelled, and one is kept.
 spec fn may_drop(scores: [Score?], drops: Drops, is_dropped: [Bool]) -> Bool {
   is_dropped.size == scores.size
-    and (every i, score in scores { score is not none or not is_dropped[i] })
-    and is_dropped.count(it => it) == max(0, min(drops, scores.count(it => it is not none) - 1))
+    and (every i, score in scores { is_droppable(score) or not is_dropped[i] })
+    and is_dropped.count(it => it) <= most_drops(scores, drops)
+}
+
+spec fn is_droppable(score: Score?) -> Bool {
+  score is some(counted) and not counted.is_never_dropped
+}
+
+spec fn most_drops(scores: [Score?], drops: Drops) -> Int {
+  max(0, min(drops, scores.count(it => it is not none) - 1))
 }
 
 spec fn kept_points(scores: [Score?], is_dropped: [Bool]) -> Int {

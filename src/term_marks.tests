@@ -1,15 +1,23 @@
 // A quiz is written as its points and its top score, and one whose top score is 0 doesn't count.
-fn as_scores(quizzes: [(Int, Int)]) -> List<Score?> {
-  quizzes.map(((points, out_of)) => if out_of > 0 { some(Score { points, out_of }) } else { none })
+// `exams` has the positions of those that are never dropped.
+fn as_scores(quizzes: [(Int, Int)], exams: [Int]) -> List<Score?> {
+  List.filled_by(quizzes.size, i => {
+    (points, out_of) = quizzes[i]
+    if out_of > 0 {
+      some(Score { points, out_of, is_never_dropped: exams.has(i) })
+    } else {
+      none
+    }
+  })
 }
 
-fn dropped(quizzes: [(Int, Int)], drops: Drops) -> List<Int> {
-  is_dropped = choose_drops(as_scores(quizzes), drops)
+fn dropped(quizzes: [(Int, Int)], drops: Drops, exams: [Int] = []) -> List<Int> {
+  is_dropped = choose_drops(as_scores(quizzes, exams), drops)
   List.filled_by(quizzes.size, i => i).filter(i => is_dropped[i])
 }
 
-fn percent(quizzes: [(Int, Int)], drops: Drops) -> Percent? {
-  scores = as_scores(quizzes)
+fn percent(quizzes: [(Int, Int)], drops: Drops, exams: [Int] = []) -> Percent? {
+  scores = as_scores(quizzes, exams)
   add_up(scores, choose_drops(scores, drops)).percent
 }
 
@@ -38,6 +46,23 @@ test "the best two to drop needn't include the best one" {
 test "a tie drops the older, and a difference that rounding hides isn't a tie" {
   expect dropped([(0, 0), (3, 3), (12, 12), (30, 30)], 2) == [1, 2]
   expect dropped([(5_001, 10_000), (5_000, 10_000)], 1) == [1]
+}
+
+test "beside an exam, a drop that would lower the mark isn't taken" {
+  anns = [(1, 6), (12, 12), (9, 30)]
+  for drops in 1..=3 {
+    expect dropped(anns, drops, exams: [2]) == [0] and percent(anns, drops, exams: [2]) == 50.0
+  }
+
+  expect dropped([(12, 12), (9, 30)], 1, exams: [1]).is_empty()
+}
+
+test "one that leaves the mark as it was is taken" {
+  expect dropped([(3, 6), (6, 12), (15, 30)], 3, exams: [2]) == [0, 1]
+}
+
+test "an exam that doesn't count isn't the quiz that's kept" {
+  expect dropped([(1, 6), (12, 12), (0, 0)], 3, exams: [2]) == [0]
 }
 
 // ## Against a plain model
@@ -79,6 +104,41 @@ test "they are for every four quizzes of up to 2 points, too" {
     quizzes = [1, 8, 64, 512].map(place => kinds[n / place % 8])
     for drops in 0..=3 {
       expect dropped(quizzes, drops) == dropped_by_trying_all(quizzes, drops)
+    }
+  }
+}
+
+// This tries the most drops first, and takes fewer only if they leave a higher mark.
+fn dropped_beside_exams(quizzes: [(Int, Int)], drops: Drops, exams: [Int]) -> List<Int> {
+  counting = List.filled_by(quizzes.size, i => i).filter(i => quizzes[i].1 > 0)
+  others = counting.filter(i => not exams.has(i))
+  var best = List<Int>(), best_points = 0, best_top = 0
+  for count in reverse 0..=min(min(drops, others.size), counting.size - 1) {
+    for pick in picks(others, count) {
+      kept = counting.filter(i => not pick.has(i)).map(i => quizzes[i])
+      (points, top) = (kept.sum(it => it.0), kept.sum(it => it.1))
+      if best_top == 0 or points * best_top > best_points * top {
+        (best, best_points, best_top) = (pick, points, top)
+      }
+    }
+  }
+
+  best
+}
+
+test "they are beside exams, too" (drawn: Quizzes, drops: Drops, is_exam: [Bool; 8]) {
+  quizzes = drawn.map(((points, top)) => (Int(points), Int(top)))
+  exams = List.filled_by(8, i => i).filter(i => is_exam[i])
+  expect dropped(quizzes, drops, exams: exams) == dropped_beside_exams(quizzes, drops, exams)
+}
+
+test "and for every four quizzes with an exam among them" {
+  exam = each(0..4)
+  kinds = [(0, 0), (-1, 1), (0, 1), (1, 1), (-2, 2), (0, 2), (1, 2), (2, 2)]
+  for n in 0..8.pow(4) {
+    quizzes = [1, 8, 64, 512].map(place => kinds[n / place % 8])
+    for drops in 0..=3 {
+      expect dropped(quizzes, drops, exams: [exam]) == dropped_beside_exams(quizzes, drops, [exam])
     }
   }
 }

@@ -174,5 +174,6 @@ fn counting_score(quiz: Heading, cell: Cell) -> Score? {
   Score {
     points: if cell.entry is :scored(points) { points } else { 0 },
     out_of: scoring.top_score(quiz.points, quiz.question_count),
+    is_never_dropped: quiz.is_never_dropped,
   }
 }

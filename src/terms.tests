@@ -6,7 +6,7 @@ import ./classes
 import ./corrections { Correction }
 import ./drafts
 import ./main { play }
-import ./sample_term { SampleTerm, finish }
+import ./sample_term { ExamTerm, SampleTerm, finish }
 import ./school { School, choice_id, question }
 
 with scenarios
@@ -113,6 +113,9 @@ test "halves round away from zero, and a quiz with nothing to win counts for nob
       expect school.term_of("flo") == "3, -6 = 3 of 48, 6.3"
     }
 
+    quiz.set_never_dropped(true)
+    expect school.term_of("flo") == "3, -6 = 3 of 48, 6.3"
+
     tab = flo.open_tab("/classes/{school.class_id}")
     expect tab.texts(css(".term .left-out :is(p, li)"))
       == ["No points to win, so not counted:", "Myths"]
@@ -165,5 +168,63 @@ test "the marks and the drops follow a corrected key" {
     expect school.term_of("ann") == "1, 12, (6) = 13 of 15, 86.7"
     expect school.term_of("bo") == "3, (-2), missed = 3 of 33, 9.1"
     expect school.term_of("ed") == "(-6), 8, missed = 8 of 42, 19.0"
+  })
+}
+
+// ## Never dropped
+
+test "the drops come from the other quizzes until the label is taken off, and no report changes" {
+  play(() => {
+    ExamTerm { school, exam, .. } = ExamTerm()
+    var report = exam.report()
+    expect school.term_of("ann") == "(1), 12, 9 = 21 of 42, 50.0"
+    expect school.term_of("bo") == "4, (2), 24 = 28 of 36, 77.8"
+    expect school.term_of("ed") == "(0), 9, missed = 9 of 42, 21.4"
+    expect school.term_of("cy") == "later, later, 21 = 21 of 30, 70.0"
+
+    exam.set_never_dropped(false)
+    expect school.term_of("ann") == "1, 12, (9) = 13 of 18, 72.2"
+    expect school.term_of("ed") == "0, 9, (missed) = 9 of 18, 50.0"
+    report.heading.is_never_dropped = false
+    expect exam.report() == report
+  })
+}
+
+test "if there are too few others they all go, but not if that would lower the mark" {
+  play(() => {
+    ExamTerm { school, .. } = ExamTerm()
+    for drops in 2..=3 {
+      school.set_drops(drops)
+      expect school.term_of("bo") == "(4), (2), 24 = 24 of 30, 80.0"
+      expect school.term_of("ann") == "(1), 12, 9 = 21 of 42, 50.0"
+      expect school.term_of("ed") == "(0), 9, missed = 9 of 42, 21.4"
+    }
+  })
+}
+
+test "the label doesn't make a quiz count that's excused, practice or from before they joined" {
+  play(() => {
+    ExamTerm { school, weeks, exam, .. } = ExamTerm()
+    school.teacher.send(exam.excusing(school.id_of("ed"), true))
+    expect school.term_of("ed") == "(0), 9, excused = 9 of 12, 75.0"
+
+    exam.set_practice(true)
+    expect school.term_of("ann") == "(1), 12, 9 = 12 of 12, 100.0"
+    expect school.term_of("cy") == "later, later, 21 = 0 of 0, no mark"
+    exam.set_practice(false)
+    expect school.term_of("ann") == "(1), 12, 9 = 21 of 42, 50.0"
+
+    weeks[0].set_never_dropped(true)
+    expect school.term_of("cy") == "later, later, 21 = 21 of 30, 70.0"
+  })
+}
+
+test "nobody loses a quiz if they're all labelled" {
+  play(() => {
+    ExamTerm { school, weeks, .. } = ExamTerm()
+    for week in weeks { week.set_never_dropped(true) }
+    expect school.term_of("ann") == "1, 12, 9 = 22 of 48, 45.8"
+    expect school.term_of("bo") == "4, 2, 24 = 30 of 48, 62.5"
+    expect school.term_of("ed") == "0, 9, missed = 9 of 48, 18.8"
   })
 }

@@ -30,6 +30,7 @@ type Step =
   | hold_quiz(QuestionCount, Work, Work)
   | excuse(Student, Position, Bool)
   | practice(Position, Bool)
+  | never_drop(Position, Bool)
   | set_drops(DropCount)
   | correct(Position)
   | crash
@@ -43,6 +44,7 @@ data Held {
   had_joined: List<Bool>,
   is_excused: List<Bool> = [false, false],
   is_practice: Bool = false,
+  is_never_dropped: Bool = false,
   is_corrected: Bool = false,
 }
 
@@ -80,8 +82,12 @@ fn Model.row(self, who: Int) -> Text {
   counting = positions.filter(
     i => not @held[i].is_practice and not ["excused", "later"].has(@held[i].words(who))
   )
-  var dropped = List<Int>(), points = 0, top = 0
-  for pick in picks(counting, min(@drops, counting.size - 1)) {
+
+  // The most drops are tried first, so fewer are taken only if they leave a higher mark.
+  others = counting.filter(i => not @held[i].is_never_dropped)
+  var choices = List<List<Int>>(), dropped = List<Int>(), points = 0, top = 0
+  for count in reverse 0..=min(@drops, counting.size - 1) { choices.append(picks(others, count)) }
+  for pick in choices {
     kept = counting.filter(i => not pick.has(i))
     (sum, most) =
       (kept.sum(i => @held[i].score(who)), kept.sum(i => 3 * @held[i].quiz.question_ids.size))
@@ -134,6 +140,11 @@ fn Model.play(edit self, step: Step) {
       edit held = @held[at % @held.size]
       held.quiz.set_practice(is_practice)
       held.is_practice = is_practice
+    }
+    :never_drop(at, is_never_dropped) => {
+      edit held = @held[at % @held.size]
+      held.quiz.set_never_dropped(is_never_dropped)
+      held.is_never_dropped = is_never_dropped
     }
     :set_drops(drops) => {
       @school.set_drops(drops)
