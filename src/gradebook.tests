@@ -124,6 +124,7 @@ test "a teacher sets the drops, and is shown the rule and which were dropped" {
     tab = open_gradebook(SampleTerm().school)
     expect tab.value("Quizzes to drop") == "0" and tab.texts(css("option")) == ["0", "1", "2", "3"]
     expect tab.has_text(css(".drop-rule"), "leave them the highest mark")
+    expect tab.has_text(css(".drop-rule"), "A quiz that's “Never dropped” stays")
     tab.type("Quizzes to drop", "1")
     expect table_rows(tab)[..2] == [
       "ann ann@example.com | 80.0% | 12 of 15 | 9 | 1 | 0 | 12 | 6 dropped",

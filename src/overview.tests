@@ -1,7 +1,7 @@
-import test_tabs { css }
+import test_tabs { BrowserTab, css }
 import server/scenarios { becomes_true, wait }
 import ./main { play }
-import ./sample_term { SampleTerm }
+import ./sample_term { ExamTerm, SampleTerm }
 import ./school { School }
 
 with scenarios, test_tabs
@@ -80,5 +80,56 @@ test "a student who joined after every quiz has no mark, and is told why" {
     expect tab.texts(css(".term p"))
       == ["No mark since no quiz counts yet", "Joined later, so not counted:"]
     expect tab.texts(css(".term li")) == ["Warm-up", "Myths", "Forces"]
+  })
+}
+
+test "a student and their teacher are told what's never dropped, and why a drop goes unused" {
+  play(() => {
+    ExamTerm { school, exam, ann, .. } = ExamTerm()
+    tabs = [
+      ann.open_tab("/classes/{school.class_id}"),
+      school.teacher.open_tab("/classes/{school.class_id}/gradebook/{school.id_of("ann")}"),
+    ]
+
+    expect_term(tabs, [
+      "50.0% 21 out of 42",
+      "Never dropped:",
+      "Final",
+      "Dropped to leave the highest mark, since this class drops up to 1 of its other quizzes:",
+      "Week 1",
+    ])
+
+    school.set_drops(2)
+    expect_term(tabs, [
+      "50.0% 21 out of 42",
+      "This class drops up to 2, but a further drop would lower the mark.",
+      "Never dropped:",
+      "Final",
+      "Dropped to leave the highest mark, since this class drops up to 2 of its other quizzes:",
+      "Week 1",
+    ])
+
+    exam.set_practice(true)
+    expect_term(tabs, [
+      "100.0% 12 out of 12",
+      "Dropped to leave the highest mark, since this class drops 2 and keeps at least one:",
+      "Week 1",
+      "Practice, so not counted:",
+      "Final",
+    ])
+  })
+}
+
+fn expect_term(tabs: [BrowserTab], lines: List<Text>) {
+  wait(5s)
+  for tab in tabs { expect tab.texts(css(".term :is(p, li)")) == lines }
+}
+
+test "a drop isn't said to lower the mark if there's no quiz for it to take" {
+  play(() => {
+    ExamTerm { school, weeks, ann, .. } = ExamTerm()
+    for week in weeks { week.set_never_dropped(true) }
+    tab = ann.open_tab("/classes/{school.class_id}")
+    expect_term([tab], ["45.8% 22 out of 48", "Never dropped:", "Week 1", "Week 2", "Final"])
   })
 }

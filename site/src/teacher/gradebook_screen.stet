@@ -130,7 +130,7 @@ view DropPicker(class_id: Text, drops: Drops) {
     </select>
   </label>
   <small class="muted drop-rule">
-    "Each student loses the ones that leave them the highest mark, which needn't be their lowest scores, and always keeps one. In a tie, the older goes."
+    "Each student loses the ones that leave them the highest mark, which needn't be their lowest scores, and always keeps one. In a tie, the older goes. A quiz that's “Never dropped” stays, and the others then go only if that doesn't lower the mark."
   </small>
 }
 
