@@ -95,7 +95,7 @@ pub spec fn is_overview(shown: StudentOverview, db: State, class_id: Str, studen
   (every id: Text {
     shown.quizzes.any(it => it.heading.id == id) == has_opened_in(db, class_id, id)
   })
-    and (every listed in shown.quizzes { has_standing(listed, db, student_id) })
+    and (every listed in shown.quizzes { has_standing(listed, db, class_id, student_id) })
     and is_transcript(shown.transcript, db, class_id, student_id)
 }
 
@@ -104,12 +104,12 @@ spec fn has_opened_in(db: State, class_id: Str, quiz_id: Str) -> Bool {
 }
 
 // A score would give the key away, so only a closed quiz has one.
-pub spec fn has_standing(listed: StudentQuiz, db: State, student_id: Str) -> Bool {
+pub spec fn has_standing(listed: StudentQuiz, db: State, class_id: Str, student_id: Str) -> Bool {
   stage = db.quizzes.row(listed.heading.id)?.stage
   is_heading(listed.heading, db, listed.heading.id) and match listed.standing {
     :answered(count) =>
       stage == :open and count == db.answers.count_in(:under((listed.heading.id, student_id)))
-    :scored(points) => stage == :closed and points == score(db, listed.heading.id, student_id)
+    :closed(entry) => stage == :closed and is_entry(entry, db, class_id, listed.heading.id, student_id)
   }
 }
 

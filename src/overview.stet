@@ -1,12 +1,11 @@
 // What a class's screen shows to its teacher, and to each of its students.
 import server/backend { User }
-import ../share/scoring
 import ./access
 import ./account
 import ./expected
 import ./quizzes { Heading }
 import ./state { ClassName, Classroom, State }
-import ./terms { Column, Transcript }
+import ./terms { Entry, Transcript }
 import ./class_codes
 
 pub data Student { key id: Text, name: Text, joined_at: Moment }
@@ -20,7 +19,8 @@ pub data TeacherOverview {
   quizzes: List<TaughtQuiz>,
 }
 
-pub type Standing = answered(Int) | scored(Int)
+// A closed quiz has what the student's cell in the gradebook does.
+pub type Standing = answered(Int) | closed(Entry)
 pub data StudentQuiz { heading: Heading, standing: Standing }
 
 pub data StudentOverview {
@@ -73,40 +73,29 @@ fn for_student(db: State, user: User, class_id: Str, classroom: Classroom) -> St
   proved require db.attends(user.id, class_id) and not access.teaches(db, user, class_id)
   claim if succeeds { expected.is_overview(result, db, class_id, user.id) }
 
-  closed = terms.columns(db, user, class_id)
-  scored = closed.map(column => with_score(db, user, column))
-  prove every i, column in closed { scored[i].heading.id == column.heading.id }
+  transcript = terms.transcript(db, user, class_id, terms.columns(db, user, class_id), user.id)
+  closed = List.filled_by(transcript.quizzes.size, i => StudentQuiz {
+    heading: transcript.quizzes[i],
+    standing: :closed(transcript.term.cells[i].entry),
+  })
+
+  prove every i, heading in transcript.quizzes { closed[i].heading.id == heading.id }
   prove every id: Text {
-    scored.any(it => it.heading.id == id) == closed.map(it => it.heading).any(it => it.id == id)
+    closed.any(it => it.heading.id == id) == transcript.quizzes.any(it => it.id == id)
   }
 
   StudentOverview {
     name: classroom.name,
     teacher: account.name_of(db, classroom.teacher_id),
-    quizzes: open_quizzes(db, user, class_id) + scored.reversed(),
-    transcript: terms.transcript(db, user, class_id, closed, user.id),
-  }
-}
-
-fn with_score(db: State, user: User, column: Column) -> StudentQuiz {
-  proved require terms.has_saved_keys(column, db)
-  proved require expected.is_heading(column.heading, db, column.heading.id)
-  proved require db.quizzes.row(column.heading.id)?.stage == :closed
-  claim if succeeds {
-    result.heading.id == column.heading.id and expected.has_standing(result, db, user.id)
-  }
-
-  marks = terms.marks_in(db, user, column, user.id)
-  StudentQuiz {
-    heading: column.heading,
-    standing: :scored(scoring.score(column.heading.points, marks)),
+    quizzes: open_quizzes(db, user, class_id) + closed.reversed(),
+    transcript,
   }
 }
 
 pub fn open_quizzes(db: State, user: User, class_id: Str) -> List<StudentQuiz> {
   claim if succeeds {
     every listed in result {
-      expected.has_standing(listed, db, user.id) and listed.standing is :answered(_)
+      expected.has_standing(listed, db, class_id, user.id) and listed.standing is :answered(_)
     }
   }
 

@@ -73,6 +73,22 @@ test "a student sees their own term mark, and which quizzes aren't in it and why
   })
 }
 
+test "a student's list has the gradebook's words for a quiz that has no score" {
+  play(() => {
+    ExamTerm { school, weeks, exam, cy, ed, .. } = ExamTerm()
+    (cys, eds) =
+      (cy.open_tab("/classes/{school.class_id}"), ed.open_tab("/classes/{school.class_id}"))
+    expect cys.texts(css(".standing")) == ["21 out of 30", "Joined later", "Joined later"]
+    expect eds.texts(css(".standing")) == ["Missed", "9 out of 12", "0 out of 6"]
+
+    for quiz in [exam, weeks[1]] { school.teacher.send(quiz.excusing(school.id_of("ed"), true)) }
+    expect becomes_true(
+      5s,
+      () => eds.texts(css(".standing")) == ["Excused", "Excused", "0 out of 6"],
+    )
+  })
+}
+
 test "a student who joined after every quiz has no mark, and is told why" {
   play(() => {
     SampleTerm { school, .. } = SampleTerm()

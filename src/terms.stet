@@ -31,7 +31,7 @@ pub spec fn are_columns(closed: [Column], db: State, class_id: Str) -> Bool {
     and every column in closed { has_saved_keys(column, db) }
 }
 
-pub spec fn has_saved_keys(column: Column, db: State) -> Bool {
+spec fn has_saved_keys(column: Column, db: State) -> Bool {
   quiz = db.quizzes.row(column.heading.id) else return false
   column.keys.size == quiz.questions.size and every i, (question_id, right_choice) in column.keys {
     question_id == quiz.questions[i].id
@@ -132,7 +132,7 @@ pub fn transcript(
   }
 }
 
-pub fn marks_in(db: State, user: User, column: Column, student_id: Str) -> List<Mark> {
+fn marks_in(db: State, user: User, column: Column, student_id: Str) -> List<Mark> {
   proved require has_saved_keys(column, db)
   claim if succeeds {
     identical(result, expected.marks(db, column.heading.id, student_id))

@@ -1,6 +1,7 @@
 // How points are written, and how names are ordered.
 import locale
 import /src/term_marks { Percent }
+import /src/terms { Entry }
 
 // Writes +3, −6 or 0.
 pub fn signed(points: Int) -> Text {
@@ -15,6 +16,15 @@ pub fn with_minus(points: Int) -> Text {
 // Writes 40.0%, −17.8% or No mark.
 pub fn percent(mark: Percent?) -> Text {
   if mark is some(given) { "{given}%".replace("-", "−") } else { "No mark" }
+}
+
+pub fn entry_text(entry: Entry) -> Text {
+  match entry {
+    :scored(points) => "{points}"
+    :missed => "Missed"
+    :joined_later => "Joined later"
+    :excused => "Excused"
+  }
 }
 
 pub fn by_name<T: Copy + Owned>(take people: List<T>, name_of: fn(T) -> Text) -> List<T> {

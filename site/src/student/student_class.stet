@@ -1,7 +1,7 @@
 // A class, as one of its students sees it.
 import /share/scoring
 import /src/overview { StudentOverview, StudentQuiz }
-import ../format { percent, with_minus }
+import ../format { entry_text, percent, with_minus }
 import ../quiz_parts { QuizRow }
 import ../term_summary { TermCard, TermChart }
 
@@ -35,10 +35,11 @@ pub view StudentQuizRow(quiz: StudentQuiz, names_class: Bool = false) {
   <QuizRow heading={@heading} names_class={names_class}>
     match quiz.standing {
       :answered(count) => "{count} of {@heading.question_count} answered"
-      :scored(score) => {
+      :closed(:scored(score)) => {
         <b>{with_minus(score)}</b>
         " out of {scoring.top_score(@heading.points, @heading.question_count)}"
       }
+      :closed(entry) => "{entry_text(entry)}"
     }
   </QuizRow>
 }

@@ -5,8 +5,8 @@ import /share/scoring
 import /src/gradebook { Row }
 import /src/quizzes { Heading }
 import /src/term_marks { Percent }
-import /src/terms { Cell, Entry }
-import ../format { by_name }
+import /src/terms { Cell }
+import ../format { by_name, entry_text }
 import ../quiz_parts { label_of }
 
 pub data Line {
@@ -42,15 +42,6 @@ pub fn lines(rows: [Row], addresses: Map<Text, Text>) -> List<Line> {
   })
 
   by_name(joined.sorted_by(line => line.email[..]), line => line.name)
-}
-
-pub fn entry_text(entry: Entry) -> Text {
-  match entry {
-    :scored(points) => "{points}"
-    :missed => "Missed"
-    :joined_later => "Joined later"
-    :excused => "Excused"
-  }
 }
 
 pub fn as_csv(quizzes: [Heading], students: [Line]) -> Text {

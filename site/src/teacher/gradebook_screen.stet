@@ -9,7 +9,7 @@ import /src/gradebook { Gradebook }
 import /src/quizzes { Heading }
 import /src/term_marks { Drops }
 import /src/terms { Cell }
-import ../format { with_minus }
+import ../format { entry_text, with_minus }
 import ../layout { Shell }
 import ../quiz_parts { label_of }
 import ../term_summary { TermCard, TermChart }
@@ -151,7 +151,7 @@ view QuizCell(quiz: Heading, student_id: Str, cell: Cell) {
     class.missed={cell.entry is :missed}
     href="/quizzes/{quiz.id}/papers/{student_id}"
   >
-    {gradebook_lines.entry_text(cell.entry).replace("-", "−")}
+    {entry_text(cell.entry).replace("-", "−")}
     if cell.status is :dropped { " " <small>"dropped"</small> }
   </a>
 }
