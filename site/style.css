@@ -189,6 +189,7 @@ main:has(.gradebook) { max-width: none }
 .gradebook { margin-inline: 0; padding-inline: 0; font-size: .9rem }
 .gradebook tbody :is(th, td) { padding-block: .25rem }
 .gradebook thead th { vertical-align: bottom }
+.gradebook tr > :last-child { padding-inline-end: 1em }  /* or the last title would overhang, and scroll */
 @media screen {
   .gradebook { max-height: max(20rem, 100dvh - var(--look-bars) - 15rem) }
 }

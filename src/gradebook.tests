@@ -76,6 +76,29 @@ test "the names and the headings stay in sight as the table scrolls on a phone" 
   })
 }
 
+test "a gradebook shows that there's more to the right just while there is" {
+  play(() => {
+    ExamTerm { school, .. } = ExamTerm()
+    (tab, sign) = (open_gradebook(school), "Scroll for more")
+    for (width, has_more) in [(390, true), (1280, false)] {
+      tab.resize(width, 720)
+      expect becomes_true(1s, () => tab.is_visible(sign) == has_more)
+    }
+
+    for _ in 3..40 { school.plain_quiz("Weekly", 1).close() }
+    expect becomes_true(5s, () => tab.is_visible(sign))
+    tab.reload()
+    expect becomes_true(1s, () => tab.is_visible(sign))
+    expect tab.bounding_box(css(".more-to-right")).overlaps(tab.bounding_box(css("thead")))
+    expect not tab.overflows_horizontally(css("html"))
+
+    for (distance, has_more) in [(10_000.0, false), (-50.0, true)] {
+      tab.scroll_by(css(".gradebook"), distance, 0.0)
+      expect becomes_true(1s, () => tab.is_visible(sign) == has_more)
+    }
+  })
+}
+
 test "a gradebook with no students or no closed quizzes says so" {
   play(() => {
     school = School()

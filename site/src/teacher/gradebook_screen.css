@@ -3,6 +3,21 @@
 .drop-rule { flex: 1 1 20rem; max-width: 36rem }
 .rules { max-width: none; font-size: .85rem }
 
+/* This shades the table's right edge, and its words are in the gap above, so that nothing moves. */
+.table-frame { position: relative; isolation: isolate; min-width: 0; margin-top: 1.5rem }
+.more-to-right {
+  position: absolute;
+  inset: 0 0 0 auto;
+  z-index: 10;
+  width: 2rem;
+  background: linear-gradient(to right, transparent, color-mix(in srgb, var(--primary) 30%, transparent));
+  pointer-events: none;
+}
+.more-to-right small { position: absolute; inset: auto 0 100% auto; display: flex; align-items: center; gap: .25rem; color: var(--primary-text); font-weight: 600; white-space: nowrap }
+@media print {
+  .more-to-right { display: none }
+}
+
 .quiz-heading { padding-bottom: .35rem; text-align: end; vertical-align: bottom }
 .quiz-heading small { display: block; font-weight: 400; white-space: nowrap }
 .quiz-heading a {

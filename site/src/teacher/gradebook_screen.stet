@@ -37,6 +37,16 @@ view GradebookScreen(
     on.query: (@search, @sort, @page) = (value.search, value.sort, value.page),
   )
 
+  var has_more_to_right = false
+
+  // The table's width changes with its quizzes, and its box's with the window.
+  fn watch_right_edge(box: HTMLElement) {
+    observer = ResizeObserver(_ => @has_more_to_right = can_scroll_right(box))
+    observer.observe(box)
+    observer.observe(box.query_selector("table") else panic("a data table has one"))
+    box.on_scroll(_ => @has_more_to_right = can_scroll_right(box))
+  }
+
   fn download() {
     latest_emails = await Server.addresses.in_class(id)
     sheet = gradebook_lines.as_csv(@book.quizzes, gradebook_lines.lines(@book.rows, latest_emails))
@@ -65,40 +75,51 @@ view GradebookScreen(
     <data_table.Search table={@table}/>
     <DropPicker class_id={id} drops={@book.drops}/>
   </div>
-  <data_table.Table
-    table={@table}
-    label="Gradebook"
-    empty="Nobody has joined this class."
-    cards={false}
-    class="gradebook pin-first"
-  >
-    view header(index, column) {
-      if position_of(@book, column.field) is some(at) {
-        <QuizHeading quiz={@book.quizzes[at]}/>
-      } else {
-        <data_table.Header table={@table} index={index} column={column}/>
-      }
-    }
-    view cell(line, field) {
-      if position_of(@book, field) is some(at) {
-        <QuizCell quiz={@book.quizzes[at]} student_id={line.id} cell={line.cells[at]}/>
-      } else {
-        match field {
-          "name" => <div class="student">
-            <a href="/classes/{id}/gradebook/{line.id}">{line.name}</a>" "
-            <small>{line.email}</small>
-          </div>
-          "percent" => <b>{format.percent(line.percent)}</b>
-          "points" => "{with_minus(line.points)} of {line.out_of}"
-          else => "{@table.cell_text(line, field)}"
+  <div class="table-frame">
+    <data_table.Table
+      table={@table}
+      label="Gradebook"
+      empty="Nobody has joined this class."
+      cards={false}
+      class="gradebook pin-first"
+      on.mount={watch_right_edge(element)}
+    >
+      view header(index, column) {
+        if position_of(@book, column.field) is some(at) {
+          <QuizHeading quiz={@book.quizzes[at]}/>
+        } else {
+          <data_table.Header table={@table} index={index} column={column}/>
         }
       }
+      view cell(line, field) {
+        if position_of(@book, field) is some(at) {
+          <QuizCell quiz={@book.quizzes[at]} student_id={line.id} cell={line.cells[at]}/>
+        } else {
+          match field {
+            "name" => <div class="student">
+              <a href="/classes/{id}/gradebook/{line.id}">{line.name}</a>" "
+              <small>{line.email}</small>
+            </div>
+            "percent" => <b>{format.percent(line.percent)}</b>
+            "points" => "{with_minus(line.points)} of {line.out_of}"
+            else => "{@table.cell_text(line, field)}"
+          }
+        }
+      }
+    </data_table.Table>
+    if @has_more_to_right {
+      <div class="more-to-right"><small>"Scroll for more"<Icon name={icons.arrow_right}/></small></div>
     }
-  </data_table.Table>
+  </div>
   if @lines.size > rows_to_a_page { <data_table.Footer table={@table}/> }
   <p class="muted rules">
     "The term mark is the sum of the scores that count, as a percentage of those quizzes' top scores. A missed quiz counts as 0, and what's in italics doesn't count. The certain answers are from every closed quiz. To excuse a student from a quiz, open their cell."
   </p>
+}
+
+// The widths are rounded, so the end can be up to a pixel short.
+fn can_scroll_right(box: HTMLElement) -> Bool {
+  F64(box.scroll_width - box.client_width) - box.scroll_left > 1.0
 }
 
 // The totals come first, so that nobody has to scroll past a term of quizzes to find them.
