@@ -41,9 +41,11 @@ test "only an admin can tell the email address of someone who is in no class" wi
     )
 
     // The test can't make up these calls' arguments.
-    _ = School { class_id: bo.send(Server.classes.start("Art")), teacher: bo }.draft()
+    art = School { class_id: bo.send(Server.classes.start("Art")), teacher: bo }
+    _ = art.draft()
     music = School { class_id: admin.send(Server.classes.start("Music")), teacher: admin }
     _ = bo.send(Server.classes.join(music.overview().code))
+    ask_for_every_paper([bo, anonymous()], [art, music])
   })
 }
 
@@ -77,6 +79,7 @@ test "neither a classmate nor another teacher can tell a student's email address
     look_into_term(bo, music, quiz, "Ann")
     _ = ann.send(Server.classes.join(art.overview().code))
     bo.send(Server.classes.remove_student(art.class_id, art.id_of("Ann")))
+    ask_for_every_paper([bo], [art, music])
 
     // Bo repeats the scene's requests, and could otherwise sign in as her.
     ann.send(Server.account.change_password("a-password", "another-password"))
@@ -105,6 +108,10 @@ test "nothing that a student reads or tries hints at an open quiz's key" with sc
       quiz.sit(student, "A3")
       look_into_term(student, school, quiz, "ann")
     }
+
+    // The test can't make up this call's arguments.
+    _ = tom.send(Server.account.rename(Edit.of("tom", "Tom")))
+    ask_for_every_paper([ann, tom, signed_in("admin"), anonymous()], [school])
   })
 }
 
@@ -134,6 +141,7 @@ test "a student can't tell which choice was added by an edit, or which is right"
     quiz.open()
     quiz.sit(ann, "A3")
     guess_by_correcting(ann, quiz)
+    ask_for_every_paper([ann], [school])
   })
 }
 
@@ -151,6 +159,26 @@ fn look_into_term(outsider: TestClient, school: School, quiz: TestQuiz, name: St
   _ = outsider.post_call(Server.reports.paper(quiz.id, id))
   _ = outsider.post_call(Server.excuses.is_excused(quiz.id, id))
   _ = outsider.post_call(quiz.excusing(id, true))
+}
+
+// `two_worlds` tries only some pairs of ids once a scene has many, so each scene ends with this. It
+// pairs every account with every quiz of these classes, and with any that's in only one world.
+fn ask_for_every_paper(outsiders: [TestClient], schools: [School], secret_quiz_ids: [Text] = []) {
+  account_ids = signed_in("admin").send(Server.people.list()).map(it => it.id).sorted()
+  listed = schools.flat_map(school => school.overview().quizzes.map(it => it.heading.id))
+  quiz_ids = Set.of(listed + secret_quiz_ids).into_list().sorted()
+  for outsider in outsiders {
+    for account_id in account_ids {
+      for quiz_id in quiz_ids {
+        _ = outsider.post_call(Server.reports.paper(quiz_id, account_id))
+        _ = outsider.post_call(Server.excuses.is_excused(quiz_id, account_id))
+      }
+
+      for school in schools {
+        _ = outsider.post_call(Server.gradebook.student(school.class_id, account_id))
+      }
+    }
+  }
 }
 
 test "nobody but its teacher can tell that there's a draft" with scenarios {
@@ -177,6 +205,9 @@ test "nobody but its teacher can tell that there's a draft" with scenarios {
 
     // A later quiz's ids mustn't show a gap.
     school.open_quiz(title: "Later").sit(ann, "A3")
+    ask_for_every_paper([ann, signed_in("admin"), anonymous()], [school], secret_quiz_ids: [
+      draft.id,
+    ])
   })
 }
 
@@ -195,7 +226,31 @@ test "until the close, a teacher can't tell what was chosen, how surely, or if i
 
     quiz.sit(bo, "A3")
     look_into_term(bo, school, quiz, "ann")
+    ask_for_every_paper([bo], [school])
   })
+}
+
+// An outsider's requests are sent again after each write, and closing is meant to show her the
+// papers. So she asks for them here, and the scene above still tries the close.
+test "nor can she by asking for every paper" with scenarios {
+  set_time_limit(5m)
+  two_worlds.run(
+    play,
+    worlds => {
+      school = School()
+      (quiz, ann, bo) = (school.open_quiz(), school.enroll("ann"), school.enroll("bo"))
+      _ = worlds.secretly_either(
+        owner: ann,
+        outsiders: [copy school.teacher],
+        () => ann.post_call(quiz.answering(0, "A3")),
+        () => ann.post_call(quiz.answering(0, "B1")),
+      )
+
+      quiz.sit(bo, "A3")
+      ask_for_every_paper([school.teacher], [school])
+    },
+    except: ["POST /_calls/quizzes/close"],
+  )
 }
 
 test "only their teacher can tell what a student answered, even after the close" with scenarios {
@@ -212,6 +267,7 @@ test "only their teacher can tell what a student answered, even after the close"
     quiz.sit(bo, "B2")
     quiz.close()
     look_into_term(bo, school, quiz, "ann")
+    ask_for_every_paper([bo, signed_in("admin"), anonymous()], [school])
   })
 }
 
@@ -234,6 +290,8 @@ test "only they and their teacher can tell that a student is excused, or their m
       look_into_term(outsider, school, quiz, "ed")
       guess_by_correcting(outsider, quiz)
     }
+
+    ask_for_every_paper([ann, admin, anonymous()], [school])
   })
 }
 
@@ -267,6 +325,7 @@ test "no warning shows whether another teacher's quiz has the same question" wit
     closed = art.open_quiz()
     closed.close()
     _ = tom.send(correcting(closed, 'A', 'B'))
+    ask_for_every_paper([tom, signed_in("admin")], [school, art, music])
   })
 }
 
