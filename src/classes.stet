@@ -71,6 +71,7 @@ export mutation delete(user: User, edit db: State, class_id: Text) {
     fail calls.forbidden("A class can't be deleted while it has students or quizzes.")
   }
 
+  prove db.enrollments.count_in(:under(class_id)) == 0  // for `rules.used_classes_stay`
   db.classes.remove(class_id)
   _ = db.first_enrollments.remove_range(:under(class_id))
 }

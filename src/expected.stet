@@ -109,7 +109,8 @@ pub spec fn has_standing(listed: StudentQuiz, db: State, class_id: Str, student_
   is_heading(listed.heading, db, listed.heading.id) and match listed.standing {
     :answered(count) =>
       stage == :open and count == db.answers.count_in(:under((listed.heading.id, student_id)))
-    :closed(entry) => stage == :closed and is_entry(entry, db, class_id, listed.heading.id, student_id)
+    :closed(entry) =>
+      stage == :closed and is_entry(entry, db, class_id, listed.heading.id, student_id)
   }
 }
 
@@ -188,9 +189,13 @@ pub spec fn has_status(cell: Cell, quiz: Heading) -> Bool {
     :joined_later => cell.entry is :joined_later
     :practice => quiz.is_practice
     :nothing_to_win => top_score(quiz) == 0
-    :counts | :dropped =>
-      cell.entry is :scored(_) | :missed and not quiz.is_practice and top_score(quiz) > 0
+    :counts => could_count(cell, quiz)
+    :dropped => could_count(cell, quiz) and not quiz.is_never_dropped
   }
+}
+
+spec fn could_count(cell: Cell, quiz: Heading) -> Bool {
+  cell.entry is :scored(_) | :missed and not quiz.is_practice and top_score(quiz) > 0
 }
 
 pub spec fn top_score(quiz: Heading) -> Int {

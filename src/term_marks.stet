@@ -45,6 +45,13 @@ pub fn choose_drops(scores: [Score?], drops: Drops) -> List<Bool> {
       is_dropped[gone] = false
       is_dropped[kept] = true
     } else {
+      spec line = if weakest is some(kept) { pull_of(scores[kept], total) } else { 1 }
+      proof if line > 0 {
+        best_if_rest_are_above(scores, drops, is_dropped, total)
+      } else {
+        best_if_all_used(scores, drops, is_dropped, total, line)
+      }
+
       return is_dropped
     }
   }

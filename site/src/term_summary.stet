@@ -66,8 +66,7 @@ fn reason(status: Status, transcript: Transcript) -> Text {
   drops = transcript.drops
   match status {
     :counts => "Counted:"
-    :dropped if not never_dropped(transcript).is_empty() =>
-      "Dropped to leave the highest mark, since this class drops up to {drops} of its other quizzes:"
+    :dropped if not never_dropped(transcript).is_empty() => "Dropped to leave the highest mark, since this class drops up to {drops} of its other quizzes:"
     :dropped =>
       "Dropped to leave the highest mark, since this class drops {drops} and keeps at least one:"
     :excused => "Excused, so not counted:"

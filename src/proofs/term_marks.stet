@@ -7,8 +7,16 @@ spec fn pull_of(score: Score?, mark: TermMark) -> Int {
   (score?.points else 0) * mark.out_of - mark.points * (score?.out_of else 0)
 }
 
-// If a line parts the dropped quizzes' pulls from the kept ones', no other choice does better.
-proof fn best_if_parted(
+// The line parts the dropped quizzes' pulls from those of the kept ones that could be dropped.
+spec fn is_parted(scores: [Score?], is_dropped: [Bool], mark: TermMark, line: Int) -> Bool {
+  every i, score in scores {
+    not is_droppable(score)
+      or if is_dropped[i] { pull_of(score, mark) <= line } else { pull_of(score, mark) >= line }
+  }
+}
+
+// Every drop is used, on the weakest quizzes, and none of those is above the mark.
+proof fn best_if_all_used(
   scores: [Score?],
   drops: Drops,
   is_dropped: [Bool],
@@ -16,12 +24,9 @@ proof fn best_if_parted(
   line: Int,
 ) {
   require may_drop(scores, drops, is_dropped) and adds_up(mark, scores, is_dropped)
-  require every i, score in scores {
-    score is none
-      or if is_dropped[i] { pull_of(score, mark) <= line } else { pull_of(score, mark) >= line }
-  }
-
-  claim none_is_higher(scores, drops, is_dropped)
+  require is_dropped.count(it => it) == most_drops(scores, drops)
+  require line <= 0 and is_parted(scores, is_dropped, mark, line)
+  claim none_is_higher(scores, drops, is_dropped) and more_is_lower(scores, drops, is_dropped)
 
   prove every other: List<Bool> {
     if may_drop(scores, drops, other) {
@@ -30,6 +35,33 @@ proof fn best_if_parted(
   } by {
     if may_drop(scores, drops, other) {
       pulls_no_harder(scores, is_dropped, other, mark, line, scores.size)
+      mul_monotonic(other.count(it => it), is_dropped.count(it => it), -line)
+    }
+  }
+}
+
+// Of the quizzes that could be dropped, just those above the mark are kept. A pull is a whole
+// number, so that puts a line at both 0 and 1.
+proof fn best_if_rest_are_above(
+  scores: [Score?],
+  drops: Drops,
+  is_dropped: [Bool],
+  mark: TermMark,
+) {
+  require may_drop(scores, drops, is_dropped) and adds_up(mark, scores, is_dropped)
+  require is_parted(scores, is_dropped, mark, 0) and is_parted(scores, is_dropped, mark, 1)
+  claim none_is_higher(scores, drops, is_dropped) and more_is_lower(scores, drops, is_dropped)
+
+  prove every other: List<Bool> {
+    if may_drop(scores, drops, other) {
+      kept_points(scores, other) * mark.out_of
+          + max(0, other.count(it => it) - is_dropped.count(it => it))
+        <= mark.points * kept_out_of(scores, other)
+    }
+  } by {
+    if may_drop(scores, drops, other) {
+      pulls_no_harder(scores, is_dropped, other, mark, 0, scores.size)
+      pulls_no_harder(scores, is_dropped, other, mark, 1, scores.size)
     }
   }
 }
@@ -44,15 +76,8 @@ proof fn pulls_no_harder(
   n: Int,
 ) {
   require 0 <= n <= scores.size and best.size == other.size == scores.size
-  require every i, score in scores {
-    if score is none {
-      not best[i] and not other[i]
-    } else if best[i] {
-      pull_of(score, mark) <= line
-    } else {
-      pull_of(score, mark) >= line
-    }
-  }
+  require every i, score in scores { is_droppable(score) or (not best[i] and not other[i]) }
+  require is_parted(scores, best, mark, line)
 
   claim points_to(scores, other, n) * mark.out_of
       - mark.points * out_of_to(scores, other, n)
@@ -62,16 +87,6 @@ proof fn pulls_no_harder(
       + line * best[..n].count(it => it)
 
   if n > 0 { pulls_no_harder(scores, best, other, mark, line, n - 1) }
-}
-
-// With nothing dropped, there's only one choice.
-proof fn best_if_none_dropped(scores: [Score?], drops: Drops, is_dropped: [Bool]) {
-  require may_drop(scores, drops, is_dropped) and every it in is_dropped { not it }
-  claim none_is_higher(scores, drops, is_dropped)
-
-  prove every other: List<Bool> {
-    if may_drop(scores, drops, other) { other == is_dropped }
-  }
 }
 
 // ## What never lowers a mark
@@ -110,10 +125,12 @@ pub proof fn scoring_more_never_lowers(before: Outcome, after: Outcome) {
   }
 }
 
-// The same quizzes count, with the same top scores.
+// The same quizzes count, with the same top scores and labels.
 spec fn scores_no_less(after: [Score?], before: [Score?]) -> Bool {
   after.size == before.size and every i, score in before {
-    after[i]?.out_of == score?.out_of and (after[i]?.points else 0) >= (score?.points else 0)
+    after[i]?.out_of == score?.out_of
+      and after[i]?.is_never_dropped == score?.is_never_dropped
+      and (after[i]?.points else 0) >= (score?.points else 0)
   }
 }
 
@@ -134,43 +151,33 @@ pub proof fn dropping_more_never_lowers(before: Outcome, after: Outcome) {
   keeps_one(before.scores, before.drops, before.is_dropped)
   keeps_one(after.scores, after.drops, after.is_dropped)
   if before.mark.out_of > 0 {
-    beats_fewer_drops(after.scores, after.drops, after.is_dropped, before.drops, before.is_dropped)
+    prove may_drop(after.scores, after.drops, before.is_dropped)
     rounding_keeps_order(before.mark, after.mark)
   }
 }
 
-// Some kept quiz is no better than the mark, so dropping that one too can't lower it.
-proof fn beats_fewer_drops(
-  scores: [Score?],
-  drops: Drops,
-  best: [Bool],
-  fewer: Drops,
-  other: [Bool],
-) {
-  require may_drop(scores, drops, best) and none_is_higher(scores, drops, best)
-  require fewer <= drops and may_drop(scores, fewer, other)
-  claim kept_points(scores, other) * kept_out_of(scores, best)
-    <= kept_points(scores, best) * kept_out_of(scores, other)
-  decreases drops - fewer
+// ## Without a label
 
-  if not may_drop(scores, drops, other) {
-    (points, out_of) = (kept_points(scores, other), kept_out_of(scores, other))
-    keeps_one(scores, fewer, other)
-    at = weak_one(scores, other, points, out_of, scores.size)
-    more = other.with_item_at(at, true)
-    without_one(scores, other, at, scores.size)
-    prove may_drop(scores, fewer + 1, more)
-    beats_fewer_drops(scores, drops, best, fewer + 1, more)
-    keeps_one(scores, fewer + 1, more)
-    keeps_one(scores, drops, best)
-    ratios_chain(
-      points,
-      out_of,
-      kept_points(scores, more),
-      kept_out_of(scores, more),
-      kept_points(scores, best),
-      kept_out_of(scores, best),
-    )
+// Every drop is then used, short of the last quiz, as it was before there were labels. Some kept
+// quiz is no better than the mark, so dropping that one too couldn't have lowered it.
+pub proof fn unlabelled_uses_every_drop(outcome: Outcome) {
+  spec (scores, is_dropped) = (outcome.scores, outcome.is_dropped)
+
+  require outcome.is_right() and every score in scores { score?.is_never_dropped != true }
+
+  claim is_dropped.count(it => it)
+    == max(0, min(outcome.drops, scores.count(it => it is not none) - 1))
+
+  if is_dropped.count(it => it) < most_drops(scores, outcome.drops) {
+    (points, out_of) = (kept_points(scores, is_dropped), kept_out_of(scores, is_dropped))
+    keeps_one(scores, outcome.drops, is_dropped)
+    at = weak_one(scores, is_dropped, points, out_of, scores.size)
+    more = is_dropped.with_item_at(at, true)
+    without_one(scores, is_dropped, at, scores.size)
+    prove may_drop(scores, outcome.drops, more)
+      and more.count(it => it) > is_dropped.count(it => it)
+    prove kept_points(scores, more) * out_of < points * kept_out_of(scores, more)
+    prove kept_points(scores, more) * out_of >= points * kept_out_of(scores, more)
   }
 }
 
@@ -211,7 +218,9 @@ proof fn without_one(scores: [Score?], is_dropped: [Bool], at: Int, n: Int) {
   if n > 0 { without_one(scores, is_dropped, at, n - 1) }
 }
 
-// So there's a mark just when some quiz counts.
+// ## Marks and ratios
+
+// There's a mark just when some quiz counts.
 pub proof fn keeps_one(scores: [Score?], drops: Drops, is_dropped: [Bool]) {
   require may_drop(scores, drops, is_dropped)
   claim kept_out_of(scores, is_dropped) >= 0

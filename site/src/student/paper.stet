@@ -33,8 +33,12 @@ pub view StudentPaper(paper: Paper) {
           "Each answer is saved as you give it. You can change your mind until the quiz closes."
         </p>
         match label_of(paper.heading) {
-          some(:practice) => <p class="alert">"This is practice, so it doesn't count toward your term mark."</p>
-          some(:never_dropped) => <p class="alert">"This quiz is never dropped from your term mark."</p>
+          some(:practice) => <p class="alert">
+            "This is practice, so it doesn't count toward your term mark."
+          </p>
+          some(:never_dropped) => <p class="alert">
+            "This quiz is never dropped from your term mark."
+          </p>
           none => {}
         }
       </div>

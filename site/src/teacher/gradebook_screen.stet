@@ -108,7 +108,9 @@ view GradebookScreen(
       }
     </data_table.Table>
     if @has_more_to_right {
-      <div class="more-to-right"><small>"Scroll for more"<Icon name={icons.arrow_right}/></small></div>
+      <div class="more-to-right">
+        <small>"Scroll for more"<Icon name={icons.arrow_right}/></small>
+      </div>
     }
   </div>
   if @lines.size > rows_to_a_page { <data_table.Footer table={@table}/> }
