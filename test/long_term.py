@@ -21,7 +21,7 @@ EARNED = {
 
 
 def hold_quiz(teacher, class_id, students, question_count, rng):
-    """Returns each student's score, which is None if they missed it."""
+    """Returns its id, and each student's score, which is None if they missed it."""
     quiz_id = teacher.call("quizzes/create", class_id=class_id, title="Weekly")
     choices = [{"id": 1, "text": "Yes"}, {"id": 2, "text": "No"}]
     for _ in range(question_count):
@@ -41,12 +41,17 @@ def hold_quiz(teacher, class_id, students, question_count, rng):
     with ThreadPoolExecutor(30) as pool:
         list(pool.map(sit, students, papers))
     teacher.call("quizzes/close", quiz_id=quiz_id)
-    return [sum(EARNED[answer] for answer in paper) if paper else None for paper in papers]
+    scores = [sum(EARNED[answer] for answer in paper) if paper else None for paper in papers]
+    return quiz_id, scores
 
 
-def best_by_trying_all(scores, tops):
+def best_by_trying_all(scores, tops, labelled):
     all_points, all_out_of, best = sum(scores), sum(tops), None
-    for dropped in combinations(range(len(tops)), DROPS):
+    others = [i for i in range(len(tops)) if i not in labelled]
+
+    # With no label every drop is used. With one, fewer are if that leaves a higher mark.
+    counts = range(DROPS, -1, -1) if labelled else [DROPS]
+    for dropped in (pick for count in counts for pick in combinations(others, count)):
         points = all_points - sum(scores[i] for i in dropped)
         out_of = all_out_of - sum(tops[i] for i in dropped)
         if best is None or points * best[2] > best[1] * out_of:
@@ -60,9 +65,16 @@ def run_term():
         students = list(pool.map(lambda number: new_student(number, class_code), range(150)))
     rng = random.Random(1)
     sizes = [rng.randint(1, 4) for _ in range(40)]
-    columns = [hold_quiz(teacher, class_id, students, size, rng) for size in sizes]
+    quiz_ids, columns = zip(*[hold_quiz(teacher, class_id, students, size, rng) for size in sizes])
 
     teacher.call("gradebook/set_drops", class_id=class_id, drops=DROPS)
+    for labelled in [range(0), range(4), range(36)]:
+        for at in labelled:
+            teacher.call("quizzes/set_never_dropped", quiz_id=quiz_ids[at], is_never_dropped=True)
+        check_gradebook(teacher, class_id, students, sizes, columns, labelled)
+
+
+def check_gradebook(teacher, class_id, students, sizes, columns, labelled):
     rows = teacher.call("gradebook/show", class_id=class_id)["rows"]
     assert sorted(int(row["name"]) for row in rows) == list(range(150))
     for row in rows:
@@ -72,7 +84,7 @@ def run_term():
         assert [cell["entry"] for cell in term["cells"]] == entries, row
 
         dropped, points, out_of = best_by_trying_all(
-            [score or 0 for score in scores], [3 * size for size in sizes]
+            [score or 0 for score in scores], [3 * size for size in sizes], labelled
         )
         percent = float((Decimal(100 * points) / out_of).quantize(Decimal("0.1"), ROUND_HALF_UP))
         assert term["mark"] == {"points": points, "out_of": out_of, "percent": percent}, row
