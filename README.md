@@ -14,7 +14,7 @@ It's written in Stet, and its tests and `stet run --watch` need Node 22.15 or la
 2. Start a class, and give your students its code or its link.
 3. Students create their own accounts, with a code that's mailed to them. `stet run` prints that mail.
 4. Write a quiz, open it, and close it when they've finished. You're warned first if the key of one of your quizzes would give away answers to another.
-5. Open the class's Gradebook for the term marks, the drops and the spreadsheet. A cell leads to a paper, where you can excuse that student. To mark a quiz as practice, use its More menu.
+5. Open the class's Gradebook for the term marks, the drops and the spreadsheet. A cell leads to a paper, where you can excuse that student. To mark a quiz as practice, or an exam as never dropped, use its More menu.
 
 The server starts without those settings too, but nobody can teach until there's an admin.
 
@@ -35,7 +35,7 @@ The proofs take Stet's store, its sign-in and its sending of replies on trust. T
 - No key changes while its quiz is open. A right answer that's changed after the close is marked as corrected, and stays so.
 - No change leaves a question without a key of its own.
 - A quiz that someone has answered is never deleted, and nor is a class that has students or quizzes.
-- Only a class's teacher changes the class, its quizzes or their keys, or removes a student. That includes the drops and the practice marks.
+- Only a class's teacher changes the class, its quizzes or their keys, or removes a student. That includes the drops, the practice marks and the "Never dropped" labels.
 - Only a quiz's teacher excuses anyone from it, once it has closed, or undoes that.
 - When a student first joined is never forgotten or changed while their class exists.
 
@@ -47,8 +47,8 @@ The proofs take Stet's store, its sign-in and its sending of replies on trust. T
 - A question that's added or edited is saved with the text, the choices and the explanation that were sent, and exactly one right choice, the one that was marked. Its choices are trimmed and the blank ones dropped, and which of them count as blank is only tested. An edit leaves the other questions and their keys alone.
 - A correction saves the right choice and the explanation that were sent, and a change of points, of a title or of a name saves what was sent. That each form sends what was typed in it is only tested.
 - A correction changes no other key, and is marked only if the right answer has changed.
-- A copy has the same questions, points, right choices, explanations and practice mark, in the class that was asked for.
-- A teacher can always set their class's drops, mark or unmark their quiz as practice, and excuse one of its students from it once it has closed. Each is saved as it was sent, and nothing else changes.
+- A copy has the same questions, points, right choices, explanations, practice mark and "Never dropped" label, in the class that was asked for.
+- A teacher can always set their class's drops, mark or unmark their quiz as practice or as never dropped, and excuse one of its students from it once it has closed. Each is saved as it was sent, and nothing else changes.
 - Removing a student changes no answer and no excuse.
 
 **Proved of what's sent,** against the saved answers, keys and points (src/expected.stet, src/overlaps.stet, share/scoring.stet, src/term_marks.stet):
@@ -58,11 +58,13 @@ The proofs take Stet's store, its sign-in and its sending of replies on trust. T
 - The teacher's table has everyone who is in the class or has answered, once each, with the right score and counts.
 - The report has each question once, with the most certain and wrong first, and ties as NOTES.md says. Its counts of right, wrong and blank, and its names of those certain and wrong, cover every student who answered.
 - The counts behind a student's chart and the class's are right at each level, and so is the count for each choice and confidence.
-- A student's class lists just the quizzes that have opened, with a score only for a closed one. Those scores, the chart over them and the counts of questions and answers are right.
+- A student's class lists just the quizzes that have opened, with a score only for a closed one. A closed one has the same score or words as their cell in the gradebook. The chart over those and the counts of questions and answers are right.
 - Before a quiz opens or closes, its teacher is sent just those of their closed or open quizzes that share a question with it, each with its title, its class and the right count.
 - The gradebook has just the class's students, and each closed quiz once, in order of closing. Each cell has the right score or words, and a true reason just if it doesn't count. The counts at each level are over all of those quizzes.
-- A term mark is the sum of the scores that count over the sum of their top scores, rounded as NOTES.md says. The right number of quizzes are dropped, no other choice leaves a higher mark, and dropping an older quiz in place of one of them would leave a lower one.
-- Scoring more on quizzes that count, or dropping more, never lowers a term mark (src/proofs/term_marks.stet).
+- A term mark is the sum of the scores that count over the sum of their top scores, rounded as NOTES.md says.
+- A quiz that's labelled "Never dropped" is dropped for nobody. No more are dropped than the class allows, and one that counts is always kept. No other choice within those limits leaves a higher mark before rounding, and dropping more, or an older quiz in place of a dropped one, would leave a lower one.
+- If none of a student's counting quizzes is labelled, they lose as many as the class drops, short of their last one.
+- Scoring more on quizzes that count, or dropping more, never lowers a term mark, whichever quizzes are labelled (src/proofs/term_marks.stet).
 - The term that a student is sent, and the one behind their name in the gradebook, follow those same rules.
 
 That a class or a warning doesn't list a quiz twice, a gradebook a student, or a report a choice's count, is only tested. So is that the search for the best drops ends, and that the other valid requests are accepted, such as a teacher's for the report or the gradebook.
@@ -78,13 +80,13 @@ That a class or a warning doesn't list a quiz twice, a gradebook a student, or a
 - Only a quiz's teacher gets its warning, which names only quizzes that they teach.
 - Only its teacher gets the email addresses of a class or a report, and they get just those of the students that it lists, each under the right student. Putting them beside the names on the page is only tested.
 
-That no other reply or refusal hints at a key, a draft, an address, an excuse, a term mark or someone's answer is only tested. src/access.tests plays each scene in two worlds that differ in the secret, and compares every route. Where a route takes two ids, it tries only those nearest to the secret.
+That no other reply or refusal hints at a key, a draft, an address, an excuse, a term mark or someone's answer is only tested. src/access.tests plays each scene in two worlds that differ in the secret, and compares every route. Each outsider asks for a marked paper and an excuse by every pair of quiz and account, and for a term by every pair of class and account.
 
 **Proved of the page** (site/src/odds.stet): the verdict for "Certain" is never too modest, whatever the points and the counts.
 
 **Checked as it runs, but not proved:** only an admin sets someone else's name. A new release also checks that each question that's already saved has a key and an id of its own.
 
-**Only tested:** everything else on the page, including how the charts are drawn, their other verdicts, which points are out of order, the average, the spreadsheets, the gradebook's sorting and its two columns of certain answers, and the advice on when each level pays; and old screens, lost replies, races and crashes. src/quiz_view.tests compares generated lessons with a plain model. src/whole_term.tests does that for whole terms, and src/papers.tests for a student's presses on the page. On the built server, test/largest_quiz.py has 30 students take the largest quiz at once, and test/long_term.py checks the gradebook of 150 students and 40 quizzes.
+**Only tested:** everything else on the page, including how the charts are drawn, their other verdicts, which points are out of order, the average, the spreadsheets, where a label is shown, the explanations of drops, the gradebook's sorting, its sign that there's more to the right and its two columns of certain answers, and the advice on when each level pays; and old screens, lost replies, races and crashes. src/quiz_view.tests compares generated lessons with a plain model. src/whole_term.tests does that for whole terms, and src/papers.tests for a student's presses on the page. On the built server, test/largest_quiz.py has 30 students take the largest quiz at once, and test/long_term.py checks the gradebook of 150 students and 40 quizzes, with and without labels.
 
 ## Finding your way
 
@@ -92,7 +94,7 @@ That no other reply or refusal hints at a key, a draft, an address, an excuse, a
 - share/scoring.stet turns answers into points. src/terms.stet turns those into a student's row of the gradebook, and src/term_marks.stet chooses the drops and works out the mark.
 - src/expected.stet, src/privacy.stet and src/proofs/ are only for proofs. `stet prove` keeps its longer searches in proofs/found/.
 - site/src/ is the page, with the teacher's views in teacher/ and the student's in student/.
-- Each .tests file is beside the code that it tests. src/school.tests has the class that they share, src/sample_term.tests has a term of it, and src/unsaved.tests covers leaving a form without saving.
+- Each .tests file is beside the code that it tests. src/school.tests has the class that they share, src/sample_term.tests has two terms of it, and src/unsaved.tests covers leaving a form without saving.
 
 The page uses Stet's look, data table, sortable list, dialogs, menus, tabs, toasts and icons. Stet has no part for charts, so those are drawn here. The confirmation to open or close a quiz is an AlertDialog, since `dialog.confirm` can't show a list that changes. The gradebook is a data table in pages of 200, since the table's endless list cuts long names and addresses short. The page leaves out the combobox, since its longest list to pick from is one teacher's classes, and tooltips, since what needs explaining is written where a phone shows it too.
 
@@ -102,6 +104,6 @@ Stet's pages are experimental, and `stet doc KNOWN.pages` lists their known bugs
 For a hosting service, run `stet release --verify --target x86_64-linux-gnu` and then `stet deploy docker`, which adds a Dockerfile and out/backup. Ship everything in out/, and give it these settings. `stet doc DEPLOY BACKUPS` has the rest.
 - HOST=0.0.0.0 serves other machines, and PORT is 8080 by default. HOSTS lists the names that people call it by, separated by commas, such as notes.example.com or a router's nas.lan or nas.fritz.box. The server refuses any other, apart from an address or a local name such as localhost.
 - STET_BEHIND_PROXY=https says that a proxy in front of it handles TLS. With no proxy, as on a local network, set it to `none`. Passwords and cookies then travel unencrypted.
-- DATA is the folder that it saves in, which has to be on a disk that lasts. After the first start, set DATA_THERE=1, so that it won't start empty if that disk is missing. Back it up with `out/backup --from FOLDER --to NEW_FOLDER`, and never with cp. Do that before you upgrade, since a release from before the gradebook refuses the data afterward.
+- DATA is the folder that it saves in, which has to be on a disk that lasts. After the first start, set DATA_THERE=1, so that it won't start empty if that disk is missing. Back it up with `out/backup --from FOLDER --to NEW_FOLDER`, and never with cp. Do that before you upgrade, since a release from before the "Never dropped" label refuses the data afterward.
 - ADMIN_EMAIL and ADMIN_PASSWORD add an admin. Use an address that's yours, since its mail can reset the password. If no admin can sign in, a new address adds another.
 - SMTP is the mail relay's HOST:PORT, and SMTP_LOGIN is user:password@HOST if it needs a login. MAIL_FROM is the sender's address, and SITE_URL is where a mail's links lead.
