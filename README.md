@@ -27,13 +27,15 @@ Before a teacher leaves, or is made a student, have them close their open quizze
 
 The proofs take Stet's store, its sign-in and its sending of replies on trust. They're about the server, except where it says otherwise, and say nothing of timing or of a call that panics.
 
+They also go by who is on record as a class's teacher or its student. It's only tested that joining takes the class's current code, and that only an admin makes someone a teacher. For most calls, it's also only tested that a teacher who is made a student is refused.
+
 **Proved of every change that the server can make** (src/rules.stet, src/state.stet):
 
 - An answer or its confidence changes only while the quiz is open, and only by that student, who has to be in the class.
 - A quiz starts as a draft, and never skips a stage or goes back one. Its questions and points are fixed once it opens.
-- It opens with each question's choices numbered in order, so their ids show nothing of how it was edited. A quiz that an earlier release opened keeps its editor's ids.
+- When a quiz opens, each question's choices are numbered in order, so their ids don't show students how it was edited. That doesn't cover a quiz that was opened before this rule came in.
 - No key changes while its quiz is open. A right answer that's changed after the close is marked as corrected, and stays so.
-- No change leaves a question without a key of its own.
+- No change leaves a question without its own key.
 - A quiz that someone has answered is never deleted, and nor is a class that has students or quizzes.
 - Only a class's teacher changes the class, its quizzes or their keys, or removes a student. That includes the drops, the practice marks and the "Never dropped" labels.
 - Only a quiz's teacher excuses anyone from it, once it has closed, or undoes that.
@@ -41,44 +43,53 @@ The proofs take Stet's store, its sign-in and its sending of replies on trust. T
 
 **Proved of what's saved** (src/papers.stet, src/quizzes.stet, src/drafts.stet, src/corrections.stet, src/classes.stet, src/account.stet, src/excuses.stet, src/gradebook.stet):
 
-- An answer is accepted just when a student of the class gives an offered choice, or a blank, to a question of an open quiz. It's saved as it was given, and no other answer changes.
+- While a quiz is open, a student of the class can give any of a question's choices, or a blank. Anything else is refused. An answer is saved as it was given, and no other answer changes.
 - A teacher can always close their open quiz, and it's then closed.
 - Opening a quiz keeps its points, its questions and choices, which of those are right, and its explanations.
-- A question that's added or edited is saved with the text, the choices and the explanation that were sent, and exactly one right choice, the one that was marked. Its choices are trimmed and the blank ones dropped, and which of them count as blank is only tested. An edit leaves the other questions and their keys alone.
-- A correction saves the right choice and the explanation that were sent, and a change of points, of a title or of a name saves what was sent. That each form sends what was typed in it is only tested.
-- A correction changes no other key, and is marked only if the right answer has changed.
+- A question that's added or edited is saved as it was sent, with exactly one right choice, the one that was marked. The exception is that its choices are trimmed and the blank ones dropped. Which choices count as blank is only tested.
+- Editing a question leaves the other questions and their keys alone.
+- New points, a new title or a new name are saved as they were sent.
+- A correction saves the right choice and the explanation that were sent, and changes no other key. A key is marked as corrected only if its right answer has changed.
 - A copy has the same questions, points, right choices, explanations, practice mark and "Never dropped" label, in the class that was asked for.
 - A teacher can always set their class's drops, mark or unmark their quiz as practice or as never dropped, and excuse one of its students from it once it has closed. Each is saved as it was sent, and nothing else changes.
 - Removing a student changes no answer and no excuse.
 
+Unless it says so above, it isn't proved that a change leaves everything else alone. So nothing proves that adding, moving or removing a question keeps the others, or that a rename keeps a class's drops, a quiz's labels or the time that it closed. That each form sends what was typed in it is only tested.
+
 **Proved of what's sent,** against the saved answers, keys and points (src/expected.stet, src/overlaps.stet, share/scoring.stet, src/term_marks.stet):
 
 - A student of the class is never refused a quiz that has opened. They get their own saved answers while it's open, and their own results after, under their own name.
-- In those results, each answer earns exactly the gain or the loss for its confidence, a blank earns zero, and the score is their sum. Each key comes with its mark if it was corrected.
-- The teacher's table has everyone who is in the class or has answered, once each, with the right score and counts.
-- The report has each question once, with the most certain and wrong first, and ties as NOTES.md says. Its counts of right, wrong and blank, and its names of those certain and wrong, cover every student who answered.
+- In those results, each answer earns exactly the gain or the loss for its confidence, a blank earns zero, and the score is their sum. They say which keys were corrected.
+- A report's list of students has everyone who is in the class or has answered, once each, with the right score and counts.
+- The report has each question once, with the most certain and wrong first, and ties as NOTES.md says. Each question's counts of right, wrong and blank are over every student who answered any of the quiz, and so is its list of who was certain and wrong.
 - The counts behind a student's chart and the class's are right at each level, and so is the count for each choice and confidence.
-- A student's class lists just the quizzes that have opened, with a score only for a closed one. A closed one has the same score or words as their cell in the gradebook. The chart over those and the counts of questions and answers are right.
-- Before a quiz opens or closes, its teacher is sent just those of their closed or open quizzes that share a question with it, each with its title, its class and the right count.
-- The gradebook has just the class's students, and each closed quiz once, in order of closing. Each cell has the right score or words, and a true reason just if it doesn't count. The counts at each level are over all of those quizzes.
+- A student's class lists just the quizzes that have opened. An open one has the number of questions that they've answered, and no score. A closed one has the same score or words as their cell in the gradebook.
+- The warning before a quiz opens names just that teacher's closed quizzes that share a question with it, and the one before it closes names just their other open ones. Each has its title, its class and the number shared. A question is only shared if its text and its choices match exactly, down to a space.
+- The gradebook has just the class's students, and each closed quiz once, in order of closing. Each cell has the right score or words. It counts unless there's a reason for it not to, and the reason that's given is true.
+- A student's chart for the term is over every closed quiz, whether that counts or not.
 - A term mark is the sum of the scores that count over the sum of their top scores, rounded as NOTES.md says.
-- A quiz that's labelled "Never dropped" is dropped for nobody. No more are dropped than the class allows, and one that counts is always kept. No other choice within those limits leaves a higher mark before rounding, and dropping more, or an older quiz in place of a dropped one, would leave a lower one.
-- If none of a student's counting quizzes is labelled, they lose as many as the class drops, short of their last one.
+- A quiz that's labelled "Never dropped" is dropped for nobody. Nobody loses more quizzes than the class drops, or their last one that counts.
+- Within those limits, the drops leave the highest mark before rounding. In a tie, as many as possible are dropped, and the older ones first.
+- If none of a student's counting quizzes is labelled, they lose as many as the class drops, short of their last one. If one is labelled they may lose fewer, or none, when that leaves a higher mark.
 - Scoring more on quizzes that count, or dropping more, never lowers a term mark, whichever quizzes are labelled (src/proofs/term_marks.stet).
 - The term that a student is sent, and the one behind their name in the gradebook, follow those same rules.
 
-That a class or a warning doesn't list a quiz twice, a gradebook a student, or a report a choice's count, is only tested. So is that the search for the best drops ends, and that the other valid requests are accepted, such as a teacher's for the report or the gradebook.
+Three things about those replies are only tested:
+
+- Nothing is listed twice, where it doesn't say "once" above.
+- The search for the best drops ends.
+- A valid request is accepted, where it doesn't say so above. That includes a teacher's request for the report or the gradebook.
 
 **Proved of what's hidden** (src/access.stet, src/privacy.stet, src/quiz_view.stet, src/overview.stet, src/addresses.stet, src/gradebook.stet, src/excuses.stet):
 
-- Only the class's teacher can read a saved key until the quiz closes, and after that only they and its students.
+- Only the class's teacher can read a saved key until the quiz closes, and after that only they and its students. That goes quiz by quiz, so closing one still gives away the answers to any copy of it.
 - Only its student can read a saved answer until the quiz closes, and after that only they and the teacher.
 - Until the close, a key makes no difference to anyone else's reply or refusal when they load that quiz, ask for a marked paper of it, load their first screen or save an answer.
 - Changing one answer for another makes no difference to the screen where the teacher watches an open quiz.
-- A quiz's screen gives a draft, progress or a report only to its teacher, and a class's gives only them its code and its students.
-- Only a class's teacher gets its gradebook, the term behind a name in it, or whether a paper is excused. The term on a student's class is their own.
+- Only a quiz's teacher gets its draft, its progress or its report. Only a class's teacher gets its code and its list of students.
+- Only a class's teacher gets its gradebook, or can look up a student's term or excuse. A student's class shows only their own term.
 - Only a quiz's teacher gets its warning, which names only quizzes that they teach.
-- Only its teacher gets the email addresses of a class or a report, and they get just those of the students that it lists, each under the right student. Putting them beside the names on the page is only tested.
+- Only its teacher can look up the email addresses for a class or a report. They get just those of the students that it lists, each under the right student. Putting them beside the names on the page is only tested. An admin sees everyone's address under People.
 
 That no other reply or refusal hints at a key, a draft, an address, an excuse, a term mark or someone's answer is only tested. src/access.tests plays each scene in two worlds that differ in the secret, and compares every route. Each outsider asks for a marked paper and an excuse by every pair of quiz and account, and for a term by every pair of class and account.
 
@@ -86,7 +97,14 @@ That no other reply or refusal hints at a key, a draft, an address, an excuse, a
 
 **Checked as it runs, but not proved:** only an admin sets someone else's name. A new release also checks that each question that's already saved has a key and an id of its own.
 
-**Only tested:** everything else on the page, including how the charts are drawn, their other verdicts, which points are out of order, the average, the spreadsheets, where a label is shown, the explanations of drops, the gradebook's sorting, its sign that there's more to the right and its two columns of certain answers, and the advice on when each level pays; and old screens, lost replies, races and crashes. src/quiz_view.tests compares generated lessons with a plain model. src/whole_term.tests does that for whole terms, and src/papers.tests for a student's presses on the page. On the built server, test/largest_quiz.py has 30 students take the largest quiz at once, and test/long_term.py checks the gradebook of 150 students and 40 quizzes, with and without labels.
+**Only tested:**
+
+- Everything else on the page, including the spreadsheets, the average, where a label is shown and the explanations of drops.
+- How the charts are drawn, their other verdicts, which points are out of order, and the advice on when each level pays.
+- The gradebook's sorting, its two columns of certain answers, and its sign that there's more to the right.
+- Old screens, lost replies, races and crashes.
+
+src/quiz_view.tests compares generated lessons with a plain model. src/whole_term.tests does that for whole terms, and src/papers.tests for a student's presses on the page. On the built server, test/largest_quiz.py has 30 students take the largest quiz at once, and test/long_term.py checks the gradebook of 150 students and 40 quizzes, with and without labels.
 
 ## Finding your way
 
