@@ -58,6 +58,35 @@ def new_class():
     return teacher, class_id, class_code
 
 
+class Quiz:
+    """A draft on the usual points. Each of its questions has two choices, and A is right."""
+
+    def __init__(self, teacher, class_id, title, question_count):
+        self.teacher = teacher
+        self.id = teacher.call("quizzes/create", class_id=class_id, title=title)
+        choices = [{"id": 1, "text": "Yes"}, {"id": 2, "text": "No"}]
+        for _ in range(question_count):
+            wording = {"prompt": "Why?", "choices": choices, "right_choice": 1}
+            teacher.call("drafts/add_question", quiz_id=self.id, wording=wording)
+        self.script = teacher.call("quiz_view/show", quiz_id=self.id)["script"]
+
+    def open(self):
+        self.teacher.call("quizzes/open", seen=self.script)
+        return self
+
+    def sit(self, student, answers):
+        """Takes answers as the scenes write them, so "B3 A1" is certain of B and guesses A."""
+        for question, (letter, level) in zip(self.script["questions"], answers.split()):
+            confidence = {"1": "guessing", "2": "fairly_sure", "3": "certain"}[level]
+            answer = {"choice": "AB".index(letter) + 1, "confidence": confidence}
+            student.call(
+                "papers/save_answer", quiz_id=self.id, question_id=question["id"], answer=answer
+            )
+
+    def close(self):
+        self.teacher.call("quizzes/close", quiz_id=self.id)
+
+
 def with_server(scene):
     settings = {"ADMIN_EMAIL": "admin@example.com", "ADMIN_PASSWORD": PASSWORD, "SMTP": "log"}
     with LOG.open("w") as log:
