@@ -146,3 +146,16 @@ class Tab:
             return Uint8Array.from(colors.filter((_, at) => at % 4 == 0)).toBase64()
         }})()"""))
         return [grays[at : at + clip["width"]] for at in range(0, len(grays), clip["width"])]
+
+
+# How far apart two grays have to be for the difference to be seen at all, or to stand out.
+FAINT, PLAIN = 10, 100
+
+
+def share(marks):
+    return sum(marks) / len(marks)
+
+
+def changed_share(picture, other, by=PLAIN):
+    """The share of their pixels in which two pictures differ."""
+    return share([abs(a - b) > by for a, b in zip(b"".join(picture), b"".join(other))])

@@ -3,30 +3,16 @@
 from itertools import combinations
 
 from built_server import Quiz, new_class, new_student, with_server
-from chromium import Tab, chromium
+from chromium import PLAIN, Tab, changed_share, chromium, share
 
 OPTIONS = ".question:first-child .option"
 OPTION_NAMES = ["A", "B", "Guessing", "Fairly sure", "Certain"]
 
 
-def stands_out(gray, other):
-    return abs(gray - other) > 100
-
-
-def changed_share(picture, other):
-    """The share of their pixels in which two pictures plainly differ."""
-    pairs = list(zip(b"".join(picture), b"".join(other)))
-    return sum(stands_out(*pair) for pair in pairs) / len(pairs)
-
-
 def ink(tab, box):
     """Says for each pixel in the box whether it stands out from the page's background."""
     background = tab.picture({"x": 0, "y": 200, "width": 1, "height": 1})[0][0]
-    return [[stands_out(gray, background) for gray in row] for row in tab.picture(box)]
-
-
-def share(marks):
-    return sum(marks) / len(marks)
+    return [[abs(gray - background) > PLAIN for gray in row] for row in tab.picture(box)]
 
 
 def option_pictures(tab):
