@@ -58,6 +58,7 @@ The term:
 - A student who answered nothing is listed with a score of zero, but is left out of the average and of each question's counts.
 - A chart calls a level too sure, well judged or too modest by whether its share of right answers is below, in or above the range where that level pays best. It's never too sure or too modest unless another level or blanks would have earned more. It takes three answers at that level to say so, and says nothing of a level that always or never pays best.
 - Points are out of order if a more confident level pays best at lower chances than a less confident one, leaving aside any that never pays best at a whole percent. They're accepted and scored by. The teacher is warned as they type them and on the draft, and that quiz's charts have no verdicts, boxes or note about boxes.
+- In a high-contrast theme, every mark and bar can still be read. A pick is filled, and the keyboard's focus is a ring around it. A report's bars are solid for certain, striped for fairly sure and hollow for guessing.
 - A teacher can change their own name, but a student's is fixed, since reports go by it.
 - A student who joins late sees the class's closed quizzes too, with their keys.
 

@@ -193,3 +193,29 @@ main:has(.gradebook) { max-width: none }
 @media screen {
   .gradebook { max-height: max(20rem, 100dvh - var(--look-bars) - 15rem) }
 }
+
+/* A high-contrast theme replaces every fill and edge, so each mark needs a shape or one of its colors. */
+@media (forced-colors: active) {
+  .option:has(:checked) {
+    --primary: Highlight;
+    --primary-foreground: HighlightText;
+    --ring: CanvasText;
+    background: Highlight;
+    color: HighlightText;
+    forced-color-adjust: none;
+  }
+  .option:has(:checked) .letter { background: HighlightText; color: Highlight }
+  .meter i { background: CanvasText }
+  .option:has(:checked) .meter i { background: HighlightText }
+
+  .choice.right { outline: 2px solid; outline-offset: -2px }
+  .choice.wrong { outline: 2px dashed; outline-offset: -2px }
+  .question.unrated { outline: 3px dashed }
+  .firm-mistake, .quiz-row.is-open { border-width: 3px }
+  .flow thead th { border-bottom: 1px solid }
+
+  progress { height: .75rem; border: 1px solid CanvasText; background: Canvas }
+  progress::-webkit-progress-bar { height: 100% }
+  progress::-webkit-progress-value { height: 100%; background: Highlight }
+  progress::-moz-progress-bar { background: Highlight }
+}

@@ -71,6 +71,7 @@ def check_chart(tab, quiz):
 
 
 def check_report(tab, quiz):
+    tab.resize(1280, 2200)  # A picture only has what's in the window.
     tab.visit(f"/quizzes/{quiz.id}")
     looks = {}
     for level in ["certain", "fairly_sure", "guessing"]:

@@ -49,3 +49,14 @@
   .column :global(.meter) { display: none }
   .count, .badge { font-size: .8rem }
 }
+
+@media (forced-colors: active) {
+  .track {
+    --border: CanvasText;
+    --right: CanvasText;
+    --primary: Highlight;
+    --card: Canvas;
+    color: CanvasText;
+    forced-color-adjust: none;
+  }
+}

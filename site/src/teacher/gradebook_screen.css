@@ -14,6 +14,9 @@
   pointer-events: none;
 }
 .more-to-right small { position: absolute; inset: auto 0 100% auto; display: flex; align-items: center; gap: .25rem; color: var(--primary-text); font-weight: 600; white-space: nowrap }
+@media (forced-colors: active) {
+  .more-to-right { border-right: 3px dashed }
+}
 @media print {
   .more-to-right { display: none }
 }

@@ -19,3 +19,10 @@ i { display: block; height: 1rem; background: var(--tone); print-color-adjust: e
 }
 
 details { margin-top: .5rem; font-size: .9rem }
+
+/* With one color to draw in, the levels are solid, striped and hollow. */
+@media (forced-colors: active) {
+  i { border: 1px solid CanvasText; background: CanvasText; forced-color-adjust: none }
+  .shade-fairly_sure { background: repeating-linear-gradient(45deg, CanvasText 0 2px, Canvas 0 4px); opacity: 1 }
+  .shade-guessing { background: Canvas; opacity: 1 }
+}
