@@ -1,10 +1,11 @@
 import test_tabs { BrowserTab, css }
 import server/scenarios
 import ./main { play }
-import ./school { School, question }
+import ./quizzes
+import ./school { School, TestQuiz, question }
 
 // `showing` finds text as it's laid out, where `texts` and `has_text` run spaces together.
-fn expect_shown(tab: BrowserTab, within: Str, texts: [Str]) {
+fn expect_shown(tab: BrowserTab, within: Str, texts: [Text]) {
   expect not tab.overflows_horizontally(css(within))
   for text in texts { expect tab.count(css(within, showing: text)) == 1 }
 }
@@ -33,4 +34,45 @@ test "every screen keeps the spacing of a question, its choices and its explanat
     desk.click("Correct the key to question 1")
     expect_shown(desk, "dialog", [prompt, choice])
   })
+}
+
+test "a choice keeps the lines that were pasted or typed in it" with scenarios, test_tabs {
+  play(() => {
+    choices: List<Text> = ["if a:\n    b", "if a:\nb"]
+    school = School()
+    (quiz, ann) = (school.empty_draft(), school.enroll("ann"))
+    desk = school.teacher.open_tab("/quizzes/{quiz.id}")
+    desk.click("Add a question")
+    desk.type("Question", "Which runs?")
+    desk.paste("Choice A", choices[0])
+    desk.click("A is right")
+    desk.type("Choice B", "if a:")
+    for key in ["enter", "b"] { desk.press(key) }
+    desk.click("Save question")
+    expect choices_of(quiz) == choices
+    expect_shown(desk, "main", choices)
+
+    desk.click("Edit Which runs?")
+    expect desk.value("Choice A") == choices[0] and desk.value("Choice B") == choices[1]
+    desk.type("Explanation", "It's indented.")
+    desk.click("Save question")
+    id = school.teacher.send(Server.quizzes.duplicate(quiz.id, school.class_id, "Again"))
+    expect choices_of(quiz) == choices and choices_of(TestQuiz { ..quiz, id }) == choices
+
+    quiz.open()
+    tab = ann.open_tab("/quizzes/{quiz.id}")
+    expect_shown(tab, "main", choices)
+    quiz.close()
+    for screen in [desk, tab] {
+      screen.reload()
+      expect_shown(screen, "main", choices)
+    }
+
+    desk.click("Correct the key to question 1")
+    expect_shown(desk, "dialog", choices)
+  })
+}
+
+fn choices_of(quiz: TestQuiz) -> List<Text> {
+  quiz.script().questions[0].wording.choices.map(it => Text(it.text))
 }

@@ -39,6 +39,18 @@ test "a pasted choice that looks like another, or like none, doesn't count as a 
   })
 }
 
+test "a line break inside a choice isn't a space, and one at its end is nothing" {
+  play(() => {
+    quiz = School().empty_draft()
+    adding = ["a\nb", "a b\n"].map(
+      other => Server.drafts.add_question(quiz.id, question("Which?", ["a b", other, "\n\n"], 'A'))
+    )
+    quiz.teacher.send(adding[0])
+    expect quiz.script().questions[0].wording.choices.map(it => Text(it.text)) == ["a b", "a\nb"]
+    expect is_refused(quiz.teacher, adding[1], "Two of the choices are the same.")
+  })
+}
+
 // A student can tell all of these apart, though some differ only by a character with no shape.
 table Look     | text: Str {
   nothing      | ""
