@@ -76,3 +76,36 @@ test "a choice keeps the lines that were pasted or typed in it" with scenarios, 
 fn choices_of(quiz: TestQuiz) -> List<Text> {
   quiz.script().questions[0].wording.choices.map(it => Text(it.text))
 }
+
+table Line | text: Str {
+  word     | "pass"
+  indented | "    print(1)"
+  spaced   | "x  =  1 "
+  empty    | ""
+}
+
+type Lines = List<Line> where it.size <= 4
+
+test "each of a question's fields saves the lines that it's given, and has them again" (
+  lines: Lines,
+  is_pasted: Bool,
+) with scenarios, test_tabs {
+  set_time_limit(5m)
+  play(() => {
+    fields = ["Question", "Choice A", "Choice B", "Explanation"]
+    texts = fields.map(field => "{field}\n{lines.map(it => "{it.text}\n").join("")}end")
+    quiz = School().empty_draft()
+    desk = quiz.teacher.open_tab("/quizzes/{quiz.id}")
+    desk.click("Add a question")
+    for i, field in fields {
+      if is_pasted { desk.paste(field, texts[i]) } else { desk.type(field, texts[i]) }
+    }
+
+    desk.click("A is right")
+    desk.click("Save question")
+    saved = copy quiz.script().questions[0].wording
+    expect [Text(saved.prompt)] + choices_of(quiz) + [Text(saved.explanation)] == texts
+    desk.click(css("button[aria-label^=Edit]"))
+    expect fields.map(field => desk.value(field)) == texts
+  })
+}

@@ -58,11 +58,14 @@ table Look     | text: Str {
   plain        | "Cafe noir"
   lower_case   | "café noir"
   one_word     | "Cafénoir"
+  two_lines    | "Café\nnoir"
+  three_lines  | "Café\n\nnoir"
+  indented     | "Café\n noir"
   scientist    | "👩\u{200d}🔬"
   two_pictures | "👩🔬"
 }
 
-type Disguise = split_accent | no_break | zero_width | soft_hyphen | direction_mark | padding
+type Disguise = split_accent | no_break | zero_width | soft_hyphen | direction_mark | padding | blank_lines | windows_lines
 
 table disguised(text: Str, disguise: Disguise) -> Text {
   _ | :split_accent   => text.replace("é", "e\u{301}")
@@ -71,6 +74,8 @@ table disguised(text: Str, disguise: Disguise) -> Text {
   _ | :soft_hyphen    => text.replace("a", "a\u{ad}")
   _ | :direction_mark => "\u{200e}{text}"
   _ | :padding        => " {text} "
+  _ | :blank_lines    => "\n{text}\n"
+  _ | :windows_lines  => text.replace("\r", "").replace("\n", "\r\n")
 }
 
 type Pasted = List<(Look, List<Disguise>)> where it.size <= 6 and it.all(row => row.1.size <= 6)
