@@ -45,7 +45,8 @@ The term:
 
 - A question has 2 to 6 different choices, and exactly one is right. A quiz has up to 100 questions, and needs one to open.
 - When a teacher is adding or editing a question, or correcting a key, Escape or a stray click never discards changes without asking. Escape closes at once if nothing has changed, and Cancel always does.
-- Questions, choices and explanations are shown with their spacing. Two choices are the same if they differ only by the kind of space, a zero-width one or the like, or how an accent is stored.
+- Questions, choices and explanations keep their spacing and their lines, and Enter starts a new line in each. A choice is trimmed at its ends, and has up to 300 characters.
+- Two choices are the same if they differ only by space at either end, the kind of space, a zero-width one or the like, or how an accent is stored. A line break inside one isn't a space, and is the same with Windows's line ending.
 - When a quiz opens, each question's choices are numbered from 1, so that their ids don't show how it was edited.
 - Two questions are shared if their text and their choices are exactly the same, in any order of choices. The confirmation to open a quiz names each of that teacher's closed quizzes that shares a question with it, and the one to close it names each of their other open ones. Each comes with its class, and how many of this quiz's questions it shares. The teacher may go ahead once that list has loaded, and no results are held back.
 - A gain or a loss is a whole number from 0 to 100. A new quiz has +1/0 for guessing, +2/−2 for fairly sure and +3/−6 for certain. A score can be below zero.

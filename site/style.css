@@ -110,8 +110,10 @@ h1, h2, h3 { overflow-wrap: anywhere }
 .written { flex: 1; display: grid; gap: .2rem; min-width: 0 }
 .written .prompt::before { counter-increment: question; content: counter(question) ". " }
 .choice-fields { display: grid; gap: .5rem }
-.choice-fields > div { display: grid; grid-template-columns: auto 1fr auto; align-items: center; gap: .6rem }
+.choice-fields > div { display: grid; grid-template-columns: auto minmax(0, 1fr) auto; align-items: center; gap: .6rem }
+.choice-fields textarea { display: block; width: 100%; min-height: 0 }
 .choice-fields > .link { justify-self: start }
+.field-error { white-space: pre-wrap }  /* It may quote what another device has saved. */
 
 /* Answering. Each option is a label, with its radio button stretched invisibly over it. */
 .question.unrated { border-color: var(--warning) }

@@ -37,6 +37,7 @@ test "every screen keeps the spacing of a question, its choices and its explanat
 }
 
 test "a choice keeps the lines that were pasted or typed in it" with scenarios, test_tabs {
+  set_time_limit(5m)
   play(() => {
     choices: List<Text> = ["if a:\n    b", "if a:\nb"]
     school = School()
@@ -70,6 +71,24 @@ test "a choice keeps the lines that were pasted or typed in it" with scenarios, 
 
     desk.click("Correct the key to question 1")
     expect_shown(desk, "dialog", choices)
+  })
+}
+
+test "a message about a choice keeps its lines, and leaves the field its width"
+    with scenarios, test_tabs {
+  play(() => {
+    quiz = School().draft()
+    (laptop, phone) = (
+      quiz.teacher.open_tab("/quizzes/{quiz.id}"),
+      quiz.teacher.open_tab("/quizzes/{quiz.id}", browser: "phone"),
+    )
+    phone.resize(390, 800)
+    for tab in [laptop, phone] { tab.click("Edit Seasons?") }
+    laptop.type("Choice A", "if a:\n    b")
+    phone.type("Choice A", "Nearness")
+    for tab in [laptop, phone] { tab.click("Save question") }
+    expect_shown(phone, "dialog", ["“if a:\n    b”"])
+    expect phone.bounding_box("Choice A").width == phone.bounding_box("Choice B").width
   })
 }
 

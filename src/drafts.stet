@@ -80,15 +80,16 @@ fn check_choices(choices: [Choice]) {
 }
 
 // Evens out the differences in pasted text that a student can't see. Case counts, since "CO" and
-// "Co" are different answers, and so do joiners, which change how letters and emoji are drawn.
+// "Co" are different answers. So do line breaks, and joiners, which change how letters and emoji
+// are drawn.
 fn as_seen(text: Str) -> Text {
   var seen = ""
-  for char in text.chars {
+  for char in text.replace("\r\n", "\n").chars {
     if char is '\u{ad}' | '\u{200b}' | '\u{200e}' | '\u{200f}' | '\u{2060}' | '\u{feff}' {
       continue
     }
 
-    seen.push_char(if char.is_space() { ' ' } else { char })
+    seen.push_char(if char.is_space() and char != '\n' { ' ' } else { char })
   }
 
   unicode.nfc(seen.trim())

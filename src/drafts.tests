@@ -65,7 +65,15 @@ table Look     | text: Str {
   two_pictures | "👩🔬"
 }
 
-type Disguise = split_accent | no_break | zero_width | soft_hyphen | direction_mark | padding | blank_lines | windows_lines
+type Disguise =
+  | split_accent
+  | no_break
+  | zero_width
+  | soft_hyphen
+  | direction_mark
+  | padding
+  | blank_lines
+  | windows_lines
 
 table disguised(text: Str, disguise: Disguise) -> Text {
   _ | :split_accent   => text.replace("é", "e\u{301}")

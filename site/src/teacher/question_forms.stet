@@ -69,11 +69,16 @@ view QuestionFields(edit wording: Draft<Wording>) {
           value={choice.id.value() else 0}
           checked={edit @wording.right_choice}
         />
-        <input
-          aria-label="Choice {letter(i)}"
-          placeholder="Choice {letter(i)}"
-          value={edit @wording.choices[i].text}
-        />
+
+        // Stet puts a field's message after it, so this keeps that below the choice.
+        <div>
+          <textarea
+            aria-label="Choice {letter(i)}"
+            placeholder="Choice {letter(i)}"
+            rows={choice.text.text().split('\n').list().size}
+            value={edit @wording.choices[i].text}
+          />
+        </div>
         <button
           type="button"
           class="ghost icon"
