@@ -124,6 +124,50 @@ test "a draft that changes behind its confirmation isn't opened" {
   })
 }
 
+// Each is the question in "Myths", with one difference.
+table Rewrite     | prompt: Str              | choice: Str   | is_shared: Bool {
+  end_space       | "Why is café 0? "        | "no one"      | true
+  end_line_break  | "Why is café 0?\n"       | "no one"      | true
+  start_space     | " Why is café 0?"        | "no one"      | true
+  no_break        | "Why is café\u{a0}0?"    | "no one"      | true
+  zero_width      | "Why is ca\u{200b}fé 0?" | "no one"      | true
+  split_accent    | "Why is cafe\u{301} 0?"  | "no one"      | true
+  no_break_choice | "Why is café 0?"         | "no\u{a0}one" | true
+  small_letter    | "why is café 0?"         | "no one"      | false
+  two_spaces      | "Why  is café 0?"        | "no one"      | false
+  line_break      | "Why is\ncafé 0?"        | "no one"      | false
+  one_word        | "Why is café 0?"         | "noone"       | false
+  two_line_choice | "Why is café 0?"         | "no\none"     | false
+}
+
+test "a difference that nobody can see doesn't silence a warning, and any other does" {
+  play(() => {
+    (rewrite, school) = (each(Rewrite.all), School())
+    art = new_class(invited("tom", :teacher).0, "Art")
+    var myths = school.empty_draft(), again = school.empty_draft(title: "Again")
+    var toms = art.empty_draft(), retake = school.empty_draft(title: "Retake")
+    myths.add(question("Why is café 0?", ["no one", "b"], 'A'))
+    wording = question(rewrite.prompt, [rewrite.choice, "b"], 'A')
+    again.add(wording)
+    toms.add(wording)
+    retake.add(wording)
+
+    for quiz in [myths, again] { quiz.open() }
+    for (quiz, other) in [(myths, "Again"), (again, "Myths")] {
+      expect warnings(asking(quiz, "Close quiz")) == warning_of(other, rewrite.is_shared)
+    }
+
+    myths.close()
+    expect warnings(asking(retake, "Open quiz")) == warning_of("Myths", rewrite.is_shared)
+    expect warnings(asking(toms, "Open quiz")).is_empty()
+    expect retake.script().questions[0].wording == wording
+  })
+}
+
+fn warning_of(title: Str, is_shared: Bool) -> List<Text> {
+  if is_shared { ["“{title}” in Science: 1 shared question"] } else { [] }
+}
+
 // ## Against a plain model
 
 // Those with the same `family` are the same question. The rest only just differ.
