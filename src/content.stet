@@ -1,5 +1,6 @@
 // What a quiz is made of. A form shows the message that follows each `where`.
 import calls
+import unicode
 import ../share/scoring { Points }
 
 pub type Title = Text
@@ -12,6 +13,22 @@ pub type ChoiceText = Text where it.char_count() <= 300, "Keep a choice to 300 c
 pub type Explanation = Text where it.char_count() <= 2_000, "Keep it to 2,000 characters."
 
 pub data Choice { key id: Int, text: ChoiceText }
+
+// Evens out the differences in pasted text that a student can't see. Case counts, since "CO" and
+// "Co" are different answers. So do line breaks, and joiners, which change how letters and emoji
+// are drawn.
+pub fn as_seen(text: Str) -> Text {
+  var seen = ""
+  for char in text.replace("\r\n", "\n").chars {
+    if char is '\u{ad}' | '\u{200b}' | '\u{200e}' | '\u{200f}' | '\u{2060}' | '\u{feff}' {
+      continue
+    }
+
+    seen.push_char(if char.is_space() and char != '\n' { ' ' } else { char })
+  }
+
+  unicode.nfc(seen.trim())
+}
 
 // Students see all of this once its quiz opens, so nothing in it may then hint at which choice is
 // right. Its id is only unique within its quiz.

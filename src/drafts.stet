@@ -6,7 +6,7 @@ import server/private_rows { Private }
 import ../share/limits { max_choices, max_questions }
 import ../share/scoring { Points }
 import ./access
-import ./content { AnswerKey, Choice, Explanation, Prompt, Question }
+import ./content { AnswerKey, Choice, Explanation, Prompt, Question, as_seen }
 import ./expected
 import ./quizzes { Heading }
 import ./results { Solved }
@@ -77,22 +77,6 @@ fn check_choices(choices: [Choice]) {
       fail calls.invalid("Two of the choices are the same.")
     }
   }
-}
-
-// Evens out the differences in pasted text that a student can't see. Case counts, since "CO" and
-// "Co" are different answers. So do line breaks, and joiners, which change how letters and emoji
-// are drawn.
-fn as_seen(text: Str) -> Text {
-  var seen = ""
-  for char in text.replace("\r\n", "\n").chars {
-    if char is '\u{ad}' | '\u{200b}' | '\u{200e}' | '\u{200f}' | '\u{2060}' | '\u{feff}' {
-      continue
-    }
-
-    seen.push_char(if char.is_space() and char != '\n' { ' ' } else { char })
-  }
-
-  unicode.nfc(seen.trim())
 }
 
 // Every part is named, so one that's added won't compile until this says how it's saved.

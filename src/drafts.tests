@@ -52,7 +52,7 @@ test "a line break inside a choice isn't a space, and one at its end is nothing"
 }
 
 // A student can tell all of these apart, though some differ only by a character with no shape.
-table Look     | text: Str {
+pub table Look     | text: Str {
   nothing      | ""
   accented     | "Café noir"
   plain        | "Cafe noir"
@@ -65,7 +65,7 @@ table Look     | text: Str {
   two_pictures | "👩🔬"
 }
 
-type Disguise =
+pub type Disguise =
   | split_accent
   | no_break
   | zero_width
@@ -86,17 +86,18 @@ table disguised(text: Str, disguise: Disguise) -> Text {
   _ | :windows_lines  => text.replace("\r", "").replace("\n", "\r\n")
 }
 
+pub fn pasted_as(look: Look, disguises: [Disguise]) -> Text {
+  var text: Text = look.text
+  for disguise in disguises { text = disguised(text, disguise) }
+  text
+}
+
 type Pasted = List<(Look, List<Disguise>)> where it.size <= 6 and it.all(row => row.1.size <= 6)
 
 test "choices are accepted just when students would see two or more, all different" (
   pasted: Pasted,
 ) {
-  texts = pasted.map(((look, disguises)) => {
-    var text: Text = look.text
-    for disguise in disguises { text = disguised(text, disguise) }
-    text
-  })
-
+  texts = pasted.map(((look, disguises)) => pasted_as(look, disguises))
   seen = pasted.map(it => it.0).filter(look => look is not :nothing)
   right = u8('A') + u8(pasted.find_where(it => it.0 is not :nothing) else 0)
   offered = split("id", question("Which?", texts, right)).0.choices.size catch _ { 0 }

@@ -1,9 +1,9 @@
-// What a reply should hold, going by the saved rows. Only claims use this. It shares no helper with
-// the code that builds the replies, so that one slip can't change both.
+// What a reply should hold, going by the saved rows. Only claims use this. Apart from `as_seen`, it
+// shares no helper with the code that builds the replies, so that one slip can't change both.
 import calls { Edit }
 import server/members { Members }
 import ../share/scoring { Answer, Mark, Points, are_tallies_of, is_right_at, is_wrong_at, promised }
-import ./content { Question, Quiz }
+import ./content { Question, Quiz, as_seen }
 import ./gradebook { Gradebook }
 import ./overlaps { Overlap }
 import ./overview { StudentOverview, StudentQuiz }
@@ -368,9 +368,10 @@ pub spec fn shared_count(asked: [Question], others: [Question]) -> Int {
   asked.count(question => others.any(other => is_shared(question, other)))
 }
 
+// This goes by the rule for two choices, so a slip in `as_seen` is left to the tests.
 pub spec fn is_shared(a: Question, b: Question) -> Bool {
-  a.prompt == b.prompt
-    and is_permutation(a.choices.map(it => it.text), b.choices.map(it => it.text))
+  as_seen(a.prompt) == as_seen(b.prompt)
+    and is_permutation(a.choices.map(it => as_seen(it.text)), b.choices.map(it => as_seen(it.text)))
 }
 
 // ## An edit

@@ -2,8 +2,8 @@ import calls { Edit }
 import test_tabs { BrowserTab, css }
 import server/scenarios { TestClient, becomes_true, wait }
 import ./classes
-import ./content { Stage }
-import ./drafts
+import ./content { Choice, Stage }
+import ./drafts { Disguise, Look, pasted_as }
 import ./main { play }
 import ./people { invited }
 import ./quizzes
@@ -169,6 +169,30 @@ fn warning_of(title: Str, is_shared: Bool) -> List<Text> {
 }
 
 // ## Against a plain model
+
+type Visible = Look where it is not :nothing
+type Disguises = List<Disguise> where it.size <= 6
+
+// Its text and its first choice look like these, and each is pasted with the disguises.
+fn pasted_question(looks: (Visible, Visible), disguises: [Disguise]) -> Question {
+  Question {
+    id: "id",
+    prompt: pasted_as(looks.0, disguises),
+    choices: [Choice { id: 1, text: pasted_as(looks.1, disguises) }, Choice { id: 2, text: "b" }],
+  }
+}
+
+test "two questions are shared just when a student would see the same in both" (
+  looks: (Visible, Visible),
+  changed: Visible,
+  disguises: (Disguises, Disguises),
+) {
+  mine = pasted_question(looks, disguises.0)
+  for other_looks in [looks, (changed, looks.1), (looks.0, changed)] {
+    other = pasted_question(other_looks, disguises.1)
+    expect count_shared([mine], [other]) == Int(other_looks == looks)
+  }
+}
 
 // Those with the same `family` are the same question. The rest only just differ.
 table Sample    | family: Int | prompt: Str | choices: Str {
