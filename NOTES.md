@@ -13,7 +13,7 @@ Who may see and do what:
 - A teacher starts classes, and writes, opens and closes their quizzes. They see their students' answers once a quiz has closed, and until then only how many each has given. In anyone else's class they're a stranger, or a student if they join it.
 - Nobody sees a student's email address but that student, an admin, and the teacher of a class that they're in or have answered in.
 - Nobody sees a student's term mark or excuses but that student and the class's teacher.
-- A warning tells nobody anything about a quiz that they don't teach.
+- A teacher is warned of every shared question in their own quizzes, and a warning tells nobody anything about a quiz that they don't teach.
 - An admin says who is a teacher, and can teach too. Being an admin shows them nobody's class, key or answers.
 
 Quizzes:
@@ -48,7 +48,7 @@ The term:
 - Questions, choices and explanations keep their spacing and their lines, and Enter starts a new line in each. A choice is trimmed at its ends, and has up to 300 characters.
 - Two choices are the same if they differ only by space at either end, the kind of space, a zero-width one or the like, or how an accent is stored. A line break inside one isn't a space, and is the same with Windows's line ending.
 - When a quiz opens, each question's choices are numbered from 1, so that their ids don't show how it was edited.
-- Two questions are shared if their text and their choices are exactly the same, in any order of choices. The confirmation to open a quiz names each of that teacher's closed quizzes that shares a question with it, and the one to close it names each of their other open ones. Each comes with its class, and how many of this quiz's questions it shares. The teacher may go ahead once that list has loaded, and no results are held back.
+- Two questions are shared if their text and their choices are the same by the rule for two choices, in any order of choices. Comparing them changes neither. The confirmation to open a quiz names each of that teacher's closed quizzes that shares a question with it, and the one to close it names each of their other open ones. Each comes with its class, and how many of this quiz's questions it shares. The teacher may go ahead once that list has loaded, and no results are held back.
 - A gain or a loss is a whole number from 0 to 100. A new quiz has +1/0 for guessing, +2/−2 for fairly sure and +3/−6 for certain. A score can be below zero.
 - There's nothing to hand in. An answer is saved as soon as it has both a choice and a confidence, and a choice alone is a blank. The last one saved counts, from whichever device.
 - Questions that tie in the report are ordered by how many were fairly sure and wrong, and then as in the quiz.

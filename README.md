@@ -18,6 +18,8 @@ It's written in Stet, and its tests and `stet run --watch` need Node 22.15 or la
 
 The server starts without those settings too, but nobody can teach until there's an admin.
 
+The warning about a key only finds a question that has the same text and the same choices, in any order. It ignores space at either end, the kind of space, zero-width characters and the like, and how an accent is stored. **Any other difference counts, and there's then no warning.** That includes a capital letter, a second space, a line break in place of a space, and a space at the end of any line but the last.
+
 Before a teacher leaves, or is made a student, have them close their open quizzes. Nobody inherits a class, and an admin can't close its quizzes, so one that's left open isn't scored. Restoring the teacher under People restores their classes.
 
 ## What's proved and what's tested
@@ -64,7 +66,7 @@ Unless it says so above, it isn't proved that a change leaves everything else al
 - The report has each question once, with the most certain and wrong first, and ties as NOTES.md says. Each question's counts of right, wrong and blank are over every student who answered any of the quiz, and so is its list of who was certain and wrong.
 - The counts behind a student's chart and the class's are right at each level, and so is the count for each choice and confidence.
 - A student's class lists just the quizzes that have opened. An open one has the number of questions that they've answered, and no score. A closed one has the same score or words as their cell in the gradebook.
-- The warning before a quiz opens names just that teacher's closed quizzes that share a question with it, and the one before it closes names just their other open ones. Each has its title, its class and the number shared. A question is only shared if its text and its choices match exactly, down to a space.
+- The warning before a quiz opens names just that teacher's closed quizzes that share a question with it, and the one before it closes names just their other open ones. Each has its title, its class and the number shared. Questions are compared with their unseen differences evened out. Which differences those are is only tested.
 - The gradebook has just the class's students, and each closed quiz once, in order of closing. Each cell has the right score or words. It counts unless there's a reason for it not to, and the reason that's given is true.
 - A student's chart for the term is over every closed quiz, whether that counts or not.
 - A term mark is the sum of the scores that count over the sum of their top scores, rounded as NOTES.md says.

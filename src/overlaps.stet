@@ -2,7 +2,7 @@
 // be warned of before they open or close one.
 import server/backend { User }
 import ./access
-import ./content { Question, Stage }
+import ./content { Question, Stage, as_seen }
 import ./expected
 import ./state { State }
 
@@ -54,6 +54,8 @@ export query of_quiz(user: User, db: State, quiz_id: Text) -> List<Overlap> {
 fn count_shared(asked: [Question], others: [Question]) -> Size {
   claim result == expected.shared_count(asked, others)
 
+  mine = asked.map(fingerprint)
+  known = Set.of(others.map(fingerprint))
   prove every question in asked {
     every other in others {
       (fingerprint(question) == fingerprint(other)) == expected.is_shared(question, other)
@@ -62,20 +64,19 @@ fn count_shared(asked: [Question], others: [Question]) -> Size {
     same_fingerprints(question, other)
   }
 
-  known = Set.of(others.map(fingerprint))
-  asked.count(it => known.has(fingerprint(it)))
+  mine.count(it => known.has(it))
 }
 
 // Two questions are shared just if these are equal, so a Set can find them.
 fn fingerprint(question: Question) -> (Text, List<Text>) {
-  (question.prompt, question.choices.map(choice => choice.text).sorted())
+  (as_seen(question.prompt), question.choices.map(choice => as_seen(choice.text)).sorted())
 }
 
 proof fn same_fingerprints(a: Question, b: Question) {
   claim (fingerprint(a) == fingerprint(b)) == expected.is_shared(a, b)
 
-  spec mine = a.choices.map(choice => choice.text)
-  spec theirs = b.choices.map(choice => choice.text)
+  spec mine = a.choices.map(choice => as_seen(choice.text))
+  spec theirs = b.choices.map(choice => as_seen(choice.text))
   if is_permutation(mine, theirs) {
     permutation_sorted(mine.sorted(), theirs.sorted(), (x, y) => x < y)
   }
