@@ -6,7 +6,7 @@ import ./classes
 import ./main { play }
 import ./people { invited }
 import ./quizzes
-import ./sample_term { ExamTerm, SampleTerm }
+import ./sample_term { ExamTerm, SampleTerm, finish }
 import ./school { School }
 
 with scenarios, test_tabs
@@ -186,6 +186,50 @@ test "a name leads to the chart and the mark that the student sees for themselve
     expect tab.texts(css(".quiz-heading small"))[2] == "out of 30, practice"
     tab.click("di")
     expect tab.is_visible("There's no chart yet, since they haven't answered a closed quiz.")
+  })
+}
+
+// ## On paper
+
+// The narrower of A4 and Letter, inside a browser's usual margins.
+table Paper | width: Int {
+  portrait  | 718
+  landscape | 980
+}
+
+fn start_printing(tab: BrowserTab, paper: Paper) {
+  tab.resize(paper.width, 1000)
+  tab.set_printing(true)
+}
+
+// Paper doesn't scroll, so whatever is past the edge of its box or its cell is lost.
+fn expect_nothing_cut(tab: BrowserTab, paper: Paper) {
+  expect not tab.overflows_horizontally(css("html, :has(> table), th, td, th a"))
+  expect tab.bounding_boxes(css("th, td")).all(box => box.x + box.width <= F64(paper.width) + 1.0)
+}
+
+// What follows this student's name and address in each of their rows, from the first to the last.
+fn printed_for(tab: BrowserTab, student: Str) -> Text {
+  tab.texts(css("tbody tr")).filter_map(row => row.strip_prefix("{student} ")).join(" ")
+}
+
+test "a printed gradebook has all 32 quizzes, in either orientation" {
+  set_time_limit(5m)
+  play(() => {
+    school = School()
+    (ann, _) = (school.enroll("ann"), school.enroll("bo"))
+    for week in 1..=32 { finish(school.plain_quiz("Week {week}", 1), [(ann, "A3")]) }
+    tab = open_gradebook(school)
+    on_screen = table_rows(tab)
+    for paper in Paper.all {
+      start_printing(tab, paper)
+      expect_nothing_cut(tab, paper)
+      expect tab.texts(css(".quiz-heading")) == List.filled_by(32, i => "Week {i + 1} out of 3")
+      expect printed_for(tab, "ann ann@example.com") == "100.0% 96 of 96 32 0{" 3".repeat(32)}"
+      expect printed_for(tab, "bo bo@example.com") == "0.0% 0 of 96 0 0{" Missed".repeat(32)}"
+      tab.set_printing(false)
+      expect tab.count(css("table")) == 1 and table_rows(tab) == on_screen
+    }
   })
 }
 
