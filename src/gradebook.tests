@@ -1,7 +1,7 @@
 import calls { Seen }
 import test_tabs { BrowserTab, css }
 import server/scenarios { becomes_true, wait }
-import ./account { joined }
+import ./account { joined, signed_in }
 import ./classes
 import ./main { play }
 import ./people { invited }
@@ -229,6 +229,60 @@ test "a printed gradebook has all 32 quizzes, in either orientation" {
       expect printed_for(tab, "bo bo@example.com") == "0.0% 0 of 96 0 0{" Missed".repeat(32)}"
       tab.set_printing(false)
       expect tab.count(css("table")) == 1 and table_rows(tab) == on_screen
+    }
+  })
+}
+
+test "the printout has what the screen lists, for any number of quizzes and in any order" {
+  set_time_limit(5m)
+  play(() => {
+    SampleTerm { school, myths, .. } = SampleTerm()
+    school.set_drops(1)
+    school.teacher.send(myths.excusing(school.id_of("ed"), true))
+    tab = open_gradebook(school)
+    tab.click("Term mark")
+    for count in 4..=14 {
+      school.plain_quiz("Quiz {count}", 1).close()
+      expect becomes_true(5s, () => tab.count(css(".quiz-heading")) == count)
+      if count == 14 {
+        tab.type(css("input[type=search]"), "cy@")
+        expect becomes_true(5s, () => names(tab) == ["cy"])
+      }
+
+      (students, headings) = (tab.texts(css(".student")), tab.texts(css(".quiz-heading")))
+      rows = students.map(student => printed_for(tab, student))
+      start_printing(tab, :portrait)
+      expect_nothing_cut(tab, :portrait)
+      expect tab.texts(css(".student")).chunks(students.size).all(listed => listed == students)
+      expect tab.texts(css(".quiz-heading")) == headings
+      expect students.map(student => printed_for(tab, student)) == rows
+      tab.set_printing(false)
+    }
+  })
+}
+
+test "no table loses a column on paper, however long its names, addresses and titles" {
+  set_time_limit(5m)
+  play(() => {
+    school = School()
+    (student, _) = invited("w".repeat(60), called: "W".repeat(100))
+    _ = student.send(Server.classes.join(school.overview().code))
+    quizzes = List.filled_by(9, _ => school.plain_quiz("W".repeat(120), 1))
+    for quiz in quizzes {
+      quiz.set_never_dropped(true)
+      finish(quiz, [(student, "B3")])
+    }
+
+    (person, address) = each(
+      (copy school.teacher, "/classes/{school.class_id}/gradebook"),
+      (copy school.teacher, "/quizzes/{quizzes[0].id}?show=students"),
+      (signed_in("admin"), "/people"),
+    )
+    tab = person.open_tab(address)
+    for paper in Paper.all {
+      start_printing(tab, paper)
+      expect_nothing_cut(tab, paper)
+      tab.set_printing(false)
     }
   })
 }
