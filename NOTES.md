@@ -59,6 +59,7 @@ The term:
 - A student who answered nothing is listed with a score of zero, but is left out of the average and of each question's counts.
 - A chart calls a level too sure, well judged or too modest by whether its share of right answers is below, in or above the range where that level pays best. It's never too sure or too modest unless another level or blanks would have earned more. It takes three answers at that level to say so, and says nothing of a level that always or never pays best.
 - Points are out of order if a more confident level pays best at lower chances than a less confident one, leaving aside any that never pays best at a whole percent. They're accepted and scored by. The teacher is warned as they type them and on the draft, and that quiz's charts have no verdicts, boxes or note about boxes.
+- On paper, a long name or address wraps, so that no table loses a column.
 - In a high-contrast theme, every mark and bar can still be read. A pick is filled, and the keyboard's focus is a ring around it. A report's bars are solid for certain, striped for fairly sure and hollow for guessing.
 - A teacher can change their own name, but a student's is fixed, since reports go by it.
 - A student who joins late sees the class's closed quizzes too, with their keys.
@@ -75,6 +76,7 @@ The gradebook:
 - A class drops 0 to 3 quizzes, and 0 at first. Each student loses that many of their counting quizzes that aren't labelled "Never dropped", or all of those if there are too few, but always keeps one quiz that counts. Those that leave the highest mark before rounding are dropped, and in a tie the older. Points and "out of" leave them out.
 - A student loses fewer than that, or none, just when fewer leave a higher mark before rounding, which takes a labelled quiz. They then lose as many as leave the highest mark, and their term says why.
 - The gradebook shows that it has more columns to the right, for as long as it does.
+- A printed gradebook has every column for each student that the screen lists, so it follows the search, the order and the page of 200. The columns go in tables of eight, or five if a title is long or has a long word, one below another. Each has the names and addresses, and its headings are whole and on every sheet.
 - A row's counts of certain, and of certain and wrong, are over all closed quizzes, whether they count or not. The teacher can sort by those and by the mark, and a name leads to that student's chart.
 - The spreadsheet's rows are in the order of a report's, however the screen is sorted. Its columns are Student, Email, one for each quiz, Points, Out of, Term mark, Certain, Certain and wrong, and Dropped. A quiz is headed as "Myths (12)", "Myths (12, practice)" or "Myths (12, never dropped)". Dropped has the titles, oldest first, with a semicolon and a space between them.
 - A student's class shows their own term mark, with its points and "out of", and which quizzes were dropped or don't count, and why. If there are several reasons, it gives the first of excused, practice, no points to win and joined later. It also names the quizzes that count for them and are never dropped.

@@ -196,6 +196,11 @@ main:has(.gradebook) { max-width: none }
   .gradebook { max-height: max(20rem, 100dvh - var(--look-bars) - 15rem) }
 }
 
+/* Paper doesn't scroll, so a long name or address wraps and leaves room for a table's last column. */
+@media print {
+  .flow tbody :is(th, td) { white-space: normal; overflow-wrap: anywhere }
+}
+
 /* A high-contrast theme replaces every fill and edge, so each mark needs a shape or one of its colors. */
 @media (forced-colors: active) {
   .option:has(:checked) {

@@ -52,7 +52,7 @@ test "a line break inside a choice isn't a space, and one at its end is nothing"
 }
 
 // A student can tell all of these apart, though some differ only by a character with no shape.
-pub table Look     | text: Str {
+pub table Look | text: Str {
   nothing      | ""
   accented     | "Café noir"
   plain        | "Cafe noir"

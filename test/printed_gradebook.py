@@ -6,14 +6,13 @@ from concurrent.futures import ThreadPoolExecutor
 from built_server import Quiz, new_class, new_student, with_server
 from chromium import Tab, chromium
 
-TITLES = [f"Week-{week} {'on what we all get wrong ' * 5}"[:116] + " end" for week in range(40)]
+TITLES = [f"Week-{week:02} {'on what we all get wrong ' * 4}and the rest" for week in range(40)]
 
 
 def read_back(sheets):
-    """Returns what's under each title in each student's rows, going by that sheet's headings."""
+    """Returns each student's cells, with the title that's above each on the same sheet."""
     cells = {}
-    for words in sheets:
-        text = " ".join(words)
+    for text in (table for words in sheets for table in " ".join(words).split("Student ")):
         headed = sorted((text.index(title), title) for title in TITLES if title in text)
         for number, row in re.findall(r"(\d+) s\1@example\.com (.*?)(?= \d+ s\d+@|$)", text):
             assert headed, f"this sheet has rows, but no headings: {text}"

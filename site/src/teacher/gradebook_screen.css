@@ -47,3 +47,18 @@
 .entry:hover { text-decoration: underline }
 .missed { color: var(--wrong) }
 .left-out { color: var(--muted-foreground); font-style: italic }
+
+/* On paper, the printout takes the table's place. Its words wrap, so that none is cut. */
+.printout { display: none }
+@media print {
+  .table-frame:has(+ .printout) { display: none }
+  .printout { display: block }
+  .printout :global(table) { width: 100%; margin-bottom: 2rem; table-layout: fixed }
+  .printout :global(tr) { break-inside: avoid }
+  .printout :global(th), .printout :global(td) { padding: .2rem; font-size: 9pt; line-height: 1.2; white-space: normal; overflow-wrap: anywhere }
+  .printout :global(thead th) { vertical-align: bottom }
+  .printout :global(thead th:first-child) { width: 11rem }
+  .printout .student { width: auto; max-width: none }
+  .printout .quiz-heading a { display: block; width: auto; max-width: none; margin: 0; padding: 0; text-decoration: none }
+  .printout .quiz-heading small { font-size: inherit; white-space: normal }
+}

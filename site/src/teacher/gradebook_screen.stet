@@ -38,6 +38,7 @@ view GradebookScreen(
   )
 
   var has_more_to_right = false
+  var is_printing = false
 
   // The table's width changes with its quizzes, and its box's with the window.
   fn watch_right_edge(box: HTMLElement) {
@@ -45,6 +46,14 @@ view GradebookScreen(
     observer.observe(box)
     observer.observe(box.query_selector("table") else panic("a data table has one"))
     box.on_scroll(_ => @has_more_to_right = can_scroll_right(box))
+  }
+
+  // The printout has every cell again, so it's only drawn while it's needed. A browser's tools can
+  // turn on the print styles with no beforeprint.
+  fn watch_printing() {
+    window.on_beforeprint(_ => @is_printing = true)
+    window.match_media("print").on_change(event => if event.matches { @is_printing = true })
+    window.on_afterprint(_ => @is_printing = false)
   }
 
   fn download() {
@@ -75,48 +84,83 @@ view GradebookScreen(
     <data_table.Search table={@table}/>
     <DropPicker class_id={id} drops={@book.drops}/>
   </div>
-  <div class="table-frame">
-    <data_table.Table
+  <div class="table-frame" on.mount={watch_printing()}>
+    <MarksTable
+      class_id={id}
+      book={@book}
       table={@table}
-      label="Gradebook"
-      empty="Nobody has joined this class."
-      cards={false}
       class="gradebook pin-first"
       on.mount={watch_right_edge(element)}
-    >
-      view header(index, column) {
-        if position_of(@book, column.field) is some(at) {
-          <QuizHeading quiz={@book.quizzes[at]}/>
-        } else {
-          <data_table.Header table={@table} index={index} column={column}/>
-        }
-      }
-      view cell(line, field) {
-        if position_of(@book, field) is some(at) {
-          <QuizCell quiz={@book.quizzes[at]} student_id={line.id} cell={line.cells[at]}/>
-        } else {
-          match field {
-            "name" => <div class="student">
-              <a href="/classes/{id}/gradebook/{line.id}">{line.name}</a>" "
-              <small>{line.email}</small>
-            </div>
-            "percent" => <b>{format.percent(line.percent)}</b>
-            "points" => "{with_minus(line.points)} of {line.out_of}"
-            else => "{@table.cell_text(line, field)}"
-          }
-        }
-      }
-    </data_table.Table>
+    />
     if @has_more_to_right {
       <div class="more-to-right">
         <small>"Scroll for more"<Icon name={icons.arrow_right}/></small>
       </div>
     }
   </div>
+  if @is_printing {
+    <Printout class_id={id} book={@book} lines={@table.rows_at(@table.positions)}/>
+  }
   if @lines.size > rows_to_a_page { <data_table.Footer table={@table}/> }
   <p class="muted rules">
     "The term mark is the sum of the scores that count, as a percentage of those quizzes' top scores. A missed quiz counts as 0, and what's in italics doesn't count. The certain answers are from every closed quiz. To excuse a student from a quiz, open their cell."
   </p>
+}
+
+view MarksTable(class_id: Text, book: Gradebook, table: data_table.table<Line>, ...div) {
+  <data_table.Table
+    table={table}
+    label="Gradebook"
+    empty="Nobody has joined this class."
+    cards={false}
+    ...
+  >
+    view header(index, column) {
+      if position_of(book, column.field) is some(at) {
+        <QuizHeading quiz={book.quizzes[at]}/>
+      } else {
+        <data_table.Header table={table} index={index} column={column}/>
+      }
+    }
+    view cell(line, field) {
+      if position_of(book, field) is some(at) {
+        <QuizCell quiz={book.quizzes[at]} student_id={line.id} cell={line.cells[at]}/>
+      } else {
+        match field {
+          "name" => <div class="student">
+            <a href="/classes/{class_id}/gradebook/{line.id}">{line.name}</a>" "
+            <small>{line.email}</small>
+          </div>
+          "percent" => <b>{format.percent(line.percent)}</b>
+          "points" => "{with_minus(line.points)} of {line.out_of}"
+          else => "{table.cell_text(line, field)}"
+        }
+      }
+    }
+  </data_table.Table>
+}
+
+// Paper doesn't scroll, so the columns go in tables that fit a portrait sheet, each with the names.
+view Printout(class_id: Text, book: Gradebook, lines: List<Line>) {
+  live all = columns(book.quizzes).map(column => Column { ..column, sortable: false })
+  live across = if book.quizzes.any(quiz => needs_wide_column(quiz.title)) { 5 } else { 8 }
+
+  <div class="printout">
+    for i, part in @all[1..].chunks(@across) key i {
+      <PrintedPart class_id={class_id} book={book} lines={lines} shown={[@all[0]] + part}/>
+    }
+  </div>
+}
+
+// A narrow one would break a long word, or make the heading too tall to repeat on each sheet.
+fn needs_wide_column(title: Str) -> Bool {
+  title.char_count() > 40 or title.words().list().any(word => word.char_count() > 9)
+}
+
+view PrintedPart(class_id: Text, book: Gradebook, lines: List<Line>, shown: List<Column>) {
+  live table = data_table.table(lines, line => line.id, shown, Query { page_size: rows_to_a_page })
+
+  <MarksTable class_id={class_id} book={book} table={@table}/>
 }
 
 // The widths are rounded, so the end can be up to a pixel short.
