@@ -4,6 +4,7 @@ import test_tabs { BrowserTab, css }
 import server/scenarios { becomes_true, wait }
 import ./drafts
 import ./main { play }
+import ./quiz_view
 import ./school { School, TestQuiz, question, uneven_points }
 
 with scenarios, test_tabs
@@ -214,4 +215,37 @@ test "when answers race the close, just those that were accepted count" {
         | (403, "-- -- -- --")
     }
   })
+}
+
+test "a quiz's page says that it was missed, excused or before the student joined" {
+  play(() => {
+    school = School()
+    (ann, ed) = (school.enroll("ann"), school.enroll("ed"))
+    quiz = school.plain_quiz("Week 1", 2)
+    quiz.sit(ann, "A3 A2")
+    quiz.close()
+    cy = school.enroll("cy")
+    tabs = [ann, ed, cy].map(student => student.open_tab("/quizzes/{quiz.id}"))
+    expect tabs.map(notice_above_score) == [
+      "",
+      "Missed. You didn't answer any of this quiz.",
+      "Joined later. This quiz closed before you joined, so it isn't in your term mark.",
+    ]
+    expect tabs[1].is_visible("0 out of 6") and tabs[2].is_visible("0 out of 6")
+
+    others = [ed, cy].map(student => student.send(Server.quiz_view.show(quiz.id)))
+    for (is_excused, notice) in [
+      (true, "Excused. Your teacher has let you off this quiz, so it isn't in your term mark."),
+      (false, ""),
+    ] {
+      school.teacher.send(quiz.excusing(school.id_of("ann"), is_excused))
+      expect becomes_true(5s, () => notice_above_score(tabs[0]) == notice)
+      expect tabs[0].is_visible("5 out of 6") and tabs[0].count(css(".chart, .marked")) == 3
+      expect [ed, cy].map(student => student.send(Server.quiz_view.show(quiz.id))) == others
+    }
+  })
+}
+
+pub fn notice_above_score(tab: BrowserTab) -> Text {
+  tab.texts(css(".alert:has(~ .summary)")).join(" ")
 }
