@@ -1,12 +1,14 @@
 // Plays generated terms on the server and on a plain model, which is written from the rules in
 // NOTES.md, and compares each row of the gradebook and what each student is shown.
 import calls { Edit }
+import test_tabs
 import server/scenarios { TestClient, kill, start }
 import ./classes
 import ./corrections { Correction }
 import ./main { play }
 import ./overview
 import ./people { invited }
+import ./results { notice_above_score }
 import ./school { School, TestQuiz, choice_id }
 
 type Student = ann | bo
@@ -180,8 +182,29 @@ fn Model.compare(self) {
   }
 }
 
+// A quiz's own page has the words that the student's list has, and says if they mean it's left out.
+fn Model.compare_pages(self) {
+  for who, (student, _) in @people {
+    if not @is_enrolled[who] { continue }
+    for held in @held {
+      (words, is_left_out) = match held.words(who) {
+        "missed" => ("Missed", false)
+        "later" => ("Joined later", true)
+        "excused" => ("Excused", true)
+        else => ("", false)
+      }
+
+      tab = student.open_tab("/quizzes/{held.quiz.id}")
+      notice = notice_above_score(tab)
+      expect notice.cut('.').0 == words
+        and notice.contains("isn't in your term mark") == is_left_out
+      tab.close()
+    }
+  }
+}
+
 test "a term agrees with a plain model" (first: (Work, Work), drops: DropCount, steps: Steps)
-    with scenarios {
+    with scenarios, test_tabs {
   set_time_limit(5m)
   play(() => {
     var model = Model { school: School(), people: Student.all.map(it => invited(it.name)) }
@@ -201,5 +224,7 @@ test "a term agrees with a plain model" (first: (Work, Work), drops: DropCount, 
       model.play(step)
       model.compare()
     }
+
+    model.compare_pages()
   })
 }
