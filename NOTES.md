@@ -80,4 +80,4 @@ The gradebook:
 - A row's counts of certain, and of certain and wrong, are over all closed quizzes, whether they count or not. The teacher can sort by those and by the mark, and a name leads to that student's chart.
 - The spreadsheet's rows are in the order of a report's, however the screen is sorted. Its columns are Student, Email, one for each quiz, Points, Out of, Term mark, Certain, Certain and wrong, and Dropped. A quiz is headed as "Myths (12)", "Myths (12, practice)" or "Myths (12, never dropped)". Dropped has the titles, oldest first, with a semicolon and a space between them.
 - A student's class shows their own term mark, with its points and "out of", and which quizzes were dropped or don't count, and why. If there are several reasons, it gives the first of excused, practice, no points to win and joined later. It also names the quizzes that count for them and are never dropped.
-- A student's list of quizzes says "Missed", "Joined later" or "Excused" in place of a score, just where the gradebook does.
+- A student's list of quizzes says "Missed", "Joined later" or "Excused" in place of a score, just where the gradebook does. Their page for that quiz says so too, above the score, the chart and the marked questions. For the last two, it adds that the quiz isn't in their term mark.

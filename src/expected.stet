@@ -81,6 +81,11 @@ pub spec fn are_results(sent: Results, db: State, quiz_id: Str, student_id: Str)
     and sent.student == (db.names.row(student_id) else "")
     and sent.questions.map(it => it.mark) == saved
     and sent.score == score(db, quiz_id, student_id)
+    and (if sent.entry is some(entry) {
+      is_entry(entry, db, quiz.class_id, quiz_id, student_id)
+    } else {
+      db.enrollments.row((quiz.class_id, student_id)) is none
+    })
     and are_tallies_of(sent.tallies, saved)
     and every i, marked in sent.questions {
       is_solution(marked.solved, db, quiz_id, quiz.questions[i])

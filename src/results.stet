@@ -7,6 +7,7 @@ import ./content { AnswerKey, Explanation, Question }
 import ./expected
 import ./quizzes { Heading }
 import ./state { State }
+import ./terms { Entry }
 
 // A question, with the key that was hidden until the close.
 pub data Solved {
@@ -22,6 +23,7 @@ pub data Results {
   heading: Heading,
   student: Text,
   score: Int,
+  entry: Entry?,  // as in the gradebook, so it's none once they've been removed
   tallies: List<Tally>,
   questions: List<MarkedQuestion>,
 }
@@ -50,6 +52,9 @@ pub fn Solved.mark(self, answers: Map<Text, Answer>) -> Mark {
 pub fn of_student(db: State, user: User, quiz_id: Str, student_id: Str) -> Results {
   claim if succeeds { expected.are_results(result, db, quiz_id, student_id) }
 
+  // They show an excuse, so only that student and the class's teacher get them.
+  claim if succeeds { student_id == user.id or expected.is_teacher_of(db, user.id, quiz_id) }
+
   // A student of the class can always have their own, once the quiz has closed.
   claim if db.quizzes.row(quiz_id) is some(saved)
       and saved.stage is :closed
@@ -77,6 +82,7 @@ pub fn of_student(db: State, user: User, quiz_id: Str, student_id: Str) -> Resul
   Results {
     student: account.name_of(db, student_id),
     score: scoring.score(heading.points, marks),
+    entry: terms.entry_of(db, user, heading, student_id, marks),
     tallies: scoring.tallies(marks),
     heading,
     questions,

@@ -132,6 +132,13 @@ pub fn transcript(
   }
 }
 
+// What this student's cell says, given their marks. One who has been removed has no cell.
+pub fn entry_of(db: State, user: User, quiz: Heading, student_id: Str, marks: [Mark]) -> Entry? {
+  if not db.attends(student_id, quiz.class_id) { return none }
+  joined_at = access.first_joined(db, user, quiz.class_id, student_id)
+  cell_for(quiz, marks, joined_at, access.is_excused(db, user, quiz.id, student_id)).entry
+}
+
 fn marks_in(db: State, user: User, column: Column, student_id: Str) -> List<Mark> {
   proved require has_saved_keys(column, db)
   claim if succeeds {

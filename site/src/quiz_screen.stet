@@ -1,6 +1,8 @@
 // A quiz's screen, which follows the quiz from one stage to the next.
 import /src/quiz_view
 import /src/results { Results }
+import /src/terms { Entry }
+import ./format { entry_text }
 import ./layout { Shell }
 import ./marked_paper { MarkedPaper }
 import ./quiz_parts { QuizHeader }
@@ -27,5 +29,16 @@ view OwnResults(results: Results) {
   task show_the_top { Window.scroll_to("quiz-header") }
 
   <QuizHeader heading={results.heading}/>
+  if results.entry is some(entry) and explanation(entry) is some(why) {
+    <p class="alert"><b>"{entry_text(entry)}."</b>" {why}"</p>
+  }
   <MarkedPaper results={results}/>
+}
+
+// A missed quiz may be practice or be dropped, so its words don't say that it counts.
+table explanation(entry: Entry) -> Str? {
+  :scored(_)    => none
+  :missed       => "You didn't answer any of this quiz."
+  :joined_later => "This quiz closed before you joined, so it isn't in your term mark."
+  :excused      => "Your teacher has let you off this quiz, so it isn't in your term mark."
 }
