@@ -1,5 +1,5 @@
-// Proves that a reply is the same whatever a hidden key or answer is. Each function makes a call,
-// changes the secret, and makes it again. Nothing calls this code.
+// Proves that a reply is the same whatever a hidden key, answer or excuse is. Each function makes a
+// call, changes the secret, and makes it again. Nothing calls this code.
 //
 // It leaves out the replies that walk other rows of the secret's table, such as a class's screen,
 // since the prover can't tell that the two walks agree. access.tests tries every route.
@@ -11,7 +11,7 @@ import ./home
 import ./papers
 import ./quiz_view
 import ./reports
-import ./state { AnswerRow, State }
+import ./state { AnswerRow, Excuse, State }
 
 // A refusal could give a secret away too.
 type Outcome<T, E> = replied(T) | refused(E)
@@ -115,6 +115,27 @@ pub fn progress_hides_answer(
     db.answers.count_in(:under((quiz_id, id))) == (old db).answers.count_in(:under((quiz_id, id)))
   }
 
+  after = outcome(() => quiz_view.show(user, db, quiz_id))
+  proof_only(identical(before, after))
+}
+
+// ## Excuses
+
+pub fn quiz_screen_hides_excuse(
+  edit db: State,
+  user: User,
+  quiz_id: Text,
+  student_id: Text,
+) -> ProofOnly<Bool> fails nothing {
+  claim result
+
+  quiz = db.quizzes.get(quiz_id) else return proof_only(true)
+  if student_id == user.id or db.classes.get(quiz.class_id)?.teacher_id == user.id {
+    return proof_only(true)
+  }
+
+  before = outcome(() => quiz_view.show(user, db, quiz_id))
+  db.excuses.put((quiz_id, student_id), Excuse {})
   after = outcome(() => quiz_view.show(user, db, quiz_id))
   proof_only(identical(before, after))
 }

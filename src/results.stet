@@ -53,7 +53,9 @@ pub fn of_student(db: State, user: User, quiz_id: Str, student_id: Str) -> Resul
   claim if succeeds { expected.are_results(result, db, quiz_id, student_id) }
 
   // They show an excuse, so only that student and the class's teacher get them.
-  claim if succeeds { student_id == user.id or expected.is_teacher_of(db, user.id, quiz_id) }
+  claim if succeeds {
+    student_id == user.id or expected.is_teacher_of(db, user.id, quiz_id)
+  }
 
   // A student of the class can always have their own, once the quiz has closed.
   claim if db.quizzes.row(quiz_id) is some(saved)
