@@ -1,9 +1,5 @@
 # Notes
 
-## Open questions
-
-- **Should a drop be taken even when it lowers a mark?** The ticket for "Never dropped" says that if there are too few other quizzes, they all go. That can break the rule that dropping more never lowers a mark. A student with 1 of 6, 12 of 12, and 9 of 30 on a labelled exam has 50.0 with one drop, and would have 30.0 with two. The rule is kept, so such a student loses fewer quizzes than the class drops, and stays at 50.0.
-
 ## Rules that must always hold
 
 Who may see and do what:
@@ -74,7 +70,7 @@ The gradebook:
 - The teacher may label a quiz "Never dropped" at any stage, or take that off, and a copy starts out labelled as its original is. The label is shown wherever "Practice" would be, and a quiz that has both shows only practice. It doesn't make a quiz count, and a labelled quiz that's missed counts as 0.
 - The term mark is the sum of the scores that count, as a percentage of the sum of those quizzes' top scores. It has one decimal place, with halves rounded away from zero, and may be negative. If nothing counts, there's no mark. It follows a corrected key.
 - A class drops 0 to 3 quizzes, and 0 at first. Each student loses that many of their counting quizzes that aren't labelled "Never dropped", or all of those if there are too few, but always keeps one quiz that counts. Those that leave the highest mark before rounding are dropped, and in a tie the older. Points and "out of" leave them out.
-- A student loses fewer than that, or none, just when fewer leave a higher mark before rounding, which takes a labelled quiz. They then lose as many as leave the highest mark, and their term says why.
+- A drop that would lower a mark isn't taken, even when there are plenty of quizzes. So a student loses fewer than that, or none, just when fewer leave a higher mark before rounding, which takes a labelled quiz. They then lose as many as leave the highest mark, and their term says why.
 - The gradebook shows that it has more columns to the right, for as long as it does.
 - A printed gradebook has every column for each student that the screen lists, so it follows the search, the order and the page of 200. The columns go in tables of eight, or five if a title is long or has a long word, one below another. Each has the names and addresses, and its headings are whole and on every sheet.
 - A row's counts of certain, and of certain and wrong, are over all closed quizzes, whether they count or not. The teacher can sort by those and by the mark, and a name leads to that student's chart.

@@ -18,6 +18,8 @@ It's written in Stet, and its tests and `stet run --watch` need Node 22.15 or la
 
 The server starts without those settings too, but nobody can teach until there's an admin.
 
+**A drop that would lower a student's mark isn't taken,** even when there are plenty of quizzes to drop. That can only happen beside a quiz that's never dropped. With one drop, three weeks of 5 out of 6, and 9 out of 30 on such an exam, nothing is dropped and the mark is 50.0. Dropping a week would have left 45.2. So a mark can be higher than a syllabus that always drops one would give.
+
 The warning about a key only finds a question that has the same text and the same choices, in any order. It ignores space at either end, the kind of space, zero-width characters and the like, and how an accent is stored. **Any other difference counts, and there's then no warning.** That includes a capital letter, a second space, a line break in place of a space, and a space at the end of any line but the last.
 
 Before a teacher leaves, or is made a student, have them close their open quizzes. Nobody inherits a class, and an admin can't close its quizzes, so one that's left open isn't scored. Restoring the teacher under People restores their classes.
