@@ -6,7 +6,7 @@ A teacher writes multiple-choice questions, and sets the points won or lost when
 
 ## Starting it
 
-It's written in Stet, and its tests and `stet run --watch` need Node 22.15 or later.
+It's written in Stet, and its tests and `stet run --watch` need Node 22.15 or later. The tests also need Chromium and Python 3.
 
     ADMIN_EMAIL=you@example.com ADMIN_PASSWORD=choose-a-long-one stet run --watch
 
@@ -14,7 +14,7 @@ It's written in Stet, and its tests and `stet run --watch` need Node 22.15 or la
 2. Start a class, and give your students its code or its link.
 3. Students create their own accounts, with a code that's mailed to them. `stet run` prints that mail.
 4. Write a quiz, open it, and close it when they've finished. You're warned first if the key of one of your quizzes would give away answers to another.
-5. Open the class's Gradebook for the term marks, the drops and the spreadsheet. A cell leads to a paper, where you can excuse that student. To mark a quiz as practice, or an exam as never dropped, use its More menu.
+5. Open the class's Gradebook for the term marks, the drops and the spreadsheet. It prints with every quiz, for the students that the screen lists. A cell leads to a paper, where you can excuse that student. To mark a quiz as practice, or an exam as never dropped, use its More menu.
 
 The server starts without those settings too, but nobody can teach until there's an admin.
 
@@ -63,7 +63,7 @@ Unless it says so above, it isn't proved that a change leaves everything else al
 **Proved of what's sent,** against the saved answers, keys and points (src/expected.stet, src/overlaps.stet, share/scoring.stet, src/term_marks.stet):
 
 - A student of the class is never refused a quiz that has opened. They get their own saved answers while it's open, and their own results after, under their own name.
-- In those results, each answer earns exactly the gain or the loss for its confidence, a blank earns zero, and the score is their sum. They say which keys were corrected.
+- In those results, each answer earns exactly the gain or the loss for its confidence, a blank earns zero, and the score is their sum. They say which keys were corrected, and have the same score or words as that student's cell in the gradebook.
 - A report's list of students has everyone who is in the class or has answered, once each, with the right score and counts.
 - The report has each question once, with the most certain and wrong first, and ties as NOTES.md says. Each question's counts of right, wrong and blank are over every student who answered any of the quiz, and so is its list of who was certain and wrong.
 - The counts behind a student's chart and the class's are right at each level, and so is the count for each choice and confidence.
@@ -92,6 +92,7 @@ Three things about those replies are only tested:
 - Changing one answer for another makes no difference to the screen where the teacher watches an open quiz.
 - Only a quiz's teacher gets its draft, its progress or its report. Only a class's teacher gets its code and its list of students.
 - Only a class's teacher gets its gradebook, or can look up a student's term or excuse. A student's class shows only their own term.
+- Only a student and their teacher get that student's results. Excusing them makes no difference to anyone else's reply or refusal when they load that quiz.
 - Only a quiz's teacher gets its warning, which names only quizzes that they teach.
 - Only its teacher can look up the email addresses for a class or a report. They get just those of the students that it lists, each under the right student. Putting them beside the names on the page is only tested. An admin sees everyone's address under People.
 
@@ -103,12 +104,14 @@ That no other reply or refusal hints at a key, a draft, an address, an excuse, a
 
 **Only tested:**
 
-- Everything else on the page, including the spreadsheets, the average, where a label is shown and the explanations of drops.
+- Everything else on the page, including the spreadsheets, the average, where a label is shown, the explanations of drops and the words above a score.
+- That the page keeps a choice's lines, and which choices count as the same.
+- Printing, and high-contrast themes. Both are tried only in Chromium, and the themes only by its emulation of forced colors.
 - How the charts are drawn, their other verdicts, which points are out of order, and the advice on when each level pays.
 - The gradebook's sorting, its two columns of certain answers, and its sign that there's more to the right.
 - Old screens, lost replies, races and crashes.
 
-src/quiz_view.tests compares generated lessons with a plain model. src/whole_term.tests does that for whole terms, and src/papers.tests for a student's presses on the page. On the built server, test/largest_quiz.py has 30 students take the largest quiz at once, and test/long_term.py checks the gradebook of 150 students and 40 quizzes, with and without labels.
+src/quiz_view.tests compares generated lessons with a plain model. src/whole_term.tests does that for whole terms, and src/papers.tests for a student's presses on the page. On the built server, test/largest_quiz.py has 30 students take the largest quiz at once, and test/long_term.py checks the gradebook of 150 students and 40 quizzes, with and without labels. test/printed_gradebook.py prints one of that size, and reads its 6,000 cells back from the PDF. With forced colors, test/high_contrast.py measures the picks and the bars, and test/every_mark.py looks for any mark that has vanished from the main screens.
 
 ## Finding your way
 
