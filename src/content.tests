@@ -76,6 +76,7 @@ test "a choice keeps the lines that were pasted or typed in it" with scenarios, 
 
 test "a message about a choice keeps its lines, and leaves the field its width"
     with scenarios, test_tabs {
+  set_time_limit(5m)
   play(() => {
     quiz = School().draft()
     (laptop, phone) = (

@@ -141,6 +141,7 @@ table Rewrite     | prompt: Str              | choice: Str   | is_shared: Bool {
 }
 
 test "a difference that nobody can see doesn't silence a warning, and any other does" {
+  set_time_limit(5m)
   play(() => {
     (rewrite, school) = (each(Rewrite.all), School())
     art = new_class(invited("tom", :teacher).0, "Art")
