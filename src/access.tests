@@ -41,10 +41,10 @@ test "only an admin can tell the email address of someone who is in no class" wi
     )
 
     // The test can't make up these calls' arguments.
-    art = School { class_id: bo.send(Server.classes.start("Art")), teacher: bo }
+    art = School.start(bo, "Art")
     _ = art.draft()
-    music = School { class_id: admin.send(Server.classes.start("Music")), teacher: admin }
-    _ = bo.send(Server.classes.join(music.overview().code))
+    music = School.start(admin, "Music")
+    music.admit(bo)
     ask_for_every_paper([bo, anonymous()], [art, music])
   })
 }
@@ -67,18 +67,18 @@ test "neither a classmate nor another teacher can tell a student's email address
     ann = signed_in(mailbox)
 
     // Bo takes a quiz with her, and she leaves Bo's own class without answering anything.
-    art = School { class_id: bo.send(Server.classes.start("Art")), teacher: bo }
-    music = School { class_id: admin.send(Server.classes.start("Music")), teacher: admin }
+    art = School.start(bo, "Art")
+    music = School.start(admin, "Music")
     (_, quiz) = (art.draft(), music.open_quiz())
     for student in [ann, bo] {
-      _ = student.send(Server.classes.join(music.overview().code))
+      music.admit(student)
       quiz.sit(student, "A3")
     }
 
     quiz.close()
     look_into_term(bo, music, quiz, "Ann")
-    _ = ann.send(Server.classes.join(art.overview().code))
-    bo.send(Server.classes.remove_student(art.class_id, art.id_of("Ann")))
+    art.admit(ann)
+    art.remove(art.id_of("Ann"))
     ask_for_every_paper([bo], [art, music])
 
     // Bo repeats the scene's requests, and could otherwise sign in as her.
@@ -91,7 +91,7 @@ test "nothing that a student reads or tries hints at an open quiz's key" with sc
   two_worlds.run(play, worlds => {
     school = School()
     (ann, (tom, _)) = (school.enroll("ann"), invited("tom", :teacher))
-    _ = tom.send(Server.classes.join(school.overview().code))
+    school.admit(tom)
     var quiz = school.empty_draft()
     red = question("Veins?", ["Red", "Blue"], 'A', explanation: "Iron.")
     blue = question("Veins?", ["Red", "Blue"], 'B')
@@ -299,7 +299,7 @@ test "no warning shows whether another teacher's quiz has the same question" wit
   set_time_limit(5m)
   two_worlds.run(play, worlds => {
     (school, (tom, _)) = (School(), invited("tom", :teacher))
-    art = School { class_id: tom.send(Server.classes.start("Art")), teacher: tom }
+    art = School.start(tom, "Art")
     var quiz = school.empty_draft()
     (shared, fresh) =
       (question("Veins?", ["Red", "Blue"], 'A'), question("Sap?", ["Up", "Down"], 'A'))
@@ -319,8 +319,8 @@ test "no warning shows whether another teacher's quiz has the same question" wit
     }
 
     // The test can't make up these calls' arguments.
-    music = School { ..school, class_id: school.teacher.send(Server.classes.start("Music")) }
-    _ = tom.send(Server.classes.join(music.overview().code))
+    music = School.start(school.teacher, "Music")
+    music.admit(tom)
     _ = tom.send(Server.classes.rename(art.class_id, Edit.of("Art", "Drawing")))
     closed = art.open_quiz()
     closed.close()
@@ -336,8 +336,8 @@ fn set_up_users(name: Str) -> Customer {
   signed_out = joined("old-{name}")
   expect signed_out.post("/_calls/sign_out", "").status() == 204
 
-  school = School { class_id: teacher.send(Server.classes.start("{name}'s class")), teacher }
-  for person in [student, leaver] { _ = person.send(Server.classes.join(school.overview().code)) }
+  school = School.start(teacher, "{name}'s class")
+  for person in [student, leaver] { school.admit(person) }
   add_quizzes(school, student, name)
   Customer {
     people: [teacher, student],

@@ -1,7 +1,6 @@
 import test_tabs { BrowserTab, css }
 import server/scenarios { TestClient, becomes_true, wait }
 import ./account { joined, signed_in }
-import ./classes
 import ./main { play }
 import ./people { invited }
 import ./school { School, TestQuiz, question }
@@ -11,7 +10,7 @@ with scenarios, test_tabs
 // Returns a new student called Sam Lee, and their id.
 fn namesake(school: School, mailbox: Str) -> (TestClient, Text) {
   (student, id) = invited(mailbox, called: "Sam Lee")
-  _ = student.send(Server.classes.join(school.overview().code))
+  school.admit(student)
   (student, id)
 }
 
@@ -103,7 +102,7 @@ test "the addresses beside a class's code stay out of sight until they're asked 
 test "a teacher who is made a student gets no more addresses" {
   play(() => {
     (tom, tom_id) = invited("tom", :teacher)
-    school = School { class_id: tom.send(Server.classes.start("Art")), teacher: tom }
+    school = School.start(tom, "Art")
     quiz = one_question(school)
     quiz.sit(school.enroll("ann"), "A3")
     asking = each(Server.addresses.in_class(school.class_id), Server.addresses.in_report(quiz.id))
@@ -145,11 +144,9 @@ test "each mark comes with its own student's address, and the teacher is sent no
     for i, (work, fate) in reverse namesakes {
       (sam, id) = namesake(school, "sam{i}")
       quiz.sit(sam, work.answer)
-      if fate is not :stays {
-        school.teacher.send(Server.classes.remove_student(school.class_id, id))
-      }
+      if fate is not :stays { school.remove(id) }
 
-      if fate is :rejoins { _ = sam.send(Server.classes.join(school.overview().code)) }
+      if fate is :rejoins { school.admit(sam) }
       if fate is not :removed { in_class.insert(0, "sam{i}@example.com") }
       if fate is :removed and work is :blank {
         unseen.push("sam{i}@")

@@ -62,7 +62,7 @@ test "students join by the code or the link, and the teacher sees them come" wit
 test "joining twice counts once, and a teacher can't join their own class" {
   play(() => {
     school = School()
-    joining = Server.classes.join(school.overview().code)
+    joining = school.joining()
     expect school.enroll("ann").send(joining) == school.class_id
     expect school.teacher.send(joining) fails e and e.message.contains("your own class")
     expect school.overview().students.size == 1
@@ -102,17 +102,17 @@ test "nobody but its teacher changes a class" {
 test "a teacher who is made a student loses their classes" {
   play(() => {
     (tom, tom_id) = invited("tom", :teacher)
-    class_id = tom.send(Server.classes.start("Art"))
+    art = School.start(tom, "Art")
     signed_in("admin").send(Server.people.set_role(tom_id, :student))
     expect tom.send(Server.home.show()).taught.is_empty()
-    expect tom.send(Server.overview.show(class_id)) fails e and e.kind is :not_found
+    expect tom.send(Server.overview.show(art.class_id)) fails e and e.kind is :not_found
   })
 }
 
 test "nobody else closes a leaver's quiz, and restoring the teacher restores their classes" {
   play(() => {
     (admin, (tom, tom_id)) = (signed_in("admin"), invited("tom", :teacher))
-    quiz = School { class_id: tom.send(Server.classes.start("Art")), teacher: tom }.open_quiz()
+    quiz = School.start(tom, "Art").open_quiz()
     (leaving, returning) = each(
       (Server.people.set_role(tom_id, :student), Server.people.set_role(tom_id, :teacher)),
       (Server.people.set_disabled(tom_id, true), Server.people.set_disabled(tom_id, false)),
@@ -133,7 +133,7 @@ test "only an empty class can be deleted" with test_tabs {
     if each(true, false) { _ = school.enroll("ann") } else { _ = school.empty_draft() }
     expect is_refused(school.teacher, Server.classes.delete(school.class_id), "students or quizzes")
 
-    tab = school.teacher.open_tab("/classes/{school.teacher.send(Server.classes.start("Oops"))}")
+    tab = school.teacher.open_tab("/classes/{School.start(school.teacher, "Oops").class_id}")
     tab.click("Delete class")
     tab.click("Delete")
     expect tab.texts(css(".class-card h2")) == ["Science"]

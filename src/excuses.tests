@@ -22,14 +22,14 @@ test "an excused quiz doesn't count, and the excuse outlasts a removal until it'
     expect school.term_of("bo") == "-6, -2, missed = -8 of 45, -17.8"
     expect forces.report() == report
 
-    school.teacher.send(Server.classes.remove_student(school.class_id, id))
+    school.remove(id)
     expect is_refused(school.teacher, forces.excusing(id, false), "isn't in this class")
     expect is_refused(
       school.teacher,
       Server.gradebook.student(school.class_id, id),
       "isn't in this class",
     )
-    _ = ed.send(Server.classes.join(school.overview().code))
+    school.admit(ed)
     expect school.term_of("ed") == "3, 8, excused = 11 of 15, 73.3"
     school.teacher.send(forces.excusing(id, false))
     expect school.term_of("ed") == "3, 8, missed = 11 of 45, 24.4"
@@ -104,7 +104,7 @@ test "a removed student's paper has no way to excuse them" with test_tabs {
   play(() => {
     SampleTerm { school, myths, .. } = SampleTerm()
     id = school.id_of("ed")
-    school.teacher.send(Server.classes.remove_student(school.class_id, id))
+    school.remove(id)
     tab = school.teacher.open_tab("/quizzes/{myths.id}/papers/{id}")
     expect tab.is_visible("ed's score") and not tab.is_visible("Excuse")
   })
@@ -127,7 +127,7 @@ test "excuses, a practice mark, the drops and a removal that are sent at once ar
     }))
 
     // Ed's excuse is refused if his removal comes first.
-    _ = ed.send(Server.classes.join(school.overview().code))
+    school.admit(ed)
     expect school.term_of("ann") == "0, 12, (6) = 12 of 12, 100.0"
     expect school.term_of("bo") == "-6, -2, excused = -2 of 12, -16.7"
     expect school.term_of("ed")

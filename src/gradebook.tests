@@ -2,7 +2,6 @@ import calls { Seen }
 import test_tabs { BrowserTab, css }
 import server/scenarios { becomes_true, wait }
 import ./account { joined, signed_in }
-import ./classes
 import ./main { play }
 import ./people { invited }
 import ./quizzes
@@ -130,10 +129,8 @@ test "a class of over 200 is in pages, and all of it is in the spreadsheet" {
   set_time_limit(5m)
   play(() => {
     school = School()
-    code = copy school.overview().code
-    for n in 0..201 {
-      _ = joined("s{n.zero_pad(3)}").send(Server.classes.join(code))
-    }
+    joining = school.joining()
+    for n in 0..201 { _ = joined("s{n.zero_pad(3)}").send(joining) }
 
     tab = open_gradebook(school)
     expect names(tab).size == 200 and sheet_rows(tab).size == 202
@@ -266,7 +263,7 @@ test "no table loses a column on paper, however long its names, addresses and ti
   play(() => {
     school = School()
     (student, _) = invited("w".repeat(60), called: "W".repeat(100))
-    _ = student.send(Server.classes.join(school.overview().code))
+    school.admit(student)
     quizzes = List.filled_by(9, _ => school.plain_quiz("W".repeat(120), 1))
     for quiz in quizzes {
       quiz.set_never_dropped(true)
@@ -320,7 +317,7 @@ test "the spreadsheet shows excuses, practice and several drops, and leaves out 
     SampleTerm { school, myths, forces, .. } = SampleTerm()
     school.set_drops(3)
     school.teacher.send(forces.excusing(school.id_of("bo"), true))
-    school.teacher.send(Server.classes.remove_student(school.class_id, school.id_of("ed")))
+    school.remove(school.id_of("ed"))
     tab = open_gradebook(school)
     rows = sheet_rows(tab)
     expect rows.size == 5 and names(tab) == ["ann", "bo", "cy", "di"]
@@ -368,7 +365,7 @@ test "namesakes are in order of address, and neither a name nor a title runs as 
     quizzes = ["=2+2", "Myths"].map(title => school.plain_quiz(title, 1))
     for (mailbox, answer) in [("sam2", "A3"), ("sam1", "A2")] {
       (sam, _) = invited(mailbox, called: "=1+1")
-      _ = sam.send(Server.classes.join(school.overview().code))
+      school.admit(sam)
       quizzes[1].sit(sam, answer)
     }
 

@@ -1,7 +1,6 @@
 import calls { Edit }
 import test_tabs { BrowserTab, css }
 import server/scenarios { TestClient, becomes_true, wait }
-import ./classes
 import ./content { Choice, Stage }
 import ./drafts { Disguise, Look, pasted_as }
 import ./main { play }
@@ -10,10 +9,6 @@ import ./quizzes
 import ./school { School, TestQuiz, question }
 
 with scenarios, test_tabs
-
-fn new_class(teacher: TestClient, name: Str) -> School {
-  School { class_id: teacher.send(Server.classes.start(name)), teacher }
-}
 
 // Presses "Open quiz" or "Close quiz", and leaves the confirmation showing.
 fn asking(quiz: TestQuiz, button: Str) -> BrowserTab {
@@ -32,7 +27,7 @@ fn warnings(tab: BrowserTab) -> List<Text> {
 test "closing a quiz warns of its open copy, and holds back no results" {
   play(() => {
     (tess, _) = invited("tess", :teacher)
-    (morning, evening) = (new_class(tess, "Morning"), new_class(tess, "Evening"))
+    (morning, evening) = (School.start(tess, "Morning"), School.start(tess, "Evening"))
     (myths, ann) = (morning.draft(), morning.enroll("ann"))
     id = tess.send(Server.quizzes.duplicate(myths.id, evening.class_id, "Myths 2"))
     second = TestQuiz { teacher: tess, id }
@@ -66,10 +61,10 @@ test "closing a quiz warns of its open copy, and holds back no results" {
 test "opening a quiz warns of a question that was typed again, but only its own teacher's" {
   play(() => {
     ((tess, _), (tom, _)) = (invited("tess", :teacher), invited("tom", :teacher))
-    morning = new_class(tess, "Morning")
-    _ = tom.send(Server.classes.join(morning.overview().code))
+    morning = School.start(tess, "Morning")
+    morning.admit(tom)
     morning.open_quiz().close()
-    toms = new_class(tom, "Art").draft(title: "Tom's")
+    toms = School.start(tom, "Art").draft(title: "Tom's")
     opening = asking(toms, "Open quiz")
     expect warnings(opening).is_empty()
     opening.click("Open it")
@@ -144,7 +139,7 @@ test "a difference that nobody can see doesn't silence a warning, and any other 
   set_time_limit(5m)
   play(() => {
     (rewrite, school) = (each(Rewrite.all), School())
-    art = new_class(invited("tom", :teacher).0, "Art")
+    art = School.start(invited("tom", :teacher).0, "Art")
     var myths = school.empty_draft(), again = school.empty_draft(title: "Again")
     var toms = art.empty_draft(), retake = school.empty_draft(title: "Retake")
     myths.add(question("Why is café 0?", ["no one", "b"], 'A'))
@@ -241,9 +236,10 @@ test "each confirmation names just the teacher's quizzes whose key is at stake" 
   set_time_limit(5m)
   play(() => {
     ((tess, _), (tom, _)) = (invited("tess", :teacher), invited("tom", :teacher))
-    classes =
-      Place.all.map(place => new_class(if place is :toms_class { tom } else { tess }, place.name))
-    _ = tess.send(Server.classes.join(classes[2].overview().code))
+    classes = Place.all.map(
+      place => School.start(if place is :toms_class { tom } else { tess }, place.name)
+    )
+    classes[2].admit(tess)
     for i, drawn in others {
       other = written(classes[Int(drawn.place)], "{i}", drawn.samples, 'B')
       if drawn.stage is not :draft { other.open() }

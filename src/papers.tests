@@ -5,7 +5,6 @@ import ../share/scoring { Confidence }
 import ./account { joined, signed_in }
 import ./main { play }
 import ./school { School, is_refused }
-import ./classes
 import ./quiz_view
 
 with scenarios
@@ -37,7 +36,7 @@ test "only a student of the class answers, and only with a choice that's offered
     misplaced = Server.papers.save_answer(quiz.id, draft.question_ids[0], none)
     expect is_refused(ann, misplaced, "isn't in this quiz")
 
-    school.teacher.send(Server.classes.remove_student(school.class_id, school.id_of("ann")))
+    school.remove(school.id_of("ann"))
     expect is_refused(ann, quiz.answering(0, "A1"), "isn't one of yours")
   })
 }

@@ -2,7 +2,6 @@
 // The proofs are about one call at a time, so this covers how they fit together.
 import calls { Edit }
 import server/scenarios { TestClient, kill, start }
-import ./classes
 import ./corrections { Correction }
 import ./main { play }
 import ./school { School, TestQuiz, choice_id, question }
@@ -81,11 +80,11 @@ fn Lesson.play(edit self, step: Step) {
     :clear(student, position) => @answer(student, position, "--")
     :remove(student) => if @model.is_enrolled[Int(student)] {
       id = @school.id_of(student.name)
-      @school.teacher.send(Server.classes.remove_student(@school.class_id, id))
+      @school.remove(id)
       @model.is_enrolled[Int(student)] = false
     }
     :rejoin(student) => {
-      _ = @clients[Int(student)].send(Server.classes.join(@school.overview().code))
+      @school.admit(@clients[Int(student)])
       @model.is_enrolled[Int(student)] = true
     }
     :correct(position, letter) => @correct(position, letter)

@@ -1,7 +1,6 @@
 import test_tabs { css }
 import server/scenarios { becomes_true }
 import ./account { signed_in }
-import ./classes
 import ./main { play }
 import ./people { invited }
 import ./school { School, TestQuiz, is_refused }
@@ -14,7 +13,7 @@ test "a copy is a draft with the same questions, keys and points, and no answers
     quiz = school.open_quiz()
     quiz.sit(school.enroll("ann"), "A3")
     quiz.close()
-    _ = school.teacher.send(Server.classes.start("Evening class"))
+    _ = School.start(school.teacher, "Evening class")
     tab = school.teacher.open_tab("/quizzes/{quiz.id}")
     tab.click("More")
     expect not tab.is_visible("Delete quiz")
@@ -61,8 +60,8 @@ test "a teacher who joins a class can't copy its quiz to read the key, or close 
   play(() => {
     school = School()
     (quiz, (tom, _)) = (school.open_quiz(), invited("tom", :teacher))
-    _ = tom.send(Server.classes.join(school.overview().code))
-    copying = Server.quizzes.duplicate(quiz.id, tom.send(Server.classes.start("Art")), "Mine")
+    school.admit(tom)
+    copying = Server.quizzes.duplicate(quiz.id, School.start(tom, "Art").class_id, "Mine")
     deleting = Server.quizzes.delete(Seen.of(school.overview().quizzes[0].heading))
     expect is_refused(tom, copying, "isn't one of yours")
     expect is_refused(tom, deleting, "isn't one of yours")

@@ -4,7 +4,6 @@ import ./account { signed_in }
 import ./main { play }
 import ./people { invited }
 import ./school { School, TestQuiz, is_refused }
-import ./classes
 
 with scenarios
 
@@ -43,7 +42,7 @@ test "a report's counts don't change when a student leaves or joins, or at a sec
     school = School()
     quiz = finished_quiz(school)
     before = quiz.report()
-    school.teacher.send(Server.classes.remove_student(school.class_id, school.id_of("bo")))
+    school.remove(school.id_of("bo"))
     _ = school.enroll("flo")
     quiz.close()
     after = quiz.report()

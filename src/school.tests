@@ -1,4 +1,5 @@
-// The people and the data that scenes begin with.
+// The class that scenes begin with, and the steps that they take in it. A method whose name ends in
+// "ing" only returns its call, so that a test can choose who sends it.
 import calls { Edit, ExportCall, Seen }
 import server/scenarios { TestClient }
 import ../share/scoring { Answer, Confidence, Points, Stake }
@@ -20,9 +21,10 @@ import ./terms { Cell }
 pub data School { teacher: TestClient, class_id: Text }
 
 // Tess teaches one class, which has no students yet.
-pub fn School.new() -> School {
-  (teacher, _) = invited("tess", :teacher)
-  School { class_id: teacher.send(Server.classes.start("Science")), teacher }
+pub fn School.new() -> School { School.start(invited("tess", :teacher).0, "Science") }
+
+pub fn School.start(teacher: TestClient, name: Str) -> School {
+  School { class_id: teacher.send(Server.classes.start(name)), teacher }
 }
 
 pub fn School.overview(self) -> TeacherOverview {
@@ -30,11 +32,20 @@ pub fn School.overview(self) -> TeacherOverview {
   shown
 }
 
+pub fn School.joining(self) -> ExportCall<Text> { Server.classes.join(@overview().code) }
+
+// Has someone who already has an account join the class, or rejoin it, by its code.
+pub fn School.admit(self, person: TestClient) { _ = person.send(@joining()) }
+
 // Returns a new student who has joined the class.
 pub fn School.enroll(self, name: Str) -> TestClient {
   student = joined(name)
-  _ = student.send(Server.classes.join(@overview().code))
+  @admit(student)
   student
+}
+
+pub fn School.remove(self, student_id: Str) {
+  @teacher.send(Server.classes.remove_student(@class_id, student_id))
 }
 
 pub fn School.id_of(self, name: Str) -> Text {

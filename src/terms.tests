@@ -2,7 +2,6 @@ import calls { Edit }
 import test_tabs { css }
 import server/scenarios
 import ../share/scoring { Points, Stake }
-import ./classes
 import ./corrections { Correction }
 import ./drafts
 import ./main { play }
@@ -44,9 +43,9 @@ test "a removed student has no row, and it's as it was each time that they rejoi
     SampleTerm { school, ed, .. } = SampleTerm()
     before = school.row_of("ed")
     for _ in 0..2 {
-      school.teacher.send(Server.classes.remove_student(school.class_id, before.id))
+      school.remove(before.id)
       expect school.gradebook().rows.map(it => it.name).sorted() == ["ann", "bo", "cy", "di"]
-      _ = ed.send(Server.classes.join(school.overview().code))
+      school.admit(ed)
       expect school.row_of("ed") == before
     }
   })

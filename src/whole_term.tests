@@ -3,7 +3,6 @@
 import calls { Edit }
 import test_tabs
 import server/scenarios { TestClient, kill, start }
-import ./classes
 import ./corrections { Correction }
 import ./main { play }
 import ./overview
@@ -124,11 +123,11 @@ fn Model.play(edit self, step: Step) {
   teacher = copy @school.teacher
   match step {
     :join(student) => {
-      _ = @people[Int(student)].0.send(Server.classes.join(@school.overview().code))
+      @school.admit(@people[Int(student)].0)
       (@is_enrolled[Int(student)], @has_joined[Int(student)]) = (true, true)
     }
     :remove(student) => {
-      teacher.send(Server.classes.remove_student(@school.class_id, @people[Int(student)].1))
+      @school.remove(@people[Int(student)].1)
       @is_enrolled[Int(student)] = false
     }
     :hold_quiz(question_count, anns, bos) => @hold_quiz(question_count, [anns, bos])
