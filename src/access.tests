@@ -3,10 +3,9 @@ import server/access_test { Customer }
 import server/scenarios { TestClient, anonymous, checkpoint }
 import server/two_worlds
 import ./account { joined, mailed_code, signed_in }
-import ./corrections { Correction, correcting }
 import ./main { play }
 import ./people { invited }
-import ./school { School, TestQuiz, choice_id, question }
+import ./school { School, TestQuiz, question }
 import ./classes
 import ./drafts
 import ./excuses
@@ -147,9 +146,7 @@ test "a student can't tell which choice was added by an edit, or which is right"
 
 // An edit says what it began from, so its refusal could confirm a guess.
 fn guess_by_correcting(student: TestClient, quiz: TestQuiz) {
-  guess = Correction { right_choice: choice_id('B'), explanation: "" }
-  change = Edit.of(guess, guess)
-  _ = student.post_call(Server.corrections.correct_key(quiz.id, quiz.question_ids[0], change))
+  _ = student.post_call(quiz.correcting(0, 'B', 'B'))
 }
 
 // These take two ids, which is more combinations than the test can try by itself.
@@ -188,7 +185,7 @@ test "nobody but its teacher can tell that there's a draft" with scenarios {
     (quiz, ann) = (school.open_quiz(), school.enroll("ann"))
     quiz.sit(ann, "B3")
     quiz.close()
-    _ = school.teacher.send(correcting(quiz, 'A', 'B'))
+    _ = school.teacher.send(quiz.correcting(1, 'A', 'B'))
 
     // One call makes a whole draft, with its questions and keys.
     reply = worlds.secretly(
@@ -310,8 +307,7 @@ test "no warning shows whether another teacher's quiz has the same question" wit
       () => school.teacher.post_call(Server.drafts.add_question(quiz.id, fresh)),
     )
 
-    id = school.teacher.send(Server.quizzes.duplicate(quiz.id, school.class_id, "Again"))
-    TestQuiz { ..quiz, id }.open()
+    quiz.copy_to(school, "Again").open()
     quiz.open()
     quiz.close()
     for toms in [art.draft(), art.open_quiz()] {
@@ -324,7 +320,7 @@ test "no warning shows whether another teacher's quiz has the same question" wit
     _ = tom.send(Server.classes.rename(art.class_id, Edit.of("Art", "Drawing")))
     closed = art.open_quiz()
     closed.close()
-    _ = tom.send(correcting(closed, 'A', 'B'))
+    _ = tom.send(closed.correcting(1, 'A', 'B'))
     ask_for_every_paper([tom, signed_in("admin")], [school, art, music])
   })
 }
@@ -367,6 +363,6 @@ fn add_quizzes(school: School, student: TestClient, name: Str) {
   closed = school.open_quiz(title: "{name}'s closed quiz")
   closed.sit(student, "A3 A1")
   closed.close()
-  school.teacher.send(closed.excusing(school.id_of("pupil-{name}"), true))
-  _ = school.teacher.send(correcting(closed, 'A', 'B', explanation: "{name} was right."))
+  school.excuse("pupil-{name}", closed)
+  _ = school.teacher.send(closed.correcting(1, 'A', 'B', explanation: "{name} was right."))
 }

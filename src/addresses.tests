@@ -1,9 +1,9 @@
 import test_tabs { BrowserTab, css }
-import server/scenarios { TestClient, becomes_true, wait }
+import server/scenarios { TestClient, becomes_true }
 import ./account { joined, signed_in }
 import ./main { play }
 import ./people { invited }
-import ./school { School, TestQuiz, question }
+import ./school { School }
 
 with scenarios, test_tabs
 
@@ -12,14 +12,6 @@ fn namesake(school: School, mailbox: Str) -> (TestClient, Text) {
   (student, id) = invited(mailbox, called: "Sam Lee")
   school.admit(student)
   (student, id)
-}
-
-// It has the usual points, and its key is A.
-fn one_question(school: School) -> TestQuiz {
-  var quiz = school.empty_draft()
-  quiz.add(question("Why?", ["Yes", "No"], 'A'))
-  quiz.open()
-  quiz
 }
 
 fn table_rows(tab: BrowserTab) -> List<Text> {
@@ -35,7 +27,7 @@ fn sheet_rows(tab: BrowserTab) -> List<Text> {
 test "a teacher tells two namesakes apart, even once one has been removed" {
   play(() => {
     school = School()
-    quiz = one_question(school)
+    quiz = school.plain_quiz("Myths", 1)
     sams = ["sam1", "sam2"].map(mailbox => namesake(school, mailbox).0)
     quiz.sit(sams[0], "A3")
     quiz.sit(sams[1], "B3")
@@ -103,7 +95,7 @@ test "a teacher who is made a student gets no more addresses" {
   play(() => {
     (tom, tom_id) = invited("tom", :teacher)
     school = School.start(tom, "Art")
-    quiz = one_question(school)
+    quiz = school.plain_quiz("Myths", 1)
     quiz.sit(school.enroll("ann"), "A3")
     asking = each(Server.addresses.in_class(school.class_id), Server.addresses.in_report(quiz.id))
     expect tom.send(asking).values() == ["ann@example.com"]
@@ -136,7 +128,7 @@ test "each mark comes with its own student's address, and the teacher is sent no
   set_time_limit(5m)
   play(() => {
     school = School()
-    quiz = one_question(school)
+    quiz = school.plain_quiz("Myths", 1)
     _ = joined("stranger")
     var in_class = List<Text>(), rows = List<Text>(), unseen: List<Text> = ["stranger@"]
 

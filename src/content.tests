@@ -1,7 +1,6 @@
 import test_tabs { BrowserTab, css }
 import server/scenarios
 import ./main { play }
-import ./quizzes
 import ./school { School, TestQuiz, question }
 
 // `showing` finds text as it's laid out, where `texts` and `has_text` run spaces together.
@@ -57,8 +56,8 @@ test "a choice keeps the lines that were pasted or typed in it" with scenarios, 
     expect desk.value("Choice A") == choices[0] and desk.value("Choice B") == choices[1]
     desk.type("Explanation", "It's indented.")
     desk.click("Save question")
-    id = school.teacher.send(Server.quizzes.duplicate(quiz.id, school.class_id, "Again"))
-    expect choices_of(quiz) == choices and choices_of(TestQuiz { ..quiz, id }) == choices
+    again = quiz.copy_to(school, "Again")
+    expect choices_of(quiz) == choices and choices_of(again) == choices
 
     quiz.open()
     tab = ann.open_tab("/quizzes/{quiz.id}")

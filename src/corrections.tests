@@ -1,8 +1,7 @@
 import test_tabs { css }
 import server/scenarios { becomes_true }
 import ./main { play }
-import ./school { School, TestQuiz, choice_id, is_refused, question }
-import ./quizzes
+import ./school { School, choice_id, is_refused, question }
 
 with scenarios
 
@@ -25,8 +24,7 @@ test "a corrected key changes scores but not answers, and students are told" wit
     expect quiz.answers_of(ann) == "B1 -- A3 --"
 
     // A copy has the corrected key from the start, so there's nothing to tell its students.
-    id = school.teacher.send(Server.quizzes.duplicate(quiz.id, school.class_id, "Again"))
-    again = TestQuiz { teacher: school.teacher, id }
+    again = quiz.copy_to(school, "Again")
     again.open()
     again.close()
     solved = copy again.report().questions[2].solved
@@ -56,28 +54,14 @@ test "students see all of a correction, whichever parts of it changed" with test
   })
 }
 
-// Changes the key of the second question, whose choices are A and B.
-pub fn correcting(
-  quiz: TestQuiz,
-  from: u8,
-  to: u8,
-  explanation: Str = "",
-) -> calls.ExportCall<Correction> {
-  change = Edit.of(
-    Correction { right_choice: choice_id(from), explanation: "" },
-    Correction { right_choice: choice_id(to), explanation },
-  )
-  Server.corrections.correct_key(quiz.id, quiz.question_ids[1], change)
-}
-
 test "only its teacher corrects a key, after the close, to a choice that's offered" {
   play(() => {
     school = School()
     quiz = school.open_quiz()
-    expect is_refused(school.teacher, correcting(quiz, 'A', 'B'), "once the quiz has closed")
+    expect is_refused(school.teacher, quiz.correcting(1, 'A', 'B'), "once the quiz has closed")
     quiz.close()
-    expect is_refused(school.enroll("ann"), correcting(quiz, 'A', 'B'), "isn't one of yours")
-    expect is_refused(school.teacher, correcting(quiz, 'A', 'C'), "this question's choices")
+    expect is_refused(school.enroll("ann"), quiz.correcting(1, 'A', 'B'), "isn't one of yours")
+    expect is_refused(school.teacher, quiz.correcting(1, 'A', 'C'), "this question's choices")
   })
 }
 
@@ -85,7 +69,7 @@ test "adding an explanation doesn't count as a correction" {
   play(() => {
     quiz = School().open_quiz()
     quiz.close()
-    _ = quiz.teacher.send(correcting(quiz, 'A', 'A', explanation: "It only looks blue."))
+    _ = quiz.teacher.send(quiz.correcting(1, 'A', 'A', explanation: "It only looks blue."))
     solved = copy quiz.report().questions[1].solved
     expect solved.explanation == "It only looks blue." and not solved.is_corrected
   })

@@ -40,9 +40,7 @@ test "a student is excused whatever they answered, and keeps their answers and t
   play(() => {
     SampleTerm { school, myths, ann, .. } = SampleTerm()
     (report, tallies) = (myths.report(), copy school.row_of("ann").term.tallies)
-    for name in ["ann", "cy"] {
-      school.teacher.send(myths.excusing(school.id_of(name), true))
-    }
+    for name in ["ann", "cy"] { school.excuse(name, myths) }
 
     expect school.term_of("ann") == "0, excused, 6 = 6 of 33, 18.2"
     expect school.term_of("cy") == "later, excused, 21 = 21 of 30, 70.0"
@@ -77,7 +75,7 @@ test "a closed quiz that nobody answered can still be deleted, with its excuses"
     school = School()
     (quiz, _) = (school.open_quiz(), school.enroll("ann"))
     quiz.close()
-    school.teacher.send(quiz.excusing(school.id_of("ann"), true))
+    school.excuse("ann", quiz)
     school.teacher.send(Server.quizzes.delete(Seen.of(quiz.report().heading)))
     expect school.gradebook().quizzes.is_empty()
   })

@@ -5,7 +5,7 @@ import ./account { joined, signed_in }
 import ./main { play }
 import ./people { invited }
 import ./quizzes
-import ./sample_term { ExamTerm, SampleTerm, finish }
+import ./sample_term { ExamTerm, SampleTerm }
 import ./school { School }
 
 with scenarios, test_tabs
@@ -215,7 +215,7 @@ test "a printed gradebook has all 32 quizzes, in either orientation" {
   play(() => {
     school = School()
     (ann, _) = (school.enroll("ann"), school.enroll("bo"))
-    for week in 1..=32 { finish(school.plain_quiz("Week {week}", 1), [(ann, "A3")]) }
+    for week in 1..=32 { school.plain_quiz("Week {week}", 1).finish([(ann, "A3")]) }
     tab = open_gradebook(school)
     on_screen = table_rows(tab)
     for paper in Paper.all {
@@ -235,7 +235,7 @@ test "the printout has what the screen lists, for any number of quizzes and in a
   play(() => {
     SampleTerm { school, myths, .. } = SampleTerm()
     school.set_drops(1)
-    school.teacher.send(myths.excusing(school.id_of("ed"), true))
+    school.excuse("ed", myths)
     tab = open_gradebook(school)
     tab.click("Term mark")
     for count in 4..=14 {
@@ -267,7 +267,7 @@ test "no table loses a column on paper, however long its names, addresses and ti
     quizzes = List.filled_by(9, _ => school.plain_quiz("W".repeat(120), 1))
     for quiz in quizzes {
       quiz.set_never_dropped(true)
-      finish(quiz, [(student, "B3")])
+      quiz.finish([(student, "B3")])
     }
 
     (person, address) = each(
@@ -316,7 +316,7 @@ test "the spreadsheet shows excuses, practice and several drops, and leaves out 
   play(() => {
     SampleTerm { school, myths, forces, .. } = SampleTerm()
     school.set_drops(3)
-    school.teacher.send(forces.excusing(school.id_of("bo"), true))
+    school.excuse("bo", forces)
     school.remove(school.id_of("ed"))
     tab = open_gradebook(school)
     rows = sheet_rows(tab)

@@ -1,11 +1,10 @@
 import calls { Edit }
 import test_tabs { BrowserTab, css }
-import server/scenarios { TestClient, becomes_true, wait }
+import server/scenarios { becomes_true, wait }
 import ./content { Choice, Stage }
 import ./drafts { Disguise, Look, pasted_as }
 import ./main { play }
 import ./people { invited }
-import ./quizzes
 import ./school { School, TestQuiz, question }
 
 with scenarios, test_tabs
@@ -29,15 +28,15 @@ test "closing a quiz warns of its open copy, and holds back no results" {
     (tess, _) = invited("tess", :teacher)
     (morning, evening) = (School.start(tess, "Morning"), School.start(tess, "Evening"))
     (myths, ann) = (morning.draft(), morning.enroll("ann"))
-    id = tess.send(Server.quizzes.duplicate(myths.id, evening.class_id, "Myths 2"))
-    second = TestQuiz { teacher: tess, id }
+    second = myths.copy_to(evening, "Myths 2")
     changes = [
       question("Summer?", ["Distance", "Tilt", "Clouds"], 'B'),
       question("Veins?", ["Blue", "Red"], 'B'),
     ]
     for i, wording in changes {
       copied = copy second.script().questions[i]
-      _ = tess.send(Server.drafts.edit_question(id, copied.id, Edit.of(copied.wording, wording)))
+      change = Edit.of(copied.wording, wording)
+      _ = tess.send(Server.drafts.edit_question(second.id, copied.id, change))
     }
 
     for quiz in [myths, second] {

@@ -49,7 +49,7 @@ test "a quiz is on a student's first screen just while it's open" {
 test "a student sees their own term mark, and which quizzes aren't in it and why" {
   play(() => {
     SampleTerm { school, warm_up, forces, ann, ed, .. } = SampleTerm()
-    school.teacher.send(forces.excusing(school.id_of("ed"), true))
+    school.excuse("ed", forces)
     (anns, eds) =
       (ann.open_tab("/classes/{school.class_id}"), ed.open_tab("/classes/{school.class_id}"))
     expect anns.texts(css(".term p")) == ["40.0% 18 out of 45"]
@@ -81,7 +81,7 @@ test "a student's list has the gradebook's words for a quiz that has no score" {
     expect cys.texts(css(".standing")) == ["21 out of 30", "Joined later", "Joined later"]
     expect eds.texts(css(".standing")) == ["Missed", "9 out of 12", "0 out of 6"]
 
-    for quiz in [exam, weeks[1]] { school.teacher.send(quiz.excusing(school.id_of("ed"), true)) }
+    for quiz in [exam, weeks[1]] { school.excuse("ed", quiz) }
     expect becomes_true(
       5s,
       () => eds.texts(css(".standing")) == ["Excused", "Excused", "0 out of 6"],

@@ -1,6 +1,6 @@
 import tasks
 import test_tabs { BrowserTab, css }
-import server/scenarios { anonymous, becomes_true, kill, start, wait }
+import server/scenarios { anonymous, kill, start, wait }
 import ../share/scoring { Confidence }
 import ./account { joined, signed_in }
 import ./main { play }

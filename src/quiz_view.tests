@@ -1,10 +1,8 @@
 // Plays generated lessons on the server and on a plain model, and compares what everyone is shown.
 // The proofs are about one call at a time, so this covers how they fit together.
-import calls { Edit }
 import server/scenarios { TestClient, kill, start }
-import ./corrections { Correction }
 import ./main { play }
-import ./school { School, TestQuiz, choice_id, question }
+import ./school { School, TestQuiz, question }
 
 type Student = ann | bo
 
@@ -64,12 +62,8 @@ fn Lesson.answer(edit self, student: Student, position: Position, answer: Str) {
 }
 
 fn Lesson.correct(edit self, position: Position, letter: Letter) {
-  change = Edit.of(
-    Correction { right_choice: choice_id(@model.keys[position]), explanation: "" },
-    Correction { right_choice: choice_id(letter), explanation: "" },
-  )
-  correcting = Server.corrections.correct_key(@quiz.id, @quiz.question_ids[position], change)
-  is_refused = @school.teacher.send(correcting) fails _
+  is_refused =
+    @school.teacher.send(@quiz.correcting(position, @model.keys[position], letter)) fails _
   expect is_refused == @model.is_open
   if not is_refused { @model.keys[position] = letter }
 }

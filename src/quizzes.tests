@@ -3,7 +3,7 @@ import server/scenarios { becomes_true }
 import ./account { signed_in }
 import ./main { play }
 import ./people { invited }
-import ./school { School, TestQuiz, is_refused }
+import ./school { School, is_refused }
 
 with scenarios, test_tabs
 
@@ -94,8 +94,7 @@ test "a copy of a practice quiz is practice too, and a student sees that while t
     school = School()
     (original, ann) = (school.draft(), school.enroll("ann"))
     original.set_practice(true)
-    id = school.teacher.send(Server.quizzes.duplicate(original.id, school.class_id, "Again"))
-    quiz = TestQuiz { ..original, id }
+    quiz = original.copy_to(school, "Again")
     quiz.open()
     tab = ann.open_tab("/")
     expect tab.texts(css(".quiz-row .badge")) == ["Open", "Practice"]
@@ -133,12 +132,11 @@ test "a copy is never dropped either, and a student sees that unless it's practi
     (original, ann) = (school.open_quiz(), school.enroll("ann"))
     original.close()
     original.set_never_dropped(true)
-    id = school.teacher.send(Server.quizzes.duplicate(original.id, school.class_id, "Again"))
+    quiz = original.copy_to(school, "Again")
     desk = school.teacher.open_tab("/classes/{school.class_id}")
     expect desk.texts(css(".quiz-row .badge"))
       == ["Draft", "Never dropped", "Closed", "Never dropped"]
 
-    quiz = TestQuiz { ..original, id }
     quiz.open()
     tab = ann.open_tab("/")
     expect tab.texts(css(".quiz-row .badge")) == ["Open", "Never dropped"]

@@ -1,11 +1,10 @@
-import calls { Edit }
+import calls
 import tasks
 import test_tabs { BrowserTab, css }
 import server/scenarios { becomes_true, wait }
-import ./drafts
 import ./main { play }
 import ./quiz_view
-import ./school { School, TestQuiz, question, uneven_points }
+import ./school { School, TestQuiz, uneven_points }
 
 with scenarios, test_tabs
 
@@ -75,9 +74,7 @@ test "a level is judged against the band in which it pays best" {
 test "on the usual scale, two out of three is just enough for fairly sure" {
   play(() => {
     school = School()
-    var quiz = school.empty_draft()
-    for _ in 0..3 { quiz.add(question("Why?", ["Yes", "No"], 'A')) }
-    quiz.open()
+    quiz = school.plain_quiz("Myths", 3)
     ann = school.enroll("ann")
     quiz.sit(ann, "A2 A2 B2")
     quiz.close()
@@ -90,9 +87,7 @@ test "a level that earned the most is well judged, however its percentage is rou
   play(() => {
     (level, right, total) = each((3, 33, 41), (1, 2, 3))
     school = School()
-    var quiz = school.empty_draft()
-    for _ in 0..total { quiz.add(question("Why?", ["Yes", "No"], 'A')) }
-    quiz.open()
+    quiz = school.plain_quiz("Myths", total)
     ann = school.enroll("ann")
     for i in 0..total {
       ann.send(quiz.answering(i, if i < right { "A{level}" } else { "B{level}" }))
@@ -109,7 +104,7 @@ test "nobody is praised for being certain and wrong just because it cost nothing
     (quiz, ann) = (school.draft(), school.enroll("ann"))
     var lenient = uneven_points
     lenient.certain.loss = 0
-    _ = school.teacher.send(Server.drafts.set_points(quiz.id, Edit.of(uneven_points, lenient)))
+    quiz.set_points(lenient)
     quiz.open()
     quiz.sit(ann, "A3 B3 A3 {each("A3", "B3")}")
     quiz.close()

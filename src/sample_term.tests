@@ -20,10 +20,10 @@ pub fn SampleTerm.new() -> SampleTerm {
   forces = school.plain_quiz("Forces", 10)
   myths = school.plain_quiz("Myths", 4)
   warm_up = school.plain_quiz("Warm-up", 1)
-  finish(warm_up, [(ann, "B1"), (bo, "B3"), (ed, "A3")])
-  finish(myths, [(ann, "A3 A3 A3 A3"), (bo, "B2"), (ed, "A2 A2 A2 A2")])
+  warm_up.finish([(ann, "B1"), (bo, "B3"), (ed, "A3")])
+  myths.finish([(ann, "A3 A3 A3 A3"), (bo, "B2"), (ed, "A2 A2 A2 A2")])
   cy = school.enroll("cy")
-  finish(forces, [(ann, "A3 A3 A3 A3 B3"), (cy, "A3 A3 A3 A3 A3 A3 A3")])
+  forces.finish([(ann, "A3 A3 A3 A3 B3"), (cy, "A3 A3 A3 A3 A3 A3 A3")])
   _ = school.enroll("di")
   SampleTerm { school, warm_up, myths, forces, ann, ed }
 }
@@ -44,16 +44,11 @@ pub fn ExamTerm.new() -> ExamTerm {
   (ann, bo, ed) = (school.enroll("ann"), school.enroll("bo"), school.enroll("ed"))
   weeks: List<TestQuiz> = [school.plain_quiz("Week 1", 2), school.plain_quiz("Week 2", 4)]
   exam = school.plain_quiz("Final", 10)
-  finish(weeks[0], [(ann, "A1"), (bo, "A2 A2"), (ed, "B1")])
-  finish(weeks[1], [(ann, "A3 A3 A3 A3"), (bo, "A2"), (ed, "A3 A3 A3")])
+  weeks[0].finish([(ann, "A1"), (bo, "A2 A2"), (ed, "B1")])
+  weeks[1].finish([(ann, "A3 A3 A3 A3"), (bo, "A2"), (ed, "A3 A3 A3")])
   cy = school.enroll("cy")
-  finish(exam, [(ann, "A3 A3 A3"), (bo, "A3 A3 A3 A3 A3 A3 A3 A3"), (cy, "A3 A3 A3 A3 A3 A3 A3")])
+  exam.finish([(ann, "A3 A3 A3"), (bo, "A3 A3 A3 A3 A3 A3 A3 A3"), (cy, "A3 A3 A3 A3 A3 A3 A3")])
   exam.set_never_dropped(true)
   school.set_drops(1)
   ExamTerm { school, weeks, exam, ann, cy, ed }
-}
-
-pub fn finish(quiz: TestQuiz, papers: [(TestClient, Str)]) {
-  for (student, answers) in papers { quiz.sit(student, answers) }
-  quiz.close()
 }

@@ -6,6 +6,7 @@ import ../share/scoring { Answer, Confidence, Points, Stake }
 import ./account { joined }
 import ./classes
 import ./content { Choice }
+import ./corrections { Correction }
 import ./drafts { Script, Wording }
 import ./excuses
 import ./gradebook { Gradebook, Row }
@@ -88,7 +89,7 @@ pub fn School.empty_draft(self, title: Str = "Myths") -> TestQuiz {
 // This has `uneven_points`, and four questions whose keys are B, A, C and B.
 pub fn School.draft(self, title: Str = "Myths") -> TestQuiz {
   var quiz = @empty_draft(title: title)
-  _ = @teacher.send(Server.drafts.set_points(quiz.id, Edit.of(scoring.usual_points, uneven_points)))
+  quiz.set_points(uneven_points)
   quiz.add(
     question("Seasons?", ["Distance", "Tilt", "Clouds"], 'B', explanation: "The axis leans.")
   )
@@ -101,6 +102,10 @@ pub fn School.draft(self, title: Str = "Myths") -> TestQuiz {
 pub fn TestQuiz.add(edit self, wording: Wording) {
   @teacher.send(Server.drafts.add_question(@id, wording))
   @question_ids = @script().questions.map(written => written.id)
+}
+
+pub fn TestQuiz.set_points(self, points: Points) {
+  _ = @teacher.send(Server.drafts.set_points(@id, Edit.of(@script().heading.points, points)))
 }
 
 pub fn TestQuiz.script(self) -> Script {
@@ -124,15 +129,41 @@ pub fn TestQuiz.set_never_dropped(self, is_never_dropped: Bool) {
   @teacher.send(Server.quizzes.set_never_dropped(@id, is_never_dropped))
 }
 
+// Changes a key that has no explanation yet, from one letter to another.
+pub fn TestQuiz.correcting(
+  self,
+  position: Int,
+  from: u8,
+  to: u8,
+  explanation: Str = "",
+) -> ExportCall<Correction> {
+  change = Edit.of(
+    Correction { right_choice: choice_id(from), explanation: "" },
+    Correction { right_choice: choice_id(to), explanation },
+  )
+  Server.corrections.correct_key(@id, @question_ids[position], change)
+}
+
+// Copies this quiz to a new draft in one of its teacher's classes.
+pub fn TestQuiz.copy_to(self, school: School, title: Str) -> TestQuiz {
+  TestQuiz { ..self, id: @teacher.send(Server.quizzes.duplicate(@id, school.class_id, title)) }
+}
+
 pub fn School.open_quiz(self, title: Str = "Myths") -> TestQuiz {
   quiz = @draft(title: title)
   quiz.open()
   quiz
 }
 
-// An open quiz on the usual points, whose keys are all A.
-pub fn School.plain_quiz(self, title: Str, question_count: Int) -> TestQuiz {
+// An open quiz whose keys are all A.
+pub fn School.plain_quiz(
+  self,
+  title: Str,
+  question_count: Int,
+  points: Points = scoring.usual_points,
+) -> TestQuiz {
   var quiz = @empty_draft(title: title)
+  if points != scoring.usual_points { quiz.set_points(points) }
   for _ in 0..question_count { quiz.add(question("Why?", ["Yes", "No"], 'A')) }
   quiz.open()
   quiz
@@ -161,6 +192,12 @@ pub fn TestQuiz.sit(self, student: TestClient, answers: Str) {
   for position, answer in answers.split(' ').list() { student.send(@answering(position, answer)) }
 }
 
+// Has each of these students sit the quiz, and closes it.
+pub fn TestQuiz.finish(self, papers: [(TestClient, Str)]) {
+  for (student, answers) in papers { @sit(student, answers) }
+  @close()
+}
+
 pub fn TestQuiz.answers_of(self, student: TestClient) -> Text {
   answers = match student.send(Server.quiz_view.show(@id)) {
     :paper(paper) => paper.questions.map(it => it.answer)
@@ -185,6 +222,10 @@ pub fn School.set_drops(self, drops: Drops) {
 
 pub fn TestQuiz.excusing(self, student_id: Str, is_excused: Bool) -> ExportCall<()> {
   Server.excuses.set_excused(@id, student_id, is_excused)
+}
+
+pub fn School.excuse(self, name: Str, quiz: TestQuiz) {
+  @teacher.send(quiz.excusing(@id_of(name), true))
 }
 
 // Writes a student's row, as in "(-6), -2, missed = -2 of 42, -4.8", where the first was dropped.

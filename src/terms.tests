@@ -1,12 +1,9 @@
-import calls { Edit }
 import test_tabs { css }
 import server/scenarios
 import ../share/scoring { Points, Stake }
-import ./corrections { Correction }
-import ./drafts
 import ./main { play }
-import ./sample_term { ExamTerm, SampleTerm, finish }
-import ./school { School, choice_id, question }
+import ./sample_term { ExamTerm, SampleTerm }
+import ./school { School }
 
 with scenarios
 
@@ -33,7 +30,7 @@ test "a student who cleared their answer missed the quiz, as did one who joined 
     school = School()
     (quiz, ann) = (school.plain_quiz("Myths", 1), school.enroll("ann"))
     quiz.sit(ann, "A3")
-    finish(quiz, [(ann, "--")])
+    quiz.finish([(ann, "--")])
     expect school.term_of("ann") == "missed = 0 of 3, 0.0"
   })
 }
@@ -94,19 +91,14 @@ test "halves round away from zero, and a quiz with nothing to win counts for nob
   play(() => {
     school = School()
     (flo, gus) = (school.enroll("flo"), school.enroll("gus"))
-    finish(school.plain_quiz("Long", 16), [(flo, "A3"), (gus, "A3 B3")])
+    school.plain_quiz("Long", 16).finish([(flo, "A3"), (gus, "A3 B3")])
     expect school.term_of("flo") == "3 = 3 of 48, 6.3"
     expect school.term_of("gus") == "-3 = -3 of 48, -6.3"
 
-    var quiz = school.empty_draft()
     only_loss = Stake { gain: 0, loss: 6 }
     points = Points { guessing: only_loss, fairly_sure: only_loss, certain: only_loss }
-    _ = school.teacher.send(
-      Server.drafts.set_points(quiz.id, Edit.of(scoring.usual_points, points))
-    )
-    quiz.add(question("Why?", ["Yes", "No"], 'A'))
-    quiz.open()
-    finish(quiz, [(flo, "B3")])
+    quiz = school.plain_quiz("Myths", 1, points: points)
+    quiz.finish([(flo, "B3")])
     for drops in 0..=1 {
       school.set_drops(drops)
       expect school.term_of("flo") == "3, -6 = 3 of 48, 6.3"
@@ -145,7 +137,7 @@ test "a student with full marks loses their oldest quiz" {
     school = School()
     flo = school.enroll("flo")
     for count in [1, 4, 10] {
-      finish(school.plain_quiz("Quiz", count), [(flo, "A3 ".repeat(count).trim())])
+      school.plain_quiz("Quiz", count).finish([(flo, "A3 ".repeat(count).trim())])
     }
 
     school.set_drops(1)
@@ -157,13 +149,7 @@ test "the marks and the drops follow a corrected key" {
   play(() => {
     SampleTerm { school, warm_up, .. } = SampleTerm()
     school.set_drops(1)
-    change = Edit.of(
-      Correction { right_choice: choice_id('A'), explanation: "" },
-      Correction { right_choice: choice_id('B'), explanation: "" },
-    )
-    _ = school.teacher.send(
-      Server.corrections.correct_key(warm_up.id, warm_up.question_ids[0], change)
-    )
+    _ = school.teacher.send(warm_up.correcting(0, 'A', 'B'))
     expect school.term_of("ann") == "1, 12, (6) = 13 of 15, 86.7"
     expect school.term_of("bo") == "3, (-2), missed = 3 of 33, 9.1"
     expect school.term_of("ed") == "(-6), 8, missed = 8 of 42, 19.0"
@@ -204,7 +190,7 @@ test "if there are too few others they all go, but not if that would lower the m
 test "the label doesn't make a quiz count that's excused, practice or from before they joined" {
   play(() => {
     ExamTerm { school, weeks, exam, .. } = ExamTerm()
-    school.teacher.send(exam.excusing(school.id_of("ed"), true))
+    school.excuse("ed", exam)
     expect school.term_of("ed") == "(0), 9, excused = 9 of 12, 75.0"
 
     exam.set_practice(true)

@@ -1,14 +1,13 @@
 // Plays generated terms on the server and on a plain model, which is written from the rules in
 // NOTES.md, and compares each row of the gradebook and what each student is shown.
-import calls { Edit }
+import calls
 import test_tabs
 import server/scenarios { TestClient, kill, start }
-import ./corrections { Correction }
 import ./main { play }
 import ./overview
 import ./people { invited }
 import ./results { notice_above_score }
-import ./school { School, TestQuiz, choice_id }
+import ./school { School, TestQuiz }
 
 type Student = ann | bo
 type Position = Int where 0 <= it <= 3
@@ -153,15 +152,8 @@ fn Model.play(edit self, step: Step) {
     }
     :correct(at) => {
       edit held = @held[at % @held.size]
-      keys = [choice_id('A'), choice_id('B')].map(right_choice => Correction {
-        right_choice,
-        explanation: "",
-      })
-
-      change = Edit.of(keys[Int(held.is_corrected)], keys[Int(not held.is_corrected)])
-      _ = teacher.send(
-        Server.corrections.correct_key(held.quiz.id, held.quiz.question_ids[0], change)
-      )
+      (from, to): (u8, u8) = if held.is_corrected { ('B', 'A') } else { ('A', 'B') }
+      _ = teacher.send(held.quiz.correcting(0, from, to))
       held.is_corrected = not held.is_corrected
     }
     :crash => {
