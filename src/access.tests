@@ -2,9 +2,7 @@ import calls { Edit }
 import server/access_test { Customer }
 import server/scenarios { TestClient, anonymous, checkpoint }
 import server/two_worlds
-import ./account { joined, mailed_code, signed_in }
 import ./main { play }
-import ./people { invited }
 import ./school { School, TestQuiz, question }
 import ./classes
 import ./drafts
@@ -14,6 +12,9 @@ import ./overlaps
 import ./quizzes
 import ./reports
 import ./reset
+import ./users { invited, joined, mailed_code, signed_in }
+import ./people
+import ./account
 
 // This fails if a user can see or change what's another's, or use what's only for admins. It finds
 // each export by itself.

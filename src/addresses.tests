@@ -1,9 +1,10 @@
-import test_tabs { BrowserTab, css }
+import test_tabs { css }
 import server/scenarios { TestClient, becomes_true }
-import ./account { joined, signed_in }
 import ./main { play }
-import ./people { invited }
 import ./school { School }
+import ./screens { sheet_rows, table_rows }
+import ./users { invited, joined, signed_in }
+import ./people
 
 with scenarios, test_tabs
 
@@ -12,16 +13,6 @@ fn namesake(school: School, mailbox: Str) -> (TestClient, Text) {
   (student, id) = invited(mailbox, called: "Sam Lee")
   school.admit(student)
   (student, id)
-}
-
-fn table_rows(tab: BrowserTab) -> List<Text> {
-  tab.texts(css("tbody :is(th, td)")).chunks(7).map(row => row.join(","))
-}
-
-fn sheet_rows(tab: BrowserTab) -> List<Text> {
-  tab.click("Download scores")
-  file = tab.downloads().last() else panic("there's a download")
-  file.body.utf8_lossy().replace("\"", "").lines().map(line => Text(line))
 }
 
 test "a teacher tells two namesakes apart, even once one has been removed" {
@@ -39,11 +30,11 @@ test "a teacher tells two namesakes apart, even once one has been removed" {
     ]
 
     report = school.teacher.open_tab("/quizzes/{quiz.id}")
-    expect sheet_rows(report) == sheet
+    expect sheet_rows(report, :scores) == sheet
     report.click(css("summary"))
     expect not report.screen().contains("@")
     report.click("Students")
-    expect table_rows(report) == sheet[1..].map(row => row.replace("-", "−"))
+    expect table_rows(report, between: ",") == sheet[1..].map(row => row.replace("-", "−"))
 
     for (sam, other) in [(sams[0], "sam2"), (sams[1], "sam1")] {
       tab = sam.open_tab("/")
@@ -61,8 +52,8 @@ test "a teacher tells two namesakes apart, even once one has been removed" {
     desk.click("Remove")
     expect desk.texts(css(".roster .email")) == ["sam1@example.com"]
     report.reload()
-    expect sheet_rows(report) == sheet
-    expect table_rows(report) == sheet[1..].map(row => row.replace("-", "−"))
+    expect sheet_rows(report, :scores) == sheet
+    expect table_rows(report, between: ",") == sheet[1..].map(row => row.replace("-", "−"))
   })
 }
 
@@ -149,9 +140,9 @@ test "each mark comes with its own student's address, and the teacher is sent no
 
     quiz.close()
     tab = school.teacher.open_tab("/quizzes/{quiz.id}?show=students")
-    expect sheet_rows(tab)[1..] == rows
+    expect sheet_rows(tab, :scores)[1..] == rows
     if not rows.is_empty() {
-      expect table_rows(tab) == rows.map(row => row.replace("-", "−"))
+      expect table_rows(tab, between: ",") == rows.map(row => row.replace("-", "−"))
     }
 
     tab.click("Science")

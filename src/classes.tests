@@ -1,12 +1,12 @@
 import test_tabs { css, open_tab }
 import server/scenarios { becomes_true, wait }
-import ./account { join_by_form, joined, signed_in }
 import ./main { play }
-import ./people { invited }
 import ./school { School, is_refused }
 import ./overview
 import ./home
 import ./quizzes
+import ./users { invited, join_by_form, joined, signed_in }
+import ./people
 
 with scenarios
 

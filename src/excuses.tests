@@ -2,14 +2,14 @@ import calls { Seen }
 import tasks
 import test_tabs { css }
 import server/scenarios
-import ./account { signed_in }
 import ./classes
 import ./gradebook
 import ./main { play }
-import ./people { invited }
 import ./quizzes
 import ./sample_term { SampleTerm }
 import ./school { School, is_refused }
+import ./screens { open_gradebook }
+import ./users { invited, signed_in }
 
 with scenarios
 
@@ -85,7 +85,7 @@ test "a teacher excuses a student on the paper that their cell leads to, and und
     with test_tabs {
   play(() => {
     SampleTerm { school, .. } = SampleTerm()
-    tab = school.teacher.open_tab("/classes/{school.class_id}/gradebook")
+    tab = open_gradebook(school)
     cell = css("tbody tr:last-child td:last-child a")
     for (button, shown) in [("Excuse", "Excused"), ("Undo the excuse", "Missed")] {
       tab.click(cell)

@@ -1,23 +1,14 @@
 import calls { Seen }
 import test_tabs { BrowserTab, css }
 import server/scenarios { becomes_true, wait }
-import ./account { joined, signed_in }
 import ./main { play }
-import ./people { invited }
 import ./quizzes
 import ./sample_term { ExamTerm, SampleTerm }
 import ./school { School }
+import ./screens { open_gradebook, sheet_rows, table_rows }
+import ./users { invited, joined, signed_in }
 
 with scenarios, test_tabs
-
-fn open_gradebook(school: School) -> BrowserTab {
-  school.teacher.open_tab("/classes/{school.class_id}/gradebook")
-}
-
-fn table_rows(tab: BrowserTab) -> List<Text> {
-  width = tab.count(css("thead th"))
-  tab.texts(css("tbody :is(th, td)")).chunks(width).map(row => row.join(" | "))
-}
 
 fn names(tab: BrowserTab) -> List<Text> { table_rows(tab).map(row => Text(row.cut(' ').0)) }
 
@@ -133,7 +124,7 @@ test "a class of over 200 is in pages, and all of it is in the spreadsheet" {
     for n in 0..201 { _ = joined("s{n.zero_pad(3)}").send(joining) }
 
     tab = open_gradebook(school)
-    expect names(tab).size == 200 and sheet_rows(tab).size == 202
+    expect names(tab).size == 200 and sheet_rows(tab, :gradebook).size == 202
     tab.click("Next page")
     expect names(tab) == ["s200"]
   })
@@ -286,13 +277,6 @@ test "no table loses a column on paper, however long its names, addresses and ti
 
 // ## The spreadsheet
 
-fn sheet_rows(tab: BrowserTab) -> List<Text> {
-  tab.click("Download")
-  file = tab.downloads().last() else panic("there's a download")
-  expect file.name == "Science gradebook.csv" and file.body.starts_with("\u{feff}")
-  file.body.utf8_lossy().replace("\"", "").lines().map(line => Text(line))
-}
-
 test "the spreadsheet has every student in order of name, however the screen is sorted or searched" {
   play(() => {
     SampleTerm { school, .. } = SampleTerm()
@@ -301,7 +285,7 @@ test "the spreadsheet has every student in order of name, however the screen is 
     tab.click("Term mark")
     tab.type(css("input[type=search]"), "cy@")
     expect becomes_true(5s, () => names(tab) == ["cy"])
-    expect sheet_rows(tab) == [
+    expect sheet_rows(tab, :gradebook) == [
       "Student,Email,Warm-up (3),Myths (12),Forces (30),Points,Out of,Term mark,Certain,Certain and wrong,Dropped",
       "ann,ann@example.com,0,12,6,12,15,80.0,9,1,Forces",
       "bo,bo@example.com,-6,-2,Missed,-2,42,-4.8,1,1,Warm-up",
@@ -319,14 +303,14 @@ test "the spreadsheet shows excuses, practice and several drops, and leaves out 
     school.excuse("bo", forces)
     school.remove(school.id_of("ed"))
     tab = open_gradebook(school)
-    rows = sheet_rows(tab)
+    rows = sheet_rows(tab, :gradebook)
     expect rows.size == 5 and names(tab) == ["ann", "bo", "cy", "di"]
     expect rows[1] == "ann,ann@example.com,0,12,6,12,12,100.0,9,1,Warm-up; Forces"
     expect rows[2] == "bo,bo@example.com,-6,-2,Excused,-2,12,-16.7,1,1,Warm-up"
 
     myths.set_practice(true)
     tab.reload()
-    expect sheet_rows(tab)[0].contains(",Warm-up (3),Myths (12, practice),Forces (30),")
+    expect sheet_rows(tab, :gradebook)[0].contains(",Warm-up (3),Myths (12, practice),Forces (30),")
   })
 }
 
@@ -340,7 +324,7 @@ test "a column is headed as never dropped, unless it's practice too" {
       tab = open_gradebook(school)
       expect tab.texts(css(".quiz-heading small"))
         == ["out of 6", "out of 12", "out of 30, {label}"]
-      rows = sheet_rows(tab)
+      rows = sheet_rows(tab, :gradebook)
       expect rows[0].contains(",Week 1 (6),Week 2 (12),Final (30, {label}),")
       expect rows[1] == "ann,ann@example.com,1,12,9,{anns},7,0,Week 1"
     }
@@ -355,7 +339,7 @@ test "the spreadsheet waits for the drops that were just picked" {
     expect tab.is_disabled("Download")
     tab.set_network(:ok)
     wait(20s)
-    expect sheet_rows(tab)[1] == "ann,ann@example.com,0,12,6,12,15,80.0,9,1,Forces"
+    expect sheet_rows(tab, :gradebook)[1] == "ann,ann@example.com,0,12,6,12,15,80.0,9,1,Forces"
   })
 }
 
@@ -373,7 +357,7 @@ test "namesakes are in order of address, and neither a name nor a title runs as 
     school.set_drops(1)
     tab = open_gradebook(school)
     expect tab.texts(css(".student small")) == ["sam1@example.com", "sam2@example.com"]
-    rows = sheet_rows(tab)
+    rows = sheet_rows(tab, :gradebook)
     expect rows[0].contains(",'=2+2 (3),")
     expect rows[1..] == [
       "'=1+1,sam1@example.com,Missed,2,2,3,66.7,0,0,'=2+2",

@@ -2,10 +2,11 @@ import calls { Edit }
 import test_tabs { BrowserTab, css }
 import server/scenarios { becomes_true, wait }
 import ./content { Choice, Stage }
-import ./drafts { Disguise, Look, pasted_as }
+import ./drafts
 import ./main { play }
-import ./people { invited }
+import ./pasted_text { Disguise, Look, pasted_as }
 import ./school { School, TestQuiz, question }
+import ./users { invited }
 
 with scenarios, test_tabs
 

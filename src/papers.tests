@@ -2,10 +2,10 @@ import tasks
 import test_tabs { BrowserTab, css }
 import server/scenarios { anonymous, kill, start, wait }
 import ../share/scoring { Confidence }
-import ./account { joined, signed_in }
 import ./main { play }
 import ./school { School, is_refused }
 import ./quiz_view
+import ./users { joined, signed_in }
 
 with scenarios
 

@@ -1,9 +1,8 @@
 import test_tabs { css }
 import server/scenarios { becomes_true }
-import ./account { signed_in }
 import ./main { play }
-import ./people { invited }
 import ./school { School, is_refused }
+import ./users { invited, signed_in }
 
 with scenarios, test_tabs
 

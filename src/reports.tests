@@ -1,9 +1,9 @@
 import test_tabs { css }
 import server/scenarios
-import ./account { signed_in }
 import ./main { play }
-import ./people { invited }
 import ./school { School, TestQuiz, is_refused }
+import ./screens { sheet_lines, table_rows }
+import ./users { invited, signed_in }
 
 with scenarios
 
@@ -108,7 +108,7 @@ test "the report has the class's chart, each student's score, and their papers" 
     expect tab.texts(css(".chart .bar")) == ["20%", "33%", "57%"]
 
     tab.click("Students")
-    expect tab.texts(css("tbody :is(th, td)")).chunks(7).map(row => row.join(" ")) == [
+    expect table_rows(tab, between: " ") == [
       "ann ann@example.com −1 2 2 1 0",
       "bo bo@example.com −29 0 4 2 0",
       "cy cy@example.com 2 1 2 0 1",
@@ -136,10 +136,7 @@ test "a teacher downloads the scores" with test_tabs {
   play(() => {
     quiz = finished_quiz(School())
     tab = quiz.teacher.open_tab("/quizzes/{quiz.id}")
-    tab.click("Download scores")
-    expect tab.downloads().map(file => file.name) == ["Myths.csv"]
-    expect tab.downloads()[0].body.starts_with("\u{feff}")
-    expect tab.downloads()[0].body.utf8_lossy().lines() == [
+    expect sheet_lines(tab, :scores) == [
       "Student,Email,Score,Right,Wrong,Certain and wrong,Blank",
       `"ann","ann@example.com","-1","2","2","1","0"`,
       `"bo","bo@example.com","-29","0","4","2","0"`,
@@ -147,6 +144,7 @@ test "a teacher downloads the scores" with test_tabs {
       `"di","di@example.com","15","3","1","0","0"`,
       `"ed","ed@example.com","0","0","0","0","4"`,
     ]
+    expect tab.downloads().size == 1
   })
 }
 

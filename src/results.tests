@@ -5,6 +5,7 @@ import server/scenarios { becomes_true, wait }
 import ./main { play }
 import ./quiz_view
 import ./school { School, TestQuiz, uneven_points }
+import ./screens { notice_above_score }
 
 with scenarios, test_tabs
 
@@ -239,8 +240,4 @@ test "a quiz's page says that it was missed, excused or before the student joine
       expect [ed, cy].map(student => student.send(Server.quiz_view.show(quiz.id))) == others
     }
   })
-}
-
-pub fn notice_above_score(tab: BrowserTab) -> Text {
-  tab.texts(css(".alert:has(~ .summary)")).join(" ")
 }

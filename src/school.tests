@@ -3,7 +3,6 @@
 import calls { Edit, ExportCall, Seen }
 import server/scenarios { TestClient }
 import ../share/scoring { Answer, Confidence, Points, Stake }
-import ./account { joined }
 import ./classes
 import ./content { Choice }
 import ./corrections { Correction }
@@ -11,13 +10,13 @@ import ./drafts { Script, Wording }
 import ./excuses
 import ./gradebook { Gradebook, Row }
 import ./overview { TeacherOverview }
-import ./people { invited }
 import ./reports { Report }
 import ./quizzes
 import ./quiz_view
 import ./papers
 import ./term_marks { Drops }
 import ./terms { Cell }
+import ./users { invited, joined }
 
 pub data School { teacher: TestClient, class_id: Text }
 

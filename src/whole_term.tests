@@ -5,9 +5,9 @@ import test_tabs
 import server/scenarios { TestClient, kill, start }
 import ./main { play }
 import ./overview
-import ./people { invited }
-import ./results { notice_above_score }
 import ./school { School, TestQuiz }
+import ./screens { notice_above_score }
+import ./users { invited }
 
 type Student = ann | bo
 type Position = Int where 0 <= it <= 3
