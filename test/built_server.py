@@ -6,6 +6,7 @@ import subprocess
 import time
 import urllib.request
 import uuid
+from concurrent.futures import ThreadPoolExecutor
 from pathlib import Path
 
 LOG = Path("server.log")
@@ -48,6 +49,11 @@ def new_student(number, class_code):
     student.call("account/join", **details, code=code)
     student.call("classes/join", code=class_code)
     return student
+
+
+def new_students(count, class_code):
+    with ThreadPoolExecutor(4) as pool:
+        return list(pool.map(lambda number: new_student(number, class_code), range(count)))
 
 
 def new_class():

@@ -3,12 +3,10 @@ import base64
 import fcntl
 import json
 import os
-import re
 import shutil
 import subprocess
 import tempfile
 import time
-import zlib
 from contextlib import contextmanager
 
 
@@ -150,47 +148,6 @@ class Tab:
         return [grays[at : at + clip["width"]] for at in range(0, len(grays), clip["width"])]
 
     def print(self, is_landscape):
-        """Prints on A4, and returns the words on each sheet, in the order that they were drawn."""
+        """Prints on A4, and returns the PDF."""
         paper = {"paperWidth": 8.27, "paperHeight": 11.69, "landscape": is_landscape}
-        return sheets_of(base64.b64decode(self.send("Page.printToPDF", **paper)["data"]))
-
-
-def sheets_of(pdf):
-    """Reads just enough of PDF for what Chromium writes."""
-    parts = dict(re.findall(rb"(\d+) 0 obj\n(.*?)\nendobj\n", pdf, re.S))
-
-    def stream(part, name):
-        number = re.search(rb"/%s (\d+) 0 R" % name, part)[1]
-        return zlib.decompress(parts[number].split(b"stream\n", 1)[1]).decode("latin-1")
-
-    def letters_of(font):
-        table, letters = stream(font, b"ToUnicode").split("endcodespacerange")[1], {}
-        for first, last, to in re.findall(r"^<(\w+)>(?: <(\w+)>)? <(\w+)>$", table, re.M):
-            for step in range(int(last or first, 16) - int(first, 16) + 1):
-                units = (int(to, 16) + step).to_bytes(len(to) // 2, "big")
-                letters[int(first, 16) + step] = units.decode("utf-16-be")
-        return letters
-
-    def words_on(page):
-        fonts = {name.decode(): parts[at] for name, at in re.findall(rb"/(F\d+) (\d+) 0 R", page)}
-        fonts, text = {name: letters_of(font) for name, font in fonts.items()}, ""
-        for name, glyphs in re.findall(r"/(F\d+) \S+ Tf|<(\w+)> Tj", stream(page, b"Contents")):
-            if name:
-                letters, text = fonts[name], text + " "
-            text += "".join(letters[int(glyph, 16)] for glyph in re.findall("....", glyphs))
-        return text.split()
-
-    return [words_on(part) for part in parts.values() if part.startswith(b"<</Type /Page\n")]
-
-
-# How far apart two grays have to be for the difference to be seen at all, or to stand out.
-FAINT, PLAIN = 10, 100
-
-
-def share(marks):
-    return sum(marks) / len(marks)
-
-
-def changed_share(picture, other, by=PLAIN):
-    """The share of their pixels in which two pictures differ."""
-    return share([abs(a - b) > by for a, b in zip(b"".join(picture), b"".join(other))])
+        return base64.b64decode(self.send("Page.printToPDF", **paper)["data"])

@@ -1,7 +1,8 @@
 #!/usr/bin/env python3
 """Finds each screen's marks and bars, and checks that forced colors hide none of them."""
 from built_server import Person, Quiz, new_class, new_student, with_server
-from chromium import FAINT, Tab, changed_share, chromium
+from chromium import Tab, chromium
+from pictures import FAINT, changed_share
 
 # Lists whatever a screen shows without words, each with a way to take it away and to put it back.
 FIND_MARKS = """(() => {

@@ -3,7 +3,8 @@
 from itertools import combinations
 
 from built_server import Quiz, new_class, new_student, with_server
-from chromium import PLAIN, Tab, changed_share, chromium, share
+from chromium import Tab, chromium
+from pictures import PLAIN, changed_share, share
 
 OPTIONS = ".question:first-child .option"
 OPTION_NAMES = ["A", "B", "Guessing", "Fairly sure", "Certain"]

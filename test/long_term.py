@@ -5,44 +5,23 @@ from concurrent.futures import ThreadPoolExecutor
 from decimal import ROUND_HALF_UP, Decimal
 from itertools import combinations
 
-from built_server import new_class, new_student, with_server
+from built_server import Quiz, new_class, new_students, with_server
 
 DROPS = 3
 
-# What each answer earns on the usual points. The right choice is always the first.
-EARNED = {
-    (1, "guessing"): 1,
-    (1, "fairly_sure"): 2,
-    (1, "certain"): 3,
-    (2, "guessing"): 0,
-    (2, "fairly_sure"): -2,
-    (2, "certain"): -6,
-}
+# What each answer earns on the usual points, when A is right.
+EARNED = {"A1": 1, "A2": 2, "A3": 3, "B1": 0, "B2": -2, "B3": -6}
 
 
 def hold_quiz(teacher, class_id, students, question_count, rng):
     """Returns its id, and each student's score, which is None if they missed it."""
-    quiz_id = teacher.call("quizzes/create", class_id=class_id, title="Weekly")
-    choices = [{"id": 1, "text": "Yes"}, {"id": 2, "text": "No"}]
-    for _ in range(question_count):
-        wording = {"prompt": "Why?", "choices": choices, "right_choice": 1}
-        teacher.call("drafts/add_question", quiz_id=quiz_id, wording=wording)
-    script = teacher.call("quiz_view/show", quiz_id=quiz_id)["script"]
-    teacher.call("quizzes/open", seen=script)
-
-    def sit(student, paper):
-        for question, (choice, confidence) in zip(script["questions"], paper):
-            answer = {"choice": choice, "confidence": confidence}
-            student.call(
-                "papers/save_answer", quiz_id=quiz_id, question_id=question["id"], answer=answer
-            )
-
+    quiz = Quiz(teacher, class_id, "Weekly", question_count).open()
     papers = [rng.choices(list(EARNED), k=rng.randint(0, question_count)) for _ in students]
     with ThreadPoolExecutor(30) as pool:
-        list(pool.map(sit, students, papers))
-    teacher.call("quizzes/close", quiz_id=quiz_id)
+        list(pool.map(quiz.sit, students, map(" ".join, papers)))
+    quiz.close()
     scores = [sum(EARNED[answer] for answer in paper) if paper else None for paper in papers]
-    return quiz_id, scores
+    return quiz.id, scores
 
 
 def best_by_trying_all(scores, tops, labelled):
@@ -61,8 +40,7 @@ def best_by_trying_all(scores, tops, labelled):
 
 def run_term():
     teacher, class_id, class_code = new_class()
-    with ThreadPoolExecutor(4) as pool:
-        students = list(pool.map(lambda number: new_student(number, class_code), range(150)))
+    students = new_students(150, class_code)
     rng = random.Random(1)
     sizes = [rng.randint(1, 4) for _ in range(40)]
     quiz_ids, columns = zip(*[hold_quiz(teacher, class_id, students, size, rng) for size in sizes])

@@ -1,10 +1,10 @@
 #!/usr/bin/env python3
 """Prints the gradebook of 150 students and 40 quizzes with the longest titles, and reads it back."""
 import re
-from concurrent.futures import ThreadPoolExecutor
 
-from built_server import Quiz, new_class, new_student, with_server
+from built_server import Quiz, new_class, new_students, with_server
 from chromium import Tab, chromium
+from pdf_text import sheets_of
 
 TITLES = [f"Week-{week:02} {'on what we all get wrong ' * 4}and the rest" for week in range(40)]
 
@@ -24,8 +24,7 @@ def read_back(sheets):
 
 def print_term():
     teacher, class_id, class_code = new_class()
-    with ThreadPoolExecutor(4) as pool:
-        students = list(pool.map(lambda number: new_student(number, class_code), range(150)))
+    students = new_students(150, class_code)
 
     # Each student is wrong in one week, and misses the rest.
     for week, title in enumerate(TITLES):
@@ -38,7 +37,7 @@ def print_term():
         tab = Tab(browser, teacher)
         tab.visit(f"/classes/{class_id}/gradebook", showing=".more-to-right")
         for is_landscape in [False, True]:
-            cells = read_back(tab.print(is_landscape))
+            cells = read_back(sheets_of(tab.print(is_landscape)))
             count = sum(len(row) for row in cells.values())
             assert count == 6000, f"{count} cells were printed"
             for number, row in cells.items():
