@@ -6,9 +6,9 @@ import ./classes
 import ./gradebook
 import ./main { play }
 import ./quizzes
-import ./sample_term { SampleTerm }
+import ./sample_term { SampleTerm, TwoWeeks }
 import ./school { School, is_refused }
-import ./screens { open_gradebook }
+import ./screens { notice_above_score, open_gradebook }
 import ./users { invited, signed_in }
 
 with scenarios
@@ -105,6 +105,23 @@ test "a removed student's paper has no way to excuse them" with test_tabs {
     school.remove(id)
     tab = school.teacher.open_tab("/quizzes/{myths.id}/papers/{id}")
     expect tab.is_visible("ed's score") and not tab.is_visible("Excuse")
+  })
+}
+
+test "a student's paper says nothing of their excuse while they're removed, and has it once they rejoin"
+    with test_tabs {
+  play(() => {
+    TwoWeeks { school, weeks, ann, .. } = TwoWeeks()
+    id = school.id_of("ann")
+    school.excuse("ann", weeks[1])
+    school.remove(id)
+    tab = school.teacher.open_tab("/quizzes/{weeks[1].id}/papers/{id}")
+    expect tab.is_visible("3 out of 3") and not tab.screen().lower_ascii().contains("excuse")
+
+    school.admit(ann)
+    tab.reload()
+    expect tab.is_visible("Undo the excuse")
+    expect notice_above_score(tab) == "ann is excused, so this quiz isn't in their term mark."
   })
 }
 

@@ -1,11 +1,12 @@
-import calls { Seen }
+import calls { Edit, Seen }
 import test_tabs { BrowserTab, css }
 import server/scenarios { becomes_true, wait }
+import ./classes
 import ./main { play }
 import ./quizzes
-import ./sample_term { ExamTerm, SampleTerm }
-import ./school { School }
-import ./screens { open_gradebook, sheet_rows, table_rows }
+import ./sample_term { ExamTerm, SampleTerm, TwoWeeks }
+import ./school { School, TestQuiz }
+import ./screens { notice_above_score, open_gradebook, sheet_lines, sheet_rows, table_rows }
 import ./users { invited, joined, signed_in }
 
 with scenarios, test_tabs
@@ -147,6 +148,51 @@ test "a teacher sets the drops, and is shown the rule and which were dropped" {
   })
 }
 
+test "a dropped quiz keeps its score or its words, which only the student's own page repeats" {
+  play(() => {
+    TwoWeeks { school, weeks, bo, .. } = TwoWeeks()
+    tab = open_gradebook(school)
+    expect table_rows(tab) == [
+      "ann ann@example.com | 100.0% | 3 of 3 | 2 | 1 | −6 dropped | 3",
+      "bo bo@example.com | 100.0% | 3 of 3 | 1 | 0 | Missed dropped | 3",
+    ]
+
+    own = bo.open_tab("/quizzes/{weeks[0].id}")
+    expect notice_above_score(own).starts_with("Missed.") and own.is_visible("0 out of 3")
+    tab.click("Missed dropped")
+    expect tab.is_visible("0 out of 3") and tab.is_visible("Excuse")
+    expect notice_above_score(tab) == ""
+  })
+}
+
+fn rename(quiz: TestQuiz, from: Str, to: Str) {
+  _ = quiz.teacher.send(Server.quizzes.rename(quiz.id, Edit.of(Text(from), Text(to))))
+}
+
+// Ann is certain and right in each of them.
+fn four_weeks(school: School) -> List<TestQuiz> {
+  ann = school.enroll("ann")
+  weeks = List.filled_by(4, i => school.plain_quiz("Week {i + 1}", 1))
+  for week in weeks { week.finish([(ann, "A3")]) }
+  weeks
+}
+
+test "renaming a quiz and its class keeps the quiz's column, its label and the drops" {
+  play(() => {
+    school = School()
+    first = copy four_weeks(school)[0]
+    school.set_drops(1)
+    first.set_never_dropped(true)
+    rename(first, "Week 1", "Exam")
+    _ = school.teacher.send(Server.classes.rename(school.class_id, Edit.of("Science", "Physics")))
+    tab = open_gradebook(school)
+    expect tab.texts(css(".quiz-heading"))[..2]
+      == ["Exam out of 3, never dropped", "Week 2 out of 3"]
+    expect table_rows(tab)
+      == ["ann ann@example.com | 100.0% | 9 of 9 | 4 | 0 | 3 | 3 dropped | 3 | 3"]
+  })
+}
+
 test "four drops are refused, and so is a negative number" {
   play(() => {
     school = School()
@@ -244,6 +290,42 @@ test "the printout has what the screen lists, for any number of quizzes and in a
       expect tab.texts(css(".student")).chunks(students.size).all(listed => listed == students)
       expect tab.texts(css(".quiz-heading")) == headings
       expect students.map(student => printed_for(tab, student)) == rows
+      tab.set_printing(false)
+    }
+  })
+}
+
+// Has a count for each printed table, whose headings begin with that of the names.
+fn columns_beside_names(tab: BrowserTab) -> List<Int> {
+  var counts = List<Int>()
+  for heading in tab.texts(css("thead th")) {
+    if heading == "Student" { counts.push(0) } else { counts[counts.size - 1] += 1 }
+  }
+
+  counts
+}
+
+test "a printout has 8 columns to a table, or 5 for a title of over 40 characters or a word of over 9" {
+  set_time_limit(5m)
+  play(() => {
+    school = School()
+    first = copy four_weeks(school)[0]
+    forty = "{"Week ".repeat(7)}Forty"
+    layouts: List<(Text, List<Int>)> = [
+      ("Week 1", [8]),
+      ("Magnetism", [8]),
+      (forty, [8]),
+      ("Atmosphere", [5, 3]),
+      ("{forty}1", [5, 3]),
+    ]
+    tab = open_gradebook(school)
+    var title: Text = "Week 1"
+    for (next, widths) in layouts {
+      rename(first, title, next)
+      title = next
+      tab.reload()
+      start_printing(tab, :portrait)
+      expect columns_beside_names(tab) == widths
       tab.set_printing(false)
     }
   })
@@ -363,5 +445,22 @@ test "namesakes are in order of address, and neither a name nor a title runs as 
       "'=1+1,sam1@example.com,Missed,2,2,3,66.7,0,0,'=2+2",
       "'=1+1,sam2@example.com,Missed,3,3,3,100.0,1,0,'=2+2",
     ]
+  })
+}
+
+test "both spreadsheets order names as a reader would, and quote them" {
+  play(() => {
+    school = School()
+    for i, name in ["Zoe", `Lee, "Sam"`, "Émile", "adam"] {
+      school.admit(invited("s{i}", called: name).0)
+    }
+
+    quiz = school.plain_quiz("Myths", 1)
+    quiz.close()
+    report = school.teacher.open_tab("/quizzes/{quiz.id}")
+    for lines in [sheet_lines(report, :scores), sheet_lines(open_gradebook(school), :gradebook)] {
+      expect lines[1..].map(line => Text(line.cut_text(`,"s`).0))
+        == [`"adam"`, `"Émile"`, `"Lee, ""Sam"""`, `"Zoe"`]
+    }
   })
 }

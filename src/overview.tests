@@ -1,5 +1,6 @@
 import test_tabs { BrowserTab, css }
 import server/scenarios { becomes_true, wait }
+import ../share/scoring { Points, Stake }
 import ./main { play }
 import ./sample_term { ExamTerm, SampleTerm }
 import ./school { School }
@@ -147,5 +148,26 @@ test "a drop isn't said to lower the mark if there's no quiz for it to take" {
     for week in weeks { week.set_never_dropped(true) }
     tab = ann.open_tab("/classes/{school.class_id}")
     expect_term([tab], ["45.8% 22 out of 48", "Never dropped:", "Week 1", "Week 2", "Final"])
+  })
+}
+
+test "a student's term gives the first of excused, practice, no points to win and joined later" {
+  play(() => {
+    (school, nothing) = (School(), Stake { gain: 0, loss: 0 })
+    points = Points { guessing: nothing, fairly_sure: nothing, certain: nothing }
+    survey = school.plain_quiz("Survey", 1, points: points)
+    survey.close()
+    tab = school.enroll("cy").open_tab("/classes/{school.class_id}")
+    no_mark = "No mark since no quiz counts yet"
+    expect_term([tab], [no_mark, "No points to win, so not counted:", "Survey"])
+    expect tab.texts(css(".standing")) == ["Joined later"]
+
+    survey.set_practice(true)
+    expect_term([tab], [no_mark, "Practice, so not counted:", "Survey"])
+    expect tab.texts(css(".standing")) == ["Joined later"]
+
+    school.excuse("cy", survey)
+    expect_term([tab], [no_mark, "Excused, so not counted:", "Survey"])
+    expect tab.texts(css(".standing")) == ["Excused"]
   })
 }

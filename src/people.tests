@@ -1,10 +1,11 @@
 import test_tabs { open_tab }
-import server/scenarios { anonymous, checkpoint }
+import server/scenarios { TestClient, anonymous, checkpoint, start }
 import ./main { play }
 import ./people
 import ./reset
 import ./home
-import ./users { account_id, invited, mailed_code, signed_in }
+import ./school { is_refused }
+import ./users { account_id, invited, joined, mailed_code, signed_in }
 
 test "an admin invites someone as a teacher, demotes them, and disables them"
     with scenarios, test_tabs {
@@ -49,4 +50,34 @@ test "an admin can disable another, even the first, but not themselves" with sce
     expect first.send(Server.people.list()) fails e and e.kind is :signed_out
     expect ann.send(Server.people.set_disabled(ann_id, true)) fails e and e.kind is :forbidden
   })
+}
+
+test "a withdrawn invitation ends its link, and frees its address for a student's account"
+    with scenarios, test_tabs {
+  play(() => {
+    (admin, since) = (signed_in("admin"), checkpoint())
+    admin.send(Server.people.invite("di", "di@example.com", :teacher))
+    (code, office) = (mailed_code("di", since), admin.open_tab("/people"))
+    office.click("Change di@example.com")
+    office.click("Withdraw invitation")
+    expect not office.screen().contains("di@example.com")
+
+    using_link = Server.reset.set_password(code, "a-password")
+    expect is_refused(anonymous(), using_link, "This link has been used or has expired.")
+    _ = joined("di")
+    expect roles_of(admin) == ["admin@example.com admin", "di@example.com student"]
+  })
+}
+
+test "a new ADMIN_EMAIL adds an admin, even while the first can sign in" with scenarios {
+  play(() => {
+    start(["ADMIN_EMAIL=other@example.com"])
+    for name in ["admin", "other"] {
+      expect roles_of(signed_in(name)) == ["admin@example.com admin", "other@example.com admin"]
+    }
+  })
+}
+
+fn roles_of(admin: TestClient) -> List<Text> {
+  admin.send(Server.people.list()).map(it => "{it.email} {it.role.name}").sorted()
 }

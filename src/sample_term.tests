@@ -28,6 +28,19 @@ pub fn SampleTerm.new() -> SampleTerm {
   SampleTerm { school, warm_up, myths, forces, ann, ed }
 }
 
+pub data TwoWeeks { school: School, weeks: List<TestQuiz>, ann: TestClient, bo: TestClient }
+
+// This class drops one quiz. Ann scores −6 and 3, and Bo misses the first and then scores 3.
+pub fn TwoWeeks.new() -> TwoWeeks {
+  school = School()
+  (ann, bo) = (school.enroll("ann"), school.enroll("bo"))
+  weeks = List.filled_by(2, i => school.plain_quiz("Week {i + 1}", 1))
+  weeks[0].finish([(ann, "B3")])
+  weeks[1].finish([(ann, "A3"), (bo, "A3")])
+  school.set_drops(1)
+  TwoWeeks { school, weeks, ann, bo }
+}
+
 pub data ExamTerm {
   school: School,
   weeks: List<TestQuiz>,
