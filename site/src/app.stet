@@ -9,6 +9,8 @@ import ./people_screen
 import ./quiz_screen
 import ./reset_screens
 import ./teacher/gradebook_screen
+import ./teacher/paper_screen
+import ./teacher/student_term_screen
 import ./welcome { Welcome }
 
 const config = site.Config {}

@@ -12,7 +12,6 @@ import /src/terms { Cell }
 import ../format { entry_text, with_minus }
 import ../layout { Shell }
 import ../quiz_parts { label_of }
-import ../term_summary { TermCard, TermChart }
 import ./gradebook_lines { Line }
 
 // Nearly any class fits on one. The table's endless list would cut names and addresses short.
@@ -221,30 +220,4 @@ view QuizCell(quiz: Heading, student_id: Str, cell: Cell) {
     {entry_text(cell.entry).replace("-", "−")}
     if cell.status is :dropped { " " <small>"dropped"</small> }
   </a>
-}
-
-view StudentTermScreen(
-  id: Text,
-  student_id: Text,
-) at "/classes/{id}/gradebook/{student_id}" in Shell {
-  live shown = await Server.gradebook.student(id, student_id)
-  live emails = await Server.addresses.in_class(id)
-
-  <title>"{@shown.name}: {@shown.class_name}"</title>
-  <header>
-    <hgroup>
-      <a class="back" href="/classes/{id}/gradebook"><Icon name={icons.arrow_left}/>"Gradebook"</a>
-      <h1>{@shown.name}</h1>
-      if @emails.get(student_id) is some(address) { <p>{address}</p> }
-    </hgroup>
-  </header>
-  <div class="with-aside">
-    <div>
-      if @shown.transcript.term.tallies.all(tally => tally.total() == 0) {
-        <p class="empty">"There's no chart yet, since they haven't answered a closed quiz."</p>
-      }
-      <TermChart title="How often they've been right" transcript={@shown.transcript}/>
-    </div>
-    <TermCard transcript={@shown.transcript}/>
-  </div>
 }
