@@ -186,16 +186,6 @@ h1, h2, h3 { overflow-wrap: anywhere }
 .sign-in-again::backdrop { background: var(--background) }
 fieldset[name=code] { display: contents }
 
-/* The gradebook scrolls in a box of its own, so that its headings and its names stay in sight. */
-main:has(.gradebook) { max-width: none }
-.gradebook { margin-inline: 0; padding-inline: 0; font-size: .9rem }
-.gradebook tbody :is(th, td) { padding-block: .25rem }
-.gradebook thead th { vertical-align: bottom }
-.gradebook tr > :last-child { padding-inline-end: 1em }  /* or the last title would overhang, and scroll */
-@media screen {
-  .gradebook { max-height: max(20rem, 100dvh - var(--look-bars) - 15rem) }
-}
-
 /* Paper doesn't scroll, so a long name or address wraps and leaves room for a table's last column. */
 @media print {
   .flow tbody :is(th, td) { white-space: normal; overflow-wrap: anywhere }

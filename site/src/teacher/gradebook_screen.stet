@@ -1,21 +1,15 @@
 // A class's term. It has an address of its own, since the class's screen is shown to the class.
 import browser
 import icons { Icon }
-import extra/data_table { Column, Query }
+import extra/data_table { Query }
 import /share/limits { max_drops }
-import /share/scoring
 import /src/addresses
-import /src/gradebook { Gradebook }
-import /src/quizzes { Heading }
+import /src/gradebook
 import /src/term_marks { Drops }
-import /src/terms { Cell }
-import ../format { entry_text, with_minus }
 import ../layout { Shell }
-import ../quiz_parts { label_of }
-import ./gradebook_lines { Line }
-
-// Nearly any class fits on one. The table's endless list would cut names and addresses short.
-const rows_to_a_page = 200
+import ./gradebook_lines
+import ./gradebook_printout { Printout }
+import ./gradebook_table { GradebookTable, rows_to_a_page }
 
 // The order and the search are kept in the address, so that Back from a paper returns to them.
 view GradebookScreen(
@@ -30,14 +24,13 @@ view GradebookScreen(
   live table = data_table.table(
     @lines,
     line => line.id,
-    columns(@book.quizzes),
+    gradebook_table.columns(@book.quizzes),
     Query { search: @search, sort: @sort, page: @page, page_size: rows_to_a_page },
     default_sort: "name",
     on.query: (@search, @sort, @page) = (value.search, value.sort, value.page),
   )
 
   var has_more_to_right = false
-  var is_printing = false
 
   // The table's width changes with its quizzes, and its box's with the window.
   fn watch_right_edge(box: HTMLElement) {
@@ -45,14 +38,6 @@ view GradebookScreen(
     observer.observe(box)
     observer.observe(box.query_selector("table") else panic("a data table has one"))
     box.on_scroll(_ => @has_more_to_right = can_scroll_right(box))
-  }
-
-  // The printout has every cell again, so it's only drawn while it's needed. A browser's tools can
-  // turn on the print styles with no beforeprint.
-  fn watch_printing() {
-    window.on_beforeprint(_ => @is_printing = true)
-    window.match_media("print").on_change(event => if event.matches { @is_printing = true })
-    window.on_afterprint(_ => @is_printing = false)
   }
 
   fn download() {
@@ -83,8 +68,8 @@ view GradebookScreen(
     <data_table.Search table={@table}/>
     <DropPicker class_id={id} drops={@book.drops}/>
   </div>
-  <div class="table-frame" on.mount={watch_printing()}>
-    <MarksTable
+  <div class="table-frame">
+    <GradebookTable
       class_id={id}
       book={@book}
       table={@table}
@@ -97,93 +82,16 @@ view GradebookScreen(
       </div>
     }
   </div>
-  if @is_printing {
-    <Printout class_id={id} book={@book} lines={@table.rows_at(@table.positions)}/>
-  }
+  <Printout class_id={id} book={@book} table={@table}/>
   if @lines.size > rows_to_a_page { <data_table.Footer table={@table}/> }
   <p class="muted rules">
     "The term mark is the sum of the scores that count, as a percentage of those quizzes' top scores. A missed quiz counts as 0, and what's in italics doesn't count. The certain answers are from every closed quiz. To excuse a student from a quiz, open their cell."
   </p>
 }
 
-view MarksTable(class_id: Text, book: Gradebook, table: data_table.table<Line>, ...div) {
-  <data_table.Table
-    table={table}
-    label="Gradebook"
-    empty="Nobody has joined this class."
-    cards={false}
-    ...
-  >
-    view header(index, column) {
-      if position_of(book, column.field) is some(at) {
-        <QuizHeading quiz={book.quizzes[at]}/>
-      } else {
-        <data_table.Header table={table} index={index} column={column}/>
-      }
-    }
-    view cell(line, field) {
-      if position_of(book, field) is some(at) {
-        <QuizCell quiz={book.quizzes[at]} student_id={line.id} cell={line.cells[at]}/>
-      } else {
-        match field {
-          "name" => <div class="student">
-            <a href="/classes/{class_id}/gradebook/{line.id}">{line.name}</a>" "
-            <small>{line.email}</small>
-          </div>
-          "percent" => <b>{format.percent(line.percent)}</b>
-          "points" => "{with_minus(line.points)} of {line.out_of}"
-          else => "{table.cell_text(line, field)}"
-        }
-      }
-    }
-  </data_table.Table>
-}
-
-// Paper doesn't scroll, so the columns go in tables that fit a portrait sheet, each with the names.
-view Printout(class_id: Text, book: Gradebook, lines: List<Line>) {
-  live all = columns(book.quizzes).map(column => Column { ..column, sortable: false })
-  live across = if book.quizzes.any(quiz => needs_wide_column(quiz.title)) { 5 } else { 8 }
-
-  <div class="printout">
-    for i, part in @all[1..].chunks(@across) key i {
-      <PrintedPart class_id={class_id} book={book} lines={lines} shown={[@all[0]] + part}/>
-    }
-  </div>
-}
-
-// A narrow one would break a long word, or make the heading too tall to repeat on each sheet.
-fn needs_wide_column(title: Str) -> Bool {
-  title.char_count() > 40 or title.words().list().any(word => word.char_count() > 9)
-}
-
-view PrintedPart(class_id: Text, book: Gradebook, lines: List<Line>, shown: List<Column>) {
-  live table = data_table.table(lines, line => line.id, shown, Query { page_size: rows_to_a_page })
-
-  <MarksTable class_id={class_id} book={book} table={@table}/>
-}
-
 // The widths are rounded, so the end can be up to a pixel short.
 fn can_scroll_right(box: HTMLElement) -> Bool {
   F64(box.scroll_width - box.client_width) - box.scroll_left > 1.0
-}
-
-// The totals come first, so that nobody has to scroll past a term of quizzes to find them.
-fn columns(quizzes: [Heading]) -> List<Column> {
-  totals: List<Column> = [
-    data_table.column("name", "Student", also_shows: ["email"]),
-    data_table.column("percent", "Term mark", searchable: false),
-    data_table.column("points", "Points", searchable: false),
-    data_table.column("certain", "Certain", searchable: false),
-    data_table.column("certain_and_wrong", "Certain and wrong", searchable: false),
-  ]
-
-  totals
-    + quizzes.map(quiz => data_table.column(quiz.id, quiz.title, numeric: true, has_data: false))
-}
-
-// A quiz's column goes by its id.
-fn position_of(book: Gradebook, field: Str) -> Int? {
-  book.quizzes.find_where(it => it.id == field)
 }
 
 view DropPicker(class_id: Text, drops: Drops) {
@@ -198,26 +106,4 @@ view DropPicker(class_id: Text, drops: Drops) {
   <small class="muted drop-rule">
     "Each student loses the ones that leave them the highest mark, which needn't be their lowest scores, and always keeps one. In a tie, the older goes. A quiz that's “Never dropped” stays, and the others then go only if that doesn't lower the mark."
   </small>
-}
-
-view QuizHeading(quiz: Heading) {
-  <th scope="col" class="quiz-heading">
-    <a href="/quizzes/{quiz.id}" title={quiz.title}>{quiz.title}</a>
-    <small>
-      "out of {scoring.top_score(quiz.points, quiz.question_count)}"
-      if label_of(quiz) is some(label) { ", {label.in_passing}" }
-    </small>
-  </th>
-}
-
-view QuizCell(quiz: Heading, student_id: Str, cell: Cell) {
-  <a
-    class="entry"
-    class.left-out={cell.status is not :counts}
-    class.missed={cell.entry is :missed}
-    href="/quizzes/{quiz.id}/papers/{student_id}"
-  >
-    {entry_text(cell.entry).replace("-", "−")}
-    if cell.status is :dropped { " " <small>"dropped"</small> }
-  </a>
 }
