@@ -2,14 +2,14 @@
 import browser
 import icons { Icon }
 import extra/data_table { Query }
-import /share/limits { max_drops }
 import /src/addresses
 import /src/gradebook
-import /src/term_marks { Drops }
 import ../layout { Shell }
+import ./drop_picker { DropPicker }
 import ./gradebook_lines
 import ./gradebook_printout { Printout }
 import ./gradebook_table { GradebookTable, rows_to_a_page }
+import ./scroll_sign { ScrollSign, right_edge }
 
 // The order and the search are kept in the address, so that Back from a paper returns to them.
 view GradebookScreen(
@@ -29,16 +29,7 @@ view GradebookScreen(
     default_sort: "name",
     on.query: (@search, @sort, @page) = (value.search, value.sort, value.page),
   )
-
-  var has_more_to_right = false
-
-  // The table's width changes with its quizzes, and its box's with the window.
-  fn watch_right_edge(box: HTMLElement) {
-    observer = ResizeObserver(_ => @has_more_to_right = can_scroll_right(box))
-    observer.observe(box)
-    observer.observe(box.query_selector("table") else panic("a data table has one"))
-    box.on_scroll(_ => @has_more_to_right = can_scroll_right(box))
-  }
+  live edge = right_edge()
 
   fn download() {
     latest_emails = await Server.addresses.in_class(id)
@@ -74,36 +65,13 @@ view GradebookScreen(
       book={@book}
       table={@table}
       class="gradebook pin-first"
-      on.mount={watch_right_edge(element)}
+      on.mount={@edge.watch(element)}
     />
-    if @has_more_to_right {
-      <div class="more-to-right">
-        <small>"Scroll for more"<Icon name={icons.arrow_right}/></small>
-      </div>
-    }
+    if @edge.has_more { <ScrollSign/> }
   </div>
   <Printout class_id={id} book={@book} table={@table}/>
   if @lines.size > rows_to_a_page { <data_table.Footer table={@table}/> }
   <p class="muted rules">
     "The term mark is the sum of the scores that count, as a percentage of those quizzes' top scores. A missed quiz counts as 0, and what's in italics doesn't count. The certain answers are from every closed quiz. To excuse a student from a quiz, open their cell."
   </p>
-}
-
-// The widths are rounded, so the end can be up to a pixel short.
-fn can_scroll_right(box: HTMLElement) -> Bool {
-  F64(box.scroll_width - box.client_width) - box.scroll_left > 1.0
-}
-
-view DropPicker(class_id: Text, drops: Drops) {
-  live shown = Server.gradebook.set_drops.pending_for(class_id)?.drops else drops
-
-  <label class="drops">
-    "Quizzes to drop"
-    <select value={@shown} on.change={Server.gradebook.set_drops(class_id, value)}>
-      for count in 0..=max_drops { <option value="{count}">"{count}"</option> }
-    </select>
-  </label>
-  <small class="muted drop-rule">
-    "Each student loses the ones that leave them the highest mark, which needn't be their lowest scores, and always keeps one. In a tie, the older goes. A quiz that's “Never dropped” stays, and the others then go only if that doesn't lower the mark."
-  </small>
 }
