@@ -20,6 +20,16 @@ pub view FormButtons(action: Str, on.cancel) {
   </footer>
 }
 
+// `children` is the field. The caller keeps its draft, since a view can't have one of any type.
+pub view RenameDialog(title: Str, on.close, children: view(), ...form) {
+  <FormDialog title={title} on.close={on.close()}>
+    <form ...>
+      children()
+      <FormButtons action="Save" on.cancel={on.close()}/>
+    </form>
+  </FormDialog>
+}
+
 // For Escape, or a click outside a dialog, either of which may be a slip. It asks first if the form
 // that has this id has been changed.
 pub fn may_discard(form_id: Str) -> Bool {

@@ -12,46 +12,44 @@ pub view NewQuestionDialog(quiz_id: Text, on.close) {
   var draft = Draft<Wording>.blank()
     .preset((edit new) => new.choices.set(List.filled_by(4, id => Choice { id, text: "" })))
 
-  <dialog.AlertDialog
-    aria-label="New question"
-    class="form-dialog roomy"
-    on.close={if await may_discard("question") { await on.close() }}
-  >
-    <h2>"New question"</h2>
-    <form
-      id="question"
-      edits={edit @draft}
-      key={quiz_id}
-      on.submit={
-        await Server.drafts.add_question(quiz_id, form)
-        on.close()
-      }
-    >
-      <QuestionFields wording={edit @draft}/>
-      <FormButtons action="Save question" on.cancel={on.close()}/>
-    </form>
-  </dialog.AlertDialog>
+  <QuestionDialog
+    title="New question"
+    wording={edit @draft}
+    edits={edit @draft}
+    key={quiz_id}
+    on.submit={
+      await Server.drafts.add_question(quiz_id, form)
+      on.close()
+    }
+    on.close={on.close()}
+  />
 }
 
 pub view EditQuestionDialog(quiz_id: Text, question: WrittenQuestion, on.close) {
   var draft = Draft.of(question.wording)
 
+  <QuestionDialog
+    title="Edit question"
+    wording={edit @draft}
+    edits={edit @draft}
+    key={question.id}
+    on.submit={
+      await Server.drafts.edit_question(quiz_id, question.id, form)
+      on.close()
+    }
+    on.close={on.close()}
+  />
+}
+
+view QuestionDialog(title: Str, edit wording: Draft<Wording>, on.close, ...form) {
   <dialog.AlertDialog
-    aria-label="Edit question"
+    aria-label={title}
     class="form-dialog roomy"
     on.close={if await may_discard("question") { await on.close() }}
   >
-    <h2>"Edit question"</h2>
-    <form
-      id="question"
-      edits={edit @draft}
-      key={question.id}
-      on.submit={
-        await Server.drafts.edit_question(quiz_id, question.id, form)
-        on.close()
-      }
-    >
-      <QuestionFields wording={edit @draft}/>
+    <h2>{title}</h2>
+    <form id="question" ...>
+      <QuestionFields wording={edit @wording}/>
       <FormButtons action="Save question" on.cancel={on.close()}/>
     </form>
   </dialog.AlertDialog>

@@ -8,7 +8,7 @@ import widgets/dialog
 import widgets/menus
 import /src/home
 import /src/quizzes { Heading }
-import ../forms { Field, FormButtons, FormDialog }
+import ../forms { Field, FormButtons, FormDialog, RenameDialog }
 
 pub view QuizMenu(heading: Heading, may_delete: Bool) {
   live decision = calls.deciding_on(heading)
@@ -47,29 +47,28 @@ pub view QuizMenu(heading: Heading, may_delete: Bool) {
     }
   </menus.Menu>
   if @is_renaming {
-    <RenameDialog heading={heading} on.close={@is_renaming = false}/>
+    <RenameQuizDialog heading={heading} on.close={@is_renaming = false}/>
   }
   if @is_copying {
     <CopyDialog heading={heading} on.close={@is_copying = false}/>
   }
 }
 
-view RenameDialog(heading: Heading, on.close) {
+view RenameQuizDialog(heading: Heading, on.close) {
   var draft = Draft.of(heading.title)
 
-  <FormDialog title="Rename the quiz" on.close={on.close()}>
-    <form
-      edits={edit @draft}
-      key={heading.id}
-      on.submit={
-        await Server.quizzes.rename(heading.id, form)
-        on.close()
-      }
-    >
-      <Field label="Title" value={edit @draft} required autofocus/>
-      <FormButtons action="Save" on.cancel={on.close()}/>
-    </form>
-  </FormDialog>
+  <RenameDialog
+    title="Rename the quiz"
+    edits={edit @draft}
+    key={heading.id}
+    on.submit={
+      await Server.quizzes.rename(heading.id, form)
+      on.close()
+    }
+    on.close={on.close()}
+  >
+    <Field label="Title" value={edit @draft} required autofocus/>
+  </RenameDialog>
 }
 
 view CopyDialog(heading: Heading, on.close) {

@@ -6,7 +6,7 @@ import widgets/dialog
 import /src/classes { ClassName }
 import /src/overview { TaughtQuiz, TeacherOverview }
 import /src/quizzes
-import ../forms { Field, FormButtons, FormDialog }
+import ../forms { Field, FormButtons, FormDialog, RenameDialog }
 import ../quiz_parts { QuizRow }
 import ./roster { ClassCode, Roster }
 
@@ -53,7 +53,7 @@ pub view TeacherClass(id: Text, overview: TeacherOverview) {
     <NewQuizDialog class_id={id} on.close={@is_creating = false}/>
   }
   if @is_renaming {
-    <RenameDialog id={id} name={overview.name} on.close={@is_renaming = false}/>
+    <RenameClassDialog id={id} name={overview.name} on.close={@is_renaming = false}/>
   }
 }
 
@@ -81,20 +81,19 @@ view NewQuizDialog(class_id: Text, on.close) {
   </FormDialog>
 }
 
-view RenameDialog(id: Text, name: ClassName, on.close) {
+view RenameClassDialog(id: Text, name: ClassName, on.close) {
   var draft = Draft.of(name)
 
-  <FormDialog title="Rename the class" on.close={on.close()}>
-    <form
-      edits={edit @draft}
-      key={id}
-      on.submit={
-        await Server.classes.rename(id, form)
-        on.close()
-      }
-    >
-      <Field label="Class name" value={edit @draft} required autofocus/>
-      <FormButtons action="Save" on.cancel={on.close()}/>
-    </form>
-  </FormDialog>
+  <RenameDialog
+    title="Rename the class"
+    edits={edit @draft}
+    key={id}
+    on.submit={
+      await Server.classes.rename(id, form)
+      on.close()
+    }
+    on.close={on.close()}
+  >
+    <Field label="Class name" value={edit @draft} required autofocus/>
+  </RenameDialog>
 }
