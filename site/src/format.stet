@@ -8,14 +8,12 @@ pub fn signed(points: Int) -> Text {
   if points > 0 { "+{points}" } else { with_minus(points) }
 }
 
-// Writes 3, −6 or 0.
-pub fn with_minus(points: Int) -> Text {
-  if points < 0 { "−{-points}" } else { "{points}" }
-}
+// Writes a figure for the screen, where −6 has a true minus sign in place of a hyphen.
+pub fn with_minus<T: Shown>(figure: T) -> Text { "{figure}".replace("-", "−") }
 
 // Writes 40.0%, −17.8% or No mark.
 pub fn percent(mark: Percent?) -> Text {
-  if mark is some(given) { "{given}%".replace("-", "−") } else { "No mark" }
+  if mark is some(given) { "{with_minus(given)}%" } else { "No mark" }
 }
 
 pub fn entry_text(entry: Entry) -> Text {

@@ -6,8 +6,9 @@ import /src/gradebook { Row }
 import /src/quizzes { Heading }
 import /src/term_marks { Percent }
 import /src/terms { Cell }
-import ../format { by_name, entry_text }
+import ../format { entry_text }
 import ../quiz_parts { label_of }
+import ./student_rows { for_excel, with_addresses }
 
 pub data Line {
   id: Text,
@@ -23,15 +24,13 @@ pub data Line {
 
 pub Line is fields.Fields
 
-// They're in the order of a report's rows. The addresses come by a call of their own, so one is
-// blank until that has caught up with the gradebook.
 pub fn lines(rows: [Row], addresses: Map<Text, Text>) -> List<Line> {
-  joined = rows.map(row => {
+  with_addresses(rows, addresses, it => it.id, it => it.name).map(((row, email)) => {
     certain = row.term.tallies.filter(tally => tally.confidence is :certain)
     Line {
       id: row.id,
       name: row.name,
-      email: addresses.get(row.id) else "",
+      email,
       cells: row.term.cells,
       points: row.term.mark.points,
       out_of: row.term.mark.out_of,
@@ -40,8 +39,6 @@ pub fn lines(rows: [Row], addresses: Map<Text, Text>) -> List<Line> {
       certain_and_wrong: certain.sum(tally => tally.wrong),
     }
   })
-
-  by_name(joined.sorted_by(line => line.email[..]), line => line.name)
 }
 
 pub fn as_csv(quizzes: [Heading], students: [Line]) -> Text {
@@ -68,8 +65,7 @@ pub fn as_csv(quizzes: [Heading], students: [Line]) -> Text {
     sheet.write_row(row)
   }
 
-  // Without this mark, Excel garbles any name that has an accent.
-  "\u{feff}{sheet.take_text()}"
+  for_excel(sheet)
 }
 
 fn column_title(quiz: Heading) -> Text {

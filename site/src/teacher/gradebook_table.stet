@@ -80,7 +80,7 @@ view QuizCell(quiz: Heading, student_id: Str, cell: Cell) {
     class.missed={cell.entry is :missed}
     href="/quizzes/{quiz.id}/papers/{student_id}"
   >
-    {entry_text(cell.entry).replace("-", "−")}
+    {with_minus(entry_text(cell.entry))}
     if cell.status is :dropped { " " <small>"dropped"</small> }
   </a>
 }

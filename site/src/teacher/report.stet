@@ -71,7 +71,7 @@ view Totals(students: List<StudentScore>) {
 
 fn average(scores: [Int]) -> Text {
   if scores.is_empty() { return "–" }
-  locale.number(F64(scores.sum()) / F64(scores.size), max_decimals: 2).replace("-", "−")
+  with_minus(locale.number(F64(scores.sum()) / F64(scores.size), max_decimals: 2))
 }
 
 view ClassConfidence(report: Report) {

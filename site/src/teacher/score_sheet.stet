@@ -3,17 +3,15 @@
 import csv
 import fields
 import /src/reports { StudentScore }
-import ../format { by_name }
+import ./student_rows { for_excel, with_addresses }
 
 pub data ScoreRow { student: StudentScore, email: Text }
 
 pub ScoreRow is fields.Fields
 
-// They're in order of name, and then of address. The addresses come by a call of their own, so one
-// is blank until that has caught up with the report.
 pub fn rows(students: [StudentScore], addresses: Map<Text, Text>) -> List<ScoreRow> {
-  joined = students.map(student => ScoreRow { student, email: addresses.get(student.id) else "" })
-  by_name(joined.sorted_by(row => row.email[..]), row => row.student.name)
+  listed = with_addresses(students, addresses, it => it.id, it => it.name)
+  listed.map(((student, email)) => ScoreRow { student, email })
 }
 
 pub fn as_csv(scores: [ScoreRow]) -> Text {
@@ -32,8 +30,7 @@ pub fn as_csv(scores: [ScoreRow]) -> Text {
     ])
   }
 
-  // Without this mark, Excel garbles any name that has an accent.
-  "\u{feff}{sheet.take_text()}"
+  for_excel(sheet)
 }
 
 test "a student can't get a formula run by making it their name or their address" {
