@@ -1,11 +1,11 @@
 // A student's score, their chart, and what each of their answers earned.
-import /share/scoring { Mark }
-import /src/content { Choice }
+import /share/scoring
 import /src/results { MarkedQuestion, Results }
 import ./chart { ConfidenceChart }
+import ./choices { ChoiceRow }
 import ./confidence { Level }
 import ./format { signed, with_minus }
-import ./quiz_parts { KeyNotes, Letter }
+import ./quiz_parts { KeyNotes }
 
 pub view MarkedPaper(results: Results) {
   live firm_mistakes = results.questions.count(it => it.mark.is_certain_and_wrong())
@@ -71,25 +71,14 @@ view MarkedCard(number: Int, marked: MarkedQuestion) {
     <div class="marked-body">
       <h2 class="prompt">"{number}. {@solved.question.prompt}"</h2>
       for i, choice in @solved.question.choices {
-        <MarkedChoice position={i} choice={choice} mark={marked.mark}/>
+        <ChoiceRow
+          position={i}
+          text={choice.text}
+          is_right={choice.id == marked.mark.right_choice}
+          is_chosen={choice.id == marked.mark.answer?.choice}
+        />
       }
       <KeyNotes solved={@solved}/>
     </div>
   </article>
-}
-
-view MarkedChoice(position: Int, choice: Choice, mark: Mark) {
-  live is_right = choice.id == mark.right_choice
-  live is_chosen = choice.id == mark.answer?.choice
-
-  <p class="choice" class.right={@is_right} class.wrong={@is_chosen and not @is_right}>
-    <Letter position={position}/>
-    <span class="choice-text">{choice.text}</span>
-    match (@is_chosen, @is_right) {
-      (true, true) => <span class="badge success">"Chosen, and right"</span>
-      (true, false) => <span class="badge danger">"Chosen"</span>
-      (false, true) => <span class="badge success">"Right answer"</span>
-      (false, false) => {}
-    }
-  </p>
 }

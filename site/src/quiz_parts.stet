@@ -60,13 +60,6 @@ fn summary(heading: Heading) -> Text {
   "{heading.question_count.with_noun("question", "questions")} · {locale.moment_date(heading.since)}"
 }
 
-// The letter by which a class would talk about the choice at this position.
-pub view Letter(position: Int) {
-  <span class="letter" aria-hidden="true">{letter(position)}</span>
-}
-
-pub fn letter(position: Int) -> Text { "{Char(u8('A') + u8(position))}" }
-
 pub view KeyNotes(solved: Solved) {
   if not solved.explanation.is_blank() { <p class="explanation">{solved.explanation}</p> }
   if solved.is_corrected {

@@ -4,8 +4,9 @@ import /share/scoring { Answer, Confidence, Points }
 import /src/content { Question }
 import /src/papers { Paper, PaperQuestion }
 import /src/quizzes { Heading }
+import ../choices { ChoiceWords }
 import ../confidence { Level, PointsList, StakeText }
-import ../quiz_parts { Letter, QuizHeader, label_of }
+import ../quiz_parts { QuizHeader, label_of }
 
 pub view StudentPaper(paper: Paper) {
   live answered = paper.questions.count(it => it.answer is not none)
@@ -131,8 +132,7 @@ view ChoicePicker(question: Question, number: Int, chosen: Int?, on.choose: Int)
           checked={choice.id == chosen}
           on.change={on.choose(choice.id)}
         />
-        <Letter position={i}/>
-        <span class="choice-text">{choice.text}</span>
+        <ChoiceWords position={i} text={choice.text}/>
       </label>
     }
   </fieldset>

@@ -6,7 +6,8 @@ import widgets/dialog
 import /share/limits { max_questions }
 import /src/drafts { Script, WrittenQuestion }
 import /src/quizzes
-import ../quiz_parts { Letter, QuizHeader }
+import ../choices { ChoiceRow }
+import ../quiz_parts { QuizHeader }
 import ./points_form { PointsCard }
 import ./question_forms { EditQuestionDialog, NewQuestionDialog }
 import ./quiz_menu { QuizMenu }
@@ -128,11 +129,7 @@ view QuestionRow(quiz_id: Text, question: WrittenQuestion, on.choose) {
       </button>
     </div>
     for i, choice in @wording.choices {
-      <p class="choice" class.right={choice.id == @wording.right_choice}>
-        <Letter position={i}/>
-        <span class="choice-text">{choice.text}</span>
-        if choice.id == @wording.right_choice { <span class="badge success">"Right answer"</span> }
-      </p>
+      <ChoiceRow position={i} text={choice.text} is_right={choice.id == @wording.right_choice}/>
     }
     if not @wording.explanation.is_blank() { <p class="explanation">{@wording.explanation}</p> }
   </div>

@@ -3,9 +3,10 @@ import icons { Icon }
 import /src/content { Question }
 import /src/progress { Progress, StudentProgress }
 import /src/quizzes
+import ../choices { ChoiceRow }
 import ../confidence { PointsList }
 import ../format { by_name }
-import ../quiz_parts { Letter, QuizHeader }
+import ../quiz_parts { QuizHeader }
 import ./quiz_menu { QuizMenu }
 import ./stage_dialog { StageDialog }
 
@@ -75,7 +76,7 @@ view QuestionCard(number: Int, question: Question) {
   <article class="card">
     <h2 class="prompt">"{number}. {question.prompt}"</h2>
     for i, choice in question.choices {
-      <p class="choice"><Letter position={i}/><span class="choice-text">{choice.text}</span></p>
+      <ChoiceRow position={i} text={choice.text}/>
     }
   </article>
 }

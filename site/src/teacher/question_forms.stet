@@ -5,8 +5,8 @@ import widgets/dialog
 import /share/limits { max_choices }
 import /src/content { Choice }
 import /src/drafts { Wording, WrittenQuestion }
+import ../choices { letter }
 import ../forms { FormButtons, may_discard }
-import ../quiz_parts { letter }
 
 pub view NewQuestionDialog(quiz_id: Text, on.close) {
   var draft = Draft<Wording>.blank()

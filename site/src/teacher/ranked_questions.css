@@ -9,7 +9,7 @@ i { display: block; height: 1rem; background: var(--tone); print-color-adjust: e
 .shades i { width: 1rem; border-radius: 3px }
 
 .counts { margin: -.35rem 0 .35rem; font-size: .9rem }
-.votes { --tone: var(--wrong); flex-wrap: wrap; row-gap: .2rem }
+.votes { --tone: var(--wrong); flex-wrap: wrap; row-gap: .2rem; text-wrap-style: auto }
 .votes.right { --tone: var(--right) }
 .tally { display: flex; flex-basis: 100%; align-items: center; gap: .5rem }
 .tally b { order: -1; min-width: 1.5rem; text-align: end }

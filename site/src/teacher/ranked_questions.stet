@@ -4,8 +4,9 @@ import locale
 import /share/scoring { Confidence }
 import /src/content { Choice }
 import /src/ranking { QuestionReport }
+import ../choices { ChoiceRow }
 import ../format { by_name }
-import ../quiz_parts { KeyNotes, Letter }
+import ../quiz_parts { KeyNotes }
 import ./key_form { KeyDialog }
 
 pub view RankedQuestions(quiz_id: Text, questions: List<QuestionReport>) {
@@ -64,10 +65,7 @@ view ChoiceVotes(position: Int, choice: Choice, report: QuestionReport) {
   live everyone = report.right + report.wrong + report.blank
   live in_words = @votes.map(it => "{it.count} {it.answer.confidence.label.lower_ascii()}")
 
-  <div class="choice votes" class.right={@is_right}>
-    <Letter position={position}/>
-    <span class="choice-text">{choice.text}</span>
-    if @is_right { <span class="badge success">"Right answer"</span> }
+  <ChoiceRow class="votes" position={position} text={choice.text} is_right={@is_right}>
     <span class="tally">
       <span
         class="bars"
@@ -83,5 +81,5 @@ view ChoiceVotes(position: Int, choice: Choice, report: QuestionReport) {
       </span>
       <b>"{@votes.sum(it => it.count)}"</b>
     </span>
-  </div>
+  </ChoiceRow>
 }
