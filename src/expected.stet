@@ -3,6 +3,7 @@
 import calls { Edit }
 import server/members { Members }
 import ../share/scoring { Answer, Mark, Points, are_tallies_of, is_right_at, is_wrong_at, promised }
+import ./cells { Cell, Entry }
 import ./content { Question, Quiz, as_seen }
 import ./gradebook { Gradebook }
 import ./overlaps { Overlap }
@@ -14,7 +15,7 @@ import ./reports { Report, StudentScore }
 import ./results { Results, Solved }
 import ./state { State }
 import ./term_marks { Drops, Score }
-import ./terms { Cell, Entry, Term, Transcript }
+import ./terms { Term, Transcript }
 
 // ## A student's paper and results
 

@@ -2,10 +2,11 @@
 import server/backend { User }
 import ./access
 import ./account
+import ./cells { Entry }
 import ./expected
 import ./quizzes { Heading }
 import ./state { ClassName, Classroom, State }
-import ./terms { Entry, Transcript }
+import ./terms { Transcript }
 import ./class_codes
 
 pub data Student { key id: Text, name: Text, joined_at: Moment }

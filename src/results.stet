@@ -3,11 +3,11 @@ import server/backend { User }
 import ../share/scoring { Answer, Mark, Tally }
 import ./access
 import ./account
+import ./cells { Entry }
 import ./content { AnswerKey, Explanation, Question }
 import ./expected
 import ./quizzes { Heading }
 import ./state { State }
-import ./terms { Entry }
 
 // A question, with the key that was hidden until the close.
 pub data Solved {
@@ -81,10 +81,17 @@ pub fn of_student(db: State, user: User, quiz_id: Str, student_id: Str) -> Resul
   })
 
   marks = questions.map(it => it.mark)
+  entry: Entry? = if db.attends(student_id, heading.class_id) {
+    joined_at = access.first_joined(db, user, heading.class_id, student_id)
+    cells.entry_for(heading, marks, joined_at, access.is_excused(db, user, quiz_id, student_id))
+  } else {
+    none
+  }
+
   Results {
     student: account.name_of(db, student_id),
     score: scoring.score(heading.points, marks),
-    entry: terms.entry_of(db, user, heading, student_id, marks),
+    entry,
     tallies: scoring.tallies(marks),
     heading,
     questions,

@@ -3,6 +3,7 @@
 import calls { Edit, ExportCall, Seen }
 import server/scenarios { TestClient }
 import ../share/scoring { Answer, Confidence, Points, Stake }
+import ./cells { Cell }
 import ./classes
 import ./content { Choice }
 import ./corrections { Correction }
@@ -15,7 +16,6 @@ import ./quizzes
 import ./quiz_view
 import ./papers
 import ./term_marks { Drops }
-import ./terms { Cell }
 import ./users { invited, joined }
 
 pub data School { teacher: TestClient, class_id: Text }

@@ -3,19 +3,12 @@
 import server/backend { User }
 import ../share/scoring { Mark, Tally }
 import ./access
+import ./cells { Cell }
 import ./expected
 import ./quizzes { Heading }
 import ./results
 import ./state { State }
 import ./term_marks { Drops, Score, TermMark }
-
-// What a cell of the gradebook says.
-pub type Entry = scored(Int) | missed | joined_later | excused
-
-// Whether a quiz is in a student's mark, or else why not.
-pub type Status = counts | dropped | excused | practice | nothing_to_win | joined_later
-
-pub data Cell { entry: Entry, status: Status }
 
 // There's a cell for each closed quiz, and `tallies` cover them all, whether they count or not.
 pub data Term { cells: List<Cell>, mark: TermMark, tallies: List<Tally> }
@@ -87,7 +80,9 @@ pub fn of_student(db: State, user: User, class_id: Str, closed: [Column], studen
   papers = closed.map(column => marks_in(db, user, column, student_id))
   before_drops = List.filled_by(closed.size, i => {
     quiz = closed[i].heading
-    cell_for(quiz, papers[i], joined_at, access.is_excused(db, user, quiz.id, student_id))
+    is_excused = access.is_excused(db, user, quiz.id, student_id)
+    entry = cells.entry_for(quiz, papers[i], joined_at, is_excused)
+    Cell { entry, status: cells.status_for(quiz, entry) }
   })
 
   drops = access.visible_class(db, user, class_id).drops
@@ -132,13 +127,6 @@ pub fn transcript(
   }
 }
 
-// What this student's cell says, given their marks. One who has been removed has no cell.
-pub fn entry_of(db: State, user: User, quiz: Heading, student_id: Str, marks: [Mark]) -> Entry? {
-  if not db.attends(student_id, quiz.class_id) { return none }
-  joined_at = access.first_joined(db, user, quiz.class_id, student_id)
-  cell_for(quiz, marks, joined_at, access.is_excused(db, user, quiz.id, student_id)).entry
-}
-
 fn marks_in(db: State, user: User, column: Column, student_id: Str) -> List<Mark> {
   proved require has_saved_keys(column, db)
   claim if succeeds {
@@ -150,30 +138,6 @@ fn marks_in(db: State, user: User, column: Column, student_id: Str) -> List<Mark
     answer: answers.get(question_id),
     right_choice,
   })
-}
-
-fn cell_for(quiz: Heading, marks: [Mark], joined_at: Moment, is_excused: Bool) -> Cell {
-  claim expected.has_status(result, quiz) and result.status is not :dropped
-  claim result.entry == (if is_excused { Entry.excused } else { entry_for(quiz, marks, joined_at) })
-
-  if is_excused { return Cell { entry: :excused, status: :excused } }
-  entry = entry_for(quiz, marks, joined_at)
-  Cell { entry, status: status_of(quiz, entry) }
-}
-
-// An answer shows that they were in the class, even if the join on record is a later one.
-fn entry_for(quiz: Heading, marks: [Mark], joined_at: Moment) -> Entry {
-  if marks.any(mark => mark.answer is not none) {
-    return :scored(scoring.score(quiz.points, marks))
-  }
-
-  if quiz.since < joined_at { :joined_later } else { :missed }
-}
-
-fn status_of(quiz: Heading, entry: Entry) -> Status {
-  if quiz.is_practice { return :practice }
-  if scoring.top_score(quiz.points, quiz.question_count) == 0 { return :nothing_to_win }
-  if entry is :joined_later { :joined_later } else { :counts }
 }
 
 fn counting_score(quiz: Heading, cell: Cell) -> Score? {

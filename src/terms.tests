@@ -48,25 +48,6 @@ test "a removed student has no row, and it's as it was each time that they rejoi
   })
 }
 
-test "an answer counts even if the join on record is later, as one in older data may be" {
-  quiz = Heading {
-    id: "myths",
-    class_id: "science",
-    class_name: "Science",
-    title: "Myths",
-    points: scoring.usual_points,
-    question_count: 1,
-    stage: :closed,
-    since: Moment.epoch(),
-  }
-
-  (answered, blank) =
-    (scoring.Answer { choice: 1, confidence: :certain }, Mark { answer: none, right_choice: 1 })
-  expect entry_for(quiz, [Mark { ..blank, answer: answered }], quiz.since + 1h) == :scored(3)
-  expect entry_for(quiz, [blank], quiz.since + 1ms) == :joined_later
-  expect entry_for(quiz, [blank], quiz.since) == :missed
-}
-
 test "a practice quiz keeps its column and its certain answers, and counts for nobody" {
   play(() => {
     SampleTerm { school, forces, .. } = SampleTerm()

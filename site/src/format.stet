@@ -1,7 +1,7 @@
 // How points are written, and how names are ordered.
 import locale
+import /src/cells { Entry }
 import /src/term_marks { Percent }
-import /src/terms { Entry }
 
 // Writes +3, −6 or 0.
 pub fn signed(points: Int) -> Text {

@@ -1,7 +1,7 @@
 // A quiz's screen, which follows the quiz from one stage to the next.
+import /src/cells { Entry }
 import /src/quiz_view
 import /src/results { Results }
-import /src/terms { Entry }
 import ./format { entry_text }
 import ./layout { Shell }
 import ./marked_paper { MarkedPaper }

@@ -1,6 +1,7 @@
 // A student's term mark and their chart, which they and their teacher are both shown.
+import /src/cells { Status }
 import /src/quizzes { Heading }
-import /src/terms { Status, Transcript }
+import /src/terms { Transcript }
 import ./chart { ConfidenceChart }
 import ./format { percent, with_minus }
 

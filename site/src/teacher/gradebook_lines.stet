@@ -2,10 +2,10 @@
 import csv { ColumnFormat }
 import fields
 import /share/scoring
+import /src/cells { Cell }
 import /src/gradebook { Row }
 import /src/quizzes { Heading }
 import /src/term_marks { Percent }
-import /src/terms { Cell }
 import ../format { entry_text }
 import ../quiz_parts { label_of }
 import ./student_rows { for_excel, with_addresses }

@@ -1,9 +1,9 @@
 // The gradebook's table, which both the screen and the printout draw.
 import extra/data_table { Column }
 import /share/scoring
+import /src/cells { Cell }
 import /src/gradebook { Gradebook }
 import /src/quizzes { Heading }
-import /src/terms { Cell }
 import ../format { entry_text, with_minus }
 import ../quiz_parts { label_of }
 import ./gradebook_lines { Line }
