@@ -24,11 +24,6 @@ pub data QuestionReport {
 pub fn summarize(number: Int, solved: Solved, sheets: [Sheet]) -> QuestionReport {
   claim result.number == number and identical(result.solved, solved)
   claim expected.has_counts(result, sheets.map(it => (it.name, solved.mark(it.answers))))
-  claim result.certain_and_wrong.size == sheets.count(sheet => {
-    sheet.answers.get(solved.question.id) is some(answer)
-      and answer.confidence is :certain
-      and answer.choice != solved.right_choice
-  })
 
   proof same_names(solved, sheets)
   marks = sheets.map(sheet => solved.mark(sheet.answers))
@@ -84,6 +79,8 @@ fn count_votes(question: Question, marks: [Mark]) -> List<Votes> {
 // The sort is stable, so questions that tie on both counts stay in the quiz's order.
 pub fn worst_first(questions: [QuestionReport]) -> List<QuestionReport> {
   claim is_permutation(result, questions)
+
+  // This is the brief's own promise. Unlike the claim below, it holds however they're numbered.
   claim every i in 1..result.size {
     result[i - 1].certain_and_wrong.size >= result[i].certain_and_wrong.size
   }

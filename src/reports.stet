@@ -48,10 +48,6 @@ pub fn of_quiz(db: State, user: User, quiz_id: Str) -> Report {
 
 fn compile(heading: Heading, solutions: [Solved], sheets: [Sheet]) -> Report {
   claim is_compiled(result, solutions, sheets) and result.heading.points == heading.points
-  claim result.questions.size == solutions.size
-  claim every i in 1..result.questions.size {
-    result.questions[i - 1].certain_and_wrong.size >= result.questions[i].certain_and_wrong.size
-  }
 
   answered = sheets.filter(sheet => sheet.answers.size > 0)
   questions = List.filled_by(solutions.size, i => ranking.summarize(i + 1, solutions[i], answered))

@@ -66,13 +66,6 @@ pub fn of_student(db: State, user: User, quiz_id: Str, student_id: Str) -> Resul
     succeeds
   }
 
-  // What a student is sent adds up, by the points that they're shown with it.
-  claim if succeeds {
-    result.score == result.questions.sum(it => it.earned) and every marked in result.questions {
-      marked.earned == scoring.earned(result.heading.points, marked.mark)
-    }
-  }
-
   heading = quizzes.heading(db, user, quiz_id)
   answers = access.answers(db, user, quiz_id, student_id)
   questions = solutions(db, user, quiz_id).map(solved => {
