@@ -24,7 +24,8 @@ def run_class():
     teacher, class_id, class_code = new_class()
     quiz_id, question_ids = open_largest_quiz(teacher, class_id)
 
-    # Student N is certain of every answer, and gets the last N wrong. Choices now count from 1.
+    # Student N is certain of every answer, and gets the last N wrong.
+    # In an open quiz the choices count from 1, so the right one is 1.
     def sit(number, student):
         for i, question_id in enumerate(reversed(question_ids)):
             answer = {"choice": 2 if i < number else 1, "confidence": "certain"}

@@ -158,8 +158,8 @@ pub proof fn dropping_more_never_lowers(before: Outcome, after: Outcome) {
 
 // ## Without a label
 
-// Every drop is then used, short of the last quiz, as it was before there were labels. Some kept
-// quiz is no better than the mark, so dropping that one too couldn't have lowered it.
+// Every drop is then used, short of the last quiz. Some kept quiz is no better than the mark, so
+// dropping that one too couldn't have lowered it.
 pub proof fn unlabelled_uses_every_drop(outcome: Outcome) {
   spec (scores, is_dropped) = (outcome.scores, outcome.is_dropped)
 
