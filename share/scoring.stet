@@ -31,36 +31,36 @@ pub fn Points.stake(self, confidence: Confidence) -> Stake {
 // `choice` is the id of one of the question's choices.
 pub data Answer { choice: Int, confidence: Confidence }
 
-// One student's answer to one question, beside the key. `answer` is none for a blank.
-pub data Mark { answer: Answer?, right_choice: Int }
+// One student's answer to one question, beside its key. `answer` is none for a blank.
+pub data Attempt { answer: Answer?, right_choice: Int }
 
-pub fn Mark.is_right(self) -> Bool { @answer?.choice == @right_choice }
+pub fn Attempt.is_right(self) -> Bool { @answer?.choice == @right_choice }
 
-pub fn Mark.is_certain_and_wrong(self) -> Bool {
+pub fn Attempt.is_certain_and_wrong(self) -> Bool {
   @answer?.confidence == :certain and not @is_right()
 }
 
-pub fn earned(points: Points, mark: Mark) -> Int {
-  claim result == promised(points, mark)
+pub fn earned(points: Points, attempt: Attempt) -> Int {
+  claim result == promised(points, attempt)
 
   // A right answer never costs points, and nothing else wins any.
-  claim if mark.answer?.choice == mark.right_choice { result >= 0 } else { result <= 0 }
+  claim if attempt.answer?.choice == attempt.right_choice { result >= 0 } else { result <= 0 }
 
-  answer = mark.answer else return 0
+  answer = attempt.answer else return 0
   stake = points.stake(answer.confidence)
-  if mark.is_right() { stake.gain } else { -stake.loss }
+  if attempt.is_right() { stake.gain } else { -stake.loss }
 }
 
-pub fn score(points: Points, marks: [Mark]) -> Int {
-  claim result == marks.sum(mark => promised(points, mark))
+pub fn score(points: Points, attempts: [Attempt]) -> Int {
+  claim result == attempts.sum(attempt => promised(points, attempt))
 
-  marks.sum(mark => earned(points, mark))
+  attempts.sum(attempt => earned(points, attempt))
 }
 
 // The brief's rule, case by case. It shares no helper with the code that it checks.
-pub spec fn promised(points: Points, mark: Mark) -> Int {
-  answer = mark.answer else return 0
-  match (answer.confidence, answer.choice == mark.right_choice) {
+pub spec fn promised(points: Points, attempt: Attempt) -> Int {
+  answer = attempt.answer else return 0
+  match (answer.confidence, answer.choice == attempt.right_choice) {
     (:guessing, true) => points.guessing.gain
     (:guessing, false) => -points.guessing.loss
     (:fairly_sure, true) => points.fairly_sure.gain
@@ -78,37 +78,46 @@ pub fn top_score(points: Points, question_count: Size) -> Int {
 // How many of the answers at one level of confidence were right, and how many wrong.
 pub data Tally { key confidence: Confidence, right: Size, wrong: Size }
 
-pub fn tally(marks: [Mark], confidence: Confidence) -> Tally {
+pub fn tally(attempts: [Attempt], confidence: Confidence) -> Tally {
   Tally {
     confidence,
-    right: marks.count(mark => mark.answer?.confidence == confidence and mark.is_right()),
-    wrong: marks.count(mark => mark.answer?.confidence == confidence and not mark.is_right()),
+    right: attempts.count(
+      attempt => attempt.answer?.confidence == confidence and attempt.is_right()
+    ),
+    wrong: attempts.count(
+      attempt => attempt.answer?.confidence == confidence and not attempt.is_right()
+    ),
   }
 }
 
 // A tally for each level, from guessing to certain.
-pub fn tallies(marks: [Mark]) -> List<Tally> {
-  claim are_tallies_of(result, marks)
+pub fn tallies(attempts: [Attempt]) -> List<Tally> {
+  claim are_tallies_of(result, attempts)
 
   // Every answer is in just one bar of a chart, and no blank is in any.
-  claim result.sum(it => it.right + it.wrong) == marks.count(mark => mark.answer is not none)
+  claim result.sum(it => it.right + it.wrong)
+    == attempts.count(attempt => attempt.answer is not none)
 
-  Confidence.all.map(level => tally(marks, level))
+  Confidence.all.map(level => tally(attempts, level))
 }
 
-pub spec fn are_tallies_of(bars: [Tally], marks: [Mark]) -> Bool {
+pub spec fn are_tallies_of(bars: [Tally], attempts: [Attempt]) -> Bool {
   bars.map(it => it.confidence) == [:guessing, :fairly_sure, :certain] and every bar in bars {
-    bar.right == marks.count(mark => is_right_at(mark, bar.confidence))
-      and bar.wrong == marks.count(mark => is_wrong_at(mark, bar.confidence))
+    bar.right == attempts.count(attempt => is_right_at(attempt, bar.confidence))
+      and bar.wrong == attempts.count(attempt => is_wrong_at(attempt, bar.confidence))
   }
 }
 
-pub spec fn is_right_at(mark: Mark, level: Confidence) -> Bool {
-  mark.answer is some(answer) and answer.confidence == level and answer.choice == mark.right_choice
+pub spec fn is_right_at(attempt: Attempt, level: Confidence) -> Bool {
+  attempt.answer is some(answer)
+    and answer.confidence == level
+    and answer.choice == attempt.right_choice
 }
 
-pub spec fn is_wrong_at(mark: Mark, level: Confidence) -> Bool {
-  mark.answer is some(answer) and answer.confidence == level and answer.choice != mark.right_choice
+pub spec fn is_wrong_at(attempt: Attempt, level: Confidence) -> Bool {
+  attempt.answer is some(answer)
+    and answer.confidence == level
+    and answer.choice != attempt.right_choice
 }
 
 pub fn Tally.total(self) -> Int { @right + @wrong }

@@ -5,14 +5,14 @@ const uneven = Points {
   certain: Stake { gain: 11, loss: 23 },
 }
 
-const blank = Mark { answer: none, right_choice: 0 }
+const blank = Attempt { answer: none, right_choice: 0 }
 
-fn right(confidence: Confidence) -> Mark {
-  Mark { answer: Answer { choice: 1, confidence }, right_choice: 1 }
+fn right(confidence: Confidence) -> Attempt {
+  Attempt { answer: Answer { choice: 1, confidence }, right_choice: 1 }
 }
 
-fn wrong(confidence: Confidence) -> Mark {
-  Mark { answer: Answer { choice: 0, confidence }, right_choice: 1 }
+fn wrong(confidence: Confidence) -> Attempt {
+  Attempt { answer: Answer { choice: 0, confidence }, right_choice: 1 }
 }
 
 test "each answer earns the gain or the loss for its confidence, and a blank earns zero" {
@@ -26,14 +26,14 @@ test "a score can be below zero" {
   expect score(uneven, []) == 0
 }
 
-test "nobody beats the top score" (points: Points, marks: List<Mark>) {
-  expect score(points, marks) <= top_score(points, marks.size)
+test "nobody beats the top score" (points: Points, attempts: List<Attempt>) {
+  expect score(points, attempts) <= top_score(points, attempts.size)
 }
 
 test "a blank is tallied at no level" {
-  marks = [right(:certain), wrong(:certain), blank, right(:certain), wrong(:guessing)]
-  expect tallies(marks).map(it => (it.right, it.wrong)) == [(0, 1), (0, 0), (2, 1)]
-  expect tallies(marks).map(it => it.percent_right()) == [some(0), none, some(67)]
+  attempts = [right(:certain), wrong(:certain), blank, right(:certain), wrong(:guessing)]
+  expect tallies(attempts).map(it => (it.right, it.wrong)) == [(0, 1), (0, 0), (2, 1)]
+  expect tallies(attempts).map(it => it.percent_right()) == [some(0), none, some(67)]
 }
 
 test "one miss in a thousand isn't shown as 100%" {

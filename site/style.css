@@ -163,13 +163,13 @@ h1, h2, h3 { overflow-wrap: anywhere }
 .score-card dd { margin: 0; font-weight: 600 }
 .rethink { display: flex; flex-wrap: wrap; gap: .25rem 1rem }
 
-.marked { display: grid; gap: .75rem 1.5rem; scroll-margin-top: 5rem; break-inside: avoid }
-.marked-body { display: grid; align-content: start; gap: .25rem }
-.marked-body > .prompt { margin-bottom: .35rem }
+.scored { display: grid; gap: .75rem 1.5rem; scroll-margin-top: 5rem; break-inside: avoid }
+.scored-body { display: grid; align-content: start; gap: .25rem }
+.scored-body > .prompt { margin-bottom: .35rem }
 .outcome { --meter: currentColor; display: flex; align-items: baseline; gap: .25rem .75rem }
 .outcome > b { font: 600 2.4rem/1 var(--font-heading) }
 @media (min-width: 48rem) {
-  .marked { grid-template-columns: 6.75rem minmax(0, 1fr) }
+  .scored { grid-template-columns: 6.75rem minmax(0, 1fr) }
   .outcome { flex-direction: column }
   .outcome .level { display: flex }
 }

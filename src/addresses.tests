@@ -113,7 +113,7 @@ table Work | answer: Str | figures: Str {
 type Fate = stays | removed | rejoins
 type Namesakes = List<(Work, Fate)> where it.size <= 4
 
-test "each mark comes with its own student's address, and the teacher is sent no others" (
+test "each score comes with its own student's address, and the teacher is sent no others" (
   namesakes: Namesakes,
 ) {
   set_time_limit(5m)

@@ -1,6 +1,6 @@
 // What a student's cell in the gradebook says of one closed quiz, and whether that quiz counts for
 // them. In both rules, the first case that applies wins.
-import ../share/scoring { Mark }
+import ../share/scoring { Attempt }
 import ./expected
 import ./quizzes { Heading }
 
@@ -12,12 +12,12 @@ pub type Status = counts | dropped | excused | practice | nothing_to_win | joine
 
 pub data Cell { entry: Entry, status: Status }
 
-pub fn entry_for(quiz: Heading, marks: [Mark], joined_at: Moment, is_excused: Bool) -> Entry {
+pub fn entry_for(quiz: Heading, attempts: [Attempt], joined_at: Moment, is_excused: Bool) -> Entry {
   if is_excused { return :excused }
 
   // An answer shows that they were in the class, even if the join on record is a later one.
-  if marks.any(mark => mark.answer is not none) {
-    return :scored(scoring.score(quiz.points, marks))
+  if attempts.any(attempt => attempt.answer is not none) {
+    return :scored(scoring.score(quiz.points, attempts))
   }
 
   if quiz.since < joined_at { :joined_later } else { :missed }

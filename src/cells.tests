@@ -11,8 +11,8 @@ const myths = Heading {
   since: Moment.epoch(),
 }
 
-const blank = Mark { answer: none, right_choice: 1 }
-const right = Mark { answer: Answer { choice: 1, confidence: :certain }, right_choice: 1 }
+const blank = Attempt { answer: none, right_choice: 1 }
+const right = Attempt { answer: Answer { choice: 1, confidence: :certain }, right_choice: 1 }
 
 test "an answer counts even if the join on record is later, as one in older data may be" {
   expect entry_for(myths, [right], myths.since + 1h, false) == :scored(3)

@@ -2,7 +2,9 @@
 // shares no helper with the code that builds the replies, so that one slip can't change both.
 import calls { Edit }
 import server/members { Members }
-import ../share/scoring { Answer, Mark, Points, are_tallies_of, is_right_at, is_wrong_at, promised }
+import ../share/scoring {
+  Answer, Attempt, Points, are_tallies_of, is_right_at, is_wrong_at, promised,
+}
 import ./cells { Cell, Entry }
 import ./content { Question, Quiz, as_seen }
 import ./gradebook { Gradebook }
@@ -58,26 +60,26 @@ pub spec fn are_solutions(solutions: [Solved], db: State, quiz_id: Str) -> Bool 
 }
 
 // A student's saved answer, beside the saved key. `is_solution` says that there is one.
-pub spec fn mark(db: State, quiz_id: Str, student_id: Str, question: Question) -> Mark {
-  Mark {
+pub spec fn attempt(db: State, quiz_id: Str, student_id: Str, question: Question) -> Attempt {
+  Attempt {
     answer: db.saved_answer(quiz_id, student_id, question.id),
     right_choice: db.saved_key(quiz_id, question.id)?.right_choice else 0,
   }
 }
 
-pub spec fn marks(db: State, quiz_id: Str, student_id: Str) -> List<Mark> {
+pub spec fn attempts(db: State, quiz_id: Str, student_id: Str) -> List<Attempt> {
   quiz = db.quizzes.row(quiz_id) else return []
-  quiz.questions.map(question => mark(db, quiz_id, student_id, question))
+  quiz.questions.map(question => attempt(db, quiz_id, student_id, question))
 }
 
 pub spec fn score(db: State, quiz_id: Str, student_id: Str) -> Int {
   quiz = db.quizzes.row(quiz_id) else return 0
-  marks(db, quiz_id, student_id).sum(it => promised(quiz.points, it))
+  attempts(db, quiz_id, student_id).sum(it => promised(quiz.points, it))
 }
 
 pub spec fn are_results(sent: Results, db: State, quiz_id: Str, student_id: Str) -> Bool {
   quiz = db.quizzes.row(quiz_id) else return false
-  saved = marks(db, quiz_id, student_id)
+  saved = attempts(db, quiz_id, student_id)
   is_heading(sent.heading, db, quiz_id)
     and sent.student == (db.names.row(student_id) else "")
     and sent.questions.map(it => it.mark) == saved
@@ -88,9 +90,9 @@ pub spec fn are_results(sent: Results, db: State, quiz_id: Str, student_id: Str)
       db.enrollments.row((quiz.class_id, student_id)) is none
     })
     and are_tallies_of(sent.tallies, saved)
-    and every i, marked in sent.questions {
-      is_solution(marked.solved, db, quiz_id, quiz.questions[i])
-        and marked.earned == promised(quiz.points, marked.mark)
+    and every i, scored in sent.questions {
+      is_solution(scored.solved, db, quiz_id, quiz.questions[i])
+        and scored.earned == promised(quiz.points, scored.mark)
     }
 }
 
@@ -164,7 +166,7 @@ pub spec fn is_term(
     and (every i, cell in term.cells {
       is_entry(cell.entry, db, class_id, closed[i].id, student_id) and has_status(cell, closed[i])
     })
-    and are_tallies_of(term.tallies, closed.flat_map(it => marks(db, it.id, student_id)))
+    and are_tallies_of(term.tallies, closed.flat_map(it => attempts(db, it.id, student_id)))
     and db.classes.row(class_id) is some(classroom)
     and any scores: List<Score?> { is_mark_of(term, scores, closed, classroom.drops) }
 }
@@ -181,7 +183,7 @@ pub spec fn is_entry(
   latest = db.enrollments.row(ids) else return false
   first = db.first_enrollments.row(ids) else latest
   if db.excuses.row((quiz_id, student_id)) is not none { return entry is :excused }
-  if any given in marks(db, quiz_id, student_id) { given.answer is not none } {
+  if any given in attempts(db, quiz_id, student_id) { given.answer is not none } {
     return entry is :scored(points) and points == score(db, quiz_id, student_id)
   }
 
@@ -236,7 +238,7 @@ pub spec fn is_report(report: Report, db: State, quiz_id: Str) -> Bool {
     and has_each_question_once(report.questions, db, quiz_id)
     and (every entry in report.questions { counts_everyone(entry, report.students, db, quiz_id) })
     and is_worst_first(report.questions)
-    and are_tallies_of(report.tallies, report.students.flat_map(it => marks(db, quiz_id, it.id)))
+    and are_tallies_of(report.tallies, report.students.flat_map(it => attempts(db, quiz_id, it.id)))
 }
 
 pub spec fn has_answered(db: State, quiz_id: Str, student_id: Str) -> Bool {
@@ -265,17 +267,17 @@ pub spec fn are_addresses(sent: Map<Text, Text>, accounts: Members) -> Bool {
   every id, address in sent { accounts.get(id)?.name == address }
 }
 
-pub spec fn is_right(mark: Mark) -> Bool {
-  mark.answer is some(answer) and answer.choice == mark.right_choice
+pub spec fn is_right(attempt: Attempt) -> Bool {
+  attempt.answer is some(answer) and answer.choice == attempt.right_choice
 }
 
 pub spec fn is_student_score(row: StudentScore, db: State, quiz_id: Str) -> Bool {
   quiz = db.quizzes.row(quiz_id) else return false
   row.name == (db.names.row(row.id) else "")
-    and adds_up(row, quiz.points, marks(db, quiz_id, row.id))
+    and adds_up(row, quiz.points, attempts(db, quiz_id, row.id))
 }
 
-pub spec fn adds_up(row: StudentScore, points: Points, saved: [Mark]) -> Bool {
+pub spec fn adds_up(row: StudentScore, points: Points, saved: [Attempt]) -> Bool {
   row.score == saved.sum(it => promised(points, it))
     and row.right == saved.count(is_right)
     and row.certain_and_wrong == saved.count(it => is_wrong_at(it, :certain))
@@ -300,11 +302,14 @@ pub spec fn counts_everyone(
   quiz_id: Str,
 ) -> Bool {
   took_part = students.filter(it => has_answered(db, quiz_id, it.id))
-  has_counts(entry, took_part.map(it => (it.name, mark(db, quiz_id, it.id, entry.solved.question))))
+  has_counts(
+    entry,
+    took_part.map(it => (it.name, attempt(db, quiz_id, it.id, entry.solved.question))),
+  )
 }
 
-// `named` has each student's name, and their mark for this question.
-pub spec fn has_counts(entry: QuestionReport, named: [(Text, Mark)]) -> Bool {
+// `named` has each student's name, and their attempt at this question.
+pub spec fn has_counts(entry: QuestionReport, named: [(Text, Attempt)]) -> Bool {
   saved = named.map(it => it.1)
   entry.certain_and_wrong == named.filter(it => is_wrong_at(it.1, :certain)).map(it => it.0)
     and entry.fairly_sure_and_wrong == saved.count(it => is_wrong_at(it, :fairly_sure))
@@ -315,12 +320,12 @@ pub spec fn has_counts(entry: QuestionReport, named: [(Text, Mark)]) -> Bool {
 }
 
 // Each count is right, and there's one for every offered answer that someone gave.
-pub spec fn are_votes(votes: [Votes], question: Question, saved: [Mark]) -> Bool {
+pub spec fn are_votes(votes: [Votes], question: Question, saved: [Attempt]) -> Bool {
   (every group in votes { group.count == saved.count(it => it.answer == group.answer) })
     and every choice in question.choices { has_votes_for(choice.id, votes, saved) }
 }
 
-pub spec fn has_votes_for(choice: Int, votes: [Votes], saved: [Mark]) -> Bool {
+pub spec fn has_votes_for(choice: Int, votes: [Votes], saved: [Attempt]) -> Bool {
   every answer: Answer {
     if answer.choice == choice and saved.count(it => it.answer == answer) > 0 {
       votes.any(it => it.answer == answer)

@@ -45,7 +45,7 @@ pub fn quiz_screen_hides_key(edit db: State, user: User, other: OtherKey) -> Pro
   proof_only(identical(before, after))
 }
 
-pub fn marked_paper_hides_key(
+pub fn scored_paper_hides_key(
   edit db: State,
   user: User,
   student_id: Text,

@@ -1,5 +1,5 @@
 // How a class did on each question, with its most firmly held mistakes first.
-import ../share/scoring { Answer, Confidence, Mark }
+import ../share/scoring { Answer, Confidence, Attempt }
 import ./content { Question }
 import ./expected
 import ./results { Solved }
@@ -23,52 +23,57 @@ pub data QuestionReport {
 
 pub fn summarize(number: Int, solved: Solved, sheets: [Sheet]) -> QuestionReport {
   claim result.number == number and identical(result.solved, solved)
-  claim expected.has_counts(result, sheets.map(it => (it.name, solved.mark(it.answers))))
+  claim expected.has_counts(result, sheets.map(it => (it.name, solved.attempt(it.answers))))
 
   proof same_names(solved, sheets)
-  marks = sheets.map(sheet => solved.mark(sheet.answers))
+  attempts = sheets.map(sheet => solved.attempt(sheet.answers))
   QuestionReport {
     number,
     solved,
     certain_and_wrong: sheets
-      .filter(sheet => solved.mark(sheet.answers).is_certain_and_wrong())
+      .filter(sheet => solved.attempt(sheet.answers).is_certain_and_wrong())
       .map(sheet => sheet.name),
-    fairly_sure_and_wrong: scoring.tally(marks, :fairly_sure).wrong,
-    right: marks.count(mark => mark.is_right()),
-    wrong: marks.count(mark => mark.answer is not none and not mark.is_right()),
-    blank: marks.count(mark => mark.answer is none),
-    votes: count_votes(solved.question, marks),
+    fairly_sure_and_wrong: scoring.tally(attempts, :fairly_sure).wrong,
+    right: attempts.count(attempt => attempt.is_right()),
+    wrong: attempts.count(attempt => attempt.answer is not none and not attempt.is_right()),
+    blank: attempts.count(attempt => attempt.answer is none),
+    votes: count_votes(solved.question, attempts),
   }
 }
 
-// It makes no difference whether the sheets are marked before or after they're picked out.
+// It makes no difference whether the sheets meet the key before or after they're picked out.
 proof fn same_names(solved: Solved, sheets: [Sheet]) {
-  spec named = sheets.map(it => (it.name, solved.mark(it.answers)))
+  spec named = sheets.map(it => (it.name, solved.attempt(it.answers)))
   claim named.filter(it => scoring.is_wrong_at(it.1, :certain)).map(it => it.0)
-    == sheets.filter(it => solved.mark(it.answers).is_certain_and_wrong()).map(it => it.name)
+    == sheets.filter(it => solved.attempt(it.answers).is_certain_and_wrong()).map(it => it.name)
 
   if sheets.size > 0 { same_names(solved, sheets[..sheets.size - 1]) }
 }
 
-fn count_votes(question: Question, marks: [Mark]) -> List<Votes> {
-  claim expected.are_votes(result, question, marks)
+fn count_votes(question: Question, attempts: [Attempt]) -> List<Votes> {
+  claim expected.are_votes(result, question, attempts)
 
   var votes = List<Votes>()
   for done, choice in question.choices {
-    invariant every i in 0..done { expected.has_votes_for(question.choices[i].id, votes, marks) }
+    invariant every i in 0..done {
+      expected.has_votes_for(question.choices[i].id, votes, attempts)
+    }
 
     for at, confidence in reverse Confidence.all {
-      invariant every group in votes { group.count == marks.count(it => it.answer == group.answer) }
+      invariant every group in votes {
+        group.count == attempts.count(it => it.answer == group.answer)
+      }
+
       invariant every given: Answer {
         if given.choice == choice.id
             and Int(given.confidence) >= at
-            and marks.count(it => it.answer == given) > 0 {
+            and attempts.count(it => it.answer == given) > 0 {
           votes.any(it => it.answer == given)
         }
       }
 
       answer = Answer { choice: choice.id, confidence }
-      count = marks.count(mark => mark.answer == answer)
+      count = attempts.count(attempt => attempt.answer == answer)
       if count > 0 { votes.push(Votes { answer, count }) }
     }
   }

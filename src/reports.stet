@@ -3,7 +3,7 @@ part proofs/reports
 
 import calls
 import server/backend { User }
-import ../share/scoring { Mark, Points, Tally }
+import ../share/scoring { Attempt, Points, Tally }
 import ./access
 import ./account
 import ./expected
@@ -57,34 +57,34 @@ fn compile(heading: Heading, solutions: [Solved], sheets: [Sheet]) -> Report {
   Report {
     heading,
     questions: ranked,
-    students: sheets.map(sheet => score_of(sheet, heading.points, marks_of(sheet, solutions))),
-    tallies: scoring.tallies(sheets.flat_map(sheet => marks_of(sheet, solutions))),
+    students: sheets.map(sheet => score_of(sheet, heading.points, attempts_of(sheet, solutions))),
+    tallies: scoring.tallies(sheets.flat_map(sheet => attempts_of(sheet, solutions))),
   }
 }
 
-fn marks_of(sheet: Sheet, solutions: [Solved]) -> List<Mark> {
-  claim identical(result, sheet_marks(sheet, solutions))
+fn attempts_of(sheet: Sheet, solutions: [Solved]) -> List<Attempt> {
+  claim identical(result, sheet_attempts(sheet, solutions))
 
-  solutions.map(solved => solved.mark(sheet.answers))
+  solutions.map(solved => solved.attempt(sheet.answers))
 }
 
-fn score_of(sheet: Sheet, points: Points, marks: [Mark]) -> StudentScore {
+fn score_of(sheet: Sheet, points: Points, attempts: [Attempt]) -> StudentScore {
   claim result.id == sheet.student_id and result.name == sheet.name
-  claim expected.adds_up(result, points, marks)
+  claim expected.adds_up(result, points, attempts)
 
-  tallies = scoring.tallies(marks)
+  tallies = scoring.tallies(attempts)
   StudentScore {
     id: sheet.student_id,
     name: sheet.name,
-    score: scoring.score(points, marks),
+    score: scoring.score(points, attempts),
     right: tallies.sum(it => it.right),
     wrong: tallies.sum(it => it.wrong),
-    certain_and_wrong: marks.count(mark => mark.is_certain_and_wrong()),
-    blank: marks.count(mark => mark.answer is none),
+    certain_and_wrong: attempts.count(attempt => attempt.is_certain_and_wrong()),
+    blank: attempts.count(attempt => attempt.answer is none),
   }
 }
 
-// The marked paper of one of the students in a report.
+// The scored paper of one of the students in a report.
 export query paper(user: User, db: State, quiz_id: Text, student_id: Text) -> Results {
   claim if succeeds { expected.are_results(result, db, quiz_id, student_id) }
 

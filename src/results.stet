@@ -1,6 +1,6 @@
-// One student's marked paper. No score is saved, so none can disagree with the answers.
+// One student's scored paper. No score is saved, so none can disagree with the answers.
 import server/backend { User }
-import ../share/scoring { Answer, Mark, Tally }
+import ../share/scoring { Answer, Attempt, Tally }
 import ./access
 import ./account
 import ./cells { Entry }
@@ -17,7 +17,8 @@ pub data Solved {
   is_corrected: Bool,
 }
 
-pub data MarkedQuestion { solved: Solved, mark: Mark, earned: Int }
+// The attempt is sent as `mark`, so that field keeps its name for the pages that are open.
+pub data ScoredQuestion { solved: Solved, mark: Attempt, earned: Int }
 
 pub data Results {
   heading: Heading,
@@ -25,7 +26,7 @@ pub data Results {
   score: Int,
   entry: Entry?,  // as in the gradebook, so it's none once they've been removed
   tallies: List<Tally>,
-  questions: List<MarkedQuestion>,
+  questions: List<ScoredQuestion>,
 }
 
 pub fn solutions(db: State, user: User, quiz_id: Str) -> List<Solved> {
@@ -45,8 +46,8 @@ pub fn solutions(db: State, user: User, quiz_id: Str) -> List<Solved> {
 }
 
 // Puts a student's answer to this question beside its key.
-pub fn Solved.mark(self, answers: Map<Text, Answer>) -> Mark {
-  Mark { answer: answers.get(@question.id), right_choice: @right_choice }
+pub fn Solved.attempt(self, answers: Map<Text, Answer>) -> Attempt {
+  Attempt { answer: answers.get(@question.id), right_choice: @right_choice }
 }
 
 pub fn of_student(db: State, user: User, quiz_id: Str, student_id: Str) -> Results {
@@ -69,23 +70,23 @@ pub fn of_student(db: State, user: User, quiz_id: Str, student_id: Str) -> Resul
   heading = quizzes.heading(db, user, quiz_id)
   answers = access.answers(db, user, quiz_id, student_id)
   questions = solutions(db, user, quiz_id).map(solved => {
-    mark = solved.mark(answers)
-    MarkedQuestion { solved, mark, earned: scoring.earned(heading.points, mark) }
+    attempt = solved.attempt(answers)
+    ScoredQuestion { solved, mark: attempt, earned: scoring.earned(heading.points, attempt) }
   })
 
-  marks = questions.map(it => it.mark)
+  attempts = questions.map(it => it.mark)
   entry: Entry? = if db.attends(student_id, heading.class_id) {
     joined_at = access.first_joined(db, user, heading.class_id, student_id)
-    cells.entry_for(heading, marks, joined_at, access.is_excused(db, user, quiz_id, student_id))
+    cells.entry_for(heading, attempts, joined_at, access.is_excused(db, user, quiz_id, student_id))
   } else {
     none
   }
 
   Results {
     student: account.name_of(db, student_id),
-    score: scoring.score(heading.points, marks),
+    score: scoring.score(heading.points, attempts),
     entry,
-    tallies: scoring.tallies(marks),
+    tallies: scoring.tallies(attempts),
     heading,
     questions,
   }

@@ -236,7 +236,7 @@ test "a quiz's page says that it was missed, excused or before the student joine
     ] {
       school.teacher.send(quiz.excusing(school.id_of("ann"), is_excused))
       expect becomes_true(5s, () => notice_above_score(tabs[0]) == notice)
-      expect tabs[0].is_visible("5 out of 6") and tabs[0].count(css(".chart, .marked")) == 3
+      expect tabs[0].is_visible("5 out of 6") and tabs[0].count(css(".chart, .scored")) == 3
       expect [ed, cy].map(student => student.send(Server.quiz_view.show(quiz.id))) == others
     }
   })

@@ -1,7 +1,7 @@
 // One student's term in a class: how each closed quiz went, and the mark that those add up to.
 // None of it is saved, so it follows a corrected key.
 import server/backend { User }
-import ../share/scoring { Mark, Tally }
+import ../share/scoring { Attempt, Tally }
 import ./access
 import ./cells { Cell }
 import ./expected
@@ -77,7 +77,7 @@ pub fn of_student(db: State, user: User, class_id: Str, closed: [Column], studen
   }
 
   joined_at = access.first_joined(db, user, class_id, student_id)
-  papers = closed.map(column => marks_in(db, user, column, student_id))
+  papers = closed.map(column => attempts_in(db, user, column, student_id))
   before_drops = List.filled_by(closed.size, i => {
     quiz = closed[i].heading
     is_excused = access.is_excused(db, user, quiz.id, student_id)
@@ -93,7 +93,7 @@ pub fn of_student(db: State, user: User, class_id: Str, closed: [Column], studen
       if is_dropped[i] { Cell { ..before_drops[i], status: :dropped } } else { before_drops[i] }
     }),
     mark: term_marks.add_up(scores, is_dropped),
-    tallies: scoring.tallies(papers.flat_map(marks => marks)),
+    tallies: scoring.tallies(papers.flat_map(attempts => attempts)),
   }
 
   spec headings = closed.map(it => it.heading)
@@ -106,7 +106,12 @@ pub fn of_student(db: State, user: User, class_id: Str, closed: [Column], studen
   prove every i, cell in before_drops { cell.status is :counts or not is_dropped[i] }
   prove every i, cell in term.cells { expected.has_status(cell, headings[i]) }
   prove expected.is_mark_of(term, scores, headings, drops)
-  proof flat_map_same(papers, marks => marks, headings, it => expected.marks(db, it.id, student_id))
+  proof flat_map_same(
+    papers,
+    attempts => attempts,
+    headings,
+    it => expected.attempts(db, it.id, student_id),
+  )
   term
 }
 
@@ -127,14 +132,14 @@ pub fn transcript(
   }
 }
 
-fn marks_in(db: State, user: User, column: Column, student_id: Str) -> List<Mark> {
+fn attempts_in(db: State, user: User, column: Column, student_id: Str) -> List<Attempt> {
   proved require has_saved_keys(column, db)
   claim if succeeds {
-    identical(result, expected.marks(db, column.heading.id, student_id))
+    identical(result, expected.attempts(db, column.heading.id, student_id))
   }
 
   answers = access.answers(db, user, column.heading.id, student_id)
-  column.keys.map(((question_id, right_choice)) => Mark {
+  column.keys.map(((question_id, right_choice)) => Attempt {
     answer: answers.get(question_id),
     right_choice,
   })

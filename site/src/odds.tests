@@ -73,7 +73,7 @@ test "points are out of order just if confidence falls somewhere as the chance r
 }
 
 fn score_at(points: Points, confidence: Confidence, tally: Tally) -> Int {
-  scoring.score(points, List.filled_by(tally.total(), i => scoring.Mark {
+  scoring.score(points, List.filled_by(tally.total(), i => scoring.Attempt {
     answer: scoring.Answer { choice: if i < tally.right { 1 } else { 2 }, confidence },
     right_choice: 1,
   }))

@@ -4,8 +4,8 @@ import /src/quiz_view
 import /src/results { Results }
 import ./format { entry_text }
 import ./layout { Shell }
-import ./marked_paper { MarkedPaper }
 import ./quiz_parts { QuizHeader }
+import ./scored_paper { ScoredPaper }
 import ./student/paper { StudentPaper }
 import ./teacher/editor { Editor }
 import ./teacher/monitor { Monitor }
@@ -32,7 +32,7 @@ view OwnResults(results: Results) {
   if results.entry is some(entry) and explanation(entry) is some(why) {
     <p class="alert"><b>"{entry_text(entry)}."</b>" {why}"</p>
   }
-  <MarkedPaper results={results}/>
+  <ScoredPaper results={results}/>
 }
 
 // A missed quiz may be practice or be dropped, so its words don't say that it counts.

@@ -10,15 +10,15 @@ spec fn is_sheet(sheet: Sheet, db: State, quiz_id: Str) -> Bool {
     }
 }
 
-spec fn sheet_marks(sheet: Sheet, solutions: [Solved]) -> List<Mark> {
-  solutions.map(solved => solved.mark(sheet.answers))
+spec fn sheet_attempts(sheet: Sheet, solutions: [Solved]) -> List<Attempt> {
+  solutions.map(solved => solved.attempt(sheet.answers))
 }
 
 spec fn is_summary(entry: QuestionReport, solutions: [Solved], sheets: [Sheet]) -> Bool {
   answered = sheets.filter(sheet => sheet.answers.size > 0)
   1 <= entry.number <= solutions.size
     and identical(entry.solved, solutions[entry.number - 1])
-    and expected.has_counts(entry, answered.map(it => (it.name, entry.solved.mark(it.answers))))
+    and expected.has_counts(entry, answered.map(it => (it.name, entry.solved.attempt(it.answers))))
 }
 
 spec fn is_compiled(report: Report, solutions: [Solved], sheets: [Sheet]) -> Bool {
@@ -26,12 +26,12 @@ spec fn is_compiled(report: Report, solutions: [Solved], sheets: [Sheet]) -> Boo
     and (every i, row in report.students {
       row.id == sheets[i].student_id
         and row.name == sheets[i].name
-        and expected.adds_up(row, report.heading.points, sheet_marks(sheets[i], solutions))
+        and expected.adds_up(row, report.heading.points, sheet_attempts(sheets[i], solutions))
     })
     and is_permutation(report.questions.map(it => it.number - 1), range_list(0, solutions.size))
     and (every entry in report.questions { is_summary(entry, solutions, sheets) })
     and expected.is_worst_first(report.questions)
-    and scoring.are_tallies_of(report.tallies, sheets.flat_map(it => sheet_marks(it, solutions)))
+    and scoring.are_tallies_of(report.tallies, sheets.flat_map(it => sheet_attempts(it, solutions)))
 }
 
 proof fn matches_saved_rows(
@@ -48,9 +48,9 @@ proof fn matches_saved_rows(
   require every sheet in sheets { is_sheet(sheet, db, quiz_id) }
   claim expected.is_report(report, db, quiz_id)
 
-  // Each sheet has its student's saved marks, so the scores and the chart agree.
+  // Each sheet has its student's saved attempts, so the scores and the chart agree.
   prove every sheet in sheets {
-    identical(sheet_marks(sheet, solutions), expected.marks(db, quiz_id, sheet.student_id))
+    identical(sheet_attempts(sheet, solutions), expected.attempts(db, quiz_id, sheet.student_id))
   }
 
   prove expected.has_each_question_once(report.questions, db, quiz_id)
@@ -62,9 +62,9 @@ proof fn matches_saved_rows(
 
   proof flat_map_same(
     sheets,
-    it => sheet_marks(it, solutions),
+    it => sheet_attempts(it, solutions),
     report.students,
-    it => expected.marks(db, quiz_id, it.id),
+    it => expected.attempts(db, quiz_id, it.id),
   )
 }
 
@@ -85,8 +85,8 @@ proof fn same_students(
   spec answered = sheets.filter(sheet => sheet.answers.size > 0)
   spec took_part = rows.filter(it => expected.has_answered(db, quiz_id, it.id))
   claim identical(
-    answered.map(it => (it.name, solved.mark(it.answers))),
-    took_part.map(it => (it.name, expected.mark(db, quiz_id, it.id, solved.question))),
+    answered.map(it => (it.name, solved.attempt(it.answers))),
+    took_part.map(it => (it.name, expected.attempt(db, quiz_id, it.id, solved.question))),
   )
 
   if sheets.size > 0 {

@@ -1,10 +1,10 @@
-// One student's marked paper, where their teacher can excuse them from the quiz.
+// One student's scored paper, where their teacher can excuse them from the quiz.
 import icons { Icon }
 import /src/excuses
 import /src/reports
 import ../layout { Shell }
-import ../marked_paper { MarkedPaper }
 import ../quiz_parts { QuizHeader }
+import ../scored_paper { ScoredPaper }
 
 view PaperScreen(id: Text, student_id: Text) at "/quizzes/{id}/papers/{student_id}" in Shell {
   live results = await Server.reports.paper(id, student_id)
@@ -29,5 +29,5 @@ view PaperScreen(id: Text, student_id: Text) at "/quizzes/{id}/papers/{student_i
   if @is_excused == true {
     <p class="alert">"{@results.student} is excused, so this quiz isn't in their term mark."</p>
   }
-  <MarkedPaper results={@results}/>
+  <ScoredPaper results={@results}/>
 }

@@ -24,12 +24,12 @@ view RankedCard(quiz_id: Text, report: QuestionReport) {
   live names = by_name(report.certain_and_wrong, name => name)
   var is_correcting = false
 
-  <article class="card marked">
+  <article class="card scored">
     <div class="outcome" class.danger={not @names.is_empty()} class.muted={@names.is_empty()}>
       <b>"{@names.size}"</b>
       <p>"certain and wrong"</p>
     </div>
-    <div class="marked-body">
+    <div class="scored-body">
       <div class="question-top">
         <h2 class="prompt">{@solved.question.prompt}</h2>
         <button

@@ -1,13 +1,13 @@
 // A student's score, their chart, and what each of their answers earned.
 import /share/scoring
-import /src/results { MarkedQuestion, Results }
+import /src/results { ScoredQuestion, Results }
 import ./chart { ConfidenceChart }
 import ./choices { ChoiceRow }
 import ./confidence { Level }
 import ./format { signed, with_minus }
 import ./quiz_parts { KeyNotes }
 
-pub view MarkedPaper(results: Results) {
+pub view ScoredPaper(results: Results) {
   live firm_mistakes = results.questions.count(it => it.mark.is_certain_and_wrong())
 
   <div class="summary">
@@ -21,13 +21,15 @@ pub view MarkedPaper(results: Results) {
   if @firm_mistakes > 0 {
     <p class="alert danger rethink">
       <b>"Certain and wrong, so worth a second look:"</b>
-      for i, marked in results.questions key i {
-        if marked.mark.is_certain_and_wrong() { <a href="#question-{i + 1}">"Question {i + 1}"</a> }
+      for i, scored in results.questions key i {
+        if scored.mark.is_certain_and_wrong() { <a href="#question-{i + 1}">"Question {i + 1}"</a> }
       }
     </p>
   }
   <div class="stack">
-    for i, marked in results.questions key i { <MarkedCard number={i + 1} marked={marked}/> }
+    for i, scored in results.questions key i {
+      <ScoredQuestionCard number={i + 1} scored={scored}/>
+    }
   </div>
 }
 
@@ -45,37 +47,38 @@ view ScoreCard(results: Results) {
   </div>
 }
 
-view MarkedCard(number: Int, marked: MarkedQuestion) {
-  live solved = marked.solved
+view ScoredQuestionCard(number: Int, scored: ScoredQuestion) {
+  live solved = scored.solved
+  live attempt = scored.mark
 
   <article
-    class="card marked"
+    class="card scored"
     id="question-{number}"
-    class.firm-mistake={marked.mark.is_certain_and_wrong()}
+    class.firm-mistake={@attempt.is_certain_and_wrong()}
   >
     <div
       class="outcome"
-      class.success={marked.mark.is_right()}
-      class.danger={marked.mark.answer is not none and not marked.mark.is_right()}
+      class.success={@attempt.is_right()}
+      class.danger={@attempt.answer is not none and not @attempt.is_right()}
     >
-      <b class="earned">{signed(marked.earned)}</b>
+      <b class="earned">{signed(scored.earned)}</b>
       <p>
-        if marked.mark.answer is some(answer) {
+        if @attempt.answer is some(answer) {
           <Level level={answer.confidence}/>
-          if marked.mark.is_right() { " and right" } else { " and wrong" }
+          if @attempt.is_right() { " and right" } else { " and wrong" }
         } else {
           "Left blank"
         }
       </p>
     </div>
-    <div class="marked-body">
+    <div class="scored-body">
       <h2 class="prompt">"{number}. {@solved.question.prompt}"</h2>
       for i, choice in @solved.question.choices {
         <ChoiceRow
           position={i}
           text={choice.text}
-          is_right={choice.id == marked.mark.right_choice}
-          is_chosen={choice.id == marked.mark.answer?.choice}
+          is_right={choice.id == @attempt.right_choice}
+          is_chosen={choice.id == @attempt.answer?.choice}
         />
       }
       <KeyNotes solved={@solved}/>
