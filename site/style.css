@@ -191,7 +191,7 @@ fieldset[name=code] { display: contents }
   .flow tbody :is(th, td) { white-space: normal; overflow-wrap: anywhere }
 }
 
-/* A high-contrast theme replaces every fill and edge, so each mark needs a shape or one of its colors. */
+/* A high-contrast theme replaces every fill and edge, so each cue needs a shape or one of its colors. */
 @media (forced-colors: active) {
   .option:has(:checked) {
     --primary: Highlight;

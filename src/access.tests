@@ -228,9 +228,10 @@ test "until the close, a teacher can't tell what was chosen, how surely, or if i
   })
 }
 
-// An outsider's requests are sent again after each write, and closing is meant to show her the
-// papers. So she asks for them here, and the scene above still tries the close.
-test "nor can she by asking for every paper" with scenarios {
+// An outsider's requests are sent again after each write, and closing is meant to show the teacher
+// the papers. So this scene leaves out the close, which the one above tries.
+test "until the close, a teacher can't tell what was answered by asking for every paper"
+    with scenarios {
   set_time_limit(5m)
   two_worlds.run(
     play,
@@ -269,7 +270,7 @@ test "only their teacher can tell what a student answered, even after the close"
   })
 }
 
-test "only they and their teacher can tell that a student is excused, or their mark"
+test "only a student and their teacher can tell that student's excuses or term mark"
     with scenarios {
   set_time_limit(5m)
   two_worlds.run(play, worlds => {

@@ -40,7 +40,7 @@ fn as_written(solved: Solved) -> WrittenQuestion {
 
 // Checks what a teacher has written, and takes it apart. Blank choices are dropped.
 fn split(id: Str, wording: Wording) -> (Question, AnswerKey) {
-  // Exactly one of the choices that students will see is right, and it's the one that was marked.
+  // Exactly one of the choices that students will see is right, and it's the one that was picked.
   claim if succeeds {
     result.0.id == id
       and wording.right_choice == result.1.right_choice

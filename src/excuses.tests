@@ -49,7 +49,7 @@ test "a student is excused whatever they answered, and keeps their answers and t
   })
 }
 
-test "only its teacher has the gradebook, excuses anyone, marks practice or sets the drops" {
+test "only a class's teacher has its gradebook, excuses anyone, or sets practice or the drops" {
   play(() => {
     SampleTerm { school, forces, ann, .. } = SampleTerm()
     (book, id) = (school.gradebook(), school.id_of("ann"))
@@ -125,7 +125,7 @@ test "a student's paper says nothing of their excuse while they're removed, and 
   })
 }
 
-test "excuses, a practice mark, the drops and a removal that are sent at once are all kept" {
+test "excuses, a practice label, the drops and a removal that are sent at once are all kept" {
   play(() => {
     SampleTerm { school, warm_up, forces, ed, .. } = SampleTerm()
     (bo_id, ed_id) = (school.id_of("bo"), school.id_of("ed"))
@@ -150,7 +150,7 @@ test "excuses, a practice mark, the drops and a removal that are sent at once ar
   })
 }
 
-test "a label and a practice mark that are sent for one quiz at once are both kept" {
+test "a quiz that's labelled as practice and as never dropped at once keeps both labels" {
   play(() => {
     school = School()
     quiz = school.empty_draft()

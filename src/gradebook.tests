@@ -4,7 +4,7 @@ import server/scenarios { becomes_true, wait }
 import ./classes
 import ./main { play }
 import ./quizzes
-import ./sample_term { ExamTerm, SampleTerm, TwoWeeks }
+import ./sample_term { TermWithFinal, SampleTerm, TwoWeeks }
 import ./school { School, TestQuiz }
 import ./screens { notice_above_score, open_gradebook, sheet_lines, sheet_rows, table_rows }
 import ./users { invited, joined, signed_in }
@@ -69,7 +69,7 @@ test "the names and the headings stay in sight as the table scrolls on a phone" 
 
 test "a gradebook shows that there's more to the right just while there is" {
   play(() => {
-    ExamTerm { school, .. } = ExamTerm()
+    TermWithFinal { school, .. } = TermWithFinal()
     (tab, sign) = (open_gradebook(school), "Scroll for more")
     for (width, has_more) in [(390, true), (1280, false)] {
       tab.resize(width, 720)
@@ -204,7 +204,7 @@ test "four drops are refused, and so is a negative number" {
   })
 }
 
-test "a name leads to the chart and the mark that the student sees for themselves" {
+test "a name in the gradebook leads to the chart and the mark that the student sees for themselves" {
   play(() => {
     SampleTerm { school, forces, ann, .. } = SampleTerm()
     forces.set_practice(true)
@@ -398,11 +398,11 @@ test "the spreadsheet shows excuses, practice and several drops, and leaves out 
 
 test "a column is headed as never dropped, unless it's practice too" {
   play(() => {
-    ExamTerm { school, exam, .. } = ExamTerm()
+    TermWithFinal { school, final, .. } = TermWithFinal()
     for (is_practice, label, anns) in [
       (true, "practice", "12,12,100.0"), (false, "never dropped", "21,42,50.0"),
     ] {
-      exam.set_practice(is_practice)
+      final.set_practice(is_practice)
       tab = open_gradebook(school)
       expect tab.texts(css(".quiz-heading small"))
         == ["out of 6", "out of 12", "out of 30, {label}"]

@@ -2,7 +2,7 @@ import test_tabs { BrowserTab, css }
 import server/scenarios { becomes_true, wait }
 import ../share/scoring { Points, Stake }
 import ./main { play }
-import ./sample_term { ExamTerm, SampleTerm }
+import ./sample_term { TermWithFinal, SampleTerm }
 import ./school { School }
 
 with scenarios, test_tabs
@@ -76,13 +76,13 @@ test "a student sees their own term mark, and which quizzes aren't in it and why
 
 test "a student's list has the gradebook's words for a quiz that has no score" {
   play(() => {
-    ExamTerm { school, weeks, exam, cy, ed, .. } = ExamTerm()
+    TermWithFinal { school, weeks, final, cy, ed, .. } = TermWithFinal()
     (cys, eds) =
       (cy.open_tab("/classes/{school.class_id}"), ed.open_tab("/classes/{school.class_id}"))
     expect cys.texts(css(".standing")) == ["21 out of 30", "Joined later", "Joined later"]
     expect eds.texts(css(".standing")) == ["Missed", "9 out of 12", "0 out of 6"]
 
-    for quiz in [exam, weeks[1]] { school.excuse("ed", quiz) }
+    for quiz in [final, weeks[1]] { school.excuse("ed", quiz) }
     expect becomes_true(
       5s,
       () => eds.texts(css(".standing")) == ["Excused", "Excused", "0 out of 6"],
@@ -102,7 +102,7 @@ test "a student who joined after every quiz has no mark, and is told why" {
 
 test "a student and their teacher are told what's never dropped, and why a drop goes unused" {
   play(() => {
-    ExamTerm { school, exam, ann, .. } = ExamTerm()
+    TermWithFinal { school, final, ann, .. } = TermWithFinal()
     tabs = [
       ann.open_tab("/classes/{school.class_id}"),
       school.teacher.open_tab("/classes/{school.class_id}/gradebook/{school.id_of("ann")}"),
@@ -126,7 +126,7 @@ test "a student and their teacher are told what's never dropped, and why a drop 
       "Week 1",
     ])
 
-    exam.set_practice(true)
+    final.set_practice(true)
     expect_term(tabs, [
       "100.0% 12 out of 12",
       "Dropped to leave the highest mark, since this class drops 2 and keeps at least one:",
@@ -144,7 +144,7 @@ fn expect_term(tabs: [BrowserTab], lines: List<Text>) {
 
 test "a drop isn't said to lower the mark if there's no quiz for it to take" {
   play(() => {
-    ExamTerm { school, weeks, ann, .. } = ExamTerm()
+    TermWithFinal { school, weeks, ann, .. } = TermWithFinal()
     for week in weeks { week.set_never_dropped(true) }
     tab = ann.open_tab("/classes/{school.class_id}")
     expect_term([tab], ["45.8% 22 out of 48", "Never dropped:", "Week 1", "Week 2", "Final"])

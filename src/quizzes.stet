@@ -163,7 +163,7 @@ export mutation set_practice(user: User, edit db: State, quiz_id: Text, is_pract
   db.quizzes.put(quiz_id, Quiz { ..quiz, is_practice })
 }
 
-// A class's drops come from its other quizzes. The label doesn't make this one count.
+// A class's drops come from its other quizzes. Being never dropped doesn't make this one count.
 export mutation set_never_dropped(
   user: User,
   edit db: State,

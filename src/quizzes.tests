@@ -6,7 +6,7 @@ import ./users { invited, signed_in }
 
 with scenarios, test_tabs
 
-test "a copy is a draft with the same questions, keys and points, and no answers" {
+test "a quiz's copy is a draft with the same questions, keys and points, and no answers" {
   play(() => {
     school = School()
     quiz = school.open_quiz()
@@ -71,7 +71,7 @@ test "a teacher who joins a class can't copy its quiz to read the key, or close 
 
 // ## Practice
 
-test "a teacher marks a quiz as practice at any stage, and unmarks it" (stage: Stage) {
+test "a teacher labels a quiz as practice at any stage, and takes that off" (stage: Stage) {
   play(() => {
     school = School()
     quiz = school.draft()
@@ -125,7 +125,7 @@ test "a teacher labels a quiz as never dropped at any stage, and takes that off"
   })
 }
 
-test "a copy is never dropped either, and a student sees that unless it's practice too" {
+test "a copy of a never dropped quiz is one too, and a student sees that unless it's also practice" {
   play(() => {
     school = School()
     (original, ann) = (school.open_quiz(), school.enroll("ann"))
@@ -151,16 +151,16 @@ test "a copy is never dropped either, and a student sees that unless it's practi
   })
 }
 
-test "only its teacher sets a quiz's label, or takes it off" (is_labelled: Bool) {
+test "only its teacher labels a quiz as never dropped, or takes that off" (is_never_dropped: Bool) {
   play(() => {
     school = School()
     quiz = school.open_quiz()
-    quiz.set_never_dropped(is_labelled)
-    change = Server.quizzes.set_never_dropped(quiz.id, not is_labelled)
+    quiz.set_never_dropped(is_never_dropped)
+    change = Server.quizzes.set_never_dropped(quiz.id, not is_never_dropped)
     for other in [school.enroll("ann"), invited("tom", :teacher).0, signed_in("admin")] {
       expect is_refused(other, change, "isn't one of yours")
     }
 
-    expect school.overview().quizzes[0].heading.is_never_dropped == is_labelled
+    expect school.overview().quizzes[0].heading.is_never_dropped == is_never_dropped
   })
 }

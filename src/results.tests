@@ -58,7 +58,7 @@ test "a blank earns zero, and a score can be below zero" {
   })
 }
 
-test "a level is judged against the band in which it pays best" {
+test "a level of confidence is judged against the band in which it pays best" {
   play(() => {
     school = School()
     (quiz, ann, bo) = (school.open_quiz(), school.enroll("ann"), school.enroll("bo"))

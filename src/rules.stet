@@ -90,7 +90,7 @@ pub fn stages_advance(before: State, after: State) -> Bool {
   })
 }
 
-pub fn terms_are_fixed(before: State, after: State) -> Bool {
+pub fn questions_and_points_are_fixed(before: State, after: State) -> Bool {
   after.quizzes.all_changes(before.quizzes, (_, old_quiz, new_quiz) => {
     (some(was), some(quiz)) = (old_quiz, new_quiz) else return true
     was.stage is :draft or (quiz.questions == was.questions and quiz.points == was.points)
@@ -143,7 +143,7 @@ pub fn answered_quizzes_stay(before: State, after: State) -> Bool {
   )
 }
 
-// A key that has been marked as corrected can't lose that mark either.
+// Once a key says that it was corrected, it goes on saying so.
 pub fn corrections_show(before: State, after: State) -> Bool {
   after.keys.all_changes(before.keys, ((quiz_id, _), old_row, new_row) => {
     if before.quizzes.get(quiz_id)?.stage != :closed or not after.quizzes.has(quiz_id) {

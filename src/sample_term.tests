@@ -41,10 +41,10 @@ pub fn TwoWeeks.new() -> TwoWeeks {
   TwoWeeks { school, weeks, ann, bo }
 }
 
-pub data ExamTerm {
+pub data TermWithFinal {
   school: School,
   weeks: List<TestQuiz>,
-  exam: TestQuiz,
+  final: TestQuiz,
   ann: TestClient,
   cy: TestClient,
   ed: TestClient,
@@ -52,16 +52,16 @@ pub data ExamTerm {
 
 // This class drops one quiz, but never "Final". The top scores are 6, 12 and 30. Ann scores 1, 12
 // and 9, Bo 4, 2 and 24, Ed 0 and 9, and Cy 21 in the last.
-pub fn ExamTerm.new() -> ExamTerm {
+pub fn TermWithFinal.new() -> TermWithFinal {
   school = School()
   (ann, bo, ed) = (school.enroll("ann"), school.enroll("bo"), school.enroll("ed"))
   weeks: List<TestQuiz> = [school.plain_quiz("Week 1", 2), school.plain_quiz("Week 2", 4)]
-  exam = school.plain_quiz("Final", 10)
+  final = school.plain_quiz("Final", 10)
   weeks[0].finish([(ann, "A1"), (bo, "A2 A2"), (ed, "B1")])
   weeks[1].finish([(ann, "A3 A3 A3 A3"), (bo, "A2"), (ed, "A3 A3 A3")])
   cy = school.enroll("cy")
-  exam.finish([(ann, "A3 A3 A3"), (bo, "A3 A3 A3 A3 A3 A3 A3 A3"), (cy, "A3 A3 A3 A3 A3 A3 A3")])
-  exam.set_never_dropped(true)
+  final.finish([(ann, "A3 A3 A3"), (bo, "A3 A3 A3 A3 A3 A3 A3 A3"), (cy, "A3 A3 A3 A3 A3 A3 A3")])
+  final.set_never_dropped(true)
   school.set_drops(1)
-  ExamTerm { school, weeks, exam, ann, cy, ed }
+  TermWithFinal { school, weeks, final, ann, cy, ed }
 }

@@ -171,11 +171,11 @@ pub State is saved_state.Stored {
     )
     proved require kept_stages
 
-    kept_terms = tx.keeps_rule(
+    kept_questions = tx.keeps_rule(
       "questions and points are fixed once a quiz opens",
-      rules.terms_are_fixed(before, after),
+      rules.questions_and_points_are_fixed(before, after),
     )
-    proved require kept_terms
+    proved require kept_questions
 
     kept_numbering = tx.keeps_rule(
       "a quiz opens with its choices numbered in order",

@@ -160,7 +160,7 @@ spec fn no_older_ties(scores: [Score?], is_dropped: [Bool]) -> Bool {
   }
 }
 
-// Up to that many of the counting quizzes are dropped, but none that's labelled, and one is kept.
+// Up to that many of the droppable quizzes are dropped, and one that counts is kept.
 spec fn may_drop(scores: [Score?], drops: Drops, is_dropped: [Bool]) -> Bool {
   is_dropped.size == scores.size
     and (every i, score in scores { is_droppable(score) or not is_dropped[i] })

@@ -1,23 +1,23 @@
 // A quiz is written as its points and its top score, and one whose top score is 0 doesn't count.
-// `exams` has the positions of those that are never dropped.
-fn as_scores(quizzes: [(Int, Int)], exams: [Int]) -> List<Score?> {
+// `never_dropped` has the positions of those that are never dropped.
+fn as_scores(quizzes: [(Int, Int)], never_dropped: [Int]) -> List<Score?> {
   List.filled_by(quizzes.size, i => {
     (points, out_of) = quizzes[i]
     if out_of > 0 {
-      some(Score { points, out_of, is_never_dropped: exams.has(i) })
+      some(Score { points, out_of, is_never_dropped: never_dropped.has(i) })
     } else {
       none
     }
   })
 }
 
-fn dropped(quizzes: [(Int, Int)], drops: Drops, exams: [Int] = []) -> List<Int> {
-  is_dropped = choose_drops(as_scores(quizzes, exams), drops)
+fn dropped(quizzes: [(Int, Int)], drops: Drops, never_dropped: [Int] = []) -> List<Int> {
+  is_dropped = choose_drops(as_scores(quizzes, never_dropped), drops)
   List.filled_by(quizzes.size, i => i).filter(i => is_dropped[i])
 }
 
-fn percent(quizzes: [(Int, Int)], drops: Drops, exams: [Int] = []) -> Percent? {
-  scores = as_scores(quizzes, exams)
+fn percent(quizzes: [(Int, Int)], drops: Drops, never_dropped: [Int] = []) -> Percent? {
+  scores = as_scores(quizzes, never_dropped)
   add_up(scores, choose_drops(scores, drops)).percent
 }
 
@@ -38,7 +38,7 @@ test "the quiz that's dropped needn't have the lowest score or the lowest percen
   expect dropped(anns, 3) == [0, 2] and percent(anns, 3) == 100.0
 }
 
-test "the best two to drop needn't include the best one" {
+test "the best two quizzes to drop needn't include the best one" {
   quizzes = [(100, 100), (42, 91), (14, 55), (3, 38)]
   expect dropped(quizzes, 1) == [3] and dropped(quizzes, 2) == [1, 2]
 }
@@ -48,21 +48,22 @@ test "a tie drops the older, and a difference that rounding hides isn't a tie" {
   expect dropped([(5_001, 10_000), (5_000, 10_000)], 1) == [1]
 }
 
-test "beside an exam, a drop that would lower the mark isn't taken" {
+test "beside a quiz that's never dropped, a drop that would lower the mark isn't taken" {
   anns = [(1, 6), (12, 12), (9, 30)]
   for drops in 1..=3 {
-    expect dropped(anns, drops, exams: [2]) == [0] and percent(anns, drops, exams: [2]) == 50.0
+    expect dropped(anns, drops, never_dropped: [2]) == [0]
+      and percent(anns, drops, never_dropped: [2]) == 50.0
   }
 
-  expect dropped([(12, 12), (9, 30)], 1, exams: [1]).is_empty()
+  expect dropped([(12, 12), (9, 30)], 1, never_dropped: [1]).is_empty()
 }
 
-test "one that leaves the mark as it was is taken" {
-  expect dropped([(3, 6), (6, 12), (15, 30)], 3, exams: [2]) == [0, 1]
+test "a drop that leaves the mark as it was is taken" {
+  expect dropped([(3, 6), (6, 12), (15, 30)], 3, never_dropped: [2]) == [0, 1]
 }
 
-test "an exam that doesn't count isn't the quiz that's kept" {
-  expect dropped([(1, 6), (12, 12), (0, 0)], 3, exams: [2]) == [0]
+test "a never dropped quiz that doesn't count isn't the one that a student keeps" {
+  expect dropped([(1, 6), (12, 12), (0, 0)], 3, never_dropped: [2]) == [0]
 }
 
 // ## Against a plain model
@@ -98,7 +99,7 @@ test "the drops are those that trying every choice finds" (drawn: Quizzes, drops
   expect dropped(quizzes, drops) == dropped_by_trying_all(quizzes, drops)
 }
 
-test "they are for every four quizzes of up to 2 points, too" {
+test "for every four quizzes of up to 2 points, the drops are those that trying every choice finds" {
   kinds = [(0, 0), (-1, 1), (0, 1), (1, 1), (-2, 2), (0, 2), (1, 2), (2, 2)]
   for n in 0..8.pow(4) {
     quizzes = [1, 8, 64, 512].map(place => kinds[n / place % 8])
@@ -109,9 +110,13 @@ test "they are for every four quizzes of up to 2 points, too" {
 }
 
 // This tries the most drops first, and takes fewer only if they leave a higher mark.
-fn dropped_beside_exams(quizzes: [(Int, Int)], drops: Drops, exams: [Int]) -> List<Int> {
+fn dropped_by_trying_every_count(
+  quizzes: [(Int, Int)],
+  drops: Drops,
+  never_dropped: [Int],
+) -> List<Int> {
   counting = List.filled_by(quizzes.size, i => i).filter(i => quizzes[i].1 > 0)
-  others = counting.filter(i => not exams.has(i))
+  others = counting.filter(i => not never_dropped.has(i))
   var best = List<Int>(), best_points = 0, best_top = 0
   for count in reverse 0..=min(min(drops, others.size), counting.size - 1) {
     for pick in picks(others, count) {
@@ -126,19 +131,25 @@ fn dropped_beside_exams(quizzes: [(Int, Int)], drops: Drops, exams: [Int]) -> Li
   best
 }
 
-test "they are beside exams, too" (drawn: Quizzes, drops: Drops, is_exam: [Bool; 8]) {
+test "when some quizzes are never dropped, the drops are those that trying every choice finds" (
+  drawn: Quizzes,
+  drops: Drops,
+  is_never_dropped: [Bool; 8],
+) {
   quizzes = drawn.map(((points, top)) => (Int(points), Int(top)))
-  exams = List.filled_by(8, i => i).filter(i => is_exam[i])
-  expect dropped(quizzes, drops, exams: exams) == dropped_beside_exams(quizzes, drops, exams)
+  never_dropped = List.filled_by(8, i => i).filter(i => is_never_dropped[i])
+  expect dropped(quizzes, drops, never_dropped: never_dropped)
+    == dropped_by_trying_every_count(quizzes, drops, never_dropped)
 }
 
-test "and for every four quizzes with an exam among them" {
-  exam = each(0..4)
+test "for every four quizzes with one never dropped, the drops are those that trying all finds" {
+  at = each(0..4)
   kinds = [(0, 0), (-1, 1), (0, 1), (1, 1), (-2, 2), (0, 2), (1, 2), (2, 2)]
   for n in 0..8.pow(4) {
     quizzes = [1, 8, 64, 512].map(place => kinds[n / place % 8])
     for drops in 0..=3 {
-      expect dropped(quizzes, drops, exams: [exam]) == dropped_beside_exams(quizzes, drops, [exam])
+      expect dropped(quizzes, drops, never_dropped: [at])
+        == dropped_by_trying_every_count(quizzes, drops, [at])
     }
   }
 }

@@ -2,7 +2,7 @@ import test_tabs { css }
 import server/scenarios
 import ../share/scoring { Points, Stake }
 import ./main { play }
-import ./sample_term { ExamTerm, SampleTerm }
+import ./sample_term { TermWithFinal, SampleTerm }
 import ./school { School }
 
 with scenarios
@@ -113,7 +113,7 @@ test "each student loses the quizzes that leave them the highest mark, and keeps
   })
 }
 
-test "a student with full marks loses their oldest quiz" {
+test "a student with top scores loses their oldest quiz" {
   play(() => {
     school = School()
     flo = school.enroll("flo")
@@ -139,26 +139,26 @@ test "the marks and the drops follow a corrected key" {
 
 // ## Never dropped
 
-test "the drops come from the other quizzes until the label is taken off, and no report changes" {
+test "while a quiz is never dropped the drops come from the others, and no report changes" {
   play(() => {
-    ExamTerm { school, exam, .. } = ExamTerm()
-    var report = exam.report()
+    TermWithFinal { school, final, .. } = TermWithFinal()
+    var report = final.report()
     expect school.term_of("ann") == "(1), 12, 9 = 21 of 42, 50.0"
     expect school.term_of("bo") == "4, (2), 24 = 28 of 36, 77.8"
     expect school.term_of("ed") == "(0), 9, missed = 9 of 42, 21.4"
     expect school.term_of("cy") == "later, later, 21 = 21 of 30, 70.0"
 
-    exam.set_never_dropped(false)
+    final.set_never_dropped(false)
     expect school.term_of("ann") == "1, 12, (9) = 13 of 18, 72.2"
     expect school.term_of("ed") == "0, 9, (missed) = 9 of 18, 50.0"
     report.heading.is_never_dropped = false
-    expect exam.report() == report
+    expect final.report() == report
   })
 }
 
-test "if there are too few others they all go, but not if that would lower the mark" {
+test "with more drops than droppable quizzes they all go, unless that would lower the mark" {
   play(() => {
-    ExamTerm { school, .. } = ExamTerm()
+    TermWithFinal { school, .. } = TermWithFinal()
     for drops in 2..=3 {
       school.set_drops(drops)
       expect school.term_of("bo") == "(4), (2), 24 = 24 of 30, 80.0"
@@ -168,16 +168,16 @@ test "if there are too few others they all go, but not if that would lower the m
   })
 }
 
-test "the label doesn't make a quiz count that's excused, practice or from before they joined" {
+test "a never dropped quiz doesn't count if it's excused, practice or from before a student joined" {
   play(() => {
-    ExamTerm { school, weeks, exam, .. } = ExamTerm()
-    school.excuse("ed", exam)
+    TermWithFinal { school, weeks, final, .. } = TermWithFinal()
+    school.excuse("ed", final)
     expect school.term_of("ed") == "(0), 9, excused = 9 of 12, 75.0"
 
-    exam.set_practice(true)
+    final.set_practice(true)
     expect school.term_of("ann") == "(1), 12, 9 = 12 of 12, 100.0"
     expect school.term_of("cy") == "later, later, 21 = 0 of 0, no mark"
-    exam.set_practice(false)
+    final.set_practice(false)
     expect school.term_of("ann") == "(1), 12, 9 = 21 of 42, 50.0"
 
     weeks[0].set_never_dropped(true)
@@ -185,9 +185,9 @@ test "the label doesn't make a quiz count that's excused, practice or from befor
   })
 }
 
-test "nobody loses a quiz if they're all labelled" {
+test "nobody loses a quiz if every quiz is never dropped" {
   play(() => {
-    ExamTerm { school, weeks, .. } = ExamTerm()
+    TermWithFinal { school, weeks, .. } = TermWithFinal()
     for week in weeks { week.set_never_dropped(true) }
     expect school.term_of("ann") == "1, 12, 9 = 22 of 48, 45.8"
     expect school.term_of("bo") == "4, 2, 24 = 30 of 48, 62.5"

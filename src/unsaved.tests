@@ -105,10 +105,10 @@ table Part    | label: Str {
   explanation | "Explanation"
 }
 
-type Step = retype(Part) | undo(Part) | mark_first | add_choice | remove_choice | escape
+type Step = retype(Part) | undo(Part) | pick_first | add_choice | remove_choice | escape
 type Steps = List<Step> where it.size <= 6
 
-// What the form's fields hold, and which choice is marked.
+// What the form's fields hold, and which choice is picked.
 fn contents(tab: BrowserTab, form: Form) -> (List<Text>, Int, Bool) {
   labels =
     Part.all.filter(part => part is :explanation or form is not :correcting).map(it => it.label)
@@ -149,7 +149,7 @@ test "Escape asks just when something has changed, and only Discard or Cancel lo
         :retype(part) if is_offered or part is :explanation => tab.type(part.label, "Changed")
         :undo(part) if is_offered => tab.type(part.label, first.0[Int(part)])
         :undo(:explanation) => tab.type("Explanation", first.0[0])
-        :mark_first => tab.click(first_radio(form))
+        :pick_first => tab.click(first_radio(form))
         :add_choice if is_offered and before.1 < 6 => tab.click("Add a choice")
         :remove_choice if is_offered and before.1 > 2 => {
           tab.click("Remove choice {Char('A' + u8(before.1 - 1))}")

@@ -22,7 +22,7 @@ def option_pictures(tab):
 
 
 def check_picks(tab, quiz):
-    def marked():
+    def filled():
         tab.run("document.activeElement.blur()")
         now = option_pictures(tab)
         return [name for name in OPTION_NAMES if changed_share(now[name], plain[name]) > 0.5]
@@ -34,15 +34,15 @@ def check_picks(tab, quiz):
     tab.visit(f"/quizzes/{quiz.id}")
     plain = option_pictures(tab)
     pick("A")
-    assert marked() == ["A"], marked()
+    assert filled() == ["A"], filled()
     pick("Guessing")
-    assert marked() == ["A", "Guessing"], marked()
+    assert filled() == ["A", "Guessing"], filled()
     pick("B", "Certain")
-    assert marked() == ["B", "Certain"], marked()
+    assert filled() == ["B", "Certain"], filled()
     tab.visit(f"/quizzes/{quiz.id}")
-    assert marked() == ["B", "Certain"], marked()
+    assert filled() == ["B", "Certain"], filled()
     tab.click("button[aria-label^='Leave blank']")
-    assert marked() == [], marked()
+    assert filled() == [], filled()
 
     # The keyboard's focus shows around an option, and doesn't make it look picked.
     box = tab.boxes(OPTIONS)[0]

@@ -24,12 +24,12 @@ def hold_quiz(teacher, class_id, students, question_count, rng):
     return quiz.id, scores
 
 
-def best_by_trying_all(scores, tops, labelled):
+def best_by_trying_all(scores, tops, never_dropped):
     all_points, all_out_of, best = sum(scores), sum(tops), None
-    others = [i for i in range(len(tops)) if i not in labelled]
+    others = [i for i in range(len(tops)) if i not in never_dropped]
 
-    # With no label every drop is used. With one, fewer are if that leaves a higher mark.
-    counts = range(DROPS, -1, -1) if labelled else [DROPS]
+    # Every drop is used, unless a quiz is never dropped and fewer leave a higher mark.
+    counts = range(DROPS, -1, -1) if never_dropped else [DROPS]
     for dropped in (pick for count in counts for pick in combinations(others, count)):
         points = all_points - sum(scores[i] for i in dropped)
         out_of = all_out_of - sum(tops[i] for i in dropped)
@@ -46,13 +46,13 @@ def run_term():
     quiz_ids, columns = zip(*[hold_quiz(teacher, class_id, students, size, rng) for size in sizes])
 
     teacher.call("gradebook/set_drops", class_id=class_id, drops=DROPS)
-    for labelled in [range(0), range(4), range(36)]:
-        for at in labelled:
+    for never_dropped in [range(0), range(4), range(36)]:
+        for at in never_dropped:
             teacher.call("quizzes/set_never_dropped", quiz_id=quiz_ids[at], is_never_dropped=True)
-        check_gradebook(teacher, class_id, students, sizes, columns, labelled)
+        check_gradebook(teacher, class_id, students, sizes, columns, never_dropped)
 
 
-def check_gradebook(teacher, class_id, students, sizes, columns, labelled):
+def check_gradebook(teacher, class_id, students, sizes, columns, never_dropped):
     rows = teacher.call("gradebook/show", class_id=class_id)["rows"]
     assert sorted(int(row["name"]) for row in rows) == list(range(150))
     for row in rows:
@@ -62,7 +62,7 @@ def check_gradebook(teacher, class_id, students, sizes, columns, labelled):
         assert [cell["entry"] for cell in term["cells"]] == entries, row
 
         dropped, points, out_of = best_by_trying_all(
-            [score or 0 for score in scores], [3 * size for size in sizes], labelled
+            [score or 0 for score in scores], [3 * size for size in sizes], never_dropped
         )
         percent = float((Decimal(100 * points) / out_of).quantize(Decimal("0.1"), ROUND_HALF_UP))
         assert term["mark"] == {"points": points, "out_of": out_of, "percent": percent}, row

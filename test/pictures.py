@@ -4,8 +4,8 @@
 FAINT, PLAIN = 10, 100
 
 
-def share(marks):
-    return sum(marks) / len(marks)
+def share(flags):
+    return sum(flags) / len(flags)
 
 
 def changed_share(picture, other, by=PLAIN):

@@ -4,7 +4,7 @@ import locale
 import /src/quizzes { Heading }
 import /src/results { Solved }
 
-// `in_passing` is for the middle of a line.
+// The two labels that a teacher can give a quiz. `in_passing` is for the middle of a line.
 pub table Label | badge: Str      | in_passing: Str {
   practice      | "Practice"      | "practice"
   never_dropped | "Never dropped" | "never dropped"

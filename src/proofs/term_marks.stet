@@ -125,7 +125,7 @@ pub proof fn scoring_more_never_lowers(before: Outcome, after: Outcome) {
   }
 }
 
-// The same quizzes count, with the same top scores and labels.
+// The same quizzes count, with the same top scores, and the same ones are never dropped.
 spec fn scores_no_less(after: [Score?], before: [Score?]) -> Bool {
   after.size == before.size and every i, score in before {
     after[i]?.out_of == score?.out_of
@@ -156,11 +156,11 @@ pub proof fn dropping_more_never_lowers(before: Outcome, after: Outcome) {
   }
 }
 
-// ## Without a label
+// ## When every quiz may be dropped
 
 // Every drop is then used, short of the last quiz. Some kept quiz is no better than the mark, so
 // dropping that one too couldn't have lowered it.
-pub proof fn unlabelled_uses_every_drop(outcome: Outcome) {
+pub proof fn uses_every_drop_if_all_droppable(outcome: Outcome) {
   spec (scores, is_dropped) = (outcome.scores, outcome.is_dropped)
 
   require outcome.is_right() and every score in scores { score?.is_never_dropped != true }

@@ -1,5 +1,5 @@
-// What a teacher can do to a quiz at any stage: rename it, copy it, mark it as practice or as never
-// dropped, or delete it.
+// What a teacher can do to a quiz at any stage: rename it, copy it, label it as practice or as
+// never dropped, or delete it.
 import calls
 import editing { Draft }
 import icons { Icon }

@@ -1,11 +1,11 @@
 #!/usr/bin/env python3
-"""Finds each screen's marks and bars, and checks that forced colors hide none of them."""
+"""Finds the fills, edges and bars on each screen, and checks that forced colors hide none."""
 from built_server import Person, Quiz, new_class, new_student, with_server
 from chromium import Tab, chromium
 from pictures import FAINT, changed_share
 
 # Lists whatever a screen shows without words, each with a way to take it away and to put it back.
-FIND_MARKS = """(() => {
+FIND_CUES = """(() => {
     const named = element => [element.localName, ...element.classList].join('.')
     const paint = element => {
         const { color, backgroundColor, borderTopColor } = getComputedStyle(element)
@@ -15,10 +15,10 @@ FIND_MARKS = """(() => {
         : [...node.childNodes].some(
             child => child.computedStyleMap?.().get('position') != 'absolute' && has_words(child))
 
-    window.marks = []
+    window.cues = []
     for (const element of (document.querySelector('dialog') ?? document).querySelectorAll('body *')) {
         if (!element.checkVisibility() || element.closest('svg')) continue
-        const add = (kind, toggle) => marks.push({
+        const add = (kind, toggle) => cues.push({
             name: `${kind}: ${named(element.parentElement)} > ${named(element)}`, element, toggle,
         })
 
@@ -39,27 +39,27 @@ FIND_MARKS = """(() => {
             }
         }
     }
-    return marks.map(mark => mark.name)
+    return cues.map(cue => cue.name)
 })()"""
 
 
 def showing_of(tab, number):
-    """How much of its surroundings a mark changes faintly, and how much plainly."""
+    """How much of its surroundings a cue changes faintly, and how much plainly."""
     box = tab.run(f"""(() => {{
-        const {{ x, y, width, height }} = marks[{number}].element.getBoundingClientRect()
+        const {{ x, y, width, height }} = cues[{number}].element.getBoundingClientRect()
         return {{ x: x - 3, y: y - 3, width: Math.min(width, 200) + 6, height: height + 6 }}
     }})()""")
     shown = tab.picture(box)
-    tab.run(f"marks[{number}].toggle(false)")
+    tab.run(f"cues[{number}].toggle(false)")
     gone = tab.picture(box)
-    tab.run(f"marks[{number}].toggle(true)")
+    tab.run(f"cues[{number}].toggle(true)")
     return changed_share(shown, gone, by=FAINT), changed_share(shown, gone)
 
 
-def lost_marks(tab, tried):
-    """The marks on this screen that show in the ordinary theme, but not with forced colors."""
+def lost_cues(tab, tried):
+    """The cues on this screen that show in the ordinary theme, but not with forced colors."""
     tab.set_theme("light", is_forced=False)
-    fresh = {name: i for i, name in enumerate(tab.run(FIND_MARKS)) if name not in tried}
+    fresh = {name: i for i, name in enumerate(tab.run(FIND_CUES)) if name not in tried}
     tried.update(fresh)
     usual = {name: showing_of(tab, number) for name, number in fresh.items()}
     for scheme in ["light", "dark"]:
@@ -107,7 +107,7 @@ def visit_screens():
             if click:
                 tab.click(click)
             tab.wait_for(showing)
-            lost.update(lost_marks(tab, tried))
+            lost.update(lost_cues(tab, tried))
 
     assert not lost, "\n".join(["these can't be seen with forced colors:", *sorted(lost)])
 
