@@ -2,19 +2,19 @@ import calls { Edit }
 import server/access_test { Customer }
 import server/scenarios { TestClient, anonymous, checkpoint }
 import server/two_worlds
-import ./main { play }
-import ./school { School, TestQuiz, question }
+import ./account
 import ./classes
 import ./drafts
 import ./excuses
 import ./gradebook
+import ./main { play }
 import ./overlaps
+import ./people
 import ./quizzes
 import ./reports
 import ./reset
+import ./school { School, TestQuiz, question }
 import ./users { invited, joined, mailed_code, signed_in }
-import ./people
-import ./account
 
 // This fails if a user can see or change what's another's, or use what's only for admins. It finds
 // each export by itself.

@@ -1,10 +1,10 @@
 import test_tabs { css }
 import server/scenarios { TestClient, becomes_true }
 import ./main { play }
+import ./people
 import ./school { School }
 import ./screens { sheet_rows, table_rows }
 import ./users { invited, joined, signed_in }
-import ./people
 
 with scenarios, test_tabs
 

@@ -1,12 +1,12 @@
 import test_tabs { css, open_tab }
 import server/scenarios { becomes_true, wait }
-import ./main { play }
-import ./school { School, is_refused }
-import ./overview
 import ./home
-import ./quizzes
-import ./users { invited, join_by_form, joined, signed_in }
+import ./main { play }
+import ./overview
 import ./people
+import ./quizzes
+import ./school { School, is_refused }
+import ./users { invited, join_by_form, joined, signed_in }
 
 with scenarios
 

@@ -2,8 +2,8 @@ import test_tabs { css }
 import server/scenarios { TestClient, wait }
 import ./main { play }
 import ./pasted_text { Disguise, Look, pasted_as }
-import ./school { School, is_refused, question, uneven_points }
 import ./quiz_view
+import ./school { School, is_refused, question, uneven_points }
 import ./users { invited, signed_in }
 
 with scenarios

@@ -2,9 +2,7 @@
 // shares no helper with the code that builds the replies, so that one slip can't change both.
 import calls { Edit }
 import server/members { Members }
-import ../share/scoring {
-  Answer, Attempt, Points, are_tallies_of, is_right_at, is_wrong_at, promised,
-}
+import ../share/scoring { Answer, Attempt, Points, are_tallies_of, is_wrong_at, promised }
 import ./cells { Cell, Entry }
 import ./content { Question, Quiz, as_seen }
 import ./gradebook { Gradebook }

@@ -3,8 +3,8 @@ import test_tabs { BrowserTab, css }
 import server/scenarios { anonymous, kill, start, wait }
 import ../share/scoring { Confidence }
 import ./main { play }
-import ./school { School, is_refused }
 import ./quiz_view
+import ./school { School, is_refused }
 import ./users { joined, signed_in }
 
 with scenarios

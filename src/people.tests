@@ -1,9 +1,9 @@
 import test_tabs { open_tab }
 import server/scenarios { TestClient, anonymous, checkpoint, start }
+import ./home
 import ./main { play }
 import ./people
 import ./reset
-import ./home
 import ./school { is_refused }
 import ./users { account_id, invited, joined, mailed_code, signed_in }
 

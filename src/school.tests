@@ -11,10 +11,10 @@ import ./drafts { Script, Wording }
 import ./excuses
 import ./gradebook { Gradebook, Row }
 import ./overview { TeacherOverview }
-import ./reports { Report }
-import ./quizzes
-import ./quiz_view
 import ./papers
+import ./quiz_view
+import ./quizzes
+import ./reports { Report }
 import ./term_marks { Drops }
 import ./users { invited, joined }
 
