@@ -105,7 +105,7 @@ test "nobody is praised for being certain and wrong just because it cost nothing
     (quiz, ann) = (school.draft(), school.enroll("ann"))
     var lenient = uneven_points
     lenient.certain.loss = 0
-    quiz.set_points(lenient)
+    quiz.set_points(lenient, from: uneven_points)
     quiz.open()
     quiz.sit(ann, "A3 B3 A3 {each("A3", "B3")}")
     quiz.close()

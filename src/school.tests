@@ -103,8 +103,8 @@ pub fn TestQuiz.add(edit self, wording: Wording) {
   @question_ids = @script().questions.map(written => written.id)
 }
 
-pub fn TestQuiz.set_points(self, points: Points) {
-  _ = @teacher.send(Server.drafts.set_points(@id, Edit.of(@script().heading.points, points)))
+pub fn TestQuiz.set_points(self, points: Points, from: Points = scoring.usual_points) {
+  _ = @teacher.send(Server.drafts.set_points(@id, Edit.of(from, points)))
 }
 
 pub fn TestQuiz.script(self) -> Script {
